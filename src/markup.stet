@@ -1,0 +1,122 @@
+// The tags that the scholars write, and a reader that keeps every byte of a transcription.
+import scan { Scanner }
+
+pub type Tag = ex | del | add
+
+// The aligner spends memory on each lost letter, so a stated length can't be left unbounded.
+const longest_gap = 10_000
+
+pub type GapLength = Int where 1 <= it <= longest_gap
+
+// How many letters are unreadable. `most` is none if the scholar couldn't tell.
+pub data Gap { least: GapLength, most: GapLength? }
+
+pub type Token = letters(Text) | space(Text) | gap(Gap, spelling: Text) | open(Tag) | close(Tag)
+
+pub fn Token.spelling(self) -> Text {
+  match self {
+    :letters(text) | :space(text) | :gap(_, text) => text
+    :open(tag) => "<{tag.name}>"
+    :close(tag) => "</{tag.name}>"
+  }
+}
+
+pub fn spell(tokens: [Token]) -> Text {
+  var text = ""
+  for token in tokens { text.add(token.spelling()) }
+  text
+}
+
+// A byte-order mark counts as space, so that it's kept but never taken for a letter.
+fn is_space(c: Char) -> Bool { c.is_space() or c == '\u{feff}' }
+
+fn parse_length(digits: Str) -> GapLength? { GapLength.of(try digits.parse_digits(10)) }
+
+fn parse_gap(spelling: Str) -> Gap? {
+  attribute = (try (try spelling.strip_prefix("<gap")).strip_suffix("/>")).trim_end()
+  if attribute.is_empty() { return Gap { least: 1, most: none } }
+
+  (low, high) = (try (try attribute.strip_prefix(` n="`)).strip_suffix(`"`)).cut('-')
+  least = try parse_length(low)
+  most = try parse_length(high else low)
+  if least <= most { Gap { least, most } } else { none }
+}
+
+const gap_advice = `write a gap as <gap/>, <gap n="3"/> or <gap n="3-5"/>`
+
+fn read_tag(edit input: Scanner) -> Token {
+  start = input.offset()
+  _ = input.eat("<")
+  _ = input.eat_chars_while(c => c is not '<' | '>' | '\n')
+  if not input.eat(">") {
+    fail input.error_at(start, "this < starts no tag, so write it as &lt;")
+  }
+
+  spelling = input.text_since(start)
+  for tag in Tag.all {
+    if spelling == Token.open(tag).spelling() { return :open(tag) }
+    if spelling == Token.close(tag).spelling() { return :close(tag) }
+  }
+
+  if not spelling.starts_with("<gap") {
+    fail input.error_at(start, "{spelling} isn't one of <ex>, <del>, <add> and <gap/>")
+  }
+
+  gap = parse_gap(spelling)
+    else fail input.error_at(start, "{gap_advice}, with lengths from 1 to {longest_gap}")
+  :gap(gap, spelling)
+}
+
+pub fn read_token(edit input: Scanner) -> Token {
+  first = input.peek() else fail input.error("the text ends too soon")
+  if first == '<' { return read_tag(edit input) }
+  if is_space(first) { return :space(input.eat_chars_while(is_space)) }
+
+  :letters(input.eat_chars_while(c => c != '<' and not is_space(c)))
+}
+
+// The tags that a reader has open, outermost first, each with the offset where it was opened.
+pub type Nesting { open: List<(Tag, Size)> }
+
+pub fn Nesting.new() -> Nesting { Nesting { open: [] } }
+
+// Takes in the token that was read at `offset`, and fails if it can't stand there.
+pub fn Nesting.follow(edit self, token: Token, input: Scanner, offset: Size) {
+  innermost = @open.last().map(((tag, _)) => tag)
+  match token {
+    :letters(_) | :space(_) => {}
+    :close(tag) => {
+      expected = innermost else fail input.error_at(offset, "</{tag.name}> closes nothing")
+      if tag != expected {
+        fail input.error_at(offset, "expected </{expected.name}> before </{tag.name}>")
+      }
+
+      _ = @open.pop()
+    }
+    _ if innermost == :ex => {
+      fail input.error_at(offset, "<ex> holds only supplied letters, and not {token.spelling()}")
+    }
+    :gap(_, _) => {}
+    :open(tag) => @open.push((tag, offset))
+  }
+}
+
+pub fn Nesting.expect_closed(self, input: Scanner) {
+  if @open.last() is some((tag, offset)) {
+    fail input.error_at(offset, "<{tag.name}> is never closed")
+  }
+}
+
+// Reads a scholar's transcription, whose tags have to nest.
+pub fn parse(text: Str) -> List<Token> {
+  var input = scan.new(text), nesting = Nesting(), tokens = List<Token>()
+  while not input.is_at_end() {
+    offset = input.offset()
+    token = read_token(edit input)
+    nesting.follow(token, input, offset)
+    tokens.push(token)
+  }
+
+  nesting.expect_closed(input)
+  tokens
+}
