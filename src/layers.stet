@@ -1,0 +1,143 @@
+// Separates a transcription into what's visible on the page and what the editor supplied. Each
+// letter carries its own correction, so it no longer matters where the tags opened and closed.
+import unicode
+import ./markup { Gap, Token }
+
+// Whether a place in a gap hides exactly one letter, one or none, or any number.
+pub type Loss = certain | possible | unbounded
+
+// A gap becomes one sign for each place in it, so that two gaps can overlap in part.
+pub type Sign = letter(Text) | lost(Gap, place: Size)
+
+pub fn Sign.loss(self) -> Loss? {
+  :lost(gap, place) = self else return none
+  if place < gap.least { :certain } else if gap.most is none { :unbounded } else { :possible }
+}
+
+// How many <del> and <add> tags are open around a letter.
+pub data Correction { deletions: Int = 0, additions: Int = 0 }
+
+// What parts a letter from the one before it.
+pub type Break = joined | space | line
+
+pub data Visible { sign: Sign, before: Break, correction: Correction }
+
+// `at` is the number of visible signs that come before this letter.
+pub data Supplied { letter: Text, at: Size, before: Break, correction: Correction }
+
+// A place in a transcription, as an index into each of its lists.
+pub data Place { token: Size, visible: Size, supplied: Size }
+
+// A word includes the tags that touch it.
+pub data Word { start: Place, end: Place, line: Int }
+
+pub data Layers {
+  tokens: List<Token> = [],
+  visible: List<Visible> = [],
+  supplied: List<Supplied> = [],
+  words: List<Word> = [],
+}
+
+pub fn Layers.end(self) -> Place {
+  Place { token: @tokens.size, visible: @visible.size, supplied: @supplied.size }
+}
+
+type Separator {
+  layers: Layers = Layers {},
+  correction: Correction = Correction {},
+  is_supplying: Bool = false,
+  since_visible: Break = :line,
+  since_letter: Break = :line,
+  line: Int = 1,
+  word_start: Place = Place { token: 0, visible: 0, supplied: 0 },
+  word_line: Int = 1,
+}
+
+// A letter is what a reader would see as one, however its accents were typed.
+fn letters_of(text: Str) -> List<Text> {
+  plain = unicode.nfc(text.replace("&lt;", "<").replace("&gt;", ">").replace("&amp;", "&"))
+  unicode.graphemes(plain).map(letter => "{letter}")
+}
+
+fn Separator.add_visible(edit self, take sign: Sign) {
+  @layers.visible.push(Visible { sign, before: @since_visible, correction: @correction })
+  @since_visible = :joined
+  @since_letter = :joined
+}
+
+fn Separator.add_supplied(edit self, take letter: Text) {
+  at = @layers.visible.size
+  @layers.supplied.push(Supplied { letter, at, before: @since_letter, correction: @correction })
+  @since_letter = :joined
+}
+
+fn Separator.end_word(edit self) {
+  end = @layers.end()
+  if end.visible > @word_start.visible or end.supplied > @word_start.supplied {
+    @layers.words.push(Word { start: @word_start, end, line: @word_line })
+  }
+}
+
+// A space inside an expansion is the editor's, so it divides nothing on the page.
+fn Separator.add_space(edit self, text: Str) {
+  @line += text.count("\n")
+  if text.has('\n') {
+    @since_visible = :line
+    @since_letter = :line
+  }
+
+  if @since_letter is :joined { @since_letter = :space }
+  if @is_supplying { return }
+
+  if @since_visible is :joined { @since_visible = :space }
+  @end_word()
+  @word_start = Place { ..@layers.end(), token: @layers.tokens.size + 1 }
+  @word_line = @line
+}
+
+fn Separator.add_token(edit self, take token: Token) {
+  match token {
+    :letters(text) => for letter in take letters_of(text) {
+      if @is_supplying { @add_supplied(letter) } else { @add_visible(:letter(letter)) }
+    }
+    :gap(gap, _) => for place in 0..(gap.most else (gap.least + 1)) {
+      @add_visible(:lost(gap, place))
+    }
+    :space(text) => @add_space(text)
+    :open(:ex) => @is_supplying = true
+    :close(:ex) => @is_supplying = false
+    :open(:del) => @correction.deletions += 1
+    :close(:del) => @correction.deletions -= 1
+    :open(:add) => @correction.additions += 1
+    :close(:add) => @correction.additions -= 1
+  }
+
+  @layers.tokens.push(token)
+}
+
+pub fn separate(text: Str) -> Layers {
+  var separator = Separator {}
+  for token in take markup.parse(text) { separator.add_token(token) }
+  separator.end_word()
+  separator.layers
+}
+
+// The transcription without its expansions, on the same lines as before.
+pub fn Layers.page_text(self) -> Text {
+  var text = "", is_supplying = false
+  for token in @tokens {
+    match token {
+      :open(:ex) => is_supplying = true
+      :close(:ex) => is_supplying = false
+      _ if is_supplying => text.add("\n".repeat(token.spelling().count("\n")))
+      _ => text.add(token.spelling())
+    }
+  }
+
+  text
+}
+
+// Joins the supplied letters that have no visible sign between them.
+pub fn expansions(supplied: [Supplied]) -> List<Text> {
+  supplied.chunks_by(each => each.at).map(run => run.map(each => each.letter).join(""))
+}
