@@ -1,0 +1,49 @@
+import ./samples { Stroke, transcribe }
+
+table mark(step: Step) -> Str {
+  :both   => "="
+  :only_a => "a"
+  :only_b => "b"
+}
+
+fn sketch(a: Str, b: Str) -> Text {
+  columns(layers.separate(a), layers.separate(b)).map(column => mark(column.step)).join("")
+}
+
+test "the columns pass every sign of both texts, in order" (
+  one: List<Stroke>,
+  other: List<Stroke>,
+) {
+  a = layers.separate(transcribe(one))
+  b = layers.separate(transcribe(other))
+  var reached = Point { a: 0, b: 0 }
+  for column in columns(a, b) {
+    expect column.start == reached
+    reached = column.end()
+  }
+
+  expect reached == Point { a: a.visible.size, b: b.visible.size }
+}
+
+test "a misread letter faces the other reading" { expect sketch("uita", "vita") == "====" }
+
+test "an omission is whole words, in one piece" {
+  expect sketch("ad dominum deum", "ad deum") == "==aaaaaaa===="
+  expect sketch("x et y", "x et a et b y") == "===bbbb="
+  expect sketch("x et y", "x a et b et y") == "=bbbb==="
+  expect sketch("d<ex>eu</ex>m", "d<ex>omi</ex>n<ex>u</ex>m d<ex>eu</ex>m") == "bbb=="
+}
+
+test "letters written in full go where the other scholar supplied them" {
+  expect sketch("o<ex>mnia</ex> m<ex>isericord</ex>ia", "omnia misericordia") == "=bbbb=bbbbbbbbb=="
+}
+
+test "of a word written twice, the deleted copy is the one left over" {
+  expect sketch("<del>et</del> et", "et") == "aa=="
+  expect sketch("et <del>et</del>", "et") == "==aa"
+}
+
+test "a gap takes the letters that fit it, even if they match what follows" {
+  expect sketch(`<gap n="5"/> et x`, "et abc et x") == "========"
+  expect sketch("<gap/> et x", "et abc et x") == "=bbb===="
+}
