@@ -141,3 +141,7 @@ pub fn Layers.page_text(self) -> Text {
 pub fn expansions(supplied: [Supplied]) -> List<Text> {
   supplied.chunks_by(each => each.at).map(run => run.map(each => each.letter).join(""))
 }
+
+pub fn same_letters(a: [Supplied], b: [Supplied]) -> Bool {
+  a.size == b.size and every i in 0..a.size { a[i].letter == b[i].letter }
+}

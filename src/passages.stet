@@ -1,0 +1,127 @@
+// Cuts an alignment wherever both scholars begin a word. Most passages are one word of each.
+import ./align { Column, Point }
+import ./layers { Layers, Supplied, Visible, Word }
+
+// One scholar's part of a passage. `first_word` is an index into the text's words.
+pub data Reading { text: read Layers, first_word: Size, words: [Word] }
+
+pub fn Reading.supplied(self) -> [Supplied] {
+  [first, ..] = @words else return @text.supplied[..0]
+  @text.supplied[first.start.supplied..@words[@words.size - 1].end.supplied]
+}
+
+pub fn Reading.visible(self) -> [Visible] {
+  [first, ..] = @words else return @text.visible[..0]
+  @text.visible[first.start.visible..@words[@words.size - 1].end.visible]
+}
+
+pub data Passage { a: Reading, b: Reading, columns: [Column] }
+
+// How many columns, and how many words of each scholar, come before a cut.
+data Cut { a: Size, b: Size, column: Size }
+
+// A place where a word begins or the text ends, after so many of the letters supplied there.
+data Opening { word: Size, supplied: Int }
+
+// What lies between two visible signs. It has several openings if a whole word is supplied.
+data Interval { supplied: [Supplied], openings: List<Opening> }
+
+// Leaves out the openings before `first_word`, which an earlier cut has passed.
+fn interval_at(text: Layers, at: Size, first_word: Size) -> Interval {
+  first = text.supplied.partition_point(each => each.at < at)
+  end = text.supplied.partition_point(each => each.at <= at)
+  next_word = text.words.partition_point(each => each.start.visible < at)
+  var openings = List<Opening>()
+  for word in max(first_word, next_word)..=text.words.size {
+    start = text.words.get(word)?.start else text.end()
+    if start.visible > at { break }
+    openings.push(Opening { word, supplied: start.supplied - first })
+  }
+
+  Interval { supplied: text.supplied[first..end], openings }
+}
+
+// If both supplied the same letters, words are paired by those. Otherwise they're paired in order.
+fn cuts_between(a: Interval, b: Interval, column: Size) -> List<Cut> {
+  var cuts = List<Cut>()
+  if layers.same_letters(a.supplied, b.supplied) {
+    words_of_b = Map.of(b.openings, opening => (opening.supplied, opening.word))
+    for opening in a.openings {
+      if words_of_b.get(opening.supplied) is some(word) {
+        cuts.push(Cut { a: opening.word, b: word, column })
+      }
+    }
+  } else if a.openings.last() is some(last_a) and b.openings.last() is some(last_b) {
+    for i in 0..max(a.openings.size, b.openings.size) {
+      cuts.push(Cut {
+        a: (a.openings.get(i) else last_a).word,
+        b: (b.openings.get(i) else last_b).word,
+        column,
+      })
+    }
+  }
+
+  cuts
+}
+
+fn possible_cuts(a: Layers, b: Layers, columns: [Column]) -> List<Cut> {
+  var last = Cut { a: 0, b: 0, column: 0 }
+  var cuts: List<Cut> = [last]
+  for column in 0..=columns.size {
+    point = columns.get(column)?.start else Point { a: a.visible.size, b: b.visible.size }
+    here = cuts_between(interval_at(a, point.a, last.a), interval_at(b, point.b, last.b), column)
+    for cut in here {
+      if cut != last { cuts.push(cut) }
+      last = cut
+    }
+  }
+
+  cuts
+}
+
+fn is_one_sided(start: Cut, end: Cut) -> Bool { start.a == end.a or start.b == end.b }
+
+// Whether `column` has a disputed gap, and `beside` has more of the reading that faces it.
+fn overflows_gap(a: Layers, b: Layers, column: Column, beside: Column) -> Bool {
+  if column.step is not :both or beside.step is :both { return false }
+
+  sign_a = a.visible[column.start.a].sign
+  sign_b = b.visible[column.start.b].sign
+  sign_a != sign_b and (if beside.step is :only_b { sign_a } else { sign_b }) is :lost(_, _)
+}
+
+// Words that have no counterpart stay together, as when a line was skipped. They also stay with a
+// gap that's too short for them, or it would seem to fit the rest.
+fn chosen_cuts(a: Layers, b: Layers, columns: [Column]) -> List<Cut> {
+  cuts = possible_cuts(a, b, columns)
+  var chosen = List<Cut>()
+  for i, cut in cuts {
+    splits_omission =
+      0 < i < cuts.size - 1 and is_one_sided(cuts[i - 1], cut) and is_one_sided(cut, cuts[i + 1])
+    splits_gap = columns.get(cut.column - 1) is some(left)
+      and columns.get(cut.column) is some(right)
+      and (overflows_gap(a, b, left, right) or overflows_gap(a, b, right, left))
+    if not splits_omission and not splits_gap { chosen.push(cut) }
+  }
+
+  chosen
+}
+
+fn reading(text: Layers, first_word: Size, end: Size) -> Reading {
+  Reading { text, first_word, words: text.words[first_word..end] }
+}
+
+pub fn divide(a: Layers, b: Layers, columns: [Column]) -> List<Passage> {
+  cuts = chosen_cuts(a, b, columns)
+  var passages = List<Passage>()
+  for i, end in cuts[1..] {
+    start = cuts[i]
+    passages.push(Passage {
+      a: reading(a, start.a, end.a),
+      b: reading(b, start.b, end.b),
+      columns: columns[start.column..end.column],
+    })
+  }
+
+  passages
+}

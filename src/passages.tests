@@ -1,0 +1,50 @@
+import ./markup
+import ./samples { Stroke, transcribe }
+
+fn Reading.quote(self) -> Text {
+  @words.map(word => markup.spell(@text.tokens[word.start.token..word.end.token])).join(" ")
+}
+
+fn pairs(one: Str, other: Str) -> List<Text> {
+  a = layers.separate(one)
+  b = layers.separate(other)
+  columns = align.columns(a, b)
+  divide(a, b, columns).map(passage => "{passage.a.quote()}/{passage.b.quote()}")
+}
+
+test "words are paired, or grouped if they're divided differently" {
+  expect pairs("uita in nomine", "vita innomine") == ["uita/vita", "in nomine/innomine"]
+  expect pairs("", " ").is_empty()
+}
+
+test "skipped words make one passage" { expect pairs("a b\nc d", "a d") == ["a/a", "b c/", "d/d"] }
+
+test "a word with no visible letter finds its counterpart" {
+  expect pairs("a <ex>et</ex> b", "a <ex>ac</ex> b") == ["a/a", "<ex>et</ex>/<ex>ac</ex>", "b/b"]
+  expect pairs("a <ex>et</ex> b", "a et b") == ["a/a", "<ex>et</ex>/et", "b/b"]
+  expect pairs("a <ex>et</ex>", "a") == ["a/a", "<ex>et</ex>/"]
+}
+
+test "a gap keeps all the words that face it, even those that don't fit" {
+  expect pairs(`x <gap n="2"/> y`, "x ab cd ef y") == ["x/x", `<gap n="2"/>/ab cd ef`, "y/y"]
+}
+
+test "an expansion that's reopened on the next line stays with its word" {
+  expect pairs("d<ex>e\nus</ex> x", "d<ex>e</ex>\n<ex>us</ex> x").size == 2
+}
+
+test "the passages hold every word once, with its columns" (
+  one: List<Stroke>,
+  other: List<Stroke>,
+) {
+  a = layers.separate(transcribe(one))
+  b = layers.separate(transcribe(other))
+  columns = align.columns(a, b)
+  passages = divide(a, b, columns)
+  expect passages.flat_map(passage => copy passage.a.words) == a.words
+  expect passages.flat_map(passage => copy passage.b.words) == b.words
+  for passage in passages {
+    expect passage.columns.count(column => column.step is not :only_b) == passage.a.visible().size
+    expect passage.columns.count(column => column.step is not :only_a) == passage.b.visible().size
+  }
+}
