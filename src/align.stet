@@ -20,7 +20,7 @@ pub fn Column.end(self) -> Point {
 type Seam = word_start | expansion | mid_word
 
 // A visible sign, in a form that's quick to compare. Equal signs have equal ids.
-data Slot { id: Int, loss: Loss?, seam: Seam, correction: Correction }
+data Slot { id: Int, loss: Loss?, seam: Seam, touches_gap: Bool, correction: Correction }
 
 fn slots(text: Layers, edit ids: Map<Sign, Int>) -> List<Slot> {
   var found = List<Slot>()
@@ -28,7 +28,9 @@ fn slots(text: Layers, edit ids: Map<Sign, Int>) -> List<Slot> {
     next_id = ids.size
     id = ids.get_or_insert(each.sign, next_id)
     seam: Seam = if each.before is :joined { :mid_word } else { :word_start }
-    found.push(Slot { id, loss: each.sign.loss(), seam, correction: each.correction })
+    loss = each.sign.loss()
+    touches_gap = loss is not none or found.last()?.loss is not none
+    found.push(Slot { id, loss, seam, touches_gap, correction: each.correction })
   }
 
   for each in text.supplied {
@@ -56,7 +58,11 @@ fn cost_together(a: Slot, b: Slot) -> Int {
     cost += if a.loss is none and b.loss is none { misread } else { 2 * excused_by_gap }
   }
 
-  if (a.seam is :word_start) != (b.seam is :word_start) { cost += divided_differently }
+  if (a.seam is :word_start) != (b.seam is :word_start) {
+    // A gap may hide a space, so a missing one says little there.
+    cost += if a.touches_gap or b.touches_gap { tie_break } else { divided_differently }
+  }
+
   if a.correction != b.correction { cost += tie_break }
   cost
 }
@@ -66,12 +72,19 @@ fn cost_alone(slot: Slot, next: Slot?) -> Int {
   if slot.loss is some(:possible | :unbounded) or next?.loss == :unbounded { return excused_by_gap }
   if slot.loss == :certain { return gap_too_long }
 
-  if next?.seam == :mid_word { misread } else { omitted }
+  if next is some(other) and other.seam is :mid_word and not other.touches_gap {
+    misread
+  } else {
+    omitted
+  }
 }
 
-// Starting an omission costs a little, which keeps it in one piece, and between words if possible.
+// Starting an omission costs a little, which keeps it in one piece. Given the choice, it goes
+// beside a gap, whose length is only an estimate, or else between words.
 fn cost_to_start(next: Slot?) -> Int {
-  if next?.seam is none | some(:word_start) { tie_break } else { 2 * tie_break }
+  if next?.touches_gap == true { return tie_break }
+
+  if next?.seam is none | some(:word_start) { 2 * tie_break } else { 3 * tie_break }
 }
 
 // For each point, row by row, returns the last step of the cheapest way to reach it.

@@ -81,26 +81,36 @@ fn possible_cuts(a: Layers, b: Layers, columns: [Column]) -> List<Cut> {
 
 fn is_one_sided(start: Cut, end: Cut) -> Bool { start.a == end.a or start.b == end.b }
 
-// Whether `column` has a disputed gap, and `beside` has more of the reading that faces it.
-fn overflows_gap(a: Layers, b: Layers, column: Column, beside: Column) -> Bool {
-  if column.step is not :both or beside.step is :both { return false }
+// For each column, whether it's in a stretch of differing signs that includes a gap.
+fn disputed_damage(a: Layers, b: Layers, columns: [Column]) -> List<Bool> {
+  runs = columns.chunks_by(column => {
+    column.step is :both and a.visible[column.start.a].sign == b.visible[column.start.b].sign
+  })
 
-  sign_a = a.visible[column.start.a].sign
-  sign_b = b.visible[column.start.b].sign
-  sign_a != sign_b and (if beside.step is :only_b { sign_a } else { sign_b }) is :lost(_, _)
+  runs.flat_map(run => {
+    has_disputed_gap = run.any(column => {
+      sign_a = a.visible[column.start.a..column.end().a].first()?.sign
+      sign_b = b.visible[column.start.b..column.end().b].first()?.sign
+      sign_a != sign_b and (sign_a is some(:lost(_, _)) or sign_b is some(:lost(_, _)))
+    })
+
+    List.filled(run.size, has_disputed_gap)
+  })
 }
 
 // Words that have no counterpart stay together, as when a line was skipped. They also stay with a
 // gap that's too short for them, or it would seem to fit the rest.
 fn chosen_cuts(a: Layers, b: Layers, columns: [Column]) -> List<Cut> {
   cuts = possible_cuts(a, b, columns)
+  is_damaged = disputed_damage(a, b, columns)
   var chosen = List<Cut>()
   for i, cut in cuts {
     splits_omission =
       0 < i < cuts.size - 1 and is_one_sided(cuts[i - 1], cut) and is_one_sided(cut, cuts[i + 1])
-    splits_gap = columns.get(cut.column - 1) is some(left)
-      and columns.get(cut.column) is some(right)
-      and (overflows_gap(a, b, left, right) or overflows_gap(a, b, right, left))
+    splits_gap = 0 < cut.column < columns.size
+      and is_damaged[cut.column - 1]
+      and is_damaged[cut.column]
+      and columns[cut.column - 1..=cut.column].any(column => column.step is not :both)
     if not splits_omission and not splits_gap { chosen.push(cut) }
   }
 

@@ -27,6 +27,7 @@ test "a word with no visible letter finds its counterpart" {
 
 test "a gap keeps all the words that face it, even those that don't fit" {
   expect pairs(`x <gap n="2"/> y`, "x ab cd ef y") == ["x/x", `<gap n="2"/>/ab cd ef`, "y/y"]
+  expect pairs(`<gap n="1"/> ara`, "amara et ara") == [`<gap n="1"/>/amara et`, "ara/ara"]
 }
 
 test "an expansion that's reopened on the next line stays with its word" {

@@ -1,0 +1,132 @@
+import ./samples { Stroke, transcribe }
+
+fn all_findings(one: Str, other: Str) -> List<Finding> {
+  a = layers.separate(one)
+  b = layers.separate(other)
+  columns = align.columns(a, b)
+  passages.divide(a, b, columns).flat_map(passage => findings(passage))
+}
+
+fn kinds(a: Str, b: Str) -> List<Kind> { all_findings(a, b).map(finding => finding.kind) }
+
+fn said(a: Str, b: Str) -> Text {
+  all_findings(a, b).map(finding => "{finding.kind.label}: {finding.a}, {finding.b}").join("; ")
+}
+
+test "misread and omitted letters are named" {
+  expect said("uita", "vita") == `letters: reads "u", reads "v"`
+  expect said("anima", "aninia") == `letters: reads "m", reads "ni"`
+  expect said("a d<ex>e</ex>o b", "a b") == `letters: reads "do", reads nothing`
+}
+
+test "different expansions are about the abbreviation" {
+  expect said("p<ex>er</ex>", "p<ex>ro</ex>") == `abbreviation: supplies "er", supplies "ro"`
+  expect said("d<ex>omi</ex>n<ex>u</ex>s", "d<ex>omi</ex>n<ex>i</ex>s")
+    == `abbreviation: supplies "u", supplies "i"`
+  expect said("d<ex>omi</ex>n<ex>u</ex>s", "dns")
+    == `abbreviation: supplies "omi…u", supplies nothing`
+  expect said("c<ex>e</ex>r", "cr<ex>e</ex>") == `abbreviation: supplies "e", supplies it elsewhere`
+  expect kinds("a <ex>et</ex> b", "a b") == [:abbreviation]
+}
+
+test "a word that one expands and the other writes in full isn't misread" {
+  expect said("d<ex>omi</ex>n<ex>u</ex>s", "dominus")
+    == "abbreviation: supplies letters, sees them written"
+  expect said("et", "<ex>et</ex>") == "abbreviation: sees letters written, supplies them"
+}
+
+test "an expansion doesn't hide a misread letter" {
+  expect kinds("d<ex>omi</ex>no", "d<ex>omi</ex>ni") == [:letters]
+  expect kinds("n<ex>ost</ex>ra", "u<ex>est</ex>ra") == [:letters, :abbreviation]
+}
+
+table Expansion | text: Str {
+  nothing       | ""
+  short         | "<ex>a</ex>"
+  long          | "<ex>b a</ex>"
+  broken        | "<ex>a</ex>\n<ex>b</ex>"
+  word          | " <ex>ab</ex> "
+}
+
+test "however one page is expanded, no letter is misread" (
+  page: List<(Stroke, Expansion, Expansion)>,
+) {
+  kept = page.filter(((stroke, _, _)) => stroke is not :del | :add)
+  a = kept.map(((stroke, expansion, _)) => "{stroke.text}{expansion.text}").join("")
+  b = kept.map(((stroke, _, expansion)) => "{stroke.text}{expansion.text}").join("")
+  expect not kinds(a, b).any(kind => kind is :letters | :damage_compatible | :damage_conflict)
+}
+
+test "a gap anywhere in a line is compatible just if its length fits" {
+  line = "amara et ara"
+  start = each(0..line.size)
+  end = each(start + 1..=line.size)
+  length = each(1..=4)
+  hidden = line[start..end].replace(" ", "").size
+  damaged = "{line[..start]}<gap n=\"{length}\"/>{line[end..]}"
+  var expected: List<Kind> = if length == hidden {
+    [:damage_compatible]
+  } else {
+    [:damage_conflict]
+  }
+
+  // These two fit the word "amara", and then the other words are left out.
+  if damaged is `<gap n="2"/>ara` | `a<gap n="1"/>ara` { expected = [:damage_compatible, :letters] }
+  expect kinds(damaged, line) == expected
+  expect kinds(line, damaged) == expected
+}
+
+test "a gap's length counts visible letters only" {
+  expect kinds(`<gap n="3"/>`, "d<ex>omi</ex>n<ex>u</ex>s") == [:damage_compatible]
+  expect kinds(`<gap n="7"/>`, "d<ex>omi</ex>n<ex>u</ex>s") == [:damage_conflict]
+}
+
+test "two gaps agree, are compatible or conflict" {
+  expect kinds(`<gap n="3"/>`, `<gap n="3" />`).is_empty()
+  expect kinds(`<gap n="3"/>`, each(`<gap n="2-4"/>`, "<gap/>")) == [:damage_compatible]
+  expect kinds(`ab<gap n="3"/>f`, `a<gap n="3"/>ef`) == [:damage_compatible]
+  expect said(`<gap n="3"/>`, `<gap n="5"/>`)
+    == "damage-conflict: leaves a gap, leaves a longer gap"
+  expect kinds("a <gap/> b", "a b") == [:damage_conflict]
+}
+
+// In a pattern, . is one letter, ? is one or none, and * is any number.
+table Piece | text: Str        | pattern: Str {
+  a         | "a"              | "a"
+  b         | "b"              | "b"
+  word      | " ab "           | "ab"
+  space     | " "              | ""
+  exact     | `<gap n="2"/>`   | ".."
+  ranged    | `<gap n="1-3"/>` | ".??"
+  unknown   | "<gap/>"         | ".*"
+}
+
+// A slow model of whether some row of letters matches both patterns.
+fn can_reconcile(a: Str, b: Str) -> Bool {
+  var reached = Set.of([(0, 0)])
+  for i in 0..=a.size {
+    for j in 0..=b.size {
+      if not reached.has((i, j)) { continue }
+      if a.get(i) is some('?' | '*') { reached.add((i + 1, j)) }
+      if b.get(j) is some('?' | '*') { reached.add((i, j + 1)) }
+      if a.get(i) is some(x)
+          and b.get(j) is some(y)
+          and (x == y or not x.is_letter() or not y.is_letter()) {
+        reached.add((if x == '*' { i } else { i + 1 }, if y == '*' { j } else { j + 1 }))
+      }
+    }
+  }
+
+  reached.has((a.size, b.size))
+}
+
+test "nothing conflicts just if some text fits both readings" (a: List<Piece>, b: List<Piece>) {
+  found = kinds(a.map(piece => piece.text).join(""), b.map(piece => piece.text).join(""))
+  fits =
+    can_reconcile(a.map(piece => piece.pattern).join(""), b.map(piece => piece.pattern).join(""))
+  expect found.any(kind => kind is :letters | :damage_conflict) == not fits
+}
+
+test "nobody disagrees with themselves" (strokes: List<Stroke>) {
+  expect kinds(transcribe(strokes), transcribe(strokes)).is_empty()
+}
