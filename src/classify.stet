@@ -1,6 +1,6 @@
 // Says what the two scholars disagree about in one passage. It may be several things at once.
 import ./align { Column }
-import ./layers { Sign, Supplied, Visible }
+import ./layers { Break, Correction, Sign, Supplied, Visible }
 import ./passages { Passage, Reading }
 
 pub table Kind      | label: Str {
@@ -8,14 +8,19 @@ pub table Kind      | label: Str {
   abbreviation      | "abbreviation"
   damage_compatible | "damage-compatible"
   damage_conflict   | "damage-conflict"
+  correction        | "correction"
+  spacing           | "spacing"
 }
 
 // What each scholar does, as in `reads "u"`. It leaves out the rest of the word, so that one habit
 // gives equal findings wherever it shows.
 pub data Finding { kind: Kind, a: Text, b: Text }
 
-// The signs that face each other in a column.
-data Facing { a: Visible?, b: Visible?, column: Column }
+// The signs that face each other in a column. A lone correction is deleted or added text that only
+// one of the scholars records.
+data Facing { a: Visible?, b: Visible?, column: Column, is_lone_correction: Bool }
+
+fn Facing.mirrored(self) -> Facing { Facing { ..self, a: @b, b: @a } }
 
 // A gap of unknown length faces all that's read while its own side stands still.
 fn facing_sign(reading: Reading, at: Size, advances: Bool) -> Visible? {
@@ -23,11 +28,23 @@ fn facing_sign(reading: Reading, at: Size, advances: Bool) -> Visible? {
   if advances or next.sign.loss() == :unbounded { next } else { none }
 }
 
+// If the other scholar has the same correction beside `at`, they only differ about its letters.
+fn is_unrecorded(own: Visible, other: Reading, at: Size) -> Bool {
+  own.correction != Correction {}
+    and [at - 1, at].all(beside => other.text.visible.get(beside)?.correction != own.correction)
+}
+
 fn facings_of(passage: Passage) -> List<Facing> {
-  passage.columns.map(column => Facing {
-    a: facing_sign(passage.a, column.start.a, column.step is not :only_b),
-    b: facing_sign(passage.b, column.start.b, column.step is not :only_a),
-    column,
+  passage.columns.map(column => {
+    a = facing_sign(passage.a, column.start.a, column.step is not :only_b)
+    b = facing_sign(passage.b, column.start.b, column.step is not :only_a)
+    is_lone_correction = match (a, b) {
+      (some(own), none) => is_unrecorded(own, passage.b, column.start.b)
+      (none, some(own)) => is_unrecorded(own, passage.a, column.start.a)
+      else => false
+    }
+
+    Facing { a, b, column, is_lone_correction }
   })
 }
 
@@ -48,12 +65,14 @@ data RunSide {
   disputed_letters: Text = "",  // those that no gap accounts for
 }
 
-// Each pair is the scholar's own sign, and the other's.
-fn run_side(pairs: [(Sign?, Sign?)]) -> RunSide {
-  faces_gap = pairs.any(((_, other)) => other is some(:lost(_, _)))
+fn side_of_a(run: [Facing]) -> RunSide {
+  faces_gap = run.any(facing => is_lost(facing.b))
   var side = RunSide {}
-  for (own, other) in pairs {
-    sign = own else continue
+  for facing in run {
+    sign = facing.a?.sign else continue
+    other = facing.b?.sign
+    if facing.is_lone_correction and not faces_gap { continue }
+
     side.has_signs = true
     match sign {
       :lost(_, _) => {
@@ -79,8 +98,8 @@ fn RunSide.view_of_damage(self) -> Text {
 }
 
 fn findings_in_run(run: [Facing]) -> List<Finding> {
-  a = run_side(run.map(facing => (facing.a?.sign, facing.b?.sign)))
-  b = run_side(run.map(facing => (facing.b?.sign, facing.a?.sign)))
+  a = side_of_a(run)
+  b = side_of_a(run.map(facing => facing.mirrored()))
   var found = List<Finding>()
   if not a.disputed_letters.is_empty() or not b.disputed_letters.is_empty() {
     found.push(Finding {
@@ -155,8 +174,7 @@ fn findings_for_different_signs(passage: Passage, facings: [Facing]) -> List<Fin
 
   a = expansions_outside(damaged_a, passage.a.supplied())
   b = expansions_outside(damaged_b, passage.b.supplied())
-  is_omission = passage.a.words.is_empty() or passage.b.words.is_empty()
-  if a != b and not is_omission { found.push(expansion_finding(a, b)) }
+  if a != b and not passage.is_omission() { found.push(expansion_finding(a, b)) }
   found
 }
 
@@ -175,6 +193,80 @@ fn findings_about_text(passage: Passage, facings: [Facing]) -> List<Finding> {
   findings_for_different_signs(passage, facings)
 }
 
+fn marks(correction: Correction?) -> Text {
+  Correction { deletions, additions } = correction else return "has nothing"
+  match (deletions, additions) {
+    (0, 0) => "marks no correction"
+    (1, 0) => "marks a deletion"
+    (0, 1) => "marks an addition"
+    (1, 1) => "marks a deleted addition"
+    else => "marks {deletions.with_noun("deletion", "deletions")} and {additions.with_noun("addition", "additions")}"
+  }
+}
+
+fn first_correction(reading: Reading) -> Correction? {
+  reading.visible().first()?.correction else reading.supplied().first()?.correction
+}
+
+// The scribe only corrected what's visible, so supplied letters count only if nothing else does.
+fn findings_about_corrections(passage: Passage, facings: [Facing]) -> List<Finding> {
+  var compared = List<(Correction?, Correction?)>()
+  for facing in facings {
+    if facing.is_lone_correction or (facing.a is not none and facing.b is not none) {
+      compared.push((facing.a?.correction, facing.b?.correction))
+    }
+  }
+
+  is_wholly_supplied = passage.a.visible().is_empty() or passage.b.visible().is_empty()
+  if is_wholly_supplied and not passage.is_omission() {
+    compared = [(first_correction(passage.a), first_correction(passage.b))]
+  }
+
+  compared.dedup()
+  compared.retain(((a, b)) => a != b)
+  compared.map(((a, b)) => Finding { kind: :correction, a: marks(a), b: marks(b) })
+}
+
+// A gap may hide a space, so this is none unless there's a letter of the reading on each side.
+fn break_before(reading: Reading, at: Size) -> Break? {
+  if at == (try reading.words.first()).start.visible { return none }
+
+  pair = reading.text.visible[at - 1..=at]
+  if pair.all(each => each.sign is :letter(_)) { pair[1].before } else { none }
+}
+
+// A line may end inside a word, so a line break is at odds with neither a space nor its absence.
+fn findings_about_spacing(passage: Passage) -> List<Finding> {
+  var compared = List<(Break?, Break?)>()
+  for column in passage.columns {
+    if column.step is :both {
+      compared.push(
+        (break_before(passage.a, column.start.a), break_before(passage.b, column.start.b))
+      )
+    }
+  }
+
+  if layers.same_letters(passage.a.supplied(), passage.b.supplied())
+      and signs(passage.a) == signs(passage.b) {
+    for i, each in passage.a.supplied() {
+      other = passage.b.supplied()[i]
+      compared.push((each.before, other.before))
+      compared.push((each.after, other.after))
+    }
+  }
+
+  compared.filter_map(pair => match pair {
+    (some(:space), some(:joined)) => Finding { kind: :spacing, a: "divides words", b: "joins them" }
+    (some(:joined), some(:space)) => Finding { kind: :spacing, a: "joins words", b: "divides them" }
+    else => none
+  })
+}
+
+// Each finding is given once, however often the passage shows it.
 pub fn findings(passage: Passage) -> List<Finding> {
-  findings_about_text(passage, facings_of(passage))
+  facings = facings_of(passage)
+  found = findings_about_text(passage, facings)
+    + findings_about_corrections(passage, facings)
+    + findings_about_spacing(passage)
+  Set.of(found).keys()
 }

@@ -1,3 +1,4 @@
+import ./markup
 import ./samples { Stroke, transcribe }
 
 fn all_findings(one: Str, other: Str) -> List<Finding> {
@@ -129,4 +130,62 @@ test "nothing conflicts just if some text fits both readings" (a: List<Piece>, b
 
 test "nobody disagrees with themselves" (strokes: List<Stroke>) {
   expect kinds(transcribe(strokes), transcribe(strokes)).is_empty()
+}
+
+test "corrections are compared apart from their letters" {
+  expect said("<del>non</del>", "non") == "correction: marks a deletion, marks no correction"
+  expect said("<add><del>a</del></add>", "<add>a</add>")
+    == "correction: marks a deleted addition, marks an addition"
+  expect kinds("<del>no</del>n", "<del>non</del>") == [:correction]
+  expect kinds("<del>uita</del>", "vita") == [:letters, :correction]
+  expect kinds("<del>a b c</del>", "<del>a c</del>") == [:letters]
+  expect kinds("<del><ex>et</ex></del>", "<ex>et</ex>") == [:correction]
+  expect kinds("<del>q</del><ex>ue</ex>", "<del>q<ex>ue</ex></del>").is_empty()
+}
+
+test "corrected text that only one scholar records is about the correction" {
+  expect said("<del>et</del> et", "et") == "correction: marks a deletion, has nothing"
+  expect kinds("a <del><gap/></del> b", "a b") == [:correction]
+  expect kinds(`<gap n="2"/>`, "<del>abcd</del>").has(:damage_conflict)
+}
+
+test "dividing words differently isn't misreading them" {
+  expect said("in nomine", "innomine") == "spacing: divides words, joins them"
+  expect said("q<ex>ue</ex>", "q <ex>ue</ex>") == "spacing: joins words, divides them"
+  expect kinds("<ex>con</ex> tra", "<ex>con</ex>tra") == [:spacing]
+}
+
+test "tags may cross lines differently" {
+  expect kinds("<del>non\nest</del>", "<del>non</del>\n<del>est</del>").is_empty()
+  expect kinds("<add>do\nmine</add>", "<add>domi</add>\r\n<add>ne</add>").is_empty()
+  expect kinds("d<ex>omi\nnus</ex> x", "d<ex>omi</ex>\n<ex>nus</ex> x").is_empty()
+  expect kinds("<ex>con</ex>\ntra", "<ex>con</ex>tra").is_empty()
+}
+
+// Starts a new line before each chosen token, closing the open tags and opening them again.
+fn with_line_breaks(text: Str, chosen: [u8]) -> Text {
+  tokens = markup.parse(text)
+  var broken = "", open = List<markup.Tag>()
+  for at, token in tokens {
+    if chosen.any(choice => Int(choice) % tokens.size == at) {
+      for tag in reverse open { broken.add("</{tag.name}>") }
+      broken.add("\n")
+      for tag in open { broken.add("<{tag.name}>") }
+    }
+
+    broken.add(token.spelling())
+    if token is :open(tag) { open.push(tag) }
+    if token is :close(_) { _ = open.pop() }
+  }
+
+  broken
+}
+
+test "no way of breaking lines is a disagreement" (
+  strokes: List<Stroke>,
+  a: List<u8>,
+  b: List<u8>,
+) {
+  text = transcribe(strokes)
+  expect said(with_line_breaks(text, a), with_line_breaks(text, b)) == ""
 }

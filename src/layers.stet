@@ -23,7 +23,13 @@ pub type Break = joined | space | line
 pub data Visible { sign: Sign, before: Break, correction: Correction }
 
 // `at` is the number of visible signs that come before this letter.
-pub data Supplied { letter: Text, at: Size, before: Break, correction: Correction }
+pub data Supplied {
+  letter: Text,
+  at: Size,
+  before: Break,
+  after: Break = :joined,
+  correction: Correction,
+}
 
 // A place in a transcription, as an index into each of its lists.
 pub data Place { token: Size, visible: Size, supplied: Size }
@@ -87,6 +93,10 @@ fn Separator.add_space(edit self, text: Str) {
   }
 
   if @since_letter is :joined { @since_letter = :space }
+  if edit @layers.supplied.last() is some(last) and last.at == @layers.visible.size {
+    last.after = @since_letter
+  }
+
   if @is_supplying { return }
 
   if @since_visible is :joined { @since_visible = :space }
@@ -118,7 +128,7 @@ fn Separator.add_token(edit self, take token: Token) {
 pub fn separate(text: Str) -> Layers {
   var separator = Separator {}
   for token in take markup.parse(text) { separator.add_token(token) }
-  separator.end_word()
+  separator.add_space("\n")  // The last line ends like any other.
   separator.layers
 }
 

@@ -17,6 +17,8 @@ pub fn Reading.visible(self) -> [Visible] {
 
 pub data Passage { a: Reading, b: Reading, columns: [Column] }
 
+pub fn Passage.is_omission(self) -> Bool { @a.words.is_empty() or @b.words.is_empty() }
+
 // How many columns, and how many words of each scholar, come before a cut.
 data Cut { a: Size, b: Size, column: Size }
 
