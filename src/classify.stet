@@ -30,6 +30,8 @@ fn facing_sign(reading: Reading, at: Size, advances: Bool) -> Visible? {
 
 // If the other scholar has the same correction beside `at`, they only differ about its letters.
 fn is_unrecorded(own: Visible, other: Reading, at: Size) -> Bool {
+  if other.visible().is_empty() and first_correction(other) == own.correction { return false }
+
   own.correction != Correction {}
     and [at - 1, at].all(beside => other.text.visible.get(beside)?.correction != own.correction)
 }
@@ -219,7 +221,7 @@ fn findings_about_corrections(passage: Passage, facings: [Facing]) -> List<Findi
 
   is_wholly_supplied = passage.a.visible().is_empty() or passage.b.visible().is_empty()
   if is_wholly_supplied and not passage.is_omission() {
-    compared = [(first_correction(passage.a), first_correction(passage.b))]
+    compared.push((first_correction(passage.a), first_correction(passage.b)))
   }
 
   compared.dedup()

@@ -146,6 +146,8 @@ test "corrections are compared apart from their letters" {
 test "corrected text that only one scholar records is about the correction" {
   expect said("<del>et</del> et", "et") == "correction: marks a deletion, has nothing"
   expect kinds("a <del><gap/></del> b", "a b") == [:correction]
+  expect kinds("<del><gap/></del><ex>um</ex>", "<ex>um</ex>").has(:correction)
+  expect kinds("<del><gap/><ex>um</ex></del>", "<del><ex>um</ex></del>") == [:damage_conflict]
   expect kinds(`<gap n="2"/>`, "<del>abcd</del>").has(:damage_conflict)
 }
 

@@ -3,12 +3,14 @@ import cli
 import io
 import scan
 import system
+import ./collate
 import ./layers { Layers }
 import ./report
 
 // Aligns two transcriptions of a manuscript. Their tags are <ex>supplied letters</ex>,
 // <del>deleted</del>, <add>added</add>, and <gap n="3"/>, <gap n="3-5"/> or <gap/>.
 type Command =
+  | compare(a: cli.File, b: cli.File)  // classify the disagreements of scholars A and B
   | layers(file: cli.File)  // show what's visible on the page, and what the editor supplied
 
 Command is cli.Cli
@@ -33,8 +35,16 @@ fn print(text: Str) {
   io.with_stdout(add => add(text)) catch e { fail Failure.write_failed("{e}") }
 }
 
+fn compare(file_a: cli.File, file_b: cli.File) {
+  a = read_transcription(file_a)
+  b = read_transcription(file_b)
+  verdicts = collate.verdicts(a, b)
+  print(report.of_comparison(a, b, collate.disagreements(verdicts)))
+}
+
 fn run(command: Command) {
   match command {
+    :compare(a, b) => compare(a, b)
     :layers(file) => print(report.of_layers(read_transcription(file)))
   }
 }

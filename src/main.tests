@@ -2,9 +2,10 @@
 import server/scenarios { CommandResult, run_command, start_command, write_file }
 
 const text_a = "d<ex>omi</ex>n<ex>u</ex>s <del>uita\nuia</del> <gap n=\"3\"/>\n"
+const text_b = "d<ex>omi</ex>n<ex>i</ex>s <del>vita</del>\r\n<del>via</del> est"
 
 fn with_tool(scene: fn()) {
-  files = [("a", text_a), ("empty", ""), ("broken", "a\n<del>b")]
+  files = [("a", text_a), ("b", text_b), ("empty", ""), ("broken", "a\n<del>b")]
   scenarios.run(main, autostart: false, files: files.map(x => (x.0, x.1.bytes)), scene)
 }
 
@@ -24,7 +25,47 @@ test "layers shows the page apart from the editor's letters" with scenarios {
     """
   with_tool(() => {
     expect run_command("layers a") == CommandResult { stdout: expected }
-    expect run_command("layers empty").stdout.ends_with("EDITOR\nNothing.\n")
+    expect run_command("layers empty").stdout.ends_with("EDITOR\nNone.\n")
+  })
+}
+
+test "compare counts and lists the disagreements" with scenarios {
+  expected = """
+    SUMMARY
+    letters            2
+    abbreviation       1
+    damage-compatible  1
+    damage-conflict    0
+    correction         0
+    spacing            0
+
+    DISAGREEMENTS
+    abbreviation: A supplies "u", B supplies "i"
+      A, line 1: d<ex>omi</ex>n<ex>u</ex>s
+      B, line 1: d<ex>omi</ex>n<ex>i</ex>s
+    letters: A reads "u", B reads "v"
+      A, line 1: <del>uita
+      B, line 1: <del>vita</del>
+    letters: A reads "u", B reads "v"
+      A, line 2: uia</del>
+      B, line 2: <del>via</del>
+    damage-compatible: A leaves a gap, B reads letters
+      A, line 2: <gap n="3"/>
+      B, line 2: est
+
+    """
+  with_tool(() => {
+    expect run_command("compare a b") == CommandResult { stdout: expected }
+    expect run_command("compare a a").stdout.ends_with("DISAGREEMENTS\nNone.\n")
+    expect run_command("compare a empty").stdout.contains("B, line 1: (nothing)")
+  })
+}
+
+test "a file's control characters don't reach the terminal" with scenarios {
+  with_tool(() => {
+    write_file("odd", "a\u{1b}[2J b\u{1b}[2J<ex>\u{1b}</ex>")
+    expect not run_command("compare a odd").stdout.contains("\u{1b}")
+    expect not run_command("layers odd").stdout.contains("\u{1b}")
   })
 }
 

@@ -1,6 +1,8 @@
 // What the command prints for people to read.
 import printf
 import unicode
+import ./classify { Finding, Kind }
+import ./collate { Disagreement, Span }
 import ./layers { Layers, Place }
 import ./markup
 
@@ -18,6 +20,10 @@ fn quote(text: Layers, start: Place, end: Place) -> Text {
   printable(lines.join(" | "))
 }
 
+fn section(title: Str, body: Str) -> Text {
+  if body.is_empty() { "{title}\nNone.\n" } else { "{title}\n{body}" }
+}
+
 pub fn of_layers(text: Layers) -> Text {
   var rows = List<List<Text>>()
   for word in text.words {
@@ -29,6 +35,44 @@ pub fn of_layers(text: Layers) -> Text {
   }
 
   page = text.page_text().lines().map(line => printable(line) + "\n").join("")
-  editorial = if rows.is_empty() { "Nothing.\n" } else { unicode.format_table(rows, []) }
-  "VISIBLE ON THE PAGE\n{page}\nSUPPLIED BY THE EDITOR\n{editorial}"
+  editorial = unicode.format_table(rows, [])
+  [section("VISIBLE ON THE PAGE", page), section("SUPPLIED BY THE EDITOR", editorial)].join("\n")
+}
+
+// Words that are missing are placed on the line of the word before them.
+fn line_of(text: Layers, span: Span) -> Int {
+  if span.start < span.end { return text.words[span.start].line }
+
+  if span.start == 0 { 1 } else { text.words[span.start - 1].line }
+}
+
+fn quote_words(text: Layers, span: Span) -> Text {
+  if span.start == span.end { return "(nothing)" }
+
+  quote(text, text.words[span.start].start, text.words[span.end - 1].end)
+}
+
+fn contrast(finding: Finding) -> Text { printable("A {finding.a}, B {finding.b}") }
+
+fn summary(disagreements: [Disagreement]) -> Text {
+  var rows = List<List<Text>>()
+  for kind in Kind.all {
+    rows.push([kind.label, "{disagreements.count(each => each.kind == kind)}"])
+  }
+
+  unicode.format_table(rows, [:left, :right])
+}
+
+fn entry(a: Layers, b: Layers, disagreement: Disagreement) -> Text {
+  "{disagreement.kind.label}: {disagreement.findings.map(contrast).join("; ")}\n"
+    + "  A, line {line_of(a, disagreement.a)}: {quote_words(a, disagreement.a)}\n"
+    + "  B, line {line_of(b, disagreement.b)}: {quote_words(b, disagreement.b)}\n"
+}
+
+pub fn of_comparison(a: Layers, b: Layers, disagreements: [Disagreement]) -> Text {
+  sections = [
+    section("SUMMARY", summary(disagreements)),
+    section("DISAGREEMENTS", disagreements.map(each => entry(a, b, each)).join("")),
+  ]
+  sections.join("\n")
 }

@@ -1,0 +1,50 @@
+// Compares two whole transcriptions, and lists their disagreements.
+import ./align
+import ./classify { Finding, Kind }
+import ./layers { Layers }
+import ./passages { Reading }
+
+// A range of one transcription's words, which may be empty.
+pub data Span { start: Size, end: Size }
+
+// What was found in one passage. There are no findings if the scholars agree.
+pub data Verdict { a: Span, b: Span, findings: List<Finding> }
+
+fn span_of(reading: Reading) -> Span {
+  Span { start: reading.first_word, end: reading.first_word + reading.words.size }
+}
+
+// Covers every word of both transcriptions, in order.
+pub fn verdicts(a: Layers, b: Layers) -> List<Verdict> {
+  columns = align.columns(a, b)
+  passages.divide(a, b, columns).map(passage => {
+    Verdict { a: span_of(passage.a), b: span_of(passage.b), findings: classify.findings(passage) }
+  })
+}
+
+// The findings of one kind at one place.
+pub data Disagreement { kind: Kind, a: Span, b: Span, findings: List<Finding> }
+
+fn Disagreement.runs_into(self, next: Disagreement) -> Bool {
+  @a.end == next.a.start and @b.end == next.b.start and @findings == next.findings
+}
+
+// A disputed correction is one disagreement, however many words it covers.
+pub fn disagreements(all: [Verdict]) -> List<Disagreement> {
+  var found = List<Disagreement>(), last_correction: Size? = none
+  for verdict in all {
+    for kind, findings in verdict.findings.group_by(finding => finding.kind) {
+      next = Disagreement { kind, a: verdict.a, b: verdict.b, findings }
+      if last_correction is some(at) and found[at].runs_into(next) {
+        found[at].a.end = next.a.end
+        found[at].b.end = next.b.end
+        continue
+      }
+
+      if kind is :correction { last_correction = found.size }
+      found.push(next)
+    }
+  }
+
+  found
+}
