@@ -39,6 +39,11 @@ test "compare counts and lists the disagreements" with scenarios {
     correction         0
     spacing            0
 
+    HABITS
+    2 times, letters: A reads "u", B reads "v"
+      <del>uita / <del>vita</del>
+      uia</del> / <del>via</del>
+
     DISAGREEMENTS
     abbreviation: A supplies "u", B supplies "i"
       A, line 1: d<ex>omi</ex>n<ex>u</ex>s

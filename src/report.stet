@@ -3,6 +3,7 @@ import printf
 import unicode
 import ./classify { Finding, Kind }
 import ./collate { Disagreement, Span }
+import ./habits { Habit }
 import ./layers { Layers, Place }
 import ./markup
 
@@ -69,9 +70,22 @@ fn entry(a: Layers, b: Layers, disagreement: Disagreement) -> Text {
     + "  B, line {line_of(b, disagreement.b)}: {quote_words(b, disagreement.b)}\n"
 }
 
+const examples_per_habit = 3
+
+fn habit_entry(a: Layers, b: Layers, habit: Habit) -> Text {
+  var text = "{habit.places.size} times, {habit.finding.kind.label}: {contrast(habit.finding)}\n"
+  examples = habit.places.map(place => "{quote_words(a, place.a)} / {quote_words(b, place.b)}")
+  for example in Set.of(examples).keys().first_items(examples_per_habit) {
+    text.add("  {example}\n")
+  }
+
+  text
+}
+
 pub fn of_comparison(a: Layers, b: Layers, disagreements: [Disagreement]) -> Text {
   sections = [
     section("SUMMARY", summary(disagreements)),
+    section("HABITS", habits.find(disagreements).map(each => habit_entry(a, b, each)).join("")),
     section("DISAGREEMENTS", disagreements.map(each => entry(a, b, each)).join("")),
   ]
   sections.join("\n")
