@@ -4,6 +4,7 @@ import io
 import scan
 import system
 import ./collate
+import ./combined { Scholar }
 import ./layers { Layers }
 import ./report
 
@@ -11,6 +12,7 @@ import ./report
 // <del>deleted</del>, <add>added</add>, and <gap n="3"/>, <gap n="3-5"/> or <gap/>.
 type Command =
   | compare(a: cli.File, b: cli.File)  // classify the disagreements of scholars A and B
+  | recover(combined: cli.File, scholar: Text)  // print the text of scholar A or B, exactly
   | layers(file: cli.File)  // show what's visible on the page, and what the editor supplied
 
 Command is cli.Cli
@@ -42,9 +44,17 @@ fn compare(file_a: cli.File, file_b: cli.File) {
   print(report.of_comparison(a, b, collate.disagreements(verdicts)))
 }
 
+fn recover(file: cli.File, name: Str) {
+  scholar =
+    Scholar.from_name(name.lower_ascii()) else fail Failure.unusable("the scholar has to be A or B")
+  text = read_text(file)
+  print(combined.recover(text, scholar) catch e { fail malformed(file, e) })
+}
+
 fn run(command: Command) {
   match command {
     :compare(a, b) => compare(a, b)
+    :recover(file, scholar) => recover(file, scholar)
     :layers(file) => print(report.of_layers(read_transcription(file)))
   }
 }

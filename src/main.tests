@@ -66,6 +66,16 @@ test "compare counts and lists the disagreements" with scenarios {
   })
 }
 
+test "recover prints one scholar's text, and adds nothing" with scenarios {
+  with_tool(() => {
+    write_file("both", `x <app type="letters"><rdg wit="A">u</rdg><rdg wit="B">v</rdg></app>`)
+    expect run_command("recover both A") == CommandResult { stdout: "x u" }
+    expect run_command("recover both b") == CommandResult { stdout: "x v" }
+    expect run_command("recover both C") == refusal(2, "the scholar has to be A or B")
+    expect run_command("recover broken A") == refusal(1, "broken:2:1: <del> is never closed")
+  })
+}
+
 test "a file's control characters don't reach the terminal" with scenarios {
   with_tool(() => {
     write_file("odd", "a\u{1b}[2J b\u{1b}[2J<ex>\u{1b}</ex>")

@@ -1,0 +1,34 @@
+fn app(a: Str, b: Str) -> Text {
+  "<app type=\"letters\"><rdg wit=\"A\">{a}</rdg><rdg wit=\"B\">{b}</rdg></app>"
+}
+
+test "each scholar gets the agreed text and their own readings" {
+  text = "<del>x {app("uita", "vita")}</del>\n"
+  expect recover(text, :a) == "<del>x uita</del>\n"
+  expect recover(text, :b) == "<del>x vita</del>\n"
+  expect write(parse(text)) == text
+}
+
+test "a continued tag is joined to the one before it" {
+  text = "<del>x</del>" + app(`<del continued="yes">y</del>`, "y")
+  expect recover(text, :a) == "<del>xy</del>"
+  expect recover(text, :b) == "<del>x</del>y"
+  expect recover(`<del>x</del> <del continued="yes">y</del>`, :a) == "<del>x</del> <del>y</del>"
+}
+
+test "a tag that crosses the edge of a reading is refused" {
+  expect recover(app("<del>a", "<del>b") + "</del>", :a) fails scan.ParseError {
+    message: "<del> is never closed",
+    ..,
+  }
+
+  expect recover("<del>" + app("a</del>", "b</del>"), :a) fails scan.ParseError {
+    message: "</del> closes nothing",
+    ..,
+  }
+}
+
+test "a dispute that's cut short is refused" {
+  text = app("a", "b")
+  expect recover(text[..each(1..text.size)], :a) fails scan.ParseError { .. }
+}
