@@ -7,6 +7,8 @@ import ./passages { Reading }
 // A range of one transcription's words, which may be empty.
 pub data Span { start: Size, end: Size }
 
+pub fn Span.is_empty(self) -> Bool { @start == @end }
+
 // What was found in one passage. There are no findings if the scholars agree.
 pub data Verdict { a: Span, b: Span, findings: List<Finding> }
 

@@ -42,13 +42,13 @@ pub fn of_layers(text: Layers) -> Text {
 
 // Words that are missing are placed on the line of the word before them.
 fn line_of(text: Layers, span: Span) -> Int {
-  if span.start < span.end { return text.words[span.start].line }
+  if not span.is_empty() { return text.words[span.start].line }
 
   if span.start == 0 { 1 } else { text.words[span.start - 1].line }
 }
 
 fn quote_words(text: Layers, span: Span) -> Text {
-  if span.start == span.end { return "(nothing)" }
+  if span.is_empty() { return "(nothing)" }
 
   quote(text, text.words[span.start].start, text.words[span.end - 1].end)
 }

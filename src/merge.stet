@@ -1,0 +1,60 @@
+// Writes the combined transcription of a comparison.
+import ./collate { Span, Verdict }
+import ./combined { Scholar }
+import ./layers { Layers }
+import ./markup { Token }
+import ./weave { Stretch }
+
+// Hands out one transcription's tokens in order.
+type Cursor { text: read Layers, at: Size = 0 }
+
+// The tokens from here to the start of a word, or to the end if there's no such word.
+fn Cursor.before_word(self, word: Size) -> List<Token> {
+  copy @text.tokens[@at..(@text.words.get(word)?.start else @text.end()).token]
+}
+
+fn Cursor.take_space(edit self, word: Size) -> List<Token> {
+  tokens = @before_word(word)
+  @at += tokens.size
+  tokens
+}
+
+fn Cursor.take_words(edit self, words: Span) -> List<Token> {
+  if words.is_empty() { return [] }
+
+  start = replace(edit @at, @text.words[words.end - 1].end.token)
+  copy @text.tokens[start..@at]
+}
+
+fn stretches_of(text_a: Layers, text_b: Layers, verdicts: [Verdict]) -> List<Stretch> {
+  var a = Cursor { text: text_a }, b = Cursor { text: text_b }, stretches = List<Stretch>()
+  for verdict in verdicts {
+    // Whoever omits words has one space to the other's two. It's shared with the first if they're
+    // alike, and otherwise left for the second.
+    is_omission = verdict.a.is_empty() or verdict.b.is_empty()
+    if not is_omission or a.before_word(verdict.a.start) == b.before_word(verdict.b.start) {
+      stretches.push(Stretch { a: a.take_space(verdict.a.start), b: b.take_space(verdict.b.start) })
+    }
+
+    kinds = verdict.findings.map(finding => finding.kind)
+    stretches.push(Stretch { a: a.take_words(verdict.a), b: b.take_words(verdict.b), kinds })
+  }
+
+  stretches.push(Stretch { a: a.take_space(text_a.words.size), b: b.take_space(text_b.words.size) })
+  stretches
+}
+
+fn gives_back(text: Str, scholar: Scholar, original: Layers) -> Bool {
+  recovered = combined.recover(text, scholar) catch _ { return false }
+  recovered == markup.spell(original.tokens)
+}
+
+// The text is read back, since a scholar may keep it in place of their own file.
+pub fn transcription(a: Layers, b: Layers, verdicts: [Verdict]) -> Text {
+  text = combined.write(weave.parts_of(stretches_of(a, b, verdicts)))
+  if not gives_back(text, :a, a) or not gives_back(text, :b, b) {
+    panic("the combined transcription doesn't give back both texts")
+  }
+
+  text
+}
