@@ -6,16 +6,22 @@ import system
 import ./collate
 import ./combined { Scholar }
 import ./layers { Layers }
+import ./merge
 import ./report
 
 // Aligns two transcriptions of a manuscript. Their tags are <ex>supplied letters</ex>,
 // <del>deleted</del>, <add>added</add>, and <gap n="3"/>, <gap n="3-5"/> or <gap/>.
 type Command =
-  | compare(a: cli.File, b: cli.File)  // classify the disagreements of scholars A and B
+  | compare(a: cli.File, b: cli.File, Compare)  // classify the disagreements of scholars A and B
   | recover(combined: cli.File, scholar: Text)  // print the text of scholar A or B, exactly
   | layers(file: cli.File)  // show what's visible on the page, and what the editor supplied
 
+data Compare {
+  out: cli.File?,  // write the combined transcription to this file
+}
+
 Command is cli.Cli
+Compare is cli.Cli { out as "-o --out FILE" }
 
 // Each case holds the message for the user.
 type Failure = malformed(Text) | unusable(Text) | write_failed(Text)
@@ -37,10 +43,27 @@ fn print(text: Str) {
   io.with_stdout(add => add(text)) catch e { fail Failure.write_failed("{e}") }
 }
 
-fn compare(file_a: cli.File, file_b: cli.File) {
+fn save_combined(text: Str, out: cli.File, file_a: cli.File, file_b: cli.File) {
+  is_input = (io.is_same_file(out.path(), file_a.path())
+      or io.is_same_file(out.path(), file_b.path())) catch e {
+    fail Failure.write_failed("{e}")
+  }
+
+  if is_input {
+    fail Failure.unusable("--out would overwrite one of the transcriptions")
+  }
+
+  io.save_or_print(out.path(), add => add(text)) catch e { fail Failure.write_failed("{e}") }
+}
+
+fn compare(file_a: cli.File, file_b: cli.File, options: Compare) {
   a = read_transcription(file_a)
   b = read_transcription(file_b)
   verdicts = collate.verdicts(a, b)
+  if options.out is some(out) {
+    save_combined(merge.transcription(a, b, verdicts), out, file_a, file_b)
+  }
+
   print(report.of_comparison(a, b, collate.disagreements(verdicts)))
 }
 
@@ -53,7 +76,7 @@ fn recover(file: cli.File, name: Str) {
 
 fn run(command: Command) {
   match command {
-    :compare(a, b) => compare(a, b)
+    :compare(a, b, options) => compare(a, b, options)
     :recover(file, scholar) => recover(file, scholar)
     :layers(file) => print(report.of_layers(read_transcription(file)))
   }

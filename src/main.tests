@@ -1,5 +1,7 @@
 // These tests run the real main on a simulated machine.
-import server/scenarios { CommandResult, run_command, start_command, write_file }
+import server/scenarios {
+  CommandResult, check_all_or_nothing, read_file, run_command, start_command, write_file,
+}
 
 const text_a = "d<ex>omi</ex>n<ex>u</ex>s <del>uita\nuia</del> <gap n=\"3\"/>\n"
 const text_b = "d<ex>omi</ex>n<ex>i</ex>s <del>vita</del>\r\n<del>via</del> est"
@@ -73,6 +75,40 @@ test "recover prints one scholar's text, and adds nothing" with scenarios {
     expect run_command("recover both b") == CommandResult { stdout: "x v" }
     expect run_command("recover both C") == refusal(2, "the scholar has to be A or B")
     expect run_command("recover broken A") == refusal(1, "broken:2:1: <del> is never closed")
+  })
+}
+
+test "compare writes a combined transcription that gives both texts back" with scenarios {
+  with_tool(() => {
+    expect run_command("compare a b --out both") == run_command("compare a b")
+    expect run_command("recover both A") == CommandResult { stdout: text_a }
+    expect run_command("recover both B") == CommandResult { stdout: text_b }
+  })
+}
+
+test "neither transcription is overwritten" with scenarios {
+  with_tool(() => {
+    for out in ["a", "./b"] {
+      expect run_command("compare a b -o {out}")
+        == refusal(2, "--out would overwrite one of the transcriptions")
+    }
+
+    expect read_file("a") == text_a and read_file("b") == text_b
+  })
+}
+
+test "nothing is written if a transcription is malformed or the folder is missing" with scenarios {
+  with_tool(() => {
+    expect run_command("compare a broken -o both").exit_code == 1
+    expect read_file("both") is none
+    expect run_command("compare a b -o nowhere/both").exit_code == 3
+  })
+}
+
+test "whatever fails, the combined file is the old one or the new one" with scenarios {
+  with_tool(() => {
+    write_file("both", "old")
+    check_all_or_nothing("compare a b -o both", reads: ["recover both A"])
   })
 }
 

@@ -22,6 +22,18 @@ printf 'd<ex>omi</ex>n<ex>u</ex>s <del>uita\r\nuia</del>' > a
 expect_exit 0 "$PROGRAM" layers a
 expect_text out 'dns <del>uita'
 
+printf 'd<ex>omi</ex>n<ex>i</ex>s <del>vita</del>\n<del>via</del>\n' > b
+expect_exit 0 "$PROGRAM" compare a b --out both
+expect_text out '2 times, letters: A reads "u", B reads "v"'
+expect_exit 0 "$PROGRAM" recover both A
+cmp a out
+expect_exit 0 "$PROGRAM" recover both B
+cmp b out
+
+ln -s a link
+expect_exit 2 "$PROGRAM" compare a b --out link
+expect_text err 'would overwrite'
+
 expect_exit 2 "$PROGRAM" layers missing
 expect_text err 'no such file or folder'
 
