@@ -1,5 +1,7 @@
 // Lines up the visible signs of two transcriptions at the least cost. Nothing that's compatible
-// costs as much as one conflict, so if two readings can be reconciled, they are.
+// costs as much as one conflict, so if two readings can be reconciled, they are. Long
+// texts are first cut at anchors, and then that holds for each piece.
+import ./anchors
 import ./layers { Correction, Layers, Loss, Sign }
 
 pub type Step = both | only_a | only_b
@@ -127,9 +129,13 @@ fn cheapest_steps(a: [Slot], b: [Slot]) -> List<Step> {
   steps
 }
 
+fn same_signs(a: [Slot], b: [Slot]) -> Bool {
+  a.size == b.size and every i in 0..a.size { a[i].id == b[i].id }
+}
+
 // Takes time and memory in proportion to the product of the sizes.
 fn cheapest_path(a: [Slot], b: [Slot]) -> List<Step> {
-  if a.map(slot => slot.id) == b.map(slot => slot.id) { return List.filled(a.size, Step.both) }
+  if same_signs(a, b) { return List.filled(a.size, Step.both) }
 
   steps = cheapest_steps(a, b)
   var path = List<Step>(), i = a.size, j = b.size
@@ -154,10 +160,46 @@ fn Alignment.follow(edit self, path: [Step]) {
   }
 }
 
-pub fn columns(text_a: Layers, text_b: Layers) -> List<Column> {
+// Texts of up to this many signs each are aligned in one piece, which takes 25 MB.
+const default_piece_size = 5_000
+
+// A piece may be longer on one side if it's short on the other, as when pages were skipped.
+fn is_affordable(a: [Slot], b: [Slot], piece_size: Size) -> Bool {
+  a.size * b.size <= piece_size * piece_size or min(a.size, b.size) <= piece_size / 50
+}
+
+// A stretch that's too long has no anchors, so it's repetitive or the texts are unrelated. It's
+// aligned through a sliding window, of which only the first half is trusted.
+fn Alignment.extend_to(edit self, a: [Slot], b: [Slot], piece_size: Size) {
+  window = piece_size / 5
+  while not is_affordable(a[@end.a..], b[@end.b..], piece_size) {
+    path = cheapest_path(a[@end.a..].first_items(window), b[@end.b..].first_items(window))
+    @follow(path[..path.size.ceil_div(2)])
+  }
+
+  @follow(cheapest_path(a[@end.a..], b[@end.b..]))
+}
+
+fn legible(all: [Slot]) -> List<Int?> {
+  all.map(slot => if slot.loss is none { slot.id } else { none })
+}
+
+pub fn columns(
+  text_a: Layers,
+  text_b: Layers,
+  piece_size: Size = default_piece_size,
+) -> List<Column> {
+  require piece_size >= 5
+
   var ids = Map<Sign, Int>(), alignment = Alignment {}
   a = slots(text_a, edit ids)
   b = slots(text_b, edit ids)
-  alignment.follow(cheapest_path(a, b))
+  if not is_affordable(a, b, piece_size) {
+    for anchor in anchors.find(legible(a), legible(b)) {
+      alignment.extend_to(a[..anchor.a], b[..anchor.b], piece_size)
+    }
+  }
+
+  alignment.extend_to(a, b, piece_size)
   alignment.columns
 }

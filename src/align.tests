@@ -1,3 +1,4 @@
+import random
 import ./samples { Stroke, transcribe }
 
 table mark(step: Step) -> Str {
@@ -17,7 +18,7 @@ test "the columns pass every sign of both texts, in order" (
   a = layers.separate(transcribe(one))
   b = layers.separate(transcribe(other))
   var reached = Point { a: 0, b: 0 }
-  for column in columns(a, b) {
+  for column in columns(a, b, each(5, 20, default_piece_size)) {
     expect column.start == reached
     reached = column.end()
   }
@@ -46,4 +47,45 @@ test "of a word written twice, the deleted copy is the one left over" {
 test "a gap takes the letters that fit it, even if they match what follows" {
   expect sketch(`<gap n="5"/> et x`, "et abc et x") == "========"
   expect sketch("<gap/> et x", "et abc et x") == "=bbb===="
+}
+
+fn prose(seed: u64, words: Int) -> Text {
+  var rng = random.new(seed), text = ""
+  for _ in 0..words {
+    for _ in 0..5 { text.push_char(Char(u8(97 + rng.below(26)))) }
+    text.add(" ")
+  }
+
+  text
+}
+
+fn expect_same_in_pieces(one: Str, other: Str) {
+  a = layers.separate(one)
+  b = layers.separate(other)
+  expect columns(a, b, piece_size: 100) == columns(a, b)
+}
+
+test "anchors carry the alignment over a long omission and a long gap" {
+  lost = each("", "<gap/> ", `<gap n="60"/> `)
+  expect_same_in_pieces(
+    "{prose(1, 20)}{lost}{prose(3, 20)}uita {prose(4, 20)}",
+    "{prose(1, 20)}{prose(2, 12)}{prose(3, 20)}vita {prose(4, 20)}",
+  )
+}
+
+test "a formula is no anchor when each scholar lost a different copy" {
+  formula = "in nomine patris et filii "
+  gap = `<gap n="21"/> `
+  expect_same_in_pieces(
+    "{prose(1, 20)}{gap}amen {formula}{prose(2, 20)}",
+    "{prose(1, 20)}{formula}amen {gap}{prose(2, 20)}",
+  )
+}
+
+test "a litany is aligned without anchors" {
+  refrain = "ora pro nobis ".repeat(10)
+  expect_same_in_pieces(
+    "{refrain}oro pro nobis {refrain}ora nobis {refrain}",
+    "ora pro nobis ".repeat(32),
+  )
 }
