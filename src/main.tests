@@ -112,6 +112,15 @@ test "whatever fails, the combined file is the old one or the new one" with scen
   })
 }
 
+test "the report abridges a long passage" with scenarios {
+  with_tool(() => {
+    write_file("long", "first {"word ".repeat(100)}last")
+    lines = run_command("compare long empty").stdout.lines().map(line => "{line}")
+    expect lines.all(line => line.size < 130)
+    expect lines.any(line => line.starts_with("  A, line 1: first word") and line.ends_with("last"))
+  })
+}
+
 test "a file's control characters don't reach the terminal" with scenarios {
   with_tool(() => {
     write_file("odd", "a\u{1b}[2J b\u{1b}[2J<ex>\u{1b}</ex>")

@@ -15,10 +15,20 @@ fn printable(line: Str) -> Text {
   printf.replace_control_chars(text)
 }
 
+const quote_edge = 40
+
+// Keeps both ends of a long quotation. The combined transcription has all of it.
+fn abridged(text: Str) -> Text {
+  letters = unicode.graphemes(text).list()
+  if letters.size <= 3 * quote_edge { return text }
+
+  "{letters.first_items(quote_edge).join("")} […] {letters.last_items(quote_edge).join("")}"
+}
+
 // Quotes part of a transcription on one line.
 fn quote(text: Layers, start: Place, end: Place) -> Text {
   lines = markup.spell(text.tokens[start.token..end.token]).lines().map(line => "{line.trim()}")
-  printable(lines.join(" | "))
+  printable(abridged(lines.join(" | ")))
 }
 
 fn section(title: Str, body: Str) -> Text {
@@ -53,7 +63,9 @@ fn quote_words(text: Layers, span: Span) -> Text {
   quote(text, text.words[span.start].start, text.words[span.end - 1].end)
 }
 
-fn contrast(finding: Finding) -> Text { printable("A {finding.a}, B {finding.b}") }
+fn contrast(finding: Finding) -> Text {
+  printable("A {abridged(finding.a)}, B {abridged(finding.b)}")
+}
 
 fn summary(disagreements: [Disagreement]) -> Text {
   var rows = List<List<Text>>()
