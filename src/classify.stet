@@ -69,11 +69,12 @@ data RunSide {
 
 fn side_of_a(run: [Facing]) -> RunSide {
   faces_gap = run.any(facing => is_lost(facing.b))
+  gap_is_read = run.any(facing => is_lost(facing.a) and facing.b is not none)
   var side = RunSide {}
   for facing in run {
     sign = facing.a?.sign else continue
     other = facing.b?.sign
-    if facing.is_lone_correction and not faces_gap { continue }
+    if facing.is_lone_correction and not faces_gap and not gap_is_read { continue }
 
     side.has_signs = true
     match sign {

@@ -82,6 +82,16 @@ test "a gap's length counts visible letters only" {
   expect kinds(`<gap n="7"/>`, "d<ex>omi</ex>n<ex>u</ex>s") == [:damage_conflict]
 }
 
+test "a gap still fits if the word beside it is read differently" {
+  expect kinds(`<gap n="3"/> abet`, "non habet") == [:damage_compatible, :letters]
+  expect kinds(`habe <gap n="3"/>`, "habet non") == [:letters, :damage_compatible]
+}
+
+test "a gap has to fit even if only its author marks it as deleted" {
+  expect kinds(`<del><gap n="3"/></del>`, "non") == [:damage_compatible, :correction]
+  expect kinds(`<del><gap n="5"/></del>`, "non")[0] == :damage_conflict
+}
+
 test "two gaps agree, are compatible or conflict" {
   expect kinds(`<gap n="3"/>`, `<gap n="3" />`).is_empty()
   expect kinds(`<gap n="3"/>`, each(`<gap n="2-4"/>`, "<gap/>")) == [:damage_compatible]

@@ -107,13 +107,13 @@ fn chosen_cuts(a: Layers, b: Layers, columns: [Column]) -> List<Cut> {
   is_damaged = disputed_damage(a, b, columns)
   var chosen = List<Cut>()
   for i, cut in cuts {
-    splits_omission =
-      0 < i < cuts.size - 1 and is_one_sided(cuts[i - 1], cut) and is_one_sided(cut, cuts[i + 1])
-    splits_gap = 0 < cut.column < columns.size
-      and is_damaged[cut.column - 1]
-      and is_damaged[cut.column]
-      and columns[cut.column - 1..=cut.column].any(column => column.step is not :both)
-    if not splits_omission and not splits_gap { chosen.push(cut) }
+    ends_omission = i > 0 and is_one_sided(cuts[i - 1], cut)
+    starts_omission = i + 1 < cuts.size and is_one_sided(cut, cuts[i + 1])
+    is_in_damage = is_damaged.get(cut.column - 1) == true and is_damaged.get(cut.column) == true
+    if ends_omission and starts_omission { continue }
+    if is_in_damage and (ends_omission or starts_omission) { continue }
+
+    chosen.push(cut)
   }
 
   chosen
