@@ -89,6 +89,26 @@ fn Part.reading(self, scholar: Scholar) -> [Piece] {
   }
 }
 
+// What `tokens` become when `pieces` are read after them.
+pub spec fn rejoined(tokens: [Token], pieces: [Piece]) -> [Token] {
+  last = pieces.last() else return tokens
+  before = rejoined(tokens, pieces[..pieces.size - 1])
+  match last {
+    :token(token) => before + [token]
+    :continued(tag) if before.last() == :close(tag) => before[..before.size - 1]
+    :continued(tag) => before + [Token.open(tag)]
+  }
+}
+
+pub spec fn recovered(parts: [Part], scholar: Scholar) -> [Token] {
+  last = parts.last() else return []
+  before = recovered(parts[..parts.size - 1], scholar)
+  match last {
+    :agreed(pieces) => rejoined(before, pieces)
+    :disputed(_, a, b) => rejoined(before, if scholar is :a { a } else { b })
+  }
+}
+
 // A continued tag cancels the closing tag before it. If an editor has put something between the
 // two, it's an ordinary opening tag.
 fn add_piece(edit tokens: List<Token>, piece: Piece) {
@@ -100,9 +120,18 @@ fn add_piece(edit tokens: List<Token>, piece: Piece) {
 }
 
 pub fn tokens_of(parts: [Part], scholar: Scholar) -> List<Token> {
+  claim result == recovered(parts, scholar)
+
   var tokens = List<Token>()
-  for each in parts {
-    for piece in each.reading(scholar) { add_piece(edit tokens, piece) }
+  for done, each in parts {
+    invariant tokens == recovered(parts[..done], scholar)
+
+    pieces = each.reading(scholar)
+    for at, piece in pieces {
+      invariant tokens == rejoined(recovered(parts[..done], scholar), pieces[..at])
+
+      add_piece(edit tokens, piece)
+    }
   }
 
   tokens

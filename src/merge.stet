@@ -3,7 +3,7 @@ import ./collate { Span, Verdict }
 import ./combined { Scholar }
 import ./layers { Layers }
 import ./markup { Token }
-import ./weave { Stretch }
+import ./weave { Stretch, written }
 
 // Hands out one transcription's tokens in order.
 type Cursor { text: read Layers, at: Size = 0 }
@@ -27,8 +27,17 @@ fn Cursor.take_words(edit self, words: Span) -> List<Token> {
 }
 
 fn stretches_of(text_a: Layers, text_b: Layers, verdicts: [Verdict]) -> List<Stretch> {
+  // However the texts were aligned, no token is lost, repeated or moved.
+  claim written(result, :a) == text_a.tokens
+  claim written(result, :b) == text_b.tokens
+
   var a = Cursor { text: text_a }, b = Cursor { text: text_b }, stretches = List<Stretch>()
   for verdict in verdicts {
+    invariant a.text.tokens == text_a.tokens and b.text.tokens == text_b.tokens
+    invariant a.text.words == text_a.words and b.text.words == text_b.words
+    invariant a.at <= text_a.tokens.size and written(stretches, :a) == text_a.tokens[..a.at]
+    invariant b.at <= text_b.tokens.size and written(stretches, :b) == text_b.tokens[..b.at]
+
     // Whoever omits words has one space to the other's two. It's shared with the first if they're
     // alike, and otherwise left for the second.
     is_omission = verdict.a.is_empty() or verdict.b.is_empty()

@@ -1,10 +1,16 @@
 // Weaves two transcriptions into one, wherever they're cut into stretches.
 import ./classify { Kind }
-import ./combined { Part, Piece }
+import ./combined { Part, Piece, Scholar, recovered, rejoined }
 import ./markup { Tag, Token }
+
+part proofs/weave
 
 // Corresponding tokens of the two scholars, and what they disagree about there.
 pub data Stretch { a: List<Token> = [], b: List<Token> = [], kinds: List<Kind> = [] }
+
+pub spec fn written(stretches: [Stretch], scholar: Scholar) -> [Token] {
+  stretches.flat_map(stretch => if scholar is :a { stretch.a } else { stretch.b })
+}
 
 // Returns the tags that are open after `tokens`, or none if one is closed out of turn.
 fn tags_after(before: [Tag], tokens: [Token]) -> List<Tag>? {
@@ -19,11 +25,23 @@ fn tags_after(before: [Tag], tokens: [Token]) -> List<Tag>? {
 
 fn is_self_contained(tokens: [Token]) -> Bool { tags_after([], tokens) is some([]) }
 
-fn plain(tokens: [Token]) -> List<Piece> { tokens.map(token => Piece.token(token)) }
+fn plain(tokens: [Token]) -> List<Piece> {
+  claim result == as_pieces(tokens)
 
-fn closing(open: [Tag]) -> List<Piece> { open.reversed().map(tag => Piece.token(:close(tag))) }
+  tokens.map(token => Piece.token(token))
+}
 
-fn continuing(open: [Tag]) -> List<Piece> { open.map(tag => Piece.continued(tag)) }
+fn closing(open: [Tag]) -> List<Piece> {
+  claim result == closers(open)
+
+  open.reversed().map(tag => Piece.token(:close(tag)))
+}
+
+fn continuing(open: [Tag]) -> List<Piece> {
+  claim result == continuers(open)
+
+  open.map(tag => Piece.continued(tag))
+}
 
 // A difference that's no disagreement, such as a line break, still has to be kept.
 fn label(kinds: [Kind]) -> Text {
@@ -34,28 +52,47 @@ fn label(kinds: [Kind]) -> Text {
 
 // Both scholars have the tags `before` open at the start, and `after` at the end. These stay open
 // around the dispute if they can. Otherwise they're interrupted at each of its edges.
-fn dispute(stretch: Stretch, before: [Tag], after: [Tag]) -> List<Part> {
-  if stretch.a.is_empty() and stretch.b.is_empty() { return [] }
+fn add_dispute(edit parts: List<Part>, stretch: Stretch, before: [Tag], after: [Tag]) {
+  claim recovered(parts, :a) == recovered(old parts, :a) + stretch.a
+  claim recovered(parts, :b) == recovered(old parts, :b) + stretch.b
+
+  if stretch.a.is_empty() and stretch.b.is_empty() { return }
 
   kinds = label(stretch.kinds)
   if is_self_contained(stretch.a) and is_self_contained(stretch.b) {
-    return [:disputed(kinds, plain(stretch.a), plain(stretch.b))]
+    proof plain_is_kept(recovered(parts, :a), stretch.a)
+    proof plain_is_kept(recovered(parts, :b), stretch.b)
+    parts.push(:disputed(kinds, plain(stretch.a), plain(stretch.b)))
+    return
   }
 
   a = continuing(before) + plain(stretch.a) + closing(after)
   b = continuing(before) + plain(stretch.b) + closing(after)
-  [:agreed(closing(before)), :disputed(kinds, a, b), :agreed(continuing(after))]
+  proof interruptions_cancel(recovered(parts, :a), before, stretch.a, after)
+  proof interruptions_cancel(recovered(parts, :b), before, stretch.b, after)
+  parts.push(:agreed(closing(before)))
+  parts.push(:disputed(kinds, a, b))
+  parts.push(:agreed(continuing(after)))
 }
 
 // A dispute lasts until the scholars have the same tags open, and write the same thing.
 pub fn parts_of(stretches: [Stretch]) -> List<Part> {
+  // Each scholar gets back exactly the tokens that they wrote.
+  claim recovered(result, :a) == written(stretches, :a)
+  claim recovered(result, :b) == written(stretches, :b)
+
   var parts = List<Part>(), pending = Stretch {}
   var open = List<Tag>(), open_a = List<Tag>(), open_b = List<Tag>()
-  for stretch in stretches {
+  for at, stretch in stretches {
+    invariant recovered(parts, :a) + pending.a == written(stretches[..at], :a)
+    invariant recovered(parts, :b) + pending.b == written(stretches[..at], :b)
+
     next_a = tags_after(open_a, stretch.a) else panic("A's tags were checked when they were read")
     next_b = tags_after(open_b, stretch.b) else panic("B's tags were checked when they were read")
     if open_a == open_b and stretch.a == stretch.b and stretch.kinds.is_empty() {
-      parts.append(dispute(pending, open, open_a))
+      add_dispute(edit parts, pending, open, open_a)
+      proof plain_is_kept(recovered(parts, :a), stretch.a)
+      proof plain_is_kept(recovered(parts, :b), stretch.a)
       parts.push(:agreed(plain(stretch.a)))
       pending = Stretch {}
       open = next_a
@@ -69,5 +106,6 @@ pub fn parts_of(stretches: [Stretch]) -> List<Part> {
     open_b = next_b
   }
 
-  parts + dispute(pending, open, open_a)
+  add_dispute(edit parts, pending, open, open_a)
+  parts
 }
