@@ -13,6 +13,31 @@ pub type Piece = token(Token) | continued(Tag)
 // `kinds` names what the dispute is about, with spaces between the names.
 pub type Part = agreed(List<Piece>) | disputed(kinds: Text, a: List<Piece>, b: List<Piece>)
 
+// The tags that are open after `pieces`, or none if one was closed out of turn.
+pub spec fn still_open(before: [Tag], pieces: [Piece]) -> [Tag]? {
+  last = pieces.last() else return before
+  open = try still_open(before, pieces[..pieces.size - 1])
+  match last {
+    :token(:open(tag)) | :continued(tag) => open + [tag]
+    :token(:close(tag)) => if open.last() == tag { open[..open.size - 1] } else { none }
+    :token(_) => open
+  }
+}
+
+pub spec fn is_balanced(pieces: [Piece]) -> Bool { still_open([], pieces) is some([]) }
+
+pub spec fn open_around(parts: [Part]) -> [Tag]? {
+  last = parts.last() else return some([])
+  open = try open_around(parts[..parts.size - 1])
+  match last {
+    :agreed(pieces) => still_open(open, pieces)
+    :disputed(_, a, b) => if is_balanced(a) and is_balanced(b) { open } else { none }
+  }
+}
+
+// Every tag is closed in its turn, and none crosses the edge of a reading.
+pub spec fn nests_properly(parts: [Part]) -> Bool { open_around(parts) is some([]) }
+
 fn Piece.spelling(self) -> Text {
   match self {
     :token(token) => token.spelling()

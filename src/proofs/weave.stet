@@ -1,7 +1,6 @@
 // Why interrupting the open tags around a dispute does no harm.
 part of weave
 
-spec fn as_pieces(tokens: [Token]) -> [Piece] { tokens.map(token => Piece.token(token)) }
 spec fn closers(open: [Tag]) -> [Piece] { open.reversed().map(tag => Piece.token(:close(tag))) }
 spec fn continuers(open: [Tag]) -> [Piece] { open.map(tag => Piece.continued(tag)) }
 
@@ -36,4 +35,50 @@ proof fn interruptions_cancel(earlier: [Token], before: [Tag], tokens: [Token], 
   continuing_undoes_closing(earlier, before)
   plain_is_kept(earlier, tokens)
   continuing_undoes_closing(earlier + tokens, after)
+}
+
+proof fn opens_in_turn(open: [Tag], first: [Piece], second: [Piece]) {
+  claim match still_open(open, first) {
+    some(between) => still_open(open, first + second) == still_open(between, second)
+    none => still_open(open, first + second) is none
+  }
+}
+
+proof fn tokens_open_in_turn(open: [Tag], first: [Token], second: [Token]) {
+  claim if still_open(open, as_pieces(first)) is some(between) {
+    still_open(open, as_pieces(first + second)) == still_open(between, as_pieces(second))
+  }
+
+  prove as_pieces(first + second) == as_pieces(first) + as_pieces(second)
+
+  opens_in_turn(open, as_pieces(first), as_pieces(second))
+}
+
+proof fn continuing_opens_all(open: [Tag]) { claim still_open([], continuers(open)) == open }
+
+proof fn closing_closes_all(open: [Tag]) {
+  claim still_open(open, closers(open)) is some([])
+  decreases open.size
+
+  if open.last() is some(tag) {
+    outer = open[..open.size - 1]
+    prove closers(open) == [Piece.token(:close(tag))] + closers(outer)
+    opens_in_turn(open, [Piece.token(:close(tag))], closers(outer))
+    closing_closes_all(outer)
+  }
+}
+
+proof fn interruptions_nest(before: [Tag], tokens: [Token], after: [Tag]) {
+  claim still_open(before, closers(before)) is some([])
+  claim still_open([], continuers(after)) == after
+  claim if still_open(before, as_pieces(tokens)) == after {
+    is_balanced(continuers(before) + as_pieces(tokens) + closers(after))
+  }
+
+  closing_closes_all(before)
+  closing_closes_all(after)
+  continuing_opens_all(before)
+  continuing_opens_all(after)
+  opens_in_turn([], continuers(before), as_pieces(tokens))
+  opens_in_turn([], continuers(before) + as_pieces(tokens), closers(after))
 }
