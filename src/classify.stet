@@ -213,6 +213,8 @@ fn first_correction(reading: Reading) -> Correction? {
 
 // The scribe only corrected what's visible, so supplied letters count only if nothing else does.
 fn findings_about_corrections(passage: Passage, facings: [Facing]) -> List<Finding> {
+  claim every finding in result { finding.kind is :correction }
+
   var compared = List<(Correction?, Correction?)>()
   for facing in facings {
     if facing.is_lone_correction or (facing.a is not none and facing.b is not none) {
@@ -240,6 +242,8 @@ fn break_before(reading: Reading, at: Size) -> Break? {
 
 // A line may end inside a word, so a line break is at odds with neither a space nor its absence.
 fn findings_about_spacing(passage: Passage) -> List<Finding> {
+  claim every finding in result { finding.kind is :spacing }
+
   var compared = List<(Break?, Break?)>()
   for column in passage.columns {
     if column.step is :both {
@@ -267,6 +271,12 @@ fn findings_about_spacing(passage: Passage) -> List<Finding> {
 
 // Each finding is given once, however often the passage shows it.
 pub fn findings(passage: Passage) -> List<Finding> {
+  // If both see the same signs, nothing that they supply makes it a misreading or damage.
+  claim if passage.a.visible().map(each => each.sign)
+      == passage.b.visible().map(each => each.sign) {
+    every finding in result { finding.kind is :abbreviation | :correction | :spacing }
+  }
+
   facings = facings_of(passage)
   found = findings_about_text(passage, facings)
     + findings_about_corrections(passage, facings)
