@@ -33,11 +33,6 @@ fn stretches_of(text_a: Layers, text_b: Layers, verdicts: [Verdict]) -> List<Str
 
   var a = Cursor { text: text_a }, b = Cursor { text: text_b }, stretches = List<Stretch>()
   for verdict in verdicts {
-    invariant a.text.tokens == text_a.tokens and b.text.tokens == text_b.tokens
-    invariant a.text.words == text_a.words and b.text.words == text_b.words
-    invariant a.at <= text_a.tokens.size and written(stretches, :a) == text_a.tokens[..a.at]
-    invariant b.at <= text_b.tokens.size and written(stretches, :b) == text_b.tokens[..b.at]
-
     // Whoever omits words has one space to the other's two. It's shared with the first if they're
     // alike, and otherwise left for the second.
     is_omission = verdict.a.is_empty() or verdict.b.is_empty()

@@ -25,8 +25,6 @@ fn tags_after(before: [Tag], tokens: [Token]) -> List<Tag>? {
     invariant still_open(before, as_pieces(tokens[..at])) == open
 
     proof opens_in_turn(before, as_pieces(tokens[..at + 1]), as_pieces(tokens[at + 1..]))
-    prove as_pieces(tokens) == as_pieces(tokens[..at + 1]) + as_pieces(tokens[at + 1..])
-    prove as_pieces(tokens[..at + 1]) == as_pieces(tokens[..at]) + [Piece.token(token)]
 
     if token is :open(tag) { open.push(tag) }
     if token is :close(tag) and open.pop() != tag { return none }

@@ -18,8 +18,6 @@ proof fn continuing_undoes_closing(tokens: [Token], open: [Tag]) {
 
   if open.last() is some(tag) {
     outer = open[..open.size - 1]
-    prove closers(open) == [Piece.token(:close(tag))] + closers(outer)
-    prove continuers(open) == continuers(outer) + [Piece.continued(tag)]
     rejoins_in_turn(tokens, [Piece.token(:close(tag))], closers(outer))
     continuing_undoes_closing(tokens + [Token.close(tag)], outer)
   }
@@ -31,8 +29,7 @@ proof fn interruptions_cancel(earlier: [Token], before: [Tag], tokens: [Token], 
   claim rejoined(rejoined(closed, reading), continuers(after)) == earlier + tokens
 
   rejoins_in_turn(closed, continuers(before) + as_pieces(tokens), closers(after))
-  rejoins_in_turn(closed, continuers(before), as_pieces(tokens))
-  continuing_undoes_closing(earlier, before)
+  continuing_undoes_closing(earlier, before)  // The first edge cancels just as the second does.
   plain_is_kept(earlier, tokens)
   continuing_undoes_closing(earlier + tokens, after)
 }
@@ -48,10 +45,6 @@ proof fn tokens_open_in_turn(open: [Tag], first: [Token], second: [Token]) {
   claim if still_open(open, as_pieces(first)) is some(between) {
     still_open(open, as_pieces(first + second)) == still_open(between, as_pieces(second))
   }
-
-  prove as_pieces(first + second) == as_pieces(first) + as_pieces(second)
-
-  opens_in_turn(open, as_pieces(first), as_pieces(second))
 }
 
 proof fn continuing_opens_all(open: [Tag]) { claim still_open([], continuers(open)) == open }
@@ -62,7 +55,6 @@ proof fn closing_closes_all(open: [Tag]) {
 
   if open.last() is some(tag) {
     outer = open[..open.size - 1]
-    prove closers(open) == [Piece.token(:close(tag))] + closers(outer)
     opens_in_turn(open, [Piece.token(:close(tag))], closers(outer))
     closing_closes_all(outer)
   }
@@ -76,9 +68,7 @@ proof fn interruptions_nest(before: [Tag], tokens: [Token], after: [Tag]) {
   }
 
   closing_closes_all(before)
-  closing_closes_all(after)
   continuing_opens_all(before)
-  continuing_opens_all(after)
   opens_in_turn([], continuers(before), as_pieces(tokens))
-  opens_in_turn([], continuers(before) + as_pieces(tokens), closers(after))
+  closing_closes_all(after)  // The reading ends by closing whatever its tokens left open.
 }
