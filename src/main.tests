@@ -68,6 +68,138 @@ test "compare counts and lists the disagreements" with scenarios {
   })
 }
 
+// The summary's counts, and then the rest of the report.
+fn compared(a: Str, b: Str) -> (List<Int>, Text) {
+  write_file("a", "{a}\n")
+  write_file("b", "{b}\n")
+  result = run_command("compare a b --out both")
+  expect result.exit_code == 0
+  expect run_command("recover both A") == CommandResult { stdout: "{a}\n" }
+  expect run_command("recover both B") == CommandResult { stdout: "{b}\n" }
+
+  (summary, rest) = result.stdout.cut_text("\n\n")
+  counts = summary.words().filter_map(word => word.to_int())
+  (counts, "{(rest else "").trim_end()}")
+}
+
+test "a misreading between two gaps is reported, and only it is disputed" with scenarios {
+  expected = """
+    HABITS
+    None.
+
+    DISAGREEMENTS
+    letters: A reads "x", B reads "v"
+      A, line 1: xii
+      B, line 1: vii
+    """
+  spot = `<app type="letters"><rdg wit="A">xii</rdg><rdg wit="B">vii</rdg></app>`
+  (before, after) = each(
+    ("Sciant <gap/> quod ego Iohannes dedi", "acras terre in <gap/> cum pertinenciis"),
+    (`ego <gap n="3-20"/> dedi`, `acras in <gap n="3-20"/> cum suis`),
+  )
+  with_tool(() => {
+    expect compared("{before} xii {after}", "{before} vii {after}")
+      == ([1, 0, 0, 0, 0, 0], expected)
+    expect read_file("both") == "{before} {spot} {after}\n"
+  })
+}
+
+test "a misreading is reported between gaps at different places" with scenarios {
+  a = "Sciant <gap/> quod ego Iohannes dedi xii acras terre in Burton cum pertinenciis"
+  b = "Sciant presentes quod ego Iohannes dedi vii acras terre in <gap/> cum pertinenciis"
+  expected = """
+    HABITS
+    None.
+
+    DISAGREEMENTS
+    damage-compatible: A leaves a gap, B reads letters
+      A, line 1: <gap/>
+      B, line 1: presentes
+    letters: A reads "x", B reads "v"
+      A, line 1: xii
+      B, line 1: vii
+    damage-compatible: A reads letters, B leaves a gap
+      A, line 1: Burton
+      B, line 1: <gap/>
+    """
+  with_tool(() => { expect compared(a, b) == ([1, 0, 2, 0, 0, 0], expected) })
+}
+
+test "expansions, ill-fitting gaps and habits are reported between two gaps" with scenarios {
+  a = """
+    In nomine <gap/> amen. Nouerint omnes fideles
+    quod ego p<ex>rae</ex>dictus Iohannes dedi deo
+    et ecclesie <gap n="2"/> acras terre in uilla
+    de Burton cum pertinenciis suis.
+    """
+  b = """
+    In nomine domini amen. Noverint omnes fideles
+    quod ego p<ex>re</ex>dictus Iohannes dedi deo
+    et ecclesie quinque acras terre in villa
+    de Burton cum <gap/> suis.
+    """
+  expected = """
+    HABITS
+    2 times, letters: A reads "u", B reads "v"
+      Nouerint / Noverint
+      uilla / villa
+
+    DISAGREEMENTS
+    damage-compatible: A leaves a gap, B reads letters
+      A, line 1: <gap/>
+      B, line 1: domini
+    letters: A reads "u", B reads "v"
+      A, line 1: Nouerint
+      B, line 1: Noverint
+    abbreviation: A supplies "rae", B supplies "re"
+      A, line 2: p<ex>rae</ex>dictus
+      B, line 2: p<ex>re</ex>dictus
+    damage-conflict: A leaves a gap, B reads more than fits
+      A, line 3: <gap n="2"/>
+      B, line 3: quinque
+    letters: A reads "u", B reads "v"
+      A, line 3: uilla
+      B, line 3: villa
+    damage-compatible: A reads letters, B leaves a gap
+      A, line 4: pertinenciis
+      B, line 4: <gap/>
+    """
+  with_tool(() => { expect compared(a, b) == ([2, 1, 2, 1, 0, 0], expected) })
+}
+
+test "gaps that overlap stay compatible" with scenarios {
+  a = "ego <gap/> acras in Burton cum suis"
+  b = "ego Iohannes dedi <gap/> cum suis"
+  expected = """
+    HABITS
+    None.
+
+    DISAGREEMENTS
+    damage-compatible: A leaves a gap, B reads letters
+      A, line 1: <gap/>
+      B, line 1: Iohannes dedi
+    damage-compatible: A reads letters, B leaves a gap
+      A, line 1: acras in Burton
+      B, line 1: <gap/>
+    """
+  with_tool(() => { expect compared(a, b) == ([0, 0, 2, 0, 0, 0], expected) })
+}
+
+test "one gap is compatible with a long reading" with scenarios {
+  a = "ego Iohannes dedi sex acras in Burton cum suis"
+  b = "ego <gap/> suis"
+  expected = """
+    HABITS
+    None.
+
+    DISAGREEMENTS
+    damage-compatible: A reads letters, B leaves a gap
+      A, line 1: Iohannes dedi sex acras in Burton cum
+      B, line 1: <gap/>
+    """
+  with_tool(() => { expect compared(a, b) == ([0, 0, 1, 0, 0, 0], expected) })
+}
+
 test "recover prints one scholar's text, and adds nothing" with scenarios {
   with_tool(() => {
     write_file("both", `x <app type="letters"><rdg wit="A">u</rdg><rdg wit="B">v</rdg></app>`)
