@@ -1,5 +1,4 @@
-import random
-import ./samples { Stroke, transcribe }
+import ./samples { Stroke, prose, transcribe }
 
 table mark(step: Step) -> Str {
   :both   => "="
@@ -47,16 +46,6 @@ test "of a word written twice, the deleted copy is the one left over" {
 test "a gap takes the letters that fit it, even if they match what follows" {
   expect sketch(`<gap n="5"/> et x`, "et abc et x") == "========"
   expect sketch("<gap/> et x", "et abc et x") == "=bbb===="
-}
-
-fn prose(seed: u64, words: Int) -> Text {
-  var rng = random.new(seed), text = ""
-  for _ in 0..words {
-    for _ in 0..5 { text.push_char(Char(u8(97 + rng.below(26)))) }
-    text.add(" ")
-  }
-
-  text
 }
 
 fn expect_same_in_pieces(one: Str, other: Str) {

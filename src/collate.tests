@@ -1,4 +1,4 @@
-import ./samples { Stroke, transcribe }
+import ./samples { Stroke, prose, transcribe }
 
 fn listed(a: Str, b: Str) -> List<Text> {
   found = disagreements(verdicts(layers.separate(a), layers.separate(b)))
@@ -28,4 +28,53 @@ test "no change to a sign, a correction or an expansion goes unreported" (
     == b.visible.map(each => (each.sign, each.correction))
   expect a.supplied.map(each => (each.letter, each.at))
     == b.supplied.map(each => (each.letter, each.at))
+}
+
+// What the two scholars may have at one place on a page, and how that has to be reported.
+table Spot    | a: Str                      | b: Str                  | kinds: Str {
+  misread     | "xii"                       | "vii"                   | "letters"
+  respelled   | "uilla"                     | "villa"                 | "letters"
+  omitted     | "non"                       | ""                      | "letters"
+  skipped     | "de me et meis"             | ""                      | "letters"
+  expanded    | "p<ex>rae</ex>ter"          | "p<ex>re</ex>ter"       | "abbreviation"
+  written_out | "d<ex>omi</ex>n<ex>u</ex>s" | "dominus"               | "abbreviation"
+  deleted     | "<del>nunc</del>"           | "nunc"                  | "correction"
+  divided     | "in super"                  | "insuper"               | "spacing"
+  same_gap    | "<gap/>"                    | "<gap/>"                | ""
+  same_range  | `<gap n="3-40"/>`           | `<gap n="3-40"/>`       | ""
+  gap         | "<gap/>"                    | "Ricardo clerico"       | "damage-compatible"
+  ranged_gap  | `<gap n="3-40"/>`           | "Burton"                | "damage-compatible"
+  gap_in_word | "gl<gap/>a"                 | "gloria"                | "damage-compatible"
+  short_gap   | `<gap n="2"/>`              | "quinque"               | "damage-conflict"
+  long_gap    | `<gap n="9"/>`              | "deo"                   | "damage-conflict"
+  overlap     | "<gap/> bosco prato"        | "molendino aqua <gap/>" | "damage-compatible damage-compatible"
+  after_gap   | "<gap/> sex"                | "<gap/> quinque"        | "letters"
+  before_gap  | "duo <gap/>"                | "tres <gap/>"           | "letters"
+}
+
+// The disagreements that a text has, each with its findings and the number of words in dispute.
+fn reported(one: Str, other: Str) -> List<(Kind, List<Finding>, Int, Int)> {
+  found = disagreements(verdicts(layers.separate(one), layers.separate(other)))
+  found.map(
+    each => (each.kind, each.findings, each.a.end - each.a.start, each.b.end - each.b.start)
+  )
+}
+
+test "whatever gaps are elsewhere on the page, each spot is reported as it would be alone" (
+  page: List<(Spot, Bool)>,
+) {
+  var a = prose(0, 3), b = prose(0, 3), alone = reported("", "")
+  for i, (spot, is_swapped) in page {
+    (in_a, in_b) = if is_swapped { (spot.b, spot.a) } else { (spot.a, spot.b) }
+    before = prose(u64(i), 3)
+    after = prose(u64(i + 1), 3)
+    here = reported("{before}{in_a} {after}", "{before}{in_b} {after}")
+    expect here.map(each => each.0.label).join(" ") == spot.kinds
+
+    alone.append(here)
+    a.add("{in_a} {after}")
+    b.add("{in_b} {after}")
+  }
+
+  expect reported(a, b) == alone
 }

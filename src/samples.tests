@@ -1,4 +1,5 @@
 // Generated transcriptions. They have few letters, so that two of them often nearly agree.
+import random
 
 pub table Stroke | text: Str {
   a              | "a"
@@ -29,5 +30,16 @@ pub fn transcribe(strokes: [Stroke]) -> Text {
   }
 
   for tag in reverse open { text.add("</{tag.name}>") }
+  text
+}
+
+// Words that are all unlike each other, each followed by a space.
+pub fn prose(seed: u64, words: Int) -> Text {
+  var rng = random.new(seed), text = ""
+  for _ in 0..words {
+    for _ in 0..5 { text.push_char(Char(u8(97 + rng.below(26)))) }
+    text.add(" ")
+  }
+
   text
 }
