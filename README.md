@@ -37,6 +37,14 @@ It's UTF-8 text. Tags may cross lines, and have to nest. Write a literal `<` as 
 | `correction` | differ on what the scribe deleted or added. |
 | `spacing` | divide the words differently. |
 
+## Between two gaps
+If A leaves a gap before a passage and B leaves one after it, each gap could be hiding what the other scholar read. The rule is that **a passage is compared like any other if more than half of its words are the same.** Otherwise the gaps are taken to overlap, and are compatible. Words are the same if at most one letter in four differs, or if they're spelled out alike, and a run of words that one scholar skips counts as three at most. Where only one scholar leaves gaps, a reading that fits them all stays compatible.
+
+The rule has limits, since the texts can't always show what happened:
+- A misreading goes unreported in a passage that's half different or more, such as `<gap/> dedi xii <gap/>` against `<gap/> dedi vii <gap/>`. The whole passage is listed as `damage-compatible`. Text without spaces is judged a line at a time.
+- If the gaps do overlap, and the words facing them happen to be mostly the same, those words are compared.
+- A gap that fits isn't made into a conflict for the sake of a single word. Nor is it for fewer than about ten words a gap, if the gaps also fit around other shared words, as when each scholar lost a different copy of a formula.
+
 ## The combined transcription
 Agreed text appears once, and each disputed spot has both readings:
 
@@ -52,4 +60,4 @@ A spot of type `layout` is no disagreement. It keeps a difference in line breaks
 
 **Checked on every run:** the first two proofs are about the texts as they're held in memory. So before the combined file is saved, its text is read back, and has to nest and give back both transcriptions as they were read.
 
-**Only tested:** that reading a transcription keeps every byte; the alignment; that gaps are compatible with just the readings that fit (against a slow model); that line breaks make no disagreement and real differences do; the other classifications; the habits; and that `--out` never replaces an input or leaves half a file. One test plants 20,000 differences in a book of 200,000 words, which takes about 3 seconds to compare. Unrelated or wholly repetitive texts are some 20 times slower.
+**Only tested:** that reading a transcription keeps every byte; the alignment; that gaps are compatible with just the readings that fit (against a slow model); that gaps elsewhere on a page hide no disagreement (on generated pages and books); that line breaks make no disagreement and real differences do; the other classifications; the habits; and that `--out` never replaces an input or leaves half a file. One test plants 20,000 differences in a book of 200,000 words, which takes about 3 seconds to compare. Unrelated or wholly repetitive texts are some 20 times slower, and unrelated ones with many gaps up to four times slower again.

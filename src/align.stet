@@ -1,8 +1,10 @@
 // Lines up the visible signs of two transcriptions at the least cost. Nothing that's compatible
-// costs as much as one conflict, so if two readings can be reconciled, they are. Long
-// texts are first cut at anchors, and then that holds for each piece.
+// costs as much as one conflict, so the cheapest alignment reconciles two readings if it can. Where
+// that lets gaps hide what both scholars read, uncover.stet overrules it. Long texts are first cut
+// at anchors, and then each piece is aligned by itself.
 import ./anchors
 import ./layers { Correction, Layers, Loss, Sign }
+import ./uncover
 
 pub type Step = both | only_a | only_b
 
@@ -19,12 +21,25 @@ pub fn Column.end(self) -> Point {
 }
 
 // What comes just before a sign, which says how likely it is that text was left out there.
-type Seam = word_start | expansion | mid_word
+pub type Seam = word_start | expansion | mid_word
 
 // A visible sign, in a form that's quick to compare. Equal signs have equal ids.
-data Slot { id: Int, loss: Loss?, seam: Seam, touches_gap: Bool, correction: Correction }
+pub data Slot {
+  id: Int,
+  loss: Loss?,
+  seam: Seam,
+  touches_gap: Bool,
+  correction: Correction,
+  spelling: Int = 0,  // If it starts a word, this is the id of that word as it's spelled out.
+}
 
-fn slots(text: Layers, edit ids: Map<Sign, Int>) -> List<Slot> {
+pub fn Slot.is_lost(self) -> Bool { @loss is not none }
+
+pub fn Slot.starts_word(self) -> Bool { @seam is :word_start }
+
+pub fn has_gap(all: [Slot]) -> Bool { all.any(slot => slot.is_lost()) }
+
+fn slots(text: Layers, edit ids: Map<Sign, Int>, edit spellings: Map<Text, Int>) -> List<Slot> {
   var found = List<Slot>()
   for each in text.visible {
     next_id = ids.size
@@ -37,6 +52,13 @@ fn slots(text: Layers, edit ids: Map<Sign, Int>) -> List<Slot> {
 
   for each in text.supplied {
     if edit found.get(each.at) is some(slot) and slot.seam is :mid_word { slot.seam = :expansion }
+  }
+
+  for word in text.words {
+    if word.start.visible == word.end.visible { continue }
+
+    next_id = spellings.size
+    found[word.start.visible].spelling = spellings.get_or_insert(text.spelled_out(word), next_id)
   }
 
   found
@@ -87,6 +109,20 @@ fn cost_to_start(next: Slot?) -> Int {
   if next?.touches_gap == true { return tie_break }
 
   if next?.seam is none | some(:word_start) { 2 * tie_break } else { 3 * tie_break }
+}
+
+pub fn Column.agrees(self, a: [Slot], b: [Slot]) -> Bool {
+  @step is :both and a[@start.a].id == b[@start.b].id
+}
+
+pub fn Column.is_conflict(self, a: [Slot], b: [Slot]) -> Bool {
+  cost = match @step {
+    :both => cost_together(a[@start.a], b[@start.b])
+    :only_a => cost_alone(a[@start.a], b.get(@start.b))
+    :only_b => cost_alone(b[@start.b], a.get(@start.a))
+  }
+
+  cost >= conflict
 }
 
 // For each point, row by row, returns the last step of the cheapest way to reach it.
@@ -164,20 +200,33 @@ fn Alignment.follow(edit self, path: [Step]) {
 const default_piece_size = 5_000
 
 // A piece may be longer on one side if it's short on the other, as when pages were skipped.
-fn is_affordable(a: [Slot], b: [Slot], piece_size: Size) -> Bool {
-  a.size * b.size <= piece_size * piece_size or min(a.size, b.size) <= piece_size / 50
+pub fn is_affordable(a: Size, b: Size, piece_size: Size) -> Bool {
+  a * b <= piece_size * piece_size or min(a, b) <= piece_size / 50
 }
 
-// A stretch that's too long has no anchors, so it's repetitive or the texts are unrelated. It's
-// aligned through a sliding window, of which only the first half is trusted.
-fn Alignment.extend_to(edit self, a: [Slot], b: [Slot], piece_size: Size) {
+// Aligns all that follows `start`. A stretch that's too long has no anchors, so it's repetitive or
+// the texts are unrelated. It goes through a sliding window, of which only the first half is
+// trusted.
+pub fn cheapest_columns(
+  a: [Slot],
+  b: [Slot],
+  piece_size: Size = default_piece_size,
+  start: Point = Point { a: 0, b: 0 },
+) -> List<Column> {
   window = piece_size / 5
-  while not is_affordable(a[@end.a..], b[@end.b..], piece_size) {
-    path = cheapest_path(a[@end.a..].first_items(window), b[@end.b..].first_items(window))
-    @follow(path[..path.size.ceil_div(2)])
+  var done = Alignment { end: start }
+  while not is_affordable(a.size - done.end.a, b.size - done.end.b, piece_size) {
+    path = cheapest_path(a[done.end.a..].first_items(window), b[done.end.b..].first_items(window))
+    done.follow(path[..path.size.ceil_div(2)])
   }
 
-  @follow(cheapest_path(a[@end.a..], b[@end.b..]))
+  done.follow(cheapest_path(a[done.end.a..], b[done.end.b..]))
+  done.columns
+}
+
+fn Alignment.extend_to(edit self, a: [Slot], b: [Slot], piece_size: Size) {
+  stretch = uncover.columns(a[@end.a..], b[@end.b..], piece_size)
+  @follow(stretch.map(column => column.step))
 }
 
 fn legible(all: [Slot]) -> List<Int?> {
@@ -191,10 +240,10 @@ pub fn columns(
 ) -> List<Column> {
   require piece_size >= 5
 
-  var ids = Map<Sign, Int>(), alignment = Alignment {}
-  a = slots(text_a, edit ids)
-  b = slots(text_b, edit ids)
-  if not is_affordable(a, b, piece_size) {
+  var ids = Map<Sign, Int>(), spellings = Map<Text, Int>(), alignment = Alignment {}
+  a = slots(text_a, edit ids, edit spellings)
+  b = slots(text_b, edit ids, edit spellings)
+  if not is_affordable(a.size, b.size, piece_size) {
     for anchor in anchors.find(legible(a), legible(b)) {
       alignment.extend_to(a[..anchor.a], b[..anchor.b], piece_size)
     }

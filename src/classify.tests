@@ -131,10 +131,45 @@ fn can_reconcile(a: Str, b: Str) -> Bool {
   reached.has((a.size, b.size))
 }
 
-test "nothing conflicts just if some text fits both readings" (a: List<Piece>, b: List<Piece>) {
+// How many letters have to be changed, added or dropped to turn one word into the other.
+fn distance(a: Str, b: Str) -> Int {
+  var row = List.filled_by(b.size + 1, j => j)
+  for x in a.bytes {
+    above = copy row
+    row[0] += 1
+    for j, y in b.bytes {
+      row[j + 1] = min(above[j] + if x == y { 0 } else { 1 }, min(above[j + 1], row[j]) + 1)
+    }
+  }
+
+  row[b.size]
+}
+
+fn Piece.is_gap(self) -> Bool { self is :exact | :ranged | :unknown }
+
+fn words_in(pieces: [Piece]) -> List<Text> {
+  text = pieces.map(piece => if piece.is_gap() { " " } else { piece.text }).join("")
+  text.words().map(word => "{word}")
+}
+
+// Whether both have the same word, after a gap in the first text and before a gap in the second.
+fn share_word_between_gaps(first: [Piece], second: [Piece]) -> Bool {
+  opening = first.find_where(piece => piece.is_gap()) else return false
+  closing = second.find_last_where(piece => piece.is_gap()) else return false
+  words_in(first[opening..]).any(x => {
+    words_in(second[..closing]).any(y => 4 * distance(x, y) <= max(x.size, y.size))
+  })
+}
+
+test "nothing conflicts just if some text fits both, unless words between gaps are shared" (
+  a: List<Piece>,
+  b: List<Piece>,
+) {
   found = kinds(a.map(piece => piece.text).join(""), b.map(piece => piece.text).join(""))
   fits =
     can_reconcile(a.map(piece => piece.pattern).join(""), b.map(piece => piece.pattern).join(""))
+  if fits and (share_word_between_gaps(a, b) or share_word_between_gaps(b, a)) { return }
+
   expect found.any(kind => kind is :letters | :damage_conflict) == not fits
 }
 

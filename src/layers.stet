@@ -147,6 +147,16 @@ pub fn Layers.page_text(self) -> Text {
   text
 }
 
+// A word's visible and supplied letters together, without its tags.
+pub fn Layers.spelled_out(self, word: Word) -> Text {
+  var text = ""
+  for token in @tokens[word.start.token..word.end.token] {
+    if token is :letters(letters) { text.add(letters) }
+  }
+
+  text
+}
+
 // Joins the supplied letters that have no visible sign between them.
 pub fn expansions(supplied: [Supplied]) -> List<Text> {
   supplied.chunks_by(each => each.at).map(run => run.map(each => each.letter).join(""))

@@ -1,0 +1,117 @@
+// The cheapest alignment lets gaps cover whatever they fit, even a passage that both scholars read.
+// This takes such passages out from under them, and leaves the rest of the alignment as it is.
+import ./align { Column, Point, Slot }
+import ./wording { Pin, Reason }
+
+data Texts { a: [Slot], b: [Slot], piece_size: Size }
+
+// What speaks for and against one alignment of a stretch, counted in letters.
+data Evidence { agreed: Int = 0, conflicts: Int = 0, misfit: Int = 0, shares_word: Bool = false }
+
+// A gap that doesn't fit weighs as much as this many letters, besides those that it's off by.
+const weight_of_misfit = 50
+
+fn is_word_edge(slots: [Slot], at: Size) -> Bool {
+  next = slots.get(at) else return true
+  next.starts_word() or next.touches_gap
+}
+
+// How many letters the gaps are too long or too short by, in a run of columns whose signs differ.
+fn Texts.left_over(self, run: [Column]) -> Size {
+  start = run[0].start
+  end = run[run.size - 1].end()
+  has_gap_a = align.has_gap(@a[start.a..end.a])
+  has_gap_b = align.has_gap(@b[start.b..end.b])
+  run.count(
+    column => column.is_conflict(@a, @b) and match column.step {
+      :both => false
+      :only_a => has_gap_b or @a[column.start.a].is_lost()
+      :only_b => has_gap_a or @b[column.start.b].is_lost()
+    }
+  )
+}
+
+fn Texts.evidence(self, columns: [Column]) -> Evidence {
+  var found = Evidence { conflicts: columns.count(column => column.is_conflict(@a, @b)) }
+  for i, run in columns.chunks_by(column => column.agrees(@a, @b)) {
+    if not run[0].agrees(@a, @b) {
+      left_over = @left_over(run)
+      if left_over > 0 { found.misfit += weight_of_misfit + left_over }
+      continue
+    }
+
+    letters = run.count(column => not @a[column.start.a].is_lost())
+    found.agreed += letters
+
+    // The first run is the shared word that the stretch starts from, so it shows nothing.
+    ends = [run[0].start, run[run.size - 1].end()]
+    if i > 0 and letters > 0 and ends.all(at => is_word_edge(@a, at.a) and is_word_edge(@b, at.b)) {
+      found.shares_word = true
+    }
+  }
+
+  found
+}
+
+// If only one scholar leaves gaps and the reading fits them all, then every letter of theirs agrees
+// already and nothing conflicts, so no pin is better.
+fn is_better(pinned: Evidence, before: Evidence, reason: Reason, pin_count: Size) -> Bool {
+  gain = pinned.agreed - before.agreed + max(before.conflicts - pinned.conflicts, 0)
+  net_gain = gain - max(pinned.misfit - before.misfit, 0)
+  match reason {
+    // Shared words win however the gaps then fit, unless there's only one of them, or the gaps also
+    // fit around other shared words, as when each scholar lost a different copy of a formula.
+    :between_both | :alone_between_both if pin_count > 1 and not before.shares_word => gain > 0
+    :between_both | :alone_between_both | :shared => net_gain > 0
+
+    // Words that conflict anyway may agree in a letter or two by chance, which can be given up.
+    :edge => before.conflicts > 0 and net_gain + before.conflicts > 0
+  }
+}
+
+// Returns the stretch as it is, or else aligned through the points that it missed.
+fn Texts.better_stretch(self, stretch: [Column], missed: [Point], reason: Reason) -> List<Column> {
+  if missed.is_empty() { return copy stretch }
+
+  var pinned = List<Column>(), start = stretch[0].start
+  for end in missed + [stretch[stretch.size - 1].end()] {
+    pinned.append(align.cheapest_columns(@a[..end.a], @b[..end.b], @piece_size, start))
+    start = end
+  }
+
+  if is_better(@evidence(pinned), @evidence(stretch), reason, missed.size) {
+    pinned
+  } else {
+    copy stretch
+  }
+}
+
+// The shared words that are lined up already divide the columns into stretches, which are judged
+// one by one.
+fn Texts.pinned_for(self, reason: Reason, columns: [Column], pins: [Pin]) -> List<Column> {
+  var kept = List<Column>(), missed = List<Point>(), done = 0
+  for pin in pins {
+    at = columns.partition_point(column => column.start.a + column.start.b < pin.at.a + pin.at.b)
+    is_met = columns.get(at)?.start == pin.at
+    if is_met and pin.reason is not :edge {
+      kept.append(@better_stretch(columns[done..at], missed, reason))
+      missed.clear()
+      done = at
+    } else if pin.reason == reason {
+      missed.push(pin.at)
+    }
+  }
+
+  kept + @better_stretch(columns[done..], missed, reason)
+}
+
+pub fn columns(a: [Slot], b: [Slot], piece_size: Size) -> List<Column> {
+  var best = align.cheapest_columns(a, b, piece_size)
+  if align.has_gap(a) or align.has_gap(b) {
+    pins = wording.pins(a, b, piece_size)
+    texts = Texts { a, b, piece_size }
+    for reason in Reason.all { best = texts.pinned_for(reason, best, pins) }
+  }
+
+  best
+}

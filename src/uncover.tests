@@ -1,0 +1,90 @@
+import ./collate
+import ./layers
+import ./samples { prose }
+
+// In these texts, # stands for <gap/>. They're compared both ways round.
+fn expect_kinds(one: Str, other: Str, expected: Str) {
+  texts = [one, other].map(text => layers.separate(text.replace("#", "<gap/>")))
+  for (a, b) in [(0, 1), (1, 0)] {
+    found = collate.disagreements(collate.verdicts(texts[a], texts[b]))
+    expect found.map(each => each.kind.label.trim_prefix("damage-")).join(" ") == expected
+  }
+}
+
+test "a passage is compared if more than half of its words are the same" {
+  expect_kinds("x # ego de Northampton # y", "x # ego de Burton # y", "letters")
+  expect_kinds("x # et dedi xii acras et # y", "x # et dedi vii acras et # y", "letters")
+  expect_kinds(`x # in <gap n="2"/> de # y`, "x # in quinque de # y", "conflict")
+  expect_kinds("x # dedi xii acras y", "x dedi vii acras # y", "conflict letters conflict")
+}
+
+test "a passage is left to the gaps if half of its words differ" {
+  expect_kinds("x # dedi xii # y", "x # dedi vii # y", "compatible compatible")
+  expect_kinds("x # in Burton y", "x ego in uilla # y", "compatible compatible")
+  expect_kinds("x # terre suis y", "x dedi terram # y", "compatible compatible")
+  formula = "cum omnibus pertinenciis suis "
+  expect_kinds(
+    "x # {formula}{prose(1, 5)}y",
+    "x ego {formula}{prose(2, 5)}# y",
+    "compatible compatible",
+  )
+}
+
+test "words are the same despite a letter in four, or an abbreviation" {
+  expect_kinds("x # uita # y", "x # vita # y", "letters")
+  expect_kinds("x # uia # y", "x # via # y", "compatible compatible")
+  expect_kinds("x # d<ex>omi</ex>n<ex>u</ex>s # y", "x # dominus # y", "abbreviation")
+  expect_kinds("x#dedixiiacras#y", "x#dediviiacras#y", "letters")
+}
+
+test "a gap doesn't hide what lies between it and a skipped line" {
+  expect_kinds(
+    "x # dedi xii acras terre in uilla",
+    "x ego dedi vii acras {prose(1, 12)}terre in uilla",
+    "compatible letters letters",
+  )
+}
+
+test "a different word beside a gap faces its counterpart" {
+  expect_kinds("x # Willelmus dedit", "x # Robertus dedit", "letters")
+  expect_kinds("dedi sex # y", "dedi vii acras terre y", "letters compatible")
+  expect_kinds("x # in nomine dedi", "x # innomime dedi", "letters spacing")
+}
+
+test "a reading that fits one scholar's gaps stays compatible, though it has a near copy" {
+  elsewhere = each("#", "testibus")
+  expect_kinds(
+    "x # dedi xii acras # y hiis # multis",
+    "x ego dedi vii acras et dedi xii acras deo y hiis {elsewhere} multis",
+    if elsewhere == "#" { "compatible compatible" } else { "compatible compatible compatible" },
+  )
+}
+
+test "gaps that fit aren't spoiled for the sake of one word" {
+  expect_kinds(`x <gap n="5"/> et suis y`, `x ego et <gap n="6"/> y`, "compatible compatible")
+  expect_kinds(`x <gap n="5"/> ut # y`, "x terre et de ut deo y", "compatible letters compatible")
+}
+
+test "each scholar may have lost a different copy of a formula" {
+  formula = "in nomine patris et filii et spiritus sancti"
+  gap = each("#", `<gap n="37"/>`)
+  between = each("amen", formula)
+  expect_kinds(
+    "x {gap} {between} {formula} y",
+    "x {formula} {between} {gap} y",
+    "compatible compatible",
+  )
+}
+
+test "a short passage is found between two very long gaps" {
+  expect_kinds(
+    "x # ego dedi xii acras terre {prose(1, 1_100)}y",
+    "x {prose(2, 1_100)}ego dedi vii acras terre # y",
+    "compatible letters compatible",
+  )
+  expect_kinds(
+    `x <gap n="1-10000"/> ego dedi xii acras in Burton y`,
+    `x quod ego dedi vii acras in <gap n="1-10000"/> y`,
+    "compatible letters compatible",
+  )
+}

@@ -1,0 +1,277 @@
+// Finds the passages that both scholars read, by lining up their words. The cheapest alignment of
+// letters can't show that, since two gaps fit such a passage better than a misreading does.
+import ./align { Point, Slot }
+
+// A fragment is joined to a gap, so it may be part of any word.
+type Legibility = whole | fragment | gap
+
+// A gap counts as a word here. `start` is an index into the slots.
+data Word {
+  start: Size,
+  slots: [Slot],
+  legibility: Legibility,
+  gaps_before: Size,
+  letters_before: Size,
+}
+
+fn Word.end(self) -> Size { @start + @slots.size }
+
+fn Word.is_gap(self) -> Bool { @legibility is :gap }
+
+fn words_of(slots: [Slot]) -> List<Word> {
+  var words = List<Word>(), start = 0, gaps_before = 0, letters_before = 0
+  for end in 1..=slots.size {
+    is_gap = slots[start].is_lost()
+    if slots.get(end) is some(next) and next.is_lost() == is_gap {
+      if is_gap or not next.starts_word() { continue }
+    }
+
+    is_whole = slots[start].starts_word() and slots.get(end)?.starts_word() != false
+    legibility: Legibility = if is_gap { :gap } else if is_whole { :whole } else { :fragment }
+    words.push(Word { start, slots: slots[start..end], legibility, gaps_before, letters_before })
+    if is_gap { gaps_before += 1 } else { letters_before += end - start }
+    start = end
+  }
+
+  words
+}
+
+// Two words are the same if at most one letter in four differs, or if they're spelled out alike.
+// This returns a point where their letters line up, or none if they aren't the same.
+fn meeting_point(a: Word, b: Word) -> Point? {
+  size = max(a.slots.size, b.slots.size)
+  are_whole = a.legibility is :whole and b.legibility is :whole
+  is_spelled_alike = are_whole and a.slots[0].spelling == b.slots[0].spelling
+  needed = if is_spelled_alike { 1 } else { size - size / 4 }
+
+  // These rule out nearly every pair, and are much quicker than aligning it.
+  if min(a.slots.size, b.slots.size) < needed { return none }
+  if a.slots.count(own => b.slots.any(other => other.id == own.id)) < needed { return none }
+
+  columns = align.cheapest_columns(a.slots, b.slots)
+  agreed = columns.filter(column => column.agrees(a.slots, b.slots))
+  if agreed.size < needed { return none }
+
+  // If they begin differently, a gap before them may or may not account for that.
+  at = if agreed[0] == columns[0] { agreed[0].start } else { agreed[0].end() }
+  Point { a: a.start + at.a, b: b.start + at.b }
+}
+
+// Gaps cover words for next to nothing, so a passage is paired only if most of its words are the
+// same. The small terms break ties: they leave a passage to the gaps if just half of it is the
+// same, and prefer a pair to an omission, and gaps that cover as little as they can, but something.
+const for_same = 1 << 24
+const for_different = -for_same - 100
+const for_omitted = -for_same - 200
+const for_covered = -1
+const for_empty_gap = -3
+
+// A run of omitted words between two that are the same scores no less than this. Otherwise a
+// skipped line would outweigh the words around it.
+const for_skipped_run = 3 * for_omitted
+
+// `next` is the word that the other scholar has reached. The two sides of a window seldom end at
+// the same word, so what's left of one costs nothing.
+fn score_alone(word: Word, next: Word?, is_window: Bool) -> Int {
+  if next is none and is_window { return 0 }
+
+  match word.legibility {
+    :whole if next?.legibility != :gap => for_omitted
+    :whole | :fragment => for_covered
+    :gap => for_empty_gap
+  }
+}
+
+fn score_together(a: Word, b: Word) -> Int {
+  match (a.legibility, b.legibility) {
+    (:gap, :gap) => 0
+    (:gap, _) | (_, :gap) => for_covered
+    else => if meeting_point(a, b) is none { for_different } else { for_same }
+  }
+}
+
+// How many words of each scholar are passed.
+data Move { a: u32, b: u32 }
+
+data Choice { score: Int = Int.min_value(), move: Move = Move { a: 0, b: 0 } }
+
+fn Choice.consider(edit self, score: Int, a: Int, b: Int) {
+  if score > @score { self = Choice { score, move: Move { a: u32(a), b: u32(b) } } }
+}
+
+// The best place so far in a row or a column for a skipped run to start.
+data Peak { score: Int, at: Size }
+
+fn higher(peak: Peak?, next: Peak) -> Peak {
+  if peak is some(last) and last.score > next.score { last } else { next }
+}
+
+// For each point, row by row, returns the last move of the best way to reach it. `behind` and
+// `ahead` hold the scores for pairing the word of A that was just passed, and the next one.
+fn best_moves(a: [Word], b: [Word], is_window: Bool) -> List<Move> {
+  width = b.size + 1
+  var moves = List<Move>(), column_peaks = List<Peak?>.filled(width, none)
+  var above = List.filled(width, 0), row = List.filled(width, 0), behind = List<Int>()
+  for i in 0..=a.size {
+    ahead = if a.get(i) is some(own) { b.map(other => score_together(own, other)) } else { [] }
+    var row_peak: Peak? = none
+    for j in 0..width {
+      var best = if i + j == 0 { Choice { score: 0 } } else { Choice {} }
+      if i > 0 {
+        best.consider(above[j] + score_alone(a[i - 1], b.get(j), is_window), 1, 0)
+      }
+
+      if j > 0 {
+        best.consider(row[j - 1] + score_alone(b[j - 1], a.get(i), is_window), 0, 1)
+      }
+
+      together = if i > 0 and j > 0 { behind[j - 1] } else { none }
+      if together is some(score) { best.consider(above[j - 1] + score, 1, 1) }
+
+      if ahead.get(j) == for_same {
+        if column_peaks[j] is some(peak) {
+          best.consider(peak.score + for_skipped_run, i - peak.at, 0)
+        }
+
+        if row_peak is some(peak) { best.consider(peak.score + for_skipped_run, 0, j - peak.at) }
+      }
+
+      if together == for_same {
+        column_peaks[j] = higher(column_peaks[j], Peak { score: best.score, at: i })
+        row_peak = higher(row_peak, Peak { score: best.score, at: j })
+      }
+
+      row[j] = best.score
+      moves.push(best.move)
+    }
+
+    swap(edit above, edit row)
+    behind = ahead
+  }
+
+  moves
+}
+
+// Takes time and memory in proportion to the product of the sizes.
+fn best_path(a: [Word], b: [Word], is_window: Bool) -> List<Move> {
+  moves = best_moves(a, b, is_window)
+  var path = List<Move>(), i = a.size, j = b.size
+  while i > 0 or j > 0 {
+    move = moves[i * (b.size + 1) + j]
+    path.push(move)
+    i -= move.a
+    j -= move.b
+  }
+
+  path.reversed()
+}
+
+// Two words that face each other, by their indexes.
+data Pair { a: Size, b: Size }
+
+type Pairing { pairs: List<Pair> = [], next: Pair = Pair { a: 0, b: 0 } }
+
+fn Pairing.follow(edit self, move: Move) {
+  if move.a > 0 and move.b > 0 { @pairs.push(@next) }
+  @next = Pair { a: @next.a + move.a, b: @next.b + move.b }
+}
+
+fn letter_count(words: [Word]) -> Size {
+  last = words.last() else return 0
+  in_last = if last.is_gap() { 0 } else { last.slots.size }
+  last.letters_before + in_last - words[0].letters_before
+}
+
+fn window_on(words: [Word], letters: Size) -> [Word] {
+  end = words[0].letters_before + letters
+  words[..words.partition_point(word => word.letters_before < end)]
+}
+
+// Returns the legible words that face each other. As with letters, a long stretch goes through a
+// window, of which only the first half is trusted.
+fn best_pairs(a: [Word], b: [Word], piece_size: Size) -> List<Pair> {
+  var done = Pairing {}
+  while not align.is_affordable(
+    letter_count(a[done.next.a..]),
+    letter_count(b[done.next.b..]),
+    piece_size,
+  ) {
+    start = done.next
+    window_a = window_on(a[start.a..], piece_size / 5)
+    window_b = window_on(b[start.b..], piece_size / 5)
+    for move in best_path(window_a, window_b, is_window: true) {
+      done.follow(move)
+      if 2 * (done.next.a - start.a) >= window_a.size
+          or 2 * (done.next.b - start.b) >= window_b.size {
+        break
+      }
+    }
+  }
+
+  for move in best_path(a[done.next.a..], b[done.next.b..], is_window: false) { done.follow(move) }
+  done.pairs.filter(pair => not a[pair.a].is_gap() and not b[pair.b].is_gap())
+}
+
+// Which scholars leave a gap between two pairs.
+data Gaps { a: Bool, b: Bool }
+
+fn gaps_between(a: [Word], b: [Word], start: Pair, end: Pair) -> Gaps {
+  Gaps {
+    a: a[start.a..end.a].any(word => word.is_gap()),
+    b: b[start.b..end.b].any(word => word.is_gap()),
+  }
+}
+
+// Why the letters should line up at a point. Words take no account of how long a gap is, so the
+// reasons are tried one after another, from the surest down.
+pub type Reason =
+  | between_both  // It's a shared word, in a passage between a gap of each scholar.
+  | alone_between_both  // It's the only shared word in such a passage, so it may be the wrong copy.
+  | shared  // It's a shared word, in any other passage beside a gap.
+  | edge  // It's where a gap ends or begins, beside two different words that face each other.
+
+pub data Pin { at: Point, reason: Reason }
+
+// Pins each passage only at the ends where it meets a gap, so that the rest of it is aligned as
+// any other text is. The pins are in order.
+pub fn pins(slots_a: [Slot], slots_b: [Slot], piece_size: Size) -> List<Pin> {
+  a = words_of(slots_a)
+  b = words_of(slots_b)
+  pairs = best_pairs(a, b, piece_size)
+  passages = pairs.chunks_by(pair => (a[pair.a].gaps_before, b[pair.b].gaps_before))
+  var found = List<Pin>()
+  for i, passage in passages {
+    first = passage[0]
+    last = passage[passage.size - 1]
+    before = gaps_between(a, b, passages.get(i - 1)?.last() else Pair { a: 0, b: 0 }, first)
+    after =
+      gaps_between(a, b, last, passages.get(i + 1)?.first() else Pair { a: a.size, b: b.size })
+    is_between_both = (before.a and after.b) or (before.b and after.a)
+    shared = passage.filter_map(pair => meeting_point(a[pair.a], b[pair.b]))
+    reason: Reason = if not is_between_both {
+      :shared
+    } else if shared.size > 1 {
+      :between_both
+    } else {
+      :alone_between_both
+    }
+
+    if before.a or before.b {
+      if meeting_point(a[first.a], b[first.b]) is none {
+        found.push(Pin { at: Point { a: a[first.a].start, b: b[first.b].start }, reason: :edge })
+      }
+
+      if shared.first() is some(at) { found.push(Pin { at, reason }) }
+    }
+
+    if after.a or after.b {
+      if shared.last() is some(at) { found.push(Pin { at, reason }) }
+      if meeting_point(a[last.a], b[last.b]) is none {
+        found.push(Pin { at: Point { a: a[last.a].end(), b: b[last.b].end() }, reason: :edge })
+      }
+    }
+  }
+
+  found.dedup()
+  found
+}
