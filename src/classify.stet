@@ -253,8 +253,8 @@ fn findings_about_spacing(passage: Passage) -> List<Finding> {
     }
   }
 
-  if layers.same_letters(passage.a.supplied(), passage.b.supplied())
-      and signs(passage.a) == signs(passage.b) {
+  // A supplied letter has other neighbours if it's supplied elsewhere in the word.
+  if spelled_out(passage.a) == spelled_out(passage.b) {
     for i, each in passage.a.supplied() {
       other = passage.b.supplied()[i]
       compared.push((each.before, other.before))

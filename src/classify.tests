@@ -202,6 +202,56 @@ test "dividing words differently isn't misreading them" {
   expect kinds("<ex>con</ex> tra", "<ex>con</ex>tra") == [:spacing]
 }
 
+test "a letter that's supplied elsewhere in its word divides nothing" {
+  expect kinds("cum frat<ex>e</ex>r suo", "cum fratr<ex>e</ex> suo") == [:abbreviation]
+  expect kinds("a et<ex>e</ex>", "a <ex>e</ex>et") == [:abbreviation]
+}
+
+// No word begins as another ends, so nobody can be said to have moved a letter to the next word.
+table Expanded | text: Str {
+  plain        | "ab"
+  at_start     | "<ex>u</ex>ab"
+  early        | "a<ex>u</ex>b"
+  late         | "a<ex>e</ex>b"
+  at_end       | "ab<ex>e</ex>"
+  twice        | "a<ex>u</ex>b<ex>e</ex>"
+  together     | "a<ex>ue</ex>b"
+}
+
+test "words that are divided alike have no spacing, wherever they're expanded" (
+  words: List<(Expanded, Expanded)>,
+) {
+  a = words.map(((own, _)) => own.text).join(" ")
+  b = words.map(((_, own)) => own.text).join(" ")
+  expect kinds(a, b) == List.filled(words.count(((x, y)) => x != y), Kind.abbreviation)
+}
+
+table Letter | text: Str {
+  a          | "a"
+  b          | "b"
+  supplied   | "<ex>a</ex>"
+}
+
+table Divider | text: Str {
+  nothing     | ""
+  space       | " "
+  line        | "\n"
+}
+
+test "there's a spacing just if one scholar has a space where the other has none" (
+  first: Letter,
+  rest: List<(Divider, Divider, Letter)>,
+) {
+  a = first.text + rest.map(((divider, _, letter)) => divider.text + letter.text).join("")
+  b = first.text + rest.map(((_, divider, letter)) => divider.text + letter.text).join("")
+  found = all_findings(a, b)
+  expect found.all(finding => finding.kind is :spacing)
+  expect found.any(finding => finding.a == "divides words")
+    == rest.any(place => place is (:space, :nothing, _))
+  expect found.any(finding => finding.b == "divides them")
+    == rest.any(place => place is (:nothing, :space, _))
+}
+
 test "tags may cross lines differently" {
   expect kinds("<del>non\nest</del>", "<del>non</del>\n<del>est</del>").is_empty()
   expect kinds("<add>do\nmine</add>", "<add>domi</add>\r\n<add>ne</add>").is_empty()
