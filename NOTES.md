@@ -25,6 +25,7 @@ None.
 - Deleted or added text that only one scholar records is a disagreement about the correction, and not the letters.
 - It makes no difference whether `<del>` is inside `<add>` or around it, or whether a correction takes in a word's supplied letters, unless the whole word is supplied.
 - A line break may fall inside a word, so it agrees with both a space and no space.
+- Words that we spell out alike are paired one by one, however much of each we see written. Right beside a misreading, a letter that only one of us sees may be taken for part of the next word.
 - A word counts once for each kind of disagreement in it. A run of omitted words counts once, and so does a correction over several words. Moved text is two omissions.
 - A habit divides the pair, in the same direction, in two places or more.
 - The report shows a line break as `|`, abridges quotations of over 120 characters, and gives up to three examples of a habit.

@@ -122,15 +122,6 @@ fn findings_in_run(run: [Facing]) -> List<Finding> {
 
 fn signs(reading: Reading) -> List<Sign> { reading.visible().map(each => each.sign) }
 
-// The visible and the supplied letters together, each with whether it was supplied.
-fn spelled_out(reading: Reading) -> List<(Sign, Bool)> {
-  first = reading.words.first() else return []
-  var all = List<(Int, Sign, Bool)>()
-  for each in reading.supplied() { all.push((each.at, :letter(each.letter), true)) }
-  for at, each in reading.visible() { all.push((first.start.visible + at, each.sign, false)) }
-  all.sorted_by(((at, _, _)) => at).map(((_, sign, is_supplied)) => (sign, is_supplied))
-}
-
 fn supplies(expansions: [Text]) -> Text { "supplies {quoted(expansions.join("…"))}" }
 
 // Leaves out the expansions that the other scholar shares, if they can be paired.
@@ -182,8 +173,8 @@ fn findings_for_different_signs(passage: Passage, facings: [Facing]) -> List<Fin
 }
 
 fn findings_about_text(passage: Passage, facings: [Facing]) -> List<Finding> {
-  a = spelled_out(passage.a)
-  b = spelled_out(passage.b)
+  a = passage.a.spelled_out()
+  b = passage.b.spelled_out()
   if a == b { return [] }
   if signs(passage.a) == signs(passage.b) {
     expansions_a = layers.expansions(passage.a.supplied())
@@ -191,7 +182,7 @@ fn findings_about_text(passage: Passage, facings: [Facing]) -> List<Finding> {
     return [expansion_finding(expansions_a, expansions_b)]
   }
 
-  if a.map(((sign, _)) => sign) == b.map(((sign, _)) => sign) { return [extent_finding(passage)] }
+  if passage.is_spelled_alike() { return [extent_finding(passage)] }
 
   findings_for_different_signs(passage, facings)
 }
@@ -254,7 +245,7 @@ fn findings_about_spacing(passage: Passage) -> List<Finding> {
   }
 
   // A supplied letter has other neighbours if it's supplied elsewhere in the word.
-  if spelled_out(passage.a) == spelled_out(passage.b) {
+  if passage.a.spelled_out() == passage.b.spelled_out() {
     for i, each in passage.a.supplied() {
       other = passage.b.supplied()[i]
       compared.push((each.before, other.before))

@@ -226,6 +226,43 @@ test "words that are divided alike have no spacing, wherever they're expanded" (
   expect kinds(a, b) == List.filled(words.count(((x, y)) => x != y), Kind.abbreviation)
 }
 
+test "a letter that one scholar supplies isn't looked for in the next word" {
+  expect kinds("omnes s<ex>u</ex>is", "omne<ex>s</ex> suis") == [:abbreviation, :abbreviation]
+  expect kinds("qu<ex>od</ex> et", "quod <ex>et</ex>") == [:abbreviation, :abbreviation]
+  expect kinds("d<ex>e</ex> de uita", "de d<ex>e</ex> vita")
+    == [:abbreviation, :abbreviation, :letters]
+  expect kinds("<del>a</del>d d<ex>e</ex>", "a<ex>d</ex> de")
+    == [:abbreviation, :correction, :abbreviation]
+}
+
+test "the same words are paired however long the aligner stays out of step" {
+  refrain = "de ".repeat(60)
+  expect kinds("<ex>de</ex> {refrain}de", "de {refrain}<ex>de</ex>")
+    == [:abbreviation, :abbreviation]
+}
+
+// Each has two letters, and they're often the neighbouring words' too.
+type ShortWord = ad | de | da | ea
+
+table Extent | before: Str | between: Str | after: Str {
+  written    | ""          | ""           | ""
+  suspended  | ""          | "<ex>"       | "</ex>"
+  prefixed   | "<ex>"      | "</ex>"      | ""
+  supplied   | "<ex>"      | ""           | "</ex>"
+}
+
+fn Extent.of_word(self, word: ShortWord) -> Text {
+  "{@before}{word.name[..1]}{@between}{word.name[1..]}{@after}"
+}
+
+test "the same words differ only in abbreviation, however much of each is seen written" (
+  words: List<(ShortWord, Extent, Extent)>,
+) {
+  a = words.map(((word, extent, _)) => extent.of_word(word)).join(" ")
+  b = words.map(((word, _, extent)) => extent.of_word(word)).join(" ")
+  expect kinds(a, b) == List.filled(words.count(((_, x, y)) => x != y), Kind.abbreviation)
+}
+
 table Letter | text: Str {
   a          | "a"
   b          | "b"

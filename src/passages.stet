@@ -1,6 +1,6 @@
 // Cuts an alignment wherever both scholars begin a word. Most passages are one word of each.
-import ./align { Column, Point }
-import ./layers { Layers, Supplied, Visible, Word }
+import ./align { Column, Point, Step }
+import ./layers { Layers, Sign, Supplied, Visible, Word }
 
 // One scholar's part of a passage. `first_word` is an index into the text's words.
 pub data Reading { text: read Layers, first_word: Size, words: [Word] }
@@ -15,7 +15,20 @@ pub fn Reading.visible(self) -> [Visible] {
   @text.visible[first.start.visible..@words[@words.size - 1].end.visible]
 }
 
-pub data Passage { a: Reading, b: Reading, columns: [Column] }
+// The visible and the supplied letters together, each with whether it was supplied.
+pub fn Reading.spelled_out(self) -> List<(Sign, Bool)> {
+  first = @words.first() else return []
+  var all = List<(Int, Sign, Bool)>()
+  for each in @supplied() { all.push((each.at, :letter(each.letter), true)) }
+  for at, each in @visible() { all.push((first.start.visible + at, each.sign, false)) }
+  all.sorted_by(((at, _, _)) => at).map(((_, sign, is_supplied)) => (sign, is_supplied))
+}
+
+fn Reading.spelling(self) -> List<Sign> { @spelled_out().map(((sign, _)) => sign) }
+
+pub data Passage { a: Reading, b: Reading, columns: List<Column> }
+
+pub fn Passage.is_spelled_alike(self) -> Bool { @a.spelling() == @b.spelling() }
 
 pub fn Passage.is_omission(self) -> Bool { @a.words.is_empty() or @b.words.is_empty() }
 
@@ -123,16 +136,79 @@ fn reading(text: Layers, first_word: Size, end: Size) -> Reading {
   Reading { text, first_word, words: text.words[first_word..end] }
 }
 
+// Lines up the visible signs of two words that are spelled out alike, by their place in the word.
+fn columns_by_spelling(a: Reading, b: Reading) -> List<Column> {
+  var columns = List<Column>()
+  var start = Point { a: a.words[0].start.visible, b: b.words[0].start.visible }
+  letters_of_b = b.spelled_out()
+  for i, (_, is_supplied) in a.spelled_out() {
+    step: Step = match (is_supplied, letters_of_b[i].1) {
+      (true, true) => continue
+      (false, false) => :both
+      (false, true) => :only_a
+      (true, false) => :only_b
+    }
+
+    column = Column { start, step }
+    columns.push(column)
+    start = column.end()
+  }
+
+  columns
+}
+
+// Pairs the words between two cuts one by one, if both scholars spell out the same words there.
+fn same_words(a: Layers, b: Layers, start: Cut, end: Cut) -> List<Passage>? {
+  var pairs = List<Passage>()
+  for i in 0..end.a - start.a {
+    var pair = Passage {
+      a: reading(a, start.a + i, start.a + i + 1),
+      b: reading(b, start.b + i, start.b + i + 1),
+      columns: [],
+    }
+
+    if not pair.is_spelled_alike() { return none }
+
+    pair.columns = columns_by_spelling(pair.a, pair.b)
+    pairs.push(pair)
+  }
+
+  pairs
+}
+
+// For each cut, the index of the next one by which both scholars have passed equally many words.
+fn next_level_cuts(cuts: [Cut]) -> List<Size?> {
+  var by_lead = Map<Int, Size>(), found = List<Size?>()
+  for at, cut in reverse cuts {
+    found.push(by_lead.get(cut.a - cut.b))
+    by_lead[cut.a - cut.b] = at
+  }
+
+  found.reversed()
+}
+
 pub fn divide(a: Layers, b: Layers, columns: [Column]) -> List<Passage> {
   cuts = chosen_cuts(a, b, columns)
-  var passages = List<Passage>()
-  for i, end in cuts[1..] {
-    start = cuts[i]
+  next_level = next_level_cuts(cuts)
+  var passages = List<Passage>(), at = 0
+  while cuts[at..] is [start, end, ..] {
+    // Only visible letters are aligned, so one that a scholar sees and the other supplies can end
+    // up facing a letter of the next word.
+    if next_level[at] is some(level)
+        and cuts[level].a > start.a + 1
+        and same_words(a, b, start, cuts[level]) is some(pairs) {
+      passages.extend(pairs)
+      at = level
+      continue
+    }
+
     passages.push(Passage {
       a: reading(a, start.a, end.a),
       b: reading(b, start.b, end.b),
-      columns: columns[start.column..end.column],
+      columns: copy columns[start.column..end.column],
     })
+
+    at += 1
   }
 
   passages
