@@ -29,6 +29,8 @@ pub data Slot {
   loss: Loss?,
   seam: Seam,
   touches_gap: Bool,
+  is_near_gap: Bool = false,
+  starts_line: Bool,
   correction: Correction,
   spelling: Int = 0,  // If it starts a word, this is the id of that word as it's spelled out.
 }
@@ -39,6 +41,9 @@ pub fn Slot.starts_word(self) -> Bool { @seam is :word_start }
 
 pub fn has_gap(all: [Slot]) -> Bool { all.any(slot => slot.is_lost()) }
 
+// Beside a gap, this many letters may agree with the other scholar's by chance.
+const chance_overlap = 4
+
 fn slots(text: Layers, edit ids: Map<Sign, Int>, edit spellings: Map<Text, Int>) -> List<Slot> {
   var found = List<Slot>()
   for each in text.visible {
@@ -47,7 +52,13 @@ fn slots(text: Layers, edit ids: Map<Sign, Int>, edit spellings: Map<Text, Int>)
     seam: Seam = if each.before is :joined { :mid_word } else { :word_start }
     loss = each.sign.loss()
     touches_gap = loss is not none or found.last()?.loss is not none
-    found.push(Slot { id, loss, seam, touches_gap, correction: each.correction })
+    starts_line = each.before is :line
+    found.push(Slot { id, loss, seam, touches_gap, starts_line, correction: each.correction })
+  }
+
+  for at in 0..found.size {
+    found[at].is_near_gap =
+      has_gap(found[max(at - chance_overlap, 0)..min(at + chance_overlap, found.size)])
   }
 
   for each in text.supplied {
@@ -76,17 +87,26 @@ const gap_too_long = 2 * conflict
 const omitted = 3 * conflict
 const misread = 4 * conflict
 
+// The cost of a word that starts at only one of two signs.
+fn cost_of_division(a: Slot, b: Slot) -> Int {
+  // A gap may hide a space, so a missing one says little there.
+  if a.touches_gap or b.touches_gap { return tie_break }
+
+  // A few letters are better left to the gaps than lined up at the price of a spacing.
+  if (a.is_near_gap or b.is_near_gap) and not a.starts_line and not b.starts_line {
+    return divided_differently + chance_overlap * 2 * excused_by_gap
+  }
+
+  divided_differently
+}
+
 fn cost_together(a: Slot, b: Slot) -> Int {
   var cost = 0
   if a.id != b.id {
     cost += if a.loss is none and b.loss is none { misread } else { 2 * excused_by_gap }
   }
 
-  if (a.seam is :word_start) != (b.seam is :word_start) {
-    // A gap may hide a space, so a missing one says little there.
-    cost += if a.touches_gap or b.touches_gap { tie_break } else { divided_differently }
-  }
-
+  if a.starts_word() != b.starts_word() { cost += cost_of_division(a, b) }
   if a.correction != b.correction { cost += tie_break }
   cost
 }

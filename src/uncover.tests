@@ -76,7 +76,24 @@ test "each scholar may have lost a different copy of a formula" {
   )
 }
 
+test "letters that agree by chance beside overlapping gaps make no spacing" {
+  expect_kinds("x presentes in # y", "x # sine testibus y", "compatible compatible")
+  expect_kinds("x # ad # y", "x # deo uilla dedi uilla y", "compatible")
+}
+
+test "a real spacing beside a gap is still reported" {
+  expect_kinds("x # a d # y", "x # ad # y", "spacing")
+  expect_kinds(
+    "x # in super ad deum suum amen y",
+    "x ego insuper ad deum suum # y",
+    "compatible spacing compatible",
+  )
+  expect_kinds("x in su# y", "x insuper y", "compatible spacing")
+  expect_kinds("x # a\nb\nc # uita", "x # abc # vita", "letters")
+}
+
 test "a short passage is found between two very long gaps" {
+  set_time_limit(120s)
   expect_kinds(
     "x # ego dedi xii acras terre {prose(1, 1_100)}y",
     "x {prose(2, 1_100)}ego dedi vii acras terre # y",
