@@ -24,6 +24,7 @@ None.
 - Expansions aren't compared where they touch a disputed gap, or are in words that the other scholar omits.
 - Deleted or added text that only one scholar records is a disagreement about the correction, and not the letters.
 - It makes no difference whether `<del>` is inside `<add>` or around it, or whether a correction takes in a word's supplied letters, unless the whole word is supplied.
+- A spacing is a space that only one of us has, beside a letter that we both read. A space beside a supplied letter is compared only if we supply the same letters in the same places.
 - A line break may fall inside a word, so it agrees with both a space and no space.
 - Words that we spell out alike are paired one by one, however much of each we see written. Right beside a misreading, a letter that only one of us sees may be taken for part of the next word.
 - A word counts once for each kind of disagreement in it. A run of omitted words counts once, and so does a correction over several words. Moved text is two omissions.

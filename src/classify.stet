@@ -232,12 +232,13 @@ fn break_before(reading: Reading, at: Size) -> Break? {
 }
 
 // A line may end inside a word, so a line break is at odds with neither a space nor its absence.
-fn findings_about_spacing(passage: Passage) -> List<Finding> {
+fn findings_about_spacing(passage: Passage, facings: [Facing]) -> List<Finding> {
   claim every finding in result { finding.kind is :spacing }
 
   var compared = List<(Break?, Break?)>()
-  for column in passage.columns {
-    if column.step is :both {
+  for i, Facing { column, .. } in facings {
+    // Between two letters that both differ, there's no telling that it's the same place.
+    if column.step is :both and facings[max(i - 1, 0)..=i].any(facing => facing.agrees()) {
       compared.push(
         (break_before(passage.a, column.start.a), break_before(passage.b, column.start.b))
       )
@@ -271,6 +272,6 @@ pub fn findings(passage: Passage) -> List<Finding> {
   facings = facings_of(passage)
   found = findings_about_text(passage, facings)
     + findings_about_corrections(passage, facings)
-    + findings_about_spacing(passage)
+    + findings_about_spacing(passage, facings)
   Set.of(found).keys()
 }

@@ -202,6 +202,12 @@ test "dividing words differently isn't misreading them" {
   expect kinds("<ex>con</ex> tra", "<ex>con</ex>tra") == [:spacing]
 }
 
+test "a spacing has a letter that both read on at least one side" {
+  expect kinds("ad in", "est") == [:letters]
+  expect kinds("in uita", "invita") == [:letters, :spacing]
+  expect kinds("in uita", "imuita") == [:letters, :spacing]
+}
+
 test "a letter that's supplied elsewhere in its word divides nothing" {
   expect kinds("cum frat<ex>e</ex>r suo", "cum fratr<ex>e</ex> suo") == [:abbreviation]
   expect kinds("a et<ex>e</ex>", "a <ex>e</ex>et") == [:abbreviation]
