@@ -38,7 +38,7 @@ It's UTF-8 text. Tags may cross lines, and have to nest. Write a literal `<` as 
 | `spacing` | divide the words differently. |
 
 ## Between two gaps
-If A leaves a gap before a passage and B leaves one after it, each gap could be hiding what the other scholar read. The rule is that **a passage is compared like any other if more than half of its words are the same.** Otherwise the gaps are taken to overlap, and are compatible. Words are the same if at most one letter in four differs, or if they're spelled out alike, and a run of words that one scholar skips counts as three at most. Where only one scholar leaves gaps, a reading that fits them all stays compatible.
+If A leaves a gap before a passage and B leaves one after it, each gap could be hiding what the other scholar read. The rule is that **a passage is compared like any other if more than half of its words are the same.** Otherwise the gaps are taken to overlap, and are compatible. Words are the same if at most one letter in four differs, or if they're spelled out alike, and a run of words that one scholar skips counts as three at most. What a gap leaves of a word counts as a different word, unless it matches the end of the word that it faces, and then it only counts if it's nearly all of that word. Where only one scholar leaves gaps, a reading that fits them all stays compatible.
 
 The rule has limits, since the texts can't always show what happened:
 - A misreading goes unreported in a passage that's half different or more, such as `<gap/> dedi xii <gap/>` against `<gap/> dedi vii <gap/>`. The whole passage is listed as `damage-compatible`. Text without spaces is judged a line at a time.

@@ -1,3 +1,4 @@
+import ./gap_model
 import ./markup
 import ./samples { Stroke, transcribe }
 
@@ -101,76 +102,40 @@ test "two gaps agree, are compatible or conflict" {
   expect kinds("a <gap/> b", "a b") == [:damage_conflict]
 }
 
-// In a pattern, . is one letter, ? is one or none, and * is any number.
-table Piece | text: Str        | pattern: Str {
-  a         | "a"              | "a"
-  b         | "b"              | "b"
-  word      | " ab "           | "ab"
-  space     | " "              | ""
-  exact     | `<gap n="2"/>`   | ".."
-  ranged    | `<gap n="1-3"/>` | ".??"
-  unknown   | "<gap/>"         | ".*"
-}
-
-// A slow model of whether some row of letters matches both patterns.
-fn can_reconcile(a: Str, b: Str) -> Bool {
-  var reached = Set.of([(0, 0)])
-  for i in 0..=a.size {
-    for j in 0..=b.size {
-      if not reached.has((i, j)) { continue }
-      if a.get(i) is some('?' | '*') { reached.add((i + 1, j)) }
-      if b.get(j) is some('?' | '*') { reached.add((i, j + 1)) }
-      if a.get(i) is some(x)
-          and b.get(j) is some(y)
-          and (x == y or not x.is_letter() or not y.is_letter()) {
-        reached.add((if x == '*' { i } else { i + 1 }, if y == '*' { j } else { j + 1 }))
-      }
-    }
+fn expect_as_ruled(a: Str, b: Str) {
+  found = kinds(a, b)
+  conflicts = found.any(kind => kind is :letters | :damage_conflict)
+  is_as_ruled = match gap_model.ruling(a, b) {
+    :conflict => conflicts
+    :compatible => not conflicts
+    :gaps_fit => not found.has(:damage_conflict)
+    :disputable => true
   }
 
-  reached.has((a.size, b.size))
+  expect is_as_ruled
 }
 
-// How many letters have to be changed, added or dropped to turn one word into the other.
-fn distance(a: Str, b: Str) -> Int {
-  var row = List.filled_by(b.size + 1, j => j)
-  for x in a.bytes {
-    above = copy row
-    row[0] += 1
-    for j, y in b.bytes {
-      row[j + 1] = min(above[j] + if x == y { 0 } else { 1 }, min(above[j + 1], row[j]) + 1)
-    }
-  }
-
-  row[b.size]
+table Piece | text: Str {
+  a         | "a"
+  b         | "b"
+  word      | " ab "
+  space     | " "
+  exact     | `<gap n="2"/>`
+  ranged    | `<gap n="1-3"/>`
+  unknown   | "<gap/>"
 }
 
-fn Piece.is_gap(self) -> Bool { self is :exact | :ranged | :unknown }
-
-fn words_in(pieces: [Piece]) -> List<Text> {
-  text = pieces.map(piece => if piece.is_gap() { " " } else { piece.text }).join("")
-  text.words().map(word => "{word}")
-}
-
-// Whether both have the same word, after a gap in the first text and before a gap in the second.
-fn share_word_between_gaps(first: [Piece], second: [Piece]) -> Bool {
-  opening = first.find_where(piece => piece.is_gap()) else return false
-  closing = second.find_last_where(piece => piece.is_gap()) else return false
-  words_in(first[opening..]).any(x => {
-    words_in(second[..closing]).any(y => 4 * distance(x, y) <= max(x.size, y.size))
-  })
-}
-
-test "nothing conflicts just if some text fits both, unless words between gaps are shared" (
+test "nothing conflicts just if some text fits both, and no passage that's compared says otherwise" (
   a: List<Piece>,
   b: List<Piece>,
 ) {
-  found = kinds(a.map(piece => piece.text).join(""), b.map(piece => piece.text).join(""))
-  fits =
-    can_reconcile(a.map(piece => piece.pattern).join(""), b.map(piece => piece.pattern).join(""))
-  if fits and (share_word_between_gaps(a, b) or share_word_between_gaps(b, a)) { return }
+  expect_as_ruled(a.map(piece => piece.text).join(""), b.map(piece => piece.text).join(""))
+}
 
-  expect found.any(kind => kind is :letters | :damage_conflict) == not fits
+test "two true copies of a line conflict only over a passage that's mostly the same" (seed: u64) {
+  (a, b) = samples.true_copies(seed)
+  expect gap_model.ruling(a, b) is not :conflict
+  expect_as_ruled(a, b)
 }
 
 test "nobody disagrees with themselves" (strokes: List<Stroke>) {

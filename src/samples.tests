@@ -43,3 +43,31 @@ pub fn prose(seed: u64, words: Int) -> Text {
 
   text
 }
+
+// With so few words, gaps often overlap beside words that are the same by chance.
+const charter_words = "a de deo dedi sine pro presentes testibus terre et".words().list()
+
+// Replaces up to three stretches of a line by gaps that fit them.
+fn damaged(line: Str, edit rng: random.Rng) -> Text {
+  var text = "", at = 0
+  for _ in 0..3 {
+    start = at + rng.below(line.size / 2)
+    end = min(start + 1 + rng.below(25), line.size)
+    if start >= end or line[start] == ' ' or line[end - 1] == ' ' { continue }
+
+    lost = line[start..end].replace(" ", "").size
+    length = ["", " n=\"{lost}\"", " n=\"{max(lost - 2, 1)}-{lost + 2}\""][rng.below(3)]
+    text.add("{line[at..start]}<gap{length}/>")
+    at = end
+  }
+
+  text + line[at..]
+}
+
+// Two transcriptions of one line, in which nobody has made a mistake.
+pub fn true_copies(seed: u64) -> (Text, Text) {
+  var rng = random.new(seed), words = List<Str>()
+  for _ in 0..6 + rng.below(10) { words.push(charter_words[rng.below(charter_words.size)]) }
+  line = words.join(" ")
+  (damaged(line, edit rng), damaged(line, edit rng))
+}

@@ -65,6 +65,25 @@ test "gaps that fit aren't spoiled for the sake of one word" {
   expect_kinds(`x <gap n="5"/> ut # y`, "x terre et de ut deo y", "compatible letters compatible")
 }
 
+test "what's left of a word counts against a passage, unless it fits the word that it faces" {
+  expect_kinds(
+    "de quinque deo sine testibus presentes d#filius deo ecclesie pro terre nouerint",
+    `de #entes deo dedi sine pro<gap n="16-20"/>cclesie pro terre nouerint`,
+    "compatible compatible",
+  )
+  expect_kinds("x #us pro dedi sine nouerint y", "x est pro #uerint y", "compatible")
+  expect_kinds(
+    "x #entes dedi xii acras terre y",
+    "x presentes dedi vii acras ter# y",
+    "compatible letters compatible",
+  )
+  expect_kinds(
+    "x #entis dedi xii acras terre y",
+    "x presentes dedi vii acras ter# y",
+    "compatible letters letters compatible",
+  )
+}
+
 test "each scholar may have lost a different copy of a formula" {
   formula = "in nomine patris et filii et spiritus sancti"
   gap = each("#", `<gap n="37"/>`)

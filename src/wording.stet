@@ -1,8 +1,8 @@
 // Finds the passages that both scholars read, by lining up their words. The cheapest alignment of
 // letters can't show that, since two gaps fit such a passage better than a misreading does.
-import ./align { Point, Slot }
+import ./align { Column, Point, Slot }
 
-// A fragment is joined to a gap, so it may be part of any word.
+// A fragment is joined to a gap, which may hide the rest of its word.
 type Legibility = whole | fragment | gap
 
 // A gap counts as a word here. `start` is an index into the slots.
@@ -10,6 +10,8 @@ data Word {
   start: Size,
   slots: [Slot],
   legibility: Legibility,
+  lacks_start: Bool,
+  lacks_end: Bool,
   gaps_before: Size,
   letters_before: Size,
 }
@@ -26,9 +28,20 @@ fn words_of(slots: [Slot]) -> List<Word> {
       if is_gap or not next.starts_word() { continue }
     }
 
-    is_whole = slots[start].starts_word() and slots.get(end)?.starts_word() != false
+    lacks_start = not slots[start].starts_word()
+    lacks_end = slots.get(end)?.starts_word() == false
+    is_whole = not lacks_start and not lacks_end
     legibility: Legibility = if is_gap { :gap } else if is_whole { :whole } else { :fragment }
-    words.push(Word { start, slots: slots[start..end], legibility, gaps_before, letters_before })
+    words.push(Word {
+      start,
+      slots: slots[start..end],
+      legibility,
+      lacks_start,
+      lacks_end,
+      gaps_before,
+      letters_before,
+    })
+
     if is_gap { gaps_before += 1 } else { letters_before += end - start }
     start = end
   }
@@ -36,21 +49,27 @@ fn words_of(slots: [Slot]) -> List<Word> {
   words
 }
 
+// How many letters have to agree, if at most one in four may differ.
+fn three_quarters(size: Size) -> Size { size - size / 4 }
+
+// Aligns two words, if at least `needed` of their letters then agree.
+fn close_alignment(a: [Slot], b: [Slot], needed: Size) -> List<Column>? {
+  // These rule out nearly every pair, and are much quicker than aligning it.
+  if min(a.size, b.size) < needed { return none }
+  if a.count(own => b.any(other => other.id == own.id)) < needed { return none }
+
+  columns = align.cheapest_columns(a, b)
+  if columns.count(column => column.agrees(a, b)) < needed { none } else { columns }
+}
+
 // Two words are the same if at most one letter in four differs, or if they're spelled out alike.
 // This returns a point where their letters line up, or none if they aren't the same.
 fn meeting_point(a: Word, b: Word) -> Point? {
-  size = max(a.slots.size, b.slots.size)
   are_whole = a.legibility is :whole and b.legibility is :whole
   is_spelled_alike = are_whole and a.slots[0].spelling == b.slots[0].spelling
-  needed = if is_spelled_alike { 1 } else { size - size / 4 }
-
-  // These rule out nearly every pair, and are much quicker than aligning it.
-  if min(a.slots.size, b.slots.size) < needed { return none }
-  if a.slots.count(own => b.slots.any(other => other.id == own.id)) < needed { return none }
-
-  columns = align.cheapest_columns(a.slots, b.slots)
+  needed = if is_spelled_alike { 1 } else { three_quarters(max(a.slots.size, b.slots.size)) }
+  columns = try close_alignment(a.slots, b.slots, needed)
   agreed = columns.filter(column => column.agrees(a.slots, b.slots))
-  if agreed.size < needed { return none }
 
   // If they begin differently, a gap before them may or may not account for that.
   at = if agreed[0] == columns[0] { agreed[0].start } else { agreed[0].end() }
@@ -70,15 +89,27 @@ const for_empty_gap = -3
 // skipped line would outweigh the words around it.
 const for_skipped_run = 3 * for_omitted
 
-// `next` is the word that the other scholar has reached. The two sides of a window seldom end at
-// the same word, so what's left of one costs nothing.
-fn score_alone(word: Word, next: Word?, is_window: Bool) -> Int {
-  if next is none and is_window { return 0 }
+// Whether a fragment may be what's left of one of the two words that the other scholar has beside
+// `at`. One that lies between two gaps is a passage by itself, so it counts against no other.
+fn Word.is_remnant(self, others: [Word], at: Size) -> Bool {
+  if @lacks_start and @lacks_end { return true }
+
+  word = others.get(if @lacks_start { at - 1 } else { at }) else return false
+  size = @slots.size
+  part = if @lacks_start { word.slots.last_items(size) } else { word.slots.first_items(size) }
+  close_alignment(@slots, part, three_quarters(size)) is not none
+}
+
+// The other scholar has reached `others[at]`. The two sides of a window seldom end at the same
+// word, so what's left of one costs nothing.
+fn score_alone(word: Word, others: [Word], at: Size, is_window: Bool) -> Int {
+  if at == others.size and is_window { return 0 }
 
   match word.legibility {
-    :whole if next?.legibility != :gap => for_omitted
-    :whole | :fragment => for_covered
     :gap => for_empty_gap
+    _ if others.get(at)?.legibility == :gap => for_covered
+    :fragment if word.is_remnant(others, at) => for_covered
+    :whole | :fragment => for_omitted
   }
 }
 
@@ -86,7 +117,11 @@ fn score_together(a: Word, b: Word) -> Int {
   match (a.legibility, b.legibility) {
     (:gap, :gap) => 0
     (:gap, _) | (_, :gap) => for_covered
-    else => if meeting_point(a, b) is none { for_different } else { for_same }
+    _ if meeting_point(a, b) is not none => for_same
+    (:whole, :whole) => for_different
+
+    // A fragment's edge isn't its word's, so it's better left alone than pinned to another word.
+    else => 2 * for_omitted - 1
   }
 }
 
@@ -118,11 +153,11 @@ fn best_moves(a: [Word], b: [Word], is_window: Bool) -> List<Move> {
     for j in 0..width {
       var best = if i + j == 0 { Choice { score: 0 } } else { Choice {} }
       if i > 0 {
-        best.consider(above[j] + score_alone(a[i - 1], b.get(j), is_window), 1, 0)
+        best.consider(above[j] + score_alone(a[i - 1], b, j, is_window), 1, 0)
       }
 
       if j > 0 {
-        best.consider(row[j - 1] + score_alone(b[j - 1], a.get(i), is_window), 0, 1)
+        best.consider(row[j - 1] + score_alone(b[j - 1], a, i, is_window), 0, 1)
       }
 
       together = if i > 0 and j > 0 { behind[j - 1] } else { none }

@@ -1,0 +1,146 @@
+// A slow model of README.md's rules about gaps. It shares no code with the program, and knows only
+// letters, spaces and gaps.
+
+// A word or a gap. In a gap's pattern, . is one letter, ? is one or none, and * is any number.
+data Item { pattern: Text, is_gap: Bool, lost_start: Bool = false, lost_end: Bool = false }
+
+fn pattern_of_gap(tag: Str) -> Text {
+  [_, lengths, _] = tag.split('"').list() else return ".*"
+  numbers = lengths.split('-').filter_map(digits => digits.to_int())
+  ".".repeat(numbers[0]) + "?".repeat(numbers[numbers.size - 1] - numbers[0])
+}
+
+fn items_of(text: Str) -> List<Item> {
+  var items = List<Item>()
+  parts = text.split_in(ascii_set("<>")).list()
+  for i, part in parts {
+    if i % 2 == 1 {
+      items.push(Item { pattern: pattern_of_gap(part), is_gap: true })
+      continue
+    }
+
+    words = part.split(' ').list()
+    for j, word in words {
+      if word.is_empty() { continue }
+
+      lost_start = i > 0 and j == 0
+      lost_end = i + 1 < parts.size and j + 1 == words.size
+      items.push(Item { pattern: word, is_gap: false, lost_start, lost_end })
+    }
+  }
+
+  items
+}
+
+// Whether some row of letters matches both.
+fn can_reconcile(one: [Item], other: [Item]) -> Bool {
+  a = one.map(item => item.pattern).join("")
+  b = other.map(item => item.pattern).join("")
+  var reached = List.filled(a.size + 1, List.filled(b.size + 1, false))
+  reached[0][0] = true
+  for i in 0..=a.size {
+    for j in 0..=b.size {
+      if not reached[i][j] { continue }
+      if a.get(i) is some('?' | '*') { reached[i + 1][j] = true }
+      if b.get(j) is some('?' | '*') { reached[i][j + 1] = true }
+      if a.get(i) is some(x)
+          and b.get(j) is some(y)
+          and (x == y or not x.is_letter() or not y.is_letter()) {
+        reached[if x == '*' { i } else { i + 1 }][if y == '*' { j } else { j + 1 }] = true
+      }
+    }
+  }
+
+  reached[a.size][b.size]
+}
+
+// Whether three letters in four are in both words, in the same order.
+fn is_same(a: Str, b: Str) -> Bool {
+  var row = List.filled(b.size + 1, 0)
+  for x in a.bytes {
+    above = copy row
+    for j, y in b.bytes {
+      row[j + 1] = if x == y { above[j] + 1 } else { max(above[j + 1], row[j]) }
+    }
+  }
+
+  4 * row[b.size] >= 3 * max(a.size, b.size)
+}
+
+fn Item.is_remnant_of(self, word: Item) -> Bool {
+  (@lost_start and is_same(@pattern, word.pattern.last_bytes(@pattern.size)))
+    or (@lost_end and is_same(@pattern, word.pattern.first_bytes(@pattern.size)))
+}
+
+// What two words that face each other add to the lead of the same words over the different ones.
+fn lead_of(a: Item, b: Item) -> Int {
+  if is_same(a.pattern, b.pattern) { return 1 }
+
+  if a.is_remnant_of(b) or b.is_remnant_of(a) { 0 } else { -1 }
+}
+
+// At [i][j] is the best lead of a passage that starts at those items, and goes on until either
+// scholar has a gap or both have finished. A run of skipped words counts as three at most.
+fn leads(a: [Item], b: [Item]) -> List<List<Int>> {
+  var best = List.filled(a.size + 1, List.filled(b.size + 1, 0))
+  for i in reverse 0..=a.size {
+    for j in reverse 0..=b.size {
+      words_a = a[i..].find_where(item => item.is_gap) else (a.size - i)
+      words_b = b[j..].find_where(item => item.is_gap) else (b.size - j)
+      var options = List<Int>()
+      if a.get(i)?.is_gap == true or b.get(j)?.is_gap == true { options.push(0) }
+      if words_a > 0 and words_b > 0 { options.push(lead_of(a[i], b[j]) + best[i + 1][j + 1]) }
+      for skipped in 1..=words_a { options.push(best[i + skipped][j] - min(skipped, 3)) }
+      for skipped in 1..=words_b { options.push(best[i][j + skipped] - min(skipped, 3)) }
+      best[i][j] = options.max() else 0
+    }
+  }
+
+  best
+}
+
+fn has_gap(items: [Item]) -> Bool { items.any(item => item.is_gap) }
+
+// The indexes of the words that are the same in a passage that's compared: it lies between a gap of
+// each scholar, and more than half of its words are the same.
+fn shared_words(a: [Item], b: [Item]) -> List<(Int, Int)> {
+  after = leads(a, b)
+  before = leads(a.reversed(), b.reversed())
+  var found = List<(Int, Int)>()
+  for i, x in a {
+    for j, y in b {
+      is_between = (has_gap(a[..i]) and has_gap(b[j..])) or (has_gap(b[..j]) and has_gap(a[i..]))
+      if x.is_gap or y.is_gap or not is_between or not is_same(x.pattern, y.pattern) { continue }
+      if before[a.size - i][b.size - j] + 1 + after[i + 1][j + 1] > 0 { found.push((i, j)) }
+    }
+  }
+
+  found
+}
+
+// What the report has to say about two transcriptions.
+pub type Ruling =
+  | conflict    // No text fits both.
+  | compatible  // Some text fits both, and no passage that's compared tells against it.
+  | gaps_fit    // One shared word tells against it. That may be misread, but spoils no gap.
+  | disputable  // Several do, so the words and the gaps may both conflict.
+
+pub fn ruling(one: Str, other: Str) -> Ruling {
+  a = items_of(one)
+  b = items_of(other)
+  if not can_reconcile(a, b) { return :conflict }
+
+  shared = shared_words(a, b)
+  bounds = [(-1, -1)] + shared + [(a.size, b.size)]
+  tells_against = shared.any(((i, j)) => a[i].pattern != b[j].pattern) or bounds.any(((i, j)) => {
+    bounds.any(((k, l)) => i < k and j < l and not can_reconcile(a[i + 1..k], b[j + 1..l]))
+  })
+
+  if not tells_against { return :compatible }
+
+  if shared.any(((i, j)) => shared.any(((k, l)) => i < k and j < l)) {
+    :disputable
+  } else {
+    :gaps_fit
+  }
+}
