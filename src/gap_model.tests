@@ -72,31 +72,46 @@ fn Item.is_remnant_of(self, word: Item) -> Bool {
     or (@lost_end and is_same(@pattern, word.pattern.first_bytes(@pattern.size)))
 }
 
-// What two words that face each other add to the lead of the same words over the different ones.
-fn lead_of(a: Item, b: Item) -> Int {
-  if is_same(a.pattern, b.pattern) { return 1 }
-
-  if a.is_remnant_of(b) or b.is_remnant_of(a) { 0 } else { -1 }
+fn are_same_words(a: Item?, b: Item?) -> Bool {
+  a is some(x) and b is some(y) and not x.is_gap and not y.is_gap and is_same(x.pattern, y.pattern)
 }
 
-// At [i][j] is the best lead of a passage that starts at those items, and goes on until either
-// scholar has a gap or both have finished. A run of skipped words counts as three at most.
+// A passage's lead is how many more of its words are the same than different. At [i][j] is the best
+// lead of what follows two same words, if it starts at those items and goes on until either scholar
+// has a gap or both have finished.
 fn leads(a: [Item], b: [Item]) -> List<List<Int>> {
-  var best = List.filled(a.size + 1, List.filled(b.size + 1, 0))
+  var after_any = List.filled(a.size + 1, List.filled(b.size + 1, 0)), after_same = copy after_any
   for i in reverse 0..=a.size {
     for j in reverse 0..=b.size {
       words_a = a[i..].find_where(item => item.is_gap) else (a.size - i)
       words_b = b[j..].find_where(item => item.is_gap) else (b.size - j)
       var options = List<Int>()
       if a.get(i)?.is_gap == true or b.get(j)?.is_gap == true { options.push(0) }
-      if words_a > 0 and words_b > 0 { options.push(lead_of(a[i], b[j]) + best[i + 1][j + 1]) }
-      for skipped in 1..=words_a { options.push(best[i + skipped][j] - min(skipped, 3)) }
-      for skipped in 1..=words_b { options.push(best[i][j + skipped] - min(skipped, 3)) }
-      best[i][j] = options.max() else 0
+      if words_a > 0 { options.push(after_any[i + 1][j] - 1) }
+      if words_b > 0 { options.push(after_any[i][j + 1] - 1) }
+      if are_same_words(a.get(i), b.get(j)) {
+        options.push(after_same[i + 1][j + 1] + 1)
+      } else if words_a > 0 and words_b > 0 {
+        is_remnant = a[i].is_remnant_of(b[j]) or b[j].is_remnant_of(a[i])
+        options.push(after_any[i + 1][j + 1] - if is_remnant { 0 } else { 1 })
+      }
+
+      after_any[i][j] = options.max() else 0
+
+      // A run that's skipped between two same words counts as three at most.
+      for k in i..i + words_a {
+        if are_same_words(a[k], b.get(j)) { options.push(after_any[k][j] - 3) }
+      }
+
+      for l in j..j + words_b {
+        if are_same_words(a.get(i), b[l]) { options.push(after_any[i][l] - 3) }
+      }
+
+      after_same[i][j] = options.max() else 0
     }
   }
 
-  best
+  after_same
 }
 
 fn has_gap(items: [Item]) -> Bool { items.any(item => item.is_gap) }
@@ -110,7 +125,7 @@ fn shared_words(a: [Item], b: [Item]) -> List<(Int, Int)> {
   for i, x in a {
     for j, y in b {
       is_between = (has_gap(a[..i]) and has_gap(b[j..])) or (has_gap(b[..j]) and has_gap(a[i..]))
-      if x.is_gap or y.is_gap or not is_between or not is_same(x.pattern, y.pattern) { continue }
+      if not is_between or not are_same_words(x, y) { continue }
       if before[a.size - i][b.size - j] + 1 + after[i + 1][j + 1] > 0 { found.push((i, j)) }
     }
   }

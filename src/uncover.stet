@@ -31,6 +31,13 @@ fn Texts.left_over(self, run: [Column]) -> Size {
   )
 }
 
+// Whether a run of columns that agree takes in a whole word, whatever remnants are beside it.
+fn Texts.has_whole_word(self, run: [Column]) -> Bool {
+  points = run.map(column => column.start) + [run[run.size - 1].end()]
+  edges = points.filter(at => is_word_edge(@a, at.a) and is_word_edge(@b, at.b))
+  edges.size > 1 and edges[..edges.size - 1].any(start => not @a[start.a].is_lost())
+}
+
 fn Texts.evidence(self, columns: [Column]) -> Evidence {
   var found = Evidence { conflicts: columns.count(column => column.is_conflict(@a, @b)) }
   for i, run in columns.chunks_by(column => column.agrees(@a, @b)) {
@@ -40,14 +47,10 @@ fn Texts.evidence(self, columns: [Column]) -> Evidence {
       continue
     }
 
-    letters = run.count(column => not @a[column.start.a].is_lost())
-    found.agreed += letters
+    found.agreed += run.count(column => not @a[column.start.a].is_lost())
 
     // The first run is the shared word that the stretch starts from, so it shows nothing.
-    ends = [run[0].start, run[run.size - 1].end()]
-    if i > 0 and letters > 0 and ends.all(at => is_word_edge(@a, at.a) and is_word_edge(@b, at.b)) {
-      found.shares_word = true
-    }
+    if i > 0 and @has_whole_word(run) { found.shares_word = true }
   }
 
   found

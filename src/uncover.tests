@@ -1,4 +1,5 @@
 import ./collate
+import ./gap_model
 import ./layers
 import ./samples { prose }
 
@@ -93,6 +94,59 @@ test "each scholar may have lost a different copy of a formula" {
     "x {formula} {between} {gap} y",
     "compatible compatible",
   )
+}
+
+test "gaps that fit around another shared word aren't spoiled for a formula of a few words" {
+  formula = "{prose(1, each(2, 5, 9)).trim_end()}"
+  between = prose(2, each(1, 2))
+
+  // Each scholar also reads this many letters of the copy that they lost.
+  left = each(0, 1, 3)
+  lost = formula.replace(" ", "").size - left
+  gap = each("#", "<gap n=\"{lost}\"/>")
+  expect_kinds(
+    "x {gap}{formula.last_bytes(left)} {between}{formula} y",
+    "x {formula} {between}{formula.first_bytes(left)}{gap} y",
+    "compatible compatible",
+  )
+}
+
+test "a long passage is compared, though the gaps also fit around another shared word" {
+  passage = prose(1, 25)
+  expect_kinds("x # amen {passage}y", "x {passage}amen # y", "letters conflict letters conflict")
+}
+
+// What two scholars have for one word of a passage.
+type Counterpart = same | respelled | different | skipped
+
+type Passage = List<Counterpart> where it.size <= 12
+
+test "a passage between two gaps is compared just if more than half of its words are the same" (
+  inside: Passage,
+) {
+  passage = [Counterpart.same] + inside + [Counterpart.same]
+  var a = "", b = ""
+  for i, word in passage {
+    own = prose(u64(i), 1)
+    a.add(own)
+    b.add(match word {
+      :same => own
+      :respelled => "X{own[1..]}"
+      :different => own.upper_ascii()
+      :skipped => ""
+    })
+  }
+
+  a = "x <gap/> {a}ANTE POST y"
+  b = "x RETRO SUPRA {b}<gap/> y"
+  found = collate.disagreements(collate.verdicts(layers.separate(a), layers.separate(b)))
+  is_reported = found.any(each => each.kind is :letters)
+  expect is_reported == (gap_model.ruling(a, b) is not :compatible)
+  expect not found.any(each => each.kind is :damage_conflict)
+
+  // The model tries every way of lining the words up. This counts them as they were planted.
+  same = passage.count(word => word is :same | :respelled)
+  if 2 * same > passage.size and passage.any(word => word is not :same) { expect is_reported }
 }
 
 test "letters that agree by chance beside overlapping gaps make no spacing" {
