@@ -126,6 +126,9 @@ fn Separator.add_token(edit self, take token: Token) {
 }
 
 pub fn separate(text: Str) -> Layers {
+  // Reading a transcription keeps every byte.
+  claim if succeeds { markup.typed(result.tokens) == text.bytes }
+
   var separator = Separator {}
   for token in take markup.parse(text) { separator.add_token(token) }
   separator.add_space("\n")  // The last line ends like any other.

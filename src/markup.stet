@@ -14,6 +14,8 @@ pub data Gap { least: GapLength, most: GapLength? }
 pub type Token = letters(Text) | space(Text) | gap(Gap, spelling: Text) | open(Tag) | close(Tag)
 
 pub fn Token.spelling(self) -> Text {
+  claim result.bytes == bytes_of(self)
+
   match self {
     :letters(text) | :space(text) | :gap(_, text) => text
     :open(tag) => "<{tag.name}>"
@@ -21,7 +23,24 @@ pub fn Token.spelling(self) -> Text {
   }
 }
 
+// The bytes that a scholar types for these tokens.
+pub spec fn typed(tokens: [Token]) -> [u8] { tokens.flat_map(token => bytes_of(token)) }
+
+pub spec fn bytes_of(token: Token) -> [u8] {
+  match token {
+    :letters(text) | :space(text) | :gap(_, text) => text.bytes
+    :open(:ex) => "<ex>".bytes
+    :open(:del) => "<del>".bytes
+    :open(:add) => "<add>".bytes
+    :close(:ex) => "</ex>".bytes
+    :close(:del) => "</del>".bytes
+    :close(:add) => "</add>".bytes
+  }
+}
+
 pub fn spell(tokens: [Token]) -> Text {
+  claim result.bytes == typed(tokens)
+
   var text = ""
   for token in tokens { text.add(token.spelling()) }
   text
@@ -44,7 +63,18 @@ fn parse_gap(spelling: Str) -> Gap? {
 
 const gap_advice = `write a gap as <gap/>, <gap n="3"/> or <gap n="3-5"/>`
 
+spec fn consumed(input: Scanner) -> [u8] { input.text.bytes[..input.text.size - input.rest.size] }
+
+spec fn is_in_step(input: Scanner) -> Bool {
+  consumed(input) + input.rest.bytes == input.text.bytes
+}
+
 fn read_tag(edit input: Scanner) -> Token {
+  claim input.text == old input.text
+  claim if succeeds and is_in_step(old input) {
+    is_in_step(input) and consumed(input) == consumed(old input) + bytes_of(result)
+  }
+
   start = input.offset()
   _ = input.eat("<")
   _ = input.eat_chars_while(c => c is not '<' | '>' | '\n')
@@ -68,6 +98,11 @@ fn read_tag(edit input: Scanner) -> Token {
 }
 
 pub fn read_token(edit input: Scanner) -> Token {
+  claim input.text == old input.text
+  claim if succeeds and is_in_step(old input) {
+    is_in_step(input) and consumed(input) == consumed(old input) + bytes_of(result)
+  }
+
   first = input.peek() else fail input.error("the text ends too soon")
   if first == '<' { return read_tag(edit input) }
   if is_space(first) { return :space(input.eat_chars_while(is_space)) }
@@ -109,8 +144,12 @@ pub fn Nesting.expect_closed(self, input: Scanner) {
 
 // Reads a scholar's transcription, whose tags have to nest.
 pub fn parse(text: Str) -> List<Token> {
+  claim if succeeds { typed(result) == text.bytes }
+
   var input = scan.new(text), nesting = Nesting(), tokens = List<Token>()
   while not input.is_at_end() {
+    invariant input.text == text and is_in_step(input) and typed(tokens) == consumed(input)
+
     offset = input.offset()
     token = read_token(edit input)
     nesting.follow(token, input, offset)
