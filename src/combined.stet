@@ -13,6 +13,8 @@ pub type Piece = token(Token) | continued(Tag)
 // `kinds` names what the dispute is about, with spaces between the names.
 pub type Part = agreed(List<Piece>) | disputed(kinds: Text, a: List<Piece>, b: List<Piece>)
 
+pub spec fn as_pieces(tokens: [Token]) -> [Piece] { tokens.map(token => Piece.token(token)) }
+
 // The tags that are open after `pieces`, or none if one was closed out of turn.
 pub spec fn still_open(before: [Tag], pieces: [Piece]) -> [Tag]? {
   last = pieces.last() else return before
@@ -164,4 +166,12 @@ pub fn tokens_of(parts: [Part], scholar: Scholar) -> List<Token> {
 
 pub fn recover(text: Str, scholar: Scholar) -> Text {
   markup.spell(tokens_of(parse(text), scholar))
+}
+
+// Whether the tags of a combined transcription nest, and it recovers to just this text.
+pub fn gives_back(text: Str, scholar: Scholar, original: Str) -> Bool {
+  claim result == (recover(text, scholar) returns recovered_text and recovered_text == original)
+
+  recovered_text = recover(text, scholar) catch _ { return false }
+  recovered_text == original
 }

@@ -32,3 +32,11 @@ test "a dispute that's cut short is refused" {
   text = app("a", "b")
   expect recover(text[..each(1..text.size)], :a) fails scan.ParseError { .. }
 }
+
+test "the check before saving notices a lost byte, the wrong scholar and crossed tags" {
+  text = "x {app("uita", "vita")}\r\n"
+  expect gives_back(text, :a, "x uita\r\n") and gives_back(text, :b, "x vita\r\n")
+  expect not gives_back(text, :a, "x uita\n")
+  expect not gives_back(text, :a, "x vita\r\n")
+  expect not gives_back(app("<del>a", "<del>b") + "</del>", :a, "<del>a</del>")
+}

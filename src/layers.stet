@@ -128,6 +128,7 @@ fn Separator.add_token(edit self, take token: Token) {
 pub fn separate(text: Str) -> Layers {
   // Reading a transcription keeps every byte.
   claim if succeeds { markup.typed(result.tokens) == text.bytes }
+  claim if succeeds { markup.nests(result.tokens) }
 
   var separator = Separator {}
   for token in take markup.parse(text) { separator.add_token(token) }

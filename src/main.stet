@@ -34,8 +34,7 @@ fn read_text(file: cli.File) -> Text {
   io.read_text(file.path()) catch e { fail Failure.unusable("{e}") }
 }
 
-fn read_transcription(file: cli.File) -> Layers {
-  text = read_text(file)
+fn separate(file: cli.File, text: Str) -> Layers {
   layers.separate(text) catch e { fail malformed(file, e) }
 }
 
@@ -43,25 +42,56 @@ fn print(text: Str) {
   io.with_stdout(add => add(text)) catch e { fail Failure.write_failed("{e}") }
 }
 
-fn save_combined(text: Str, out: cli.File, file_a: cli.File, file_b: cli.File) {
-  is_input = (io.is_same_file(out.path(), file_a.path())
-      or io.is_same_file(out.path(), file_b.path())) catch e {
-    fail Failure.write_failed("{e}")
-  }
-
-  if is_input {
-    fail Failure.unusable("--out would overwrite one of the transcriptions")
-  }
-
+fn save(text: Str, out: cli.File) {
   io.save_or_print(out.path(), add => add(text)) catch e { fail Failure.write_failed("{e}") }
 }
 
+fn refuse_to_overwrite(input: cli.File, out: cli.File) {
+  is_input = io.is_same_file(out.path(), input.path()) catch e { fail Failure.write_failed("{e}") }
+  if is_input {
+    fail Failure.unusable("--out would overwrite one of the transcriptions")
+  }
+}
+
+// The only file that the program writes is the one that `compare` saves.
+claim never uses files except [files.read, save]
+claim never uses save except [compare]
+
 fn compare(file_a: cli.File, file_b: cli.File, options: Compare) {
-  a = read_transcription(file_a)
-  b = read_transcription(file_b)
+  // What's saved gives back the very bytes that were read from each scholar's file.
+  claim before save(text, _) {
+    any io.read_text(path, _) returned contents {
+      path == file_a.path() and combined.gives_back(text, :a, contents)
+    }
+  }
+
+  claim before save(text, _) {
+    any io.read_text(path, _) returned contents {
+      path == file_b.path() and combined.gives_back(text, :b, contents)
+    }
+  }
+
+  // It's never saved over either of those files.
+  claim before save(_, out) {
+    io.is_same_file(out.path(), file_a.path()) returned false
+      and io.is_same_file(out.path(), file_b.path()) returned false
+  }
+
+  text_a = read_text(file_a)
+  a = separate(file_a, text_a)
+  text_b = read_text(file_b)
+  b = separate(file_b, text_b)
   verdicts = collate.verdicts(a, b)
   if options.out is some(out) {
-    save_combined(merge.transcription(a, b, verdicts), out, file_a, file_b)
+    // The text is read back, since a scholar may keep it in place of their own file.
+    text = merge.transcription(a, b, verdicts)
+    if not combined.gives_back(text, :a, text_a) or not combined.gives_back(text, :b, text_b) {
+      panic("the combined transcription doesn't give back both texts")
+    }
+
+    refuse_to_overwrite(file_a, out)
+    refuse_to_overwrite(file_b, out)
+    save(text, out)
   }
 
   print(report.of_comparison(a, b, collate.disagreements(verdicts)))
@@ -78,7 +108,7 @@ fn run(command: Command) {
   match command {
     :compare(a, b, options) => compare(a, b, options)
     :recover(file, scholar) => recover(file, scholar)
-    :layers(file) => print(report.of_layers(read_transcription(file)))
+    :layers(file) => print(report.of_layers(separate(file, read_text(file))))
   }
 }
 

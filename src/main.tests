@@ -218,6 +218,23 @@ test "compare writes a combined transcription that gives both texts back" with s
   })
 }
 
+test "every byte of a file comes back, even those that count for nothing" with scenarios {
+  odd = each(
+    "\u{feff}a\u{feff}",
+    "a\rb\r\n\r\n \t",
+    "e\u{301} \u{e9} &amp; & &lt;app&gt; >",
+    "\u{0}\u{1b}\u{a0}\u{2028}\u{10ffff}",
+    `<gap /><gap n="03-3"  /><del></del><ex></ex> <add> </add>`,
+  )
+  with_tool(() => {
+    write_file("odd", odd)
+    for (files, scholar) in [("odd b", "A"), ("b odd", "B"), ("odd odd", "A"), ("empty odd", "B")] {
+      expect run_command("compare {files} --out both").exit_code == 0
+      expect run_command("recover both {scholar}") == CommandResult { stdout: odd }
+    }
+  })
+}
+
 test "neither transcription is overwritten" with scenarios {
   with_tool(() => {
     for out in ["a", "./b"] {

@@ -1,5 +1,6 @@
 // The tags that the scholars write, and a reader that keeps every byte of a transcription.
 import scan { Scanner }
+import ./combined { as_pieces, is_balanced, still_open }
 
 pub type Tag = ex | del | add
 
@@ -115,8 +116,12 @@ pub type Nesting { open: List<(Tag, Size)> }
 
 pub fn Nesting.new() -> Nesting { Nesting { open: [] } }
 
+spec fn Nesting.tags(self) -> [Tag] { @open.map(((tag, _)) => tag) }
+
 // Takes in the token that was read at `offset`, and fails if it can't stand there.
 pub fn Nesting.follow(edit self, token: Token, input: Scanner, offset: Size) {
+  claim if succeeds { still_open((old self).tags(), as_pieces([token])) == @tags() }
+
   innermost = @open.last().map(((tag, _)) => tag)
   match token {
     :letters(_) | :space(_) => {}
@@ -142,13 +147,17 @@ pub fn Nesting.expect_closed(self, input: Scanner) {
   }
 }
 
+pub spec fn nests(tokens: [Token]) -> Bool { is_balanced(as_pieces(tokens)) }
+
 // Reads a scholar's transcription, whose tags have to nest.
 pub fn parse(text: Str) -> List<Token> {
   claim if succeeds { typed(result) == text.bytes }
+  claim if succeeds { nests(result) }
 
   var input = scan.new(text), nesting = Nesting(), tokens = List<Token>()
   while not input.is_at_end() {
     invariant input.text == text and is_in_step(input) and typed(tokens) == consumed(input)
+    invariant still_open([], as_pieces(tokens)) == nesting.tags()
 
     offset = input.offset()
     token = read_token(edit input)

@@ -1,6 +1,6 @@
 // Writes the combined transcription of a comparison.
 import ./collate { Span, Verdict }
-import ./combined { Scholar }
+import ./combined { Part }
 import ./layers { Layers }
 import ./markup { Token }
 import ./weave { Stretch, written }
@@ -48,17 +48,21 @@ fn stretches_of(text_a: Layers, text_b: Layers, verdicts: [Verdict]) -> List<Str
   stretches
 }
 
-fn gives_back(text: Str, scholar: Scholar, original: Layers) -> Bool {
-  recovered = combined.recover(text, scholar) catch _ { return false }
-  recovered == markup.spell(original.tokens)
+fn parts(a: Layers, b: Layers, verdicts: [Verdict]) -> List<Part> {
+  weave.parts_of(stretches_of(a, b, verdicts))
 }
 
-// The text is read back, since a scholar may keep it in place of their own file.
-pub fn transcription(a: Layers, b: Layers, verdicts: [Verdict]) -> Text {
-  text = combined.write(weave.parts_of(stretches_of(a, b, verdicts)))
-  if not gives_back(text, :a, a) or not gives_back(text, :b, b) {
-    panic("the combined transcription doesn't give back both texts")
+// Whatever the verdicts, each scholar's bytes are recovered from the parts, and their tags nest.
+pub proof fn loses_nothing(text_a: Str, text_b: Str, verdicts: [Verdict]) {
+  claim if layers.separate(text_a) returns a
+      and layers.separate(text_b) returns b
+      and parts(a, b, verdicts) returns woven {
+    markup.typed(combined.recovered(woven, :a)) == text_a.bytes
+      and markup.typed(combined.recovered(woven, :b)) == text_b.bytes
+      and combined.nests_properly(woven)
   }
+}
 
-  text
+pub fn transcription(a: Layers, b: Layers, verdicts: [Verdict]) -> Text {
+  combined.write(parts(a, b, verdicts))
 }

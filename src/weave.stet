@@ -1,7 +1,7 @@
 // Weaves two transcriptions into one, wherever they're cut into stretches.
 import ./classify { Kind }
 import ./combined {
-  Part, Piece, Scholar, is_balanced, open_around, recovered, rejoined, still_open,
+  Part, Piece, Scholar, as_pieces, is_balanced, open_around, recovered, rejoined, still_open,
 }
 import ./markup { Tag, Token }
 
@@ -13,8 +13,6 @@ pub data Stretch { a: List<Token> = [], b: List<Token> = [], kinds: List<Kind> =
 pub spec fn written(stretches: [Stretch], scholar: Scholar) -> [Token] {
   stretches.flat_map(stretch => if scholar is :a { stretch.a } else { stretch.b })
 }
-
-pub spec fn as_pieces(tokens: [Token]) -> [Piece] { tokens.map(token => Piece.token(token)) }
 
 // Returns the tags that are open after `tokens`, or none if one is closed out of turn.
 fn tags_after(before: [Tag], tokens: [Token]) -> List<Tag>? {

@@ -33,6 +33,11 @@ cmp b out
 ln -s a link
 expect_exit 2 "$PROGRAM" compare a b --out link
 expect_text err 'would overwrite'
+ln b hard
+expect_exit 2 "$PROGRAM" compare a b --out hard
+expect_text err 'would overwrite'
+expect_exit 2 "$PROGRAM" compare link b --out a
+expect_text err 'would overwrite'
 
 expect_exit 2 "$PROGRAM" layers missing
 expect_text err 'no such file or folder'
