@@ -253,12 +253,29 @@ fn legible(all: [Slot]) -> List<Int?> {
   all.map(slot => if slot.loss is none { slot.id } else { none })
 }
 
+// Whether each column has a sign of both texts, and it's the same one.
+pub spec fn all_agree(columns: [Column], a: Layers, b: Layers) -> Bool {
+  every column in columns {
+    column.step is :both
+      and a.visible.get(column.start.a)?.sign == b.visible.get(column.start.b)?.sign
+  }
+}
+
 pub fn columns(
   text_a: Layers,
   text_b: Layers,
   piece_size: Size = default_piece_size,
 ) -> List<Column> {
   require piece_size >= 5
+  claim if layers.same_page(text_a, text_b) { all_agree(result, text_a, text_b) }
+
+  // Nothing that the editors supplied can put the same signs out of step.
+  if layers.same_page(text_a, text_b) {
+    return List.filled_by(text_a.visible.size, at => Column {
+      start: Point { a: at, b: at },
+      step: :both,
+    })
+  }
 
   var ids = Map<Sign, Int>(), spellings = Map<Text, Int>(), alignment = Alignment {}
   a = slots(text_a, edit ids, edit spellings)

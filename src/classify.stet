@@ -12,6 +12,11 @@ pub table Kind      | label: Str {
   spacing           | "spacing"
 }
 
+// Whether a kind says that the scholars see different things on the page.
+pub spec fn is_misreading_or_damage(kind: Kind) -> Bool {
+  kind is :letters | :damage_compatible | :damage_conflict
+}
+
 // What each scholar does, as in `reads "u"`. It leaves out the rest of the word, so that one habit
 // gives equal findings wherever it shows.
 pub data Finding { kind: Kind, a: Text, b: Text }
@@ -37,6 +42,10 @@ fn is_unrecorded(own: Visible, other: Reading, at: Size) -> Bool {
 }
 
 fn facings_of(passage: Passage) -> List<Facing> {
+  claim if passage.columns_agree() {
+    every facing in result { facing.agrees() }
+  }
+
   passage.columns.map(column => {
     a = facing_sign(passage.a, column.start.a, column.step is not :only_b)
     b = facing_sign(passage.b, column.start.b, column.step is not :only_a)
@@ -101,6 +110,8 @@ fn RunSide.view_of_damage(self) -> Text {
 }
 
 fn findings_in_run(run: [Facing]) -> List<Finding> {
+  claim if run.is_empty() { result.is_empty() }
+
   a = side_of_a(run)
   b = side_of_a(run.map(facing => facing.mirrored()))
   var found = List<Finding>()
@@ -157,6 +168,10 @@ fn expansions_outside(damaged: Set<Size>, supplied: [Supplied]) -> List<Text> {
 
 // Nobody can expand what they couldn't read or left out, so those expansions aren't compared.
 fn findings_for_different_signs(passage: Passage, facings: [Facing]) -> List<Finding> {
+  claim if facings.all(facing => facing.agrees()) {
+    every finding in result { finding.kind is :abbreviation }
+  }
+
   var found = List<Finding>(), damaged_a = Set<Size>(), damaged_b = Set<Size>()
   for run in facings.split_where(facing => facing.agrees()) {
     found.append(findings_in_run(run))
@@ -266,7 +281,12 @@ pub fn findings(passage: Passage) -> List<Finding> {
   // If both see the same signs, nothing that they supply makes it a misreading or damage.
   claim if passage.a.visible().map(each => each.sign)
       == passage.b.visible().map(each => each.sign) {
-    every finding in result { finding.kind is :abbreviation | :correction | :spacing }
+    every finding in result { not is_misreading_or_damage(finding.kind) }
+  }
+
+  // Nor is it if they spell out the same words, or if every sign faces its like.
+  claim if passage.is_spelled_alike() or passage.columns_agree() {
+    every finding in result { not is_misreading_or_damage(finding.kind) }
   }
 
   facings = facings_of(passage)

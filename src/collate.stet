@@ -1,6 +1,6 @@
 // Compares two whole transcriptions, and lists their disagreements.
 import ./align
-import ./classify { Finding, Kind }
+import ./classify { Finding, Kind, is_misreading_or_damage }
 import ./layers { Layers }
 import ./passages { Reading }
 
@@ -16,8 +16,16 @@ fn span_of(reading: Reading) -> Span {
   Span { start: reading.first_word, end: reading.first_word + reading.words.size }
 }
 
+spec fn finds_no_misreading(all: [Verdict]) -> Bool {
+  every verdict in all {
+    every finding in verdict.findings { not is_misreading_or_damage(finding.kind) }
+  }
+}
+
 // Covers every word of both transcriptions, in order.
 pub fn verdicts(a: Layers, b: Layers) -> List<Verdict> {
+  claim if layers.same_page(a, b) { finds_no_misreading(result) }
+
   columns = align.columns(a, b)
   passages.divide(a, b, columns).map(passage => {
     Verdict { a: span_of(passage.a), b: span_of(passage.b), findings: classify.findings(passage) }
@@ -33,6 +41,10 @@ fn Disagreement.runs_into(self, next: Disagreement) -> Bool {
 
 // A disputed correction is one disagreement, however many words it covers.
 pub fn disagreements(all: [Verdict]) -> List<Disagreement> {
+  claim if finds_no_misreading(all) {
+    every each in result { not is_misreading_or_damage(each.kind) }
+  }
+
   var found = List<Disagreement>(), last_correction: Size? = none
   for verdict in all {
     for kind, findings in verdict.findings.group_by(finding => finding.kind) {
@@ -49,4 +61,14 @@ pub fn disagreements(all: [Verdict]) -> List<Disagreement> {
   }
 
   found
+}
+
+// If two scholars see the same letters and gaps, no way of expanding them gets either reported for
+// a misreading or damage. This covers whole transcriptions, with their alignment.
+pub proof fn expansions_are_never_misreadings(a: Layers, b: Layers) {
+  require a.visible.map(each => each.sign) == b.visible.map(each => each.sign)
+
+  claim every each in disagreements(verdicts(a, b)) {
+    each.kind is :abbreviation | :correction | :spacing
+  }
 }

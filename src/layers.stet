@@ -169,3 +169,9 @@ pub fn expansions(supplied: [Supplied]) -> List<Text> {
 pub fn same_letters(a: [Supplied], b: [Supplied]) -> Bool {
   a.size == b.size and every i in 0..a.size { a[i].letter == b[i].letter }
 }
+
+// Whether two scholars see the same letters and gaps, however they divide and expand them.
+pub fn same_page(a: Layers, b: Layers) -> Bool {
+  a.visible.size == b.visible.size
+    and every i in 0..a.visible.size { a.visible[i].sign == b.visible[i].sign }
+}

@@ -159,6 +159,10 @@ fn columns_by_spelling(a: Reading, b: Reading) -> List<Column> {
 
 // Pairs the words between two cuts one by one, if both scholars spell out the same words there.
 fn same_words(a: Layers, b: Layers, start: Cut, end: Cut) -> List<Passage>? {
+  claim if result is some(pairs) {
+    every pair in pairs { pair.is_spelled_alike() }
+  }
+
   var pairs = List<Passage>()
   for i in 0..end.a - start.a {
     var pair = Passage {
@@ -187,7 +191,13 @@ fn next_level_cuts(cuts: [Cut]) -> List<Size?> {
   found.reversed()
 }
 
+pub spec fn Passage.columns_agree(self) -> Bool { align.all_agree(@columns, @a.text, @b.text) }
+
 pub fn divide(a: Layers, b: Layers, columns: [Column]) -> List<Passage> {
+  claim if align.all_agree(columns, a, b) {
+    every passage in result { passage.columns_agree() or passage.is_spelled_alike() }
+  }
+
   cuts = chosen_cuts(a, b, columns)
   next_level = next_level_cuts(cuts)
   var passages = List<Passage>(), at = 0
