@@ -29,8 +29,7 @@ pub data Slot {
   loss: Loss?,
   seam: Seam,
   touches_gap: Bool,
-  is_near_gap: Bool = false,
-  starts_line: Bool,
+  nearby_gap: i8? = none,  // How many signs ahead or behind a gap is, if it's close.
   correction: Correction,
   spelling: Int = 0,  // If it starts a word, this is the id of that word as it's spelled out.
 }
@@ -52,13 +51,15 @@ fn slots(text: Layers, edit ids: Map<Sign, Int>, edit spellings: Map<Text, Int>)
     seam: Seam = if each.before is :joined { :mid_word } else { :word_start }
     loss = each.sign.loss()
     touches_gap = loss is not none or found.last()?.loss is not none
-    starts_line = each.before is :line
-    found.push(Slot { id, loss, seam, touches_gap, starts_line, correction: each.correction })
+    found.push(Slot { id, loss, seam, touches_gap, correction: each.correction })
   }
 
   for at in 0..found.size {
-    found[at].is_near_gap =
-      has_gap(found[max(at - chance_overlap, 0)..min(at + chance_overlap, found.size)])
+    start = max(at - chance_overlap, 0)
+    if found[start..min(at + chance_overlap, found.size)].find_where(slot => slot.is_lost())
+        is some(offset) {
+      found[at].nearby_gap = i8(start + offset - at)
+    }
   }
 
   for each in text.supplied {
@@ -92,8 +93,9 @@ fn cost_of_division(a: Slot, b: Slot) -> Int {
   // A gap may hide a space, so a missing one says little there.
   if a.touches_gap or b.touches_gap { return tie_break }
 
-  // A few letters are better left to the gaps than lined up at the price of a spacing.
-  if (a.is_near_gap or b.is_near_gap) and not a.starts_line and not b.starts_line {
+  // Unless the gaps are in the same place, a few letters are better left to them than lined up at
+  // the price of a spacing.
+  if a.nearby_gap != b.nearby_gap {
     return divided_differently + chance_overlap * 2 * excused_by_gap
   }
 

@@ -50,6 +50,15 @@ table Expansion | text: Str {
   word          | " <ex>ab</ex> "
 }
 
+// Texts with the same signs need no aligning. This gives what's found in them when a misreading
+// further on does call for it.
+fn kinds_when_aligned(a: Str, b: Str) -> List<Kind> {
+  more = samples.prose(0, 3)
+  var found = kinds("{a} {more}uita", "{b} {more}vita")
+  expect found.pop() == :letters
+  found
+}
+
 test "however one page is expanded, no letter is misread" (
   page: List<(Stroke, Expansion, Expansion)>,
 ) {
@@ -57,6 +66,7 @@ test "however one page is expanded, no letter is misread" (
   a = kept.map(((stroke, expansion, _)) => "{stroke.text}{expansion.text}").join("")
   b = kept.map(((stroke, _, expansion)) => "{stroke.text}{expansion.text}").join("")
   expect not kinds(a, b).any(kind => kind is :letters | :damage_compatible | :damage_conflict)
+  expect kinds_when_aligned(a, b) == kinds(a, b)
 }
 
 test "a gap anywhere in a line is compatible just if its length fits" {
@@ -254,6 +264,7 @@ test "there's a spacing just if one scholar has a space where the other has none
   b = first.text + rest.map(((_, divider, letter)) => divider.text + letter.text).join("")
   found = all_findings(a, b)
   expect found.all(finding => finding.kind is :spacing)
+  expect kinds_when_aligned(a, b) == kinds(a, b)
   expect found.any(finding => finding.a == "divides words")
     == rest.any(place => place is (:space, :nothing, _))
   expect found.any(finding => finding.b == "divides them")
@@ -293,4 +304,5 @@ test "no way of breaking lines is a disagreement" (
 ) {
   text = transcribe(strokes)
   expect said(with_line_breaks(text, a), with_line_breaks(text, b)) == ""
+  expect kinds_when_aligned(with_line_breaks(text, a), with_line_breaks(text, b)).is_empty()
 }

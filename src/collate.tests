@@ -1,3 +1,4 @@
+import ./layers { Correction, Sign }
 import ./samples { Stroke, prose, transcribe }
 
 fn listed(a: Str, b: Str) -> List<Text> {
@@ -28,6 +29,51 @@ test "no change to a sign, a correction or an expansion goes unreported" (
     == b.visible.map(each => (each.sign, each.correction))
   expect a.supplied.map(each => (each.letter, each.at))
     == b.supplied.map(each => (each.letter, each.at))
+}
+
+// What one scholar has in some words, taken straight from their layers.
+data Excerpt { signs: List<Sign>, corrections: List<Correction>, supplied: List<(Text, Int)> }
+
+fn excerpt(text: Layers, span: Span) -> Excerpt {
+  words = text.words[span.start..span.end]
+  visible = words.flat_map(word => copy text.visible[word.start.visible..word.end.visible])
+  supplied = words.flat_map(word => copy text.supplied[word.start.supplied..word.end.supplied])
+  Excerpt {
+    signs: visible.map(each => each.sign),
+    corrections: visible.map(each => each.correction),
+    supplied: supplied.map(each => (each.letter, each.at - words[0].start.visible)),
+  }
+}
+
+test "each word that differs is reported, and each kind has a difference behind it" (
+  page: List<(Stroke, Stroke?, Bool)>,
+) {
+  a = layers.separate(transcribe(page.map(((stroke, _, _)) => stroke)))
+  b = layers.separate(transcribe(page.filter_map(((stroke, other, differs)) => if differs {
+    other
+  } else {
+    stroke
+  })))
+
+  var next_a = 0, next_b = 0
+  for verdict in verdicts(a, b) {
+    expect verdict.a.start == next_a and verdict.b.start == next_b
+    (next_a, next_b) = (verdict.a.end, verdict.b.end)
+
+    x = excerpt(a, verdict.a)
+    y = excerpt(b, verdict.b)
+    kinds = verdict.findings.map(finding => finding.kind)
+    if x != y { expect kinds.any(kind => kind is not :spacing) }
+    if x.signs == y.signs and x.supplied != y.supplied { expect kinds.has(:abbreviation) }
+    if x.signs == y.signs and x.corrections != y.corrections { expect kinds.has(:correction) }
+    if kinds.has(:abbreviation) { expect x.supplied != y.supplied or x.signs != y.signs }
+    if kinds.has(:abbreviation) { expect x.supplied.size + y.supplied.size > 0 }
+    if kinds.any(kind => kind is :damage_compatible | :damage_conflict) {
+      expect x.signs != y.signs and (x.signs + y.signs).any(sign => sign is :lost(_, _))
+    }
+  }
+
+  expect next_a == a.words.size and next_b == b.words.size
 }
 
 // What the two scholars may have at one place on a page, and how that has to be reported.

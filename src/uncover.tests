@@ -156,6 +156,7 @@ test "letters that agree by chance beside overlapping gaps make no spacing" {
 
 test "a real spacing beside a gap is still reported" {
   expect_kinds("x # a d # y", "x # ad # y", "spacing")
+  expect_kinds("x # a d e # uita", "x # ade # vita", "spacing letters")
   expect_kinds(
     "x # in super ad deum suum amen y",
     "x ego insuper ad deum suum # y",
