@@ -261,7 +261,7 @@ fn findings_about_spacing(passage: Passage, facings: [Facing]) -> List<Finding> 
   }
 
   // A supplied letter has other neighbours if it's supplied elsewhere in the word.
-  if passage.a.spelled_out() == passage.b.spelled_out() {
+  if not passage.a.supplied().is_empty() and passage.a.spelled_out() == passage.b.spelled_out() {
     for i, each in passage.a.supplied() {
       other = passage.b.supplied()[i]
       compared.push((each.before, other.before))

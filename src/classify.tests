@@ -35,6 +35,8 @@ test "a word that one expands and the other writes in full isn't misread" {
   expect said("d<ex>omi</ex>n<ex>u</ex>s", "dominus")
     == "abbreviation: supplies letters, sees them written"
   expect said("et", "<ex>et</ex>") == "abbreviation: sees letters written, supplies them"
+  expect said("d<ex>e</ex>o", "de<ex>o</ex>")
+    == "abbreviation: supplies some letters, supplies others"
 }
 
 test "an expansion doesn't hide a misread letter" {

@@ -200,6 +200,31 @@ test "one gap is compatible with a long reading" with scenarios {
   with_tool(() => { expect compared(a, b) == ([0, 0, 1, 0, 0, 0], expected) })
 }
 
+test "omitted words are placed on the line of the word before them" with scenarios {
+  expected = """
+    HABITS
+    None.
+
+    DISAGREEMENTS
+    letters: A reads "non", B reads nothing
+      A, line 1: non
+      B, line 2: (nothing)
+    """
+  with_tool(() => {
+    expect compared("ego dedi non terram", "ego\ndedi\nterram") == ([1, 0, 0, 0, 0, 0], expected)
+  })
+}
+
+test "an expansion in another place is an abbreviation, and nothing else" with scenarios {
+  a = "cum frat<ex>e</ex>r suo"
+  b = "cum fratr<ex>e</ex> suo"
+  spot = `<rdg wit="A">frat<ex>e</ex>r</rdg><rdg wit="B">fratr<ex>e</ex></rdg>`
+  with_tool(() => {
+    expect compared(a, b).0 == [0, 1, 0, 0, 0, 0]
+    expect read_file("both") == "cum <app type=\"abbreviation\">{spot}</app> suo\n"
+  })
+}
+
 test "recover prints one scholar's text, and adds nothing" with scenarios {
   with_tool(() => {
     write_file("both", `x <app type="letters"><rdg wit="A">u</rdg><rdg wit="B">v</rdg></app>`)
@@ -284,6 +309,7 @@ test "a file that's malformed or can't be read is refused" with scenarios {
     expect run_command("layers x") == refusal(2, `"x": no such file or folder`)
     write_file("latin1", [u8(0xfe)])
     expect run_command("layers latin1").exit_code == 2
+    expect run_command("compare a").exit_code == 2
     expect run_command("--help").stdout.contains("usage")
   })
 }
