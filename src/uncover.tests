@@ -49,6 +49,8 @@ test "a gap doesn't hide what lies between it and a skipped line" {
 test "a different word beside a gap faces its counterpart" {
   expect_kinds("x # Willelmus dedit", "x # Robertus dedit", "letters")
   expect_kinds("dedi sex # y", "dedi vii acras terre y", "letters compatible")
+  expect_kinds("de a# y", "de o# y", "letters")
+  expect_kinds("x #a dedi", "x #o dedi", "letters")
   expect_kinds("x # in nomine dedi", "x # innomime dedi", "letters spacing")
 }
 
@@ -85,6 +87,14 @@ test "what's left of a word counts against a passage, unless it fits the word th
   )
 }
 
+test "a remnant between two gaps is still compared with what faces it" {
+  expect_kinds(
+    `cum terre ego <gap n="1"/>ui# et`,
+    "cu#re ego sais et",
+    "compatible letters compatible",
+  )
+}
+
 test "each scholar may have lost a different copy of a formula" {
   formula = "in nomine patris et filii et spiritus sancti"
   gap = each("#", `<gap n="37"/>`)
@@ -96,8 +106,8 @@ test "each scholar may have lost a different copy of a formula" {
   )
 }
 
-test "gaps that fit around another shared word aren't spoiled for a formula of a few words" {
-  formula = "{prose(1, each(2, 5, 9)).trim_end()}"
+test "gaps that fit around another shared word aren't spoiled for a formula of under ten words each" {
+  formula = "{prose(1, each(2, 5, 17)).trim_end()}"
   between = prose(2, each(1, 2))
 
   // Each scholar also reads this many letters of the copy that they lost.

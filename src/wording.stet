@@ -117,11 +117,7 @@ fn score_together(a: Word, b: Word) -> Int {
   match (a.legibility, b.legibility) {
     (:gap, :gap) => 0
     (:gap, _) | (_, :gap) => for_covered
-    _ if meeting_point(a, b) is not none => for_same
-    (:whole, :whole) => for_different
-
-    // A fragment's edge isn't its word's, so it's better left alone than pinned to another word.
-    else => 2 * for_omitted - 1
+    else => if meeting_point(a, b) is none { for_different } else { for_same }
   }
 }
 
