@@ -29,7 +29,7 @@ pub data Slot {
   loss: Loss?,
   seam: Seam,
   touches_gap: Bool,
-  nearby_gap: i8? = none,  // How many signs ahead or behind a gap is, if it's close.
+  nearby_gaps: u8 = 0,  // It has a bit for each sign nearby, which is set if that one is lost.
   correction: Correction,
   spelling: Int = 0,  // If it starts a word, this is the id of that word as it's spelled out.
 }
@@ -55,10 +55,12 @@ fn slots(text: Layers, edit ids: Map<Sign, Int>, edit spellings: Map<Text, Int>)
   }
 
   for at in 0..found.size {
-    start = max(at - chance_overlap, 0)
-    if found[start..min(at + chance_overlap, found.size)].find_where(slot => slot.is_lost())
-        is some(offset) {
-      found[at].nearby_gap = i8(start + offset - at)
+    if not found[at].is_lost() { continue }
+
+    for bit in 0..2 * chance_overlap {
+      if edit found.get(at + chance_overlap - bit) is some(slot) {
+        slot.nearby_gaps |= u8(1 << bit)
+      }
     }
   }
 
@@ -95,7 +97,7 @@ fn cost_of_division(a: Slot, b: Slot) -> Int {
 
   // Unless the gaps are in the same place, a few letters are better left to them than lined up at
   // the price of a spacing.
-  if a.nearby_gap != b.nearby_gap {
+  if a.nearby_gaps != b.nearby_gaps {
     return divided_differently + chance_overlap * 2 * excused_by_gap
   }
 

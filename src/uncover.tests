@@ -161,6 +161,7 @@ test "a passage between two gaps is compared just if more than half of its words
 
 test "letters that agree by chance beside overlapping gaps make no spacing" {
   expect_kinds("x presentes in # y", "x # sine testibus y", "compatible compatible")
+  expect_kinds("x s#e d# y", "x #edi deo y", "compatible")
   expect_kinds("x # ad # y", "x # deo uilla dedi uilla y", "compatible")
 }
 
