@@ -43,6 +43,9 @@ fn print(text: Str) {
 }
 
 fn save(text: Str, out: cli.File) {
+  claim never uses files except [io.save_or_print]
+  claim before io.save_or_print(path, _) { path == out.path() }
+
   io.save_or_print(out.path(), add => add(text)) catch e { fail Failure.write_failed("{e}") }
 }
 
