@@ -19,7 +19,7 @@ None.
 - A fitting length is exactly the number or range of letters that the gap states. Only visible letters count, and spaces and supplied letters don't.
 - A gap's stated length is from 1 to 10,000, since each lost letter takes memory to align. A greater loss is written `<gap/>`.
 - A gap may cover several words, or part of the other scholar's gap. Two equal gaps in the same place agree.
-- If we have different words right beside a gap, and no gap accounts for the difference, the two words are compared with each other.
+- If we have different words, or different remnants of a word, right beside a gap, and no gap accounts for the difference, the two are compared with each other.
 - Extra words right beside a disputed gap count as part of the reading that faces it.
 - Expansions aren't compared where they touch a disputed gap, or are in words that the other scholar omits.
 - Deleted or added text that only one scholar records is a disagreement about the correction, and not the letters.

@@ -38,11 +38,11 @@ It's UTF-8 text. Tags may cross lines, and have to nest. Write a literal `<` as 
 | `spacing` | divide the words differently. |
 
 ## Between two gaps
-If A leaves a gap before a passage and B leaves one after it, each gap could be hiding what the other scholar read. The rule is that **a passage is compared like any other if more than half of its words are the same.** Otherwise the gaps are taken to overlap, and are compatible. Words are the same if at most one letter in four differs, or if they're spelled out alike, and a run of words that one scholar skips counts as three at most. What a gap leaves of a word counts as a different word, unless it matches the end of the word that it faces, and then it only counts if it's nearly all of that word. Where only one scholar leaves gaps, a reading that fits them all stays compatible.
+If A leaves a gap before a passage and B leaves one after it, each gap could be hiding what the other scholar read. The rule is that **a passage is compared like any other if more than half of its words are the same.** Otherwise the gaps are taken to overlap, and are compatible. Words are the same if at most one letter in four differs, or if they're spelled out alike, and a run of words that one scholar skips counts as three at most. What a gap leaves of a word is judged like a word, but it counts for neither side if it only matches the start or the end of the word that it faces. Where only one scholar leaves gaps, a reading that fits them all stays compatible.
 
 The rule has limits, since the texts can't always show what happened:
 - A misreading goes unreported in a passage that's half different or more, such as `<gap/> dedi xii <gap/>` against `<gap/> dedi vii <gap/>`. The whole passage is listed as `damage-compatible`. Text without spaces is judged a line at a time.
-- If the gaps do overlap, and the words facing them happen to be mostly the same, those words are compared.
+- If the gaps do overlap, and the words facing them happen to be mostly the same, those words are compared, even if a gap then doesn't fit. Very rarely, a few letters that agree by chance there give a `spacing`.
 - A gap that fits isn't made into a conflict for the sake of a single word. Nor is it for fewer than about ten words a gap, if the gaps also fit around other shared words, as when each scholar lost a different copy of a formula.
 
 ## The combined transcription
@@ -54,10 +54,19 @@ A spot of type `layout` is no disagreement. It keeps a difference in line breaks
 
 ## How sure it is
 **Proved,** for every run that finishes:
-- Whatever the alignment, combining and then recovering gives each scholar exactly their words, spaces and tags, in order.
-- If each scholar's tags nest, so do the combined ones, and none crosses the edge of a reading.
-- Once words are paired, those with the same visible letters never count as misread or damaged, however they're expanded. Pairing them is only tested.
+- Reading a transcription keeps every byte, and accepts it only if its tags nest.
+- Whatever the alignment, combining and then recovering gives each scholar exactly their bytes. The combined tags nest, and none crosses the edge of a reading. This proof stops at the combined transcription in memory, before it's written as text.
+- If two transcriptions have the same visible letters and gaps throughout, neither is reported for `letters` or damage, however they're expanded. That covers the alignment and the list of disagreements. Telling the visible letters from the supplied ones is only tested.
+- If they differ elsewhere, the same holds for any words that are paired and have the same visible letters, or are spelled out alike. Pairing them is then only tested.
+- No file is written but the one that `--out` names, and only once it's been found to be neither transcription.
 
-**Checked on every run:** the first two proofs are about the texts as they're held in memory. So before the combined file is saved, its text is read back, and has to nest and give back both transcriptions as they were read.
+**Checked on every run:** before the combined file is saved, its text is read back as `recover` would read it. It has to nest, and to give back the bytes that were read from both files. It's proved that nothing is saved without passing this check.
 
-**Only tested:** that reading a transcription keeps every byte; the alignment; that gaps are compatible with just the readings that fit (against a slow model); that gaps elsewhere on a page hide no disagreement (on generated pages and books); that line breaks make no disagreement and real differences do; the other classifications; the habits; and that `--out` never replaces an input or leaves half a file. One test plants 20,000 differences in a book of 200,000 words, which takes about 3 seconds to compare. Unrelated or wholly repetitive texts are some 20 times slower, and unrelated ones with many gaps up to four times slower again.
+**Only tested:**
+- Gaps are compatible with just the readings that fit. A slow model of the rules above judges generated texts and true copies of a line. It allows either answer only where a passage that's mostly the same disagrees with the gaps, and planted passages test those cases.
+- Gaps elsewhere on a page hide no disagreement, on generated pages and books.
+- Each word whose letters, expansions or corrections differ is reported, and line breaks make no disagreement.
+- The same letters get a `spacing` just if they're divided differently, and words that are divided alike get none for how they're expanded. Beside a misreading, a `spacing` may be only one way to account for the difference, as in `terre ide` against `terres de`.
+- The other classifications, the habits and the printed report are right, and `--out` never leaves half a file.
+
+One test plants 20,000 differences in a book of 200,000 words, which takes about 3 seconds to compare. Unrelated or wholly repetitive texts are some 20 times slower, and unrelated ones with many gaps up to five times slower again.
