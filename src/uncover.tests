@@ -190,3 +190,13 @@ test "a short passage is found between two very long gaps" {
     "compatible letters compatible",
   )
 }
+
+test "a phrase that overlapping gaps both face is no more of a passage in a long text" {
+  before = each("x ", prose(1, 1_100))
+  formula = "cum omnibus pertinenciis "
+  expect_kinds(
+    "{before}{prose(2, 6)}{formula}{prose(3, 6)}# {prose(6, 9)}",
+    "{before}# {prose(4, 6)}{formula}{prose(5, 6)}{prose(6, 9)}",
+    "compatible compatible",
+  )
+}
