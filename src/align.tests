@@ -78,3 +78,42 @@ test "a litany is aligned without anchors" {
     "ora pro nobis ".repeat(32),
   )
 }
+
+type WordCount = Int where 0 <= it <= 7
+
+table GapForm | has_length: Bool | slack: Int {
+  unknown     | false            | 0
+  exact       | true             | 0
+  ranged      | true             | 9
+}
+
+fn GapForm.hiding(self, text: Str) -> Text {
+  lost = text.replace(" ", "").size
+  if @has_length { "<gap n=\"{lost - @slack}-{lost + @slack}\"/> " } else { "<gap/> " }
+}
+
+// Whether anything conflicts, with the texts cut into pieces of this size.
+fn conflicts(one: Str, other: Str, piece_size: Size) -> Bool {
+  texts = [one, other].map(text => layers.separate(text))
+  var ids = Map<Sign, Int>(), spellings = Map<Text, Int>()
+  a = slots(texts[0], edit ids, edit spellings)
+  b = slots(texts[1], edit ids, edit spellings)
+  columns(texts[0], texts[1], piece_size).any(column => column.is_conflict(a, b))
+}
+
+test "cutting a text into pieces doesn't change whether overlapping gaps are compatible" (
+  before_a: WordCount,
+  after_a: WordCount,
+  before_b: WordCount,
+  after_b: WordCount,
+  shared: WordCount,
+  form_a: GapForm,
+  form_b: GapForm,
+) {
+  formula = prose(0, 3 + shared)
+  read_by_a = "{prose(1, before_a)}{formula}{prose(2, after_a)}"
+  read_by_b = "{prose(3, before_b)}{formula}{prose(4, after_b)}"
+  a = "{prose(5, 60)}{read_by_a}{form_a.hiding(read_by_b)}{prose(6, 5)}"
+  b = "{prose(5, 60)}{form_b.hiding(read_by_a)}{read_by_b}{prose(6, 5)}"
+  expect conflicts(a, b, piece_size: 300) == conflicts(a, b, default_piece_size)
+}
