@@ -248,9 +248,57 @@ pub fn cheapest_columns(
   done.columns
 }
 
-fn Alignment.extend_to(edit self, a: [Slot], b: [Slot], piece_size: Size) {
-  stretch = uncover.columns(a[@end.a..], b[@end.b..], piece_size)
-  @follow(stretch.map(column => column.step))
+fn count_conflicts(columns: [Column], a: [Slot], b: [Slot]) -> Size {
+  columns.count(column => column.is_conflict(a, b))
+}
+
+// Aligns all that follows `start` again as one piece, and keeps that if less then conflicts.
+fn Alignment.realign_from(edit self, start: Size, a: [Slot], b: [Slot], piece_size: Size) -> Bool {
+  first = @columns[start].start
+  rest_a = a[first.a..]
+  rest_b = b[first.b..]
+  if not is_affordable(rest_a.size, rest_b.size, piece_size) { return false }
+
+  whole = uncover.columns(rest_a, rest_b, piece_size)
+  if count_conflicts(whole, rest_a, rest_b) >= count_conflicts(@columns[start..], a, b) {
+    return false
+  }
+
+  @columns.truncate(start)
+  @end = first
+  @follow(whole.map(column => column.step))
+  true
+}
+
+// A range of an alignment's columns.
+data Piece { start: Size, end: Size }
+
+// The anchors between two gaps are doubted if there's a conflict for every so many columns there.
+const columns_per_conflict = 8
+
+// Each piece ends at one of `ends`. An anchor between two gaps may be a phrase that each gap hides
+// a copy of, and whether it's in a passage that both read can only be judged with both gaps in
+// view.
+fn columns_in_pieces(a: [Slot], b: [Slot], ends: [Point], piece_size: Size) -> List<Column> {
+  var done = Alignment {}, last_with_gap: Piece? = none
+  for end in ends {
+    piece_a = a[done.end.a..end.a]
+    piece_b = b[done.end.b..end.b]
+    var start = done.columns.size
+    done.follow(uncover.columns(piece_a, piece_b, piece_size).map(column => column.step))
+    if not has_gap(piece_a) and not has_gap(piece_b) { continue }
+
+    if last_with_gap is some(last)
+        and count_conflicts(done.columns[last.start..], a, b) * columns_per_conflict
+          > start - last.end
+        and done.realign_from(last.start, a[..end.a], b[..end.b], piece_size) {
+      start = last.start
+    }
+
+    last_with_gap = Piece { start, end: done.columns.size }
+  }
+
+  done.columns
 }
 
 fn legible(all: [Slot]) -> List<Int?> {
@@ -281,15 +329,10 @@ pub fn columns(
     })
   }
 
-  var ids = Map<Sign, Int>(), spellings = Map<Text, Int>(), alignment = Alignment {}
+  var ids = Map<Sign, Int>(), spellings = Map<Text, Int>(), ends = List<Point>()
   a = slots(text_a, edit ids, edit spellings)
   b = slots(text_b, edit ids, edit spellings)
-  if not is_affordable(a.size, b.size, piece_size) {
-    for anchor in anchors.find(legible(a), legible(b)) {
-      alignment.extend_to(a[..anchor.a], b[..anchor.b], piece_size)
-    }
-  }
+  if not is_affordable(a.size, b.size, piece_size) { ends = anchors.find(legible(a), legible(b)) }
 
-  alignment.extend_to(a, b, piece_size)
-  alignment.columns
+  columns_in_pieces(a, b, ends + [Point { a: a.size, b: b.size }], piece_size)
 }
