@@ -308,3 +308,10 @@ test "no way of breaking lines is a disagreement" (
   expect said(with_line_breaks(text, a), with_line_breaks(text, b)) == ""
   expect kinds_when_aligned(with_line_breaks(text, a), with_line_breaks(text, b)).is_empty()
 }
+
+test "an omitted word isn't mistaken for the next one, which it begins like" {
+  expect said("ecclesie de Burton", "ecclesie dedi de Burton")
+    == `letters: reads nothing, reads "dedi"`
+  expect said("e<ex>t</ex> heredes", "ego uero e<ex>t</ex> heredes")
+    == `letters: reads nothing, reads "egouero"`
+}
