@@ -124,3 +124,31 @@ test "whatever gaps are elsewhere on the page, each spot is reported as it would
 
   expect reported(a, b) == alone
 }
+
+// These begin and end with one another, on the page or as they're spelled out.
+table Alike | text: Str {
+  de        | "de"
+  dedi      | "dedi"
+  inde      | "inde"
+  in_       | "in"
+  d_e       | "d<ex>e</ex>"
+  d_eo      | "d<ex>eo</ex>"
+  de_us     | "de<ex>us</ex>"
+  in_de     | "<ex>in</ex>de"
+}
+
+fn line_of(words: [Alike]) -> Text { words.map(word => word.text).join(" ") }
+
+test "a run of omitted words is one disagreement, whatever its neighbours look like" (
+  before: List<Alike>,
+  first: Alike,
+  more: List<Alike>,
+  after: List<Alike>,
+) {
+  whole = line_of(before + [first] + more + after)
+  short = line_of(before + after)
+  expect reported(whole, short).map(each => (each.0, each.2, each.3))
+    == [(:letters, 1 + more.size, 0)]
+  expect reported(short, whole).map(each => (each.0, each.2, each.3))
+    == [(:letters, 0, 1 + more.size)]
+}
