@@ -104,10 +104,21 @@ fn cost_of_division(a: Slot, b: Slot) -> Int {
   divided_differently
 }
 
+// Beside a gap, there's no telling how a word is spelled.
+fn begin_different_words(a: Slot, b: Slot) -> Bool {
+  a.starts_word()
+    and b.starts_word()
+    and a.spelling != b.spelling
+    and not a.touches_gap
+    and not b.touches_gap
+}
+
 fn cost_together(a: Slot, b: Slot) -> Int {
   var cost = 0
   if a.id != b.id {
     cost += if a.loss is none and b.loss is none { misread } else { 2 * excused_by_gap }
+  } else if begin_different_words(a, b) {
+    cost += tie_break
   }
 
   if a.starts_word() != b.starts_word() { cost += cost_of_division(a, b) }
@@ -128,11 +139,12 @@ fn cost_alone(slot: Slot, next: Slot?) -> Int {
 }
 
 // Starting an omission costs a little, which keeps it in one piece. Given the choice, it goes
-// beside a gap, whose length is only an estimate, or else between words.
-fn cost_to_start(next: Slot?) -> Int {
+// beside a gap, whose length is only an estimate, or else between the words of both scholars.
+fn cost_to_start(slot: Slot, next: Slot?) -> Int {
   if next?.touches_gap == true { return tie_break }
 
-  if next?.seam is none | some(:word_start) { 2 * tie_break } else { 3 * tie_break }
+  is_between_words = slot.starts_word() and next?.seam is none | some(:word_start)
+  if is_between_words { 2 * tie_break } else { 3 * tie_break }
 }
 
 pub fn Column.agrees(self, a: [Slot], b: [Slot]) -> Bool {
@@ -163,7 +175,7 @@ fn cheapest_steps(a: [Slot], b: [Slot]) -> List<Step> {
       if i > 0 and j > 0 { best = above[j - 1] + cost_together(a[i - 1], b[j - 1]) }
 
       if i > 0 {
-        start = if steps[cell - width] is :only_a { 0 } else { cost_to_start(b.get(j)) }
+        start = if steps[cell - width] is :only_a { 0 } else { cost_to_start(a[i - 1], b.get(j)) }
         cost = above[j] + start + cost_alone(a[i - 1], b.get(j))
         if cost <= best {
           best = cost
@@ -172,7 +184,7 @@ fn cheapest_steps(a: [Slot], b: [Slot]) -> List<Step> {
       }
 
       if j > 0 {
-        start = if steps[cell - 1] is :only_b { 0 } else { cost_to_start(a.get(i)) }
+        start = if steps[cell - 1] is :only_b { 0 } else { cost_to_start(b[j - 1], a.get(i)) }
         cost = row[j - 1] + start + cost_alone(b[j - 1], a.get(i))
         if cost <= best {
           best = cost
