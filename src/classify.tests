@@ -315,3 +315,11 @@ test "an omitted word isn't mistaken for the next one, which it begins like" {
   expect said("e<ex>t</ex> heredes", "ego uero e<ex>t</ex> heredes")
     == `letters: reads nothing, reads "egouero"`
 }
+
+test "a word that only one scholar has is no different for being beside their gap" {
+  expect kinds(`x <del>non</del> <gap n="4"/> y`, "x dedi y") == [:damage_compatible, :correction]
+  expect kinds(`x <del><gap n="3"/></del> <gap n="4"/> y`, "x dedi y")
+    == [:damage_compatible, :correction]
+  expect kinds(`x <gap n="4"/> <add>non</add> y`, `x <gap n="4"/> y`) == [:correction]
+  expect kinds(`x <gap n="4"/> non y`, `x <gap n="4"/> y`) == [:letters]
+}
