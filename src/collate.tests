@@ -152,3 +152,32 @@ test "a run of omitted words is one disagreement, whatever its neighbours look l
   expect reported(short, whole).map(each => (each.0, each.2, each.3))
     == [(:letters, 0, 1 + more.size)]
 }
+
+// Something that only one scholar has, and what that's a disagreement about.
+table Extra   | text: Str                 | kind: Kind {
+  word        | "non"                     | :letters
+  words       | "ac ulli fuit"            | :letters
+  deleted     | "<del>non</del>"          | :correction
+  added       | "<add>ac ulli fuit</add>" | :correction
+  abbreviated | "<add>n<ex>on</ex></add>" | :correction
+  erased      | `<del><gap n="3"/></del>` | :correction
+}
+
+fn kinds_in(one: Str, other: Str) -> Set<Kind> { Set.of(reported(one, other).map(each => each.0)) }
+
+test "extra words beside their scholar's gap add just their own kind, if the gap fits" {
+  extra = each(Extra.all)
+  (gap, facing) = each(
+    (`<gap n="4"/>`, `<gap n="4"/>`),
+    (`<gap n="4"/>`, "dedi"),
+    (`<gap n="4"/>`, "de d<ex>e</ex>o"),
+    (`<gap n="4-9"/>`, "dedi"),
+    ("<gap/>", "dedi"),
+    (`d<gap n="2"/>i`, "dedi"),
+  )
+  a = each("x {extra.text} {gap} y", "x {gap} {extra.text} y")
+  b = "x {facing} y"
+  expected = kinds_in("x {gap} y", b).union(Set.of([extra.kind]))
+  expect kinds_in(a, b) == expected
+  expect kinds_in(b, a) == expected
+}
