@@ -20,6 +20,17 @@ pub fn Column.end(self) -> Point {
   }
 }
 
+// The same column, if the scholars changed places.
+pub fn Column.mirrored(self) -> Column {
+  step: Step = match @step {
+    :both => :both
+    :only_a => :only_b
+    :only_b => :only_a
+  }
+
+  Column { start: Point { a: @start.b, b: @start.a }, step }
+}
+
 // What comes just before a sign, which says how likely it is that text was left out there.
 pub type Seam = word_start | expansion | mid_word
 
@@ -86,9 +97,13 @@ const excused_by_gap = 8
 // Whole words are cheaper to leave out than parts of words. Otherwise the letters beside an
 // omission would be scattered over it, wherever they happened to match.
 const conflict = 1 << 32
-const gap_too_long = 2 * conflict
 const omitted = 3 * conflict
 const misread = 4 * conflict
+
+// A gap's spare letter costs only just less than one that takes in a letter of the next word, and
+// so leaves its counterpart omitted. Whether the gap is too long then depends on which words stay
+// whole.
+const gap_too_long = omitted + 2 * excused_by_gap - tie_break
 
 // The cost of a word that starts at only one of two signs.
 fn cost_of_division(a: Slot, b: Slot) -> Int {

@@ -25,7 +25,7 @@ pub data Finding { kind: Kind, a: Text, b: Text }
 // one of the scholars records.
 data Facing { a: Visible?, b: Visible?, column: Column, is_lone_correction: Bool }
 
-fn Facing.mirrored(self) -> Facing { Facing { ..self, a: @b, b: @a } }
+fn Facing.mirrored(self) -> Facing { Facing { ..self, a: @b, b: @a, column: @column.mirrored() } }
 
 // A gap of unknown length faces all that's read while its own side stands still.
 fn facing_sign(reading: Reading, at: Size, advances: Bool) -> Visible? {
@@ -76,13 +76,21 @@ data RunSide {
   disputed_letters: Text = "",  // those that no gap accounts for
 }
 
+// Where A's gap begins, if A has one here.
+fn Facing.gap_start(self) -> Int? {
+  :lost(_, place) = try @a?.sign else return none
+  @column.start.a - place
+}
+
 fn side_of_a(run: [Facing]) -> RunSide {
   faces_gap = run.any(facing => is_lost(facing.b))
-  gap_is_read = run.any(facing => is_lost(facing.a) and facing.b is not none)
+  read_gaps =
+    Set.of(run.filter(facing => facing.b is not none).filter_map(each => each.gap_start()))
   var side = RunSide {}
   for facing in run {
     sign = facing.a?.sign else continue
     other = facing.b?.sign
+    gap_is_read = facing.gap_start() is some(start) and read_gaps.has(start)
     if facing.is_lone_correction and not faces_gap and not gap_is_read { continue }
 
     side.has_signs = true
