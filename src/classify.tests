@@ -323,3 +323,8 @@ test "a word that only one scholar has is no different for being beside their ga
   expect kinds(`x <gap n="4"/> <add>non</add> y`, `x <gap n="4"/> y`) == [:correction]
   expect kinds(`x <gap n="4"/> non y`, `x <gap n="4"/> y`) == [:letters]
 }
+
+test "a word that's too long for a gap isn't also disputed for its expansion" {
+  expect kinds(`libere <gap n="4"/> bene`, "libere quiet<ex>e</ex> bene") == [:damage_conflict]
+  expect kinds(`x <gap n="2"/> y`, "x lib<ex>er</ex>e quiet<ex>e</ex> y") == [:damage_conflict]
+}
