@@ -328,3 +328,13 @@ test "a word that's too long for a gap isn't also disputed for its expansion" {
   expect kinds(`libere <gap n="4"/> bene`, "libere quiet<ex>e</ex> bene") == [:damage_conflict]
   expect kinds(`x <gap n="2"/> y`, "x lib<ex>er</ex>e quiet<ex>e</ex> y") == [:damage_conflict]
 }
+
+test "no expansion is disputed in a reading that faces a gap, whether or not it fits" (
+  first: Expanded,
+  more: List<Expanded>,
+) {
+  reading = ([first] + more).map(word => word.text).join(" ")
+  gap = "<gap n=\"{each(1..=5)}\"/>"
+  expect kinds("x {gap} y", "x {reading} y") is [:damage_compatible | :damage_conflict]
+  expect kinds("x {reading} y", "x {gap} y") is [:damage_compatible | :damage_conflict]
+}
