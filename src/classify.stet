@@ -63,6 +63,8 @@ fn Facing.agrees(self) -> Bool { @a?.sign == @b?.sign }
 
 fn is_lost(visible: Visible?) -> Bool { visible?.sign is some(:lost(_, _)) }
 
+fn Facing.has_gap(self) -> Bool { is_lost(@a) or is_lost(@b) }
+
 fn quoted(letters: Str) -> Text {
   if letters.is_empty() { "nothing" } else { "\"{letters}\"" }
 }
@@ -183,7 +185,9 @@ fn findings_for_different_signs(passage: Passage, facings: [Facing]) -> List<Fin
   var found = List<Finding>(), damaged_a = Set<Size>(), damaged_b = Set<Size>()
   for run in facings.split_where(facing => facing.agrees()) {
     found.append(findings_in_run(run))
-    for facing in run.filter(each => is_lost(each.a) or is_lost(each.b)) {
+    if not run.any(facing => facing.has_gap()) { continue }
+
+    for facing in run.filter(each => each.has_gap() or each.column.step is not :both) {
       damaged_a.extend([facing.column.start.a, facing.column.end().a])
       damaged_b.extend([facing.column.start.b, facing.column.end().b])
     }
