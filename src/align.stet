@@ -119,6 +119,14 @@ fn cost_of_division(a: Slot, b: Slot) -> Int {
   divided_differently
 }
 
+// A letter that's certainly lost costs the same whatever it faces, or else two gaps would rather
+// face each other than the words that they fit.
+fn cost_of_difference(a: Slot, b: Slot) -> Int {
+  if a.loss is none and b.loss is none { return misread }
+
+  if a.loss == :certain and b.loss == :certain { 4 * excused_by_gap } else { 2 * excused_by_gap }
+}
+
 // Beside a gap, there's no telling how a word is spelled.
 fn begin_different_words(a: Slot, b: Slot) -> Bool {
   a.starts_word()
@@ -131,7 +139,7 @@ fn begin_different_words(a: Slot, b: Slot) -> Bool {
 fn cost_together(a: Slot, b: Slot) -> Int {
   var cost = 0
   if a.id != b.id {
-    cost += if a.loss is none and b.loss is none { misread } else { 2 * excused_by_gap }
+    cost += cost_of_difference(a, b)
   } else if begin_different_words(a, b) {
     cost += tie_break
   }

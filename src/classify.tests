@@ -338,3 +338,10 @@ test "no expansion is disputed in a reading that faces a gap, whether or not it 
   expect kinds("x {gap} y", "x {reading} y") is [:damage_compatible | :damage_conflict]
   expect kinds("x {reading} y", "x {gap} y") is [:damage_compatible | :damage_conflict]
 }
+
+test "a gap that's too long doesn't spoil the next one, which fits" {
+  expect kinds(`x <gap n="8"/> <gap n="3"/> y`, "x quiete cum y")
+    == [:damage_conflict, :damage_compatible]
+  expect kinds(`x <gap n="5"/> et y`, `x hac <gap n="2"/> y`)
+    == [:damage_conflict, :damage_compatible]
+}
