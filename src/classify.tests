@@ -345,3 +345,8 @@ test "a gap that's too long doesn't spoil the next one, which fits" {
   expect kinds(`x <gap n="5"/> et y`, `x hac <gap n="2"/> y`)
     == [:damage_conflict, :damage_compatible]
 }
+
+test "the correction of a word that's wholly supplied is reported" {
+  expect kinds("x <ex>id</ex> <del><ex>est</ex></del> y", "x <ex>id est</ex> y") == [:correction]
+  expect kinds("x <add><ex>et</ex></add> y", "x y") == [:correction]
+}
