@@ -350,3 +350,40 @@ test "the correction of a word that's wholly supplied is reported" {
   expect kinds("x <ex>id</ex> <del><ex>est</ex></del> y", "x <ex>id est</ex> y") == [:correction]
   expect kinds("x <add><ex>et</ex></add> y", "x y") == [:correction]
 }
+
+table Marking | open: Str | close: Str {
+  unmarked    | ""        | ""
+  deleted     | "<del>"   | "</del>"
+  added       | "<add>"   | "</add>"
+}
+
+// How a scholar has one word: written or wholly supplied, and maybe in the same tags as the last.
+data Treatment { marking: Marking, is_supplied: Bool, shares_tags: Bool }
+
+fn treated(words: [Treatment]) -> Text {
+  var text = "x"
+  for i, word in words {
+    open = word.marking.open + if word.is_supplied { "<ex>" } else { "" }
+    close = (if word.is_supplied { "</ex>" } else { "" }) + word.marking.close
+    can_share = word.shares_tags and words.get(i - 1) == word
+    text = if can_share { "{text.trim_suffix(close)} " } else { "{text} {open}" }
+    text.add("{samples.prose(u64(i), 1).trim_end()}{close}")
+  }
+
+  "{text} y"
+}
+
+test "the same words have a correction just if they're marked differently, written or not" (
+  words: List<(Treatment, Treatment)>,
+) {
+  found = kinds(treated(words.map(pair => pair.0)), treated(words.map(pair => pair.1)))
+  expect found.has(:correction) == words.any(((a, b)) => a.marking != b.marking)
+}
+
+test "words that one scholar lacks have a correction just if one is marked, written or not" (
+  words: List<Treatment>,
+) {
+  found = kinds(treated(words), treated([]))
+  expect found.has(:correction) == words.any(word => word.marking is not :unmarked)
+  expect found.any(kind => kind is not :correction) == words.any(word => word.marking is :unmarked)
+}
