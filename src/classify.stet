@@ -34,11 +34,17 @@ fn facing_sign(reading: Reading, at: Size, advances: Bool) -> Visible? {
 }
 
 // If the other scholar has the same correction beside `at`, they only differ about its letters.
-fn is_unrecorded(own: Visible, other: Reading, at: Size) -> Bool {
-  if other.visible().is_empty() and first_correction(other) == own.correction { return false }
+fn is_unrecorded(own: Correction, other: Reading, at: Size) -> Bool {
+  own != Correction {}
+    and [at - 1, at].all(beside => other.text.visible.get(beside)?.correction != own)
+    and layers.supplied_at(other.supplied(), at).all(each => each.correction != own)
+}
 
-  own.correction != Correction {}
-    and [at - 1, at].all(beside => other.text.visible.get(beside)?.correction != own.correction)
+// Whether a supplied letter is in deleted or added words that the other scholar omits.
+fn is_lone_correction(own: Supplied, other: Reading) -> Bool {
+  other.words.is_empty()
+    and own.is_whole_word
+    and is_unrecorded(own.correction, other, other.start())
 }
 
 fn facings_of(passage: Passage) -> List<Facing> {
@@ -49,13 +55,13 @@ fn facings_of(passage: Passage) -> List<Facing> {
   passage.columns.map(column => {
     a = facing_sign(passage.a, column.start.a, column.step is not :only_b)
     b = facing_sign(passage.b, column.start.b, column.step is not :only_a)
-    is_lone_correction = match (a, b) {
-      (some(own), none) => is_unrecorded(own, passage.b, column.start.b)
-      (none, some(own)) => is_unrecorded(own, passage.a, column.start.a)
+    is_lone = match (a, b) {
+      (some(own), none) => is_unrecorded(own.correction, passage.b, column.start.b)
+      (none, some(own)) => is_unrecorded(own.correction, passage.a, column.start.a)
       else => false
     }
 
-    Facing { a, b, column, is_lone_correction }
+    Facing { a, b, column, is_lone_correction: is_lone }
   })
 }
 
@@ -199,10 +205,30 @@ fn findings_for_different_signs(passage: Passage, facings: [Facing]) -> List<Fin
   found
 }
 
+// The words that are wholly supplied, apart from those that are a matter of correction.
+fn omitted_expansions(own: Reading, other: Reading) -> List<Text> {
+  layers.expansions(
+    own.supplied().filter(each => each.is_whole_word and not is_lone_correction(each, other))
+  )
+}
+
+// An omission is about its supplied words only if it's about no letters or gap.
+fn findings_for_omission(passage: Passage, facings: [Facing]) -> List<Finding> {
+  claim if facings.all(facing => facing.agrees()) {
+    every finding in result { finding.kind is :abbreviation }
+  }
+
+  found = findings_for_different_signs(passage, facings)
+  a = omitted_expansions(passage.a, passage.b)
+  b = omitted_expansions(passage.b, passage.a)
+  if found.is_empty() and a != b { [expansion_finding(a, b)] } else { found }
+}
+
 fn findings_about_text(passage: Passage, facings: [Facing]) -> List<Finding> {
   a = passage.a.spelled_out()
   b = passage.b.spelled_out()
   if a == b { return [] }
+  if passage.is_omission() { return findings_for_omission(passage, facings) }
   if signs(passage.a) == signs(passage.b) {
     expansions_a = layers.expansions(passage.a.supplied())
     expansions_b = layers.expansions(passage.b.supplied())
@@ -229,7 +255,32 @@ fn first_correction(reading: Reading) -> Correction? {
   reading.visible().first()?.correction else reading.supplied().first()?.correction
 }
 
-// The scribe only corrected what's visible, so supplied letters count only if nothing else does.
+fn lone_corrections(own: Reading, other: Reading) -> List<Correction> {
+  own.supplied().filter(each => is_lone_correction(each, other)).map(each => each.correction)
+}
+
+// The scribe only corrected what's visible, so supplied letters count only if they're a whole word.
+fn corrections_of_supplied_words(passage: Passage) -> List<(Correction?, Correction?)> {
+  var compared = List<(Correction?, Correction?)>()
+  if [passage.a, passage.b].all(side => side.supplied().all(each => not each.is_whole_word)) {
+    return compared
+  }
+
+  if passage.is_omission() {
+    for own in lone_corrections(passage.a, passage.b) { compared.push((own, none)) }
+    for own in lone_corrections(passage.b, passage.a) { compared.push((none, own)) }
+  } else if passage.is_spelled_alike() {
+    of_b = passage.b.corrections()
+    for i, own in passage.a.corrections() {
+      if own is not none and of_b[i] is not none { compared.push((own, of_b[i])) }
+    }
+  } else if passage.a.visible().is_empty() or passage.b.visible().is_empty() {
+    compared.push((first_correction(passage.a), first_correction(passage.b)))
+  }
+
+  compared
+}
+
 fn findings_about_corrections(passage: Passage, facings: [Facing]) -> List<Finding> {
   claim every finding in result { finding.kind is :correction }
 
@@ -240,11 +291,7 @@ fn findings_about_corrections(passage: Passage, facings: [Facing]) -> List<Findi
     }
   }
 
-  is_wholly_supplied = passage.a.visible().is_empty() or passage.b.visible().is_empty()
-  if is_wholly_supplied and not passage.is_omission() {
-    compared.push((first_correction(passage.a), first_correction(passage.b)))
-  }
-
+  compared.append(corrections_of_supplied_words(passage))
   compared.dedup()
   compared.retain(((a, b)) => a != b)
   compared.map(((a, b)) => Finding { kind: :correction, a: marks(a), b: marks(b) })

@@ -45,6 +45,14 @@ fn excerpt(text: Layers, span: Span) -> Excerpt {
   }
 }
 
+fn is_all_corrected(text: Layers, span: Span) -> Bool {
+  text.words[span.start..span.end].all(word => {
+    text.supplied[word.start.supplied..word.end.supplied].all(
+      each => each.correction != Correction {}
+    )
+  })
+}
+
 test "each word that differs is reported, and each kind has a difference behind it" (
   page: List<(Stroke, Stroke?, Bool)>,
 ) {
@@ -64,7 +72,13 @@ test "each word that differs is reported, and each kind has a difference behind 
     y = excerpt(b, verdict.b)
     kinds = verdict.findings.map(finding => finding.kind)
     if x != y { expect kinds.any(kind => kind is not :spacing) }
-    if x.signs == y.signs and x.supplied != y.supplied { expect kinds.has(:abbreviation) }
+    if x.signs == y.signs and x.supplied != y.supplied {
+      is_lone_correction = (verdict.a.is_empty() or verdict.b.is_empty())
+        and is_all_corrected(a, verdict.a)
+        and is_all_corrected(b, verdict.b)
+      expect kinds.has(:abbreviation) or (is_lone_correction and kinds.has(:correction))
+    }
+
     if x.signs == y.signs and x.corrections != y.corrections { expect kinds.has(:correction) }
     if kinds.has(:abbreviation) { expect x.supplied != y.supplied or x.signs != y.signs }
     if kinds.has(:abbreviation) { expect x.supplied.size + y.supplied.size > 0 }

@@ -28,6 +28,7 @@ pub data Supplied {
   at: Size,
   before: Break,
   after: Break = :joined,
+  is_whole_word: Bool = false,  // It's part of a word that has no visible sign.
   correction: Correction,
 }
 
@@ -84,6 +85,16 @@ fn Separator.end_word(edit self) {
   }
 }
 
+// Marks the letters since the last space, if they're all supplied.
+fn Separator.mark_supplied_word(edit self) {
+  at = @layers.visible.size
+  start =
+    @layers.supplied.find_last_where(each => each.at < at or each.before is not :joined) else return
+  if @layers.supplied[start].at < at { return }
+
+  for edit each in @layers.supplied[start..] { each.is_whole_word = true }
+}
+
 // A space inside an expansion is the editor's, so it divides nothing on the page.
 fn Separator.add_space(edit self, text: Str) {
   @line += text.count("\n")
@@ -93,6 +104,7 @@ fn Separator.add_space(edit self, text: Str) {
   }
 
   if @since_letter is :joined { @since_letter = :space }
+  @mark_supplied_word()
   if edit @layers.supplied.last() is some(last) and last.at == @layers.visible.size {
     last.after = @since_letter
   }
@@ -159,6 +171,13 @@ pub fn Layers.spelled_out(self, word: Word) -> Text {
   }
 
   text
+}
+
+// The letters that are supplied after so many visible signs.
+pub fn supplied_at(supplied: [Supplied], at: Size) -> [Supplied] {
+  supplied[
+    supplied.partition_point(each => each.at < at)..supplied.partition_point(each => each.at <= at)
+  ]
 }
 
 // Joins the supplied letters that have no visible sign between them.

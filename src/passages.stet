@@ -1,6 +1,6 @@
 // Cuts an alignment wherever both scholars begin a word. Most passages are one word of each.
 import ./align { Column, Point, Step }
-import ./layers { Layers, Sign, Supplied, Visible, Word }
+import ./layers { Correction, Layers, Sign, Supplied, Visible, Word }
 
 // One scholar's part of a passage. `first_word` is an index into the text's words.
 pub data Reading { text: read Layers, first_word: Size, words: [Word] }
@@ -24,6 +24,28 @@ pub fn Reading.spelled_out(self) -> List<(Sign, Bool)> {
   all.sorted_by(((at, _, _)) => at).map(((_, sign, is_supplied)) => (sign, is_supplied))
 }
 
+// The correction of each letter that's spelled out, or none for a letter whose correction makes no
+// difference, since it's supplied in a word that's partly visible.
+pub fn Reading.corrections(self) -> List<Correction?> {
+  var found = List<Correction?>(), visible = @visible(), supplied = @supplied()
+  for (_, is_supplied) in @spelled_out() {
+    if is_supplied {
+      found.push(if supplied[0].is_whole_word { supplied[0].correction } else { none })
+      supplied = supplied[1..]
+    } else {
+      found.push(visible[0].correction)
+      visible = visible[1..]
+    }
+  }
+
+  found
+}
+
+// How many visible signs come before the reading, even if it has no words.
+pub fn Reading.start(self) -> Size {
+  (@text.words.get(@first_word)?.start else @text.end()).visible
+}
+
 fn Reading.spelling(self) -> List<Sign> { @spelled_out().map(((sign, _)) => sign) }
 
 pub data Passage { a: Reading, b: Reading, columns: List<Column> }
@@ -44,7 +66,6 @@ data Interval { supplied: [Supplied], openings: List<Opening> }
 // Leaves out the openings before `first_word`, which an earlier cut has passed.
 fn interval_at(text: Layers, at: Size, first_word: Size) -> Interval {
   first = text.supplied.partition_point(each => each.at < at)
-  end = text.supplied.partition_point(each => each.at <= at)
   next_word = text.words.partition_point(each => each.start.visible < at)
   var openings = List<Opening>()
   for word in max(first_word, next_word)..=text.words.size {
@@ -53,7 +74,7 @@ fn interval_at(text: Layers, at: Size, first_word: Size) -> Interval {
     openings.push(Opening { word, supplied: start.supplied - first })
   }
 
-  Interval { supplied: text.supplied[first..end], openings }
+  Interval { supplied: layers.supplied_at(text.supplied, at), openings }
 }
 
 // If both supplied the same letters, words are paired by those. Otherwise they're paired in order.
