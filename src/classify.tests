@@ -387,3 +387,8 @@ test "words that one scholar lacks have a correction just if one is marked, writ
   expect found.has(:correction) == words.any(word => word.marking is not :unmarked)
   expect found.any(kind => kind is not :correction) == words.any(word => word.marking is :unmarked)
 }
+
+test "words aren't omitted for being in the same expansion as their neighbour" {
+  expect kinds("x <ex>et</ex> cetera y", "x <ex>et cetera</ex> y") == [:abbreviation]
+  expect kinds("x i<ex>d</ex> e<ex>st</ex> y", "x i<ex>d est</ex> y") == [:abbreviation]
+}
