@@ -392,3 +392,16 @@ test "words aren't omitted for being in the same expansion as their neighbour" {
   expect kinds("x <ex>et</ex> cetera y", "x <ex>et cetera</ex> y") == [:abbreviation]
   expect kinds("x i<ex>d</ex> e<ex>st</ex> y", "x i<ex>d est</ex> y") == [:abbreviation]
 }
+
+test "no letter is misread in the same words, however their expansions are grouped" (
+  words: List<(ShortWord, Extent, Bool, Extent, Bool)>,
+) {
+  var a = "", b = ""
+  for (word, extent_a, joins_a, extent_b, joins_b) in words {
+    a.add("{if joins_a { "+" } else { " " }}{extent_a.of_word(word)}")
+    b.add("{if joins_b { "+" } else { " " }}{extent_b.of_word(word)}")
+  }
+
+  texts = [a, b].map(text => text.replace("</ex>+<ex>", " ").replace("+", " "))
+  expect not kinds(texts[0], texts[1]).has(:letters)
+}
