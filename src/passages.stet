@@ -157,7 +157,7 @@ fn reading(text: Layers, first_word: Size, end: Size) -> Reading {
   Reading { text, first_word, words: text.words[first_word..end] }
 }
 
-// Lines up the visible signs of two words that are spelled out alike, by their place in the word.
+// Lines up the visible signs of two readings that are spelled out alike, by their place there.
 fn columns_by_spelling(a: Reading, b: Reading) -> List<Column> {
   var columns = List<Column>()
   var start = Point { a: a.words[0].start.visible, b: b.words[0].start.visible }
@@ -178,38 +178,54 @@ fn columns_by_spelling(a: Reading, b: Reading) -> List<Column> {
   columns
 }
 
+// The words between two cuts as one passage, if both scholars spell out the same letters there.
+fn spelled_alike(a: Layers, b: Layers, start: Cut, end: Cut) -> Passage? {
+  claim if result is some(passage) { passage.is_spelled_alike() }
+
+  var passage = Passage {
+    a: reading(a, start.a, end.a),
+    b: reading(b, start.b, end.b),
+    columns: [],
+  }
+
+  if not passage.is_spelled_alike() { return none }
+
+  passage.columns = columns_by_spelling(passage.a, passage.b)
+  passage
+}
+
 // Pairs the words between two cuts one by one, if both scholars spell out the same words there.
 fn same_words(a: Layers, b: Layers, start: Cut, end: Cut) -> List<Passage>? {
   claim if result is some(pairs) {
     every pair in pairs { pair.is_spelled_alike() }
   }
 
+  if end.a - start.a != end.b - start.b { return none }
+
   var pairs = List<Passage>()
   for i in 0..end.a - start.a {
-    var pair = Passage {
-      a: reading(a, start.a + i, start.a + i + 1),
-      b: reading(b, start.b + i, start.b + i + 1),
-      columns: [],
-    }
-
-    if not pair.is_spelled_alike() { return none }
-
-    pair.columns = columns_by_spelling(pair.a, pair.b)
-    pairs.push(pair)
+    word = Cut { ..start, a: start.a + i, b: start.b + i }
+    pairs.push(try spelled_alike(a, b, word, Cut { ..word, a: word.a + 1, b: word.b + 1 }))
   }
 
   pairs
 }
 
-// For each cut, the index of the next one by which both scholars have passed equally many words.
-fn next_level_cuts(cuts: [Cut]) -> List<Size?> {
-  var by_lead = Map<Int, Size>(), found = List<Size?>()
-  for at, cut in reverse cuts {
-    found.push(by_lead.get(cut.a - cut.b))
-    by_lead[cut.a - cut.b] = at
+// The index of the next cut after the first by which both scholars have spelled out the same
+// letters.
+fn next_level_cut(a: Layers, b: Layers, cuts: [Cut]) -> Size? {
+  var letters_a = List<Sign>(), letters_b = List<Sign>(), compared = 0
+  for at in 1..cuts.size {
+    letters_a.append(reading(a, cuts[at - 1].a, cuts[at].a).spelling())
+    letters_b.append(reading(b, cuts[at - 1].b, cuts[at].b).spelling())
+    common = min(letters_a.size, letters_b.size)
+    if letters_a[compared..common] != letters_b[compared..common] { return none }
+    if letters_a.size == letters_b.size { return at }
+
+    compared = common
   }
 
-  found.reversed()
+  none
 }
 
 pub spec fn Passage.columns_agree(self) -> Bool { align.all_agree(@columns, @a.text, @b.text) }
@@ -220,17 +236,23 @@ pub fn divide(a: Layers, b: Layers, columns: [Column]) -> List<Passage> {
   }
 
   cuts = chosen_cuts(a, b, columns)
-  next_level = next_level_cuts(cuts)
   var passages = List<Passage>(), at = 0
   while cuts[at..] is [start, end, ..] {
     // Only visible letters are aligned, so one that a scholar sees and the other supplies can end
-    // up facing a letter of the next word.
-    if next_level[at] is some(level)
-        and cuts[level].a > start.a + 1
-        and same_words(a, b, start, cuts[level]) is some(pairs) {
-      passages.extend(pairs)
-      at = level
-      continue
+    // up facing a letter of the next word, or no word at all.
+    if next_level_cut(a, b, cuts[at..]) is some(ahead) {
+      level = cuts[at + ahead]
+      if level.a > start.a + 1 and same_words(a, b, start, level) is some(pairs) {
+        passages.extend(pairs)
+        at += ahead
+        continue
+      }
+
+      if ahead > 1 and spelled_alike(a, b, start, level) is some(passage) {
+        passages.push(passage)
+        at += ahead
+        continue
+      }
     }
 
     passages.push(Passage {
