@@ -49,3 +49,8 @@ test "the passages hold every word once, with its columns" (
     expect passage.columns.count(column => column.step is not :only_a) == passage.b.visible().size
   }
 }
+
+test "a word with no visible letter finds its counterpart after an omission" {
+  expect pairs("x <ex>et</ex> non <ex>est</ex> y", "x <ex>est</ex> y")
+    == ["x/x", "<ex>et</ex> non/", "<ex>est</ex>/<ex>est</ex>", "y/y"]
+}
