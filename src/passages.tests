@@ -54,3 +54,24 @@ test "a word with no visible letter finds its counterpart after an omission" {
   expect pairs("x <ex>et</ex> non <ex>est</ex> y", "x <ex>est</ex> y")
     == ["x/x", "<ex>et</ex> non/", "<ex>est</ex>/<ex>est</ex>", "y/y"]
 }
+
+type Form = written | et | est
+
+fn spelled(forms: [Form], first: Size) -> List<Text> {
+  List.filled_by(forms.size, i => match forms[i] {
+    :written => "{samples.prose(u64(first + i), 1).trim_end()}"
+    supplied => "<ex>{supplied.name}</ex>"
+  })
+}
+
+test "around an omission, each word faces itself, whether it's written or supplied" (
+  before: List<Form>,
+  omitted: List<Form>,
+  after: List<Form>,
+) {
+  start = spelled(before, 0)
+  end = spelled(after, before.size + omitted.size)
+  found = pairs((start + spelled(omitted, before.size) + end).join(" "), (start + end).join(" "))
+  expect found.filter(pair => not pair.ends_with("/")) == (start + end).map(word => "{word}/{word}")
+  expect found.count(pair => pair.ends_with("/")) == min(omitted.size, 1)
+}
