@@ -117,6 +117,35 @@ fn possible_cuts(a: Layers, b: Layers, columns: [Column]) -> List<Cut> {
 
 fn is_one_sided(start: Cut, end: Cut) -> Bool { start.a == end.a or start.b == end.b }
 
+// Whether both scholars have the same word before a cut, and it's wholly supplied.
+fn follows_same_supplied_word(a: Layers, b: Layers, cut: Cut) -> Bool {
+  if cut.a == 0 or cut.b == 0 { return false }
+
+  word_a = reading(a, cut.a - 1, cut.a)
+  word_b = reading(b, cut.b - 1, cut.b)
+  word_a.visible().is_empty()
+    and word_b.visible().is_empty()
+    and layers.same_letters(word_a.supplied(), word_b.supplied())
+}
+
+// Wholly supplied words are first paired from the start. That's wrong for those that follow an
+// omission, so this goes back over the cuts, and pairs each with its like.
+fn paired_from_the_end(a: Layers, b: Layers, cuts: [Cut]) -> List<Cut> {
+  var found = List<Cut>()
+  for each in reverse cuts {
+    next = found.last() else each
+    var cut = Cut { ..each, a: min(each.a, next.a), b: min(each.b, next.b) }
+    is_in_omission = not found.is_empty() and is_one_sided(cut, next)
+    if found.last() != cut { found.push(cut) }
+    while not is_in_omission and follows_same_supplied_word(a, b, cut) {
+      cut = Cut { ..cut, a: cut.a - 1, b: cut.b - 1 }
+      found.push(cut)
+    }
+  }
+
+  found.reversed()
+}
+
 // For each column, whether it's in a stretch of differing signs that includes a gap.
 fn disputed_damage(a: Layers, b: Layers, columns: [Column]) -> List<Bool> {
   runs = columns.chunks_by(column => {
@@ -137,7 +166,7 @@ fn disputed_damage(a: Layers, b: Layers, columns: [Column]) -> List<Bool> {
 // Words that have no counterpart stay together, as when a line was skipped. They also stay with a
 // gap that's too short for them, or it would seem to fit the rest.
 fn chosen_cuts(a: Layers, b: Layers, columns: [Column]) -> List<Cut> {
-  cuts = possible_cuts(a, b, columns)
+  cuts = paired_from_the_end(a, b, possible_cuts(a, b, columns))
   is_damaged = disputed_damage(a, b, columns)
   var chosen = List<Cut>()
   for i, cut in cuts {
