@@ -405,3 +405,12 @@ test "no letter is misread in the same words, however their expansions are group
   texts = [a, b].map(text => text.replace("</ex>+<ex>", " ").replace("+", " "))
   expect not kinds(texts[0], texts[1]).has(:letters)
 }
+
+test "a letter isn't misread for how its accent was typed" {
+  expect kinds("q<ex>ue</ex>\u{304}", "q\u{304}<ex>ue</ex>").is_empty()
+  expect kinds("<del>ש</del>\u{5b8}ם", "ש\u{5b8}ם") == [:correction]
+  expect kinds(
+    "x <gap/> d<ex>om\u{ed}</ex>n<ex>u</ex>s <gap/> y",
+    "x <gap/> domi\u{301}nus <gap/> y",
+  ) == [:abbreviation]
+}
