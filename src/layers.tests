@@ -35,3 +35,43 @@ test "words are divided by spaces on the page, and tags alone make no word" {
 
   expect words == ["1 i<ex>d est</ex>", "1 a</del>", "2 <ex>et</ex>"]
 }
+
+table Keystroke | text: Str {
+  letter        | "e"
+  composed      | "\u{e9}"
+  accent        | "\u{301}"
+  stroke        | "\u{304}"
+  consonant     | "क"
+  vowel_sign    | "\u{93f}"
+  virama        | "\u{94d}"
+  entity        | "&amp;"
+  space         | " "
+}
+
+table Tagging | open: Str | close: Str {
+  plain       | ""        | ""
+  deleted     | "<del>"   | "</del>"
+  added       | "<add>"   | "</add>"
+  expanded    | ""        | "<ex>um</ex>"
+}
+
+test "the letters on the page don't depend on where the tags come" (
+  typed: List<(Keystroke, Tagging)>,
+) {
+  tagged = typed.map(((key, tag)) => "{tag.open}{key.text}{tag.close}").join("")
+  expect signs(tagged) == signs(typed.map(((key, _)) => key.text).join(""))
+}
+
+fn spellings(text: Str) -> List<Text> {
+  layers = separate(text)
+  layers.words.map(word => layers.spelled_out(word))
+}
+
+test "a word is spelled out alike however its letters are typed or supplied" (
+  keys: List<Keystroke>,
+) {
+  whole = keys.map(key => key.text).join("")
+  supplied = keys.map(key => if key is :space { " " } else { "<ex>{key.text}</ex>" }).join("")
+  expect spellings(unicode.nfd(whole).replace("&amp;", "&")) == spellings(whole)
+  expect spellings(supplied) == spellings(whole)
+}
