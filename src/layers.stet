@@ -60,16 +60,38 @@ type Separator {
   word_line: Int = 1,
 }
 
+// The characters that some typed letters stand for.
+fn characters_of(typed: Str) -> Text {
+  typed.replace("&lt;", "<").replace("&gt;", ">").replace("&amp;", "&")
+}
+
 // A letter is what a reader would see as one, however its accents were typed.
-fn letters_of(text: Str) -> List<Text> {
-  plain = unicode.nfc(text.replace("&lt;", "<").replace("&gt;", ">").replace("&amp;", "&"))
-  unicode.graphemes(plain).map(letter => "{letter}")
+fn letters_of(characters: Str) -> List<Text> {
+  unicode.graphemes(unicode.nfc(characters)).map(letter => "{letter}")
 }
 
 fn Separator.add_visible(edit self, take sign: Sign) {
   @layers.visible.push(Visible { sign, before: @since_visible, correction: @correction })
   @since_visible = :joined
   @since_letter = :joined
+}
+
+// A tag may come between a letter and its accents. Their correction then counts for all of it.
+fn Separator.add_written(edit self, characters: Str) {
+  var letters = letters_of(characters)
+  if @since_visible is :joined
+      and edit @layers.visible.last() is some(last)
+      and last.sign is :letter(begun) {
+    letters = letters_of(begun + characters)
+    completed = Sign.letter(letters.remove(0))
+    if completed != last.sign {
+      last.sign = completed
+      last.correction.deletions = max(last.correction.deletions, @correction.deletions)
+      last.correction.additions = max(last.correction.additions, @correction.additions)
+    }
+  }
+
+  for letter in take letters { @add_visible(:letter(letter)) }
 }
 
 fn Separator.add_supplied(edit self, take letter: Text) {
@@ -119,9 +141,10 @@ fn Separator.add_space(edit self, text: Str) {
 
 fn Separator.add_token(edit self, take token: Token) {
   match token {
-    :letters(text) => for letter in take letters_of(text) {
-      if @is_supplying { @add_supplied(letter) } else { @add_visible(:letter(letter)) }
+    :letters(text) if @is_supplying => for letter in take letters_of(characters_of(text)) {
+      @add_supplied(letter)
     }
+    :letters(text) => @add_written(characters_of(text))
     :gap(gap, _) => for place in 0..(gap.most else (gap.least + 1)) {
       @add_visible(:lost(gap, place))
     }
@@ -167,10 +190,10 @@ pub fn Layers.page_text(self) -> Text {
 pub fn Layers.spelled_out(self, word: Word) -> Text {
   var text = ""
   for token in @tokens[word.start.token..word.end.token] {
-    if token is :letters(letters) { text.add(letters) }
+    if token is :letters(letters) { text.add(characters_of(letters)) }
   }
 
-  text
+  unicode.nfc(text)
 }
 
 // The letters that are supplied after so many visible signs.

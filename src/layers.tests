@@ -75,3 +75,8 @@ test "a word is spelled out alike however its letters are typed or supplied" (
   expect spellings(unicode.nfd(whole).replace("&amp;", "&")) == spellings(whole)
   expect spellings(supplied) == spellings(whole)
 }
+
+test "the correction of an accent counts for its whole letter" {
+  expect separate("e<add>\u{301}</add>t").visible == separate("<add>\u{e9}</add>t").visible
+  expect separate("<del>e</del>\u{301}t").visible == separate("<del>\u{e9}</del>t").visible
+}
