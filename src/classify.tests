@@ -414,3 +414,8 @@ test "a letter isn't misread for how its accent was typed" {
     "x <gap/> domi\u{301}nus <gap/> y",
   ) == [:abbreviation]
 }
+
+test "a direction mark is no letter" {
+  expect kinds("<del>\u{200f}שלום</del>", "<del>שלום</del>").is_empty()
+  expect kinds(`<gap n="4"/>`, "\u{200f}שלום") == [:damage_compatible]
+}
