@@ -80,3 +80,25 @@ test "the correction of an accent counts for its whole letter" {
   expect separate("e<add>\u{301}</add>t").visible == separate("<add>\u{e9}</add>t").visible
   expect separate("<del>e</del>\u{301}t").visible == separate("<del>\u{e9}</del>t").visible
 }
+
+// These steer how typed text is laid out, and show nothing themselves.
+const layout_marks =
+  "\u{ad}\u{61c}\u{200b}\u{200e}\u{200f}\u{202a}\u{202c}\u{202e}\u{2060}\u{2066}\u{2069}"
+
+test "a mark that can't be seen changes no letter and no word" (page: List<(Stroke, u8?)>) {
+  marks = layout_marks.char_list()
+  kept = page.filter(((stroke, _)) => stroke is not :del | :add)
+  plain = separate(kept.map(((stroke, _)) => stroke.text).join(""))
+  marked = separate(
+    kept
+      .map(((stroke, choice)) => {
+        mark = choice.map(at => "{marks[Int(at) % marks.size]}") else ""
+        mark + stroke.text.replace("</ex>", "{mark}</ex>")
+      })
+      .join("")
+  )
+
+  expect marked.visible == plain.visible and marked.supplied == plain.supplied
+  expect marked.words.map(word => marked.spelled_out(word))
+    == plain.words.map(word => plain.spelled_out(word))
+}
