@@ -60,9 +60,21 @@ type Separator {
   word_line: Int = 1,
 }
 
+// Direction marks, soft hyphens and the like only steer how typed text is laid out. The two joiners
+// are kept, since they change a letter's shape.
+fn is_layout_mark(c: Char) -> Bool {
+  unicode.is_default_ignorable(c)
+    and unicode.category(c) is :format
+    and c is not '\u{200c}' | '\u{200d}'
+}
+
+pub fn without_layout_marks(text: Str) -> Text {
+  if text.is_ascii() { text } else { unicode.split_where(text, is_layout_mark).join("") }
+}
+
 // The characters that some typed letters stand for.
 fn characters_of(typed: Str) -> Text {
-  typed.replace("&lt;", "<").replace("&gt;", ">").replace("&amp;", "&")
+  without_layout_marks(typed).replace("&lt;", "<").replace("&gt;", ">").replace("&amp;", "&")
 }
 
 // A letter is what a reader would see as one, however its accents were typed.

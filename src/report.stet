@@ -10,9 +10,7 @@ import ./markup
 // Keeps a file's control characters from the terminal. Tabs, byte-order marks and direction marks
 // are ordinary in a transcription, so they leave no blot.
 fn printable(line: Str) -> Text {
-  var text = line.replace("\t", " ")
-  for mark in ["\u{feff}", "\u{200e}", "\u{200f}", "\u{61c}"] { text = text.replace(mark, "") }
-  printf.replace_control_chars(text)
+  printf.replace_control_chars(layers.without_layout_marks(line.replace("\t", " ")))
 }
 
 const quote_edge = 40
