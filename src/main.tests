@@ -321,3 +321,18 @@ test "a reader that goes away ends the tool with 141" with scenarios {
     expect process.wait_for_exit(1m) == 141
   })
 }
+
+test "lines may end in a lone carriage return" with scenarios {
+  expected = """
+    HABITS
+    None.
+
+    DISAGREEMENTS
+    letters: A reads "u", B reads "v"
+      A, line 2: uita
+      B, line 1: vita
+    """
+  with_tool(() => {
+    expect compared("do\rmine uita", "domine vita") == ([1, 0, 0, 0, 0, 0], expected)
+  })
+}
