@@ -336,3 +336,15 @@ test "lines may end in a lone carriage return" with scenarios {
     expect compared("do\rmine uita", "domine vita") == ([1, 0, 0, 0, 0, 0], expected)
   })
 }
+
+test "nothing that's printed depends on how lines are ended" with scenarios {
+  ending = each("\r\n", "\r", "\u{85}", "\u{2028}", "\u{2029}")
+  text = each("d<ex>omi\nn</ex>\nis\n\n<del>ui\nta \n uia</del>\n", "a\n\nþ <del>b\n")
+  command = each("compare a b", "compare a empty", "layers a")
+  with_tool(() => {
+    write_file("a", text)
+    expected = run_command(command)
+    write_file("a", text.replace("\n", ending))
+    expect run_command(command) == expected
+  })
+}
