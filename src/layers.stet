@@ -131,8 +131,9 @@ fn Separator.mark_supplied_word(edit self) {
 
 // A space inside an expansion is the editor's, so it divides nothing on the page.
 fn Separator.add_space(edit self, text: Str) {
-  @line += text.count("\n")
-  if text.has('\n') {
+  line_breaks = markup.count_line_breaks(text)
+  @line += line_breaks
+  if line_breaks > 0 {
     @since_visible = :line
     @since_letter = :line
   }
@@ -190,8 +191,8 @@ pub fn Layers.page_text(self) -> Text {
     match token {
       :open(:ex) => is_supplying = true
       :close(:ex) => is_supplying = false
-      _ if is_supplying => text.add("\n".repeat(token.spelling().count("\n")))
-      _ => text.add(token.spelling())
+      _ if is_supplying => text.add("\n".repeat(markup.count_line_breaks(token.spelling())))
+      _ => text.add(markup.with_plain_breaks(token.spelling()))
     }
   }
 

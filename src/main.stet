@@ -6,6 +6,7 @@ import system
 import ./collate
 import ./combined { Scholar }
 import ./layers { Layers }
+import ./markup
 import ./merge
 import ./report
 
@@ -26,8 +27,12 @@ Compare is cli.Cli { out as "-o --out FILE" }
 // Each case holds the message for the user.
 type Failure = malformed(Text) | unusable(Text) | write_failed(Text)
 
-fn malformed(file: cli.File, error: scan.ParseError) -> Failure {
-  :malformed("{file.text()}:{error.line}:{error.column}: {error.message}")
+// The error's own line and column know only of lines that end in LF.
+fn malformed(file: cli.File, text: Str, error: scan.ParseError) -> Failure {
+  before = markup.with_plain_breaks(text[..error.offset].trim_prefix("\u{feff}"))
+  line = before.count("\n") + 1
+  column = (before.cut_last('\n').1 else before).char_count() + 1
+  :malformed("{file.text()}:{line}:{column}: {error.message}")
 }
 
 fn read_text(file: cli.File) -> Text {
@@ -35,7 +40,7 @@ fn read_text(file: cli.File) -> Text {
 }
 
 fn separate(file: cli.File, text: Str) -> Layers {
-  layers.separate(text) catch e { fail malformed(file, e) }
+  layers.separate(text) catch e { fail malformed(file, text, e) }
 }
 
 fn print(text: Str) {
@@ -104,7 +109,7 @@ fn recover(file: cli.File, name: Str) {
   scholar =
     Scholar.from_name(name.lower_ascii()) else fail Failure.unusable("the scholar has to be A or B")
   text = read_text(file)
-  print(combined.recover(text, scholar) catch e { fail malformed(file, e) })
+  print(combined.recover(text, scholar) catch e { fail malformed(file, text, e) })
 }
 
 fn run(command: Command) {

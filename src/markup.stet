@@ -50,6 +50,17 @@ pub fn spell(tokens: [Token]) -> Text {
 // A byte-order mark counts as space, so that it's kept but never taken for a letter.
 fn is_space(c: Char) -> Bool { c.is_space() or c == '\u{feff}' }
 
+// Ends each line with LF, however it was ended.
+pub fn with_plain_breaks(text: Str) -> Text {
+  var plain = text.replace("\r\n", "\n")
+  for ending in ["\r", "\u{85}", "\u{2028}", "\u{2029}"] { plain = plain.replace(ending, "\n") }
+  plain
+}
+
+pub fn count_line_breaks(text: Str) -> Size {
+  if text == " " { 0 } else { with_plain_breaks(text).count("\n") }  // Most spaces are just that.
+}
+
 fn parse_length(digits: Str) -> GapLength? { GapLength.of(try digits.parse_digits(10)) }
 
 fn parse_gap(spelling: Str) -> Gap? {

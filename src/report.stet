@@ -25,7 +25,8 @@ fn abridged(text: Str) -> Text {
 
 // Quotes part of a transcription on one line.
 fn quote(text: Layers, start: Place, end: Place) -> Text {
-  lines = markup.spell(text.tokens[start.token..end.token]).lines().map(line => "{line.trim()}")
+  typed = markup.spell(text.tokens[start.token..end.token])
+  lines = markup.with_plain_breaks(typed).lines().map(line => "{line.trim()}")
   printable(abridged(lines.join(" | ")))
 }
 
