@@ -1,0 +1,27 @@
+#!/usr/bin/env python3
+# Compares two readings of a text that has no spaces, so that each line is one long word, and checks
+# that long lines take the built program little more work than short ones.
+import os
+import random
+import subprocess
+from pathlib import Path
+
+rng = random.Random(1)
+a = [chr(0x4E00 + rng.randrange(3000)) for _ in range(100_000)]
+b = [chr(ord(letter) + 5000) if rng.random() < 0.1 else letter for letter in a]
+
+
+def seconds(line_length):
+    for name, text in [("a", a), ("b", b)]:
+        lines = ["".join(text[at : at + line_length]) for at in range(0, len(text), line_length)]
+        Path(name).write_text("\n".join(lines), encoding="utf-8")
+
+    before = os.times()
+    subprocess.run([os.environ["PROGRAM"], "compare", "a", "b"], check=True, stdout=subprocess.DEVNULL)
+    after = os.times()
+    return after.children_user + after.children_system - before.children_user - before.children_system
+
+
+short = seconds(20)
+long = seconds(len(a))
+assert long < 4 * short, (long, short)
