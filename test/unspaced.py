@@ -23,5 +23,6 @@ def seconds(line_length):
 
 
 short = seconds(20)
-long = seconds(len(a))
-assert long < 4 * short, (long, short)
+for line_length in [500, 5_000, 25_000, len(a)]:
+    long = seconds(line_length)
+    assert long < 4 * short, (line_length, long, short)
