@@ -2,13 +2,14 @@
 import ./classify { Finding }
 import ./collate { Disagreement }
 
-pub data Habit { finding: Finding, places: List<Disagreement> }
+// Each place is an index into the disagreements, since one of those may show thousands of habits.
+pub data Habit { finding: Finding, places: List<Size> }
 
 // The commonest comes first, and equally common ones are in order of appearance.
 pub fn find(disagreements: [Disagreement]) -> List<Habit> {
-  var places = Map<Finding, List<Disagreement>>()
-  for disagreement in disagreements {
-    for finding in disagreement.findings { places.get_or_insert(finding, []).push(disagreement) }
+  var places = Map<Finding, List<Size>>()
+  for at, disagreement in disagreements {
+    for finding in disagreement.findings { places.get_or_insert(finding, []).push(at) }
   }
 
   all = places.map((finding, found_at) => Habit { finding, places: found_at })

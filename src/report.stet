@@ -75,17 +75,20 @@ fn summary(disagreements: [Disagreement]) -> Text {
   unicode.format_table(rows, [:left, :right])
 }
 
-fn entry(a: Layers, b: Layers, disagreement: Disagreement) -> Text {
+// Both scholars' words at one disagreement.
+data Quotes { a: Text, b: Text }
+
+fn entry(a: Layers, b: Layers, disagreement: Disagreement, quotes: Quotes) -> Text {
   "{disagreement.kind.label}: {disagreement.findings.map(contrast).join("; ")}\n"
-    + "  A, line {line_of(a, disagreement.a)}: {quote_words(a, disagreement.a)}\n"
-    + "  B, line {line_of(b, disagreement.b)}: {quote_words(b, disagreement.b)}\n"
+    + "  A, line {line_of(a, disagreement.a)}: {quotes.a}\n"
+    + "  B, line {line_of(b, disagreement.b)}: {quotes.b}\n"
 }
 
 const examples_per_habit = 3
 
-fn habit_entry(a: Layers, b: Layers, habit: Habit) -> Text {
+fn habit_entry(habit: Habit, quotes: [Quotes]) -> Text {
   var text = "{habit.places.size} times, {habit.finding.kind.label}: {contrast(habit.finding)}\n"
-  examples = habit.places.map(place => "{quote_words(a, place.a)} / {quote_words(b, place.b)}")
+  examples = habit.places.map(at => "{quotes[at].a} / {quotes[at].b}")
   for example in Set.of(examples).keys().first_items(examples_per_habit) {
     text.add("  {example}\n")
   }
@@ -94,10 +97,13 @@ fn habit_entry(a: Layers, b: Layers, habit: Habit) -> Text {
 }
 
 pub fn of_comparison(a: Layers, b: Layers, disagreements: [Disagreement]) -> Text {
+  quotes =
+    disagreements.map(each => Quotes { a: quote_words(a, each.a), b: quote_words(b, each.b) })
+  entries = List.filled_by(disagreements.size, at => entry(a, b, disagreements[at], quotes[at]))
   sections = [
     section("SUMMARY", summary(disagreements)),
-    section("HABITS", habits.find(disagreements).map(each => habit_entry(a, b, each)).join("")),
-    section("DISAGREEMENTS", disagreements.map(each => entry(a, b, each)).join("")),
+    section("HABITS", habits.find(disagreements).map(each => habit_entry(each, quotes)).join("")),
+    section("DISAGREEMENTS", entries.join("")),
   ]
   sections.join("\n")
 }
