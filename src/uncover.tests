@@ -200,3 +200,11 @@ test "a phrase that overlapping gaps both face is no more of a passage in a long
     "compatible compatible",
   )
 }
+
+test "a skipped line isn't searched for the words that a gap hides" {
+  expect_kinds(
+    "in mee habendas presenti Willelmi et denarium mei puram inde sibi una et puram # Thoma",
+    "in mee et puram in nomine Thoma",
+    "letters compatible",
+  )
+}
