@@ -47,6 +47,13 @@ pub fn prose(seed: u64, words: Int) -> Text {
 // With so few words, gaps often overlap beside words that are the same by chance.
 const charter_words = "a de deo dedi sine pro presentes testibus terre et".words().list()
 
+// Each word is followed by a space.
+pub fn charter(seed: u64, words: Int) -> Text {
+  var rng = random.new(seed), text = ""
+  for _ in 0..words { text.add("{charter_words[rng.below(charter_words.size)]} ") }
+  text
+}
+
 // Replaces up to three stretches of a line by gaps that fit them.
 fn damaged(line: Str, edit rng: random.Rng) -> Text {
   var text = "", at = 0

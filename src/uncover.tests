@@ -208,3 +208,22 @@ test "a skipped line isn't searched for the words that a gap hides" {
     "letters compatible",
   )
 }
+
+type SkippedWords = Int where 1 <= it <= 80
+type SharedWords = Int where 2 <= it <= 5
+
+test "a skipped run near a gap is one omission, and the gap still fits" (
+  seed: u64,
+  skipped_words: SkippedWords,
+  shared_words: SharedWords,
+  gap_comes_first: Bool,
+) {
+  skipped = samples.charter(seed, skipped_words)
+  shared = samples.charter(seed +% 1, shared_words)
+  gap = each("#", `<gap n="6-9"/>`, `<gap n="8"/>`)
+  if gap_comes_first {
+    expect_kinds("X {gap} {shared}{skipped}Y", "X sed petis {shared}Y", "compatible letters")
+  } else {
+    expect_kinds("X {skipped}{shared}{gap} Y", "X {shared}sed petis Y", "letters compatible")
+  }
+}
