@@ -6,7 +6,17 @@ import ./wording { Pin, Reason }
 data Texts { a: [Slot], b: [Slot], piece_size: Size }
 
 // What speaks for and against one alignment of a stretch, counted in letters.
-data Evidence { agreed: Int = 0, conflicts: Int = 0, misfit: Int = 0, shares_word: Bool = false }
+data Evidence {
+  agreed: Int = 0,
+  conflicts: Int = 0,
+  misfit: Int = 0,
+  disputes: Int = 0,
+  shares_word: Bool = false,
+}
+
+// Each separate place that conflicts weighs this much. Otherwise the words that a gap hides would
+// rather be scattered over an omission, wherever their letters happened to match.
+const weight_of_dispute = 10
 
 // A gap that doesn't fit weighs as much as this many letters, besides those that it's off by.
 const weight_of_misfit = 50
@@ -42,6 +52,7 @@ fn Texts.evidence(self, columns: [Column]) -> Evidence {
   var found = Evidence { conflicts: columns.count(column => column.is_conflict(@a, @b)) }
   for i, run in columns.chunks_by(column => column.agrees(@a, @b)) {
     if not run[0].agrees(@a, @b) {
+      if run.any(column => column.is_conflict(@a, @b)) { found.disputes += weight_of_dispute }
       left_over = @left_over(run)
       if left_over > 0 { found.misfit += weight_of_misfit + left_over }
       continue
@@ -59,7 +70,10 @@ fn Texts.evidence(self, columns: [Column]) -> Evidence {
 // If only one scholar leaves gaps and the reading fits them all, then every letter of theirs agrees
 // already and nothing conflicts, so no pin is better.
 fn is_better(pinned: Evidence, before: Evidence, reason: Reason, pin_count: Size) -> Bool {
-  gain = pinned.agreed - before.agreed + max(before.conflicts - pinned.conflicts, 0)
+  gain = pinned.agreed
+    - before.agreed
+    + max(before.conflicts - pinned.conflicts, 0)
+    + max(before.disputes - pinned.disputes, 0)
   net_gain = gain - max(pinned.misfit - before.misfit, 0)
   match reason {
     // Shared words win however the gaps then fit, unless there's only one of them, or the gaps also
