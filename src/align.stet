@@ -305,10 +305,15 @@ fn Alignment.realign_from(edit self, start: Size, a: [Slot], b: [Slot], piece_si
   true
 }
 
-// A range of an alignment's columns.
-data Piece { start: Size, end: Size }
+// A range of an alignment's columns, and how many of them conflict.
+data Piece { start: Size, end: Size, conflicts: Size }
 
-// The anchors between two gaps are doubted if there's a conflict for every so many columns there.
+fn Alignment.piece_from(self, start: Size, a: [Slot], b: [Slot]) -> Piece {
+  Piece { start, end: @columns.size, conflicts: count_conflicts(@columns[start..], a, b) }
+}
+
+// The anchors between two gaps are doubted if the gaps' pieces have a conflict for every so many
+// columns between them.
 const columns_per_conflict = 8
 
 // Each piece ends at one of `ends`. An anchor between two gaps may be a phrase that each gap hides
@@ -319,18 +324,18 @@ fn columns_in_pieces(a: [Slot], b: [Slot], ends: [Point], piece_size: Size) -> L
   for end in ends {
     piece_a = a[done.end.a..end.a]
     piece_b = b[done.end.b..end.b]
-    var start = done.columns.size
+    start = done.columns.size
     done.follow(uncover.columns(piece_a, piece_b, piece_size).map(column => column.step))
     if not has_gap(piece_a) and not has_gap(piece_b) { continue }
 
+    var piece = done.piece_from(start, a, b)
     if last_with_gap is some(last)
-        and count_conflicts(done.columns[last.start..], a, b) * columns_per_conflict
-          > start - last.end
+        and (last.conflicts + piece.conflicts) * columns_per_conflict > start - last.end
         and done.realign_from(last.start, a[..end.a], b[..end.b], piece_size) {
-      start = last.start
+      piece = done.piece_from(last.start, a, b)
     }
 
-    last_with_gap = Piece { start, end: done.columns.size }
+    last_with_gap = piece
   }
 
   done.columns
