@@ -212,24 +212,21 @@ fn omitted_expansions(own: Reading, other: Reading) -> List<Text> {
   )
 }
 
-// An omission is about its supplied words only if it's about no letters or gap.
-fn findings_for_omission(passage: Passage, facings: [Facing]) -> List<Finding> {
-  claim if facings.all(facing => facing.agrees()) {
-    every finding in result { finding.kind is :abbreviation }
-  }
+fn findings_for_omitted_expansions(passage: Passage) -> List<Finding> {
+  claim every finding in result { finding.kind is :abbreviation }
 
-  found = findings_for_different_signs(passage, facings)
   a = omitted_expansions(passage.a, passage.b)
   b = omitted_expansions(passage.b, passage.a)
-  if found.is_empty() and a != b { [expansion_finding(a, b)] } else { found }
+  if a == b { [] } else { [expansion_finding(a, b)] }
 }
 
 fn findings_about_text(passage: Passage, facings: [Facing]) -> List<Finding> {
   a = passage.a.spelled_out()
   b = passage.b.spelled_out()
   if a == b { return [] }
-  if passage.is_omission() { return findings_for_omission(passage, facings) }
   if signs(passage.a) == signs(passage.b) {
+    if passage.is_omission() { return findings_for_omitted_expansions(passage) }
+
     expansions_a = layers.expansions(passage.a.supplied())
     expansions_b = layers.expansions(passage.b.supplied())
     return [expansion_finding(expansions_a, expansions_b)]
@@ -237,7 +234,13 @@ fn findings_about_text(passage: Passage, facings: [Facing]) -> List<Finding> {
 
   if passage.is_spelled_alike() { return [extent_finding(passage)] }
 
-  findings_for_different_signs(passage, facings)
+  // An omission is about its supplied words only if it's about no letters or gap.
+  found = findings_for_different_signs(passage, facings)
+  if found.is_empty() and passage.is_omission() {
+    findings_for_omitted_expansions(passage)
+  } else {
+    found
+  }
 }
 
 fn marks(correction: Correction?) -> Text {
