@@ -79,7 +79,8 @@ fn compare(file_a: cli.File, file_b: cli.File, options: Compare) {
     }
   }
 
-  // It's never saved over either of those files.
+  // It's saved only where --out says, and never over either of those files.
+  claim before save(_, out) { options.out == out }
   claim before save(_, out) {
     io.is_same_file(out.path(), file_a.path()) returned false
       and io.is_same_file(out.path(), file_b.path()) returned false
