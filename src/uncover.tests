@@ -227,3 +227,11 @@ test "a skipped run near a gap is one omission, and the gap still fits" (
     expect_kinds("X {skipped}{shared}{gap} Y", "X {shared}sed petis Y", "letters compatible")
   }
 }
+
+test "a gap's spare letters don't draw part of an omission to it" {
+  expect_kinds(
+    `x <gap n="6-9"/> de dedi pro terre et sine a de dedi testibus deo y`,
+    "x sed petis de dedi y",
+    "compatible letters",
+  )
+}
