@@ -163,7 +163,10 @@ fn cost_alone(slot: Slot, next: Slot?) -> Int {
 
 // Starting an omission costs a little, which keeps it in one piece. Given the choice, it goes
 // beside a gap, whose length is only an estimate, or else between the words of both scholars.
-fn cost_to_start(slot: Slot, next: Slot?) -> Int {
+fn cost_to_start(slot: Slot, next: Slot?, follows_omission: Bool) -> Int {
+  // A gap's spare letters are no omission for the next word to carry on.
+  follows_gap = slot.touches_gap and not slot.is_lost()
+  if follows_omission and not follows_gap { return 0 }
   if next?.touches_gap == true { return tie_break }
 
   is_between_words = slot.starts_word() and next?.seam is none | some(:word_start)
@@ -198,7 +201,7 @@ fn cheapest_steps(a: [Slot], b: [Slot]) -> List<Step> {
       if i > 0 and j > 0 { best = above[j - 1] + cost_together(a[i - 1], b[j - 1]) }
 
       if i > 0 {
-        start = if steps[cell - width] is :only_a { 0 } else { cost_to_start(a[i - 1], b.get(j)) }
+        start = cost_to_start(a[i - 1], b.get(j), follows_omission: steps[cell - width] is :only_a)
         cost = above[j] + start + cost_alone(a[i - 1], b.get(j))
         if cost <= best {
           best = cost
@@ -207,7 +210,7 @@ fn cheapest_steps(a: [Slot], b: [Slot]) -> List<Step> {
       }
 
       if j > 0 {
-        start = if steps[cell - 1] is :only_b { 0 } else { cost_to_start(b[j - 1], a.get(i)) }
+        start = cost_to_start(b[j - 1], a.get(i), follows_omission: steps[cell - 1] is :only_b)
         cost = row[j - 1] + start + cost_alone(b[j - 1], a.get(i))
         if cost <= best {
           best = cost
