@@ -210,7 +210,10 @@ test "a skipped line isn't searched for the words that a gap hides" {
 }
 
 type SkippedWords = Int where 1 <= it <= 80
-type SharedWords = Int where 2 <= it <= 5
+
+// The letters of these come in the skipped words, but none of them is one of those.
+type SharedWord = bus | tes | ter | est | res | ne
+type SharedWords = List<SharedWord> where 2 <= it.size <= 5
 
 test "a skipped run near a gap is one omission, and the gap still fits" (
   seed: u64,
@@ -219,7 +222,7 @@ test "a skipped run near a gap is one omission, and the gap still fits" (
   gap_comes_first: Bool,
 ) {
   skipped = samples.charter(seed, skipped_words)
-  shared = samples.charter(seed +% 1, shared_words)
+  shared = shared_words.map(word => "{word.name} ").join("")
   gap = each("#", `<gap n="6-9"/>`, `<gap n="8"/>`)
   if gap_comes_first {
     expect_kinds("X {gap} {shared}{skipped}Y", "X sed petis {shared}Y", "compatible letters")
