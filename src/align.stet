@@ -100,9 +100,8 @@ const conflict = 1 << 32
 const omitted = 3 * conflict
 const misread = 4 * conflict
 
-// A gap's spare letter costs only just less than one that takes in a letter of the next word, and
-// so leaves its counterpart omitted. Whether the gap is too long then depends on which words stay
-// whole.
+// A gap that's too long could instead take in a letter of the next word, and leave that letter's
+// counterpart omitted. The two cost nearly the same, so that whole words decide between them.
 const gap_too_long = omitted + 2 * excused_by_gap - tie_break
 
 // The cost of a word that starts at only one of two signs.
@@ -290,7 +289,7 @@ fn count_conflicts(columns: [Column], a: [Slot], b: [Slot]) -> Size {
   columns.count(column => column.is_conflict(a, b))
 }
 
-// Aligns all that follows `start` again as one piece, and keeps that if less then conflicts.
+// Aligns all that follows `start` again as one piece, and keeps that if it has fewer conflicts.
 fn Alignment.realign_from(edit self, start: Size, a: [Slot], b: [Slot], piece_size: Size) -> Bool {
   first = @columns[start].start
   rest_a = a[first.a..]

@@ -10,7 +10,7 @@ data Evidence {
   agreed: Int = 0,
   conflicts: Int = 0,
   misfit: Int = 0,
-  disputes: Int = 0,
+  scatter: Int = 0,
   shares_word: Bool = false,
 }
 
@@ -52,7 +52,7 @@ fn Texts.evidence(self, columns: [Column]) -> Evidence {
   var found = Evidence { conflicts: columns.count(column => column.is_conflict(@a, @b)) }
   for i, run in columns.chunks_by(column => column.agrees(@a, @b)) {
     if not run[0].agrees(@a, @b) {
-      if run.any(column => column.is_conflict(@a, @b)) { found.disputes += weight_of_dispute }
+      if run.any(column => column.is_conflict(@a, @b)) { found.scatter += weight_of_dispute }
       left_over = @left_over(run)
       if left_over > 0 { found.misfit += weight_of_misfit + left_over }
       continue
@@ -73,7 +73,7 @@ fn is_better(pinned: Evidence, before: Evidence, reason: Reason, pin_count: Size
   gain = pinned.agreed
     - before.agreed
     + max(before.conflicts - pinned.conflicts, 0)
-    + max(before.disputes - pinned.disputes, 0)
+    + max(before.scatter - pinned.scatter, 0)
   net_gain = gain - max(pinned.misfit - before.misfit, 0)
   match reason {
     // Shared words win however the gaps then fit, unless there's only one of them, or the gaps also
