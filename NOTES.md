@@ -1,7 +1,12 @@
 # Notes
 
 ## Open questions
-None.
+1. **Should gaps that fit win over a formula?** `<gap/> sancte Marce ora pro nobis` against `sancte Petre ora pro nobis <gap/>` may be two true copies of a litany. It gets a misreading and two conflicts, even with stated lengths that fit, because most of its words are the same. Letting the gaps win would hide real misreadings between gaps.
+2. **Should a misreading in a short passage between gaps be pointed out?** `<gap/> dedi xii <gap/>` against `<gap/> dedi vii <gap/>` is only `damage-compatible`. It could be flagged as doubtful, and so would many true overlaps.
+3. **Do both scholars ever leave gaps of several pages that adjoin or overlap?** With over 5,000 letters and no shared phrase, two true copies can get hundreds of false misreadings. Aligning such a stretch whole would take time and memory that grow as its square.
+4. **What's one place in a text without spaces?** Now it's a line, or all the lines up to a break that both scholars have. So if they break lines differently, a whole book is one disagreement and shows no habits. Each run of differing letters could count instead.
+5. **Is a word misread if we differ both on how much is written and on its spelling?** `p<ex>rae</ex>sens` against `presens` is `letters` as well as `abbreviation`, and `Ioh<ex>ann</ex>es` against `Johannes` lists "ann" as omitted. Supplied letters could be lined up with written ones.
+6. **Does a wholly supplied word take up room in a gap?** `<gap/>` against `<ex>et</ex>` is a conflict, since no letter is visible. The word could count as one sign.
 
 ## Rules that must always hold
 1. I get my transcription back from the combined one, byte for byte.
@@ -14,21 +19,24 @@ None.
 8. Gaps elsewhere on the page never hide a disagreement in a passage that we both read. README.md says what counts as such a passage.
 
 ## Other rules
-- A letter is a character with its accents, however they were typed. Case counts, and punctuation, hyphens and abbreviation signs are letters too.
+- A letter is a character with its accents, however they were typed, and even if a tag comes between them. A correction of an accent counts for its whole letter.
+- Case counts, and punctuation, hyphens and abbreviation signs are letters too. Direction marks, soft hyphens and zero-width spaces aren't.
+- A line may end in LF, CR, CR LF, or Unicode's next-line, line or paragraph separator.
 - `&amp;` and `&gt;` are one letter each, and any other `&` stands for itself.
 - A fitting length is exactly the number or range of letters that the gap states. Only visible letters count, and spaces and supplied letters don't.
 - A gap's stated length is from 1 to 10,000, since each lost letter takes memory to align. A greater loss is written `<gap/>`.
 - A gap may cover several words, or part of the other scholar's gap. Two equal gaps in the same place agree.
 - If we have different words, or different remnants of a word, right beside a gap, and no gap accounts for the difference, the two are compared with each other.
-- Extra words right beside a disputed gap count as part of the reading that faces it.
-- Expansions aren't compared where they touch a disputed gap, or are in words that the other scholar omits.
+- If I read what you left as a gap, my extra words right beside it count as part of that reading. Your extra words beside it are an omission or a correction, but my reading may be compared with them instead of with the gap.
+- A gap that's too long may be taken to cover part of a misread word beside it.
+- Expansions aren't compared where they touch a disputed gap or the letters left over beside it, or are in words that the other scholar omits. Omitting only wholly supplied words is an `abbreviation`.
 - Deleted or added text that only one scholar records is a disagreement about the correction, and not the letters.
 - It makes no difference whether `<del>` is inside `<add>` or around it, or whether a correction takes in a word's supplied letters, unless the whole word is supplied.
 - A spacing is a space that only one of us has, beside a letter that we both read. A space beside a supplied letter is compared only if we supply the same letters in the same places.
 - A line break may fall inside a word, so it agrees with both a space and no space.
-- Words that we spell out alike are paired one by one, however much of each we see written. Right beside a misreading, a letter that only one of us sees may be taken for part of the next word.
+- Words that we spell out alike are paired one by one, however much of each we see written, or together if one `<ex>` holds several. Right beside a misreading, a letter that only one of us sees may be taken for part of the next word.
 - A word counts once for each kind of disagreement in it. A run of omitted words counts once, and so does a correction over several words. Moved text is two omissions.
 - A habit divides the pair, in the same direction, in two places or more.
 - The report shows a line break as `|`, abridges quotations of over 120 characters, and gives up to three examples of a habit.
-- Texts of over about 5,000 letters are aligned piece by piece, between phrases that both have once. Where that many letters go by with no such phrase, a long omission or gap may be misplaced. That affects the classification, and never recovery or nesting.
+- Texts of over about 5,000 letters are aligned piece by piece, between phrases that both have once. Where that many letters go by with no such phrase, a long omission or gap may be misplaced, and give false misreadings. That never affects recovery or nesting.
 - `--out` replaces an existing file, unless it's one of the two transcriptions. Without it, only the report is printed.

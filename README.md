@@ -42,8 +42,10 @@ If A leaves a gap before a passage and B leaves one after it, each gap could be 
 
 The rule has limits, since the texts can't always show what happened:
 - A misreading goes unreported in a passage that's half different or more, such as `<gap/> dedi xii <gap/>` against `<gap/> dedi vii <gap/>`. The whole passage is listed as `damage-compatible`. Text without spaces is judged a line at a time.
-- If the gaps do overlap, and the words facing them happen to be mostly the same, those words are compared, even if a gap then doesn't fit. Very rarely, a few letters that agree by chance there give a `spacing`.
+- If the gaps do overlap, and the words facing them happen to be mostly the same, those words are compared, even if a gap then doesn't fit. That's common in litanies and other formulas. Very rarely, a few letters that agree by chance there give a `spacing`.
 - A gap that fits isn't made into a conflict for the sake of a single word. Nor is it for fewer than about ten words a gap, if the gaps also fit around other shared words, as when each scholar lost a different copy of a formula.
+- If a scholar skips words right beside the other's gap, what they read for the gap may be compared with the skipped words. So may it if the few words in between come again in the skipped ones.
+- Where over 5,000 letters go by with no phrase that both read, long gaps may be misplaced, and give false misreadings.
 
 ## The combined transcription
 Agreed text appears once, and each disputed spot has both readings:
@@ -57,15 +59,16 @@ A spot of type `layout` is no disagreement. It keeps a difference in line breaks
 - Reading a transcription keeps every byte, and accepts it only if its tags nest.
 - Whatever the alignment, combining and then recovering gives each scholar exactly their bytes. The combined tags nest, and none crosses the edge of a reading. This proof stops at the combined transcription in memory, before it's written as text.
 - If two transcriptions have the same visible letters and gaps throughout, neither is reported for `letters` or damage, however they're expanded. That covers the alignment and the list of disagreements. Telling the visible letters from the supplied ones is only tested.
-- If they differ elsewhere, the same holds for any words that are paired and have the same visible letters, or are spelled out alike. Pairing them is then only tested.
+- If they differ elsewhere, the same holds for any words that are paired and have the same visible letters, or are spelled out alike. Pairing them and listing what's found are then only tested.
 - No file is written but the one that `--out` names, and only once it's been found to be neither transcription.
 
-**Checked on every run:** before the combined file is saved, its text is read back as `recover` would read it. It has to nest, and to give back the bytes that were read from both files. It's proved that nothing is saved without passing this check.
+**Checked on every run:** before the combined file is saved, its text is read back as `recover` would read it. It has to nest, and to give back the bytes that were read from both files. It's proved that no text is sent to be saved without passing this check. That the file then holds just that text is only tested.
 
 **Only tested:**
 - Gaps are compatible with just the readings that fit. A slow model of the rules above judges generated texts and true copies of a line. It allows either answer only where a passage that's mostly the same disagrees with the gaps, and planted passages test those cases.
-- Gaps elsewhere on a page hide no disagreement, on generated pages and books.
-- Each word whose letters, expansions or corrections differ is reported, and line breaks make no disagreement.
+- Gaps elsewhere on a page hide no disagreement, on generated pages and books. Overlapping gaps are judged alike in a long text and a short one.
+- A run of omitted words is one disagreement, and the words around it are paired with themselves.
+- Each word whose letters, expansions or corrections differ is reported, and line breaks, invisible marks and the typing of accents make no disagreement.
 - The same letters get a `spacing` just if they're divided differently, and words that are divided alike get none for how they're expanded. Beside a misreading, a `spacing` may be only one way to account for the difference, as in `terre ide` against `terres de`.
 - The other classifications, the habits and the printed report are right, and `--out` never leaves half a file.
 
