@@ -348,3 +348,39 @@ test "nothing that's printed depends on how lines are ended" with scenarios {
     expect run_command(command) == expected
   })
 }
+
+test "letters that one supplies and the other sees written aren't listed as omitted" with scenarios {
+  a = "ego Ioh<ex>ann</ex>es dedi Ioh<ex>ann</ex>i filio meo u<ex>er</ex>ba mea"
+  b = "ego Johannes dedi Johanni filio meo verba mea"
+  expected = """
+    HABITS
+    3 times, abbreviation: A supplies letters, B sees them written
+      Ioh<ex>ann</ex>es / Johannes
+      Ioh<ex>ann</ex>i / Johanni
+      u<ex>er</ex>ba / verba
+    2 times, letters: A reads "I", B reads "J"
+      Ioh<ex>ann</ex>es / Johannes
+      Ioh<ex>ann</ex>i / Johanni
+
+    DISAGREEMENTS
+    letters: A reads "I", B reads "J"
+      A, line 1: Ioh<ex>ann</ex>es
+      B, line 1: Johannes
+    abbreviation: A supplies letters, B sees them written
+      A, line 1: Ioh<ex>ann</ex>es
+      B, line 1: Johannes
+    letters: A reads "I", B reads "J"
+      A, line 1: Ioh<ex>ann</ex>i
+      B, line 1: Johanni
+    abbreviation: A supplies letters, B sees them written
+      A, line 1: Ioh<ex>ann</ex>i
+      B, line 1: Johanni
+    letters: A reads "u", B reads "v"
+      A, line 1: u<ex>er</ex>ba
+      B, line 1: verba
+    abbreviation: A supplies letters, B sees them written
+      A, line 1: u<ex>er</ex>ba
+      B, line 1: verba
+    """
+  with_tool(() => { expect compared(a, b) == ([3, 3, 0, 0, 0, 0], expected) })
+}
