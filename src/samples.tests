@@ -44,6 +44,11 @@ pub fn prose(seed: u64, words: Int) -> Text {
   text
 }
 
+// A different letter for each number.
+pub fn ideograph(number: Size) -> Text {
+  "{Char.of(u32(0x4e00 + number)) else panic("a test needs fewer letters than there are")}"
+}
+
 // With so few words, gaps often overlap beside words that are the same by chance.
 const charter_words = "a de deo dedi sine pro presentes testibus terre et".words().list()
 
