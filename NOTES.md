@@ -5,8 +5,7 @@
 2. **Should a misreading in a short passage between gaps be pointed out?** `<gap/> dedi xii <gap/>` against `<gap/> dedi vii <gap/>` is only `damage-compatible`. It could be flagged as doubtful, and so would many true overlaps.
 3. **Do both scholars ever leave gaps of several pages that adjoin or overlap?** With over 5,000 letters and no shared phrase, two true copies can get hundreds of false misreadings. Aligning such a stretch whole would take time and memory that grow as its square.
 4. **What's one place in a text without spaces?** Now it's a line, or all the lines up to a break that both scholars have. So if they break lines differently, a whole book is one disagreement and shows no habits. Each run of differing letters could count instead.
-5. **Is a word misread if we differ both on how much is written and on its spelling?** `p<ex>rae</ex>sens` against `presens` is `letters` as well as `abbreviation`, and `Ioh<ex>ann</ex>es` against `Johannes` lists "ann" as omitted. Supplied letters could be lined up with written ones.
-6. **Does a wholly supplied word take up room in a gap?** `<gap/>` against `<ex>et</ex>` is a conflict, since no letter is visible. The word could count as one sign.
+5. **Does a wholly supplied word take up room in a gap?** `<gap/>` against `<ex>et</ex>` is a conflict, since no letter is visible. The word could count as one sign.
 
 ## Rules that must always hold
 1. I get my transcription back from the combined one, byte for byte.
@@ -17,6 +16,7 @@
 6. Wherever we do disagree, the report says so.
 7. The command never overwrites either of our transcriptions.
 8. Gaps elsewhere on the page never hide a disagreement in a passage that we both read. README.md says what counts as such a passage.
+9. An expansion that spells just what you see written is never called a misreading or an omission.
 
 ## Other rules
 - A letter is a character with its accents, however they were typed, and even if a tag comes between them. A correction of an accent counts for its whole letter.
@@ -29,12 +29,14 @@
 - If we have different words, or different remnants of a word, right beside a gap, and no gap accounts for the difference, the two are compared with each other.
 - If I read what you left as a gap, my extra words right beside it count as part of that reading. Your extra words beside it are an omission or a correction, but my reading may be compared with them instead of with the gap.
 - A gap that's too long may be taken to cover part of a misread word beside it.
-- Expansions aren't compared where they touch a disputed gap or the letters left over beside it, or are in words that the other scholar omits. Omitting only wholly supplied words is an `abbreviation`.
+- If a whole expansion of mine is what you have at that place in the word, we differ there only on how much is written, whatever else differs, even a letter right beside it (`pr<ex>e</ex>sens` / `praesens`). Any other expansion that faces written letters is both `letters` and `abbreviation`.
+- An expansion doesn't claim letters that we both see written (`Iohan<ex>n</ex>es` / `Johanes`), or that fit a gap which it's joined to. Rules 3 and 4 come first there.
+- Expansions aren't otherwise compared where they touch a disputed gap or the letters left over beside it, or are in words that the other scholar omits. Omitting only wholly supplied words is an `abbreviation`.
 - Deleted or added text that only one scholar records is a disagreement about the correction, and not the letters.
 - It makes no difference whether `<del>` is inside `<add>` or around it, or whether a correction takes in a word's supplied letters, unless the whole word is supplied.
 - A spacing is a space that only one of us has, beside a letter that we both read. A space beside a supplied letter is compared only if we supply the same letters in the same places.
 - A line break may fall inside a word, so it agrees with both a space and no space.
-- Words that we spell out alike are paired one by one, however much of each we see written, or together if one `<ex>` holds several. Right beside a misreading, a letter that only one of us sees may be taken for part of the next word.
+- Words that we spell out alike are paired one by one, however much of each we see written, or together if one `<ex>` holds several. Where two neighbouring words are both misread, a letter of one may be taken for part of the other, and an expansion there may then miss its letters.
 - A word counts once for each kind of disagreement in it. A run of omitted words counts once, and so does a correction over several words. Moved text is two omissions.
 - A habit divides the pair, in the same direction, in two places or more.
 - The report shows a line break as `|`, abridges quotations of over 120 characters, and gives up to three examples of a habit.

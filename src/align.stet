@@ -1,9 +1,12 @@
 // Lines up the visible signs of two transcriptions at the least cost. Nothing that's compatible
 // costs as much as one conflict, so the cheapest alignment reconciles two readings if it can. Where
 // that lets gaps hide what both scholars read, uncover.stet overrules it. Long texts are first cut
-// at anchors, and then each piece is aligned by itself.
+// at anchors, and then each piece is aligned by itself. Last, the disputed parts are gone over
+// again with what the editors supplied in view.
 import ./anchors
-import ./layers { Correction, Layers, Loss, Sign }
+import ./expansions
+import ./layers { Correction, Layers, Loss, Sign, Spelled, Visible }
+import ./realign { Side, Texts }
 import ./uncover
 
 pub type Step = both | only_a | only_b
@@ -11,7 +14,13 @@ pub type Step = both | only_a | only_b
 // How many visible signs of each transcription have been passed.
 pub data Point { a: Size, b: Size }
 
-pub data Column { start: Point, step: Step }
+pub data Column {
+  start: Point,
+  step: Step,
+  supplied: Size? = none,  // A lone sign may be tied to this one of the other's supplied letters.
+}
+
+pub fn Column.is_tied(self) -> Bool { @supplied is not none }
 
 pub fn Column.end(self) -> Point {
   Point {
@@ -28,7 +37,7 @@ pub fn Column.mirrored(self) -> Column {
     :only_b => :only_a
   }
 
-  Column { start: Point { a: @start.b, b: @start.a }, step }
+  Column { ..self, start: Point { a: @start.b, b: @start.a }, step }
 }
 
 // What comes just before a sign, which says how likely it is that text was left out there.
@@ -54,9 +63,9 @@ pub fn has_gap(all: [Slot]) -> Bool { all.any(slot => slot.is_lost()) }
 // Beside a gap, this many letters may agree with the other scholar's by chance.
 const chance_overlap = 4
 
-fn slots(text: Layers, edit ids: Map<Sign, Int>, edit spellings: Map<Text, Int>) -> List<Slot> {
+fn slots_of_signs(signs: [Visible], edit ids: Map<Sign, Int>) -> List<Slot> {
   var found = List<Slot>()
-  for each in text.visible {
+  for each in signs {
     next_id = ids.size
     id = ids.get_or_insert(each.sign, next_id)
     seam: Seam = if each.before is :joined { :mid_word } else { :word_start }
@@ -75,6 +84,11 @@ fn slots(text: Layers, edit ids: Map<Sign, Int>, edit spellings: Map<Text, Int>)
     }
   }
 
+  found
+}
+
+fn slots(text: Layers, edit ids: Map<Sign, Int>, edit spellings: Map<Text, Int>) -> List<Slot> {
+  var found = slots_of_signs(text.visible, edit ids)
   for each in text.supplied {
     if edit found.get(each.at) is some(slot) and slot.seam is :mid_word { slot.seam = :expansion }
   }
@@ -84,6 +98,28 @@ fn slots(text: Layers, edit ids: Map<Sign, Int>, edit spellings: Map<Text, Int>)
 
     next_id = spellings.size
     found[word.start.visible].spelling = spellings.get_or_insert(text.spelled_out(word), next_id)
+  }
+
+  found
+}
+
+// Makes slots of supplied letters as if they were written.
+fn spelled_slots(
+  letters: [Spelled],
+  edit ids: Map<Sign, Int>,
+  edit spellings: Map<List<Int>, Int>,
+) -> List<Slot> {
+  signs =
+    letters.map(each => Visible { sign: each.sign, before: each.before, correction: Correction {} })
+  var found = slots_of_signs(signs, edit ids), end = found.size
+  for at in reverse 0..found.size {
+    if at == 0 or found[at].starts_word() {
+      next_id = spellings.size
+      found[at].spelling = spellings.get_or_insert(found[at..end].map(slot => slot.id), next_id)
+      end = at
+    } else if letters[at].is_supplied != letters[at - 1].is_supplied {
+      found[at].seam = :expansion
+    }
   }
 
   found
@@ -177,6 +213,8 @@ pub fn Column.agrees(self, a: [Slot], b: [Slot]) -> Bool {
 }
 
 pub fn Column.is_conflict(self, a: [Slot], b: [Slot]) -> Bool {
+  if @is_tied() { return false }
+
   cost = match @step {
     :both => cost_together(a[@start.a], b[@start.b])
     :only_a => cost_alone(a[@start.a], b.get(@start.b))
@@ -347,6 +385,26 @@ fn legible(all: [Slot]) -> List<Int?> {
   all.map(slot => if slot.loss is none { slot.id } else { none })
 }
 
+// Aligns two texts, or two parts of them that begin at `start`.
+pub fn columns_from(start: Point, a: [Slot], b: [Slot], piece_size: Size) -> List<Column> {
+  is_whole = is_affordable(a.size, b.size, piece_size)
+  ends = if is_whole { [] } else { anchors.find(legible(a), legible(b)) }
+  var found = columns_in_pieces(a, b, ends + [Point { a: a.size, b: b.size }], piece_size)
+  for edit column in found {
+    column.start = Point { a: start.a + column.start.a, b: start.b + column.start.b }
+  }
+
+  found
+}
+
+// Aligns letters whether they're visible or supplied. The points count both kinds.
+pub fn spelled_columns(a: [Spelled], b: [Spelled], piece_size: Size) -> List<Column> {
+  var ids = Map<Sign, Int>(), spellings = Map<List<Int>, Int>()
+  slots_a = spelled_slots(a, edit ids, edit spellings)
+  slots_b = spelled_slots(b, edit ids, edit spellings)
+  columns_from(Point { a: 0, b: 0 }, slots_a, slots_b, piece_size)
+}
+
 // Whether each column has a sign of both texts, and it's the same one.
 pub spec fn all_agree(columns: [Column], a: Layers, b: Layers) -> Bool {
   every column in columns {
@@ -371,10 +429,14 @@ pub fn columns(
     })
   }
 
-  var ids = Map<Sign, Int>(), spellings = Map<Text, Int>(), ends = List<Point>()
+  var ids = Map<Sign, Int>(), spellings = Map<Text, Int>()
   a = slots(text_a, edit ids, edit spellings)
   b = slots(text_b, edit ids, edit spellings)
-  if not is_affordable(a.size, b.size, piece_size) { ends = anchors.find(legible(a), legible(b)) }
+  texts = Texts {
+    a: Side { text: text_a, slots: a },
+    b: Side { text: text_b, slots: b },
+    piece_size,
+  }
 
-  columns_in_pieces(a, b, ends + [Point { a: a.size, b: b.size }], piece_size)
+  expansions.tied(texts, columns_from(Point { a: 0, b: 0 }, a, b, piece_size))
 }

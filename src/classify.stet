@@ -1,5 +1,5 @@
 // Says what the two scholars disagree about in one passage. It may be several things at once.
-import ./align { Column }
+import ./align { Column, Step }
 import ./layers { Break, Correction, Sign, Supplied, Visible }
 import ./passages { Passage, Reading }
 
@@ -22,8 +22,9 @@ pub spec fn is_misreading_or_damage(kind: Kind) -> Bool {
 pub data Finding { kind: Kind, a: Text, b: Text }
 
 // The signs that face each other in a column. A lone correction is deleted or added text that only
-// one of the scholars records.
-data Facing { a: Visible?, b: Visible?, column: Column, is_lone_correction: Bool }
+// one of the scholars records. A lone sign may face one of the other reading's supplied letters,
+// and then `supplied` is its index there.
+data Facing { a: Visible?, b: Visible?, column: Column, is_lone_correction: Bool, supplied: Size? }
 
 fn Facing.mirrored(self) -> Facing { Facing { ..self, a: @b, b: @a, column: @column.mirrored() } }
 
@@ -47,6 +48,12 @@ fn is_lone_correction(own: Supplied, other: Reading) -> Bool {
     and is_unrecorded(own.correction, other, other.start())
 }
 
+fn tied_letter(column: Column, passage: Passage) -> Size? {
+  other = if column.step is :only_a { passage.b } else { passage.a }
+  index = (try column.supplied) - other.first_supplied()
+  if 0 <= index < other.supplied().size { index } else { none }
+}
+
 fn facings_of(passage: Passage) -> List<Facing> {
   claim if passage.columns_agree() {
     every facing in result { facing.agrees() }
@@ -61,7 +68,7 @@ fn facings_of(passage: Passage) -> List<Facing> {
       else => false
     }
 
-    Facing { a, b, column, is_lone_correction: is_lone }
+    Facing { a, b, column, is_lone_correction: is_lone, supplied: tied_letter(column, passage) }
   })
 }
 
@@ -70,6 +77,9 @@ fn Facing.agrees(self) -> Bool { @a?.sign == @b?.sign }
 fn is_lost(visible: Visible?) -> Bool { visible?.sign is some(:lost(_, _)) }
 
 fn Facing.has_gap(self) -> Bool { is_lost(@a) or is_lost(@b) }
+
+// Whether one scholar sees a letter written that the other supplies.
+fn Facing.is_spelled_alike(self) -> Bool { @supplied is not none }
 
 fn quoted(letters: Str) -> Text {
   if letters.is_empty() { "nothing" } else { "\"{letters}\"" }
@@ -169,17 +179,31 @@ fn expansion_finding(a: [Text], b: [Text]) -> Finding {
   Finding { kind: :abbreviation, a: supplies(unshared(a, b)), b: supplies(unshared(b, a)) }
 }
 
-// Both arrive at the same words, but not at how much of them the scribe wrote.
-fn extent_finding(passage: Passage) -> Finding {
-  match (passage.a.supplied().size - passage.b.supplied().size).sign() {
+// Both arrive at the same letters, but not at how many of them the scribe wrote.
+fn extent_finding(supplied_by_a: Size, supplied_by_b: Size) -> Finding {
+  match (supplied_by_a - supplied_by_b).sign() {
     1 => Finding { kind: :abbreviation, a: "supplies letters", b: "sees them written" }
     -1 => Finding { kind: :abbreviation, a: "sees letters written", b: "supplies them" }
     else => Finding { kind: :abbreviation, a: "supplies some letters", b: "supplies others" }
   }
 }
 
-fn expansions_outside(damaged: Set<Size>, supplied: [Supplied]) -> List<Text> {
-  layers.expansions(supplied.filter(each => not damaged.has(each.at)))
+// The indexes of the supplied letters that the other scholar sees written, in columns of this step.
+fn seen_written(facings: [Facing], step: Step) -> List<Size> {
+  facings
+    .filter(each => each.is_spelled_alike() and each.column.step == step)
+    .filter_map(each => each.supplied)
+}
+
+// Leaves out the letters at damaged places, and those whose indexes are `written`.
+fn expansions_outside(damaged: Set<Size>, written: [Size], supplied: [Supplied]) -> List<Text> {
+  var found = List<Text>(), start = 0
+  for end in written + [supplied.size] {
+    found.append(layers.expansions(supplied[start..end].filter(each => not damaged.has(each.at))))
+    start = end + 1
+  }
+
+  found
 }
 
 // Nobody can expand what they couldn't read or left out, so those expansions aren't compared.
@@ -189,7 +213,7 @@ fn findings_for_different_signs(passage: Passage, facings: [Facing]) -> List<Fin
   }
 
   var found = List<Finding>(), damaged_a = Set<Size>(), damaged_b = Set<Size>()
-  for run in facings.split_where(facing => facing.agrees()) {
+  for run in facings.split_where(facing => facing.agrees() or facing.is_spelled_alike()) {
     found.append(findings_in_run(run))
     if not run.any(facing => facing.has_gap()) { continue }
 
@@ -199,8 +223,14 @@ fn findings_for_different_signs(passage: Passage, facings: [Facing]) -> List<Fin
     }
   }
 
-  a = expansions_outside(damaged_a, passage.a.supplied())
-  b = expansions_outside(damaged_b, passage.b.supplied())
+  written_a = seen_written(facings, :only_b)
+  written_b = seen_written(facings, :only_a)
+  if written_a.size + written_b.size > 0 {
+    found.push(extent_finding(written_a.size, written_b.size))
+  }
+
+  a = expansions_outside(damaged_a, written_a, passage.a.supplied())
+  b = expansions_outside(damaged_b, written_b, passage.b.supplied())
   if a != b and not passage.is_omission() { found.push(expansion_finding(a, b)) }
   found
 }
@@ -232,7 +262,9 @@ fn findings_about_text(passage: Passage, facings: [Facing]) -> List<Finding> {
     return [expansion_finding(expansions_a, expansions_b)]
   }
 
-  if passage.is_spelled_alike() { return [extent_finding(passage)] }
+  if passage.is_spelled_alike() {
+    return [extent_finding(passage.a.supplied().size, passage.b.supplied().size)]
+  }
 
   // An omission is about its supplied words only if it's about no letters or gap.
   found = findings_for_different_signs(passage, facings)

@@ -1,6 +1,6 @@
 import ./classify { Finding, Kind }
 import ./samples
-import ./shorthand { entries, said }
+import ./shorthand { entries, listed, said }
 
 const extent = "supplies letters, sees them written"
 
@@ -47,4 +47,36 @@ test "any part of a word may be supplied and any other letter misread, though le
   a = "et {word[..start]}({word[start..end]}){word[end..]} ad"
   b = "et {word[..wrong]}X{word[wrong + 1..]} ad"
   expect said(a, b) == "reads \"{word[wrong..wrong + 1]}\", reads \"X\"; {extent}"
+}
+
+test "an expansion that isn't what the other sees written is still about both" {
+  expect said("p(rae)sens", "presens")
+    == `reads nothing, reads "re"; supplies "rae", supplies nothing`
+  expect said("p(rae)s(en)s", "presens")
+    == "reads nothing, reads \"re\"; {extent}; supplies \"rae\", supplies nothing"
+}
+
+test "an expansion finds its letters beside a misreading, an omission or a gap" {
+  expect listed("omne(s) suis", "omnes tuis") == "abbreviation omne(s)/omnes; letters suis/tuis"
+  expect listed("x (et) y", "x non et y") == "letters /non; abbreviation (et)/et"
+  expect listed("x (et) u et y", "x et v (et) y")
+    == "abbreviation (et)/et; letters u/v; abbreviation et/(et)"
+  gap = each("#", "#3")
+  expect listed("x {gap} (et) y", "x non et y") == "compatible {gap}/non; abbreviation (et)/et"
+  expect said("Ioh(ann)#2", "Iohannes") == "leaves a gap, reads letters; {extent}"
+  expect said("x # ego Ioh(ann)es dedi # y", "x # ego Johannes dedi # y")
+    == "reads \"I\", reads \"J\"; {extent}"
+}
+
+test "an expansion doesn't take letters that both see written, or that fit a gap" {
+  expect said("Iohan(n)es", "Johanes") == `reads "I", reads "J"; supplies "n", supplies nothing`
+  expect findings_of(:letters, "omne(s) suis uita", "omnes uis vita").size == 1
+  expect listed("Ioh(ann)#5", "Iohannes") == "compatible Ioh(ann)#5/Iohannes"
+}
+
+test "an expansion isn't looked for in another word" {
+  expect listed("d(e) x", "d sine x") == "abbreviation d(e)/d; letters /sine"
+  expect listed("x (et) y", "x et (et) y") == "letters /et"
+  expect listed("x # (et) y", "x non habet y") == "compatible #/non habet; abbreviation (et)/"
+  expect said("(et)", "Petrus") == `reads nothing, reads "Petrus"; supplies "et", supplies nothing`
 }

@@ -209,6 +209,31 @@ pub fn Layers.spelled_out(self, word: Word) -> Text {
   unicode.nfc(text)
 }
 
+// How many visible signs and supplied letters come before a place in a transcription.
+pub data Position { visible: Size, supplied: Size }
+
+// A visible sign or a supplied letter. `before` parts it from the last one of either kind.
+pub data Spelled { start: Position, sign: Sign, before: Break, is_supplied: Bool }
+
+pub fn Layers.spelled_between(self, start: Position, end: Position) -> List<Spelled> {
+  var found = List<Spelled>(), at = start
+  while at != end {
+    if at.supplied < end.supplied and @supplied[at.supplied].at == at.visible {
+      Supplied { letter, before, .. } = @supplied[at.supplied]
+      found.push(Spelled { start: at, sign: :letter(letter), before, is_supplied: true })
+      at.supplied += 1
+    } else {
+      Visible { sign, before, .. } = @visible[at.visible]
+      last = @supplied.get(at.supplied - 1)
+      since = if last is some(each) and each.at == at.visible { each.after } else { before }
+      found.push(Spelled { start: at, sign, before: since, is_supplied: false })
+      at.visible += 1
+    }
+  }
+
+  found
+}
+
 // The letters that are supplied after so many visible signs.
 pub fn supplied_at(supplied: [Supplied], at: Size) -> [Supplied] {
   supplied[

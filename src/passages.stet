@@ -10,6 +10,11 @@ pub fn Reading.supplied(self) -> [Supplied] {
   @text.supplied[first.start.supplied..@words[@words.size - 1].end.supplied]
 }
 
+// The index of the first of those among the text's supplied letters.
+pub fn Reading.first_supplied(self) -> Size {
+  (@text.words.get(@first_word)?.start else @text.end()).supplied
+}
+
 pub fn Reading.visible(self) -> [Visible] {
   [first, ..] = @words else return @text.visible[..0]
   @text.visible[first.start.visible..@words[@words.size - 1].end.visible]
@@ -63,18 +68,27 @@ data Opening { word: Size, supplied: Int }
 // What lies between two visible signs. It has several openings if a whole word is supplied.
 data Interval { supplied: [Supplied], openings: List<Opening> }
 
-// Leaves out the openings before `first_word`, which an earlier cut has passed.
-fn interval_at(text: Layers, at: Size, first_word: Size) -> Interval {
-  first = text.supplied.partition_point(each => each.at < at)
+// The indexes of one scholar's supplied letters that columns are tied to, and how many are passed.
+type Ties { indexes: List<Size>, passed: Size = 0 }
+
+// Leaves out the openings before `first_word`, which an earlier cut has passed, and whatever lies
+// beyond a letter that's tied to a column.
+fn interval_at(text: Layers, at: Size, first_word: Size, ties: Ties) -> Interval {
+  var first = text.supplied.partition_point(each => each.at < at)
+  var end = text.supplied.partition_point(each => each.at <= at)
+  if ties.indexes.get(ties.passed - 1) is some(behind) { first = max(first, behind + 1) }
+  if ties.indexes.get(ties.passed) is some(ahead) { end = min(end, ahead) }
   next_word = text.words.partition_point(each => each.start.visible < at)
   var openings = List<Opening>()
   for word in max(first_word, next_word)..=text.words.size {
     start = text.words.get(word)?.start else text.end()
-    if start.visible > at { break }
-    openings.push(Opening { word, supplied: start.supplied - first })
+    if start.visible > at or start.supplied > end { break }
+    if start.supplied >= first {
+      openings.push(Opening { word, supplied: start.supplied - first })
+    }
   }
 
-  Interval { supplied: layers.supplied_at(text.supplied, at), openings }
+  Interval { supplied: text.supplied[first..end], openings }
 }
 
 // If both supplied the same letters, words are paired by those. Otherwise they're paired in order.
@@ -100,15 +114,26 @@ fn cuts_between(a: Interval, b: Interval, column: Size) -> List<Cut> {
   cuts
 }
 
+fn ties_of(columns: [Column], step: Step) -> Ties {
+  Ties {
+    indexes: columns.filter_map(column => if column.step == step { column.supplied } else { none }),
+  }
+}
+
 fn possible_cuts(a: Layers, b: Layers, columns: [Column]) -> List<Cut> {
   var last = Cut { a: 0, b: 0, column: 0 }
   var cuts: List<Cut> = [last]
+  var ties_a = ties_of(columns, :only_b), ties_b = ties_of(columns, :only_a)
   for column in 0..=columns.size {
     point = columns.get(column)?.start else Point { a: a.visible.size, b: b.visible.size }
-    here = cuts_between(interval_at(a, point.a, last.a), interval_at(b, point.b, last.b), column)
-    for cut in here {
+    interval_a = interval_at(a, point.a, last.a, ties_a)
+    for cut in cuts_between(interval_a, interval_at(b, point.b, last.b, ties_b), column) {
       if cut != last { cuts.push(cut) }
       last = cut
+    }
+
+    if columns.get(column) is some(next) and next.is_tied() {
+      if next.step is :only_b { ties_a.passed += 1 } else { ties_b.passed += 1 }
     }
   }
 
@@ -149,7 +174,8 @@ fn paired_from_the_end(a: Layers, b: Layers, cuts: [Cut]) -> List<Cut> {
 // For each column, whether it's in a stretch of differing signs that includes a gap.
 fn disputed_damage(a: Layers, b: Layers, columns: [Column]) -> List<Bool> {
   runs = columns.chunks_by(column => {
-    column.step is :both and a.visible[column.start.a].sign == b.visible[column.start.b].sign
+    column.is_tied()
+      or (column.step is :both and a.visible[column.start.a].sign == b.visible[column.start.b].sign)
   })
 
   runs.flat_map(run => {

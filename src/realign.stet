@@ -1,0 +1,165 @@
+// The cheapest alignment knows only the visible signs. These are the tools for going over a
+// disputed part of it again, with what the editors supplied in view.
+import ./align { Column, Point, Slot, Step }
+import ./layers { Layers, Position, Spelled, Supplied }
+
+pub data Side { text: read Layers, slots: [Slot] }
+
+pub data Texts { a: Side, b: Side, piece_size: Size }
+
+pub fn Texts.mirrored(self) -> Texts { Texts { ..self, a: @b, b: @a } }
+
+pub fn mirrored(columns: [Column]) -> List<Column> { columns.map(column => column.mirrored()) }
+
+pub fn Texts.agree(self, column: Column) -> Bool { column.agrees(@a.slots, @b.slots) }
+
+pub fn Texts.conflict(self, column: Column) -> Bool { column.is_conflict(@a.slots, @b.slots) }
+
+// Aligns the visible signs between two points, as if there were no others.
+pub fn Texts.between(self, start: Point, end: Point) -> List<Column> {
+  align.columns_from(start, @a.slots[start.a..end.a], @b.slots[start.b..end.b], @piece_size)
+}
+
+// One scholar's part of a region.
+pub data Extent { start: Position, end: Position }
+
+// Some columns in a row, with the supplied letters that belong among them.
+pub data Region { columns: [Column], a: Extent, b: Extent }
+
+fn extent(text: Layers, start: Size, end: Size) -> Extent {
+  Extent {
+    start: Position {
+      visible: start,
+      supplied: text.supplied.partition_point(each => each.at < start),
+    },
+    end: Position { visible: end, supplied: text.supplied.partition_point(each => each.at <= end) },
+  }
+}
+
+fn Texts.region(self, columns: [Column]) -> Region {
+  start = columns[0].start
+  end = columns[columns.size - 1].end()
+  Region { columns, a: extent(@a.text, start.a, end.a), b: extent(@b.text, start.b, end.b) }
+}
+
+// A region takes in this many agreeing columns at each end, since some may agree by chance.
+const margin = 8
+
+// Replaces the columns of each disputed region by those that `revise` gives, if it gives any.
+pub fn Texts.revised(self, columns: [Column], revise: fn(Region) -> List<Column>?) -> List<Column> {
+  var done = List<Column>(), at = 0
+  while columns[at..].find_where(column => not @agree(column)) is some(ahead) {
+    start = at + max(ahead - margin, 0)
+    var last = at + ahead
+    while columns[last + 1..].first_items(2 * margin + 1).find_last_where(each => not @agree(each))
+        is some(further) {
+      last += 1 + further
+    }
+
+    end = min(last + 1 + margin, columns.size)
+    done.extend(columns[at..start])
+    match revise(@region(columns[start..end])) {
+      some(better) => done.extend(better)
+      none => done.extend(columns[start..end])
+    }
+
+    at = end
+  }
+
+  done.extend(columns[at..])
+  done
+}
+
+// Supplied letters that belong together, after so many visible signs. `start` and `end` index them.
+pub data Supply { at: Size, start: Size, end: Size, letters: Text }
+
+// Divides the letters that are supplied in an extent wherever `starts_anew` holds of an index.
+pub fn supplies(text: Layers, within: Extent, starts_anew: fn(Size) -> Bool) -> List<Supply> {
+  var found = List<Supply>()
+  for index in within.start.supplied..within.end.supplied {
+    Supplied { letter, at, .. } = text.supplied[index]
+    if edit found.last() is some(last) and last.at == at and not starts_anew(index) {
+      last.end += 1
+      last.letters.add(letter)
+    } else {
+      found.push(Supply { at, start: index, end: index + 1, letters: letter })
+    }
+  }
+
+  found
+}
+
+fn count_copies(letters: Str, all: [Supply], first: Size, last: Size) -> Size {
+  start = all.partition_point(each => each.at < first)
+  all[start..all.partition_point(each => each.at <= last)].count(each => each.letters == letters)
+}
+
+// How many times B supplies, at the same place, what A supplies in `own`.
+pub fn copies_by_b(own: Supply, of_b: [Supply], columns: [Column]) -> Size {
+  end = columns[columns.size - 1].end()
+  first = columns.get(columns.partition_point(column => column.start.a < own.at))?.start else end
+  last = columns.get(columns.partition_point(column => column.end().a <= own.at))?.start else end
+  count_copies(own.letters, of_b, first.b, last.b)
+}
+
+pub fn copies_by_a(own: Supply, of_a: [Supply]) -> Size {
+  count_copies(own.letters, of_a, own.at, own.at)
+}
+
+// Turns an alignment of spelled letters into one of the visible signs, which begins at `start`. A
+// sign that faces a supplied letter is alone there, and is tied to it if `ties` holds of its index.
+pub fn visible_columns(
+  start: Point,
+  path: [Column],
+  a: [Spelled],
+  b: [Spelled],
+  ties: fn(Size) -> Bool,
+) -> List<Column> {
+  var columns = List<Column>()
+  for index, each in path {
+    letter_a = a[each.start.a..each.end().a].first()
+    letter_b = b[each.start.b..each.end().b].first()
+    (step, facing): (Step, read Spelled?) = match (letter_a?.is_supplied, letter_b?.is_supplied) {
+      (some(false), some(false)) => (:both, none)
+      (some(false), _) => (:only_a, letter_b)
+      (_, some(false)) => (:only_b, letter_a)
+      else => continue
+    }
+
+    supplied = if ties(index) { facing?.start.supplied } else { none }
+    columns.push(Column { start: columns.last()?.end() else start, step, supplied })
+  }
+
+  columns
+}
+
+// Two alignments of the same signs part and meet again. Wherever the proposed one ties a sign to a
+// supplied letter in between, `choose` decides, and elsewhere the columns stay as they were.
+pub fn merged(
+  before: [Column],
+  proposed: [Column],
+  choose: fn([Column], [Column]) -> List<Column>,
+) -> List<Column> {
+  var done = List<Column>(), kept = before, offered = proposed, passed = 0, end = 0
+  while offered.get(end) is some(column) {
+    end += 1
+    point = column.end()
+    while kept.get(passed) is some(each) and each.start.a + each.start.b < point.a + point.b {
+      passed += 1
+    }
+
+    is_mid_tie = column.is_tied() and offered.get(end)?.is_tied() == true
+    if is_mid_tie or kept[passed - 1].end() != point { continue }
+
+    if offered[..end].any(each => each.is_tied()) {
+      done.append(choose(kept[..passed], offered[..end]))
+    } else {
+      done.extend(kept[..passed])
+    }
+
+    (kept, offered) = (kept[passed..], offered[end..])
+    (passed, end) = (0, 0)
+  }
+
+  done
+}
