@@ -349,7 +349,8 @@ test "nothing that's printed depends on how lines are ended" with scenarios {
   })
 }
 
-test "letters that one supplies and the other sees written aren't listed as omitted" with scenarios {
+test "letters that one supplies and the other sees written aren't listed as omitted"
+    with scenarios {
   a = "ego Ioh<ex>ann</ex>es dedi Ioh<ex>ann</ex>i filio meo u<ex>er</ex>ba mea"
   b = "ego Johannes dedi Johanni filio meo verba mea"
   expected = """
@@ -383,4 +384,48 @@ test "letters that one supplies and the other sees written aren't listed as omit
       B, line 1: verba
     """
   with_tool(() => { expect compared(a, b) == ([3, 3, 0, 0, 0, 0], expected) })
+}
+
+test "a gap may hide a word that's wholly supplied" with scenarios {
+  a = `Sciant presentes <gap/> futuri quod ego dedi <gap n="9"/> ecclesie sancte Marie <gap n="7"/> heredibus`
+  b = "Sciant presentes <ex>et</ex> futuri quod ego dedi <ex>et</ex> concessi ecclesie sancte Marie Roberto <ex>et</ex> heredibus"
+  expected = """
+    HABITS
+    3 times, damage-compatible: A leaves a gap, B reads letters
+      <gap/> / <ex>et</ex>
+      <gap n="9"/> / <ex>et</ex> concessi
+      <gap n="7"/> / Roberto <ex>et</ex>
+
+    DISAGREEMENTS
+    damage-compatible: A leaves a gap, B reads letters
+      A, line 1: <gap/>
+      B, line 1: <ex>et</ex>
+    damage-compatible: A leaves a gap, B reads letters
+      A, line 1: <gap n="9"/>
+      B, line 1: <ex>et</ex> concessi
+    damage-compatible: A leaves a gap, B reads letters
+      A, line 1: <gap n="7"/>
+      B, line 1: Roberto <ex>et</ex>
+    """
+  with_tool(() => { expect compared(a, b) == ([0, 0, 3, 0, 0, 0], expected) })
+}
+
+test "a supplied word fills one letter at most, and none if both have it" with scenarios {
+  a = `ego dedi <gap n="13"/> ecclesie sancte Marie <ex>et</ex> <gap n="9"/> ibidem`
+  b = "ego dedi deo <ex>et</ex> concessi ecclesie sancte Marie <ex>et</ex> monachis ibidem"
+  expected = """
+    HABITS
+    2 times, damage-conflict: A leaves a longer gap, B reads letters
+      <gap n="13"/> / deo <ex>et</ex> concessi
+      <gap n="9"/> / monachis
+
+    DISAGREEMENTS
+    damage-conflict: A leaves a longer gap, B reads letters
+      A, line 1: <gap n="13"/>
+      B, line 1: deo <ex>et</ex> concessi
+    damage-conflict: A leaves a longer gap, B reads letters
+      A, line 1: <gap n="9"/>
+      B, line 1: monachis
+    """
+  with_tool(() => { expect compared(a, b) == ([0, 0, 0, 2, 0, 0], expected) })
 }

@@ -1,4 +1,5 @@
-// Compares texts that are written briefly: (et) is an expansion, # is <gap/>, and #3 is <gap n="3"/>.
+// Compares texts that are written briefly: (et) is an expansion, # is <gap/>, and #3 is <gap
+// n="3"/>.
 import ./classify { Finding, Kind }
 import ./collate { Span }
 import ./layers { Layers }
@@ -20,8 +21,7 @@ fn quote(text: Layers, span: Span) -> Text {
   if span.is_empty() { return "" }
 
   start = text.words[span.start].start.token
-  markup
-    .spell(text.tokens[start..text.words[span.end - 1].end.token])
+  markup.spell(text.tokens[start..text.words[span.end - 1].end.token])
     .replace("<ex>", "(")
     .replace("</ex>", ")")
     .replace(`<gap n="`, "#")
@@ -40,7 +40,8 @@ pub fn entries(one: Str, other: Str) -> List<Entry> {
   })
 }
 
-// Such as "letters uita/vita; compatible #/et". It has to be the same if the scholars change places.
+// Such as "letters uita/vita; compatible #/et". It has to be the same if the scholars change
+// places.
 pub fn listed(one: Str, other: Str) -> Text {
   found = entries(one, other)
   expect entries(other, one).map(each => (each.kind, each.b, each.a))
