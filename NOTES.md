@@ -5,7 +5,6 @@
 2. **Should a misreading in a short passage between gaps be pointed out?** `<gap/> dedi xii <gap/>` against `<gap/> dedi vii <gap/>` is only `damage-compatible`. It could be flagged as doubtful, and so would many true overlaps.
 3. **Do both scholars ever leave gaps of several pages that adjoin or overlap?** With over 5,000 letters and no shared phrase, two true copies can get hundreds of false misreadings. Aligning such a stretch whole would take time and memory that grow as its square.
 4. **What's one place in a text without spaces?** Now it's a line, or all the lines up to a break that both scholars have. So if they break lines differently, a whole book is one disagreement and shows no habits. Each run of differing letters could count instead.
-5. **Does a wholly supplied word take up room in a gap?** `<gap/>` against `<ex>et</ex>` is a conflict, since no letter is visible. The word could count as one sign.
 
 ## Rules that must always hold
 1. I get my transcription back from the combined one, byte for byte.
@@ -23,7 +22,8 @@
 - Case counts, and punctuation, hyphens and abbreviation signs are letters too. Direction marks, soft hyphens and zero-width spaces aren't.
 - A line may end in LF, CR, CR LF, or Unicode's next-line, line or paragraph separator.
 - `&amp;` and `&gt;` are one letter each, and any other `&` stands for itself.
-- A fitting length is exactly the number or range of letters that the gap states. Only visible letters count, and spaces and supplied letters don't.
+- A fitting length is exactly the number or range of letters that the gap states. Spaces and the supplied letters of a written word don't count.
+- Each wholly supplied word of your reading counts as one letter of my gap or as none, whichever fits. It's part of that reading even at its start or end, and its correction is compared with the gap's. That doesn't hold if I have that word there too, written or supplied, or if we both leave the same gap. If I supply another word there, the two are compared, unless the gap needs yours to fit.
 - A gap's stated length is from 1 to 10,000, since each lost letter takes memory to align. A greater loss is written `<gap/>`.
 - A gap may cover several words, or part of the other scholar's gap. Two equal gaps in the same place agree.
 - If we have different words, or different remnants of a word, right beside a gap, and no gap accounts for the difference, the two are compared with each other.

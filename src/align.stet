@@ -5,6 +5,7 @@
 // again with what the editors supplied in view.
 import ./anchors
 import ./expansions
+import ./filling
 import ./layers { Correction, Layers, Loss, Sign, Spelled, Visible }
 import ./realign { Side, Texts }
 import ./uncover
@@ -21,6 +22,14 @@ pub data Column {
 }
 
 pub fn Column.is_tied(self) -> Bool { @supplied is not none }
+
+pub fn Column.supplied_by_a(self) -> Size? {
+  if @step is :only_b { @supplied } else { none }
+}
+
+pub fn Column.supplied_by_b(self) -> Size? {
+  if @step is :only_a { @supplied } else { none }
+}
 
 pub fn Column.end(self) -> Point {
   Point {
@@ -51,6 +60,7 @@ pub data Slot {
   touches_gap: Bool,
   nearby_gaps: u8 = 0,  // It has a bit for each sign nearby, which is set if that one is lost.
   correction: Correction,
+  is_optional: Bool = false,  // It costs nothing to leave out.
   spelling: Int = 0,  // If it starts a word, this is the id of that word as it's spelled out.
 }
 
@@ -113,6 +123,7 @@ fn spelled_slots(
     letters.map(each => Visible { sign: each.sign, before: each.before, correction: Correction {} })
   var found = slots_of_signs(signs, edit ids), end = found.size
   for at in reverse 0..found.size {
+    found[at].is_optional = letters[at].is_optional
     if at == 0 or found[at].starts_word() {
       next_id = spellings.size
       found[at].spelling = spellings.get_or_insert(found[at..end].map(slot => slot.id), next_id)
@@ -186,6 +197,7 @@ fn cost_together(a: Slot, b: Slot) -> Int {
 
 // `next` is the sign that the other transcription has reached, if it hasn't ended.
 fn cost_alone(slot: Slot, next: Slot?) -> Int {
+  if slot.is_optional { return 0 }
   if slot.loss is some(:possible | :unbounded) or next?.loss == :unbounded { return excused_by_gap }
   if slot.loss == :certain { return gap_too_long }
 
@@ -438,5 +450,6 @@ pub fn columns(
     piece_size,
   }
 
-  expansions.tied(texts, columns_from(Point { a: 0, b: 0 }, a, b, piece_size))
+  cheapest = columns_from(Point { a: 0, b: 0 }, a, b, piece_size)
+  filling.filled(texts, expansions.tied(texts, cheapest))
 }

@@ -62,13 +62,15 @@ fn facings_of(passage: Passage) -> List<Facing> {
   passage.columns.map(column => {
     a = facing_sign(passage.a, column.start.a, column.step is not :only_b)
     b = facing_sign(passage.b, column.start.b, column.step is not :only_a)
+    supplied = tied_letter(column, passage)
     is_lone = match (a, b) {
+      _ if supplied is not none and (is_lost(a) or is_lost(b)) => false
       (some(own), none) => is_unrecorded(own.correction, passage.b, column.start.b)
       (none, some(own)) => is_unrecorded(own.correction, passage.a, column.start.a)
       else => false
     }
 
-    Facing { a, b, column, is_lone_correction: is_lone, supplied: tied_letter(column, passage) }
+    Facing { a, b, column, is_lone_correction: is_lone, supplied }
   })
 }
 
@@ -79,7 +81,10 @@ fn is_lost(visible: Visible?) -> Bool { visible?.sign is some(:lost(_, _)) }
 fn Facing.has_gap(self) -> Bool { is_lost(@a) or is_lost(@b) }
 
 // Whether one scholar sees a letter written that the other supplies.
-fn Facing.is_spelled_alike(self) -> Bool { @supplied is not none }
+fn Facing.is_spelled_alike(self) -> Bool { @supplied is not none and not @has_gap() }
+
+// Whether A's sign has anything to face, if only a word that's wholly supplied.
+fn Facing.is_read(self) -> Bool { @b is not none or @supplied is not none }
 
 fn quoted(letters: Str) -> Text {
   if letters.is_empty() { "nothing" } else { "\"{letters}\"" }
@@ -102,9 +107,8 @@ fn Facing.gap_start(self) -> Int? {
 
 fn side_of_a(run: [Facing]) -> RunSide {
   faces_gap = run.any(facing => is_lost(facing.b))
-  read_gaps =
-    Set.of(run.filter(facing => facing.b is not none).filter_map(each => each.gap_start()))
-  var side = RunSide {}
+  read_gaps = Set.of(run.filter(facing => facing.is_read()).filter_map(each => each.gap_start()))
+  var side = RunSide { has_signs: run.any(facing => facing.supplied is not none) }
   for facing in run {
     sign = facing.a?.sign else continue
     other = facing.b?.sign
@@ -115,7 +119,7 @@ fn side_of_a(run: [Facing]) -> RunSide {
     match sign {
       :lost(_, _) => {
         side.has_gap = true
-        if other is none and sign.loss() == :certain { side.gap_is_too_long = true }
+        if not facing.is_read() and sign.loss() == :certain { side.gap_is_too_long = true }
       }
       :letter(_) if other is some(:lost(_, _)) => {}
       :letter(_) if other is none and faces_gap => side.overflows_gap = true
@@ -316,6 +320,23 @@ fn corrections_of_supplied_words(passage: Passage) -> List<(Correction?, Correct
   compared
 }
 
+// Pairs the correction of each of A's gaps with those of B's wholly supplied words that it faces.
+fn corrections_in_gaps(facings: [Facing], b: Reading) -> List<(Correction?, Correction?)> {
+  var compared = List<(Correction?, Correction?)>()
+  for facing in facings {
+    own = facing.a else continue
+    if not is_lost(own) or facing.agrees() { continue }
+
+    for at in facing.column.start.b..=facing.column.end().b {
+      for each in layers.supplied_at(b.supplied(), at) {
+        if each.starts_whole_word() { compared.push((own.correction, each.correction)) }
+      }
+    }
+  }
+
+  compared
+}
+
 fn findings_about_corrections(passage: Passage, facings: [Facing]) -> List<Finding> {
   claim every finding in result { finding.kind is :correction }
 
@@ -327,6 +348,12 @@ fn findings_about_corrections(passage: Passage, facings: [Facing]) -> List<Findi
   }
 
   compared.append(corrections_of_supplied_words(passage))
+  if facings.any(facing => facing.has_gap()) {
+    compared.append(corrections_in_gaps(facings, passage.b))
+    mirrored = facings.map(facing => facing.mirrored())
+    for (b, a) in corrections_in_gaps(mirrored, passage.a) { compared.push((a, b)) }
+  }
+
   compared.dedup()
   compared.retain(((a, b)) => a != b)
   compared.map(((a, b)) => Finding { kind: :correction, a: marks(a), b: marks(b) })

@@ -11,11 +11,6 @@ fn expansions(text: Layers, within: Extent) -> List<Supply> {
   })
 }
 
-// A's expansions, except for those that B supplies there too.
-fn unshared(of_a: [Supply], of_b: [Supply], columns: [Column]) -> List<Supply> {
-  of_a.filter(own => realign.copies_by_b(own, of_b, columns) < realign.copies_by_a(own, of_a))
-}
-
 // Whether the letters that an expansion spells are at its place in the word, as seen from one of
 // its ends. They're astray if they belong to another word than the rest of its own does.
 type Placing = in_place | unclear | astray
@@ -119,8 +114,8 @@ pub fn tied_in(texts: Texts, region: Region) -> List<Column>? {
   if of_a.is_empty() and of_b.is_empty() { return none }
 
   mirrored = realign.mirrored(region.columns)
-  candidates_a = unshared(of_a, of_b, region.columns)
-  candidates_b = unshared(of_b, of_a, mirrored)
+  candidates_a = of_a.filter(own => realign.is_unshared(own, of_a, of_b, region.columns))
+  candidates_b = of_b.filter(own => realign.is_unshared(own, of_b, of_a, mirrored))
   if candidates_a.is_empty() and candidates_b.is_empty() { return none }
 
   a = texts.a.text.spelled_between(region.a.start, region.a.end)

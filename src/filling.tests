@@ -32,3 +32,30 @@ test "a true copy has only compatible gaps, however many supplied words they hid
   found = entries(damaged.join(" "), line_of(line.map(each => each.0)))
   expect found.all(each => each.kind is :damage_compatible)
 }
+
+test "a supplied word goes to the gap that needs it" {
+  expect listed("x #3 #4 y", "x abc (et) def y") == "compatible #3/abc; compatible #4/(et) def"
+  expect listed("x #4 #3 y", "x abc (et) def y") == "compatible #4/abc (et); compatible #3/def"
+  expect listed("#2 a #", "(et) (et) a xyz") == "compatible #2/(et) (et); compatible #/xyz"
+}
+
+test "a supplied word isn't in the gap if both have it, or both have the gap" {
+  expect listed("x # (et) y", "x (et) y") == "conflict #/"
+  expect listed("x et #9 y", "x (et) monachis y") == "abbreviation et/(et); conflict #9/monachis"
+  expect listed("x hab(et) #9 y", "x hab(et) (et) monachis y") == "compatible #9/(et) monachis"
+  gap = each("#", "#3")
+  expect listed("x {gap} y", "x {gap} (et) y") == "abbreviation /(et)"
+  expect listed("x {gap} (et) y", "x abc y") == "compatible {gap}/abc; abbreviation (et)/"
+}
+
+test "another supplied word in its place faces it, unless the gap needs it" {
+  expect listed("x (ac) #8", "x (et) monachis") == "abbreviation (ac)/(et); compatible #8/monachis"
+  expect listed("x (ac) #9", "x (et) monachis") == "abbreviation (ac)/; compatible #9/(et) monachis"
+}
+
+test "the correction of a supplied word is compared with its gap's" {
+  expect entries("#3", "abc <del>(et)</del>").map(each => each.kind)
+    == [:damage_compatible, :correction]
+  expect entries("<del>#3</del>", "<del>abc (et)</del>").map(each => each.kind)
+    == [:damage_compatible]
+}

@@ -32,6 +32,8 @@ pub data Supplied {
   correction: Correction,
 }
 
+pub fn Supplied.starts_whole_word(self) -> Bool { @is_whole_word and @before is not :joined }
+
 // A place in a transcription, as an index into each of its lists.
 pub data Place { token: Size, visible: Size, supplied: Size }
 
@@ -213,7 +215,13 @@ pub fn Layers.spelled_out(self, word: Word) -> Text {
 pub data Position { visible: Size, supplied: Size }
 
 // A visible sign or a supplied letter. `before` parts it from the last one of either kind.
-pub data Spelled { start: Position, sign: Sign, before: Break, is_supplied: Bool }
+pub data Spelled {
+  start: Position,
+  sign: Sign,
+  before: Break,
+  is_supplied: Bool,
+  is_optional: Bool = false,  // It may as well count as no sign at all.
+}
 
 pub fn Layers.spelled_between(self, start: Position, end: Position) -> List<Spelled> {
   var found = List<Spelled>(), at = start

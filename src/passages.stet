@@ -114,16 +114,11 @@ fn cuts_between(a: Interval, b: Interval, column: Size) -> List<Cut> {
   cuts
 }
 
-fn ties_of(columns: [Column], step: Step) -> Ties {
-  Ties {
-    indexes: columns.filter_map(column => if column.step == step { column.supplied } else { none }),
-  }
-}
-
 fn possible_cuts(a: Layers, b: Layers, columns: [Column]) -> List<Cut> {
   var last = Cut { a: 0, b: 0, column: 0 }
   var cuts: List<Cut> = [last]
-  var ties_a = ties_of(columns, :only_b), ties_b = ties_of(columns, :only_a)
+  var ties_a = Ties { indexes: columns.filter_map(column => column.supplied_by_a()) }
+  var ties_b = Ties { indexes: columns.filter_map(column => column.supplied_by_b()) }
   for column in 0..=columns.size {
     point = columns.get(column)?.start else Point { a: a.visible.size, b: b.visible.size }
     interval_a = interval_at(a, point.a, last.a, ties_a)
@@ -171,11 +166,16 @@ fn paired_from_the_end(a: Layers, b: Layers, cuts: [Cut]) -> List<Cut> {
   found.reversed()
 }
 
+fn is_lost(text: Layers, at: Int) -> Bool { text.visible.get(at)?.sign is some(:lost(_, _)) }
+
 // For each column, whether it's in a stretch of differing signs that includes a gap.
 fn disputed_damage(a: Layers, b: Layers, columns: [Column]) -> List<Bool> {
   runs = columns.chunks_by(column => {
-    column.is_tied()
-      or (column.step is :both and a.visible[column.start.a].sign == b.visible[column.start.b].sign)
+    match column.step {
+      :both => a.visible[column.start.a].sign == b.visible[column.start.b].sign
+      :only_a => column.is_tied() and not is_lost(a, column.start.a)
+      :only_b => column.is_tied() and not is_lost(b, column.start.b)
+    }
   })
 
   runs.flat_map(run => {
@@ -189,11 +189,51 @@ fn disputed_damage(a: Layers, b: Layers, columns: [Column]) -> List<Bool> {
   })
 }
 
+// Whether one scholar has only supplied words between two cuts of one column, and the other has
+// none, but a gap at this `offset` from there.
+fn is_beside_gap(a: Layers, b: Layers, start: Cut, end: Cut, offset: Int) -> Bool {
+  (start.a == end.a and is_lost(a, reading(a, start.a, end.a).start() + offset))
+    or (start.b == end.b and is_lost(b, reading(b, start.b, end.b).start() + offset))
+}
+
+// A wholly supplied word with no counterpart belongs to the reading beside it, if that faces a gap.
+// This drops the cuts between the two. Before a reading, what's left has to end in a cut that
+// `may_start` it.
+fn joined_to_readings(
+  a: Layers,
+  b: Layers,
+  cuts: [Cut],
+  is_damaged: [Bool],
+  may_start: fn(Cut) -> Bool,
+) -> List<Cut> {
+  var kept = List<Cut>()
+  for here in cuts.chunks_by(cut => cut.column) {
+    var start = 0, end = here.size
+    if is_damaged.get(here[0].column - 1) == true {
+      while start + 1 < end and is_beside_gap(a, b, here[start], here[start + 1], -1) { start += 1 }
+    }
+
+    if is_damaged.get(here[0].column) == true {
+      while start + 1 < end and is_beside_gap(a, b, here[end - 2], here[end - 1], 0) { end -= 1 }
+    }
+
+    kept.extend(if may_start(here[end - 1]) { here[start..end] } else { here[start..] })
+  }
+
+  kept
+}
+
 // Words that have no counterpart stay together, as when a line was skipped. They also stay with a
 // gap that's too short for them, or it would seem to fit the rest.
 fn chosen_cuts(a: Layers, b: Layers, columns: [Column]) -> List<Cut> {
-  cuts = paired_from_the_end(a, b, possible_cuts(a, b, columns))
   is_damaged = disputed_damage(a, b, columns)
+
+  // Before a gap, supplied words that are paired with their like already stay so.
+  in_order = joined_to_readings(a, b, possible_cuts(a, b, columns), is_damaged, cut => {
+    follows_same_supplied_word(a, b, cut)
+  })
+
+  cuts = joined_to_readings(a, b, paired_from_the_end(a, b, in_order), is_damaged, _ => true)
   var chosen = List<Cut>()
   for i, cut in cuts {
     ends_omission = i > 0 and is_one_sided(cuts[i - 1], cut)

@@ -26,39 +26,54 @@ pub data Extent { start: Position, end: Position }
 // Some columns in a row, with the supplied letters that belong among them.
 pub data Region { columns: [Column], a: Extent, b: Extent }
 
-fn extent(text: Layers, start: Size, end: Size) -> Extent {
+pub fn Side.has_gap(self, within: Extent) -> Bool {
+  align.has_gap(@slots[within.start.visible..within.end.visible])
+}
+
+// It lies between the supplied letters that are `behind` and `ahead` of it, if there are any.
+fn extent(text: Layers, start: Size, end: Size, behind: Size?, ahead: Size?) -> Extent {
+  first = behind.map(index => index + 1) else text.supplied.partition_point(each => each.at < start)
+  last = ahead else text.supplied.partition_point(each => each.at <= end)
   Extent {
-    start: Position {
-      visible: start,
-      supplied: text.supplied.partition_point(each => each.at < start),
-    },
-    end: Position { visible: end, supplied: text.supplied.partition_point(each => each.at <= end) },
+    start: Position { visible: start, supplied: first },
+    end: Position { visible: end, supplied: last },
   }
 }
 
-fn Texts.region(self, columns: [Column]) -> Region {
-  start = columns[0].start
-  end = columns[columns.size - 1].end()
-  Region { columns, a: extent(@a.text, start.a, end.a), b: extent(@b.text, start.b, end.b) }
+fn Texts.region(self, all: [Column], start: Size, end: Size) -> Region {
+  first = all[start].start
+  last = all[end - 1].end()
+  (behind, ahead) = (all.get(start - 1), all.get(end))
+  Region {
+    columns: all[start..end],
+    a: extent(@a.text, first.a, last.a, behind?.supplied_by_a(), ahead?.supplied_by_a()),
+    b: extent(@b.text, first.b, last.b, behind?.supplied_by_b(), ahead?.supplied_by_b()),
+  }
 }
 
 // A region takes in this many agreeing columns at each end, since some may agree by chance.
 const margin = 8
 
-// Replaces the columns of each disputed region by those that `revise` gives, if it gives any.
+// The columns that begin these, up to the first that's settled already.
+fn unsettled(columns: [Column]) -> [Column] {
+  columns[..columns.find_where(column => column.is_tied()) else columns.size]
+}
+
+// Replaces the columns of each disputed region by those that `revise` gives, if it gives any. No
+// region reaches past a tie.
 pub fn Texts.revised(self, columns: [Column], revise: fn(Region) -> List<Column>?) -> List<Column> {
   var done = List<Column>(), at = 0
-  while columns[at..].find_where(column => not @agree(column)) is some(ahead) {
-    start = at + max(ahead - margin, 0)
+  while columns[at..].find_where(each => not @agree(each) and not each.is_tied()) is some(ahead) {
     var last = at + ahead
-    while columns[last + 1..].first_items(2 * margin + 1).find_last_where(each => not @agree(each))
-        is some(further) {
-      last += 1 + further
+    start = last - unsettled(columns[at..last].last_items(margin).reversed()).size
+    loop {
+      nearby = unsettled(columns[last + 1..].first_items(2 * margin + 1))
+      last += 1 + (nearby.find_last_where(each => not @agree(each)) else break)
     }
 
-    end = min(last + 1 + margin, columns.size)
+    end = last + 1 + unsettled(columns[last + 1..].first_items(margin)).size
     done.extend(columns[at..start])
-    match revise(@region(columns[start..end])) {
+    match revise(@region(columns, start, end)) {
       some(better) => done.extend(better)
       none => done.extend(columns[start..end])
     }
@@ -94,16 +109,12 @@ fn count_copies(letters: Str, all: [Supply], first: Size, last: Size) -> Size {
   all[start..all.partition_point(each => each.at <= last)].count(each => each.letters == letters)
 }
 
-// How many times B supplies, at the same place, what A supplies in `own`.
-pub fn copies_by_b(own: Supply, of_b: [Supply], columns: [Column]) -> Size {
+// Whether A supplies these letters more often than B does at the same place.
+pub fn is_unshared(own: Supply, of_a: [Supply], of_b: [Supply], columns: [Column]) -> Bool {
   end = columns[columns.size - 1].end()
   first = columns.get(columns.partition_point(column => column.start.a < own.at))?.start else end
   last = columns.get(columns.partition_point(column => column.end().a <= own.at))?.start else end
-  count_copies(own.letters, of_b, first.b, last.b)
-}
-
-pub fn copies_by_a(own: Supply, of_a: [Supply]) -> Size {
-  count_copies(own.letters, of_a, own.at, own.at)
+  count_copies(own.letters, of_a, own.at, own.at) > count_copies(own.letters, of_b, first.b, last.b)
 }
 
 // Turns an alignment of spelled letters into one of the visible signs, which begins at `start`. A
