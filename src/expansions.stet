@@ -107,6 +107,33 @@ fn around_ties(texts: Texts, proposed: [Column]) -> List<Column> {
   })
 }
 
+fn has_shared_word(texts: Texts, columns: [Column]) -> Bool {
+  columns.split_where(column => not texts.agree(column)).any(run => {
+    last = run.last() else return false
+    points = run.map(column => column.start) + [last.end()]
+    points.count(at => texts.a.is_word_edge(at.a) and texts.b.is_word_edge(at.b)) > 1
+  })
+}
+
+// Whether expansions may have letters that weren't in dispute. That mustn't put more letters in
+// dispute. If there were none, it mustn't part a word that both see written, or spoil a gap that
+// the expansion may lie in.
+fn does_no_harm(texts: Texts, region: Region, before: [Column], after: [Column]) -> Bool {
+  disputes = before.count(each => disputes_letter(texts, each))
+  if after.count(each => disputes_letter(texts, each)) > disputes { return false }
+  if disputes > 0 { return true }
+
+  may_lie_in_gap = after.any(
+    each => each.is_tied() and match each.step {
+      :only_a => texts.a.has_gap(region.a)
+      else => texts.b.has_gap(region.b)
+    }
+  )
+
+  spoils_gap = may_lie_in_gap and after.any(each => texts.conflict(each))
+  not spoils_gap and not has_shared_word(texts, before)
+}
+
 // Returns none if the region stays as it is.
 pub fn tied_in(texts: Texts, region: Region) -> List<Column>? {
   of_a = expansions(texts.a.text, region.a)
@@ -139,10 +166,7 @@ pub fn tied_in(texts: Texts, region: Region) -> List<Column>? {
       }
     )
 
-    // Letters that both see written aren't put in dispute so that an expansion can have them.
-    is_no_worse = after.count(each => disputes_letter(texts, each))
-      <= before.count(each => disputes_letter(texts, each))
-    if settles_dispute or is_no_worse { after } else { copy before }
+    if settles_dispute or does_no_harm(texts, region, before, after) { after } else { copy before }
   })
 }
 

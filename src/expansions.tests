@@ -80,3 +80,8 @@ test "an expansion isn't looked for in another word" {
   expect listed("x # (et) y", "x non habet y") == "compatible #/non habet; abbreviation (et)/"
   expect said("(et)", "Petrus") == `reads nothing, reads "Petrus"; supplies "et", supplies nothing`
 }
+
+test "an expansion that lies in a gap doesn't take the word that both read beside it" {
+  found = entries("#1 #2 de #2 #2", "(et) i(d est) de d(e)o i(d est)")
+  expect found.all(each => each.kind is :damage_compatible)
+}

@@ -5,6 +5,8 @@ import ./layers { Layers, Position, Spelled, Supplied }
 
 pub data Side { text: read Layers, slots: [Slot] }
 
+pub fn Side.is_word_edge(self, at: Size) -> Bool { @slots.get(at)?.starts_word() != false }
+
 pub data Texts { a: Side, b: Side, piece_size: Size }
 
 pub fn Texts.mirrored(self) -> Texts { Texts { ..self, a: @b, b: @a } }
