@@ -429,3 +429,50 @@ test "a supplied word fills one letter at most, and none if both have it" with s
     """
   with_tool(() => { expect compared(a, b) == ([0, 0, 0, 2, 0, 0], expected) })
 }
+
+test "a gap that's too long doesn't garble the misreading beside it" with scenarios {
+  a = `ego Iohannes dedi <gap n="9"/> xii acras de mea terra <gap n="11"/> cum`
+  b = "ego Iohannes dedi ecclesie vii acras de mea terre testibus cum"
+  expected = """
+    HABITS
+    2 times, damage-conflict: A leaves a longer gap, B reads letters
+      <gap n="9"/> / ecclesie
+      <gap n="11"/> / testibus
+
+    DISAGREEMENTS
+    damage-conflict: A leaves a longer gap, B reads letters
+      A, line 1: <gap n="9"/>
+      B, line 1: ecclesie
+    letters: A reads "x", B reads "v"
+      A, line 1: xii
+      B, line 1: vii
+    letters: A reads "a", B reads "e"
+      A, line 1: terra
+      B, line 1: terre
+    damage-conflict: A leaves a longer gap, B reads letters
+      A, line 1: <gap n="11"/>
+      B, line 1: testibus
+    """
+  with_tool(() => { expect compared(a, b) == ([2, 0, 0, 2, 0, 0], expected) })
+}
+
+test "a gap takes a word's odd letter only if that leaves nothing in dispute" with scenarios {
+  a = `ego dedit <gap n="5"/> sancte Marie quod pater meus dedi <gap/> cum suis`
+  b = "ego dedi ecclesie sancte Marie quod pater meus dedit Roberto cum suis"
+  expected = """
+    HABITS
+    None.
+
+    DISAGREEMENTS
+    letters: A reads "t", B reads nothing
+      A, line 1: dedit
+      B, line 1: dedi
+    damage-conflict: A leaves a gap, B reads more than fits
+      A, line 1: <gap n="5"/>
+      B, line 1: ecclesie
+    damage-compatible: A leaves a gap, B reads letters
+      A, line 1: dedi <gap/>
+      B, line 1: dedit Roberto
+    """
+  with_tool(() => { expect compared(a, b) == ([1, 0, 1, 1, 0, 0], expected) })
+}
