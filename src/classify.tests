@@ -144,6 +144,12 @@ test "nothing conflicts just if some text fits both, and no passage that's compa
   expect_as_ruled(a.map(piece => piece.text).join(""), b.map(piece => piece.text).join(""))
 }
 
+test "a word beside a gap isn't made up from two of the other scholar's" {
+  (a, b) = each(("ab <gap/>", "a bab"), (`<gap n="2"/> ab`, "aba b"))
+  expect gap_model.ruling(a, b) is :conflict
+  expect_as_ruled(a, b)
+}
+
 test "two true copies of a line conflict only over a passage that's mostly the same" (seed: u64) {
   (a, b) = samples.true_copies(seed)
   expect gap_model.ruling(a, b) is not :conflict

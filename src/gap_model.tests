@@ -133,17 +133,50 @@ fn shared_words(a: [Item], b: [Item]) -> List<(Int, Int)> {
   found
 }
 
+fn Item.is_whole_word(self) -> Bool { not @is_gap and not @lost_start and not @lost_end }
+
+fn backward(items: [Item]) -> List<Item> {
+  items.reversed().map(item => {
+    pattern = item.pattern.bytes.reversed().into_text() else panic("the patterns are ASCII")
+    Item { ..item, pattern, lost_start: item.lost_end, lost_end: item.lost_start }
+  })
+}
+
+// A word before A's gap is misread if B's word in its place lacks its last letter, even though B's
+// next word begins with that letter. Returns whether that place is certain, or none if there's no
+// such word.
+fn misread_before_gap(a: [Item], b: [Item]) -> Bool? {
+  for i, own in a {
+    if not own.is_whole_word() or a.get(i + 1)?.is_gap != true { continue }
+
+    for j, other in b {
+      next = b.get(j + 1) else continue
+      if not other.is_whole_word() or own.pattern != other.pattern + next.pattern[..1] { continue }
+      if next.is_whole_word() and next.pattern.size == 1 { continue }  // That's only a spacing.
+      if can_reconcile(a[..i], b[..j]) { return not has_gap(a[..i]) and not has_gap(b) }
+    }
+  }
+
+  none
+}
+
 // What the report has to say about two transcriptions.
 pub type Ruling =
-  | conflict    // No text fits both.
+  | conflict    // No text fits both, or a word beside a gap is misread.
   | compatible  // Some text fits both, and no passage that's compared tells against it.
   | gaps_fit    // One shared word tells against it. That may be misread, but spoils no gap.
-  | disputable  // Several do, so the words and the gaps may both conflict.
+  | disputable  // Several do, or a word beside a gap may be misread, so anything may conflict.
 
 pub fn ruling(one: Str, other: Str) -> Ruling {
   a = items_of(one)
   b = items_of(other)
   if not can_reconcile(a, b) { return :conflict }
+
+  beside_gaps = [(a, b), (b, a)].flat_map(((x, y)) => {
+    [misread_before_gap(x, y), misread_before_gap(backward(x), backward(y))].filter_map(each => each)
+  })
+
+  if not beside_gaps.is_empty() { return if beside_gaps.has(true) { :conflict } else { :disputable } }
 
   shared = shared_words(a, b)
   bounds = [(-1, -1)] + shared + [(a.size, b.size)]

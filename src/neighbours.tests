@@ -1,0 +1,56 @@
+import ./shorthand { Entry, entries, listed }
+
+// The readings begin and end with the letters that are changed, so that these can go astray.
+table Reading | text: Str     | letters: Int | supplied: Int {
+  short       | "e"           | 1            | 0
+  long        | "ecclesie"    | 8            | 0
+  two_words   | "terra tenet" | 10           | 0
+  with_sign   | "(et) eat"    | 3            | 1
+}
+
+type Stem = o | in_ | xii | dedi
+
+type Change = changed | added | dropped
+
+type Place = Int where 0 <= it <= 4
+type Error = Int where -4 <= it <= 6
+
+fn one_away(word: Str, change: Change, at: Size, letter: Str) -> Text {
+  match change {
+    :changed => "{word[..at]}{letter}{word[min(at + 1, word.size)..]}"
+    :added => "{word[..at]}{letter}{word[at..]}"
+    :dropped => "{word[..at]}{word[min(at + 1, word.size)..]}"
+  }
+}
+
+test "a gap of any length and a word that's one letter away are each reported as they are alone" (
+  stem: Stem,
+  change: Change,
+  place: Place,
+  reading: Reading,
+  error: Error,
+  gap_comes_first: Bool,
+) {
+  own = stem.name.trim_suffix("_")
+  other = one_away(own, change, min(place, own.size), each("e", "t"))
+  if other.is_empty() or other == own { return }
+
+  length = max(reading.letters + error, 1)
+  gap = "#{length}"
+  (in_a, in_b) = if gap_comes_first {
+    ("{gap} {own}", "{reading.text} {other}")
+  } else {
+    ("{own} {gap}", "{other} {reading.text}")
+  }
+
+  odd_letters = if gap_comes_first { other.strip_suffix(own) } else { other.strip_prefix(own) }
+  var expected = entries(own, other) + entries(gap, reading.text)
+  if gap_comes_first { expected.reverse() }
+  if odd_letters is not none and 0 <= length - reading.letters - 1 <= reading.supplied {
+    expected = [Entry { ..entries("#", "y")[0], a: in_a, b: in_b }]
+  }
+
+  (before, after) = each(("", ""), ("q ", " y"), ("quo usque ", " y uero"))
+  expect entries("{before}{in_a}{after}", "{before}{in_b}{after}") == expected
+  expect listed("{before}{in_a}{after}", "{before}{in_b}{after}") == listed(in_a, in_b)
+}
