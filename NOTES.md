@@ -28,7 +28,8 @@
 - A gap may cover several words, or part of the other scholar's gap. Two equal gaps in the same place agree.
 - If we have different words, or different remnants of a word, right beside a gap, and no gap accounts for the difference, the two are compared with each other.
 - If I read what you left as a gap, my extra words right beside it count as part of that reading. Your extra words beside it are an omission or a correction, but my reading may be compared with them instead of with the gap.
-- A gap that's too long may be taken to cover part of a misread word beside it.
+- If a space parts my gap from my word, and you have a whole word in its place that's one letter away, with other words left to face the gap, the two words are compared as they would be with no gap. The gap is judged against the other words alone, and they're two entries and two spots. But the gap takes the odd letter if it then fits and no letter is left in dispute (`dedi <gap/>` / `dedit Roberto`).
+- Those words may be one letter away on the page or as they're spelled out. A line break parts them as a space does, unless all my letters agree and the word may go on. If you have my very word beside the gap, or its letters as two words, that's what it's compared with.
 - If a whole expansion of mine is what you have at that place in the word, we differ there only on how much is written, whatever else differs, even a letter right beside it (`pr<ex>e</ex>sens` / `praesens`). Any other expansion that faces written letters is both `letters` and `abbreviation`.
 - An expansion doesn't claim letters that we both see written (`Iohan<ex>n</ex>es` / `Johanes`), or that fit a gap which it's joined to. Rules 3 and 4 come first there.
 - Expansions aren't otherwise compared where they touch a disputed gap or the letters left over beside it, or are in words that the other scholar omits. Omitting only wholly supplied words is an `abbreviation`.

@@ -47,6 +47,11 @@ The rule has limits, since the texts can't always show what happened:
 - If a scholar skips words right beside the other's gap, what they read for the gap may be compared with the skipped words. So may it if the few words in between come again in the skipped ones.
 - Where over 5,000 letters go by with no phrase that both read, long gaps may be misplaced, and give false misreadings.
 
+## Beside a gap
+A gap's length is only an estimate. So if the word beside it is one letter away from the other scholar's (changed, added or dropped), the two words are compared by themselves, and the gap is judged against the rest: `<gap n="9"/> xii` against `ecclesie vii` is a conflict and a misread "x". The gap takes the odd letter only if it then fits and nothing is left in dispute, as in `dedi <gap/>` against `dedit Roberto`.
+
+Words that differ by more than one letter aren't kept apart like this. A gap of the wrong length may then be taken to cover part of the word, so that it seems to fit and the wrong letters are named, as in `<gap n="9"/> sex` against `ecclesie duo`. The same goes for a word that's joined to the gap.
+
 ## The combined transcription
 Agreed text appears once, and each disputed spot has both readings:
 

@@ -7,6 +7,7 @@ import ./anchors
 import ./expansions
 import ./filling
 import ./layers { Correction, Layers, Loss, Sign, Spelled, Visible }
+import ./neighbours
 import ./realign { Side, Texts }
 import ./uncover
 
@@ -19,6 +20,7 @@ pub data Column {
   start: Point,
   step: Step,
   supplied: Size? = none,  // A lone sign may be tied to this one of the other's supplied letters.
+  is_apart: Bool = false,  // It's in two words that are compared apart from the gap beside them.
 }
 
 pub fn Column.is_tied(self) -> Bool { @supplied is not none }
@@ -67,6 +69,8 @@ pub data Slot {
 pub fn Slot.is_lost(self) -> Bool { @loss is not none }
 
 pub fn Slot.starts_word(self) -> Bool { @seam is :word_start }
+
+pub fn Slot.away_from_gaps(self) -> Slot { Slot { ..self, touches_gap: false, nearby_gaps: 0 } }
 
 pub fn has_gap(all: [Slot]) -> Bool { all.any(slot => slot.is_lost()) }
 
@@ -451,5 +455,5 @@ pub fn columns(
   }
 
   cheapest = columns_from(Point { a: 0, b: 0 }, a, b, piece_size)
-  filling.filled(texts, expansions.tied(texts, cheapest))
+  neighbours.parted(texts, filling.filled(texts, expansions.tied(texts, cheapest)))
 }

@@ -10,7 +10,16 @@ pub data Span { start: Size, end: Size }
 pub fn Span.is_empty(self) -> Bool { @start == @end }
 
 // What was found in one passage. There are no findings if the scholars agree.
-pub data Verdict { a: Span, b: Span, findings: List<Finding> }
+pub data Verdict {
+  a: Span,
+  b: Span,
+  findings: List<Finding>,
+  is_apart: Bool,  // Its words were compared apart from a gap beside them.
+}
+
+pub fn Verdict.is_about_damage(self) -> Bool {
+  @findings.any(finding => finding.kind is :damage_compatible | :damage_conflict)
+}
 
 fn span_of(reading: Reading) -> Span {
   Span { start: reading.first_word, end: reading.first_word + reading.words.size }
@@ -28,7 +37,12 @@ pub fn verdicts(a: Layers, b: Layers) -> List<Verdict> {
 
   columns = align.columns(a, b)
   passages.divide(a, b, columns).map(passage => {
-    Verdict { a: span_of(passage.a), b: span_of(passage.b), findings: classify.findings(passage) }
+    Verdict {
+      a: span_of(passage.a),
+      b: span_of(passage.b),
+      findings: classify.findings(passage),
+      is_apart: passage.columns.any(column => column.is_apart),
+    }
   })
 }
 

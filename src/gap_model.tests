@@ -173,10 +173,14 @@ pub fn ruling(one: Str, other: Str) -> Ruling {
   if not can_reconcile(a, b) { return :conflict }
 
   beside_gaps = [(a, b), (b, a)].flat_map(((x, y)) => {
-    [misread_before_gap(x, y), misread_before_gap(backward(x), backward(y))].filter_map(each => each)
+    [misread_before_gap(x, y), misread_before_gap(backward(x), backward(y))].filter_map(
+      each => each
+    )
   })
 
-  if not beside_gaps.is_empty() { return if beside_gaps.has(true) { :conflict } else { :disputable } }
+  if not beside_gaps.is_empty() {
+    return if beside_gaps.has(true) { :conflict } else { :disputable }
+  }
 
   shared = shared_words(a, b)
   bounds = [(-1, -1)] + shared + [(a.size, b.size)]

@@ -214,6 +214,8 @@ pub fn Layers.spelled_out(self, word: Word) -> Text {
 // How many visible signs and supplied letters come before a place in a transcription.
 pub data Position { visible: Size, supplied: Size }
 
+pub fn Place.position(self) -> Position { Position { visible: @visible, supplied: @supplied } }
+
 // A visible sign or a supplied letter. `before` parts it from the last one of either kind.
 pub data Spelled {
   start: Position,

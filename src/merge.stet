@@ -26,13 +26,21 @@ fn Cursor.take_words(edit self, words: Span) -> List<Token> {
   copy @text.tokens[start..@at]
 }
 
+// A gap and the word that's compared apart from it get a spot each, even if the space between them
+// was typed differently.
+fn are_kept_apart(first: Verdict, second: Verdict) -> Bool {
+  (first.is_apart and second.is_about_damage()) or (first.is_about_damage() and second.is_apart)
+}
+
 fn stretches_of(text_a: Layers, text_b: Layers, verdicts: [Verdict]) -> List<Stretch> {
   // However the texts were aligned, no token is lost, repeated or moved.
   claim written(result, :a) == text_a.tokens
   claim written(result, :b) == text_b.tokens
 
   var a = Cursor { text: text_a }, b = Cursor { text: text_b }, stretches = List<Stretch>()
-  for verdict in verdicts {
+  for at, verdict in verdicts {
+    if at > 0 and are_kept_apart(verdicts[at - 1], verdict) { stretches.push(Stretch {}) }
+
     // Whoever omits words has one space to the other's two. It's shared with the first if they're
     // alike, and otherwise left for the second.
     is_omission = verdict.a.is_empty() or verdict.b.is_empty()

@@ -68,3 +68,11 @@ test "the tags nest and both texts come back" (
   expect combined.recover(text, :a) == a
   expect combined.recover(text, :b) == b
 }
+
+test "a gap and the misread word beside it are two spots, whatever parts them" {
+  gap = `<gap n="9"/>`
+  expect merged("{gap} xii", "ecclesie vii")
+    == "{app("damage-conflict", gap, "ecclesie")} {app("letters", "xii", "vii")}"
+  expect merged("{gap} xii", "ecclesie\nvii")
+    == app("damage-conflict", gap, "ecclesie") + app("letters", " xii", "\nvii")
+}

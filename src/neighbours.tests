@@ -54,3 +54,25 @@ test "a gap of any length and a word that's one letter away are each reported as
   expect entries("{before}{in_a}{after}", "{before}{in_b}{after}") == expected
   expect listed("{before}{in_a}{after}", "{before}{in_b}{after}") == listed(in_a, in_b)
 }
+
+test "a word that's spelled out one letter away is compared as if it were alone" {
+  expect entries("#9 Ioh(ann)es", "ecclesie Johannes")
+    == entries("#9", "ecclesie") + entries("Ioh(ann)es", "Johannes")
+}
+
+test "the words at both ends of a gap, and between two gaps, are set apart" {
+  expect listed("dedi #10 xii", "dedit ecclesie vii")
+    == "letters dedi/dedit; conflict #10/ecclesie; letters xii/vii"
+  expect listed("dedi #9 xii", "dedit ecclesie vii")
+    == "compatible dedi #9/dedit ecclesie; letters xii/vii"
+  expect listed("#4 xii #6", "ego vii acras")
+    == "conflict #4/ego; letters xii/vii; conflict #6/acras"
+}
+
+test "a word isn't set apart if nothing is left to face the gap, or it's only divided differently" {
+  expect listed("x #1 xii", "x vii") == "letters #1 xii/vii; compatible #1 xii/vii"
+  expect listed("#6 adeo", "terram a deo") == "compatible #6/terram; spacing adeo/a deo"
+  expect not entries("# aa #1-3", "aa ab").any(each => each.kind is :letters | :damage_conflict)
+  expect listed("#3 deo x", "#3 de ox") == "spacing deo x/de ox"
+  expect entries("abcde\n#3", "abcd\nefgh").map(each => each.kind) == [:damage_compatible]
+}

@@ -171,7 +171,7 @@ fn is_lost(text: Layers, at: Int) -> Bool { text.visible.get(at)?.sign is some(:
 // For each column, whether it's in a stretch of differing signs that includes a gap.
 fn disputed_damage(a: Layers, b: Layers, columns: [Column]) -> List<Bool> {
   runs = columns.chunks_by(column => {
-    match column.step {
+    column.is_apart or match column.step {
       :both => a.visible[column.start.a].sign == b.visible[column.start.b].sign
       :only_a => column.is_tied() and not is_lost(a, column.start.a)
       :only_b => column.is_tied() and not is_lost(b, column.start.b)

@@ -56,16 +56,18 @@ fn Texts.region(self, all: [Column], start: Size, end: Size) -> Region {
 // A region takes in this many agreeing columns at each end, since some may agree by chance.
 const margin = 8
 
+fn is_settled(column: Column) -> Bool { column.is_tied() or column.is_apart }
+
 // The columns that begin these, up to the first that's settled already.
 fn unsettled(columns: [Column]) -> [Column] {
-  columns[..columns.find_where(column => column.is_tied()) else columns.size]
+  columns[..columns.find_where(is_settled) else columns.size]
 }
 
 // Replaces the columns of each disputed region by those that `revise` gives, if it gives any. No
-// region reaches past a tie.
+// region reaches past a settled column.
 pub fn Texts.revised(self, columns: [Column], revise: fn(Region) -> List<Column>?) -> List<Column> {
   var done = List<Column>(), at = 0
-  while columns[at..].find_where(each => not @agree(each) and not each.is_tied()) is some(ahead) {
+  while columns[at..].find_where(each => not @agree(each) and not is_settled(each)) is some(ahead) {
     var last = at + ahead
     start = last - unsettled(columns[at..last].last_items(margin).reversed()).size
     loop {
