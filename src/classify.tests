@@ -425,3 +425,8 @@ test "a direction mark is no letter" {
   expect kinds("<del>\u{200f}שלום</del>", "<del>שלום</del>").is_empty()
   expect kinds(`<gap n="4"/>`, "\u{200f}שלום") == [:damage_compatible]
 }
+
+test "a line break in a text without spaces makes no misreading beside a gap" {
+  before = List.filled_by(41, samples.ideograph).join("")
+  expect kinds("{before}a<gap n=\"3\"/>xyz", "{before}\nabcxyz") == [:damage_conflict]
+}
