@@ -430,3 +430,32 @@ test "a line break in a text without spaces makes no misreading beside a gap" {
   before = List.filled_by(41, samples.ideograph).join("")
   expect kinds("{before}a<gap n=\"3\"/>xyz", "{before}\nabcxyz") == [:damage_conflict]
 }
+
+// What the two scholars may have at one place in a text without spaces.
+table Unspaced | a: Str         | b: Str {
+  same         | "xyz"          | "xyz"
+  misread      | "iii"          | "m"
+  omitted      | "o"            | ""
+  fitting_gap  | `<gap n="3"/>` | "abc"
+  long_gap     | `<gap n="4"/>` | "abc"
+  short_gap    | `<gap n="2"/>` | "abc"
+}
+
+type UnspacedPage = List<(Unspaced, Bool, u8)> where it.size <= 10
+
+test "without spaces, the lines that one scholar breaks change nothing that's found" (
+  page: UnspacedPage,
+) {
+  var a = List.filled_by(41, samples.ideograph).join(""), b = copy a
+  for i, (spot, is_swapped, line_break) in page {
+    a.add(if is_swapped { spot.b } else { spot.a })
+    b.add(if is_swapped { spot.a } else { spot.b })
+    for j in 0..6 {
+      if j == line_break % 8 { a.add("\n") }
+      a.add(samples.ideograph(100 + 6 * i + j))
+      b.add(samples.ideograph(100 + 6 * i + j))
+    }
+  }
+
+  expect said(a, b) == said(a.replace("\n", ""), b)
+}
