@@ -10,6 +10,7 @@ import ./layers { Correction, Layers, Loss, Sign, Spelled, Visible }
 import ./neighbours
 import ./realign { Side, Texts }
 import ./uncover
+import ./unspaced
 
 pub type Step = both | only_a | only_b
 
@@ -51,8 +52,9 @@ pub fn Column.mirrored(self) -> Column {
   Column { ..self, start: Point { a: @start.b, b: @start.a }, step }
 }
 
-// What comes just before a sign, which says how likely it is that text was left out there.
-pub type Seam = word_start | expansion | mid_word
+// What comes just before a sign, which says how likely it is that text was left out there. A
+// lone line begins in a long stretch without spaces, where the other scholar has no break.
+pub type Seam = word_start | expansion | mid_word | lone_line
 
 // A visible sign, in a form that's quick to compare. Equal signs have equal ids.
 pub data Slot {
@@ -62,6 +64,7 @@ pub data Slot {
   touches_gap: Bool,
   nearby_gaps: u8 = 0,  // It has a bit for each sign nearby, which is set if that one is lost.
   correction: Correction,
+  is_unspaced: Bool = false,  // It's in a long stretch without spaces.
   is_optional: Bool = false,  // It costs nothing to leave out.
   spelling: Int = 0,  // If it starts a word, this is the id of that word as it's spelled out.
 }
@@ -205,7 +208,7 @@ fn cost_alone(slot: Slot, next: Slot?) -> Int {
   if slot.loss is some(:possible | :unbounded) or next?.loss == :unbounded { return excused_by_gap }
   if slot.loss == :certain { return gap_too_long }
 
-  if next is some(other) and other.seam is :mid_word and not other.touches_gap {
+  if next is some(other) and other.seam is :mid_word | :lone_line and not other.touches_gap {
     misread
   } else {
     omitted
@@ -446,8 +449,9 @@ pub fn columns(
   }
 
   var ids = Map<Sign, Int>(), spellings = Map<Text, Int>()
-  a = slots(text_a, edit ids, edit spellings)
-  b = slots(text_b, edit ids, edit spellings)
+  var a = slots(text_a, edit ids, edit spellings), b = slots(text_b, edit ids, edit spellings)
+  unspaced.mark(edit a, text_a, text_b)
+  unspaced.mark(edit b, text_b, text_a)
   texts = Texts {
     a: Side { text: text_a, slots: a },
     b: Side { text: text_b, slots: b },

@@ -20,16 +20,19 @@ fn Word.end(self) -> Size { @start + @slots.size }
 
 fn Word.is_gap(self) -> Bool { @legibility is :gap }
 
+// Text without spaces is judged a line at a time.
+fn begins_word(slot: Slot) -> Bool { slot.seam is :word_start | :lone_line }
+
 fn words_of(slots: [Slot]) -> List<Word> {
   var words = List<Word>(), start = 0, gaps_before = 0, letters_before = 0
   for end in 1..=slots.size {
     is_gap = slots[start].is_lost()
     if slots.get(end) is some(next) and next.is_lost() == is_gap {
-      if is_gap or not next.starts_word() { continue }
+      if is_gap or not begins_word(next) { continue }
     }
 
-    lacks_start = not slots[start].starts_word()
-    lacks_end = slots.get(end)?.starts_word() == false
+    lacks_start = not begins_word(slots[start])
+    lacks_end = slots.get(end) is some(after) and not begins_word(after)
     is_whole = not lacks_start and not lacks_end
     legibility: Legibility = if is_gap { :gap } else if is_whole { :whole } else { :fragment }
     words.push(Word {
@@ -263,6 +266,12 @@ pub type Reason =
 
 pub data Pin { at: Point, reason: Reason }
 
+// Whether two words that face each other differ, so that only their edges can be lined up. The
+// pieces of a long stretch without spaces have no edges to speak of.
+fn have_like_edges(a: Word, b: Word) -> Bool {
+  not a.slots[0].is_unspaced and not b.slots[0].is_unspaced and meeting_point(a, b) is none
+}
+
 // Pins each passage only at the ends where it meets a gap, so that the rest of it is aligned as
 // any other text is. The pins are in order.
 pub fn pins(slots_a: [Slot], slots_b: [Slot], piece_size: Size) -> List<Pin> {
@@ -288,7 +297,7 @@ pub fn pins(slots_a: [Slot], slots_b: [Slot], piece_size: Size) -> List<Pin> {
     }
 
     if before.a or before.b {
-      if meeting_point(a[first.a], b[first.b]) is none {
+      if have_like_edges(a[first.a], b[first.b]) {
         found.push(Pin { at: Point { a: a[first.a].start, b: b[first.b].start }, reason: :edge })
       }
 
@@ -297,7 +306,7 @@ pub fn pins(slots_a: [Slot], slots_b: [Slot], piece_size: Size) -> List<Pin> {
 
     if after.a or after.b {
       if shared.last() is some(at) { found.push(Pin { at, reason }) }
-      if meeting_point(a[last.a], b[last.b]) is none {
+      if have_like_edges(a[last.a], b[last.b]) {
         found.push(Pin { at: Point { a: a[last.a].end(), b: b[last.b].end() }, reason: :edge })
       }
     }
