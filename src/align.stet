@@ -459,5 +459,9 @@ pub fn columns(
   }
 
   cheapest = columns_from(Point { a: 0, b: 0 }, a, b, piece_size)
-  neighbours.parted(texts, filling.filled(texts, expansions.tied(texts, cheapest)))
+
+  // A supplied word is matched with a written one before it fills a gap, unless filling the gap
+  // explains everything there.
+  tied = expansions.tied(texts, filling.reconciled(texts, cheapest))
+  neighbours.parted(texts, filling.filled(texts, tied))
 }

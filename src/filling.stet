@@ -67,3 +67,11 @@ fn filled_in(texts: Texts, region: Region) -> List<Column>? {
 pub fn filled(texts: Texts, columns: [Column]) -> List<Column> {
   texts.revised(columns, region => filled_in(texts, region))
 }
+
+// Fills only the regions that then have no conflict left.
+pub fn reconciled(texts: Texts, columns: [Column]) -> List<Column> {
+  texts.revised(columns, region => {
+    found = try filled_in(texts, region)
+    if found.any(column => texts.conflict(column)) { none } else { found }
+  })
+}

@@ -33,6 +33,11 @@ test "a true copy has only compatible gaps, however many supplied words they hid
   expect found.all(each => each.kind is :damage_compatible)
 }
 
+test "a word that both read between two gaps isn't taken for an expansion that they hide" {
+  reading = "i(d est) (et cetera) i(d est) de (et) d(e)o (et) d(e)o"
+  expect entries("#2 #2 #2 de #1 #2 #1 #2", reading).all(each => each.kind is :damage_compatible)
+}
+
 test "a supplied word goes to the gap that needs it" {
   expect listed("x #3 #4 y", "x abc (et) def y") == "compatible #3/abc; compatible #4/(et) def"
   expect listed("x #4 #3 y", "x abc (et) def y") == "compatible #4/abc (et); compatible #3/def"
