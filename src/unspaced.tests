@@ -1,0 +1,89 @@
+import ./collate
+import ./combined
+import ./layers
+import ./merge
+import ./report
+import ./samples { Stroke, ideograph, transcribe }
+import ./shorthand { in_full }
+
+// So many letters that are all unlike, from the `first` on.
+fn letters(first: Size, count: Size) -> Text {
+  List.filled_by(count, i => ideograph(first + i)).join("")
+}
+
+// The report and the combined transcription.
+fn outputs(one: Str, other: Str) -> (Text, Text) {
+  (a, b) = (layers.separate(one), layers.separate(other))
+  verdicts = collate.verdicts(a, b)
+  (report.of_comparison(a, b, collate.disagreements(verdicts)), merge.transcription(a, b, verdicts))
+}
+
+// What the two scholars may have at one place, and the kind of disagreement that it is.
+table Spot    | a: Str           | b: Str | kind: Str {
+  misread     | "u"              | "v"    | "letters"
+  uneven      | "m"              | "ni"   | "letters"
+  broken      | "ii\ni"          | "m"    | "letters"
+  escaped     | "&lt;e\u{301}"   | "qq"   | "letters"
+  omitted     | "x"              | ""     | "letters"
+  expanded    | "(rae)"          | "(re)" | "abbreviation"
+  unexpanded  | "(e)"            | ""     | "abbreviation"
+  written_out | "(ann)"          | "ann"  | "abbreviation"
+  gap         | "#2-4"           | "abc"  | "damage-compatible"
+  long_gap    | "#4"             | "abc"  | "damage-conflict"
+  deleted     | "<del>abc</del>" | "abc"  | "correction"
+}
+
+// Who begins a new line in the agreed letters before a spot.
+type LineBreak = nobody | a | b
+
+type Page = List<(Spot, Bool, LineBreak)> where it.size <= 12
+
+test "without spaces, each run in dispute has its own entry, lines and spot, however lines are broken" (
+  page: Page,
+) {
+  var a = letters(0, 41), b = letters(0, 41), quotes = List<Text>(), spots = List<Text>()
+  for i, (spot, is_swapped, line_break) in page {
+    (in_a, in_b) = if is_swapped { (spot.b, spot.a) } else { (spot.a, spot.b) }
+    (first, second) = (letters(100 + 10 * i, 3), letters(105 + 10 * i, 3))
+    a.add("{first}{if line_break is :a { "\n" } else { "" }}{second}")
+    b.add("{first}{if line_break is :b { "\n" } else { "" }}{second}")
+    for (scholar, so_far, own) in [("A", a, in_a), ("B", b, in_b)] {
+      quote = if own.is_empty() { "(nothing)" } else { in_full(own).replace("\n", " | ") }
+      quotes.push("  {scholar}, line {so_far.count("\n") + 1}: {quote}")
+    }
+
+    readings = "<rdg wit=\"A\">{in_full(in_a)}</rdg><rdg wit=\"B\">{in_full(in_b)}</rdg>"
+    spots.push("\"{spot.kind}\">{readings}")
+    a.add(in_full(in_a))
+    b.add(in_full(in_b))
+  }
+
+  (printed, both) = outputs(a + letters(50, 3), b + letters(50, 3))
+  expect printed.lines().filter(line => line.contains(", line ")).map(line => "{line}") == quotes
+  apps = both.split_text("<app type=").map(rest => "{rest.cut_text("</app>").0}")[1..]
+  expect apps.filter(app => not app.starts_with(`"layout"`)) == spots
+  expect apps.all(app => not app.starts_with(`"layout"`) or app.is_ascii())
+}
+
+test "wherever a long stretch is cut, both texts come back and no difference is lost" (
+  page: List<(Stroke, Stroke?, Bool)>,
+) {
+  one = transcribe(page.map(((stroke, _, _)) => stroke))
+  other = transcribe(page.filter_map(((stroke, second, differs)) => if differs {
+    second
+  } else {
+    stroke
+  }))
+
+  (a, b) = (letters(0, 41) + one + letters(50, 41), letters(0, 41) + other + letters(50, 41))
+  (printed, both) = outputs(a, b)
+  expect combined.recover(both, :a) == a
+  expect combined.recover(both, :b) == b
+  if not printed.ends_with("DISAGREEMENTS\nNone.\n") { return }
+
+  (x, y) = (layers.separate(a), layers.separate(b))
+  expect x.visible.map(each => (each.sign, each.correction))
+    == y.visible.map(each => (each.sign, each.correction))
+  expect x.supplied.map(each => (each.letter, each.at))
+    == y.supplied.map(each => (each.letter, each.at))
+}
