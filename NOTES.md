@@ -4,7 +4,6 @@
 1. **Should gaps that fit win over a formula?** `<gap/> sancte Marce ora pro nobis` against `sancte Petre ora pro nobis <gap/>` may be two true copies of a litany. It gets a misreading and two conflicts, even with stated lengths that fit, because most of its words are the same. Letting the gaps win would hide real misreadings between gaps.
 2. **Should a misreading in a short passage between gaps be pointed out?** `<gap/> dedi xii <gap/>` against `<gap/> dedi vii <gap/>` is only `damage-compatible`. It could be flagged as doubtful, and so would many true overlaps.
 3. **Do both scholars ever leave gaps of several pages that adjoin or overlap?** With over 5,000 letters and no shared phrase, two true copies can get hundreds of false misreadings. Aligning such a stretch whole would take time and memory that grow as its square.
-4. **What's one place in a text without spaces?** Now it's a line, or all the lines up to a break that both scholars have. So if they break lines differently, a whole book is one disagreement and shows no habits. Each run of differing letters could count instead.
 
 ## Rules that must always hold
 1. I get my transcription back from the combined one, byte for byte.
@@ -39,6 +38,8 @@
 - A line break may fall inside a word, so it agrees with both a space and no space.
 - Words that we spell out alike are paired one by one, however much of each we see written, or together if one `<ex>` holds several. Where two neighbouring words are both misread, a letter of one may be taken for part of the other, and an expansion there may then miss its letters.
 - A word counts once for each kind of disagreement in it. A run of omitted words counts once, and so does a correction over several words. Moved text is two omissions.
+- Where over 40 letters pass with no space in either text and no line break that we both have, each run of adjoining letters in dispute is a place of its own, with its own quotation, lines and spot. The 40 are visible letters, of whichever of us has more. Shorter stretches are one place, like a word.
+- Such a run may be of any kind, or of several. It takes in a whole gap, any differing expansion that it adjoins, and the letter on each side of a space that only one of us has. A line break doesn't end it.
 - A habit divides the pair, in the same direction, in two places or more.
 - The report shows a line break as `|`, abridges quotations of over 120 characters, and gives up to three examples of a habit.
 - Texts of over about 5,000 letters are aligned piece by piece, between phrases that both have once. Where that many letters go by with no such phrase, a long omission or gap may be misplaced, and give false misreadings. That never affects recovery or nesting.

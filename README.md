@@ -57,6 +57,8 @@ Agreed text appears once, and each disputed spot has both readings:
 
     de <app type="damage-compatible"><rdg wit="A"><gap n="5-7"/></rdg><rdg wit="B">Burton</rdg></app> dedi
 
+A spot usually holds whole words. Where over 40 letters pass with no space in either text and no line break in both, each run of letters in dispute has its own spot, and its own entry in the report.
+
 A spot of type `layout` is no disagreement. It keeps a difference in line breaks or in how the same thing was typed, so that recovery is exact. A tag that would cross a spot's edge is closed there and reopened, as in `<del continued="yes">`, and `recover` joins it up again.
 
 ## How sure it is

@@ -239,10 +239,13 @@ fn findings_for_different_signs(passage: Passage, facings: [Facing]) -> List<Fin
   found
 }
 
-// The words that are wholly supplied, apart from those that are a matter of correction.
+// The words or pieces that are wholly supplied, apart from those that are a matter of correction.
 fn omitted_expansions(own: Reading, other: Reading) -> List<Text> {
   layers.expansions(
-    own.supplied().filter(each => each.is_whole_word and not is_lone_correction(each, other))
+    own.supplied().filter(
+      each => (each.is_whole_word or own.visible().is_empty())
+        and not is_lone_correction(each, other)
+    )
   )
 }
 

@@ -3,6 +3,7 @@ import ./align
 import ./classify { Finding, Kind, is_misreading_or_damage }
 import ./layers { Layers }
 import ./passages { Reading }
+import ./unspaced
 
 // A range of one transcription's words, which may be empty.
 pub data Span { start: Size, end: Size }
@@ -31,12 +32,18 @@ spec fn finds_no_misreading(all: [Verdict]) -> Bool {
   }
 }
 
-// Covers every word of both transcriptions, in order.
-pub fn verdicts(a: Layers, b: Layers) -> List<Verdict> {
-  claim if layers.same_page(a, b) { finds_no_misreading(result) }
+// The verdicts cover every word of both transcriptions, in order. Those are as they were given,
+// except that long stretches without spaces are divided into several words.
+pub data Collation { a: Layers, b: Layers, verdicts: List<Verdict> }
 
-  columns = align.columns(a, b)
-  passages.divide(a, b, columns).map(passage => {
+pub fn collation(take text_a: Layers, take text_b: Layers) -> Collation {
+  claim if layers.same_page(text_a, text_b) { finds_no_misreading(result.verdicts) }
+
+  columns = align.columns(text_a, text_b)
+  division = unspaced.division(text_a, text_b, columns)
+  a = text_a.divided_at(division.a)
+  b = text_b.divided_at(division.b)
+  verdicts = passages.divide(a, b, columns, division.joined).map(passage => {
     Verdict {
       a: span_of(passage.a),
       b: span_of(passage.b),
@@ -44,6 +51,8 @@ pub fn verdicts(a: Layers, b: Layers) -> List<Verdict> {
       is_apart: passage.columns.any(column => column.is_apart),
     }
   })
+
+  Collation { a, b, verdicts }
 }
 
 // The findings of one kind at one place.
@@ -82,7 +91,7 @@ pub fn disagreements(all: [Verdict]) -> List<Disagreement> {
 pub proof fn expansions_are_never_misreadings(a: Layers, b: Layers) {
   require a.visible.map(each => each.sign) == b.visible.map(each => each.sign)
 
-  claim every each in disagreements(verdicts(a, b)) {
+  claim every each in disagreements(collation(a, b).verdicts) {
     each.kind is :abbreviation | :correction | :spacing
   }
 }

@@ -2,7 +2,7 @@ import ./layers { Correction, Sign }
 import ./samples { Stroke, prose, transcribe }
 
 fn listed(a: Str, b: Str) -> List<Text> {
-  found = disagreements(verdicts(layers.separate(a), layers.separate(b)))
+  found = disagreements(collation(layers.separate(a), layers.separate(b)).verdicts)
   found.map(each => "{each.kind.label} {each.a.start}..{each.a.end}")
 }
 
@@ -23,7 +23,7 @@ test "no change to a sign, a correction or an expansion goes unreported" (
 ) {
   a = layers.separate(transcribe(before + copy one.first_items(2) + after))
   b = layers.separate(transcribe(before + [other] + after))
-  if not disagreements(verdicts(a, b)).is_empty() { return }
+  if not disagreements(collation(a, b).verdicts).is_empty() { return }
 
   expect a.visible.map(each => (each.sign, each.correction))
     == b.visible.map(each => (each.sign, each.correction))
@@ -56,15 +56,16 @@ fn is_all_corrected(text: Layers, span: Span) -> Bool {
 test "each word that differs is reported, and each kind has a difference behind it" (
   page: List<(Stroke, Stroke?, Bool)>,
 ) {
-  a = layers.separate(transcribe(page.map(((stroke, _, _)) => stroke)))
-  b = layers.separate(transcribe(page.filter_map(((stroke, other, differs)) => if differs {
+  text_a = layers.separate(transcribe(page.map(((stroke, _, _)) => stroke)))
+  text_b = layers.separate(transcribe(page.filter_map(((stroke, other, differs)) => if differs {
     other
   } else {
     stroke
   })))
 
+  Collation { a, b, verdicts } = collation(text_a, text_b)
   var next_a = 0, next_b = 0
-  for verdict in verdicts(a, b) {
+  for verdict in verdicts {
     expect verdict.a.start == next_a and verdict.b.start == next_b
     (next_a, next_b) = (verdict.a.end, verdict.b.end)
 
@@ -114,7 +115,7 @@ table Spot    | a: Str                      | b: Str                  | kinds: S
 
 // The disagreements that a text has, each with its findings and the number of words in dispute.
 fn reported(one: Str, other: Str) -> List<(Kind, List<Finding>, Int, Int)> {
-  found = disagreements(verdicts(layers.separate(one), layers.separate(other)))
+  found = disagreements(collation(layers.separate(one), layers.separate(other)).verdicts)
   found.map(
     each => (each.kind, each.findings, each.a.end - each.a.start, each.b.end - each.b.start)
   )

@@ -1,7 +1,7 @@
 import ./layers
 
 fn listed(a: Str, b: Str) -> List<Text> {
-  verdicts = collate.verdicts(layers.separate(a), layers.separate(b))
+  verdicts = collate.collation(layers.separate(a), layers.separate(b)).verdicts
   found = find(collate.disagreements(verdicts))
   found.map(habit => "{habit.places.size}: {habit.finding.a}, {habit.finding.b}")
 }

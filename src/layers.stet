@@ -1,7 +1,7 @@
 // Separates a transcription into what's visible on the page and what the editor supplied. Each
 // letter carries its own correction, so it no longer matters where the tags opened and closed.
 import unicode
-import ./markup { Gap, Token }
+import ./markup { Gap, Offset, Token }
 
 // Whether a place in a gap hides exactly one letter, one or none, or any number.
 pub type Loss = certain | possible | unbounded
@@ -37,7 +37,7 @@ pub fn Supplied.starts_whole_word(self) -> Bool { @is_whole_word and @before is 
 // A place in a transcription, as an index into each of its lists.
 pub data Place { token: Size, visible: Size, supplied: Size }
 
-// A word includes the tags that touch it.
+// A word includes the tags that touch it. A very long one may be divided into several.
 pub data Word { start: Place, end: Place, line: Int }
 
 pub data Layers {
@@ -184,6 +184,79 @@ pub fn separate(text: Str) -> Layers {
   for token in take markup.parse(text) { separator.add_token(token) }
   separator.add_space("\n")  // The last line ends like any other.
   separator.layers
+}
+
+fn Position.count(self) -> Size { @visible + @supplied }
+
+// Splits written letters as finely as they may be cut. An expansion is never cut.
+fn letter_by_letter(token: Token, is_supplied: Bool) -> List<Token> {
+  :letters(typed) = token else return [token]
+  if is_supplied { return [token] }
+
+  var pieces = List<Token>(), rest = typed[..]
+  while unicode.graphemes(rest).first() is some(letter) {
+    size =
+      ["&lt;", "&gt;", "&amp;"].first_where(each => rest.starts_with(each))?.size else letter.size
+    pieces.push(:letters(rest[..size]))
+    rest = rest[size..]
+  }
+
+  pieces
+}
+
+// Where a piece of a word begins.
+data Seam { offset: Offset, position: Position, line: Int }
+
+// Reads a word again a letter at a time, to find where the `cuts` inside it were typed. Opening
+// tags go with the letter after them.
+fn Layers.seams(self, word: Word, cuts: [Position]) -> List<Seam> {
+  var found = List<Seam>(), rest = cuts, separator = Separator { line: word.line }
+  for at in word.start.token..word.end.token {
+    var bytes = 0
+    for piece in take letter_by_letter(@tokens[at], separator.is_supplying) {
+      size = piece.spelling().size
+      separator.add_token(piece)
+      passed = word.start.position().count() + separator.layers.end().position().count()
+      if rest.first() is some(position) and position.count() < passed {
+        opening = @tokens[..at].find_last_where(token => token is not :open(_)) else -1
+        offset = Offset { token: if bytes > 0 { at } else { opening + 1 }, bytes }
+        found.push(Seam { offset, position, line: separator.line })
+        rest = rest[rest.partition_point(each => each.count() < passed)..]
+      }
+
+      bytes += size
+    }
+  }
+
+  found
+}
+
+// Divides the words at these positions, which are in order. Each piece then counts as a word.
+pub fn Layers.divided_at(take self, cuts: [Position]) -> Layers {
+  claim result.visible == @visible
+  claim markup.typed(result.tokens) == markup.typed(@tokens)
+  claim markup.nests(result.tokens) == markup.nests(@tokens)
+
+  if cuts.is_empty() { return self }
+
+  var words = List<Word>(), splits = List<Offset>()
+  for word in @words {
+    first = cuts.partition_point(each => each.count() <= word.start.position().count())
+    end = cuts.partition_point(each => each.count() < word.end.position().count())
+    var start = Place { ..word.start, token: word.start.token + splits.size }, line = word.line
+    for seam in if first < end { @seams(word, cuts[first..end]) } else { [] } {
+      if seam.offset.bytes > 0 { splits.push(seam.offset) }
+      Position { visible, supplied } = seam.position
+      next = Place { token: seam.offset.token + splits.size, visible, supplied }
+      words.push(Word { start, end: next, line })
+      (start, line) = (next, seam.line)
+    }
+
+    words.push(Word { start, end: Place { ..word.end, token: word.end.token + splits.size }, line })
+  }
+
+  tokens = markup.split(@tokens, splits)
+  Layers { ..self, tokens, words }
 }
 
 // The transcription without its expansions, on the same lines as before.

@@ -3,7 +3,7 @@ import cli
 import io
 import scan
 import system
-import ./collate
+import ./collate { Collation }
 import ./combined { Scholar }
 import ./layers { Layers }
 import ./markup
@@ -87,10 +87,9 @@ fn compare(file_a: cli.File, file_b: cli.File, options: Compare) {
   }
 
   text_a = read_text(file_a)
-  a = separate(file_a, text_a)
+  layers_a = separate(file_a, text_a)
   text_b = read_text(file_b)
-  b = separate(file_b, text_b)
-  verdicts = collate.verdicts(a, b)
+  Collation { a, b, verdicts } = collate.collation(layers_a, separate(file_b, text_b))
   if options.out is some(out) {
     // The text is read back, since a scholar may keep it in place of their own file.
     text = merge.transcription(a, b, verdicts)

@@ -160,6 +160,34 @@ pub fn Nesting.expect_closed(self, input: Scanner) {
 
 pub spec fn nests(tokens: [Token]) -> Bool { is_balanced(as_pieces(tokens)) }
 
+// A place so many bytes into one of the tokens.
+pub data Offset { token: Size, bytes: Size }
+
+// Splits tokens of letters at these offsets, which are in order.
+pub fn split(tokens: [Token], offsets: [Offset]) -> List<Token> {
+  claim typed(result) == typed(tokens)
+  claim still_open([], as_pieces(result)) == still_open([], as_pieces(tokens))
+
+  var found = List<Token>(), rest = offsets
+  for at, token in tokens {
+    :letters(text) = token else {
+      found.push(token)
+      continue
+    }
+
+    var start = 0
+    while rest.first() is some(offset) and offset.token == at {
+      found.push(:letters(text[start..offset.bytes]))
+      start = offset.bytes
+      rest = rest[1..]
+    }
+
+    found.push(:letters(text[start..]))
+  }
+
+  found
+}
+
 // Reads a scholar's transcription, whose tags have to nest.
 pub fn parse(text: Str) -> List<Token> {
   claim if succeeds { typed(result) == text.bytes }

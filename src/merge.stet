@@ -1,7 +1,7 @@
 // Writes the combined transcription of a comparison.
 import ./collate { Span, Verdict }
 import ./combined { Part }
-import ./layers { Layers }
+import ./layers { Layers, Position }
 import ./markup { Token }
 import ./weave { Stretch, written }
 
@@ -60,10 +60,19 @@ fn parts(a: Layers, b: Layers, verdicts: [Verdict]) -> List<Part> {
   weave.parts_of(stretches_of(a, b, verdicts))
 }
 
-// Whatever the verdicts, each scholar's bytes are recovered from the parts, and their tags nest.
-pub proof fn loses_nothing(text_a: Str, text_b: Str, verdicts: [Verdict]) {
-  claim if layers.separate(text_a) returns a
-      and layers.separate(text_b) returns b
+// Whatever the verdicts, and wherever the words are divided, each scholar's bytes are recovered
+// from the parts, and their tags nest.
+pub proof fn loses_nothing(
+  text_a: Str,
+  text_b: Str,
+  cuts_a: [Position],
+  cuts_b: [Position],
+  verdicts: [Verdict],
+) {
+  claim if layers.separate(text_a) returns whole_a
+      and layers.separate(text_b) returns whole_b
+      and whole_a.divided_at(cuts_a) returns a
+      and whole_b.divided_at(cuts_b) returns b
       and parts(a, b, verdicts) returns woven {
     markup.typed(combined.recovered(woven, :a)) == text_a.bytes
       and markup.typed(combined.recovered(woven, :b)) == text_b.bytes

@@ -1,9 +1,8 @@
 import ./samples { Stroke, transcribe }
 
 fn merged(one: Str, other: Str) -> Text {
-  a = layers.separate(one)
-  b = layers.separate(other)
-  transcription(a, b, collate.verdicts(a, b))
+  found = collate.collation(layers.separate(one), layers.separate(other))
+  transcription(found.a, found.b, found.verdicts)
 }
 
 fn app(kinds: Str, a: Str, b: Str) -> Text {

@@ -225,13 +225,13 @@ fn joined_to_readings(
 
 // Words that have no counterpart stay together, as when a line was skipped. They also stay with a
 // gap that's too short for them, or it would seem to fit the rest.
-fn chosen_cuts(a: Layers, b: Layers, columns: [Column]) -> List<Cut> {
+fn chosen_cuts(a: Layers, b: Layers, columns: [Column], joined: Set<Size>) -> List<Cut> {
   is_damaged = disputed_damage(a, b, columns)
+  possible = possible_cuts(a, b, columns).filter(cut => not joined.has(cut.column))
 
   // Before a gap, supplied words that are paired with their like already stay so.
-  in_order = joined_to_readings(a, b, possible_cuts(a, b, columns), is_damaged, cut => {
-    follows_same_supplied_word(a, b, cut)
-  })
+  in_order =
+    joined_to_readings(a, b, possible, is_damaged, cut => { follows_same_supplied_word(a, b, cut) })
 
   cuts = joined_to_readings(a, b, paired_from_the_end(a, b, in_order), is_damaged, _ => true)
   var chosen = List<Cut>()
@@ -325,12 +325,13 @@ fn next_level_cut(a: Layers, b: Layers, cuts: [Cut]) -> Size? {
 
 pub spec fn Passage.columns_agree(self) -> Bool { align.all_agree(@columns, @a.text, @b.text) }
 
-pub fn divide(a: Layers, b: Layers, columns: [Column]) -> List<Passage> {
+// No passage begins at one of the columns that are `joined` to the one before.
+pub fn divide(a: Layers, b: Layers, columns: [Column], joined: Set<Size> = Set()) -> List<Passage> {
   claim if align.all_agree(columns, a, b) {
     every passage in result { passage.columns_agree() or passage.is_spelled_alike() }
   }
 
-  cuts = chosen_cuts(a, b, columns)
+  cuts = chosen_cuts(a, b, columns, joined)
   var passages = List<Passage>(), at = 0
   while cuts[at..] is [start, end, ..] {
     // Only visible letters are aligned, so one that a scholar sees and the other supplies can end

@@ -1,7 +1,7 @@
 // Compares texts that are written briefly: (et) is an expansion, # is <gap/>, and #3 is <gap
 // n="3"/>.
 import ./classify { Finding, Kind }
-import ./collate { Span }
+import ./collate { Collation, Span }
 import ./layers { Layers }
 import ./markup
 
@@ -33,9 +33,9 @@ fn quote(text: Layers, span: Span) -> Text {
 pub data Entry { kind: Kind, a: Text, b: Text, findings: List<Finding> }
 
 pub fn entries(one: Str, other: Str) -> List<Entry> {
-  a = layers.separate(in_full(one))
-  b = layers.separate(in_full(other))
-  collate.disagreements(collate.verdicts(a, b)).map(each => {
+  Collation { a, b, verdicts } =
+    collate.collation(layers.separate(in_full(one)), layers.separate(in_full(other)))
+  collate.disagreements(verdicts).map(each => {
     Entry { kind: each.kind, a: quote(a, each.a), b: quote(b, each.b), findings: each.findings }
   })
 }

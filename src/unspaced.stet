@@ -1,6 +1,7 @@
-// Without spaces, a word may be a whole book. This finds such stretches.
-import ./align { Slot }
-import ./layers { Layers, Sign }
+// Without spaces, a word may be a whole book. This says where to divide such words, so that each
+// run of letters in dispute is a place of its own.
+import ./align { Column, Point, Slot }
+import ./layers { Break, Layers, Position, Sign }
 
 // A stretch with no more letters than this is one place, like any word.
 const longest_word = 40
@@ -60,4 +61,146 @@ pub fn mark(edit slots: [Slot], own: Layers, other: Layers) {
 
     start = end
   }
+}
+
+data Texts { a: read Layers, b: read Layers, columns: [Column] }
+
+fn break_at(text: Layers, at: Size) -> Break { text.visible.get(at)?.before else :line }
+
+fn is_letter(text: Layers, at: Int) -> Bool { text.visible.get(at)?.sign is some(:letter(_)) }
+
+fn is_in_gap(text: Layers, at: Size) -> Bool {
+  text.visible.get(at)?.sign is some(:lost(_, place)) and place > 0
+}
+
+fn Texts.point(self, column: Size) -> Point {
+  @columns.get(column)?.start else Point { a: @a.visible.size, b: @b.visible.size }
+}
+
+fn Texts.both_break(self, at: Point) -> Bool {
+  break_at(@a, at.a) is not :joined and break_at(@b, at.b) is not :joined
+}
+
+fn Texts.is_in_gap(self, at: Point) -> Bool { is_in_gap(@a, at.a) or is_in_gap(@b, at.b) }
+
+// The columns that follow a space in either text, or a break in both, and then the end.
+fn Texts.stretch_starts(self) -> List<Size> {
+  var starts = List<Size>(), last = Point { a: 0, b: 0 }
+  for index, Column { start, step, .. } in @columns {
+    // A space that has been counted isn't counted again after the other scholar's extra letters.
+    if @both_break(start)
+        or (step is not :only_b and start.a != last.a and break_at(@a, start.a) is :space)
+        or (step is not :only_a and start.b != last.b and break_at(@b, start.b) is :space) {
+      starts.push(index)
+      last = start
+    }
+  }
+
+  starts + [@columns.size]
+}
+
+fn Texts.is_long(self, start: Size, end: Size) -> Bool {
+  if end - start <= longest_word { return false }
+
+  (first, last) = (@point(start), @point(end))
+  max(count_letters(@a, first.a, last.a), count_letters(@b, first.b, last.b)) > longest_word
+}
+
+// Whether only one scholar has a space before a column, between two letters of each.
+fn Texts.is_spacing(self, column: Column) -> Bool {
+  Point { a, b } = column.start
+  column.step is :both
+    and not @both_break(column.start)
+    and [0, 1].all(back => is_letter(@a, a - back) and is_letter(@b, b - back))
+}
+
+// For each column, whether its signs or their corrections differ. A spacing takes in the letters on
+// both sides of it, and a gap is in dispute as a whole.
+fn Texts.disputed(self, starts: [Size]) -> List<Bool> {
+  var found = @columns.map(column => {
+    if column.step is not :both { return true }
+
+    (a, b) = (@a.visible[column.start.a], @b.visible[column.start.b])
+    a.sign != b.sign or a.correction != b.correction
+  })
+
+  for start in starts {
+    if @columns.get(start) is some(column) and @is_spacing(column) {
+      last = @columns[..start].find_last_where(each => each.step is :both) else 0
+      found[last..=start].fill(true)
+    }
+  }
+
+  for at in 1..found.size {
+    if found[at - 1] and @is_in_gap(@point(at)) { found[at] = true }
+  }
+
+  for at in reverse 1..found.size {
+    if found[at] and @is_in_gap(@point(at)) { found[at - 1] = true }
+  }
+
+  found
+}
+
+// The positions before and after the letters that are supplied at one place, and not yet cut off.
+fn around_supplied(text: Layers, at: Size, cuts: [Position]) -> (Position, Position) {
+  first = max(text.supplied.partition_point(each => each.at < at), cuts.last()?.supplied else 0)
+  end = text.supplied.partition_point(each => each.at <= at)
+  (Position { visible: at, supplied: first }, Position { visible: at, supplied: end })
+}
+
+// Where each text's words are cut, and the columns that are inside a run, whatever line begins
+// there.
+pub data Division { a: List<Position> = [], b: List<Position> = [], joined: Set<Size> = Set() }
+
+// What's known of the column on one side of a point.
+data Beside { is_long: Bool, is_disputed: Bool }
+
+// Cuts off a run, an expansion or a line break, which gets a spot of its own for its layout.
+// Expansions that differ stay with a run that they adjoin, and a short stretch is left whole.
+fn Division.cut(edit self, texts: Texts, column: Size, left: Beside, right: Beside) {
+  at = texts.point(column)
+  both_break = texts.both_break(at)
+  if left.is_disputed and right.is_disputed {
+    if not both_break { @joined.add(column) }
+    return
+  }
+
+  (before_a, after_a) = around_supplied(texts.a, at.a, @a)
+  (before_b, after_b) = around_supplied(texts.b, at.b, @b)
+  supplied_a = texts.a.supplied[before_a.supplied..after_a.supplied]
+  supplied_b = texts.b.supplied[before_b.supplied..after_b.supplied]
+  is_plain = supplied_a.size + supplied_b.size == 0
+    and break_at(texts.a, at.a) is :joined
+    and break_at(texts.b, at.b) is :joined
+  if texts.is_in_gap(at) or (is_plain and not left.is_disputed and not right.is_disputed) { return }
+
+  differ = not layers.same_letters(supplied_a, supplied_b)
+  for (beside, in_a, in_b) in [(left, before_a, before_b), (right, after_a, after_b)] {
+    if (beside.is_long or not both_break) and not (differ and beside.is_disputed) {
+      @a.push(in_a)
+      @b.push(in_b)
+    }
+  }
+}
+
+pub fn division(a: Layers, b: Layers, columns: [Column]) -> Division {
+  texts = Texts { a, b, columns }
+  starts = texts.stretch_starts()
+  var is_long = List.filled(columns.size, false), found = Division {}
+  for i in 1..starts.size {
+    if texts.is_long(starts[i - 1], starts[i]) { is_long[starts[i - 1]..starts[i]].fill(true) }
+  }
+
+  if not is_long.has(true) { return found }
+
+  is_disputed = texts.disputed(starts)
+  var left = Beside { is_long: false, is_disputed: false }
+  for at in 0..=columns.size {
+    right = Beside { is_long: is_long.get(at) == true, is_disputed: is_disputed.get(at) == true }
+    if left.is_long or right.is_long { found.cut(texts, at, left, right) }
+    left = right
+  }
+
+  found
 }

@@ -4,7 +4,7 @@ import ./layers
 import ./merge
 import ./report
 import ./samples { Stroke, ideograph, transcribe }
-import ./shorthand { in_full }
+import ./shorthand { entries, in_full, listed }
 
 // So many letters that are all unlike, from the `first` on.
 fn letters(first: Size, count: Size) -> Text {
@@ -13,9 +13,11 @@ fn letters(first: Size, count: Size) -> Text {
 
 // The report and the combined transcription.
 fn outputs(one: Str, other: Str) -> (Text, Text) {
-  (a, b) = (layers.separate(one), layers.separate(other))
-  verdicts = collate.verdicts(a, b)
-  (report.of_comparison(a, b, collate.disagreements(verdicts)), merge.transcription(a, b, verdicts))
+  found = collate.collation(layers.separate(one), layers.separate(other))
+  (
+    report.of_comparison(found.a, found.b, collate.disagreements(found.verdicts)),
+    merge.transcription(found.a, found.b, found.verdicts),
+  )
 }
 
 // What the two scholars may have at one place, and the kind of disagreement that it is.
@@ -86,4 +88,36 @@ test "wherever a long stretch is cut, both texts come back and no difference is 
     == y.visible.map(each => (each.sign, each.correction))
   expect x.supplied.map(each => (each.letter, each.at))
     == y.supplied.map(each => (each.letter, each.at))
+}
+
+test "a stretch of up to 40 letters is one place" {
+  middle = letters(0, 38)
+  expect listed("u{middle}u", "v{middle}v") == "letters u{middle}u/v{middle}v"
+  expect listed("u{middle}uu", "v{middle}vv") == "letters u/v; letters uu/vv"
+  expect listed("u{middle}u", "v{middle}vv") == "letters u/v; letters u/vv"
+}
+
+test "a stretch ends at a space in either text, or at a line break in both" {
+  (first, second) = (letters(0, 25), letters(25, 25))
+  expect listed("u{first}\n{second}u", "v{first}{second}v") == "letters u/v; letters u/v"
+  expect listed("u{first}\n{second}u", "v{first}\n{second}v")
+    == "letters u{first}/v{first}; letters {second}u/{second}v"
+  expect entries("u{first} {second}u", "v{first}{second}v").map(each => each.kind)
+    == [:letters, :spacing]
+}
+
+test "a space that only one scholar has between long stretches is quoted with a letter on each side" {
+  (first, second) = (letters(0, 41), letters(50, 41))
+  expect listed("{first}a b{second}", "{first}ab{second}") == "spacing a b/ab"
+  expect listed("{first} # {second}", "{first}ab{second}") == "compatible #/ab"
+}
+
+test "no way of breaking the lines of a long stretch is a disagreement" (
+  page: List<(Stroke, Bool, Bool)>,
+) {
+  kept = page.filter(((stroke, _, _)) => stroke is not :del | :add | :space | :word)
+  a = kept.map(((stroke, breaks, _)) => stroke.text + if breaks { "\n" } else { "" }).join("")
+  b = kept.map(((stroke, _, breaks)) => stroke.text + if breaks { "\n" } else { "" }).join("")
+  (before, after) = (letters(0, 41), letters(50, 41))
+  expect listed("{before}{a}{after}u", "{before}{b}{after}v") == "letters u/v"
 }
