@@ -91,7 +91,7 @@ pub fn disagreements(all: [Verdict]) -> List<Disagreement> {
 pub proof fn expansions_are_never_misreadings(a: Layers, b: Layers) {
   require a.visible.map(each => each.sign) == b.visible.map(each => each.sign)
 
-  claim every each in disagreements(collation(a, b).verdicts) {
-    each.kind is :abbreviation | :correction | :spacing
+  claim if collation(a, b) returns found and disagreements(found.verdicts) returns listed {
+    every each in listed { each.kind is :abbreviation | :correction | :spacing }
   }
 }

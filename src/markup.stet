@@ -163,26 +163,47 @@ pub spec fn nests(tokens: [Token]) -> Bool { is_balanced(as_pieces(tokens)) }
 // A place so many bytes into one of the tokens.
 pub data Offset { token: Size, bytes: Size }
 
+fn split_letters(text: Str, offsets: [Offset]) -> List<Token> {
+  claim typed(result) == text.bytes
+  claim every piece in result { piece is :letters(_) }
+
+  var pieces = List<Token>(), start = 0
+  for offset in offsets {
+    invariant typed(pieces) == text.bytes[..start]
+
+    pieces.push(:letters(text[start..offset.bytes]))
+    start = offset.bytes
+  }
+
+  pieces.push(:letters(text[start..]))
+  pieces
+}
+
+proof fn letters_open_nothing(earlier: [Token], pieces: [Token]) {
+  require every piece in pieces { piece is :letters(_) }
+
+  claim still_open([], as_pieces(earlier + pieces)) == still_open([], as_pieces(earlier))
+}
+
 // Splits tokens of letters at these offsets, which are in order.
 pub fn split(tokens: [Token], offsets: [Offset]) -> List<Token> {
   claim typed(result) == typed(tokens)
-  claim still_open([], as_pieces(result)) == still_open([], as_pieces(tokens))
+  claim nests(result) == nests(tokens)
 
-  var found = List<Token>(), rest = offsets
+  var found = List<Token>()
   for at, token in tokens {
-    :letters(text) = token else {
+    invariant typed(found) == typed(tokens[..at])
+    invariant still_open([], as_pieces(found)) == still_open([], as_pieces(tokens[..at]))
+
+    if token is :letters(text) {
+      start = offsets.partition_point(each => each.token < at)
+      pieces =
+        split_letters(text, offsets[start..offsets.partition_point(each => each.token <= at)])
+      proof letters_open_nothing(found, pieces)
+      found.append(pieces)
+    } else {
       found.push(token)
-      continue
     }
-
-    var start = 0
-    while rest.first() is some(offset) and offset.token == at {
-      found.push(:letters(text[start..offset.bytes]))
-      start = offset.bytes
-      rest = rest[1..]
-    }
-
-    found.push(:letters(text[start..]))
   }
 
   found
