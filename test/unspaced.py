@@ -1,9 +1,10 @@
 #!/usr/bin/env python3
 # Compares two readings of a text that has no spaces, so that each line is one long word, and checks
-# that long lines take the built program little more work than short ones.
+# that long lines take the built program little more work than short ones, and lose no place.
 import os
 import random
 import subprocess
+from itertools import groupby
 from pathlib import Path
 
 rng = random.Random(1)
@@ -26,3 +27,15 @@ short = seconds(20)
 for line_length in [500, 5_000, 25_000, len(a)]:
     long = seconds(line_length)
     assert long < 4 * short, (line_length, long, short)
+
+# With lines that are broken differently, each run of differing letters is still found by itself.
+# No break is in both texts, since that would part a run.
+for name, text, first in [("a", a, 0), ("b", b, 3)]:
+    lines = ["".join(text[max(at, 0) : at + 20]) for at in range(first - 20, len(text), 20)]
+    Path(name).write_text("\n".join(lines), encoding="utf-8")
+
+command = [os.environ["PROGRAM"], "compare", "a", "b", "--out", "both"]
+report = subprocess.run(command, check=True, stdout=subprocess.PIPE).stdout.decode()
+runs = sum(differs for differs, _ in groupby(x != y for x, y in zip(a, b)))
+assert report.splitlines()[1].split() == ["letters", str(runs)], (report[:200], runs)
+assert Path("both").read_text(encoding="utf-8").count('<app type="letters">') == runs
