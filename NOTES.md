@@ -1,9 +1,8 @@
 # Notes
 
 ## Open questions
-1. **Should gaps that fit win over a formula?** `<gap/> sancte Marce ora pro nobis` against `sancte Petre ora pro nobis <gap/>` may be two true copies of a litany. It gets a misreading and two conflicts, even with stated lengths that fit, because most of its words are the same. Letting the gaps win would hide real misreadings between gaps.
-2. **Should a misreading in a short passage between gaps be pointed out?** `<gap/> dedi xii <gap/>` against `<gap/> dedi vii <gap/>` is only `damage-compatible`. It could be flagged as doubtful, and so would many true overlaps.
-3. **Do both scholars ever leave gaps of several pages that adjoin or overlap?** With over 5,000 letters and no shared phrase, two true copies can get hundreds of false misreadings. Aligning such a stretch whole would take time and memory that grow as its square.
+1. **What's a shared passage between gaps in a text without spaces?** It's judged a line at a time. So if we break our lines differently, and I leave a `<gap/>` before a passage and you leave one after it, the whole passage may be one `damage-compatible`, and its misreadings go unreported. Runs of a few letters could be judged instead, at the price of more false conflicts where the gaps really overlap.
+2. **Where is an expansion's place if a doubled letter is single in the other text?** It's counted from the start of the word. So `t<ex>er</ex>ra` against `tera` is an omitted "r", but in `lit<ex>tera</ex>` against `litera` we share the "t", and "era" is listed as omitted.
 
 ## Rules that must always hold
 1. I get my transcription back from the combined one, byte for byte.

@@ -37,11 +37,13 @@ It's UTF-8 text. Tags may cross lines, and have to nest. Write a literal `<` as 
 | `correction` | differ on what the scribe deleted or added. |
 | `spacing` | divide the words differently. |
 
+A word may show several kinds. `Ioh<ex>ann</ex>es` against `Johannes` is `letters` for I and J, and `abbreviation` for the "ann" that one supplies and the other sees written. A gap's length counts visible letters, and a wholly supplied word such as `<ex>et</ex>` counts as one letter or none, whichever fits.
+
 ## Between two gaps
 If A leaves a gap before a passage and B leaves one after it, each gap could be hiding what the other scholar read. The rule is that **a passage is compared like any other if more than half of its words are the same.** Otherwise the gaps are taken to overlap, and are compatible. Words are the same if at most one letter in four differs, or if they're spelled out alike, and a run of words that one scholar skips counts as three at most. What a gap leaves of a word is judged like a word, but it counts for neither side if it only matches the start or the end of the word that it faces. Where only one scholar leaves gaps, a reading that fits them all stays compatible.
 
 The rule has limits, since the texts can't always show what happened:
-- A misreading goes unreported in a passage that's half different or more, such as `<gap/> dedi xii <gap/>` against `<gap/> dedi vii <gap/>`. The whole passage is listed as `damage-compatible`. Text without spaces is judged a line at a time.
+- A misreading goes unreported in a passage that's half different or more, such as `<gap/> dedi xii <gap/>` against `<gap/> dedi vii <gap/>`. The whole passage is listed as `damage-compatible`. Text without spaces is judged a line at a time, so there it can go unreported just because the lines are broken differently.
 - If the gaps do overlap, and the words facing them happen to be mostly the same, those words are compared, even if a gap then doesn't fit. That's common in litanies and other formulas. Very rarely, a few letters that agree by chance there give a `spacing`.
 - A gap that fits isn't made into a conflict for the sake of a single word. Nor is it for fewer than about ten words a gap, if the gaps also fit around other shared words, as when each scholar lost a different copy of a formula.
 - If a scholar skips words right beside the other's gap, what they read for the gap may be compared with the skipped words. So may it if the few words in between come again in the skipped ones.
@@ -64,7 +66,7 @@ A spot of type `layout` is no disagreement. It keeps a difference in line breaks
 ## How sure it is
 **Proved,** for every run that finishes:
 - Reading a transcription keeps every byte, and accepts it only if its tags nest.
-- Whatever the alignment, combining and then recovering gives each scholar exactly their bytes. The combined tags nest, and none crosses the edge of a reading. This proof stops at the combined transcription in memory, before it's written as text.
+- Whatever the alignment, and wherever a spot begins or ends, combining and then recovering gives each scholar exactly their bytes. The combined tags nest, and none crosses the edge of a reading. This proof stops at the combined transcription in memory, before it's written as text.
 - If two transcriptions have the same visible letters and gaps throughout, neither is reported for `letters` or damage, however they're expanded. That covers the alignment and the list of disagreements. Telling the visible letters from the supplied ones is only tested.
 - If they differ elsewhere, the same holds for any words that are paired and have the same visible letters, or are spelled out alike. Pairing them and listing what's found are then only tested.
 - No file is written but the one that `--out` names, and only once it's been found to be neither transcription.
@@ -73,10 +75,14 @@ A spot of type `layout` is no disagreement. It keeps a difference in line breaks
 
 **Only tested:**
 - Gaps are compatible with just the readings that fit. A slow model of the rules above judges generated texts and true copies of a line. It allows either answer only where a passage that's mostly the same disagrees with the gaps, and planted passages test those cases.
+- An expansion that spells what the other scholar sees written is no misreading or omission. It can still be taken for one where two neighbouring words are both misread.
+- A gap fits just if some count of its reading's wholly supplied words does.
+- A gap of the wrong length, and a word beside it that's one letter away, are reported as each would be alone.
+- In a long stretch without spaces, each run in dispute has its own entry, lines and spot.
 - Gaps elsewhere on a page hide no disagreement, on generated pages and books. Overlapping gaps are judged alike in a long text and a short one.
 - A run of omitted words is one disagreement, and the words around it are paired with themselves.
 - Each word whose letters, expansions or corrections differ is reported, and line breaks, invisible marks and the typing of accents make no disagreement.
 - The same letters get a `spacing` just if they're divided differently, and words that are divided alike get none for how they're expanded. Beside a misreading, a `spacing` may be only one way to account for the difference, as in `terre ide` against `terres de`.
 - The other classifications, the habits and the printed report are right, and `--out` never leaves half a file.
 
-One test plants 20,000 differences in a book of 200,000 words, which takes about 3 seconds to compare. Unrelated or wholly repetitive texts are some 20 times slower, and unrelated ones with many gaps up to five times slower again.
+One test plants 20,000 differences in a book of 200,000 words, which takes about 3 seconds to compare. Unrelated or wholly repetitive texts are some 20 times slower, and unrelated ones with many gaps or expansions up to five times slower again.
