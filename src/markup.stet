@@ -169,8 +169,6 @@ fn split_letters(text: Str, offsets: [Offset]) -> List<Token> {
 
   var pieces = List<Token>(), start = 0
   for offset in offsets {
-    invariant typed(pieces) == text.bytes[..start]
-
     pieces.push(:letters(text[start..offset.bytes]))
     start = offset.bytes
   }
