@@ -1,4 +1,5 @@
 import ./samples { Stroke, prose, transcribe }
+import ./shorthand
 
 table mark(step: Step) -> Str {
   :both   => "="
@@ -116,4 +117,31 @@ test "cutting a text into pieces doesn't change whether overlapping gaps are com
   a = "{prose(5, 60)}{read_by_a}{form_a.hiding(read_by_b)}{prose(6, 5)}"
   b = "{prose(5, 60)}{form_b.hiding(read_by_a)}{read_by_b}{prose(6, 5)}"
   expect conflicts(a, b, piece_size: 300) == conflicts(a, b, default_piece_size)
+}
+
+// These are made of each other's letters, so that an expansion could be matched in several places.
+const short_words =
+  "e de deo Xeo et d(eo) d(e) (e)t (et) (d)e e(t) e(t~de) # #1 #2 #4 d#1".words().list()
+
+fn line_from(choices: [u8]) -> Text {
+  words = choices.map(choice => short_words[Int(choice) % short_words.size])
+  shorthand.in_full(words.join(" ").replace("~", " "))
+}
+
+fn rises(indexes: [Size]) -> Bool {
+  every i in 1..indexes.size { indexes[i - 1] < indexes[i] }
+}
+
+fn expect_ties_in_order(one: Str, other: Str) {
+  found = columns(layers.separate(one), layers.separate(other))
+  expect rises(found.filter_map(column => column.supplied_by_a()))
+  expect rises(found.filter_map(column => column.supplied_by_b()))
+}
+
+test "no supplied letter is tied twice, or out of turn" (one: List<u8>, other: List<u8>) {
+  expect_ties_in_order(line_from(one), line_from(other))
+}
+
+test "an expansion is tied once, though the gap's reading has its letters too" {
+  expect_ties_in_order(shorthand.in_full("xii dedit #7 d(eo)"), "xii dedit acras deo Xeo")
 }

@@ -60,6 +60,12 @@ test "a word that's spelled out one letter away is compared as if it were alone"
     == entries("#9", "ecclesie") + entries("Ioh(ann)es", "Johannes")
 }
 
+test "the next word keeps its counterpart, though only one scholar sees it written" {
+  (own, other) = each(("et", "(et)"), ("(et)", "et"))
+  expect entries("#9 xii {own} y", "ecclesie vii {other} y")
+    == entries("#9", "ecclesie") + entries("xii", "vii") + entries(own, other)
+}
+
 test "the words at both ends of a gap, and between two gaps, are set apart" {
   expect listed("dedi #10 xii", "dedit ecclesie vii")
     == "letters dedi/dedit; conflict #10/ecclesie; letters xii/vii"
@@ -75,4 +81,8 @@ test "a word isn't set apart if nothing is left to face the gap, or it's only di
   expect not entries("# aa #1-3", "aa ab").any(each => each.kind is :letters | :damage_conflict)
   expect listed("#3 deo x", "#3 de ox") == "spacing deo x/de ox"
   expect entries("abcde\n#3", "abcd\nefgh").map(each => each.kind) == [:damage_compatible]
+}
+
+test "a word whose letters the other scholar only supplies is compared like any other" {
+  expect entries("#6(et)\n(d)e", "(e)e\ne(t de)d").first()?.kind == :damage_conflict
 }
