@@ -44,21 +44,25 @@ fn flank(texts: Texts, columns: [Column]) -> Flank {
 
 data Setting { word: Word, before: Flank, own: [Column], after: Flank }
 
-fn spells_part_of(word: Word, column: Column?) -> Bool {
-  column?.supplied_by_a() is some(index) and word.start.supplied <= index < word.end.supplied
+fn spells_part_of(word: Word, column: Column) -> Bool {
+  column.supplied_by_a() is some(index) and word.start.supplied <= index < word.end.supplied
 }
 
-fn is_spoken_for(column: Column) -> Bool { column.is_apart or column.supplied_by_a() is not none }
+// A supplied word that fills a place in A's gap is no more than part of the gap's reading.
+fn is_spoken_for(texts: Texts, column: Column) -> Bool {
+  fills_gap = column.step is :only_a and is_lost(texts.a, column.start.a)
+  column.is_apart or (column.is_tied() and not fills_gap)
+}
 
 // Leaves out whatever lies beyond a column that belongs to another word for certain.
 fn setting_of(texts: Texts, word: Word, columns: [Column]) -> Setting {
   var start = columns.partition_point(column => column.end().a <= word.start.visible)
   var end = columns.partition_point(column => column.start.a < word.end.visible)
-  while spells_part_of(word, columns.get(start - 1)) { start -= 1 }
-  while spells_part_of(word, columns.get(end)) { end += 1 }
+  start = columns[..start].find_where(each => spells_part_of(word, each)) else start
+  end += (columns[end..].find_last_where(each => spells_part_of(word, each)) else -1) + 1
 
-  first = (columns[..start].find_last_where(is_spoken_for) else -1) + 1
-  size = columns[end..].find_where(is_spoken_for) else (columns.size - end)
+  first = (columns[..start].find_last_where(each => is_spoken_for(texts, each)) else -1) + 1
+  size = columns[end..].find_where(each => is_spoken_for(texts, each)) else (columns.size - end)
   Setting {
     word,
     before: flank(texts, columns[first..start]),
@@ -135,12 +139,24 @@ fn has_reading(b: Layers, start: Size, end: Size) -> Bool {
   start < end or layers.supplied_at(b.supplied, start).any(each => each.is_whole_word)
 }
 
+// For each of B's supplied letters that a sign of A's is tied to, the index of that sign.
+type Ties = Map<Size, Size>
+
+fn Setting.has_all_ties_of(self, other: Word, ties: Ties) -> Bool {
+  for index in other.start.supplied..other.end.supplied {
+    if ties.get(index) is some(at) and not (@start().a <= at < @end().a) { return false }
+  }
+
+  true
+}
+
 // B's whole word in the word's place, if it's one letter away and leaves something to face a gap.
-fn Setting.counterpart(self, texts: Texts) -> Word? {
+fn Setting.counterpart(self, texts: Texts, ties: Ties) -> Word? {
   (start, end) = (@start().b, @end().b)
   has_conflict = @has_conflict(texts)
   for other in @candidates(texts.b.text) {
     if other.start.visible < start or end < other.end.visible { continue }
+    if not @has_all_ties_of(other, ties) { continue }
 
     // If everything fits, the word is in its place already, give or take the odd letter.
     shift = (other.start.visible - @own_start().b).abs() + (other.end.visible - @own_end().b).abs()
@@ -164,7 +180,9 @@ fn Setting.gap_takes_rest(self, texts: Texts, other: Word, has_to_fit: Bool) -> 
     return false
   }
 
-  if texts.b.text.visible[start + 1..end].any(each => each.before is :space) { return false }
+  for at in start + 1..end {
+    if texts.b.text.visible[at].before is :space { return false }
+  }
 
   @edges().all(((beside, edge)) => {
     may_go_on = texts.a.text.visible.get(edge.a)?.before == :line
@@ -187,12 +205,18 @@ fn compared_alone(texts: Texts, a: Word, b: Word) -> List<Column> {
 }
 
 // The columns with the word set apart, or none if they stay as they are.
-fn set_apart(texts: Texts, word: Word, columns: [Column], has_to_fit: Bool) -> List<Column>? {
+fn set_apart(
+  texts: Texts,
+  word: Word,
+  columns: [Column],
+  ties: Ties,
+  has_to_fit: Bool,
+) -> List<Column>? {
   setting = setting_of(texts, word, columns)
   is_apart = setting.own.any(column => column.is_apart)
   if is_apart or setting.is_whole(texts) or setting.may_be_hidden(texts) { return none }
 
-  other = try setting.counterpart(texts)
+  other = try setting.counterpart(texts, ties)
   if setting.gap_takes_rest(texts, other, has_to_fit) { return none }
 
   (start, end) = (setting.start(), setting.end())
@@ -212,7 +236,11 @@ fn is_in_flank(texts: Texts, column: Column, is_gap: Bool) -> Bool {
 
 // Goes over the words that are beside A's gaps.
 fn sweep(texts: Texts, columns: [Column], has_to_fit: Bool) -> List<Column> {
-  var done = List<Column>(), rest = columns
+  var done = List<Column>(), rest = columns, ties = Ties()
+  for column in columns {
+    if column.supplied_by_b() is some(index) { ties[index] = column.start.a }
+  }
+
   for word in texts.a.text.words {
     (start, end) = (word.start.visible, word.end.visible)
     (gap_before, gap_after) = (is_lost(texts.a, start - 1), is_lost(texts.a, end))
@@ -225,7 +253,7 @@ fn sweep(texts: Texts, columns: [Column], has_to_fit: Bool) -> List<Column> {
 
     var first = done.partition_point(column => column.end().a <= start)
     while done.get(first - 1) is some(last) and is_in_flank(texts, last, gap_before) { first -= 1 }
-    if set_apart(texts, word, done[first..], has_to_fit) is some(better) {
+    if set_apart(texts, word, done[first..], ties, has_to_fit) is some(better) {
       done.truncate(first)
       done.extend(better)
     }

@@ -42,14 +42,27 @@ fn extent(text: Layers, start: Size, end: Size, behind: Size?, ahead: Size?) -> 
   }
 }
 
+// The nearest tie in one direction from a column, while the steps stay the same. That's while the
+// scholar who supplied the letter stands still.
+fn nearest_tie(all: [Column], from: Int, direction: Int, step: Step) -> Size? {
+  var at = from
+  while all.get(at) is some(column) and column.step == step {
+    if column.is_tied() { return column.supplied }
+    at += direction
+  }
+
+  none
+}
+
 fn Texts.region(self, all: [Column], start: Size, end: Size) -> Region {
   first = all[start].start
   last = all[end - 1].end()
-  (behind, ahead) = (all.get(start - 1), all.get(end))
+  ties_a = (nearest_tie(all, start - 1, -1, :only_b), nearest_tie(all, end, 1, :only_b))
+  ties_b = (nearest_tie(all, start - 1, -1, :only_a), nearest_tie(all, end, 1, :only_a))
   Region {
     columns: all[start..end],
-    a: extent(@a.text, first.a, last.a, behind?.supplied_by_a(), ahead?.supplied_by_a()),
-    b: extent(@b.text, first.b, last.b, behind?.supplied_by_b(), ahead?.supplied_by_b()),
+    a: extent(@a.text, first.a, last.a, ties_a.0, ties_a.1),
+    b: extent(@b.text, first.b, last.b, ties_b.0, ties_b.1),
   }
 }
 
