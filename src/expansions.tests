@@ -10,7 +10,7 @@ fn findings_of(kind: Kind, a: Str, b: Str) -> List<Finding> {
 
 fn written_out(text: Str) -> Text { text.replace("(", "").replace(")", "") }
 
-// What the scholars have at one place in a line, where * and + are letters used nowhere else.
+// What the scholars have at one place in a line, where each sign is a letter used nowhere else.
 table Part      | a: Str | b: Str {
   same          | "*"    | "*"
   misread       | "u"    | "v"
@@ -22,13 +22,22 @@ table Part      | a: Str | b: Str {
   next_word     | " * "  | " * "
 }
 
+fn with_new_letters(part: Str, index: Size) -> Text {
+  var text = "{part}"
+  for i, sign in ["*", "+", "u", "v", "x", "y"] {
+    text = text.replace(sign, samples.ideograph(6 * index + i))
+  }
+
+  text
+}
+
 test "expansions that spell what the other has change no misreading, and are about how much is written" (
   parts: List<Part>,
 ) {
   var a = "", b = ""
   for i, part in parts {
-    a.add(part.a.replace("*", samples.ideograph(2 * i)).replace("+", samples.ideograph(2 * i + 1)))
-    b.add(part.b.replace("*", samples.ideograph(2 * i)).replace("+", samples.ideograph(2 * i + 1)))
+    a.add(with_new_letters(part.a, i))
+    b.add(with_new_letters(part.b, i))
   }
 
   expect findings_of(:letters, a, b) == findings_of(:letters, written_out(a), written_out(b))
