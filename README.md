@@ -47,6 +47,7 @@ The rule has limits, since the texts can't always show what happened:
 - If the gaps do overlap, and the words facing them happen to be mostly the same, those words are compared, even if a gap then doesn't fit. That's common in litanies and other formulas. Very rarely, a few letters that agree by chance there give a `spacing`.
 - A gap that fits isn't made into a conflict for the sake of a single word. Nor is it for fewer than about ten words a gap, if the gaps also fit around other shared words, as when each scholar lost a different copy of a formula.
 - If a scholar skips words right beside the other's gap, what they read for the gap may be compared with the skipped words. So may it if the few words in between come again in the skipped ones.
+- A lone short word between two of one scholar's gaps may be paired with another that's spelled out alike in what they hide. That gives a false `abbreviation`, and very rarely a conflict.
 - Where over 5,000 letters go by with no phrase that both read, long gaps may be misplaced, and give false misreadings.
 
 ## Beside a gap
