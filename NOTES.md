@@ -1,8 +1,8 @@
 # Notes
 
 ## Open questions
-1. **What's a shared passage between gaps in a text without spaces?** It's judged a line at a time. So if we break our lines differently, and I leave a `<gap/>` before a passage and you leave one after it, the whole passage may be one `damage-compatible`, and its misreadings go unreported. Runs of a few letters could be judged instead, at the price of more false conflicts where the gaps really overlap.
-2. **Where is an expansion's place if a doubled letter is single in the other text?** It's counted from the start of the word. So `t<ex>er</ex>ra` against `tera` is an omitted "r", but in `lit<ex>tera</ex>` against `litera` we share the "t", and "era" is listed as omitted.
+1. **Is layout inside a place a difference that keeps a habit from settling it?** A line break is, since the habit would add or drop it unasked. So `ui | lla / villa` stays open when u/v is marked B, unless `layout` is marked B too. The rest of how a reading is typed, such as its accents or a tag that's reopened on a new line, goes with that reading.
+2. **Should a line break that only one of us has beside a place be layout?** The ticket makes white space layout only where we both have some. So in a text without spaces, such a break belongs to the place, and goes with the reading that's chosen, though the sheet doesn't quote it.
 
 ## Rules that must always hold
 1. I get my transcription back from the combined one, byte for byte.
@@ -11,9 +11,13 @@
 4. If we see the same letters and expand them differently, neither of us is said to have misread them.
 5. Where we only break our lines differently, or carry tags across them differently, we don't disagree.
 6. Wherever we do disagree, the report says so.
-7. The command never overwrites either of our transcriptions.
+7. The command never overwrites either of our transcriptions, or our sheet.
 8. Gaps elsewhere on the page never hide a disagreement in a passage that we both read. README.md says what counts as such a passage.
 9. An expansion that spells just what you see written is never called a misreading or an omission.
+10. Nothing is decided that we didn't decide. A choice changes only what it was made for, and choosing a habit never settles any other difference.
+11. Choosing one of us on every line of the sheet gives that scholar's text, byte for byte.
+12. Whatever we choose, the tags of what's written nest properly.
+13. A sheet is refused whole if it has a line that `disputes` wouldn't print for these two texts, apart from its mark.
 
 ## Other rules
 - A letter is a character with its accents, however they were typed, and even if a tag comes between them. A correction of an accent counts for its whole letter.
@@ -42,4 +46,12 @@
 - A habit divides the pair, in the same direction, in two places or more.
 - The report shows a line break as `|`, abridges quotations of over 120 characters, and gives up to three examples of a habit.
 - Texts of over about 5,000 letters are aligned piece by piece, between phrases that both have once. Where that many letters go by with no such phrase, a long omission or gap may be misplaced, and give false misreadings. That never affects recovery or nesting.
-- `--out` replaces an existing file, unless it's one of the two transcriptions. Without it, only the report is printed.
+- `--out` replaces an existing file, unless it's one of the two transcriptions or the sheet. Without it, nothing is written.
+- White space that we both have, with the same tags open, is layout wherever it isn't inside an entry of the report. So it also parts a place from its neighbours when the place ends in a word that differs only in its tags.
+- A correction over several words is one entry. If it has several spots, each is a place, and each shows that entry's lines.
+- Omitted words take one of their spaces with them, as in their spot. A place is quoted without the white space at its edges.
+- A habit doesn't settle a place in which we break a line differently, unless `layout` is marked for the same scholar. Breaks don't count in or beside omitted words, in a reading that faces a gap, or at either end of a file.
+- If two habits are printed alike, as when they're abridged, they count only if both lines are there with the same mark.
+- A sheet's lines may end as a transcription's do. A `?` is no choice, so it may repeat a line that has one. The same choice twice is refused.
+- Our own reading is the very next line, even if that begins with `#`, without the white space at its ends. A `|` in it is a letter. A line of the sheet is refused there, since the reading must have been forgotten.
+- If only one of us has words at a place, our own reading is parted as those are. If we both have, and part them differently, that follows `layout`, or A if the sheet has no such line.

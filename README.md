@@ -39,11 +39,13 @@ It's UTF-8 text. Tags may cross lines, and have to nest. Write a literal `<` as 
 
 A word may show several kinds. `Ioh<ex>ann</ex>es` against `Johannes` is `letters` for I and J, and `abbreviation` for the "ann" that one supplies and the other sees written. A gap's length counts visible letters, and a wholly supplied word such as `<ex>et</ex>` counts as one letter or none, whichever fits.
 
+An expansion's place is counted from the start of its word, which matters if a doubled letter is single in the other text. `t<ex>er</ex>ra` against `tera` is an omitted "r", but in `lit<ex>tera</ex>` against `litera` the "t" is shared, and "era" is listed as omitted.
+
 ## Between two gaps
 If A leaves a gap before a passage and B leaves one after it, each gap could be hiding what the other scholar read. The rule is that **a passage is compared like any other if more than half of its words are the same.** Otherwise the gaps are taken to overlap, and are compatible. Words are the same if at most one letter in four differs, or if they're spelled out alike, and a run of words that one scholar skips counts as three at most. What a gap leaves of a word is judged like a word, but it counts for neither side if it only matches the start or the end of the word that it faces. Where only one scholar leaves gaps, a reading that fits them all stays compatible.
 
 The rule has limits, since the texts can't always show what happened:
-- A misreading goes unreported in a passage that's half different or more, such as `<gap/> dedi xii <gap/>` against `<gap/> dedi vii <gap/>`. The whole passage is listed as `damage-compatible`. Text without spaces is judged a line at a time, so there it can go unreported just because the lines are broken differently.
+- A misreading goes unreported in a passage that's half different or more, such as `<gap/> dedi xii <gap/>` against `<gap/> dedi vii <gap/>`. The whole passage is listed as `damage-compatible`. Text without spaces is judged a line at a time, so there it can go unreported just because the lines are broken differently, and the whole passage between a `<gap/>` of each scholar may be one `damage-compatible`.
 - If the gaps do overlap, and the words facing them happen to be mostly the same, those words are compared, even if a gap then doesn't fit. That's common in litanies and other formulas. Very rarely, a few letters that agree by chance there give a `spacing`.
 - A gap that fits isn't made into a conflict for the sake of a single word. Nor is it for fewer than about ten words a gap, if the gaps also fit around other shared words, as when each scholar lost a different copy of a formula.
 - If a scholar skips words right beside the other's gap, what they read for the gap may be compared with the skipped words. So may it if the few words in between come again in the skipped ones.
