@@ -32,7 +32,7 @@ fn are_kept_apart(first: Verdict, second: Verdict) -> Bool {
   (first.is_apart and second.is_about_damage()) or (first.is_about_damage() and second.is_apart)
 }
 
-fn stretches_of(text_a: Layers, text_b: Layers, verdicts: [Verdict]) -> List<Stretch> {
+pub fn stretches_of(text_a: Layers, text_b: Layers, verdicts: [Verdict]) -> List<Stretch> {
   // However the texts were aligned, no token is lost, repeated or moved.
   claim written(result, :a) == text_a.tokens
   claim written(result, :b) == text_b.tokens
@@ -49,7 +49,8 @@ fn stretches_of(text_a: Layers, text_b: Layers, verdicts: [Verdict]) -> List<Str
     }
 
     kinds = verdict.findings.map(finding => finding.kind)
-    stretches.push(Stretch { a: a.take_words(verdict.a), b: b.take_words(verdict.b), kinds })
+    words = Stretch { a: a.take_words(verdict.a), b: b.take_words(verdict.b), kinds, verdict: at }
+    stretches.push(words)
   }
 
   stretches.push(Stretch { a: a.take_space(text_a.words.size), b: b.take_space(text_b.words.size) })

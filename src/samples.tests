@@ -49,6 +49,31 @@ pub fn ideograph(number: Size) -> Text {
   "{Char.of(u32(0x4e00 + number)) else panic("a test needs fewer letters than there are")}"
 }
 
+// So many letters that are all unlike, from the `first` on.
+pub fn ideographs(first: Size, count: Size) -> Text {
+  List.filled_by(count, i => ideograph(first + i)).join("")
+}
+
+// Each stroke is A's, with what B has in its place if they differ there.
+pub data Page { strokes: List<(Stroke, Stroke?, Bool)>, is_unspaced: Bool }
+
+pub fn both_readings(page: Page) -> (Text, Text) {
+  a = transcribe(page.strokes.map(((stroke, _, _)) => stroke))
+  b = transcribe(page.strokes.filter_map(((own, other, differs)) => if differs {
+    other
+  } else {
+    own
+  }))
+
+  (before, after) = if page.is_unspaced {
+    (ideographs(0, 41), ideographs(50, 41))
+  } else {
+    ("", "")
+  }
+
+  (before + a + after, before + b + after)
+}
+
 // With so few words, gaps often overlap beside words that are the same by chance.
 const charter_words = "a de deo dedi sine pro presentes testibus terre et".words().list()
 

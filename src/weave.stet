@@ -8,14 +8,19 @@ import ./markup { Tag, Token }
 part proofs/weave
 
 // Corresponding tokens of the two scholars, and what they disagree about there.
-pub data Stretch { a: List<Token> = [], b: List<Token> = [], kinds: List<Kind> = [] }
+pub data Stretch {
+  a: List<Token> = [],
+  b: List<Token> = [],
+  kinds: List<Kind> = [],
+  verdict: Size? = none,  // The index of the verdict on its words. It's none between words.
+}
 
 pub spec fn written(stretches: [Stretch], scholar: Scholar) -> [Token] {
   stretches.flat_map(stretch => if scholar is :a { stretch.a } else { stretch.b })
 }
 
 // Returns the tags that are open after `tokens`, or none if one is closed out of turn.
-fn tags_after(before: [Tag], tokens: [Token]) -> List<Tag>? {
+pub fn tags_after(before: [Tag], tokens: [Token]) -> List<Tag>? {
   claim result == still_open(before, as_pieces(tokens))
 
   var open = copy before

@@ -1,0 +1,92 @@
+// Divides two transcriptions into the places that the scholars have to settle, and what lies
+// between.
+import ./classify { Finding }
+import ./collate { Verdict }
+import ./layers { Layers }
+import ./markup { Tag, Token }
+import ./merge
+import ./weave { Stretch }
+
+// A spot that holds a disagreement, less the layout in it. `first` is its first verdict with
+// findings.
+pub data Place { first: Verdict, findings: List<Finding> }
+
+// Both scholars have the tags `before` open at its start, and `after` at its end, so either reading
+// can stand there whatever is chosen elsewhere. If it's no place, they differ at most in layout.
+pub data Section { stretch: Stretch, before: List<Tag>, after: List<Tag>, place: Place? }
+
+data Comparison { stretches: [Stretch], verdicts: [Verdict] }
+
+fn Comparison.verdict_on(self, at: Int) -> read Verdict? {
+  @verdicts[try (try @stretches.get(at)).verdict]
+}
+
+// Between words, only a correction that runs on is one entry of the report.
+fn Comparison.is_inside_entry(self, at: Size) -> Bool {
+  before = @verdict_on(at - 1) else return false
+  after = @verdict_on(at + 1) else return false
+  before.findings == after.findings
+    and not before.findings.is_empty()
+    and before.findings.all(finding => finding.kind is :correction)
+}
+
+fn has_space(tokens: [Token]) -> Bool { tokens.any(token => token is :space(_)) }
+
+// Whether a stretch ends a place, provided that the scholars have the same tags open around it.
+fn Comparison.parts_places(self, at: Size) -> Bool {
+  Stretch { a, b, kinds, verdict } = @stretches[at]
+  if a == b { return kinds.is_empty() }
+
+  verdict is none and has_space(a) and has_space(b) and not @is_inside_entry(at)
+}
+
+fn Comparison.place(self, start: Size, end: Size) -> Place? {
+  disputed = @stretches[start..end].filter(each => not each.kinds.is_empty())
+  verdicts = disputed.filter_map(each => each.verdict).map(at => @verdicts[at])
+  Place { first: try verdicts.first(), findings: verdicts.flat_map(each => each.findings) }
+}
+
+fn Comparison.section(self, start: Size, end: Size, before: [Tag], after: [Tag]) -> Section {
+  var stretch = Stretch {}
+  for each in @stretches[start..end] {
+    stretch.a.extend(each.a)
+    stretch.b.extend(each.b)
+    stretch.kinds.extend(each.kinds)
+  }
+
+  Section { stretch, before, after, place: @place(start, end) }
+}
+
+fn Comparison.sections(self) -> List<Section> {
+  var found = List<Section>(), start = 0
+  var open = List<Tag>(), open_a = List<Tag>(), open_b = List<Tag>()
+  for at, stretch in @stretches {
+    next_a = weave.tags_after(open_a, stretch.a) else panic("A's tags were checked on reading")
+    next_b = weave.tags_after(open_b, stretch.b) else panic("B's tags were checked on reading")
+    if open_a == open_b and next_a == next_b and @parts_places(at) {
+      if start < at { found.push(@section(start, at, open, open_a)) }
+      found.push(@section(at, at + 1, open_a, next_a))
+      start = at + 1
+      open = next_a
+    }
+
+    open_a = next_a
+    open_b = next_b
+  }
+
+  found.push(@section(start, @stretches.size, open, open_a))
+  found
+}
+
+// The sections hold every token of both transcriptions, in order.
+pub fn sections(a: Layers, b: Layers, verdicts: [Verdict]) -> List<Section> {
+  stretches = merge.stretches_of(a, b, verdicts)
+  Comparison { stretches, verdicts }.sections()
+}
+
+// Whether the scholars' layouts differ outside the places.
+pub fn layouts_differ(all: [Section]) -> Bool {
+  all.any(
+    each => each.place is none and markup.spell(each.stretch.a) != markup.spell(each.stretch.b)
+  )
+}
