@@ -9,12 +9,14 @@ import ./layers { Layers }
 import ./markup
 import ./merge
 import ./report
+import ./sheet { Sheet }
 
 // Aligns two transcriptions of a manuscript. Their tags are <ex>supplied letters</ex>,
 // <del>deleted</del>, <add>added</add>, and <gap n="3"/>, <gap n="3-5"/> or <gap/>.
 type Command =
   | compare(a: cli.File, b: cli.File, Compare)  // classify the disagreements of scholars A and B
   | recover(combined: cli.File, scholar: Text)  // print the text of scholar A or B, exactly
+  | disputes(a: cli.File, b: cli.File)  // print a sheet of what A and B have to settle
   | layers(file: cli.File)  // show what's visible on the page, and what the editor supplied
 
 data Compare {
@@ -112,10 +114,15 @@ fn recover(file: cli.File, name: Str) {
   print(combined.recover(text, scholar) catch e { fail malformed(file, text, e) })
 }
 
+fn collation(file_a: cli.File, file_b: cli.File) -> Collation {
+  collate.collation(separate(file_a, read_text(file_a)), separate(file_b, read_text(file_b)))
+}
+
 fn run(command: Command) {
   match command {
     :compare(a, b, options) => compare(a, b, options)
     :recover(file, scholar) => recover(file, scholar)
+    :disputes(a, b) => print(Sheet(collation(a, b)).unmarked())
     :layers(file) => print(report.of_layers(separate(file, read_text(file))))
   }
 }

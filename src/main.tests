@@ -505,3 +505,41 @@ test "a text without spaces has a place for each run in dispute" with scenarios 
     expect (read_file("both") else "").contains("君子{spot}本立")
   })
 }
+
+const charter_a = """
+  Nouerint omnes quod ego p<ex>rae</ex>dictus Iohannes de <gap n="5-7"/>
+  dedi et concessi deo xii
+  uirgatas in uilla cum p<ex>rae</ex>uia carta Iuonis
+
+  """
+const charter_b = """
+  Noverint omnes quod ego p<ex>re</ex>dictus Iohannes de Burton
+  dedi deo vii virgatas in villa cum p<ex>re</ex>via carta Yvonis
+
+  """
+
+test "disputes lists the layout, the habits and the places" with scenarios {
+  expected = """
+    ? layout
+    ? habit letters: A reads "u", B reads "v"
+    ? habit abbreviation: A supplies "rae", B supplies "re"
+    ? 1 letters, lines 1/1: Nouerint / Noverint
+    ? 2 abbreviation, lines 1/1: p<ex>rae</ex>dictus / p<ex>re</ex>dictus
+    ? 3 damage-compatible, lines 1/1: <gap n="5-7"/> / Burton
+    ? 4 letters, lines 2/2: et concessi / (nothing)
+    ? 5 letters, lines 2/2: xii / vii
+    ? 6 letters, lines 3/2: uirgatas / virgatas
+    ? 7 letters, lines 3/2: uilla / villa
+    ? 8 letters abbreviation, lines 3/2: p<ex>rae</ex>uia / p<ex>re</ex>via
+    ? 9 letters, lines 3/2: Iuonis / Yvonis
+
+    """
+  with_tool(() => {
+    write_file("a", charter_a)
+    write_file("b", charter_b)
+    expect run_command("disputes a b") == CommandResult { stdout: expected }
+    expect run_command("disputes a a") == CommandResult {}
+    expect run_command("disputes a broken") == refusal(1, "broken:2:1: <del> is never closed")
+    expect run_command("disputes x b") == refusal(2, `"x": no such file or folder`)
+  })
+}

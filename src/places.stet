@@ -90,3 +90,16 @@ pub fn layouts_differ(all: [Section]) -> Bool {
     each => each.place is none and markup.spell(each.stretch.a) != markup.spell(each.stretch.b)
   )
 }
+
+// A reading's words and tags, and the white space on either side of them.
+pub data Parted { lead: [Token], words: [Token], trail: [Token] }
+
+fn is_blank(token: Token) -> Bool {
+  token is :space(_) or (token is :letters(text) and layers.without_layout_marks(text).is_empty())
+}
+
+pub fn parted(reading: [Token]) -> Parted {
+  start = reading.find_where(token => not is_blank(token)) else reading.size
+  end = (reading.find_last_where(token => not is_blank(token)) else (start - 1)) + 1
+  Parted { lead: reading[..start], words: reading[start..end], trail: reading[end..] }
+}

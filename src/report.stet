@@ -4,8 +4,8 @@ import unicode
 import ./classify { Finding, Kind }
 import ./collate { Disagreement, Span }
 import ./habits { Habit }
-import ./layers { Layers, Place }
-import ./markup
+import ./layers { Layers }
+import ./markup { Token }
 
 // Keeps a file's control characters from the terminal. Tabs, byte-order marks and direction marks
 // are ordinary in a transcription, so they leave no blot.
@@ -24,9 +24,10 @@ fn abridged(text: Str) -> Text {
 }
 
 // Quotes part of a transcription on one line.
-fn quote(text: Layers, start: Place, end: Place) -> Text {
-  typed = markup.spell(text.tokens[start.token..end.token])
-  lines = markup.with_plain_breaks(typed).lines().map(line => "{line.trim()}")
+pub fn quote(tokens: [Token]) -> Text {
+  if tokens.is_empty() { return "(nothing)" }
+
+  lines = markup.with_plain_breaks(markup.spell(tokens)).lines().map(line => "{line.trim()}")
   printable(abridged(lines.join(" | ")))
 }
 
@@ -41,7 +42,11 @@ pub fn of_layers(text: Layers) -> Text {
     if supplied.is_empty() { continue }
 
     expansions = layers.expansions(supplied).join(", ")
-    rows.push(["line {word.line}", quote(text, word.start, word.end), expansions])
+    rows.push([
+      "line {word.line}",
+      quote(text.tokens[word.start.token..word.end.token]),
+      expansions,
+    ])
   }
 
   page = text.page_text().lines().map(line => printable(line) + "\n").join("")
@@ -50,19 +55,19 @@ pub fn of_layers(text: Layers) -> Text {
 }
 
 // Words that are missing are placed on the line of the word before them.
-fn line_of(text: Layers, span: Span) -> Int {
+pub fn line_of(text: Layers, span: Span) -> Int {
   if not span.is_empty() { return text.words[span.start].line }
 
   if span.start == 0 { 1 } else { text.words[span.start - 1].line }
 }
 
 fn quote_words(text: Layers, span: Span) -> Text {
-  if span.is_empty() { return "(nothing)" }
+  if span.is_empty() { return quote([]) }
 
-  quote(text, text.words[span.start].start, text.words[span.end - 1].end)
+  quote(text.tokens[text.words[span.start].start.token..text.words[span.end - 1].end.token])
 }
 
-fn contrast(finding: Finding) -> Text {
+pub fn contrast(finding: Finding) -> Text {
   printable("A {abridged(finding.a)}, B {abridged(finding.b)}")
 }
 

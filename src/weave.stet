@@ -57,7 +57,7 @@ fn continuing(open: [Tag]) -> List<Piece> {
 }
 
 // A difference that's no disagreement, such as a line break, still has to be kept.
-fn label(kinds: [Kind]) -> Text {
+pub fn label(kinds: [Kind]) -> Text {
   if kinds.is_empty() { return "layout" }
 
   Kind.all.filter(kind => kinds.has(kind)).map(kind => kind.label).join(" ")
