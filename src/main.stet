@@ -9,6 +9,7 @@ import ./layers { Layers }
 import ./markup
 import ./merge
 import ./report
+import ./settling { Choices }
 import ./sheet { Sheet }
 
 // Aligns two transcriptions of a manuscript. Their tags are <ex>supplied letters</ex>,
@@ -17,14 +18,20 @@ type Command =
   | compare(a: cli.File, b: cli.File, Compare)  // classify the disagreements of scholars A and B
   | recover(combined: cli.File, scholar: Text)  // print the text of scholar A or B, exactly
   | disputes(a: cli.File, b: cli.File)  // print a sheet of what A and B have to settle
+  | settle(a: cli.File, b: cli.File, sheet: cli.File, Settle)  // make the choices on that sheet
   | layers(file: cli.File)  // show what's visible on the page, and what the editor supplied
 
 data Compare {
   out: cli.File?,  // write the combined transcription to this file
 }
 
+data Settle {
+  out: cli.File?,  // write the combined transcription, with the choices made, to this file
+}
+
 Command is cli.Cli
 Compare is cli.Cli { out as "-o --out FILE" }
+Settle is cli.Cli { out as "-o --out FILE" }
 
 // Each case holds the message for the user.
 type Failure = malformed(Text) | unusable(Text) | write_failed(Text)
@@ -56,16 +63,14 @@ fn save(text: Str, out: cli.File) {
   io.save_or_print(out.path(), add => add(text)) catch e { fail Failure.write_failed("{e}") }
 }
 
-fn refuse_to_overwrite(input: cli.File, out: cli.File) {
+fn refuse_to_overwrite(input: cli.File, out: cli.File, what: Str = "one of the transcriptions") {
   is_input = io.is_same_file(out.path(), input.path()) catch e { fail Failure.write_failed("{e}") }
-  if is_input {
-    fail Failure.unusable("--out would overwrite one of the transcriptions")
-  }
+  if is_input { fail Failure.unusable("--out would overwrite {what}") }
 }
 
-// The only file that the program writes is the one that `compare` saves.
+// The only file that the program writes is the one that `compare` or `settle` saves.
 claim never uses files except [files.read, save]
-claim never uses save except [compare]
+claim never uses save except [compare, settle]
 
 fn compare(file_a: cli.File, file_b: cli.File, options: Compare) {
   // What's saved gives back the very bytes that were read from each scholar's file.
@@ -118,11 +123,37 @@ fn collation(file_a: cli.File, file_b: cli.File) -> Collation {
   collate.collation(separate(file_a, read_text(file_a)), separate(file_b, read_text(file_b)))
 }
 
+fn read_choices(file: cli.File, printed: Sheet) -> Choices {
+  marked = markup.with_plain_breaks(read_text(file))
+  printed.choices(marked) catch e { fail malformed(file, marked, e) }
+}
+
+fn settle(file_a: cli.File, file_b: cli.File, sheet_file: cli.File, options: Settle) {
+  printed = Sheet(collation(file_a, file_b))
+  choices = read_choices(sheet_file, printed)
+  if options.out is some(out) {
+    stretches = settling.settled(printed.sections, choices)
+    text = settling.transcription(stretches)
+    if not combined.gives_back(text, :a, settling.text_of(stretches, :a))
+        or not combined.gives_back(text, :b, settling.text_of(stretches, :b)) {
+      panic("the settled transcription doesn't give back both texts")
+    }
+
+    refuse_to_overwrite(file_a, out)
+    refuse_to_overwrite(file_b, out)
+    refuse_to_overwrite(sheet_file, out, "the sheet")
+    save(text, out)
+  }
+
+  print(printed.progress(choices))
+}
+
 fn run(command: Command) {
   match command {
     :compare(a, b, options) => compare(a, b, options)
     :recover(file, scholar) => recover(file, scholar)
     :disputes(a, b) => print(Sheet(collation(a, b)).unmarked())
+    :settle(a, b, marked, options) => settle(a, b, marked, options)
     :layers(file) => print(report.of_layers(separate(file, read_text(file))))
   }
 }

@@ -543,3 +543,64 @@ test "disputes lists the layout, the habits and the places" with scenarios {
     expect run_command("disputes x b") == refusal(2, `"x": no such file or folder`)
   })
 }
+
+fn write_inputs(a: Str, b: Str, marked: Str) {
+  for (name, text) in [("a", a), ("b", b), ("sheet", marked)] { write_file(name, text) }
+}
+
+test "settle lists what's open, and leaves it in spots" with scenarios {
+  expected = "Places settled: 1 of 2\n? layout\n? 1 letters, lines 1/1: uilla / villa\n"
+  with_tool(() => {
+    write_inputs(
+      "in uilla dedi\nxii\n",
+      "in villa dedi vii\n",
+      "B 2 letters, lines 2/1: xii / vii\n",
+    )
+    expect run_command("settle a b sheet") == CommandResult { stdout: expected }
+    expect run_command("settle a b sheet --out both") == CommandResult { stdout: expected }
+    expect run_command("recover both A").stdout == "in uilla dedi\nvii\n"
+    expect run_command("recover both B").stdout == "in villa dedi vii\n"
+  })
+}
+
+test "an old sheet is refused, however its lines end, and nothing is written" with scenarios {
+  marked = "\u{feff}# Made before uilla was changed\nB 1 letters, lines 1/1: xii / vii\n"
+  ending = each("\n", "\r\n", "\r", "\u{2028}")
+  message = "sheet:2:1: disputes prints no such line for these texts, so has one of them changed?"
+  with_tool(() => {
+    write_inputs(
+      "in uilla dedi xii acras\n",
+      "in villa dedi vii acras\n",
+      marked.replace("\n", ending),
+    )
+    expect run_command("settle a b sheet --out both") == refusal(1, message)
+    expect read_file("both") is none
+  })
+}
+
+test "settle overwrites none of its inputs, and fails as compare does" with scenarios {
+  marked = "B 1 letters, lines 1/1: xii / vii\n"
+  with_tool(() => {
+    write_inputs("dedi xii acras\n", "dedi vii acras\n", marked)
+    expect run_command("settle a b sheet --out sheet")
+      == refusal(2, "--out would overwrite the sheet")
+    for out in ["a", "./b"] {
+      expect run_command("settle a b sheet -o {out}")
+        == refusal(2, "--out would overwrite one of the transcriptions")
+    }
+
+    expect read_file("a") == "dedi xii acras\n" and read_file("b") == "dedi vii acras\n"
+    expect read_file("sheet") == marked
+    expect run_command("settle a b x") == refusal(2, `"x": no such file or folder`)
+    expect run_command("settle a broken sheet") == refusal(1, "broken:2:1: <del> is never closed")
+    expect run_command("settle a b sheet -o nowhere/both").exit_code == 3
+  })
+}
+
+test "whatever fails, the settled file is the old one or the new one" with scenarios {
+  with_tool(() => {
+    write_inputs("xii", "vii", "B 1 letters, lines 1/1: xii / vii")
+    write_file("both", "old")
+    check_all_or_nothing("settle a b sheet -o both", reads: ["recover both A"])
+  })
+}

@@ -1,9 +1,12 @@
 // The sheet on which the scholars mark their choices.
+import scan
 import ./classify { Finding }
 import ./collate { Collation, Disagreement, Verdict }
+import ./combined { Scholar }
 import ./habits
 import ./places { Section }
 import ./report
+import ./settling { Choices }
 import ./weave
 
 // A place is known by its index among the sections.
@@ -12,7 +15,7 @@ type Topic = layout | habit(Finding) | place(Size)
 // `text` is what follows the mark and its space.
 data Line { topic: Topic, text: Text }
 
-pub type Sheet { sections: List<Section>, lines: List<Line> }
+pub type Sheet { pub readonly sections: List<Section>, lines: List<Line> }
 
 fn ends_before(entry: Disagreement, verdict: Verdict) -> Bool {
   entry.a.end <= verdict.a.start and entry.b.end <= verdict.b.start
@@ -52,3 +55,48 @@ pub fn Sheet.new(found: Collation) -> Sheet {
 fn unmarked(lines: [Line]) -> Text { lines.map(line => "? {line.text}\n").join("") }
 
 pub fn Sheet.unmarked(self) -> Text { unmarked(@lines) }
+
+const stale_advice = "disputes prints no such line for these texts, so has one of them changed?"
+
+// Reads a sheet whose lines end in LF. It fails at the first line that has to be refused.
+pub fn Sheet.choices(self, marked: Str) -> Choices {
+  topics = Map.of(@lines, line => (line.text, line.topic))
+  var input = scan.new(marked), choices = Choices {}, decided = Set<Topic>()
+  _ = input.eat("\u{feff}")
+  while not input.is_at_end() {
+    start = input.offset()
+    line = input.eat_until('\n')
+    _ = input.eat("\n")
+    if line.is_blank() or line.starts_with("#") { continue }
+
+    (mark, text) = line.cut(' ')
+    topic = topics.get(text else "") else fail input.error_at(start, stale_advice)
+    if mark == "?" { continue }
+    if decided.has(topic) { fail input.error_at(start, "this line already has a choice") }
+
+    decided.add(topic)
+    scholar = Scholar.all.first_where(each => each.label == mark)
+      else fail input.error_at(start, "the mark has to be ?, A or B")
+    match topic {
+      :layout => choices.layout = scholar
+      :habit(_) => {}
+      :place(at) => choices.places[at] = scholar
+    }
+  }
+
+  choices
+}
+
+fn Line.is_place(self) -> Bool { @topic is :place(_) }
+
+// How many places are settled, and the lines for the layout and the places that aren't.
+pub fn Sheet.progress(self, choices: Choices) -> Text {
+  open = @lines.filter(line => match line.topic {
+    :layout => choices.layout is none
+    :habit(_) => false
+    :place(at) => choices.for_place(at) is none
+  })
+
+  all = @lines.count(line => line.is_place())
+  "Places settled: {all - open.count(line => line.is_place())} of {all}\n" + unmarked(open)
+}

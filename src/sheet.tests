@@ -32,3 +32,38 @@ test "a long reading is abridged, and control characters are replaced" {
   text = printed("first \u{1b} {"word ".repeat(100)}last", "")
   expect text.size < 130 and text.ends_with("last / (nothing)\n") and not text.contains("\u{1b}")
 }
+
+// Such as "2: this line already has a choice".
+fn refusal(a: Str, b: Str, marked: Str) -> Text? {
+  _ = sheet_of(a, b).choices(marked) catch e { return "{e.line}: {e.message}" }
+  none
+}
+
+const first_place = "1 letters, lines 1/1: xii / vii"
+
+test "a line that disputes wouldn't print is refused, whatever its mark" {
+  line = each(
+    "2 letters, lines 1/1: xii / vii",
+    "1 spacing, lines 1/1: xii / vii",
+    "1 letters, lines 1/2: xii / vii",
+    "1 letters, lines 1/1: vii / xii",
+    "{first_place} ",
+    " {first_place}",
+    "layout",
+    `habit letters: A reads "x", B reads "v"`,
+    "",
+  )
+  expect refusal("xii", "vii", "\n# note\n \t\n{each("?", "A")} {line}") == "4: {stale_advice}"
+}
+
+test "any other mark is refused" {
+  mark = each("a", "C", "AB", "!", "")
+  expect refusal("xii", "vii", "{mark} {first_place}") == "1: the mark has to be ?, A or B"
+}
+
+test "a second choice is refused, but a question mark is no choice" {
+  expect refusal("xii", "vii", "? {first_place}\nA {first_place}\n? {first_place}") is none
+  expect refusal("xii", "vii", "A {first_place}\n{each("A", "B")} {first_place}")
+    == "2: this line already has a choice"
+  expect refusal("x\ny", "x y", "A layout\n\nB layout") == "3: this line already has a choice"
+}
