@@ -604,3 +604,37 @@ test "whatever fails, the settled file is the old one or the new one" with scena
     check_all_or_nothing("settle a b sheet -o both", reads: ["recover both A"])
   })
 }
+
+test "a habit settles the places that have no other difference and no choice" with scenarios {
+  marked = """
+    # Our first sitting
+    A 7 letters, lines 3/2: uilla / villa
+    B habit letters: A reads "u", B reads "v"
+    A habit abbreviation: A supplies "rae", B supplies "re"
+
+    ? 1 letters, lines 1/1: Nouerint / Noverint
+    B 3 damage-compatible, lines 1/1: <gap n="5-7"/> / Burton
+    ? 5 letters, lines 2/2: xii / vii
+
+    """
+  expected = """
+    Places settled: 5 of 9
+    ? layout
+    ? 4 letters, lines 2/2: et concessi / (nothing)
+    ? 5 letters, lines 2/2: xii / vii
+    ? 8 letters abbreviation, lines 3/2: p<ex>rae</ex>uia / p<ex>re</ex>via
+    ? 9 letters, lines 3/2: Iuonis / Yvonis
+
+    """
+  recovered = """
+    Noverint omnes quod ego p<ex>rae</ex>dictus Iohannes de Burton
+    dedi et concessi deo xii
+    virgatas in uilla cum p<ex>rae</ex>uia carta Iuonis
+
+    """
+  with_tool(() => {
+    write_inputs(charter_a, charter_b, marked)
+    expect run_command("settle a b sheet --out part") == CommandResult { stdout: expected }
+    expect run_command("recover part A") == CommandResult { stdout: recovered }
+  })
+}

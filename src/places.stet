@@ -9,7 +9,7 @@ import ./weave { Stretch }
 
 // A spot that holds a disagreement, less the layout in it. `first` is its first verdict with
 // findings.
-pub data Place { first: Verdict, findings: List<Finding> }
+pub data Place { first: Verdict, findings: List<Finding>, breaks_differ: Bool }
 
 // Both scholars have the tags `before` open at its start, and `after` at its end, so either reading
 // can stand there whatever is chosen elsewhere. If it's no place, they differ at most in layout.
@@ -40,10 +40,40 @@ fn Comparison.parts_places(self, at: Size) -> Bool {
   verdict is none and has_space(a) and has_space(b) and not @is_inside_entry(at)
 }
 
+// Whether a line ends anywhere from the first token that differs to the last.
+fn has_unshared_break(stretch: Stretch) -> Bool {
+  var a = stretch.a[..], b = stretch.b[..]
+  while not a.is_empty() and a.first() == b.first() { (a, b) = (a[1..], b[1..]) }
+  while not a.is_empty() and a.last() == b.last() { (a, b) = (a[..a.size - 1], b[..b.size - 1]) }
+  [a, b].any(
+    tokens => tokens.any(token => token is :space(text) and markup.count_line_breaks(text) > 0)
+  )
+}
+
+// Whether the scholars break a line differently, where both read the page. Words that one omits
+// take a space with them, and white space at an end of the file parts no lines.
+fn Comparison.breaks_differ(self, at: Size) -> Bool {
+  stretch = @stretches[at]
+  if @verdict_on(at) is some(own) {
+    if own.a.is_empty() or own.b.is_empty() or own.is_about_damage() { return false }
+  } else if at == 0 or at == @stretches.size - 1 {
+    return false
+  } else if @verdict_on(at - 1) is some(last) {
+    if last.a.is_empty() and stretch.a.is_empty() { return false }
+    if last.b.is_empty() and stretch.b.is_empty() { return false }
+  }
+
+  has_unshared_break(stretch)
+}
+
 fn Comparison.place(self, start: Size, end: Size) -> Place? {
   disputed = @stretches[start..end].filter(each => not each.kinds.is_empty())
   verdicts = disputed.filter_map(each => each.verdict).map(at => @verdicts[at])
-  Place { first: try verdicts.first(), findings: verdicts.flat_map(each => each.findings) }
+  Place {
+    first: try verdicts.first(),
+    findings: verdicts.flat_map(each => each.findings),
+    breaks_differ: any at in start..end { @breaks_differ(at) },
+  }
 }
 
 fn Comparison.section(self, start: Size, end: Size, before: [Tag], after: [Tag]) -> Section {

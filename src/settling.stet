@@ -1,13 +1,28 @@
 // Makes the scholars' choices in their two texts.
+import ./classify { Finding }
 import ./combined { Scholar }
 import ./markup { Token }
-import ./places { Section }
+import ./places { Place, Section }
 import ./weave { Stretch }
 
 // What's marked on a sheet. A place is known by its index among the sections.
-pub data Choices { layout: Scholar? = none, places: Map<Size, Scholar> = Map() }
+pub data Choices {
+  layout: Scholar? = none,
+  habits: Map<Finding, Scholar> = Map(),
+  places: Map<Size, Scholar> = Map(),
+}
 
-pub fn Choices.for_place(self, at: Size) -> Scholar? { @places.get(at) }
+// The scholar who has been chosen for every difference in a place. A line break is one too.
+fn Choices.by_habit(self, place: Place) -> Scholar? {
+  scholar = try @habits.get(try place.findings.first())
+  if place.breaks_differ and @layout != scholar { return none }
+
+  if place.findings.all(finding => @habits.get(finding) == scholar) { scholar } else { none }
+}
+
+pub fn Choices.for_place(self, at: Size, place: Place) -> Scholar? {
+  @places.get(at) else @by_habit(place)
+}
 
 fn agreed(tokens: [Token]) -> Stretch { Stretch { a: tokens, b: tokens } }
 
@@ -25,9 +40,8 @@ pub fn settled(sections: [Section], choices: Choices) -> List<Stretch> {
   layout: Scholar? = if places.layouts_differ(sections) { choices.layout } else { :a }
   var stretches = List<Stretch>()
   for at, section in sections {
-    stretches.push(
-      chosen(section.stretch, if section.place is none { layout } else { choices.for_place(at) })
-    )
+    scholar = if section.place is some(place) { choices.for_place(at, place) } else { layout }
+    stretches.push(chosen(section.stretch, scholar))
   }
 
   stretches

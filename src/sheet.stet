@@ -60,8 +60,8 @@ const stale_advice = "disputes prints no such line for these texts, so has one o
 
 // Reads a sheet whose lines end in LF. It fails at the first line that has to be refused.
 pub fn Sheet.choices(self, marked: Str) -> Choices {
-  topics = Map.of(@lines, line => (line.text, line.topic))
-  var input = scan.new(marked), choices = Choices {}, decided = Set<Topic>()
+  printed = @lines.group_by(line => line.text)
+  var input = scan.new(marked), choices = Choices {}, marks = Map<Text, List<Str>>()
   _ = input.eat("\u{feff}")
   while not input.is_at_end() {
     start = input.offset()
@@ -70,17 +70,25 @@ pub fn Sheet.choices(self, marked: Str) -> Choices {
     if line.is_blank() or line.starts_with("#") { continue }
 
     (mark, text) = line.cut(' ')
-    topic = topics.get(text else "") else fail input.error_at(start, stale_advice)
+    alike = printed.get(text else "") else fail input.error_at(start, stale_advice)
     if mark == "?" { continue }
-    if decided.has(topic) { fail input.error_at(start, "this line already has a choice") }
 
-    decided.add(topic)
+    edit given = marks.get_or_insert(alike[0].text, [])
+    if given.size == alike.size { fail input.error_at(start, "this line already has a choice") }
+
     scholar = Scholar.all.first_where(each => each.label == mark)
       else fail input.error_at(start, "the mark has to be ?, A or B")
-    match topic {
-      :layout => choices.layout = scholar
-      :habit(_) => {}
-      :place(at) => choices.places[at] = scholar
+    given.push(mark)
+
+    // Abridged habits may be printed alike, and then a mark on just one could be meant for either.
+    if given.size < alike.size or given.any(each => each != mark) { continue }
+
+    for Line { topic, .. } in alike {
+      match topic {
+        :layout => choices.layout = scholar
+        :habit(finding) => choices.habits[finding] = scholar
+        :place(at) => choices.places[at] = scholar
+      }
     }
   }
 
@@ -94,7 +102,7 @@ pub fn Sheet.progress(self, choices: Choices) -> Text {
   open = @lines.filter(line => match line.topic {
     :layout => choices.layout is none
     :habit(_) => false
-    :place(at) => choices.for_place(at) is none
+    :place(at) => @sections[at].place is some(place) and choices.for_place(at, place) is none
   })
 
   all = @lines.count(line => line.is_place())
