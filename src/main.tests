@@ -638,3 +638,42 @@ test "a habit settles the places that have no other difference and no choice" wi
     expect run_command("recover part A") == CommandResult { stdout: recovered }
   })
 }
+
+test "with nothing open, what's written is an ordinary transcription" with scenarios {
+  a = """
+    ego <del>filius
+    Roberti</del> dedi et concessi deo xii
+    acras <del>in uilla</del> de <del>Burton</del> cum suis
+
+    """
+  b = "ego <del>filius Ruberti</del> dedi deo vii acras <del>in uilla de Burton</del> cum suis\n"
+  marked = """
+    A layout
+    = 1 letters, lines 2/1: Roberti</del> / Ruberti</del>
+    Rodberti</del>
+    = 2 letters, lines 2/1: et concessi / (nothing)
+    <ex>et</ex> concessi
+    B 3 letters, lines 2/1: xii / vii
+    B 4 correction, lines 3/1: uilla</del> de <del>Burton</del> / uilla de Burton</del>
+
+    """
+  expected = """
+    ego <del>filius
+    Rodberti</del> dedi <ex>et</ex> concessi deo vii
+    acras <del>in uilla de Burton</del> cum suis
+
+    """
+  with_tool(() => {
+    write_inputs(a, b, marked)
+    expect run_command("settle a b sheet --out agreed")
+      == CommandResult { stdout: "Places settled: 4 of 4\n" }
+    expect read_file("agreed") == expected
+    expect run_command("recover agreed B") == CommandResult { stdout: expected }
+    expect run_command("disputes agreed agreed") == CommandResult {}
+
+    write_file("sheet", marked.replace("Rodberti</del>", "Rodberti</add>"))
+    expect run_command("settle a b sheet --out agreed")
+      == refusal(1, "sheet:3:9: expected </del> before </add>")
+    expect read_file("agreed") == expected
+  })
+}

@@ -226,3 +226,27 @@ pub fn parse(text: Str) -> List<Token> {
   nesting.expect_closed(input)
   tokens
 }
+
+// Reads part of a transcription, which finds the tags `before` open and has to leave those `after`.
+pub fn parse_between(text: Str, before: [Tag], after: [Tag]) -> List<Token> {
+  var input = scan.new(text), tokens = List<Token>()
+  var nesting = Nesting { open: before.map(tag => (tag, 0)) }
+  while not input.is_at_end() {
+    offset = input.offset()
+    token = read_token(edit input)
+    nesting.follow(token, input, offset)
+    tokens.push(token)
+  }
+
+  if nesting.open.map(((tag, _)) => tag) != after {
+    expected = if after.is_empty() {
+      "no tag"
+    } else {
+      "just " + spell(after.map(tag => Token.open(tag)))
+    }
+
+    fail input.error("this reading has to leave {expected} open")
+  }
+
+  tokens
+}

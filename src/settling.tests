@@ -2,7 +2,7 @@ import scan
 import ./collate
 import ./layers
 import ./merge
-import ./samples { Page, both_readings }
+import ./samples { Page, both_readings, ideographs }
 import ./sheet { Sheet }
 
 fn sheet_of(a: Str, b: Str) -> Sheet {
@@ -104,4 +104,85 @@ test "habits that are printed alike count only if both have the same mark" {
   }
 
   expect printed.choices("B{habit}\n".repeat(3)) fails scan.ParseError { line: 3, .. }
+}
+
+// What's written once the layout has this mark, and each place has our own reading.
+fn with_own(a: Str, b: Str, own: Str, layout: Str = "?") -> Text {
+  printed = sheet_of(a, b)
+  marked = printed.unmarked().lines().map(line => {
+    if line == "? layout" {
+      "{layout} layout"
+    } else if line.starts_with("? habit") {
+      ""
+    } else {
+      "={line[1..]}\n{own}"
+    }
+  })
+
+  transcription(settled(printed.sections, printed.choices(marked.join("\n"))))
+}
+
+test "our own reading is parted from its neighbours as the words were, whoever has them" {
+  (whole, short) = each(
+    ("x non z", "x z"),
+    ("x\nnon z", "x z"),
+    ("x non\r\nz", "x z"),
+    ("non z", "z"),
+    ("x non\n", "x\n"),
+    ("non\n", ""),
+  )
+  expect with_own(whole, short, " nec\t") == whole.replace("non", "nec")
+  expect with_own(short, whole, "nec") == whole.replace("non", "nec")
+}
+
+test "a break that only one scholar has beside our own reading follows the layout" {
+  (before, after) = (ideographs(0, 41), ideographs(50, 41))
+  (a, b) = ("{before}\nu{after}\n", "{before}v{after}\r\n")
+  expect both_texts(with_own(a, b, "w")) == (a.replace("u", "w"), b.replace("v", "w"))
+  expect with_own(a, b, "w", "B") == b.replace("v", "w")
+  expect with_own("uita\n", "vita", "w") == "w\n"
+}
+
+// What may be done with a line of the sheet. A habit or the layout is left open in place of `own`.
+table Mark | text: Str {
+  open     | "?"
+  a        | "A"
+  b        | "B"
+  own      | "="
+}
+
+// A reading that closes all the tags that it finds, and opens those that it has to leave.
+fn own_reading(section: Section) -> Text {
+  closed = section.before.reversed().map(tag => "</{tag.name}>").join("")
+  "{closed}own{section.after.map(tag => "<{tag.name}>").join("")}"
+}
+
+test "whatever is chosen, the tags nest and just the open places have spots" (
+  page: Page,
+  marks: [Mark; 5],
+) {
+  (a, b) = both_readings(page)
+  printed = sheet_of(a, b)
+  lines = printed.unmarked().lines().map(line => "{line[1..]}")
+  all = printed.sections.filter(section => section.place is not none)
+  var marked = ""
+  for at, line in lines {
+    mark = marks[at % 5]
+    if mark is not :own {
+      marked.add("{mark.text}{line}\n")
+    } else if all.get(at + all.size - lines.size) is some(section) {
+      marked.add("={line}\n{own_reading(section)}\n")
+    }
+  }
+
+  choices = printed.choices(marked)
+  text = transcription(settled(printed.sections, choices))
+  (of_a, of_b) = both_texts(text)
+  expect markup.parse(of_a) succeeds
+  expect markup.parse(of_b) succeeds
+  expect of_a.count("own") == marked.count("own") and of_b.count("own") == marked.count("own")
+
+  open = printed.progress(choices).lines().map(line => "{line}")[1..]
+  expect open.is_empty() == (text == of_a and text == of_b)
+  expect open.all(line => line == "? layout") == (text.count("<app ") == text.count(`"layout"`))
 }

@@ -1,9 +1,10 @@
 // The sheet on which the scholars mark their choices.
-import scan
+import scan { Scanner }
 import ./classify { Finding }
 import ./collate { Collation, Disagreement, Verdict }
 import ./combined { Scholar }
 import ./habits
+import ./markup { Token }
 import ./places { Section }
 import ./report
 import ./settling { Choices }
@@ -58,15 +59,53 @@ pub fn Sheet.unmarked(self) -> Text { unmarked(@lines) }
 
 const stale_advice = "disputes prints no such line for these texts, so has one of them changed?"
 
+// The printed lines that have each text. Abridged habits may be printed alike.
+type Printed = Map<Text, List<Line>>
+
+fn read_line(edit input: Scanner) -> Str {
+  line = input.eat_until('\n')
+  _ = input.eat("\n")
+  line
+}
+
+// Reads the line after the one at `marked_at`, which has the mark =.
+fn read_own_reading(
+  edit input: Scanner,
+  marked_at: Size,
+  section: Section,
+  printed: Printed,
+) -> List<Token> {
+  start = input.offset()
+  line = read_line(edit input)
+  if input.offset() == start or printed.has(line.cut(' ').1 else "") {
+    fail input.error_at(marked_at, "the mark = needs your own reading on the next line")
+  }
+
+  own = markup.parse_between(line, section.before, section.after) catch e {
+    fail input.error_at(start + e.offset, e.message)
+  }
+
+  if places.parted(own).words.is_empty() { fail input.error_at(start, "a reading can't be blank") }
+
+  own
+}
+
+fn choose(edit choices: Choices, topic: Topic, scholar: Scholar) {
+  match topic {
+    :layout => choices.layout = scholar
+    :habit(finding) => choices.habits[finding] = scholar
+    :place(at) => choices.places[at] = :scholar(scholar)
+  }
+}
+
 // Reads a sheet whose lines end in LF. It fails at the first line that has to be refused.
 pub fn Sheet.choices(self, marked: Str) -> Choices {
   printed = @lines.group_by(line => line.text)
-  var input = scan.new(marked), choices = Choices {}, marks = Map<Text, List<Str>>()
+  var input = scan.new(marked), choices = Choices {}, marks = Map<Text, List<Text>>()
   _ = input.eat("\u{feff}")
   while not input.is_at_end() {
     start = input.offset()
-    line = input.eat_until('\n')
-    _ = input.eat("\n")
+    line = read_line(edit input)
     if line.is_blank() or line.starts_with("#") { continue }
 
     (mark, text) = line.cut(' ')
@@ -76,19 +115,18 @@ pub fn Sheet.choices(self, marked: Str) -> Choices {
     edit given = marks.get_or_insert(alike[0].text, [])
     if given.size == alike.size { fail input.error_at(start, "this line already has a choice") }
 
-    scholar = Scholar.all.first_where(each => each.label == mark)
-      else fail input.error_at(start, "the mark has to be ?, A or B")
     given.push(mark)
+    if mark == "=" and alike[0].topic is :place(at) {
+      choices.places[at] = :own(read_own_reading(edit input, start, @sections[at], printed))
+      continue
+    }
 
-    // Abridged habits may be printed alike, and then a mark on just one could be meant for either.
-    if given.size < alike.size or given.any(each => each != mark) { continue }
+    scholar = Scholar.all.first_where(each => each.label == mark)
+      else fail input.error_at(start, "the mark has to be ?, A or B, or = for a place")
 
-    for Line { topic, .. } in alike {
-      match topic {
-        :layout => choices.layout = scholar
-        :habit(finding) => choices.habits[finding] = scholar
-        :place(at) => choices.places[at] = scholar
-      }
+    // A mark on just one of the habits that are printed alike could be meant for any of them.
+    if given.size == alike.size and given.all(each => each == mark) {
+      for each in alike { choose(edit choices, each.topic, scholar) }
     }
   }
 

@@ -57,13 +57,42 @@ test "a line that disputes wouldn't print is refused, whatever its mark" {
 }
 
 test "any other mark is refused" {
+  advice = "the mark has to be ?, A or B, or = for a place"
   mark = each("a", "C", "AB", "!", "")
-  expect refusal("xii", "vii", "{mark} {first_place}") == "1: the mark has to be ?, A or B"
+  expect refusal("xii", "vii", "{mark} {first_place}") == "1: {advice}"
+  expect refusal("x\ny", "x y", "= layout\nx") == "1: {advice}"
+  expect refusal("u u", "v v", `= habit letters: A reads "u", B reads "v"` + "\nw") == "1: {advice}"
 }
 
 test "a second choice is refused, but a question mark is no choice" {
   expect refusal("xii", "vii", "? {first_place}\nA {first_place}\n? {first_place}") is none
-  expect refusal("xii", "vii", "A {first_place}\n{each("A", "B")} {first_place}")
+  expect refusal("xii", "vii", "A {first_place}\n{each("A", "B", "=")} {first_place}")
     == "2: this line already has a choice"
   expect refusal("x\ny", "x y", "A layout\n\nB layout") == "3: this line already has a choice"
+}
+
+test "our own reading has to be on the next line, and not blank" {
+  missing = "1: the mark = needs your own reading on the next line"
+  expect refusal("xii", "vii", "= {first_place}{each("", "\n", "\n? {first_place}")}") == missing
+  expect refusal("xii", "vii", "= {first_place}\n{each("", " \t", "\u{a0}\u{200b}")}\nxi")
+    == "2: a reading can't be blank"
+  expect refusal("xii", "vii", "= {first_place}\n{each("#i", "A priori", "? quid")}") is none
+}
+
+// Why this reading is refused at the last place of two texts.
+fn refusal_of_own(a: Str, b: Str, own: Str) -> Text? {
+  lines = printed(a, b).lines().map(line => "{line}")
+  refusal(a, b, "={lines[lines.size - 1][1..]}\n{own}\n")
+}
+
+test "our own reading's tags have to be valid there, and to leave the same ones open" {
+  expect refusal_of_own("xii", "vii", "<del>xi") == "2: this reading has to leave no tag open"
+  expect refusal_of_own("xii", "vii", "xi</del>") == "2: </del> closes nothing"
+  expect refusal_of_own("xii", "vii", "<ex><gap/></ex>") is not none
+  expect refusal_of_own("xii", "vii", `<del continued="yes">x</del>`) is not none
+
+  (a, b) = ("<add>x <del>xii y</del></add>", "<add>x <del>vii y</del></add>")
+  expect refusal_of_own(a, b, each("xi", "<add>xi", "</add><del><add>xi"))
+    == "2: this reading has to leave just <add><del> open"
+  expect refusal_of_own(a, b, "x</add> <add><del>i") is none
 }
