@@ -186,3 +186,36 @@ test "whatever is chosen, the tags nest and just the open places have spots" (
   expect open.is_empty() == (text == of_a and text == of_b)
   expect open.all(line => line == "? layout") == (text.count("<app ") == text.count(`"layout"`))
 }
+
+// What the scholars may have at one point of a page.
+table Words | a: Str               | b: Str {
+  agreed    | "et"                 | "et"
+  misread   | "uilla"              | "villa"
+  omitted   | "non"                | ""
+  added     | ""                   | "sic"
+  supplied  | "<ex>quod</ex>"      | ""
+  deleted   | "<del>deo</del>"     | "deo"
+  lost      | "<gap n=\"9\"/> xii" | "ecclesie vii"
+}
+
+test "no mixture of choices runs two words together, or loses one that both have" (
+  page: List<(Words, Bool, Bool)>,
+  picks: [Bool; 7],
+) {
+  var a = "", b = ""
+  for (words, a_breaks, b_breaks) in page {
+    if not words.a.is_empty() {
+      a.add(words.a + if a_breaks { "\n" } else { " " })
+    }
+
+    if not words.b.is_empty() {
+      b.add(words.b + if b_breaks { "\n" } else { " " })
+    }
+  }
+
+  text = written_with(a, b, line => if picks[line.size % 7] { "A" } else { "B" })
+  expect text.words().all(word => a.words().has(word) or b.words().has(word))
+  if page.all(((words, _, _)) => words is :agreed | :misread | :deleted) {
+    expect text.words().count() == page.size
+  }
+}

@@ -1,6 +1,6 @@
 #!/usr/bin/env python3
 # Compares two readings of a book of 200,000 words, in which the disagreements were planted, and
-# checks that the built program finds just those.
+# checks that the built program finds just those. Then it settles every one of them.
 import os
 import random
 import subprocess
@@ -54,3 +54,20 @@ assert found == expected, (found, expected)
 assert run("recover", "both", "A") == Path("a").read_bytes()
 assert run("recover", "both", "B") == Path("b").read_bytes()
 ElementTree.fromstring(f"<text>{Path('both').read_text()}</text>")
+
+# Each planted disagreement is one place. The sheet is filled in from its last line to its first.
+lines = [line[1:] for line in reversed(run("disputes", "a", "b").decode().splitlines())]
+places = [line for line in lines if line[1].isdigit()]
+assert len(places) == sum(expected.values()), len(places)
+
+
+def settled(sheet):
+    Path("sheet").write_text("".join(sheet))
+    printed = run("settle", "a", "b", "sheet", "--out", "agreed").decode()
+    assert printed == f"Places settled: {len(places)} of {len(places)}\n", printed[:200]
+    return Path("agreed").read_bytes()
+
+
+assert settled(f"B{line}\n" for line in lines) == Path("b").read_bytes()
+agreed = settled(["A layout\n"] + [f"={line}\nNOSTRA\n" for line in places])
+assert agreed.count(b"NOSTRA") == len(places) and b"<app" not in agreed
