@@ -129,6 +129,24 @@ fn read_choices(file: cli.File, printed: Sheet) -> Choices {
 }
 
 fn settle(file_a: cli.File, file_b: cli.File, sheet_file: cli.File, options: Settle) {
+  // Nothing is printed or saved unless the whole sheet was accepted.
+  claim before print(_) { read_choices(sheet_file, _) returned _ }
+  claim before save(_, _) { read_choices(sheet_file, _) returned _ }
+
+  // What's saved has been read back, which it can't be unless its tags nest.
+  claim before save(text, _) {
+    combined.gives_back(text, :a, _) returned true
+      and combined.gives_back(text, :b, _) returned true
+  }
+
+  // It's saved only where --out says, and never over one of the three files that were read.
+  claim before save(_, out) { options.out == out }
+  claim before save(_, out) {
+    io.is_same_file(out.path(), file_a.path()) returned false
+      and io.is_same_file(out.path(), file_b.path()) returned false
+      and io.is_same_file(out.path(), sheet_file.path()) returned false
+  }
+
   printed = Sheet(collation(file_a, file_b))
   choices = read_choices(sheet_file, printed)
   if options.out is some(out) {

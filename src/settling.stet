@@ -14,8 +14,16 @@ pub data Choices {
   places: Map<Size, Choice> = Map(),
 }
 
-// The scholar who has been chosen for every difference in a place. A line break is one too.
+// Whether one scholar has been chosen for every difference in a place. A line break is one too.
+spec fn Choices.names_throughout(self, place: Place, scholar: Scholar) -> Bool {
+  not place.findings.is_empty()
+    and (every finding in place.findings { @habits.get(finding) == scholar })
+    and (not place.breaks_differ or @layout == scholar)
+}
+
 fn Choices.by_habit(self, place: Place) -> Scholar? {
+  claim every scholar: Scholar { (result == scholar) == @names_throughout(place, scholar) }
+
   scholar = try @habits.get(try place.findings.first())
   if place.breaks_differ and @layout != scholar { return none }
 
@@ -51,8 +59,41 @@ fn settled_section(section: Section, choice: Choice?, layout: Scholar?) -> Stret
   }
 }
 
+spec fn gives(result: Stretch, section: Section, scholar: Scholar) -> Bool {
+  reading = if scholar is :a { section.stretch.a } else { section.stretch.b }
+  result.a == reading and result.b == reading and result.kinds.is_empty()
+}
+
+// What may become of a section. Nothing is decided there that wasn't decided for it.
+spec fn is_as_chosen(
+  result: Stretch,
+  section: Section,
+  at: Int,
+  choices: Choices,
+  layouts_differ: Bool,
+) -> Bool {
+  place = section.place else return match choices.layout {
+    _ if not layouts_differ => gives(result, section, :a)
+    some(scholar) => gives(result, section, scholar)
+    none => result == section.stretch
+  }
+
+  match choices.places.get(at) {
+    some(:scholar(scholar)) => gives(result, section, scholar)
+    some(:own(_)) => result.kinds.is_empty()
+    none if choices.names_throughout(place, :a) => gives(result, section, :a)
+    none if choices.names_throughout(place, :b) => gives(result, section, :b)
+    none => result == section.stretch
+  }
+}
+
 // One stretch for each section. The scholars have the same tokens wherever they've chosen.
 pub fn settled(sections: [Section], choices: Choices) -> List<Stretch> {
+  claim result.size == sections.size
+  claim every at, section in sections {
+    is_as_chosen(result[at], section, at, choices, places.layouts_differ(sections))
+  }
+
   // A sheet without a line for the layout leaves none of it open.
   layout: Scholar? = if places.layouts_differ(sections) { choices.layout } else { :a }
   var stretches = List<Stretch>()
