@@ -229,9 +229,13 @@ pub fn parse(text: Str) -> List<Token> {
 
 // Reads part of a transcription, which finds the tags `before` open and has to leave those `after`.
 pub fn parse_between(text: Str, before: [Tag], after: [Tag]) -> List<Token> {
+  claim if succeeds { still_open(before, as_pieces(result)) == after }
+
   var input = scan.new(text), tokens = List<Token>()
   var nesting = Nesting { open: before.map(tag => (tag, 0)) }
   while not input.is_at_end() {
+    invariant still_open(before, as_pieces(tokens)) == nesting.tags()
+
     offset = input.offset()
     token = read_token(edit input)
     nesting.follow(token, input, offset)

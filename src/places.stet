@@ -2,10 +2,11 @@
 // between.
 import ./classify { Finding }
 import ./collate { Verdict }
+import ./combined { Scholar, as_pieces, still_open }
 import ./layers { Layers }
 import ./markup { Tag, Token }
 import ./merge
-import ./weave { Stretch }
+import ./weave { Stretch, written }
 
 // A spot that holds a disagreement, less the layout in it. `first` is its first verdict with
 // findings.
@@ -14,6 +15,25 @@ pub data Place { first: Verdict, findings: List<Finding>, breaks_differ: Bool }
 // Both scholars have the tags `before` open at its start, and `after` at its end, so either reading
 // can stand there whatever is chosen elsewhere. If it's no place, they differ at most in layout.
 pub data Section { stretch: Stretch, before: List<Tag>, after: List<Tag>, place: Place? }
+
+pub spec fn Section.admits(self, reading: [Token]) -> Bool {
+  still_open(@before, as_pieces(reading)) == @after
+}
+
+// The tags that are open after some sections, or none if one doesn't follow on from the last.
+pub spec fn open_after(all: [Section]) -> [Tag]? {
+  last = all.last() else return some([])
+  follows_on = open_after(all[..all.size - 1]) == last.before
+  if follows_on and last.admits(last.stretch.a) and last.admits(last.stretch.b) {
+    last.after
+  } else {
+    none
+  }
+}
+
+pub spec fn held(all: [Section], scholar: Scholar) -> [Token] {
+  all.flat_map(each => if scholar is :a { each.stretch.a } else { each.stretch.b })
+}
 
 data Comparison { stretches: [Stretch], verdicts: [Verdict] }
 
@@ -77,6 +97,10 @@ fn Comparison.place(self, start: Size, end: Size) -> Place? {
 }
 
 fn Comparison.section(self, start: Size, end: Size, before: [Tag], after: [Tag]) -> Section {
+  claim result.stretch.a == written(@stretches[start..end], :a)
+  claim result.stretch.b == written(@stretches[start..end], :b)
+  claim result.before == before and result.after == after
+
   var stretch = Stretch {}
   for each in @stretches[start..end] {
     stretch.a.extend(each.a)
@@ -88,9 +112,28 @@ fn Comparison.section(self, start: Size, end: Size, before: [Tag], after: [Tag])
 }
 
 fn Comparison.sections(self) -> List<Section> {
+  claim held(result, :a) == written(@stretches, :a)
+  claim held(result, :b) == written(@stretches, :b)
+  claim if markup.nests(written(@stretches, :a)) and markup.nests(written(@stretches, :b)) {
+    open_after(result) is some([])
+  }
+
   var found = List<Section>(), start = 0
   var open = List<Tag>(), open_a = List<Tag>(), open_b = List<Tag>()
   for at, stretch in @stretches {
+    invariant 0 <= start <= at and open_after(found) == open
+    invariant held(found, :a) == written(@stretches[..start], :a)
+    invariant held(found, :b) == written(@stretches[..start], :b)
+    invariant still_open(open, as_pieces(written(@stretches[start..at], :a))) == open_a
+    invariant still_open(open, as_pieces(written(@stretches[start..at], :b))) == open_b
+    invariant still_open([], as_pieces(written(@stretches[..at], :a))) == open_a
+    invariant still_open([], as_pieces(written(@stretches[..at], :b))) == open_b
+
+    proof weave.tokens_open_in_turn(open, written(@stretches[start..at], :a), stretch.a)
+    proof weave.tokens_open_in_turn(open, written(@stretches[start..at], :b), stretch.b)
+    proof weave.tokens_open_in_turn([], written(@stretches[..at], :a), stretch.a)
+    proof weave.tokens_open_in_turn([], written(@stretches[..at], :b), stretch.b)
+
     next_a = weave.tags_after(open_a, stretch.a) else panic("A's tags were checked on reading")
     next_b = weave.tags_after(open_b, stretch.b) else panic("B's tags were checked on reading")
     if open_a == open_b and next_a == next_b and @parts_places(at) {
@@ -108,8 +151,11 @@ fn Comparison.sections(self) -> List<Section> {
   found
 }
 
-// The sections hold every token of both transcriptions, in order.
 pub fn sections(a: Layers, b: Layers, verdicts: [Verdict]) -> List<Section> {
+  // The sections hold every token of both transcriptions, and part only where their tags agree.
+  claim held(result, :a) == a.tokens and held(result, :b) == b.tokens
+  claim if markup.nests(a.tokens) and markup.nests(b.tokens) { open_after(result) is some([]) }
+
   stretches = merge.stretches_of(a, b, verdicts)
   Comparison { stretches, verdicts }.sections()
 }

@@ -41,7 +41,7 @@ proof fn opens_in_turn(open: [Tag], first: [Piece], second: [Piece]) {
   }
 }
 
-proof fn tokens_open_in_turn(open: [Tag], first: [Token], second: [Token]) {
+pub proof fn tokens_open_in_turn(open: [Tag], first: [Token], second: [Token]) {
   claim if still_open(open, as_pieces(first)) is some(between) {
     still_open(open, as_pieces(first + second)) == still_open(between, as_pieces(second))
   }
