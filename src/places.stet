@@ -162,6 +162,10 @@ pub fn sections(a: Layers, b: Layers, verdicts: [Verdict]) -> List<Section> {
 
 // Whether the scholars' layouts differ outside the places.
 pub fn layouts_differ(all: [Section]) -> Bool {
+  claim result == any each in all {
+    each.place is none and markup.typed(each.stretch.a) != markup.typed(each.stretch.b)
+  }
+
   all.any(
     each => each.place is none and markup.spell(each.stretch.a) != markup.spell(each.stretch.b)
   )
@@ -170,11 +174,18 @@ pub fn layouts_differ(all: [Section]) -> Bool {
 // A reading's words and tags, and the white space on either side of them.
 pub data Parted { lead: [Token], words: [Token], trail: [Token] }
 
+pub spec fn has_no_tag(tokens: [Token]) -> Bool {
+  every token in tokens { token is :space(_) | :letters(_) }
+}
+
 fn is_blank(token: Token) -> Bool {
   token is :space(_) or (token is :letters(text) and layers.without_layout_marks(text).is_empty())
 }
 
 pub fn parted(reading: [Token]) -> Parted {
+  claim result.lead + result.words + result.trail == reading
+  claim has_no_tag(result.lead) and has_no_tag(result.trail)
+
   start = reading.find_where(token => not is_blank(token)) else reading.size
   end = (reading.find_last_where(token => not is_blank(token)) else (start - 1)) + 1
   Parted { lead: reading[..start], words: reading[start..end], trail: reading[end..] }

@@ -1,9 +1,11 @@
 // Makes the scholars' choices in their two texts.
 import ./classify { Finding }
-import ./combined { Scholar }
-import ./markup { Token }
-import ./places { Place, Section }
-import ./weave { Stretch }
+import ./combined { Scholar, as_pieces, still_open }
+import ./markup { Tag, Token }
+import ./places { Place, Section, has_no_tag, held, open_after }
+import ./weave { Stretch, written }
+
+part proofs/settling
 
 pub type Choice = scholar(Scholar) | own(List<Token>)
 
@@ -12,6 +14,13 @@ pub data Choices {
   layout: Scholar? = none,
   habits: Map<Finding, Scholar> = Map(),
   places: Map<Size, Choice> = Map(),
+}
+
+// Whether each reading of the scholars' own leaves the right tags open at its place.
+pub spec fn Choices.fit(self, sections: [Section]) -> Bool {
+  every at, section in sections {
+    if @places.get(at) is some(:own(own)) { section.admits(own) }
+  }
 }
 
 // Whether one scholar has been chosen for every difference in a place. A line break is one too.
@@ -46,11 +55,24 @@ fn chosen(stretch: Stretch, scholar: Scholar?) -> Stretch {
 
 // Puts `own` in place of a reading's words. If it has none, the other's say how they're parted.
 fn reworded(reading: [Token], other: [Token], own: [Token]) -> List<Token> {
+  claim every open: [Tag] {
+    still_open(open, as_pieces(result)) == still_open(open, as_pieces(own))
+  }
+
   around = places.parted(if places.parted(reading).words.is_empty() { other } else { reading })
-  around.lead + places.parted(own).words + around.trail
+  inner = places.parted(own)
+  proof edges_open_nothing(inner.lead, inner.words, inner.trail)
+  proof edges_open_nothing(around.lead, inner.words, around.trail)
+  around.lead + inner.words + around.trail
 }
 
 fn settled_section(section: Section, choice: Choice?, layout: Scholar?) -> Stretch {
+  claim if section.admits(section.stretch.a)
+      and section.admits(section.stretch.b)
+      and (if choice is some(:own(own)) { section.admits(own) }) {
+    section.admits(result.a) and section.admits(result.b)
+  }
+
   Stretch { a, b, .. } = section.stretch
   match choice {
     some(:scholar(scholar)) => chosen(section.stretch, scholar)
@@ -94,12 +116,25 @@ pub fn settled(sections: [Section], choices: Choices) -> List<Stretch> {
     is_as_chosen(result[at], section, at, choices, places.layouts_differ(sections))
   }
 
+  // Whatever is chosen, each scholar's tags still nest.
+  claim if open_after(sections) is some([]) and choices.fit(sections) {
+    markup.nests(written(result, :a)) and markup.nests(written(result, :b))
+  }
+
   // A sheet without a line for the layout leaves none of it open.
   layout: Scholar? = if places.layouts_differ(sections) { choices.layout } else { :a }
   var stretches = List<Stretch>()
   for at, section in sections {
+    invariant if choices.fit(sections) and open_after(sections[..at]) is some(open) {
+      still_open([], as_pieces(written(stretches, :a))) == open
+        and still_open([], as_pieces(written(stretches, :b))) == open
+    }
+
     choice = if section.place is some(place) { choices.for_place(at, place) } else { none }
-    stretches.push(settled_section(section, choice, layout))
+    next = settled_section(section, choice, layout)
+    proof weave.tokens_open_in_turn([], written(stretches, :a), next.a)
+    proof weave.tokens_open_in_turn([], written(stretches, :b), next.b)
+    stretches.push(next)
   }
 
   stretches
@@ -111,3 +146,20 @@ pub fn text_of(stretches: [Stretch], scholar: Scholar) -> Text {
 }
 
 pub fn transcription(stretches: [Stretch]) -> Text { combined.write(weave.parts_of(stretches)) }
+
+// Choosing one scholar for every place, and for the layout if there's any to choose, leaves both
+// with that scholar's bytes.
+pub proof fn one_scholar_throughout(sections: [Section], choices: Choices, scholar: Scholar) {
+  require every at, section in sections {
+    if section.place is not none { choices.places.get(at) == :scholar(scholar) }
+  }
+
+  claim if places.layouts_differ(sections) returns differ
+      and (choices.layout == scholar or not differ)
+      and settled(sections, choices) returns stretches {
+    markup.typed(written(stretches, :a)) == markup.typed(held(sections, scholar))
+      and markup.typed(written(stretches, :b)) == markup.typed(held(sections, scholar))
+  } by {
+    same_bytes_in_turn(settled(sections, choices), sections, scholar)
+  }
+}

@@ -5,7 +5,7 @@ import ./collate { Collation, Disagreement, Verdict }
 import ./combined { Scholar }
 import ./habits
 import ./markup { Token }
-import ./places { Section }
+import ./places { Section, held, open_after }
 import ./report
 import ./settling { Choices }
 import ./weave
@@ -39,6 +39,11 @@ fn place_lines(found: Collation, disagreements: [Disagreement], sections: [Secti
 }
 
 pub fn Sheet.new(found: Collation) -> Sheet {
+  claim held(result.sections, :a) == found.a.tokens and held(result.sections, :b) == found.b.tokens
+  claim if markup.nests(found.a.tokens) and markup.nests(found.b.tokens) {
+    open_after(result.sections) is some([])
+  }
+
   sections = places.sections(found.a, found.b, found.verdicts)
   disagreements = collate.disagreements(found.verdicts)
   var lines = List<Line>()
@@ -100,10 +105,14 @@ fn choose(edit choices: Choices, topic: Topic, scholar: Scholar) {
 
 // Reads a sheet whose lines end in LF. It fails at the first line that has to be refused.
 pub fn Sheet.choices(self, marked: Str) -> Choices {
+  claim if succeeds { result.fit(@sections) }
+
   printed = @lines.group_by(line => line.text)
   var input = scan.new(marked), choices = Choices {}, marks = Map<Text, List<Text>>()
   _ = input.eat("\u{feff}")
   while not input.is_at_end() {
+    invariant choices.fit(@sections)
+
     start = input.offset()
     line = read_line(edit input)
     if line.is_blank() or line.starts_with("#") { continue }
@@ -145,4 +154,16 @@ pub fn Sheet.progress(self, choices: Choices) -> Text {
 
   all = @lines.count(line => line.is_place())
   "Places settled: {all - open.count(line => line.is_place())} of {all}\n" + unmarked(open)
+}
+
+// If the scholars' own tags nest, so do the combined ones, whatever sheet is accepted.
+pub proof fn any_sheet_nests(found: Collation, marked: Str) {
+  require markup.nests(found.a.tokens) and markup.nests(found.b.tokens)
+
+  claim if Sheet(found) returns sheet
+      and sheet.choices(marked) returns choices
+      and settling.settled(sheet.sections, choices) returns stretches
+      and weave.parts_of(stretches) returns parts {
+    combined.nests_properly(parts)
+  }
 }

@@ -34,7 +34,7 @@ proof fn interruptions_cancel(earlier: [Token], before: [Tag], tokens: [Token], 
   continuing_undoes_closing(earlier + tokens, after)
 }
 
-proof fn opens_in_turn(open: [Tag], first: [Piece], second: [Piece]) {
+pub proof fn opens_in_turn(open: [Tag], first: [Piece], second: [Piece]) {
   claim match still_open(open, first) {
     some(between) => still_open(open, first + second) == still_open(between, second)
     none => still_open(open, first + second) is none
