@@ -16,7 +16,6 @@ proof fn edges_open_nothing(lead: [Token], words: [Token], trail: [Token]) {
     opens_nothing(open, lead)
     weave.tokens_open_in_turn(open, lead, words)
     weave.opens_in_turn(open, as_pieces(lead + words), as_pieces(trail))
-    if still_open(open, as_pieces(words)) is some(after) { opens_nothing(after, trail) }
   }
 }
 
