@@ -82,7 +82,9 @@ fn read_own_reading(
 ) -> List<Token> {
   start = input.offset()
   line = read_line(edit input)
-  if input.offset() == start or printed.has(line.cut(' ').1 else "") {
+  (mark, text) = line.cut(' ')
+  is_sheet_line = (mark is "?" | "A" | "B" | "=") and printed.has(text else "")
+  if input.offset() == start or is_sheet_line {
     fail input.error_at(marked_at, "the mark = needs your own reading on the next line")
   }
 

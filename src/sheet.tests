@@ -77,6 +77,7 @@ test "our own reading has to be on the next line, and not blank" {
   expect refusal("xii", "vii", "= {first_place}\n{each("", " \t", "\u{a0}\u{200b}")}\nxi")
     == "2: a reading can't be blank"
   expect refusal("xii", "vii", "= {first_place}\n{each("#i", "A priori", "? quid")}") is none
+  expect refusal("xii\nx", "vii x", "= {first_place}\nthe layout") is none
 }
 
 // Why this reading is refused at the last place of two texts.
