@@ -39,6 +39,14 @@ expect_text err 'would overwrite'
 expect_exit 2 "$PROGRAM" compare link b --out a
 expect_text err 'would overwrite'
 
+expect_exit 0 "$PROGRAM" disputes a b
+sed 's/^?/B/' out > sheet
+expect_exit 0 "$PROGRAM" settle a b sheet --out agreed
+cmp b agreed
+ln -s sheet sheet_link
+expect_exit 2 "$PROGRAM" settle a b sheet --out sheet_link
+expect_text err 'would overwrite the sheet'
+
 expect_exit 2 "$PROGRAM" layers missing
 expect_text err 'no such file or folder'
 
