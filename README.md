@@ -1,14 +1,16 @@
 # Two Readings of a Manuscript
 
-`readings` aligns two scholars' transcriptions of the same pages. It classifies each disagreement, lists the habits that repeatedly divide the pair, and writes a combined transcription from which either text can be recovered exactly.
+`readings` aligns two scholars' transcriptions of the same pages. It classifies each disagreement, lists the habits that repeatedly divide the pair, and writes a combined transcription from which either text can be recovered exactly. The scholars can then settle their disputes on a sheet, and have the agreed text written.
 
     stet release -o out/readings
 
     out/readings compare example/anna.txt example/bruno.txt --out combined.txt
     out/readings recover combined.txt A | cmp - example/anna.txt
     out/readings layers example/anna.txt
+    out/readings disputes example/anna.txt example/bruno.txt > sheet.txt
+    out/readings settle example/anna.txt example/bruno.txt sheet.txt --out agreed.txt
 
-`compare` calls the first scholar A and the second B, and prints a summary, the habits and every disagreement. `layers` shows what's visible on the page apart from what the editor supplied. The exit code is 0 whether or not the scholars agree, 1 for malformed tags, 2 for a wrong argument or an unreadable file, and 3 if the output couldn't be written.
+`compare` calls the first scholar A and the second B, and prints a summary, the habits and every disagreement. `layers` shows what's visible on the page apart from what the editor supplied. The exit code is 0 whether or not the scholars agree, 1 for malformed tags or a refused sheet, 2 for a wrong argument or an unreadable file, and 3 if the output couldn't be written.
 
     HABITS
     2 times, letters: A reads "u", B reads "v"
@@ -66,15 +68,40 @@ A spot usually holds whole words. Where over 40 letters pass with no space in ei
 
 A spot of type `layout` is no disagreement. It keeps a difference in line breaks or in how the same thing was typed, so that recovery is exact. A tag that would cross a spot's edge is closed there and reopened, as in `<del continued="yes">`, and `recover` joins it up again.
 
+## Settling disputes
+`disputes` prints a sheet with a line for the layout, for each habit and for each place. A place is a spot that holds a disagreement. White space that both scholars have there, between entries and with the same tags open, is layout, and parts two places. Change a `?` to make a choice:
+
+    A layout
+    B habit letters: A reads "u", B reads "v"
+    ? 1 letters, lines 1/1: Nouerint / Noverint
+    A 2 letters, lines 2/2: et concessi / (nothing)
+    = 3 letters, lines 2/2: xii / vii
+    <gap n="1"/>ii
+
+| Line | Mark | What it decides |
+|-|-|-|
+| a place | `A`, `B` | That scholar's whole reading stands there, with its line breaks. |
+| a place | `=` | The next line replaces what's quoted. It can't be blank, and has to leave the same tags open. |
+| a habit | `A`, `B` | A place with no choice takes that scholar's reading, if every difference in it is a habit that's marked for them. If a line is broken differently inside it, `layout` has to be marked for them too. |
+| `layout` | `A`, `B` | That scholar's layout stands everywhere outside the places. |
+
+Lines may be left out or reordered. Blank ones, and those that begin with `#`, are skipped. `settle` prints how many places are settled, and the lines for the layout and the places that are still open. Its `--out` keeps those in spots, and with nothing open it's an ordinary transcription.
+
+The whole sheet is refused for a line that `disputes` wouldn't print for these two texts, any other mark, a second choice for a line, or a bad reading. So an edit to a text may need a new sheet. A line holds only what it shows, so an edit in the abridged middle of a long reading may go unnoticed.
+
 ## How sure it is
 **Proved,** for every run that finishes:
 - Reading a transcription keeps every byte, and accepts it only if its tags nest.
 - Whatever the alignment, and wherever a spot begins or ends, combining and then recovering gives each scholar exactly their bytes. The combined tags nest, and none crosses the edge of a reading. This proof stops at the combined transcription in memory, before it's written as text.
 - If two transcriptions have the same visible letters and gaps throughout, neither is reported for `letters` or damage, however they're expanded. That covers the alignment and the list of disagreements. Telling the visible letters from the supplied ones is only tested.
 - If they differ elsewhere, the same holds for any words that are paired and have the same visible letters, or are spelled out alike. Pairing them and listing what's found are then only tested.
-- No file is written but the one that `--out` names, and only once it's been found to be neither transcription.
+- A place with no choice stays as it was, unless one scholar is chosen for every difference that was found in it, and so does a layout that's left open. Where a scholar is chosen, both get just that reading. Finding the places and their differences, reading the marks, and the wording of an own reading are only tested.
+- Choosing one scholar for every place and for the layout leaves both with that scholar's bytes. That they're then written with no spot is only tested.
+- Whatever sheet is accepted, the tags of the settled transcription nest. This proof too stops before it's written as text.
+- `settle` prints and saves nothing unless it has accepted the whole sheet.
+- No file is written but the one that `--out` names, and only once it's been found to be neither transcription, nor the sheet.
 
-**Checked on every run:** before the combined file is saved, its text is read back as `recover` would read it. It has to nest, and to give back the bytes that were read from both files. It's proved that no text is sent to be saved without passing this check. That the file then holds just that text is only tested.
+**Checked on every run:** before the combined file is saved, its text is read back as `recover` would read it. It has to nest, and to give back the bytes that were read from both files, or after `settle`, each scholar's text with the choices in it. It's proved that no text is sent to be saved without being read back, and for `compare`, that it's checked against those very bytes. That the file then holds just that text is only tested.
 
 **Only tested:**
 - Gaps are compatible with just the readings that fit. A slow model of the rules above judges generated texts and true copies of a line. It allows either answer only where a passage that's mostly the same disagrees with the gaps, and planted passages test those cases.
@@ -86,6 +113,7 @@ A spot of type `layout` is no disagreement. It keeps a difference in line breaks
 - A run of omitted words is one disagreement, and the words around it are paired with themselves.
 - Each word whose letters, expansions or corrections differ is reported, and line breaks, invisible marks and the typing of accents make no disagreement.
 - The same letters get a `spacing` just if they're divided differently, and words that are divided alike get none for how they're expanded. Beside a misreading, a `spacing` may be only one way to account for the difference, as in `terre ide` against `terres de`.
+- The sheet's lines and its refusals are right. With no choice, `settle` writes what `compare` does, and no mixture of choices runs two words together.
 - The other classifications, the habits and the printed report are right, and `--out` never leaves half a file.
 
-One test plants 20,000 differences in a book of 200,000 words, which takes about 3 seconds to compare. Unrelated or wholly repetitive texts are some 20 times slower, and unrelated ones with many gaps or expansions up to five times slower again.
+One test plants 20,000 differences in a book of 200,000 words, which takes about 3 seconds to compare, and as long to settle with a choice for every place. Unrelated or wholly repetitive texts are some 20 times slower, and unrelated ones with many gaps or expansions up to five times slower again.
