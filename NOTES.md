@@ -1,8 +1,7 @@
 # Notes
 
 ## Open questions
-1. **Is layout inside a place a difference that keeps a habit from settling it?** A line break is, since the habit would add or drop it unasked. So `ui | lla / villa` stays open when u/v is marked B, unless `layout` is marked B too. The rest of how a reading is typed, such as its accents or a tag that's reopened on a new line, goes with that reading.
-2. **Should a line break that only one of us has beside a place be layout?** The ticket makes white space layout only where we both have some. So in a text without spaces, such a break belongs to the place, and goes with the reading that's chosen, though the sheet doesn't quote it.
+1. **Is `Saint-`, with `Denis` on the next line, a disagreement with `Saint-Denis`?** The ticket makes the first hyphen layout and the second a letter, but the two texts differ only in a line break, so rule 5 comes first. Where you have a hyphen as a letter at the same place in the word, mine at the line's end is a letter too, and we agree.
 
 ## Rules that must always hold
 1. I get my transcription back from the combined one, byte for byte.
@@ -18,10 +17,15 @@
 11. Choosing one of us on every line of the sheet gives that scholar's text, byte for byte.
 12. Whatever we choose, the tags of what's written nest properly.
 13. A sheet is refused whole if it has a line that `disputes` wouldn't print for these two texts, apart from its mark.
+14. A word that I carry over a line with a hyphen, and that you write whole, is no disagreement if we read the same letters.
+15. The hyphen hides no other difference in that word.
 
 ## Other rules
 - A letter is a character with its accents, however they were typed, and even if a tag comes between them. A correction of an accent counts for its whole letter.
-- Case counts, and punctuation, hyphens and abbreviation signs are letters too. Direction marks, soft hyphens and zero-width spaces aren't.
+- Case counts, and punctuation, abbreviation signs and hyphens that carry no word over are letters too. Direction marks, soft hyphens and zero-width spaces aren't.
+- A word that's carried over a line by a hyphen is compared as if it were written whole, even if we both break it there. So it's one place, on the line where it begins, and its break doesn't end a stretch without spaces.
+- A gap or an expansion is part of a word on either side of that hyphen, which may itself be inside `<ex>`. Only `-` carries a word over, and a dash of several hyphens stands alone.
+- Opening tags may also come between that hyphen and the line's end, as rule 5 asks. It makes no difference which tags the hyphen is in.
 - A line may end in LF, CR, CR LF, or Unicode's next-line, line or paragraph separator.
 - `&amp;` and `&gt;` are one letter each, and any other `&` stands for itself.
 - A fitting length is exactly the number or range of letters that the gap states. Spaces and the supplied letters of a written word don't count.
@@ -38,7 +42,7 @@
 - Deleted or added text that only one scholar records is a disagreement about the correction, and not the letters.
 - It makes no difference whether `<del>` is inside `<add>` or around it, or whether a correction takes in a word's supplied letters, unless the whole word is supplied.
 - A spacing is a space that only one of us has, beside a letter that we both read. A space beside a supplied letter is compared only if we supply the same letters in the same places.
-- A line break may fall inside a word, so it agrees with both a space and no space.
+- A line break with no such hyphen may fall inside a word, so it agrees with both a space and no space.
 - Words that we spell out alike are paired one by one, however much of each we see written, or together if one `<ex>` holds several. Where two neighbouring words are both misread, a letter of one may be taken for part of the other, and an expansion there may then miss its letters.
 - A word counts once for each kind of disagreement in it. A run of omitted words counts once, and so does a correction over several words. Moved text is two omissions.
 - Where over 40 letters pass with no space in either text and no line break that we both have, each run of adjoining letters in dispute is a place of its own, with its own quotation, lines and spot. The 40 are visible letters, of whichever of us has more. Shorter stretches are one place, like a word.
@@ -49,8 +53,9 @@
 - `--out` replaces an existing file, unless it's one of the two transcriptions or the sheet. Without it, nothing is written.
 - White space that we both have, with the same tags open, is layout wherever it isn't inside an entry of the report. So it also parts a place from its neighbours when the place ends in a word that differs only in its tags.
 - A correction over several words is one entry. If it has several spots, each is a place, and each shows that entry's lines.
-- Omitted words take one of their spaces with them, as in their spot. A place is quoted without the white space at its edges.
-- A habit doesn't settle a place in which we break a line differently, unless `layout` is marked for the same scholar. Breaks don't count in or beside omitted words, in a reading that faces a gap, or at either end of a file.
+- Omitted words take one of their spaces with them, as in their spot. A place is quoted without the white space at its edges, or a hyphen there that carries a word over.
+- A line break that would keep a habit from settling a place doesn't count in or beside omitted words, in a reading that faces a gap, or at either end of a file. One that only one of us hyphenates is a different break.
+- The rest of how a reading is typed, such as its accents or a tag that's reopened on a new line, goes with that reading.
 - If two habits are printed alike, as when they're abridged, they count only if both lines are there with the same mark.
 - A sheet's lines may end as a transcription's do. A `?` is no choice, so it may repeat a line that has one. The same choice twice is refused.
 - Our own reading is the very next line, even if that begins with `#`, without the white space at its ends. A `|` in it is a letter. A line of the sheet is refused there, since the reading must have been forgotten.

@@ -85,6 +85,8 @@ A spot of type `layout` is no disagreement. It keeps a difference in line breaks
 | a habit | `A`, `B` | A place with no choice takes that scholar's reading, if every difference in it is a habit that's marked for them. If a line is broken differently inside it, `layout` has to be marked for them too. |
 | `layout` | `A`, `B` | That scholar's layout stands everywhere outside the places. |
 
+A line break inside a place is a difference like any other, so the habit u/v doesn't settle `ui | lla / villa` unless `layout` agrees with it. A break that only one scholar has beside a place, as in a text without spaces, isn't layout. It goes with that scholar's reading, though the sheet doesn't quote it.
+
 Lines may be left out or reordered. Blank ones, and those that begin with `#`, are skipped. `settle` prints how many places are settled, and the lines for the layout and the places that are still open. Its `--out` keeps those in spots, and with nothing open it's an ordinary transcription.
 
 The whole sheet is refused for a line that `disputes` wouldn't print for these two texts, any other mark, a second choice for a line, or a bad reading. So an edit to a text may need a new sheet. A line holds only what it shows, so an edit in the abridged middle of a long reading may go unnoticed.
