@@ -1,6 +1,7 @@
 // Compares two whole transcriptions, and lists their disagreements.
 import ./align
 import ./classify { Finding, Kind, is_misreading_or_damage }
+import ./hyphens
 import ./layers { Layers }
 import ./passages { Reading }
 import ./unspaced
@@ -33,12 +34,14 @@ spec fn finds_no_misreading(all: [Verdict]) -> Bool {
 }
 
 // The verdicts cover every word of both transcriptions, in order. Those are as they were given,
-// except that long stretches without spaces are divided into several words.
+// except that a word that a hyphen carries over is joined up, and long stretches without spaces are
+// divided into several words.
 pub data Collation { a: Layers, b: Layers, verdicts: List<Verdict> }
 
-pub fn collation(take text_a: Layers, take text_b: Layers) -> Collation {
-  claim if layers.same_page(text_a, text_b) { finds_no_misreading(result.verdicts) }
+pub fn collation(take typed_a: Layers, take typed_b: Layers) -> Collation {
+  claim if layers.same_page(typed_a, typed_b) { finds_no_misreading(result.verdicts) }
 
+  (text_a, text_b) = (hyphens.whole(typed_a), hyphens.whole(typed_b))
   columns = align.columns(text_a, text_b)
   division = unspaced.division(text_a, text_b, columns)
   a = text_a.divided_at(division.a)

@@ -55,6 +55,7 @@ type Separator {
   layers: Layers = Layers {},
   correction: Correction = Correction {},
   is_supplying: Bool = false,
+  is_carrying: Bool = false,  // A hyphen has been passed, and the rest of its word is yet to come.
   since_visible: Break = :line,
   since_letter: Break = :line,
   line: Int = 1,
@@ -72,6 +73,11 @@ fn is_layout_mark(c: Char) -> Bool {
 
 pub fn without_layout_marks(text: Str) -> Text {
   if text.is_ascii() { text } else { unicode.split_where(text, is_layout_mark).join("") }
+}
+
+// Whether a token has a letter or a gap, and so is part of a word.
+pub fn has_signs(token: Token) -> Bool {
+  token is :gap(_, _) or (token is :letters(text) and not without_layout_marks(text).is_empty())
 }
 
 // The characters that some typed letters stand for.
@@ -135,6 +141,8 @@ fn Separator.mark_supplied_word(edit self) {
 fn Separator.add_space(edit self, text: Str) {
   line_breaks = markup.count_line_breaks(text)
   @line += line_breaks
+  if @is_carrying { return }
+
   if line_breaks > 0 {
     @since_visible = :line
     @since_letter = :line
@@ -155,6 +163,7 @@ fn Separator.add_space(edit self, text: Str) {
 }
 
 fn Separator.add_token(edit self, take token: Token) {
+  if @is_carrying and has_signs(token) { @is_carrying = false }
   match token {
     :letters(text) if @is_supplying => for letter in take letters_of(characters_of(text)) {
       @add_supplied(letter)
@@ -164,6 +173,7 @@ fn Separator.add_token(edit self, take token: Token) {
       @add_visible(:lost(gap, place))
     }
     :space(text) => @add_space(text)
+    :hyphen(_) => @is_carrying = true
     :open(:ex) => @is_supplying = true
     :close(:ex) => @is_supplying = false
     :open(:del) => @correction.deletions += 1
@@ -175,15 +185,22 @@ fn Separator.add_token(edit self, take token: Token) {
   @layers.tokens.push(token)
 }
 
+pub fn of_tokens(take tokens: List<Token>) -> Layers {
+  claim result.tokens == old tokens
+
+  var separator = Separator {}
+  for token in take tokens { separator.add_token(token) }
+  separator.add_space("\n")  // The last line ends like any other.
+  separator.layers
+}
+
+// Every hyphen is a letter here, as it is on the page.
 pub fn separate(text: Str) -> Layers {
   // Reading a transcription keeps every byte.
   claim if succeeds { markup.typed(result.tokens) == text.bytes }
   claim if succeeds { markup.nests(result.tokens) }
 
-  var separator = Separator {}
-  for token in take markup.parse(text) { separator.add_token(token) }
-  separator.add_space("\n")  // The last line ends like any other.
-  separator.layers
+  of_tokens(markup.parse(text))
 }
 
 fn Position.count(self) -> Size { @visible + @supplied }

@@ -12,13 +12,19 @@ pub type GapLength = Int where 1 <= it <= longest_gap
 // How many letters are unreadable. `most` is none if the scholar couldn't tell.
 pub data Gap { least: GapLength, most: GapLength? }
 
-pub type Token = letters(Text) | space(Text) | gap(Gap, spelling: Text) | open(Tag) | close(Tag)
+pub type Token =
+  | letters(Text)
+  | space(Text)
+  | hyphen(Text)  // It carries a word over to the next line. It's first read as one of the letters.
+  | gap(Gap, spelling: Text)
+  | open(Tag)
+  | close(Tag)
 
 pub fn Token.spelling(self) -> Text {
   claim result.bytes == bytes_of(self)
 
   match self {
-    :letters(text) | :space(text) | :gap(_, text) => text
+    :letters(text) | :space(text) | :hyphen(text) | :gap(_, text) => text
     :open(tag) => "<{tag.name}>"
     :close(tag) => "</{tag.name}>"
   }
@@ -29,7 +35,7 @@ pub spec fn typed(tokens: [Token]) -> [u8] { tokens.flat_map(token => bytes_of(t
 
 pub spec fn bytes_of(token: Token) -> [u8] {
   match token {
-    :letters(text) | :space(text) | :gap(_, text) => text.bytes
+    :letters(text) | :space(text) | :hyphen(text) | :gap(_, text) => text.bytes
     :open(:ex) => "<ex>".bytes
     :open(:del) => "<del>".bytes
     :open(:add) => "<add>".bytes
@@ -135,7 +141,7 @@ pub fn Nesting.follow(edit self, token: Token, input: Scanner, offset: Size) {
 
   innermost = @open.last().map(((tag, _)) => tag)
   match token {
-    :letters(_) | :space(_) => {}
+    :letters(_) | :space(_) | :hyphen(_) => {}
     :close(tag) => {
       expected = innermost else fail input.error_at(offset, "</{tag.name}> closes nothing")
       if tag != expected {
@@ -178,7 +184,7 @@ fn split_letters(text: Str, offsets: [Offset]) -> List<Token> {
 }
 
 proof fn letters_open_nothing(earlier: [Token], pieces: [Token]) {
-  require every piece in pieces { piece is :letters(_) }
+  require every piece in pieces { piece is :letters(_) | :hyphen(_) }
 
   claim still_open([], as_pieces(earlier + pieces)) == still_open([], as_pieces(earlier))
 }
@@ -197,6 +203,36 @@ pub fn split(tokens: [Token], offsets: [Offset]) -> List<Token> {
       start = offsets.partition_point(each => each.token < at)
       pieces =
         split_letters(text, offsets[start..offsets.partition_point(each => each.token <= at)])
+      proof letters_open_nothing(found, pieces)
+      found.append(pieces)
+    } else {
+      found.push(token)
+    }
+  }
+
+  found
+}
+
+fn split_off_hyphen(text: Str) -> List<Token> {
+  claim typed(result) == text.bytes
+  claim every piece in result { piece is :letters(_) | :hyphen(_) }
+
+  at = text.find_last('-') else panic("a line's end was found by its hyphen")
+  if at == 0 { [:hyphen(text)] } else { [:letters(text[..at]), :hyphen(text[at..])] }
+}
+
+// Makes a token of the hyphen that ends each of the tokens of letters with these indexes.
+pub fn with_hyphens(tokens: [Token], indexes: Set<Size>) -> List<Token> {
+  claim typed(result) == typed(tokens)
+  claim nests(result) == nests(tokens)
+
+  var found = List<Token>()
+  for at, token in tokens {
+    invariant typed(found) == typed(tokens[..at])
+    invariant still_open([], as_pieces(found)) == still_open([], as_pieces(tokens[..at]))
+
+    if token is :letters(text) and indexes.has(at) {
+      pieces = split_off_hyphen(text)
       proof letters_open_nothing(found, pieces)
       found.append(pieces)
     } else {

@@ -54,11 +54,13 @@ pub fn of_layers(text: Layers) -> Text {
   [section("VISIBLE ON THE PAGE", page), section("SUPPLIED BY THE EDITOR", editorial)].join("\n")
 }
 
-// Words that are missing are placed on the line of the word before them.
+// Words that are missing are placed on the line of the word before them, or the last that a hyphen
+// carries it over to.
 pub fn line_of(text: Layers, span: Span) -> Int {
   if not span.is_empty() { return text.words[span.start].line }
 
-  if span.start == 0 { 1 } else { text.words[span.start - 1].line }
+  last = text.words.get(span.start - 1) else return 1
+  last.line + text.tokens[last.start.token..last.end.token].count(token => token is :hyphen(_))
 }
 
 fn quote_words(text: Layers, span: Span) -> Text {
