@@ -417,7 +417,11 @@ pub fn columns_from(start: Point, a: [Slot], b: [Slot], piece_size: Size) -> Lis
 }
 
 // Aligns letters whether they're visible or supplied. The points count both kinds.
-pub fn spelled_columns(a: [Spelled], b: [Spelled], piece_size: Size) -> List<Column> {
+pub fn spelled_columns(
+  a: [Spelled],
+  b: [Spelled],
+  piece_size: Size = default_piece_size,
+) -> List<Column> {
   var ids = Map<Sign, Int>(), spellings = Map<List<Int>, Int>()
   slots_a = spelled_slots(a, edit ids, edit spellings)
   slots_b = spelled_slots(b, edit ids, edit spellings)

@@ -41,7 +41,7 @@ pub data Collation { a: Layers, b: Layers, verdicts: List<Verdict> }
 pub fn collation(take typed_a: Layers, take typed_b: Layers) -> Collation {
   claim if layers.same_page(typed_a, typed_b) { finds_no_misreading(result.verdicts) }
 
-  (text_a, text_b) = (hyphens.whole(typed_a), hyphens.whole(typed_b))
+  (text_a, text_b) = hyphens.joined(typed_a, typed_b)
   columns = align.columns(text_a, text_b)
   division = unspaced.division(text_a, text_b, columns)
   a = text_a.divided_at(division.a)

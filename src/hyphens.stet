@@ -1,6 +1,7 @@
 // A hyphen at a line's end shows that its word goes on. This joins such words up, so that they're
 // compared as if they had been written whole.
-import ./layers { Layers }
+import ./align { Column }
+import ./layers { Layers, Position, Spelled }
 import ./markup { Token }
 
 // Whether the last letter of these tokens follows part of a word. A dash may be several hyphens.
@@ -19,27 +20,134 @@ fn goes_on_next_line(tokens: [Token]) -> Bool {
 }
 
 // The indexes of the tokens that end in a hyphen which carries a word over.
-fn line_ends(tokens: [Token]) -> Set<Size> {
-  var found = Set<Size>()
+fn line_ends(tokens: [Token]) -> List<Size> {
+  var found = List<Size>()
   for at, token in tokens {
     if token is :letters(text)
         and text.has('-')
         and layers.without_layout_marks(text).ends_with("-")
         and goes_on_next_line(tokens[at + 1..])
         and ends_word(tokens[..=at]) {
-      found.add(at)
+      found.push(at)
     }
   }
 
   found
 }
 
-fn joined_at(take text: Layers, ends: Set<Size>) -> Layers {
-  if ends.is_empty() { text } else { layers.of_tokens(markup.with_hyphens(text.tokens, ends)) }
+fn joined_at(text: Layers, ends: [Size]) -> Layers {
+  if ends.is_empty() { return text }
+
+  layers.of_tokens(markup.with_hyphens(text.tokens, Set.of(ends)))
 }
 
-// A transcription with every word joined up that's carried over.
-pub fn whole(take text: Layers) -> Layers {
-  ends = line_ends(text.tokens)
-  joined_at(text, ends)
+// A hyphen's site is the number of letters before it that are lined up with the other scholar's.
+data Hyphen { site: Size, is_supplied: Bool }
+
+// One scholar's hyphens that are letters, and those that carry a word over.
+data Hyphens { letters: List<Hyphen>, carries: List<Hyphen> }
+
+// A text as it's spelled out, with its hyphens set aside.
+data Spelling { text: read Layers, hyphens: List<Spelled> = [], rest: List<Spelled> = [] }
+
+fn spelling_of(text: Layers) -> Spelling {
+  var found = Spelling { text }
+  for each in take text.spelled_between(
+    Position { visible: 0, supplied: 0 },
+    text.end().position(),
+  ) {
+    if each.sign == :letter("-") {
+      found.hyphens.push(each)
+    } else {
+      found.rest.push(Spelled { ..each, is_optional: each.is_supplied })
+    }
+  }
+
+  found
+}
+
+// `paired` has the indexes of the letters that are lined up with the other scholar's.
+fn Spelling.located(self, paired: [Size]) -> Hyphens {
+  starts = paired.map(index => @rest[index].start.count())
+  Hyphens {
+    letters: @hyphens.map(each => Hyphen {
+      site: starts.partition_point(start => start < each.start.count()),
+      is_supplied: each.is_supplied,
+    }),
+    carries: @text.carries.map(each => Hyphen {
+      site: starts.partition_point(start => start < each.at.count()),
+      is_supplied: each.is_supplied,
+    }),
+  }
+}
+
+fn located(text_a: Layers, text_b: Layers) -> (Hyphens, Hyphens) {
+  (a, b) = (spelling_of(text_a), spelling_of(text_b))
+  paired = align.spelled_columns(a.rest, b.rest).filter(column => column.step is :both)
+  (a.located(paired.map(column => column.start.a)), b.located(paired.map(column => column.start.b)))
+}
+
+// How many hyphens one scholar has at a site.
+data Tally { written: Int = 0, supplied: Int = 0, carried: Int = 0 }
+
+fn Tally.add_letter(edit self, hyphen: Hyphen) {
+  if hyphen.is_supplied { @supplied += 1 } else { @written += 1 }
+}
+
+fn Tally.total(self) -> Int { @written + @supplied + @carried }
+
+// What's written on the page isn't made a letter for the sake of one that's only supplied.
+fn Tally.letters_for(self, carry: Hyphen) -> Int {
+  if carry.is_supplied { @written + @supplied } else { @written }
+}
+
+fn Hyphens.tallies(self) -> Map<Size, Tally> {
+  var found = Map<Size, Tally>()
+  for each in @letters { found.get_or_insert(each.site, Tally {}).add_letter(each) }
+  for each in @carries { found.get_or_insert(each.site, Tally {}).carried += 1 }
+  found
+}
+
+// Leaves out those of one scholar's line `ends` where the other has a hyphen as a letter, and it's
+// one more than they have, or both typed equally many.
+fn uncontested(ends: [Size], own: Hyphens, other: Hyphens) -> List<Size> {
+  var found = List<Size>(), own_tallies = own.tallies()
+  other_tallies = other.tallies()
+  for i, carry in own.carries {
+    edit mine = own_tallies.get(carry.site) else panic("every hyphen was tallied")
+    yours = other_tallies.get(carry.site) else Tally {}
+    letters = yours.letters_for(carry)
+    if letters > mine.letters_for(carry) or (letters > 0 and yours.total() == mine.total()) {
+      mine.carried -= 1
+      mine.add_letter(carry)
+    } else {
+      found.push(ends[i])
+    }
+  }
+
+  found
+}
+
+fn may_contest(own: Layers, other: Layers) -> Bool {
+  not own.carries.is_empty()
+    and (other.visible.any(each => each.sign == :letter("-"))
+      or other.supplied.any(each => each.letter == "-"))
+}
+
+// Joins up the words that each scholar carries over. But where the other has a hyphen as a letter,
+// as in Saint-Denis, the two only break their lines differently, so it's a letter for both.
+pub fn joined(take typed_a: Layers, take typed_b: Layers) -> (Layers, Layers) {
+  (ends_a, ends_b) = (line_ends(typed_a.tokens), line_ends(typed_b.tokens))
+  if ends_a.is_empty() and ends_b.is_empty() { return (typed_a, typed_b) }
+
+  (whole_a, whole_b) = (joined_at(typed_a, ends_a), joined_at(typed_b, ends_b))
+  if not may_contest(whole_a, whole_b) and not may_contest(whole_b, whole_a) {
+    return (whole_a, whole_b)
+  }
+
+  (of_a, of_b) = located(whole_a, whole_b)
+  (
+    joined_at(typed_a, uncontested(ends_a, of_a, of_b)),
+    joined_at(typed_b, uncontested(ends_b, of_b, of_a)),
+  )
 }

@@ -102,3 +102,56 @@ test "against the whole words there's only layout, and both texts come back" (pa
   expect both.count("<app ") == both.count(`<app type="layout">`)
   expect combined.recover(both, :a) == a and combined.recover(both, :b) == unbroken(a)
 }
+
+test "a hyphen that you have as a letter is no disagreement at the end of my line" {
+  other = each("Saint-Denis", "Saint- Denis", "Saint\n-Denis", "Saint-\n\nDenis")
+  expect listed("de Saint-\nDenis con-\ncessi xii", "de {other} concessi vii") == "letters xii/vii"
+  expect listed("a-\nb-c", "a-b-\nc") == ""
+  expect listed("<del>a-</del>\n-b", "<del>a-</del>-\nb") == ""
+  expect listed("d(omi-\nn)s", "d(omi-n)s") == ""
+  expect said("Saint-\nDenis", "Seint-Denys") == `reads "a", reads "e"; reads "i", reads "y"`
+  expect said("Saint-\nDenis", `<gap n="5"/>-Denis`) == "reads letters, leaves a gap"
+}
+
+test "your hyphen elsewhere in the word, or one that I have too, leaves mine as layout" {
+  expect listed("Saint-De-\nnis", "Saint-Denis") == ""
+  expect listed(each("Saint-\n-Denis", "Saint--\nDenis"), "Saint-Denis") == ""
+  expect said("con-\ncessi", "conc-essi") == `reads nothing, reads "-"`
+}
+
+test "expansions beside or around a hyphen make no misreading of it" {
+  (a, b) = each(
+    ("a(b)-\nb", "a-b"),
+    ("p(x)-\n(y)s", "p(z)-(w)s"),
+    ("p(re-)\nsens", "pre-sens"),
+    ("a-\nb", "a(x-y)b"),
+  )
+  expect listed("{a} et xii", "{b} et vii") == "abbreviation {a}/{b}; letters xii/vii"
+  expect said("con-\ncessi", "con-(x)\ncessi") == `supplies nothing, supplies "x"`
+}
+
+table Keystroke | text: Str {
+  a             | "a"
+  b             | "b"
+  hyphen        | "-"
+  expansion     | "(a)"
+  compound      | "(a-|b)"
+  supplied      | "(-)"
+  gap           | `<gap n="2"/>`
+  deleted       | "<del>b-</del>"
+  space         | " "
+}
+
+// Breaks the line after this key, and at its | if it has one.
+fn Keystroke.typed(self, breaks: Bool) -> Text {
+  line_break = if breaks { "\n" } else { "" }
+  @text.replace("|", line_break) + line_break
+}
+
+test "wherever the hyphens are, no way of breaking the lines is a disagreement" (
+  page: List<(Keystroke, Bool, Bool)>,
+) {
+  a = page.map(((key, breaks, _)) => key.typed(breaks)).join("")
+  b = page.map(((key, _, breaks)) => key.typed(breaks)).join("")
+  expect listed(a, b) == ""
+}

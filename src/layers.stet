@@ -40,11 +40,16 @@ pub data Place { token: Size, visible: Size, supplied: Size }
 // A word includes the tags that touch it. A very long one may be divided into several.
 pub data Word { start: Place, end: Place, line: Int }
 
+// Where a hyphen carries a word over to the next line. It's neither a visible nor a supplied
+// letter.
+pub data Carry { at: Position, is_supplied: Bool }
+
 pub data Layers {
   tokens: List<Token> = [],
   visible: List<Visible> = [],
   supplied: List<Supplied> = [],
   words: List<Word> = [],
+  carries: List<Carry> = [],
 }
 
 pub fn Layers.end(self) -> Place {
@@ -173,7 +178,10 @@ fn Separator.add_token(edit self, take token: Token) {
       @add_visible(:lost(gap, place))
     }
     :space(text) => @add_space(text)
-    :hyphen(_) => @is_carrying = true
+    :hyphen(_) => {
+      @layers.carries.push(Carry { at: @layers.end().position(), is_supplied: @is_supplying })
+      @is_carrying = true
+    }
     :open(:ex) => @is_supplying = true
     :close(:ex) => @is_supplying = false
     :open(:del) => @correction.deletions += 1
@@ -203,7 +211,7 @@ pub fn separate(text: Str) -> Layers {
   of_tokens(markup.parse(text))
 }
 
-fn Position.count(self) -> Size { @visible + @supplied }
+pub fn Position.count(self) -> Size { @visible + @supplied }
 
 // Splits written letters as finely as they may be cut. An expansion is never cut.
 fn letter_by_letter(token: Token, is_supplied: Bool) -> List<Token> {
