@@ -151,3 +151,11 @@ pub fn joined(take typed_a: Layers, take typed_b: Layers) -> (Layers, Layers) {
     joined_at(typed_b, uncontested(ends_b, of_b, of_a)),
   )
 }
+
+// Whether two readings are both carried over, and at the same places.
+pub fn carry_alike(a: [Token], b: [Token]) -> Bool {
+  if not [a, b].all(reading => reading.any(token => token is :hyphen(_))) { return false }
+
+  (of_a, of_b) = located(layers.of_tokens(a), layers.of_tokens(b))
+  of_a.carries.map(each => each.site) == of_b.carries.map(each => each.site)
+}

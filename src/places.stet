@@ -3,6 +3,7 @@
 import ./classify { Finding }
 import ./collate { Verdict }
 import ./combined { Scholar, as_pieces, still_open }
+import ./hyphens
 import ./layers { Layers }
 import ./markup { Tag, Token }
 import ./merge
@@ -60,14 +61,23 @@ fn Comparison.parts_places(self, at: Size) -> Bool {
   verdict is none and has_space(a) and has_space(b) and not @is_inside_entry(at)
 }
 
+fn ends_line(token: Token) -> Bool {
+  token is :hyphen(_) or (token is :space(text) and markup.count_line_breaks(text) > 0)
+}
+
 // Whether a line ends anywhere from the first token that differs to the last.
-fn has_unshared_break(stretch: Stretch) -> Bool {
-  var a = stretch.a[..], b = stretch.b[..]
+fn has_unshared_break(tokens_a: [Token], tokens_b: [Token]) -> Bool {
+  var a = tokens_a, b = tokens_b
   while not a.is_empty() and a.first() == b.first() { (a, b) = (a[1..], b[1..]) }
   while not a.is_empty() and a.last() == b.last() { (a, b) = (a[..a.size - 1], b[..b.size - 1]) }
-  [a, b].any(
-    tokens => tokens.any(token => token is :space(text) and markup.count_line_breaks(text) > 0)
-  )
+  a.any(ends_line) or b.any(ends_line)
+}
+
+// The parts of a reading that its hyphens leave, without their tags.
+fn between_hyphens(reading: [Token]) -> List<List<Token>> {
+  reading
+    .split_where(token => token is :hyphen(_))
+    .map(tokens => tokens.filter(token => token is not :open(_) | :close(_)))
 }
 
 // Whether the scholars break a line differently, where both read the page. Words that one omits
@@ -83,7 +93,12 @@ fn Comparison.breaks_differ(self, at: Size) -> Bool {
     if last.b.is_empty() and stretch.b.is_empty() { return false }
   }
 
-  has_unshared_break(stretch)
+  if not hyphens.carry_alike(stretch.a, stretch.b) {
+    return has_unshared_break(stretch.a, stretch.b)
+  }
+
+  (a, b) = (between_hyphens(stretch.a), between_hyphens(stretch.b))
+  any i in 0..a.size { has_unshared_break(a[i], b[i]) }
 }
 
 fn Comparison.place(self, start: Size, end: Size) -> Place? {

@@ -74,6 +74,13 @@ test "a habit adds or drops no line break, unless the layout names the same scho
   (a, b) = each(
     ("ui\nta", "vita"),
     ("ui\nta", "vit\na"),
+    ("ui-\nta", "vita"),
+    ("ui-\nta", "vi\nta"),
+    ("ui\nta", "vi-\nta"),
+    ("ui-\nta", "vit-\na"),
+    ("ui-\r\nta", "vi-\nta"),
+    ("ui-\nt\nas", "vi-\nta\ns"),
+    ("u<ex>er</ex>-\nba", "v-\n<ex>er</ex>ba"),
     ("<del>uox\nx</del>", "<del>vox</del> <del>x</del>"),
   )
   (one, other) = ("uia\nuilla {a}", "via villa {b}")
@@ -84,6 +91,9 @@ test "a habit adds or drops no line break, unless the layout names the same scho
 test "a break that both have, or that only one can see, doesn't hold up a habit" {
   (a, b) = each(
     ("ui\nta x uia", "vi\nta x via"),
+    ("ui-\nua x uia", "vi-\nva x via"),
+    ("pre-\ndicte x pre", "prae-\ndictae x prae"),
+    ("<del>ui-</del>\n<del>ua</del> x uia", "<del>vi-\nva</del> x via"),
     ("u<ex>e\nr</ex>ba x uia", "v<ex>e\nr</ex>ba x via"),
     ("<del>uita\nuia</del>", "<del>vita</del>\n<del>via</del>"),
     ("\nuita x uia\n", "vita x via"),
@@ -92,6 +102,10 @@ test "a break that both have, or that only one can see, doesn't hold up a habit"
   )
   expect by_habits(a, b) == b
   expect by_habits(b, a) == a
+}
+
+test "a habit moves no hyphen, even if as many letters come before it" {
+  expect by_habits("prae-\ndicte x prae", "pred-\nicte x pre") == "prae-\ndicte x pre"
 }
 
 test "habits that are printed alike count only if both have the same mark" {
