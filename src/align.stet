@@ -416,6 +416,32 @@ pub fn columns_from(start: Point, a: [Slot], b: [Slot], piece_size: Size) -> Lis
   found
 }
 
+fn Point.shift(self) -> Int { @a - @b }
+
+// Gaps of unknown length cover each other so cheaply that many in a row may slip out of step, just
+// to line up their spaces. This puts the same signs back in step.
+fn straightened(columns: [Column], a: [Slot], b: [Slot]) -> List<Column> {
+  var done = Alignment {}, departures = Map<Int, Point>()
+  for column in columns {
+    done.follow([column.step])
+    if column.step is :both { continue }
+
+    departures[column.start.shift()] = column.start
+    start = departures.get(done.end.shift()) else continue
+    end = done.end
+    at = done.columns.partition_point(each => each.start.a + each.start.b < start.a + start.b)
+    if done.columns[at].start == start
+        and same_signs(a[start.a..end.a], b[start.b..end.b])
+        and a[start.a..end.a].any(slot => slot.loss == :unbounded) {
+      done.columns.truncate(at)
+      done.end = start
+      done.follow(List.filled(end.a - start.a, Step.both))
+    }
+  }
+
+  done.columns
+}
+
 // Aligns letters whether they're visible or supplied. The points count both kinds.
 pub fn spelled_columns(
   a: [Spelled],
@@ -462,7 +488,7 @@ pub fn columns(
     piece_size,
   }
 
-  cheapest = columns_from(Point { a: 0, b: 0 }, a, b, piece_size)
+  cheapest = straightened(columns_from(Point { a: 0, b: 0 }, a, b, piece_size), a, b)
 
   // A supplied word is matched with a written one before it fills a gap, unless filling the gap
   // explains everything there.

@@ -71,6 +71,11 @@ test "however one page is expanded, no letter is misread" (
   expect kinds_when_aligned(a, b) == kinds(a, b)
 }
 
+test "a long row of equal gaps stays in step, however it's spaced" {
+  (a, b) = ("<gap/> <ex>ab</ex> <gap/><ex>a</ex>", "<gap/><ex>a</ex><gap/> <ex>ab</ex> ")
+  expect kinds_when_aligned(a.repeat(30), b.repeat(30)).all(kind => kind is :abbreviation)
+}
+
 test "a gap anywhere in a line is compatible just if its length fits" {
   line = "amara et ara"
   start = each(0..line.size)
