@@ -482,6 +482,8 @@ pub fn columns(
   var a = slots(text_a, edit ids, edit spellings), b = slots(text_b, edit ids, edit spellings)
   unspaced.mark(edit a, text_a, text_b)
   unspaced.mark(edit b, text_b, text_a)
+  unspaced.mark_carried(edit a, text_a, edit spellings)
+  unspaced.mark_carried(edit b, text_b, edit spellings)
   texts = Texts {
     a: Side { text: text_a, slots: a },
     b: Side { text: text_b, slots: b },

@@ -21,9 +21,11 @@ test "no change to a sign, a correction or an expansion goes unreported" (
   other: Stroke,
   after: List<Stroke>,
 ) {
-  a = layers.separate(transcribe(before + copy one.first_items(2) + after))
-  b = layers.separate(transcribe(before + [other] + after))
-  if not disagreements(collation(a, b).verdicts).is_empty() { return }
+  Collation { a, b, verdicts } = collation(
+    layers.separate(transcribe(before + copy one.first_items(2) + after)),
+    layers.separate(transcribe(before + [other] + after)),
+  )
+  if not disagreements(verdicts).is_empty() { return }
 
   expect a.visible.map(each => (each.sign, each.correction))
     == b.visible.map(each => (each.sign, each.correction))

@@ -41,7 +41,7 @@ fn joined_at(text: Layers, ends: [Size]) -> Layers {
   layers.of_tokens(markup.with_hyphens(text.tokens, Set.of(ends)))
 }
 
-// A hyphen's site is the number of letters before it that are lined up with the other scholar's.
+// A hyphen's site is the number of letters before it that are paired with the other scholar's.
 data Hyphen { site: Size, is_supplied: Bool }
 
 // One scholar's hyphens that are letters, and those that carry a word over.
@@ -56,17 +56,13 @@ fn spelling_of(text: Layers) -> Spelling {
     Position { visible: 0, supplied: 0 },
     text.end().position(),
   ) {
-    if each.sign == :letter("-") {
-      found.hyphens.push(each)
-    } else {
-      found.rest.push(Spelled { ..each, is_optional: each.is_supplied })
-    }
+    if each.sign == :letter("-") { found.hyphens.push(each) } else { found.rest.push(each) }
   }
 
   found
 }
 
-// `paired` has the indexes of the letters that are lined up with the other scholar's.
+// `paired` has the indexes of the letters that are paired.
 fn Spelling.located(self, paired: [Size]) -> Hyphens {
   starts = paired.map(index => @rest[index].start.count())
   Hyphens {
@@ -81,9 +77,17 @@ fn Spelling.located(self, paired: [Size]) -> Hyphens {
   }
 }
 
-fn located(text_a: Layers, text_b: Layers) -> (Hyphens, Hyphens) {
+// Two letters that face each other are paired if `may_pair` holds of them.
+fn located(
+  text_a: Layers,
+  text_b: Layers,
+  may_pair: fn(Spelled, Spelled) -> Bool,
+) -> (Hyphens, Hyphens) {
   (a, b) = (spelling_of(text_a), spelling_of(text_b))
-  paired = align.spelled_columns(a.rest, b.rest).filter(column => column.step is :both)
+  paired = align.spelled_columns(a.rest, b.rest).filter(column => {
+    column.step is :both and may_pair(a.rest[column.start.a], b.rest[column.start.b])
+  })
+
   (a.located(paired.map(column => column.start.a)), b.located(paired.map(column => column.start.b)))
 }
 
@@ -145,7 +149,8 @@ pub fn joined(take typed_a: Layers, take typed_b: Layers) -> (Layers, Layers) {
     return (whole_a, whole_b)
   }
 
-  (of_a, of_b) = located(whole_a, whole_b)
+  // A supplied letter may face a written one by chance, so it's no guide to where a hyphen is.
+  (of_a, of_b) = located(whole_a, whole_b, (a, b) => a.is_supplied == b.is_supplied)
   (
     joined_at(typed_a, uncontested(ends_a, of_a, of_b)),
     joined_at(typed_b, uncontested(ends_b, of_b, of_a)),
@@ -156,6 +161,6 @@ pub fn joined(take typed_a: Layers, take typed_b: Layers) -> (Layers, Layers) {
 pub fn carry_alike(a: [Token], b: [Token]) -> Bool {
   if not [a, b].all(reading => reading.any(token => token is :hyphen(_))) { return false }
 
-  (of_a, of_b) = located(layers.of_tokens(a), layers.of_tokens(b))
+  (of_a, of_b) = located(layers.of_tokens(a), layers.of_tokens(b), (_, _) => true)
   of_a.carries.map(each => each.site) == of_b.carries.map(each => each.site)
 }

@@ -89,7 +89,11 @@ fn unbroken(text: Str) -> Text {
 }
 
 test "just the same is reported as if each word had been written whole" (parts: Parts) {
-  (a, b) = texts_of(parts)
+  // Beside a gap, over 40 letters without a space are judged a line at a time.
+  has_gap = parts.any(
+    ((own, other, _, _)) => [own, other else own].any(each => each is :gap | :unknown_gap)
+  )
+  (a, b) = texts_of(if has_gap { copy parts.first_items(19) } else { parts })
   found =
     entries(a, b).map(each => shorthand.Entry { ..each, a: unbroken(each.a), b: unbroken(each.b) })
   expect found == entries(unbroken(a), unbroken(b))
@@ -109,6 +113,7 @@ test "a hyphen that you have as a letter is no disagreement at the end of my lin
   expect listed("a-\nb-c", "a-b-\nc") == ""
   expect listed("<del>a-</del>\n-b", "<del>a-</del>-\nb") == ""
   expect listed("d(omi-\nn)s", "d(omi-n)s") == ""
+  expect listed("#(a)-a\n(a)bu", "#(a)-\na(a)bv").starts_with("letters ")
   expect said("Saint-\nDenis", "Seint-Denys") == `reads "a", reads "e"; reads "i", reads "y"`
   expect said("Saint-\nDenis", `<gap n="5"/>-Denis`) == "reads letters, leaves a gap"
 }

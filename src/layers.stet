@@ -229,8 +229,13 @@ fn letter_by_letter(token: Token, is_supplied: Bool) -> List<Token> {
   pieces
 }
 
-// Where a piece of a word begins.
-data Seam { offset: Offset, position: Position, line: Int }
+// Where a piece of a word begins. If the word is carried over there, the `skipped` tokens before it
+// belong to neither piece.
+data Seam { offset: Offset, position: Position, line: Int, skipped: Size }
+
+fn count_trailing_layout(tokens: [Token]) -> Size {
+  tokens.size - 1 - (tokens.find_last_where(token => token is not :hyphen(_) | :space(_)) else -1)
+}
 
 // Reads a word again a letter at a time, to find where the `cuts` inside it were typed. Opening
 // tags go with the letter after them.
@@ -240,12 +245,14 @@ fn Layers.seams(self, word: Word, cuts: [Position]) -> List<Seam> {
     var bytes = 0
     for piece in take letter_by_letter(@tokens[at], separator.is_supplying) {
       size = piece.spelling().size
+      is_carried = separator.is_carrying
       separator.add_token(piece)
       passed = word.start.position().count() + separator.layers.end().position().count()
       if rest.first() is some(position) and position.count() < passed {
         opening = @tokens[..at].find_last_where(token => token is not :open(_)) else -1
         offset = Offset { token: if bytes > 0 { at } else { opening + 1 }, bytes }
-        found.push(Seam { offset, position, line: separator.line })
+        skipped = if is_carried { count_trailing_layout(@tokens[..offset.token]) } else { 0 }
+        found.push(Seam { offset, position, line: separator.line, skipped })
         rest = rest[rest.partition_point(each => each.count() < passed)..]
       }
 
@@ -273,7 +280,7 @@ pub fn Layers.divided_at(take self, cuts: [Position]) -> Layers {
       if seam.offset.bytes > 0 { splits.push(seam.offset) }
       Position { visible, supplied } = seam.position
       next = Place { token: seam.offset.token + splits.size, visible, supplied }
-      words.push(Word { start, end: next, line })
+      words.push(Word { start, end: Place { ..next, token: next.token - seam.skipped }, line })
       (start, line) = (next, seam.line)
     }
 

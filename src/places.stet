@@ -186,15 +186,17 @@ pub fn layouts_differ(all: [Section]) -> Bool {
   )
 }
 
-// A reading's words and tags, and the white space on either side of them.
+// A reading's words and tags, and the white space on either side of them, with any hyphen there
+// that carries a word over.
 pub data Parted { lead: [Token], words: [Token], trail: [Token] }
 
 pub spec fn has_no_tag(tokens: [Token]) -> Bool {
-  every token in tokens { token is :space(_) | :letters(_) }
+  every token in tokens { token is :space(_) | :hyphen(_) | :letters(_) }
 }
 
 fn is_blank(token: Token) -> Bool {
-  token is :space(_) or (token is :letters(text) and layers.without_layout_marks(text).is_empty())
+  token is :space(_) | :hyphen(_)
+    or (token is :letters(text) and layers.without_layout_marks(text).is_empty())
 }
 
 pub fn parted(reading: [Token]) -> Parted {

@@ -9,6 +9,8 @@ pub table Stroke | text: Str {
   ampersand      | "&"
   space          | " "
   line           | "\n"
+  hyphen         | "-"
+  carried        | "-\n"
   indented       | "\r\n  "
   expansion      | "<ex>a</ex>"
   broken         | "<ex>u\nm</ex>"

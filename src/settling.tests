@@ -233,3 +233,11 @@ test "no mixture of choices runs two words together, or loses one that both have
     expect text.words().count() == page.size
   }
 }
+
+test "a hyphen that only one scholar has beside a place goes with their line break" {
+  (before, after) = (ideographs(0, 41), ideographs(50, 41))
+  (a, b) = (before + each("-\nu", "u-\n") + after, "{before}v{after}")
+  expect sheet_of(a, b).unmarked().ends_with(": u / v\n")
+  expect written_with(a, b, _ => "A") == a and written_with(a, b, _ => "B") == b
+  expect with_own(a, b, "w") == a.replace("u", "w")
+}

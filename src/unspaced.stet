@@ -1,7 +1,7 @@
 // Without spaces, a word may be a whole book. This says where to divide such words, so that each
 // run of letters in dispute is a place of its own.
 import ./align { Column, Point, Slot }
-import ./layers { Break, Layers, Position, Sign }
+import ./layers { Break, Carry, Layers, Position, Sign }
 
 // A stretch with no more letters than this is one place, like any word.
 const longest_word = 40
@@ -63,9 +63,32 @@ pub fn mark(edit slots: [Slot], own: Layers, other: Layers) {
   }
 }
 
+// Text without spaces is judged a line at a time, so a line that's carried over is a lone one too.
+pub fn mark_carried(edit slots: [Slot], text: Layers, edit spellings: Map<Text, Int>) {
+  for i, Carry { at, .. } in text.carries {
+    edit slot = slots.get(at.visible) else continue
+    if not slot.is_unspaced or slot.seam is not :mid_word { continue }
+
+    word = text.words[text.words.partition_point(each => each.end.visible <= at.visible)]
+    var end = word.end.position()
+    if text.carries.get(i + 1) is some(next) and next.at.count() < end.count() { end = next.at }
+    line = text.spelled_between(at, end)
+    letters = line.filter_map(each => if each.sign is :letter(letter) { letter } else { none })
+    next_id = spellings.size
+    slot.spelling = spellings.get_or_insert(letters.join(""), next_id)
+    slot.seam = :lone_line
+  }
+}
+
 data Texts { a: read Layers, b: read Layers, columns: [Column] }
 
 fn break_at(text: Layers, at: Size) -> Break { text.visible.get(at)?.before else :line }
+
+// Whether a word goes on at a sign with no break of any kind.
+fn is_unbroken(text: Layers, at: Size) -> Bool {
+  next = text.carries.get(text.carries.partition_point(each => each.at.visible < at))
+  break_at(text, at) is :joined and next?.at.visible != at
+}
 
 fn is_letter(text: Layers, at: Int) -> Bool { text.visible.get(at)?.sign is some(:letter(_)) }
 
@@ -171,8 +194,8 @@ fn Division.cut(edit self, texts: Texts, column: Size, left: Beside, right: Besi
   supplied_a = texts.a.supplied[before_a.supplied..after_a.supplied]
   supplied_b = texts.b.supplied[before_b.supplied..after_b.supplied]
   is_plain = supplied_a.size + supplied_b.size == 0
-    and break_at(texts.a, at.a) is :joined
-    and break_at(texts.b, at.b) is :joined
+    and is_unbroken(texts.a, at.a)
+    and is_unbroken(texts.b, at.b)
   if texts.is_in_gap(at) or (is_plain and not left.is_disputed and not right.is_disputed) { return }
 
   differ = not layers.same_letters(supplied_a, supplied_b)

@@ -1,5 +1,6 @@
 import ./collate
 import ./combined
+import ./hyphens
 import ./layers
 import ./merge
 import ./report
@@ -36,7 +37,15 @@ table Spot    | a: Str           | b: Str | kind: Str {
 }
 
 // Who begins a new line in the agreed letters before a spot.
-type LineBreak = nobody | a | b
+table LineBreak  | a: Str | b: Str {
+  nobody         | ""     | ""
+  in_a           | "\n"   | ""
+  in_b           | ""     | "\n"
+  hyphen_in_a    | "-\n"  | ""
+  hyphen_in_b    | ""     | "-\n"
+  hyphen_in_both | "-\n"  | "- \n"
+  hyphen_or_not  | "-\n"  | "\n"
+}
 
 type Page = List<(Spot, Bool, LineBreak)> where it.size <= 12
 
@@ -47,8 +56,8 @@ test "without spaces, each run in dispute has its own entry, lines and spot, how
   for i, (spot, is_swapped, line_break) in page {
     (in_a, in_b) = if is_swapped { (spot.b, spot.a) } else { (spot.a, spot.b) }
     (first, second) = (letters(100 + 10 * i, 3), letters(105 + 10 * i, 3))
-    a.add("{first}{if line_break is :a { "\n" } else { "" }}{second}")
-    b.add("{first}{if line_break is :b { "\n" } else { "" }}{second}")
+    a.add("{first}{line_break.a}{second}")
+    b.add("{first}{line_break.b}{second}")
     for (scholar, so_far, own) in [("A", a, in_a), ("B", b, in_b)] {
       quote = if own.is_empty() { "(nothing)" } else { in_full(own).replace("\n", " | ") }
       quotes.push("  {scholar}, line {so_far.count("\n") + 1}: {quote}")
@@ -83,7 +92,7 @@ test "wherever a long stretch is cut, both texts come back and no difference is 
   expect combined.recover(both, :b) == b
   if not printed.ends_with("DISAGREEMENTS\nNone.\n") { return }
 
-  (x, y) = (layers.separate(a), layers.separate(b))
+  (x, y) = hyphens.joined(layers.separate(a), layers.separate(b))
   expect x.visible.map(each => (each.sign, each.correction))
     == y.visible.map(each => (each.sign, each.correction))
   expect x.supplied.map(each => (each.letter, each.at))
@@ -120,4 +129,11 @@ test "no way of breaking the lines of a long stretch is a disagreement" (
   b = kept.map(((stroke, _, breaks)) => stroke.text + if breaks { "\n" } else { "" }).join("")
   (before, after) = (letters(0, 41), letters(50, 41))
   expect listed("{before}{a}{after}u", "{before}{b}{after}v") == "letters u/v"
+}
+
+test "between two gaps, lines that end in hyphens are still judged one at a time" {
+  lines = List.filled_by(9, i => letters(10 * i, 10))
+  a = "#-\n{lines[3..].join("-\n")}".replace(ideograph(45), "u").replace("#", "<gap/>")
+  b = "{lines[..6].join("-\n")}-\n#".replace(ideograph(45), "v")
+  expect listed(a, b).contains("letters u/v")
 }
