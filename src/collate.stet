@@ -40,6 +40,9 @@ pub data Collation { a: Layers, b: Layers, verdicts: List<Verdict> }
 
 pub fn collation(take typed_a: Layers, take typed_b: Layers) -> Collation {
   claim if layers.same_page(typed_a, typed_b) { finds_no_misreading(result.verdicts) }
+  claim if layers.same_page(hyphens.whole(typed_a), hyphens.whole(typed_b)) {
+    finds_no_misreading(result.verdicts)
+  }
 
   (text_a, text_b) = hyphens.joined(typed_a, typed_b)
   columns = align.columns(text_a, text_b)
@@ -95,6 +98,17 @@ pub proof fn expansions_are_never_misreadings(a: Layers, b: Layers) {
   require a.visible.map(each => each.sign) == b.visible.map(each => each.sign)
 
   claim if collation(a, b) returns found and disagreements(found.verdicts) returns listed {
+    every each in listed { each.kind is :abbreviation | :correction | :spacing }
+  }
+}
+
+// Nor does carrying words over a line with a hyphen, if they then see the same letters and gaps.
+pub proof fn hyphens_are_never_misreadings(a: Layers, b: Layers) {
+  claim if hyphens.whole(a) returns whole_a
+      and hyphens.whole(b) returns whole_b
+      and whole_a.visible.map(each => each.sign) == whole_b.visible.map(each => each.sign)
+      and collation(a, b) returns found
+      and disagreements(found.verdicts) returns listed {
     every each in listed { each.kind is :abbreviation | :correction | :spacing }
   }
 }

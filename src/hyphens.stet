@@ -36,6 +36,8 @@ fn line_ends(tokens: [Token]) -> List<Size> {
 }
 
 fn joined_at(text: Layers, ends: [Size]) -> Layers {
+  claim is_same_typing(result, text)
+
   if ends.is_empty() { return text }
 
   layers.of_tokens(markup.with_hyphens(text.tokens, Set.of(ends)))
@@ -138,23 +140,42 @@ fn may_contest(own: Layers, other: Layers) -> Bool {
       or other.supplied.any(each => each.letter == "-"))
 }
 
+// Whether two texts have the same bytes and tags.
+spec fn is_same_typing(one: Layers, other: Layers) -> Bool {
+  markup.typed(one.tokens) == markup.typed(other.tokens)
+    and markup.nests(one.tokens) == markup.nests(other.tokens)
+}
+
+// A transcription with every word joined up that's carried over.
+pub fn whole(text: Layers) -> Layers { joined_at(text, line_ends(text.tokens)) }
+
 // Joins up the words that each scholar carries over. But where the other has a hyphen as a letter,
 // as in Saint-Denis, the two only break their lines differently, so it's a letter for both.
 pub fn joined(take typed_a: Layers, take typed_b: Layers) -> (Layers, Layers) {
+  claim is_same_typing(result.0, typed_a) and is_same_typing(result.1, typed_b)
+
+  // Two pages stay alike if they are so with the hyphens, or without them.
+  claim if layers.same_page(typed_a, typed_b) or layers.same_page(whole(typed_a), whole(typed_b)) {
+    layers.same_page(result.0, result.1)
+  }
+
   (ends_a, ends_b) = (line_ends(typed_a.tokens), line_ends(typed_b.tokens))
   if ends_a.is_empty() and ends_b.is_empty() { return (typed_a, typed_b) }
 
-  (whole_a, whole_b) = (joined_at(typed_a, ends_a), joined_at(typed_b, ends_b))
-  if not may_contest(whole_a, whole_b) and not may_contest(whole_b, whole_a) {
-    return (whole_a, whole_b)
+  (whole_a, whole_b) = (whole(typed_a), whole(typed_b))
+  alike_if_whole = layers.same_page(whole_a, whole_b)
+  alike_as_typed = layers.same_page(typed_a, typed_b)
+  if may_contest(whole_a, whole_b) or may_contest(whole_b, whole_a) {
+    // A supplied letter may face a written one by chance, so it's no guide to where a hyphen is.
+    (of_a, of_b) = located(whole_a, whole_b, (a, b) => a.is_supplied == b.is_supplied)
+    a = joined_at(typed_a, uncontested(ends_a, of_a, of_b))
+    b = joined_at(typed_b, uncontested(ends_b, of_b, of_a))
+
+    // Expansions can still mislead that, and they mustn't put the same signs out of step.
+    if layers.same_page(a, b) or not (alike_if_whole or alike_as_typed) { return (a, b) }
   }
 
-  // A supplied letter may face a written one by chance, so it's no guide to where a hyphen is.
-  (of_a, of_b) = located(whole_a, whole_b, (a, b) => a.is_supplied == b.is_supplied)
-  (
-    joined_at(typed_a, uncontested(ends_a, of_a, of_b)),
-    joined_at(typed_b, uncontested(ends_b, of_b, of_a)),
-  )
+  if alike_as_typed and not alike_if_whole { (typed_a, typed_b) } else { (whole_a, whole_b) }
 }
 
 // Whether two readings are both carried over, and at the same places.

@@ -1,6 +1,7 @@
 // Writes the combined transcription of a comparison.
 import ./collate { Span, Verdict }
 import ./combined { Part }
+import ./hyphens
 import ./layers { Layers, Position }
 import ./markup { Token }
 import ./weave { Stretch, written }
@@ -61,8 +62,8 @@ fn parts(a: Layers, b: Layers, verdicts: [Verdict]) -> List<Part> {
   weave.parts_of(stretches_of(a, b, verdicts))
 }
 
-// Whatever the verdicts, and wherever the words are divided, each scholar's bytes are recovered
-// from the parts, and their tags nest.
+// Whatever the verdicts, and wherever the words are joined or divided, each scholar's bytes are
+// recovered from the parts, and their tags nest.
 pub proof fn loses_nothing(
   text_a: Str,
   text_b: Str,
@@ -70,8 +71,9 @@ pub proof fn loses_nothing(
   cuts_b: [Position],
   verdicts: [Verdict],
 ) {
-  claim if layers.separate(text_a) returns whole_a
-      and layers.separate(text_b) returns whole_b
+  claim if layers.separate(text_a) returns typed_a
+      and layers.separate(text_b) returns typed_b
+      and hyphens.joined(typed_a, typed_b) returns (whole_a, whole_b)
       and whole_a.divided_at(cuts_a) returns a
       and whole_b.divided_at(cuts_b) returns b
       and parts(a, b, verdicts) returns woven {
