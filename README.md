@@ -29,6 +29,18 @@ It's UTF-8 text. Tags may cross lines, and have to nest. Write a literal `<` as 
 | `<del>…</del>`, `<add>…</add>` | The scribe deleted or added this. |
 | `<gap n="3"/>`, `<gap n="3-5"/>`, `<gap/>` | Three letters are unreadable, or three to five, or one or more. |
 
+## A hyphen at a line's end
+A `-` that follows part of a word and ends a line shows that the word goes on in the next line. Tags and spaces may come between it and the line's end. The word is compared as if it were written whole, and quoted as it was typed. So `con-`, with `cessi` on the next line, is:
+
+| Against | Reported as |
+|-|-|
+| `concessi`, whole or broken anywhere, with or without a hyphen | nothing, since it's layout |
+| `con cessi` | `spacing` |
+| `<gap n="8"/>` | `damage-compatible` |
+| `consessi` | `letters`, for the "c" and "s" alone |
+
+A hyphen inside a line is a letter, and so is one that stands alone or has no word on the next line. If the other scholar has such a hyphen at the same place, as in `Saint-Denis`, the one at the line's end is a letter too, and they agree. `layers` shows every hyphen as it was typed.
+
 ## Kinds of disagreement
 | Kind | The scholars |
 |-|-|
@@ -64,9 +76,9 @@ Agreed text appears once, and each disputed spot has both readings:
 
     de <app type="damage-compatible"><rdg wit="A"><gap n="5-7"/></rdg><rdg wit="B">Burton</rdg></app> dedi
 
-A spot usually holds whole words. Where over 40 letters pass with no space in either text and no line break in both, each run of letters in dispute has its own spot, and its own entry in the report.
+A spot usually holds whole words. Where over 40 letters pass with no space in either text and no line break in both, each run of letters in dispute has its own spot, and its own entry in the report. A break after a hyphen that carries a word over doesn't count there.
 
-A spot of type `layout` is no disagreement. It keeps a difference in line breaks or in how the same thing was typed, so that recovery is exact. A tag that would cross a spot's edge is closed there and reopened, as in `<del continued="yes">`, and `recover` joins it up again.
+A spot of type `layout` is no disagreement. It keeps a difference in line breaks and their hyphens, or in how the same thing was typed, so that recovery is exact. A tag that would cross a spot's edge is closed there and reopened, as in `<del continued="yes">`, and `recover` joins it up again.
 
 ## Settling disputes
 `disputes` prints a sheet with a line for the layout, for each habit and for each place. A place is a spot that holds a disagreement. White space that both scholars have there, between entries and with the same tags open, is layout, and parts two places. Change a `?` to make a choice:
@@ -85,7 +97,7 @@ A spot of type `layout` is no disagreement. It keeps a difference in line breaks
 | a habit | `A`, `B` | A place with no choice takes that scholar's reading, if every difference in it is a habit that's marked for them. If a line is broken differently inside it, `layout` has to be marked for them too. |
 | `layout` | `A`, `B` | That scholar's layout stands everywhere outside the places. |
 
-A line break inside a place is a difference like any other, so the habit u/v doesn't settle `ui | lla / villa` unless `layout` agrees with it. A break that only one scholar has beside a place, as in a text without spaces, isn't layout. It goes with that scholar's reading, though the sheet doesn't quote it.
+A line break inside a place is a difference like any other, so the habit u/v doesn't settle `ui | lla / villa` unless `layout` agrees with it, and the same goes for `ui- | lla / villa`. A break that only one scholar has beside a place, as in a text without spaces, isn't layout. It goes with that scholar's reading, though the sheet doesn't quote it.
 
 Lines may be left out or reordered. Blank ones, and those that begin with `#`, are skipped. `settle` prints how many places are settled, and the lines for the layout and the places that are still open. Its `--out` keeps those in spots, and with nothing open it's an ordinary transcription.
 
@@ -94,8 +106,9 @@ The whole sheet is refused for a line that `disputes` wouldn't print for these t
 ## How sure it is
 **Proved,** for every run that finishes:
 - Reading a transcription keeps every byte, and accepts it only if its tags nest.
-- Whatever the alignment, and wherever a spot begins or ends, combining and then recovering gives each scholar exactly their bytes. The combined tags nest, and none crosses the edge of a reading. This proof stops at the combined transcription in memory, before it's written as text.
+- Whatever the alignment, whichever words are joined up, and wherever a spot begins or ends, combining and then recovering gives each scholar exactly their bytes. The combined tags nest, and none crosses the edge of a reading. This proof stops at the combined transcription in memory, before it's written as text.
 - If two transcriptions have the same visible letters and gaps throughout, neither is reported for `letters` or damage, however they're expanded. That covers the alignment and the list of disagreements. Telling the visible letters from the supplied ones is only tested.
+- The same holds if they have the same letters and gaps once the words that hyphens carry over are joined up. Finding those hyphens and joining the words are only tested.
 - If they differ elsewhere, the same holds for any words that are paired and have the same visible letters, or are spelled out alike. Pairing them and listing what's found are then only tested.
 - A place with no choice stays as it was, unless one scholar is chosen for every difference that was found in it, and so does a layout that's left open. Where a scholar is chosen, both get just that reading. Finding the places and their differences, reading the marks, and the wording of an own reading are only tested.
 - Choosing one scholar for every place and for the layout leaves both with that scholar's bytes. That they're then written with no spot is only tested.
@@ -114,8 +127,9 @@ The whole sheet is refused for a line that `disputes` wouldn't print for these t
 - Gaps elsewhere on a page hide no disagreement, on generated pages and books. Overlapping gaps are judged alike in a long text and a short one.
 - A run of omitted words is one disagreement, and the words around it are paired with themselves.
 - Each word whose letters, expansions or corrections differ is reported, and line breaks, invisible marks and the typing of accents make no disagreement.
+- A word that a hyphen carries over is reported just as the whole word would be, and no way of breaking the lines around hyphens is a disagreement. A habit doesn't settle a misread word that's carried over differently, unless `layout` agrees.
 - The same letters get a `spacing` just if they're divided differently, and words that are divided alike get none for how they're expanded. Beside a misreading, a `spacing` may be only one way to account for the difference, as in `terre ide` against `terres de`.
 - The sheet's lines and its refusals are right. With no choice, `settle` writes what `compare` does, and no mixture of choices runs two words together.
 - The other classifications, the habits and the printed report are right, and `--out` never leaves half a file.
 
-One test plants 20,000 differences in a book of 200,000 words, which takes about 3 seconds to compare, and as long to settle with a choice for every place. Unrelated or wholly repetitive texts are some 20 times slower, and unrelated ones with many gaps or expansions up to five times slower again.
+One test plants 20,000 differences in a book of 200,000 words, which takes about 3 seconds to compare, and as long to settle with a choice for every place. If one text carries words over and the other has hyphens as letters, it's aligned twice, which takes about 5 seconds and twice the memory. Unrelated or wholly repetitive texts are some 20 times slower, and unrelated ones with many gaps or expansions up to five times slower again.
