@@ -104,19 +104,31 @@ Lines may be left out or reordered. Blank ones, and those that begin with `#`, a
 The whole sheet is refused for a line that `disputes` wouldn't print for these two texts, any other mark, a second choice for a line, or a bad reading. So an edit to a text may need a new sheet. A line holds only what it shows, so an edit in the abridged middle of a long reading may go unnoticed.
 
 ## How sure it is
-**Proved,** for every run that finishes:
+**Proved,** for every run that finishes.
+
+Keeping your text:
 - Reading a transcription keeps every byte, and accepts it only if its tags nest.
-- Whatever the alignment, whichever words are joined up, and wherever a spot begins or ends, combining and then recovering gives each scholar exactly their bytes. The combined tags nest, and none crosses the edge of a reading. This proof stops at the combined transcription in memory, before it's written as text.
-- If two transcriptions have the same visible letters and gaps throughout, neither is reported for `letters` or damage, however they're expanded. That covers the alignment and the list of disagreements. Telling the visible letters from the supplied ones is only tested.
-- The same holds if they have the same letters and gaps once the words that hyphens carry over are joined up. Finding those hyphens and joining the words are only tested.
-- If they differ elsewhere, the same holds for any words that are paired and have the same visible letters, or are spelled out alike. Pairing them and listing what's found are then only tested.
-- A place with no choice stays as it was, unless one scholar is chosen for every difference that was found in it, and so does a layout that's left open. Where a scholar is chosen, both get just that reading. Finding the places and their differences, reading the marks, and the wording of an own reading are only tested.
-- Choosing one scholar for every place and for the layout leaves both with that scholar's bytes. That they're then written with no spot is only tested.
-- Whatever sheet is accepted, the tags of the settled transcription nest. This proof too stops before it's written as text.
-- `settle` prints and saves nothing unless it has accepted the whole sheet.
+- However the two texts are aligned, combining and then recovering gives each scholar exactly their bytes. The combined tags nest, and none crosses the edge of a reading.
 - No file is written but the one that `--out` names, and only once it's been found to be neither transcription, nor the sheet.
 
-**Checked on every run:** before the combined file is saved, its text is read back as `recover` would read it. It has to nest, and to give back the bytes that were read from both files, or after `settle`, each scholar's text with the choices in it. It's proved that no text is sent to be saved without being read back, and for `compare`, that it's checked against those very bytes. That the file then holds just that text is only tested.
+No false misreadings:
+- If two transcriptions have the same visible letters and gaps from start to end, neither is reported for `letters` or damage, however they're expanded. They may be the same as typed, or once every word that a hyphen carries over is joined up.
+- If they differ anywhere, less is proved: two words that have been paired get no `letters` or damage if they have the same visible letters, or are spelled out alike. Pairing the words, and deciding which line-end hyphens are letters, are only tested.
+
+Settling:
+- Where you choose a scholar, that scholar's reading stands.
+- A layout or a place with no choice stays as it was. The one exception is a place where you chose the same scholar for every difference that was found in it. A difference that wasn't found is then settled with the rest.
+- Choosing one scholar for every place and for the layout gives the bytes of that scholar's text.
+- Whatever sheet is accepted, the settled tags nest.
+- `settle` gives no result and saves nothing unless it has accepted the whole sheet.
+
+**Where the proofs stop.** No proof says that a disagreement is found. That's only tested, and so are:
+- telling visible letters from supplied ones, and finding and joining the words that hyphens carry over
+- finding the places, reading the sheet's marks, refusing a bad sheet, and putting in a reading of your own
+- that `settle` is handed each scholar's text unchanged, and writes no spot once everything is settled
+- printing the report, and writing the result as text, though a saved text is also checked, as follows.
+
+**Checked on every run with `--out`:** before the text is saved, it's read back as `recover` would read it, and its tags have to nest. After `compare`, it has to give back the very bytes of both files. After `settle`, it has to give back each scholar's text with the choices in it. It's proved that nothing is saved without being read back. That the file then holds just that text is only tested.
 
 **Only tested:**
 - Gaps are compatible with just the readings that fit. A slow model of the rules above judges generated texts and true copies of a line. It allows either answer only where a passage that's mostly the same disagrees with the gaps, and planted passages test those cases.
