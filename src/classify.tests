@@ -464,3 +464,20 @@ test "without spaces, the lines that one scholar breaks change nothing that's fo
 
   expect said(a, b) == said(a.replace("\n", ""), b)
 }
+
+test "a misread letter hides no difference about an expansion" {
+  (a, b, kind) = each(
+    ("<ex>con</ex> firmaui", "<ex>con</ex>firmaui", Kind.spacing),
+    ("uirum <ex>que</ex>", "uirum<ex>que</ex>", :spacing),
+    ("pa<ex>r</ex>uus", "p<ex>r</ex>auus", :abbreviation),
+    ("<del><ex>non </ex></del>uult", "<ex>non </ex>uult", :correction),
+  )
+  at = b.find('u') else panic("each word has a u")
+  expect kinds(a, b) == [kind]
+  expect said(a, "{b[..at]}v{b[at + 1..]}") == `letters: reads "u", reads "v"; ` + said(a, b)
+}
+
+test "a differing expansion hides no spacing" {
+  expect kinds("<ex>et</ex> nou<ex>er</ex>it", "<ex>et</ex>nou<ex>e</ex>it")
+    == [:abbreviation, :spacing]
+}

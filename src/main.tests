@@ -796,3 +796,21 @@ test "layers shows a hyphen at a line's end as it was typed" with scenarios {
     expect run_command("layers a") == CommandResult { stdout: expected }
   })
 }
+
+test "a habit leaves a misread word open if its expansions differ too" with scenarios {
+  expected = """
+    Places settled: 1 of 4
+    ? 1 letters spacing, lines 1/1: <ex>con</ex> firmaui / <ex>con</ex>firmavi
+    ? 3 letters abbreviation, lines 2/2: pa<ex>r</ex>uus / p<ex>r</ex>avus
+    ? 4 letters correction, lines 3/3: <del><ex>non </ex></del>uult / <ex>non </ex>vult
+
+    """
+  with_tool(() => {
+    write_inputs(
+      "<ex>con</ex> firmaui in uilla\nqui pa<ex>r</ex>uus est\net <del><ex>non </ex></del>uult dare\n",
+      "<ex>con</ex>firmavi in villa\nqui p<ex>r</ex>avus est\net <ex>non </ex>vult dare\n",
+      "B habit letters: A reads \"u\", B reads \"v\"\n",
+    )
+    expect run_command("settle a b sheet") == CommandResult { stdout: expected }
+  })
+}
