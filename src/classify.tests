@@ -481,3 +481,76 @@ test "a differing expansion hides no spacing" {
   expect kinds("<ex>et</ex> nou<ex>er</ex>it", "<ex>et</ex>nou<ex>e</ex>it")
     == [:abbreviation, :spacing]
 }
+
+// What the two scholars may have at one place in a word. Each * and + is a letter of its own.
+table Difference | a: Str                    | b: Str {
+  same           | "*"                       | "*"
+  same_expansion | "<ex>*</ex>"              | "<ex>*</ex>"
+  changed        | "*"                       | "+"
+  dropped        | "*"                       | ""
+  divided        | " "                       | ""
+  divided_before | " <ex>*</ex>"             | "<ex>*</ex>"
+  divided_after  | "<ex>* </ex>"             | "<ex>*</ex>"
+  divided_inside | "<ex>* +</ex>"            | "<ex>*+</ex>"
+  expanded       | "<ex>*</ex>"              | "<ex>+</ex>"
+  moved          | "<ex>*</ex>+"             | "+<ex>*</ex>"
+  written_out    | "<ex>*</ex>"              | "*"
+  deleted        | "<del>*</del>"            | "*"
+  struck_word    | " <del><ex>* </ex></del>" | " <ex>* </ex>"
+  struck_written | " <del><ex>* </ex></del>" | " * "
+  struck_other   | " <del><ex>* </ex></del>" | " <ex>+ </ex>"
+}
+
+type Differences = List<(Difference, Bool)> where it.size <= 5
+
+// Both scholars read two letters after each difference, so that the next isn't taken for part of
+// it.
+fn findings_with(differences: [(Difference, Bool)]) -> List<Finding> {
+  var a = samples.ideograph(0), b = copy a
+  for i, (difference, is_swapped) in differences {
+    [own, other] = [difference.a, difference.b].map(text => {
+      text.replace("*", samples.ideograph(4 * i + 1)).replace("+", samples.ideograph(4 * i + 2))
+        + samples.ideographs(4 * i + 3, 2)
+    }) else panic("there are two scholars")
+
+    a.add(if is_swapped { other } else { own })
+    b.add(if is_swapped { own } else { other })
+  }
+
+  all_findings(a, b)
+}
+
+// Makes the scholars agree wherever `agrees` holds of the index.
+fn agreed_where(all: Differences, agrees: fn(Size) -> Bool) -> List<(Difference, Bool)> {
+  List.filled_by(all.size, i => if agrees(i) { (Difference.same, false) } else { all[i] })
+}
+
+test "misread letters change nothing else that's reported of their word" (all: Differences) {
+  without = agreed_where(all, i => all[i].0 is :changed | :dropped)
+  expect findings_with(all).filter(finding => finding.kind is not :letters)
+    == findings_with(without)
+}
+
+test "each difference that's reported by itself is reported among others" (all: Differences) {
+  together = findings_with(all)
+  for at in 0..all.size {
+    for alone in findings_with(agreed_where(all, i => i != at)) {
+      // One finding may quote several expansions, or sum up how much of the word is written.
+      if alone.kind is :abbreviation {
+        expect together.any(each => each.kind is :abbreviation)
+        quoted = alone.a.split('"').get(1) else continue
+        expect together.any(each => each.a.contains(quoted))
+      } else {
+        expect together.has(alone)
+      }
+    }
+  }
+}
+
+test "a letter that's misread beside a space doesn't hide the spacing" {
+  (left, right) = each(("ab", "cd"), ("a<ex>b</ex>", "cd"), ("ab", "<ex>c</ex>d"))
+  odd = each("{left}x {right}", "{left} x{right}")
+  other = each("{left}{right}", "{left}y{right}")
+  expect kinds(odd, other) == [:letters, :spacing]
+  expect kinds(other, odd) == [:letters, :spacing]
+}

@@ -121,6 +121,11 @@ test "a space that only one scholar has between long stretches is quoted with a 
   expect listed("{first} # {second}", "{first}ab{second}") == "compatible #/ab"
 }
 
+test "a letter that only one scholar has after their space doesn't hide the spacing" {
+  (first, second) = (letters(0, 41), letters(50, 41))
+  expect listed("{first}a x{second}", "{first}a{second}") == "letters a x/a; spacing a x/a"
+}
+
 test "no way of breaking the lines of a long stretch is a disagreement" (
   page: List<(Stroke, Bool, Bool)>,
 ) {
