@@ -1,7 +1,7 @@
 # Notes
 
 ## Open questions
-1. **Is `Saint-`, with `Denis` on the next line, a disagreement with `Saint-Denis`?** The ticket makes the first hyphen layout and the second a letter, but the two texts differ only in a line break, so rule 5 comes first. Where you have a hyphen as a letter at the same place in the word, mine at the line's end is a letter too, and we agree.
+None.
 
 ## Rules that must always hold
 1. I get my transcription back from the combined one, byte for byte.
@@ -19,6 +19,7 @@
 13. A sheet is refused whole if it has a line that `disputes` wouldn't print for these two texts, apart from its mark.
 14. A word that I carry over a line with a hyphen, and that you write whole, is no disagreement if we read the same letters.
 15. The hyphen hides no other difference in that word.
+16. A difference that's reported by itself is still reported when its word also has a misread letter.
 
 ## Other rules
 - A letter is a character with its accents, however they were typed, and even if a tag comes between them. A correction of an accent counts for its whole letter.
@@ -41,7 +42,8 @@
 - Expansions aren't otherwise compared where they touch a disputed gap or the letters left over beside it, or are in words that the other scholar omits. Omitting only wholly supplied words is an `abbreviation`.
 - Deleted or added text that only one scholar records is a disagreement about the correction, and not the letters.
 - It makes no difference whether `<del>` is inside `<add>` or around it, or whether a correction takes in a word's supplied letters, unless the whole word is supplied.
-- A spacing is a space that only one of us has, beside a letter that we both read. A space beside a supplied letter is compared only if we supply the same letters in the same places.
+- A spacing is a space that only one of us has, beside a letter that we both read. A space beside a supplied letter is compared only if we supply the same letters at that place, whatever else differs in the word.
+- Two expansions are at the same place if no letter that faces one of the other scholar's comes between them. So `pa<ex>r</ex>uus` / `p<ex>r</ex>uus` is only an omitted "a".
 - A line break with no such hyphen may fall inside a word, so it agrees with both a space and no space.
 - Words that we spell out alike are paired one by one, however much of each we see written, or together if one `<ex>` holds several. Where two neighbouring words are both misread, a letter of one may be taken for part of the other, and an expansion there may then miss its letters.
 - A word counts once for each kind of disagreement in it. A run of omitted words counts once, and so does a correction over several words. Moved text is two omissions.

@@ -2,6 +2,7 @@
 import ./align { Column, Step }
 import ./layers { Break, Correction, Sign, Supplied, Visible }
 import ./passages { Passage, Reading }
+import ./sites { Site }
 
 pub table Kind      | label: Str {
   letters           | "letters"
@@ -48,12 +49,6 @@ fn is_lone_correction(own: Supplied, other: Reading) -> Bool {
     and is_unrecorded(own.correction, other, other.start())
 }
 
-fn tied_letter(column: Column, passage: Passage) -> Size? {
-  other = if column.step is :only_a { passage.b } else { passage.a }
-  index = (try column.supplied) - other.first_supplied()
-  if 0 <= index < other.supplied().size { index } else { none }
-}
-
 fn facings_of(passage: Passage) -> List<Facing> {
   claim if passage.columns_agree() {
     every facing in result { facing.agrees() }
@@ -62,7 +57,7 @@ fn facings_of(passage: Passage) -> List<Facing> {
   passage.columns.map(column => {
     a = facing_sign(passage.a, column.start.a, column.step is not :only_b)
     b = facing_sign(passage.b, column.start.b, column.step is not :only_a)
-    supplied = tied_letter(column, passage)
+    supplied = sites.tied_letter(column, passage)
     is_lone = match (a, b) {
       _ if supplied is not none and (is_lost(a) or is_lost(b)) => false
       (some(own), none) => is_unrecorded(own.correction, passage.b, column.start.b)
@@ -183,6 +178,34 @@ fn expansion_finding(a: [Text], b: [Text]) -> Finding {
   Finding { kind: :abbreviation, a: supplies(unshared(a, b)), b: supplies(unshared(b, a)) }
 }
 
+// Supplied letters with no visible sign between them. Equal `site`s are the same place in the word.
+data Placed { letters: Text, site: Int }
+
+fn expansions_at(site: Int, supplied: [Supplied]) -> List<Placed> {
+  layers.expansions(supplied).map(letters => Placed { letters, site })
+}
+
+fn findings_about_expansions(a: [Placed], b: [Placed]) -> List<Finding> {
+  claim every finding in result { finding.kind is :abbreviation }
+
+  if a == b { return [] }
+
+  (of_a, of_b) = (a.map(each => each.letters), b.map(each => each.letters))
+  var found: List<Finding> = [expansion_finding(of_a, of_b)]
+
+  // That doesn't quote the expansions that both have, which may still be in different places.
+  if of_a != of_b and a.size == b.size {
+    var moved = List<Text>()
+    for i, own in a {
+      if own.letters == b[i].letters and own.site != b[i].site { moved.push(own.letters) }
+    }
+
+    if not moved.is_empty() { found.push(expansion_finding(moved, moved)) }
+  }
+
+  found
+}
+
 // Both arrive at the same letters, but not at how many of them the scribe wrote.
 fn extent_finding(supplied_by_a: Size, supplied_by_b: Size) -> Finding {
   match (supplied_by_a - supplied_by_b).sign() {
@@ -192,33 +215,17 @@ fn extent_finding(supplied_by_a: Size, supplied_by_b: Size) -> Finding {
   }
 }
 
-// The indexes of the supplied letters that the other scholar sees written, in columns of this step.
-fn seen_written(facings: [Facing], step: Step) -> List<Size> {
-  facings
-    .filter(each => each.is_spelled_alike() and each.column.step == step)
-    .filter_map(each => each.supplied)
+// How many supplied letters the other scholar sees written, in columns of this step.
+fn count_seen_written(facings: [Facing], step: Step) -> Size {
+  facings.count(each => each.is_spelled_alike() and each.column.step == step)
 }
 
-// Leaves out the letters at damaged places, and those whose indexes are `written`.
-fn expansions_outside(damaged: Set<Size>, written: [Size], supplied: [Supplied]) -> List<Text> {
-  var found = List<Text>(), start = 0
-  for end in written + [supplied.size] {
-    found.append(layers.expansions(supplied[start..end].filter(each => not damaged.has(each.at))))
-    start = end + 1
-  }
+// Nobody can expand what they couldn't read, so what's supplied at a damaged place is left out.
+fn legible_sites(passage: Passage, facings: [Facing]) -> List<Site> {
+  if passage.a.supplied().is_empty() and passage.b.supplied().is_empty() { return [] }
 
-  found
-}
-
-// Nobody can expand what they couldn't read or left out, so those expansions aren't compared.
-fn findings_for_different_signs(passage: Passage, facings: [Facing]) -> List<Finding> {
-  claim if facings.all(facing => facing.agrees()) {
-    every finding in result { finding.kind is :abbreviation }
-  }
-
-  var found = List<Finding>(), damaged_a = Set<Size>(), damaged_b = Set<Size>()
+  var damaged_a = Set<Size>(), damaged_b = Set<Size>()
   for run in facings.split_where(facing => facing.agrees() or facing.is_spelled_alike()) {
-    found.append(findings_in_run(run))
     if not run.any(facing => facing.has_gap()) { continue }
 
     for facing in run.filter(each => each.has_gap() or each.column.step is not :both) {
@@ -227,16 +234,42 @@ fn findings_for_different_signs(passage: Passage, facings: [Facing]) -> List<Fin
     }
   }
 
-  written_a = seen_written(facings, :only_b)
-  written_b = seen_written(facings, :only_a)
-  if written_a.size + written_b.size > 0 {
-    found.push(extent_finding(written_a.size, written_b.size))
+  var found = sites.of_passage(passage)
+  for edit site in found {
+    site.a.supplied.retain(each => not damaged_a.has(each.at))
+    site.b.supplied.retain(each => not damaged_b.has(each.at))
   }
 
-  a = expansions_outside(damaged_a, written_a, passage.a.supplied())
-  b = expansions_outside(damaged_b, written_b, passage.b.supplied())
-  if a != b and not passage.is_omission() { found.push(expansion_finding(a, b)) }
   found
+}
+
+// Nor can anybody expand what they left out, so the expansions of omitted words aren't compared.
+fn findings_for_different_signs(
+  passage: Passage,
+  facings: [Facing],
+  legible: [Site],
+) -> List<Finding> {
+  claim if facings.all(facing => facing.agrees()) {
+    every finding in result { finding.kind is :abbreviation }
+  }
+
+  var found = List<Finding>()
+  for run in facings.split_where(facing => facing.agrees() or facing.is_spelled_alike()) {
+    found.append(findings_in_run(run))
+  }
+
+  written_a = count_seen_written(facings, :only_b)
+  written_b = count_seen_written(facings, :only_a)
+  if written_a + written_b > 0 { found.push(extent_finding(written_a, written_b)) }
+  if passage.is_omission() { return found }
+
+  var a = List<Placed>(), b = List<Placed>()
+  for i, site in legible {
+    a.append(expansions_at(i, site.a.supplied))
+    b.append(expansions_at(i, site.b.supplied))
+  }
+
+  found + findings_about_expansions(a, b)
 }
 
 // The words or pieces that are wholly supplied, apart from those that are a matter of correction.
@@ -257,16 +290,23 @@ fn findings_for_omitted_expansions(passage: Passage) -> List<Finding> {
   if a == b { [] } else { [expansion_finding(a, b)] }
 }
 
-fn findings_about_text(passage: Passage, facings: [Facing]) -> List<Finding> {
+// With the same signs, a place in the word is known by how many come before it.
+fn expansions_by_offset(reading: Reading) -> List<Placed> {
+  runs = reading.supplied().chunks_by(each => each.at)
+  runs.flat_map(run => expansions_at(run[0].at - reading.start(), run))
+}
+
+fn findings_about_text(passage: Passage, facings: [Facing], legible: [Site]) -> List<Finding> {
   a = passage.a.spelled_out()
   b = passage.b.spelled_out()
   if a == b { return [] }
   if signs(passage.a) == signs(passage.b) {
     if passage.is_omission() { return findings_for_omitted_expansions(passage) }
 
-    expansions_a = layers.expansions(passage.a.supplied())
-    expansions_b = layers.expansions(passage.b.supplied())
-    return [expansion_finding(expansions_a, expansions_b)]
+    return findings_about_expansions(
+      expansions_by_offset(passage.a),
+      expansions_by_offset(passage.b),
+    )
   }
 
   if passage.is_spelled_alike() {
@@ -274,7 +314,7 @@ fn findings_about_text(passage: Passage, facings: [Facing]) -> List<Finding> {
   }
 
   // An omission is about its supplied words only if it's about no letters or gap.
-  found = findings_for_different_signs(passage, facings)
+  found = findings_for_different_signs(passage, facings, legible)
   if found.is_empty() and passage.is_omission() {
     findings_for_omitted_expansions(passage)
   } else {
@@ -301,8 +341,43 @@ fn lone_corrections(own: Reading, other: Reading) -> List<Correction> {
   own.supplied().filter(each => is_lone_correction(each, other)).map(each => each.correction)
 }
 
+// Pairs the wholly supplied words at a site: letter by letter if they're the same, or else in
+// order.
+fn corrections_at(site: Site) -> List<(Correction?, Correction?)> {
+  is_same = layers.same_letters(site.a.supplied, site.b.supplied)
+  a = site.a.supplied.filter(each => is_same or each.starts_whole_word())
+  b = site.b.supplied.filter(each => is_same or each.starts_whole_word())
+  var compared = List<(Correction?, Correction?)>()
+  if a.size != b.size { return compared }
+
+  for i, own in a {
+    if own.is_whole_word and b[i].is_whole_word { compared.push((own.correction, b[i].correction)) }
+  }
+
+  compared
+}
+
+// The corrections of a written letter and of the wholly supplied word that has it too.
+fn corrections_of_tie(facing: Facing, passage: Passage) -> (Correction?, Correction?)? {
+  if not facing.is_spelled_alike() { return none }
+
+  is_written_by_a = facing.column.step is :only_a
+  own = (if is_written_by_a { passage.b } else { passage.a }).supplied()[try facing.supplied]
+  if not own.is_whole_word { return none }
+
+  if is_written_by_a {
+    (facing.a?.correction, own.correction)
+  } else {
+    (own.correction, facing.b?.correction)
+  }
+}
+
 // The scribe only corrected what's visible, so supplied letters count only if they're a whole word.
-fn corrections_of_supplied_words(passage: Passage) -> List<(Correction?, Correction?)> {
+fn corrections_of_supplied_words(
+  passage: Passage,
+  facings: [Facing],
+  legible: [Site],
+) -> List<(Correction?, Correction?)> {
   var compared = List<(Correction?, Correction?)>()
   if [passage.a, passage.b].all(side => side.supplied().all(each => not each.is_whole_word)) {
     return compared
@@ -318,6 +393,9 @@ fn corrections_of_supplied_words(passage: Passage) -> List<(Correction?, Correct
     }
   } else if passage.a.visible().is_empty() or passage.b.visible().is_empty() {
     compared.push((first_correction(passage.a), first_correction(passage.b)))
+  } else {
+    compared.append(facings.filter_map(facing => corrections_of_tie(facing, passage)))
+    compared.append(legible.flat_map(site => corrections_at(site)))
   }
 
   compared
@@ -340,7 +418,11 @@ fn corrections_in_gaps(facings: [Facing], b: Reading) -> List<(Correction?, Corr
   compared
 }
 
-fn findings_about_corrections(passage: Passage, facings: [Facing]) -> List<Finding> {
+fn findings_about_corrections(
+  passage: Passage,
+  facings: [Facing],
+  legible: [Site],
+) -> List<Finding> {
   claim every finding in result { finding.kind is :correction }
 
   var compared = List<(Correction?, Correction?)>()
@@ -350,7 +432,7 @@ fn findings_about_corrections(passage: Passage, facings: [Facing]) -> List<Findi
     }
   }
 
-  compared.append(corrections_of_supplied_words(passage))
+  compared.append(corrections_of_supplied_words(passage, facings, legible))
   if facings.any(facing => facing.has_gap()) {
     compared.append(corrections_in_gaps(facings, passage.b))
     mirrored = facings.map(facing => facing.mirrored())
@@ -370,8 +452,17 @@ fn break_before(reading: Reading, at: Size) -> Break? {
   if pair.all(each => each.sign is :letter(_)) { pair[1].before } else { none }
 }
 
+// Whether A has a space before a letter that B lacks, where B's word goes on with a written one.
+fn divides_before_extra(a: Reading, b: Reading, column: Column) -> Bool {
+  column.step is :only_a
+    and column.start.b < b.text.visible.size
+    and break_before(a, column.start.a) == :space
+    and break_before(b, column.start.b) == :joined
+    and layers.supplied_at(b.text.supplied, column.start.b).is_empty()
+}
+
 // A line may end inside a word, so a line break is at odds with neither a space nor its absence.
-fn findings_about_spacing(passage: Passage, facings: [Facing]) -> List<Finding> {
+fn findings_about_spacing(passage: Passage, facings: [Facing], legible: [Site]) -> List<Finding> {
   claim every finding in result { finding.kind is :spacing }
 
   var compared = List<(Break?, Break?)>()
@@ -381,16 +472,20 @@ fn findings_about_spacing(passage: Passage, facings: [Facing]) -> List<Finding> 
       compared.push(
         (break_before(passage.a, column.start.a), break_before(passage.b, column.start.b))
       )
+    } else if facings.get(i - 1)?.agrees() == true {
+      if divides_before_extra(passage.a, passage.b, column) { compared.push((:space, :joined)) }
+      if divides_before_extra(passage.b, passage.a, column.mirrored()) {
+        compared.push((:joined, :space))
+      }
     }
   }
 
   // A supplied letter has other neighbours if it's supplied elsewhere in the word.
-  if not passage.a.supplied().is_empty() and passage.a.spelled_out() == passage.b.spelled_out() {
-    for i, each in passage.a.supplied() {
-      other = passage.b.supplied()[i]
-      compared.push((each.before, other.before))
-      compared.push((each.after, other.after))
-    }
+  for Site { a, b } in legible {
+    if not layers.same_letters(a.supplied, b.supplied) { continue }
+
+    of_b = b.breaks()
+    for i, own in a.breaks() { compared.push((own, of_b[i])) }
   }
 
   compared.filter_map(pair => match pair {
@@ -414,8 +509,9 @@ pub fn findings(passage: Passage) -> List<Finding> {
   }
 
   facings = facings_of(passage)
-  found = findings_about_text(passage, facings)
-    + findings_about_corrections(passage, facings)
-    + findings_about_spacing(passage, facings)
+  legible = legible_sites(passage, facings)
+  found = findings_about_text(passage, facings, legible)
+    + findings_about_corrections(passage, facings, legible)
+    + findings_about_spacing(passage, facings, legible)
   Set.of(found).keys()
 }

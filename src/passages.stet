@@ -51,6 +51,8 @@ pub fn Reading.start(self) -> Size {
   (@text.words.get(@first_word)?.start else @text.end()).visible
 }
 
+pub fn Reading.end(self) -> Size { @start() + @visible().size }
+
 fn Reading.spelling(self) -> List<Sign> { @spelled_out().map(((sign, _)) => sign) }
 
 pub data Passage { a: Reading, b: Reading, columns: List<Column> }

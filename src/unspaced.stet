@@ -132,8 +132,7 @@ fn Texts.is_long(self, start: Size, end: Size) -> Bool {
 // Whether only one scholar has a space before a column, between two letters of each.
 fn Texts.is_spacing(self, column: Column) -> Bool {
   Point { a, b } = column.start
-  column.step is :both
-    and not @both_break(column.start)
+  not @both_break(column.start)
     and [0, 1].all(back => is_letter(@a, a - back) and is_letter(@b, b - back))
 }
 

@@ -1,0 +1,68 @@
+// Pairs what the two scholars supply in a passage by where it stands among the letters, so that
+// expansions can be compared whatever else differs in their word.
+import ./align { Column }
+import ./layers { Break, Layers, Supplied }
+import ./passages { Passage, Reading }
+
+// What one scholar supplies at a site. Their visible signs from `start` to `end` face nothing.
+pub data Side { text: read Layers, start: Size, end: Size, supplied: List<Supplied> }
+
+// What lies between two columns whose signs face something, if only a supplied letter.
+pub data Site { a: Side, b: Side }
+
+// The index among the other reading's supplied letters of the one that a lone sign is tied to.
+pub fn tied_letter(column: Column, passage: Passage) -> Size? {
+  other = if column.step is :only_a { passage.b } else { passage.a }
+  index = (try column.supplied) - other.first_supplied()
+  if 0 <= index < other.supplied().size { index } else { none }
+}
+
+// Hands out one reading's supplied letters in order, leaving out those that are tied.
+type Cursor { text: read Layers, all: [Supplied], visible: Size, passed: Size = 0 }
+
+fn cursor(reading: Reading) -> Cursor {
+  Cursor { text: reading.text, all: reading.supplied(), visible: reading.start() }
+}
+
+fn Cursor.side(self, end: Size, tied: Size?) -> Side {
+  last = tied else @all.partition_point(each => each.at <= end)
+  Side { text: @text, start: @visible, end, supplied: @all[@passed..last] }
+}
+
+pub fn of_passage(passage: Passage) -> List<Site> {
+  var found = List<Site>(), a = cursor(passage.a), b = cursor(passage.b)
+  for column in passage.columns {
+    tied = tied_letter(column, passage)
+    if column.step is not :both and tied is none { continue }
+
+    tied_a = if column.step is :only_b { tied } else { none }
+    tied_b = if column.step is :only_a { tied } else { none }
+    site = Site { a: a.side(column.start.a, tied_a), b: b.side(column.start.b, tied_b) }
+    a.passed += site.a.supplied.size + if tied_a is none { 0 } else { 1 }
+    b.passed += site.b.supplied.size + if tied_b is none { 0 } else { 1 }
+    (a.visible, b.visible) = (column.end().a, column.end().b)
+    found.push(site)
+  }
+
+  found.push(Site { a: a.side(passage.a.end(), none), b: b.side(passage.b.end(), none) })
+  found
+}
+
+// The widest of a break and those before some visible signs. The text ends as a line does.
+fn Side.widest(self, own: Break, start: Size, end: Size) -> Break {
+  all = List.filled_by(end - start, i => @text.visible.get(start + i)?.before else :line) + [own]
+  if all.has(:space) { :space } else if all.has(:line) { :line } else { :joined }
+}
+
+// What parts each supplied letter from the one before it, and the last from what follows. Letters
+// that the other scholar lacks are passed over.
+pub fn Side.breaks(self) -> List<Break> {
+  last = @supplied.last() else return []
+  var found = List<Break>(), start = @start
+  for each in @supplied {
+    found.push(@widest(each.before, start, each.at))
+    start = each.at
+  }
+
+  found + [@widest(last.after, last.at + 1, @end + 1)]
+}
