@@ -472,7 +472,7 @@ fn findings_about_spacing(passage: Passage, facings: [Facing], legible: [Site]) 
       compared.push(
         (break_before(passage.a, column.start.a), break_before(passage.b, column.start.b))
       )
-    } else if facings.get(i - 1)?.agrees() == true {
+    } else if i > 0 and facings[i - 1].agrees() and facings.get(i + 1)?.agrees() != false {
       if divides_before_extra(passage.a, passage.b, column) { compared.push((:space, :joined)) }
       if divides_before_extra(passage.b, passage.a, column.mirrored()) {
         compared.push((:joined, :space))

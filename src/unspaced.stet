@@ -130,9 +130,13 @@ fn Texts.is_long(self, start: Size, end: Size) -> Bool {
 }
 
 // Whether only one scholar has a space before a column, between two letters of each.
-fn Texts.is_spacing(self, column: Column) -> Bool {
+fn Texts.is_spacing(self, index: Size) -> Bool {
+  column = @columns.get(index) else return false
   Point { a, b } = column.start
-  not @both_break(column.start)
+
+  // The other scholar may lack one letter after it.
+  @columns[index..].first_items(2).any(each => each.step is :both)
+    and not @both_break(column.start)
     and [0, 1].all(back => is_letter(@a, a - back) and is_letter(@b, b - back))
 }
 
@@ -147,7 +151,7 @@ fn Texts.disputed(self, starts: [Size]) -> List<Bool> {
   })
 
   for start in starts {
-    if @columns.get(start) is some(column) and @is_spacing(column) {
+    if @is_spacing(start) {
       last = @columns[..start].find_last_where(each => each.step is :both) else 0
       found[last..=start].fill(true)
     }
