@@ -20,6 +20,7 @@ None.
 14. A word that I carry over a line with a hyphen, and that you write whole, is no disagreement if we read the same letters.
 15. The hyphen hides no other difference in that word.
 16. A difference that's reported by itself is still reported when its word also has a misread letter.
+17. What you skip nearby doesn't change how my skip is reported, if we both read three words or more in between that the skipped text doesn't repeat.
 
 ## Other rules
 - A letter is a character with its accents, however they were typed, and even if a tag comes between them. A correction of an accent counts for its whole letter.
@@ -47,6 +48,7 @@ None.
 - A line break with no such hyphen may fall inside a word, so it agrees with both a space and no space.
 - Words that we spell out alike are paired one by one, however much of each we see written, or together if one `<ex>` holds several. Where two neighbouring words are both misread, a letter of one may be taken for part of the other, and an expansion there may then miss its letters.
 - A word counts once for each kind of disagreement in it. A run of omitted words counts once, and so does a correction over several words. Moved text is two omissions.
+- A word among the three beside a skip is paired with the one that's spelled out alike or one letter away, and its letters aren't looked for in the skipped text. But if only one of us skips there, and that text has the very word, those are two omissions.
 - Where over 40 letters pass with no space in either text and no line break that we both have, each run of adjoining letters in dispute is a place of its own, with its own quotation, lines and spot. The 40 are visible letters, of whichever of us has more. Shorter stretches are one place, like a word.
 - Such a run may be of any kind, or of several. It takes in a whole gap, any differing expansion that it adjoins, and the letter on each side of a space that only one of us has. A line break doesn't end it.
 - A habit divides the pair, in the same direction, in two places or more.

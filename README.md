@@ -55,6 +55,15 @@ A word may show several kinds. `Ioh<ex>ann</ex>es` against `Johannes` is `letter
 
 An expansion's place is counted from the start of its word, which matters if a doubled letter is single in the other text. `t<ex>er</ex>ra` against `tera` is an omitted "r", but in `lit<ex>tera</ex>` against `litera` the "t" is shared, and "era" is listed as omitted.
 
+## Between two skips
+If each scholar skips something, what both read in between is paired with itself, and each skip is one omission. The rule is that **two words in a row are a passage,** even if they're misread or abbreviated, or have one different word between them. In a text without spaces it takes eight letters. Where there's a choice, the pairing with the most shared words wins, and each skip or different word counts as three against it.
+
+The rule has limits:
+- A single word between two skips is only paired if that leaves the fewest letters in dispute. Otherwise it's compared with the skipped text, which gives false misreadings.
+- If the passage comes again in the skipped text, or the two skips share a longer one, that may be paired instead.
+- A passage's first or last word may be taken for part of a skip if more than one of its letters is misread.
+- Between skips of over about 2,000 words each, or as many letters without spaces, a passage of a few lines may be missed.
+
 ## Between two gaps
 If A leaves a gap before a passage and B leaves one after it, each gap could be hiding what the other scholar read. The rule is that **a passage is compared like any other if more than half of its words are the same.** Otherwise the gaps are taken to overlap, and are compatible. Words are the same if at most one letter in four differs, or if they're spelled out alike, and a run of words that one scholar skips counts as three at most. What a gap leaves of a word is judged like a word, but it counts for neither side if it only matches the start or the end of the word that it faces. Where only one scholar leaves gaps, a reading that fits them all stays compatible.
 
@@ -137,8 +146,8 @@ Settling:
 - A gap of the wrong length, and a word beside it that's one letter away, are reported as each would be alone.
 - In a long stretch without spaces, each run in dispute has its own entry, lines and spot.
 - Gaps elsewhere on a page hide no disagreement, on generated pages and books. Overlapping gaps are judged alike in a long text and a short one.
-- A run of omitted words is one disagreement, and the words around it are paired with themselves.
-- Each word whose letters, expansions or corrections differ is reported, and line breaks, invisible marks and the typing of accents make no disagreement.
+- A run of omitted words is one disagreement, and the words around it are paired with themselves. If each scholar skips something, both skips and the passage between them are reported as they are alone.
+- Each word whose letters, expansions or corrections differ is reported, and no such difference hides another in its word. Line breaks, invisible marks and the typing of accents make no disagreement.
 - A word that a hyphen carries over is reported just as the whole word would be, and no way of breaking the lines around hyphens is a disagreement. A habit doesn't settle a misread word that's carried over differently, unless `layout` agrees.
 - The same letters get a `spacing` just if they're divided differently, and words that are divided alike get none for how they're expanded. Beside a misreading, a `spacing` may be only one way to account for the difference, as in `terre ide` against `terres de`.
 - The sheet's lines and its refusals are right. With no choice, `settle` writes what `compare` does, and no mixture of choices runs two words together.

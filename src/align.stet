@@ -2,13 +2,14 @@
 // costs as much as one conflict, so the cheapest alignment reconciles two readings if it can. Where
 // that lets gaps hide what both scholars read, uncover.stet overrules it. Long texts are first cut
 // at anchors, and then each piece is aligned by itself. Last, the disputed parts are gone over
-// again with what the editors supplied in view.
+// again, with what the editors supplied in view, and for what lies between two skips.
 import ./anchors
 import ./expansions
 import ./filling
 import ./layers { Correction, Layers, Loss, Sign, Spelled, Visible }
 import ./neighbours
 import ./realign { Side, Texts }
+import ./skips
 import ./uncover
 import ./unspaced
 
@@ -407,7 +408,7 @@ fn legible(all: [Slot]) -> List<Int?> {
 // Aligns two texts, or two parts of them that begin at `start`.
 pub fn columns_from(start: Point, a: [Slot], b: [Slot], piece_size: Size) -> List<Column> {
   is_whole = is_affordable(a.size, b.size, piece_size)
-  ends = if is_whole { [] } else { anchors.find(legible(a), legible(b)) }
+  ends = if is_whole { [] } else { anchors.find(legible(a), legible(b), piece_size) }
   var found = columns_in_pieces(a, b, ends + [Point { a: a.size, b: b.size }], piece_size)
   for edit column in found {
     column.start = Point { a: start.a + column.start.a, b: start.b + column.start.b }
@@ -495,5 +496,5 @@ pub fn columns(
   // A supplied word is matched with a written one before it fills a gap, unless filling the gap
   // explains everything there.
   tied = expansions.tied(texts, filling.reconciled(texts, cheapest))
-  neighbours.parted(texts, filling.filled(texts, tied))
+  neighbours.parted(texts, filling.filled(texts, skips.paired(texts, tied)))
 }

@@ -50,6 +50,17 @@ fn shared_runs(a: [Phrase], b: [Phrase]) -> List<Run> {
   runs
 }
 
+// Whether only one text has much between two runs.
+fn is_skip(before: Run, after: Run) -> Bool {
+  min(after.first.a - before.last.a, after.first.b - before.last.b) <= 2 * phrase_size
+}
+
+// A run between two skips is needed if they're too long to be aligned as one piece.
+fn parts_long_skips(before: Run, run: Run, after: Run, piece_size: Size) -> Bool {
+  (a, b) = (after.first.a - before.last.a, after.first.b - before.last.b)
+  is_skip(before, run) and is_skip(run, after) and not align.is_affordable(a, b, piece_size)
+}
+
 // A formula looks unique if each scholar lost a different copy of it. Such a run gives itself away,
 // since more letters have to be skipped to reach it and come back than it matches.
 fn is_detour(before: Run, run: Run, after: Run) -> Bool {
@@ -60,12 +71,17 @@ fn is_detour(before: Run, run: Run, after: Run) -> Bool {
 
 // Each letter is given by a number, or by none if it's lost. The anchors are in order in both
 // texts.
-pub fn find(a: [Int?], b: [Int?]) -> List<Point> {
+pub fn find(a: [Int?], b: [Int?], piece_size: Size) -> List<Point> {
   start = Point { a: 0, b: 0 }
   end = Point { a: a.size, b: b.size }
   var kept: List<Run> = [Run { first: start, last: start }]
   for run in shared_runs(unique_phrases(a), unique_phrases(b)) + [Run { first: end, last: end }] {
-    while kept.last_items(2) is [before, last] and is_detour(before, last, run) { _ = kept.pop() }
+    while kept.last_items(2) is [before, last]
+        and is_detour(before, last, run)
+        and not parts_long_skips(before, last, run, piece_size) {
+      _ = kept.pop()
+    }
+
     kept.push(run)
   }
 

@@ -54,7 +54,7 @@ fn nearest_tie(all: [Column], from: Int, direction: Int, step: Step) -> Size? {
   none
 }
 
-fn Texts.region(self, all: [Column], start: Size, end: Size) -> Region {
+pub fn Texts.region(self, all: [Column], start: Size, end: Size) -> Region {
   first = all[start].start
   last = all[end - 1].end()
   ties_a = (nearest_tie(all, start - 1, -1, :only_b), nearest_tie(all, end, 1, :only_b))

@@ -1,0 +1,513 @@
+// If each scholar skips something, it can cost less to misread what lies between than to leave both
+// skips out. This finds such passages by their words, and aligns the letters through them.
+import ./align { Column, Point }
+import ./expansions
+import ./layers { Position, Sign }
+import ./realign { Extent, Region, Side, Texts }
+
+// A word, or one letter of a long stretch without spaces. Equal ids stand for equal signs.
+data Unit {
+  extent: Extent,
+  signs: List<Int>,           // the visible ones
+  with_next: List<Int> = [],  // those of this word and the next together
+  weight: Int,
+  has_gap: Bool,
+  page: Int,
+  spelling: Int,
+}
+
+// A letter weighs 1. What's shared between two skips has to weigh as much as two words.
+const word_weight = 4
+const passage_weight = 2 * word_weight
+
+type Ids { pages: Map<List<Int>, Int> = Map(), spellings: Map<List<Sign>, Int> = Map() }
+
+fn id_in<K: Key + Copy>(edit ids: Map<K, Int>, take key: K) -> Int {
+  next_id = ids.size
+  ids.get_or_insert(key, next_id)
+}
+
+fn is_unspaced(side: Side, at: Position) -> Bool { side.slots.get(at.visible)?.is_unspaced == true }
+
+fn Ids.unit(edit self, side: Side, extent: Extent, take spelled: List<Sign>) -> Unit {
+  slots = side.slots[extent.start.visible..extent.end.visible]
+  signs = slots.map(slot => slot.id)
+
+  // A short line of a text without spaces is one word here, so a long word weighs more.
+  weight = if is_unspaced(side, extent.start) { 1 } else { max(word_weight, signs.size / 2) }
+  page = id_in(edit @pages, signs)
+  spelling = id_in(edit @spellings, spelled)
+  Unit { extent, signs, weight, has_gap: align.has_gap(slots), page, spelling }
+}
+
+fn Ids.units(edit self, side: Side, within: Extent) -> List<Unit> {
+  letters = side.text.spelled_between(within.start, within.end)
+  var found = List<Unit>(), first = 0
+  for end in 1..=letters.size {
+    if letters.get(end) is some(next)
+        and next.before is :joined
+        and not is_unspaced(side, next.start) {
+      continue
+    }
+
+    extent = Extent { start: letters[first].start, end: letters.get(end)?.start else within.end }
+    found.push(@unit(side, extent, letters[first..end].map(each => each.sign)))
+    first = end
+  }
+
+  for i in 1..found.size {
+    if not found[i].signs.is_empty() {
+      found[i - 1].with_next = found[i - 1].signs + found[i].signs
+    }
+  }
+
+  found
+}
+
+// How many units of each scholar are passed.
+data Move { a: u32, b: u32 }
+
+fn Move.is_skip(self) -> Bool { @a == 0 or @b == 0 }
+
+fn Move.from(self, start: Point) -> Point { Point { a: start.a + @a, b: start.b + @b } }
+
+// A misread word is one letter away. A similar one is further, or is also divided differently.
+type Likeness = same | misread | similar | different
+
+data Match { likeness: Likeness, score: Int, move: Move = Move { a: 1, b: 1 } }
+
+// However long it is, a skip weighs as much against a way of pairing the words as three do for it.
+const for_skip = -3 * word_weight
+
+fn for_dispute(weight: Int) -> Int { max(-3 * weight, for_skip) }
+
+// How many letters differ between two words, or none if their lengths are more than one apart.
+fn count_wrong(a: [Int], b: [Int]) -> Size? {
+  if a.is_empty() or b.is_empty() or (a.size - b.size).abs() > 1 { return none }
+
+  if a.size != b.size {
+    start = a.common_prefix(b).size
+    return max(a.size, b.size) - start - a[start..].common_suffix(b[start..]).size
+  }
+
+  var wrong = 0
+  for i, sign in a {
+    if sign != b[i] { wrong += 1 }
+  }
+
+  wrong
+}
+
+fn are_exact(a: Unit, b: Unit) -> Bool { a.page == b.page and a.spelling == b.spelling }
+
+fn match_of(a: Unit, b: Unit) -> Match {
+  weight = min(a.weight, b.weight)
+  if are_exact(a, b) { return Match { likeness: :same, score: weight } }
+  if a.has_gap or b.has_gap { return Match { likeness: :different, score: 0 } }
+
+  same = Match { likeness: :same, score: weight - 1 }
+  different = Match { likeness: :different, score: for_dispute(weight) }
+  if a.spelling == b.spelling { return same }
+  if weight < word_weight or a.signs.is_empty() or b.signs.is_empty() { return different }
+  if a.page == b.page { return same }
+
+  // A line break or a space may part a word that the other scholar has whole, or parts elsewhere.
+  whole = count_wrong(a.signs, b.signs)
+  in_a = count_wrong(a.with_next, b.signs)
+  in_b = count_wrong(a.signs, b.with_next)
+  if in_a == 0 { return Match { ..same, move: Move { a: 2, b: 1 } } }
+  if in_b == 0 { return Match { ..same, move: Move { a: 1, b: 2 } } }
+  if count_wrong(a.with_next, b.with_next) == 0 {
+    return Match { ..same, move: Move { a: 2, b: 2 } }
+  }
+
+  if whole == 1 { return Match { likeness: :misread, score: -word_weight / 2 } }
+
+  similar = Match { likeness: :similar, score: -word_weight }
+  if in_a == 1 { return Match { ..similar, move: Move { a: 2, b: 1 } } }
+  if in_b == 1 { return Match { ..similar, move: Move { a: 1, b: 2 } } }
+
+  if whole is some(wrong) and 2 * wrong <= max(a.signs.size, b.signs.size) {
+    similar
+  } else {
+    different
+  }
+}
+
+// Here a point counts units.
+data Wording { a: [Unit], b: [Unit] }
+
+fn Wording.weight_at(self, at: Point) -> Int { min(@a[at.a].weight, @b[at.b].weight) }
+
+// Whether a shared passage begins at a point, or the two end together before it's long enough. One
+// unit after its first may be different.
+fn Wording.begins_passage(self, start: Point) -> Bool {
+  var at = start, weight = 0, may_differ = false
+  while weight < passage_weight {
+    if at.a == @a.size or at.b == @b.size { return at == Point { a: @a.size, b: @b.size } }
+
+    found = match_of(@a[at.a], @b[at.b])
+    if found.likeness is :different {
+      if not may_differ { return false }
+      may_differ = false
+    } else {
+      if at == start { may_differ = true }
+      weight += @weight_at(at)
+    }
+
+    at = found.move.from(at)
+  }
+
+  true
+}
+
+// The best way so far to reach a point, by its last move.
+data Way { score: Int = Int.min_value() / 2, move: Move = Move { a: 0, b: 0 } }
+
+fn Way.consider(edit self, score: Int, move: Move) {
+  if score >= @score { self = Way { score, move } }
+}
+
+// The best place so far in a row or a column for a skip to start.
+data Peak { score: Int = Int.min_value() / 2, at: Size = 0 }
+
+// For each point, row by row, returns the last move of the best way to reach it. Only a single unit
+// may be skipped where no passage begins.
+fn Wording.best_moves(self) -> List<Move> {
+  width = @b.size + 1
+  var moves = List<Move>(), column_peaks = List.filled(width, Peak {})
+  var ways = List.filled(3 * width, Way {})  // This row and the next two.
+  ways[0].score = 0
+  for i in 0..=@a.size {
+    var row_peak = Peak {}
+    for j in 0..width {
+      var best = replace(edit ways[i % 3 * width + j], Way {})
+      if @begins_passage(Point { a: i, b: j }) {
+        above = column_peaks[j]
+        best.consider(above.score + for_skip, Move { a: u32(i - above.at), b: 0 })
+        best.consider(row_peak.score + for_skip, Move { a: 0, b: u32(j - row_peak.at) })
+      }
+
+      moves.push(best.move)
+      if best.score >= column_peaks[j].score { column_peaks[j] = Peak { score: best.score, at: i } }
+      if best.score >= row_peak.score { row_peak = Peak { score: best.score, at: j } }
+      if i < @a.size {
+        ways[(i + 1) % 3 * width + j].consider(best.score + for_dispute(@a[i].weight), Move {
+          a: 1,
+          b: 0,
+        })
+      }
+
+      if j < @b.size {
+        ways[i % 3 * width + j + 1].consider(best.score + for_dispute(@b[j].weight), Move {
+          a: 0,
+          b: 1,
+        })
+      }
+
+      if i < @a.size and j < @b.size {
+        Match { score, move, .. } = match_of(@a[i], @b[j])
+        ways[(i + move.a) % 3 * width + j + move.b].consider(best.score + score, move)
+      }
+    }
+  }
+
+  moves
+}
+
+data Leg { start: Point, move: Move }
+
+// Takes time and memory in proportion to the product of the sizes.
+fn Wording.best_path(self) -> List<Leg> {
+  moves = @best_moves()
+  var path = List<Leg>(), at = Point { a: @a.size, b: @b.size }
+  while at.a + at.b > 0 {
+    move = moves[at.a * (@b.size + 1) + at.b]
+    at = Point { a: at.a - move.a, b: at.b - move.b }
+    path.push(Leg { start: at, move })
+  }
+
+  path.reversed()
+}
+
+fn Wording.likeness(self, leg: Leg) -> Likeness {
+  match_of(@a[leg.start.a], @b[leg.start.b]).likeness
+}
+
+// Why two readings have to face each other.
+type Reason =
+  | between   // They're in a passage between opposite skips.
+  | odd_word  // They're near a skip, where the letters that differ might be found.
+  | letter    // They're near a skip in a text without spaces, where no word shows its edge.
+
+data Pin { a: Extent, b: Extent, reason: Reason }
+
+fn Wording.pin(self, leg: Leg, reason: Reason) -> Pin {
+  next = leg.move.from(leg.start)
+  Pin {
+    a: Extent { start: @a[leg.start.a].extent.start, end: @a[next.a - 1].extent.end },
+    b: Extent { start: @b[leg.start.b].extent.start, end: @b[next.b - 1].extent.end },
+    reason,
+  }
+}
+
+// Whether a passage is long enough, and more of it is alike than different.
+fn Wording.is_shared(self, passage: [Leg]) -> Bool {
+  alike = passage.filter(leg => @likeness(leg) is not :different)
+  2 * alike.size > passage.size and alike.sum(leg => @weight_at(leg.start)) >= passage_weight
+}
+
+// The words that one scholar skips, as some legs in a row.
+data Skip { is_by_a: Bool, is_one_letter: Bool, has_gap: Bool, faces_gap: Bool }
+
+fn Wording.skip(self, legs: [Leg]) -> Skip {
+  start = legs[0].start
+  end = legs[legs.size - 1].move.from(legs[legs.size - 1].start)
+  is_by_a = end.a - start.a < end.b - start.b
+  (own, at) = if is_by_a { (@a, start.a) } else { (@b, start.b) }
+  skipped = [@a[start.a..end.a], @b[start.b..end.b]]
+  Skip {
+    is_by_a,
+    is_one_letter: skipped.sum(all => all.sum(unit => unit.signs.size)) <= 1,
+    has_gap: skipped.any(all => all.any(unit => unit.has_gap)),
+    faces_gap: [at - 1, at].any(beside => own.get(beside)?.has_gap == true),
+  }
+}
+
+// What may be a gap's reading is no skip, and a passage between two gaps is left to uncover.stet.
+fn are_opposite(first: Skip, second: Skip) -> Bool {
+  first.is_by_a != second.is_by_a
+    and not (first.faces_gap or second.faces_gap or (first.has_gap and second.has_gap))
+}
+
+fn Wording.is_exact(self, leg: Leg) -> Bool { are_exact(@a[leg.start.a], @b[leg.start.b]) }
+
+// A unit is near a skip if it's among so many beside it.
+const reach = 3
+
+// A single letter may be part of the word beside it, which is only divided differently.
+fn is_plain(skip: Skip?) -> Bool {
+  skip is some(each) and not (each.is_one_letter or each.has_gap or each.faces_gap)
+}
+
+// Between opposite skips, only the last exact word is pinned. A skip that begins as the passage
+// does is then placed as it would be alone.
+fn Wording.pins_of(self, passage: [Leg], before: Skip?, after: Skip?) -> List<Pin> {
+  var found = List<Pin>(), between: Size? = none
+  if (before, after) is (some(first), some(second)) {
+    if not @is_shared(passage) { return found }
+
+    if are_opposite(first, second) {
+      between = passage.find_last_where(
+        leg => @is_exact(leg) and not @a[leg.start.a].signs.is_empty()
+      ) else passage.find_last_where(leg => @likeness(leg) is not :different)
+    }
+  }
+
+  for i, leg in passage {
+    is_near = (i < reach and is_plain(before)) or (passage.size - i <= reach and is_plain(after))
+    is_similar = @likeness(leg) is :similar and leg.move == Move { a: 1, b: 1 }
+    if between == i or (between is not none and is_similar) {
+      found.push(@pin(leg, :between))
+    } else if is_near and @likeness(leg) is :same | :misread {
+      if @weight_at(leg.start) < word_weight {
+        found.push(@pin(leg, :letter))
+      } else if @a[leg.start.a].page != @b[leg.start.b].page {
+        found.push(@pin(leg, :odd_word))
+      }
+    }
+  }
+
+  found
+}
+
+fn Wording.pins(self) -> List<Pin> {
+  path = @best_path()
+  parts = path.chunks_by(leg => leg.move.is_skip())
+  var found = List<Pin>()
+  for i, passage in parts {
+    if passage[0].move.is_skip() { continue }
+
+    before = parts.get(i - 1).map(legs => @skip(legs))
+    found.append(@pins_of(passage, before, parts.get(i + 1).map(legs => @skip(legs))))
+  }
+
+  found
+}
+
+fn pins_in(texts: Texts, region: Region) -> List<Pin> {
+  var ids = Ids {}
+  a = ids.units(texts.a, region.a)
+  b = ids.units(texts.b, region.b)
+  is_affordable = align.is_affordable(a.size, b.size, texts.piece_size / 2)
+  if is_affordable { Wording { a, b }.pins() } else { [] }
+}
+
+// Aligns two readings as if there were nothing else.
+fn compared_alone(texts: Texts, a: Extent, b: Extent) -> List<Column> {
+  columns = texts.between(
+    Point { a: a.start.visible, b: b.start.visible },
+    Point { a: a.end.visible, b: b.end.visible },
+  )
+
+  if columns.is_empty() { return columns }
+
+  expansions.tied_in(texts, Region { columns, a, b }) else columns
+}
+
+fn through_pins(texts: Texts, region: Region, pins: [Pin]) -> List<Column> {
+  var found = List<Column>(), a = region.a, b = region.b
+  for pin in pins {
+    found.append(
+      compared_alone(texts, Extent { ..a, end: pin.a.start }, Extent { ..b, end: pin.b.start })
+    )
+    found.append(compared_alone(texts, pin.a, pin.b))
+    (a.start, b.start) = (pin.a.end, pin.b.end)
+  }
+
+  found + compared_alone(texts, a, b)
+}
+
+fn is_met(columns: [Column], pin: Pin) -> Bool {
+  last = columns[columns.size - 1].end()
+  [(pin.a.start, pin.b.start), (pin.a.end, pin.b.end)].all(((a, b)) => {
+    at = columns.partition_point(each => each.start.a + each.start.b < a.visible + b.visible)
+    (columns.get(at)?.start else last) == Point { a: a.visible, b: b.visible }
+  })
+}
+
+// Whether some words of A's face the very same words of B's.
+fn is_agreed(texts: Texts, columns: [Column], a: Extent) -> Bool {
+  rest = columns[columns.partition_point(each => each.end().a <= a.start.visible)..]
+  own = rest[..rest.partition_point(each => each.start.a < a.end.visible)]
+  last = own.last() else return false
+  own.all(column => texts.agree(column))
+    and texts.b.is_word_edge(own[0].start.b)
+    and texts.b.is_word_edge(last.end().b)
+}
+
+// How many letters are misread, and in how many runs letters are misread or omitted.
+fn tally(texts: Texts, columns: [Column]) -> (Size, Size) {
+  steps = columns.map(column => if texts.conflict(column) { column.step } else { none })
+  runs = steps.chunks_by(step => step).count(run => run[0] is not none)
+  (steps.count(step => step == :both), runs)
+}
+
+// Returns none if the region stays as it is.
+fn paired_in(texts: Texts, region: Region) -> List<Column>? {
+  var pins = pins_in(texts, region)
+  if pins.is_empty() { return none }
+
+  // Beside one scholar's skips, a word that has found its very like may lie between two of them.
+  if not pins.any(pin => pin.reason is :between) {
+    mirrored = realign.mirrored(region.columns)
+    pins.retain(pin => {
+      pin.reason is :odd_word
+        and not is_agreed(texts, region.columns, pin.a)
+        and not is_agreed(texts.mirrored(), mirrored, pin.b)
+    })
+  }
+
+  missed = pins.filter(pin => pin.reason is not :letter and not is_met(region.columns, pin))
+  if missed.is_empty() { return none }
+
+  // Text that's moved may be two omissions already, which is as good.
+  found = through_pins(texts, region, pins)
+  (before, after) = (tally(texts, region.columns), tally(texts, found))
+  is_better = missed.any(pin => pin.reason is :odd_word) or after.0 < before.0 or after.1 < before.1
+  if is_better { found } else { none }
+}
+
+// Each conflict casts doubt on this many columns to either side, since some may agree by chance.
+// That adds up, but not beyond the length of a long formula.
+const doubt_per_conflict = 3
+const most_doubt = 200
+
+// What a gap covers agrees with nothing, so it clears no doubt.
+type Standing = conflicting | covered | agreed
+
+fn standing_of(texts: Texts, column: Column) -> Standing {
+  if texts.agree(column) or column.is_tied() { return :agreed }
+
+  if texts.conflict(column) { :conflicting } else { :covered }
+}
+
+fn doubted_after(all: [Standing]) -> List<Bool> {
+  var doubt = 0
+  all.map(standing => {
+    doubt = match standing {
+      :conflicting => min(doubt + doubt_per_conflict, most_doubt)
+      :covered => doubt
+      :agreed => max(doubt - 1, 0)
+    }
+
+    doubt > 0
+  })
+}
+
+// A range of columns.
+data Stretch { start: Size, end: Size }
+
+// So many columns that agree are about eight words.
+const phrase_size = 40
+
+// Where disputes are thick, a stretch may be a whole book. It's then cut in the longest phrase that
+// agrees near its middle.
+fn divided(all: [Standing], stretch: Stretch, piece_size: Size) -> List<Stretch> {
+  size = stretch.end - stretch.start
+  if size <= piece_size { return [stretch] }
+
+  var longest = 0, cut = 0, run = 0
+  for at in stretch.start + size / 4..stretch.end - size / 4 {
+    run = if all[at] is :agreed { run + 1 } else { 0 }
+    if run > longest { (longest, cut) = (run, at - run / 2) }
+  }
+
+  if longest < phrase_size { return [stretch] }
+
+  divided(all, Stretch { ..stretch, end: cut }, piece_size)
+    + divided(all, Stretch { ..stretch, start: cut }, piece_size)
+}
+
+// With fewer conflicts than this, a stretch is only misread.
+const fewest_conflicts = 3
+
+fn doubtful_stretches(all: [Standing], piece_size: Size) -> List<Stretch> {
+  after = doubted_after(all)
+  before = doubted_after(all.reversed()).reversed()
+  var found = List<Stretch>(), start = 0
+  for end in 0..=all.size {
+    if end < all.size and (after[end] or before[end]) { continue }
+
+    if all[start..end].count(each => each is :conflicting) >= fewest_conflicts {
+      found.append(divided(all, Stretch { start, end }, piece_size))
+    }
+
+    start = end + 1
+  }
+
+  found
+}
+
+// A stretch takes in a phrase more at each end, to have whole words there, but no part of what a
+// gap covers.
+fn margin(beside: [Standing]) -> Size { beside.find(:covered) else beside.size }
+
+pub fn paired(texts: Texts, columns: [Column]) -> List<Column> {
+  all = columns.map(column => standing_of(texts, column))
+  stretches = doubtful_stretches(all, texts.piece_size)
+  var done = List<Column>(), at = 0
+  for i, stretch in stretches {
+    earliest = max(at, stretches.get(i - 1)?.end else 0)
+    start = stretch.start - margin(all[earliest..stretch.start].last_items(phrase_size).reversed())
+    latest = stretches.get(i + 1)?.start else all.size
+    end = stretch.end + margin(all[stretch.end..latest].first_items(phrase_size))
+    better = paired_in(texts, texts.region(columns, start, end)) else continue
+    done.extend(columns[at..start])
+    done.extend(better)
+    at = end
+  }
+
+  done.extend(columns[at..])
+  done
+}
