@@ -461,6 +461,12 @@ fn divides_before_extra(a: Reading, b: Reading, column: Column) -> Bool {
     and layers.supplied_at(b.text.supplied, column.start.b).is_empty()
 }
 
+// Between words that are quite different, a letter on each side may agree by chance, so it takes
+// two.
+fn is_only_difference_nearby(facings: [Facing], at: Size) -> Bool {
+  at > 0 and [at - 2, at - 1, at + 1, at + 2].all(beside => facings.get(beside)?.agrees() != false)
+}
+
 // A line may end inside a word, so a line break is at odds with neither a space nor its absence.
 fn findings_about_spacing(passage: Passage, facings: [Facing], legible: [Site]) -> List<Finding> {
   claim every finding in result { finding.kind is :spacing }
@@ -472,7 +478,7 @@ fn findings_about_spacing(passage: Passage, facings: [Facing], legible: [Site]) 
       compared.push(
         (break_before(passage.a, column.start.a), break_before(passage.b, column.start.b))
       )
-    } else if i > 0 and facings[i - 1].agrees() and facings.get(i + 1)?.agrees() != false {
+    } else if is_only_difference_nearby(facings, i) {
       if divides_before_extra(passage.a, passage.b, column) { compared.push((:space, :joined)) }
       if divides_before_extra(passage.b, passage.a, column.mirrored()) {
         compared.push((:joined, :space))

@@ -193,6 +193,7 @@ test "dividing words differently isn't misreading them" {
 test "a spacing has a letter that both read on at least one side" {
   expect kinds("ad in", "est") == [:letters]
   expect not kinds("ibidem seruientibus et", "confirmaui").has(:spacing)
+  expect not kinds("et ibidem seruientibus pro", "et anime pro").has(:spacing)
   expect kinds("in uita", "invita") == [:letters, :spacing]
   expect kinds("in uita", "imuita") == [:letters, :spacing]
 }
