@@ -56,11 +56,11 @@ A word may show several kinds. `Ioh<ex>ann</ex>es` against `Johannes` is `letter
 An expansion's place is counted from the start of its word, which matters if a doubled letter is single in the other text. `t<ex>er</ex>ra` against `tera` is an omitted "r", but in `lit<ex>tera</ex>` against `litera` the "t" is shared, and "era" is listed as omitted.
 
 ## Between two skips
-If each scholar skips something, what both read in between is paired with itself, and each skip is one omission. The rule is that **two words in a row are a passage,** even if they're misread or abbreviated, or have one different word between them. In a text without spaces it takes eight letters. Where there's a choice, the pairing with the most shared words wins, and each skip or different word counts as three against it.
+If each scholar skips something, what both read in between is paired with itself, and each skip is one omission. The rule is that **three words in a row are a passage,** even if they're misread or abbreviated. In a text without spaces it takes twelve letters. Where there's a choice, shared words count for a pairing, and skips and different words against it.
 
 The rule has limits:
-- A single word between two skips is only paired if that leaves the fewest letters in dispute. Otherwise it's compared with the skipped text, which gives false misreadings.
-- If the passage comes again in the skipped text, or the two skips share a longer one, that may be paired instead.
+- Anything shorter is paired only if that leaves the fewest letters in dispute. Otherwise it's compared with the skipped text, which gives false misreadings.
+- If the passage comes again in the skipped text, or the two skips share another, that may be paired instead.
 - A passage's first or last word may be taken for part of a skip if more than one of its letters is misread.
 - Between skips of over about 2,000 words each, or as many letters without spaces, a passage of a few lines may be missed.
 

@@ -16,9 +16,9 @@ data Unit {
   spelling: Int,
 }
 
-// A letter weighs 1. What's shared between two skips has to weigh as much as two words.
+// A letter weighs 1. What's shared between two skips has to weigh as much as three words.
 const word_weight = 4
-const passage_weight = 2 * word_weight
+const passage_weight = 3 * word_weight
 
 type Ids { pages: Map<List<Int>, Int> = Map(), spellings: Map<List<Sign>, Int> = Map() }
 
@@ -76,10 +76,13 @@ type Likeness = same | misread | similar | different
 
 data Match { likeness: Likeness, score: Int, move: Move = Move { a: 1, b: 1 } }
 
-// However long it is, a skip weighs as much against a way of pairing the words as three do for it.
-const for_skip = -3 * word_weight
+// However long it is, a skip counts less against a way of pairing the words than a passage counts
+// for it. It counts more than a different word, or the names in a formula would become skips.
+const for_skip = -5 * word_weight / 2
 
-fn for_dispute(weight: Int) -> Int { max(-3 * weight, for_skip) }
+fn for_different(weight: Int) -> Int { -2 * min(weight, word_weight) }
+
+fn Unit.for_skipping(self) -> Int { max(-3 * @weight, for_skip) }
 
 // How many letters differ between two words, or none if their lengths are more than one apart.
 fn count_wrong(a: [Int], b: [Int]) -> Size? {
@@ -106,7 +109,7 @@ fn match_of(a: Unit, b: Unit) -> Match {
   if a.has_gap or b.has_gap { return Match { likeness: :different, score: 0 } }
 
   same = Match { likeness: :same, score: weight - 1 }
-  different = Match { likeness: :different, score: for_dispute(weight) }
+  different = Match { likeness: :different, score: for_different(weight) }
   if a.spelling == b.spelling { return same }
   if weight < word_weight or a.signs.is_empty() or b.signs.is_empty() { return different }
   if a.page == b.page { return same }
@@ -139,26 +142,35 @@ data Wording { a: [Unit], b: [Unit] }
 
 fn Wording.weight_at(self, at: Point) -> Int { min(@a[at.a].weight, @b[at.b].weight) }
 
-// Whether a shared passage begins at a point, or the two end together before it's long enough. One
-// unit after its first may be different.
-fn Wording.begins_passage(self, start: Point) -> Bool {
-  var at = start, weight = 0, may_differ = false
-  while weight < passage_weight {
-    if at.a == @a.size or at.b == @b.size { return at == Point { a: @a.size, b: @b.size } }
-
+// How much of a passage begins at a point. It may have one different unit between two that are
+// alike, and counts in full if the texts end together.
+fn Wording.weight_ahead(self, start: Point) -> Int {
+  var at = start, weight = 0, pending = 0, has_differed = false
+  while weight < passage_weight and at.a < @a.size and at.b < @b.size {
     found = match_of(@a[at.a], @b[at.b])
-    if found.likeness is :different {
-      if not may_differ { return false }
-      may_differ = false
+    if found.likeness is not :different {
+      weight += replace(edit pending, 0) + @weight_at(at)
+    } else if at == start or has_differed {
+      return weight
     } else {
-      if at == start { may_differ = true }
-      weight += @weight_at(at)
+      (pending, has_differed) = (@weight_at(at), true)
     }
 
     at = found.move.from(at)
   }
 
-  true
+  if at == (Point { a: @a.size, b: @b.size }) {
+    passage_weight
+  } else {
+    min(weight, passage_weight)
+  }
+}
+
+// A skip of several units has to end before two words that are alike, and costs more unless a whole
+// passage follows.
+fn Wording.for_skip_to(self, end: Point) -> Int? {
+  lacking = passage_weight - @weight_ahead(end)
+  if lacking <= word_weight { for_skip - lacking } else { none }
 }
 
 // The best way so far to reach a point, by its last move.
@@ -171,8 +183,7 @@ fn Way.consider(edit self, score: Int, move: Move) {
 // The best place so far in a row or a column for a skip to start.
 data Peak { score: Int = Int.min_value() / 2, at: Size = 0 }
 
-// For each point, row by row, returns the last move of the best way to reach it. Only a single unit
-// may be skipped where no passage begins.
+// For each point, row by row, returns the last move of the best way to reach it.
 fn Wording.best_moves(self) -> List<Move> {
   width = @b.size + 1
   var moves = List<Move>(), column_peaks = List.filled(width, Peak {})
@@ -182,27 +193,24 @@ fn Wording.best_moves(self) -> List<Move> {
     var row_peak = Peak {}
     for j in 0..width {
       var best = replace(edit ways[i % 3 * width + j], Way {})
-      if @begins_passage(Point { a: i, b: j }) {
+      if @for_skip_to(Point { a: i, b: j }) is some(score) {
         above = column_peaks[j]
-        best.consider(above.score + for_skip, Move { a: u32(i - above.at), b: 0 })
-        best.consider(row_peak.score + for_skip, Move { a: 0, b: u32(j - row_peak.at) })
+        best.consider(above.score + score, Move { a: u32(i - above.at), b: 0 })
+        best.consider(row_peak.score + score, Move { a: 0, b: u32(j - row_peak.at) })
       }
 
       moves.push(best.move)
       if best.score >= column_peaks[j].score { column_peaks[j] = Peak { score: best.score, at: i } }
       if best.score >= row_peak.score { row_peak = Peak { score: best.score, at: j } }
       if i < @a.size {
-        ways[(i + 1) % 3 * width + j].consider(best.score + for_dispute(@a[i].weight), Move {
+        ways[(i + 1) % 3 * width + j].consider(best.score + @a[i].for_skipping(), Move {
           a: 1,
           b: 0,
         })
       }
 
       if j < @b.size {
-        ways[i % 3 * width + j + 1].consider(best.score + for_dispute(@b[j].weight), Move {
-          a: 0,
-          b: 1,
-        })
+        ways[i % 3 * width + j + 1].consider(best.score + @b[j].for_skipping(), Move { a: 0, b: 1 })
       }
 
       if i < @a.size and j < @b.size {
@@ -253,8 +261,8 @@ fn Wording.pin(self, leg: Leg, reason: Reason) -> Pin {
 
 // Whether a passage is long enough, and more of it is alike than different.
 fn Wording.is_shared(self, passage: [Leg]) -> Bool {
-  alike = passage.filter(leg => @likeness(leg) is not :different)
-  2 * alike.size > passage.size and alike.sum(leg => @weight_at(leg.start)) >= passage_weight
+  passage.sum(leg => @weight_at(leg.start)) >= passage_weight
+    and 2 * passage.count(leg => @likeness(leg) is :different) < passage.size
 }
 
 // The words that one scholar skips, as some legs in a row.

@@ -20,6 +20,12 @@ fn treated(word: Str, treatment: Treatment, at: Size) -> Text {
   }
 }
 
+// Three words that are in both skips are a passage too, and only one of the two can be paired.
+fn share_a_passage(x: Str, y: Str) -> Bool {
+  words = x.words().list()
+  any end in 3..=words.size { " {y}".contains(" {words[end - 3..end].join(" ")} ") }
+}
+
 type SkippedWords = Int where 1 <= it <= 40
 type SharedWords = Int where 3 <= it <= 6
 
@@ -39,6 +45,8 @@ test "each skip is reported as it is alone, and so is the passage between them" 
   other = words.join(" ") + " "
 
   (x, y) = (samples.charter(seed, first_skip), samples.charter(seed +% 1, second_skip))
+  if share_a_passage(x, y) { return }
+
   (before, after) = each(("", ""), ("Sciant quod ", "Hiis Roberto"))
   for (in_a, in_b) in [(own, other), (other, own)] {
     alone = entries("{before}{x}{own}{after}", "{before}{own}{after}")
@@ -57,6 +65,8 @@ test "any number of skips are each an omission, with three words between" (
   var a = "", b = "", expected = List<Text>()
   for i, (size, is_in_a) in skips {
     skipped = samples.charter(seed +% u64(i), size).trim_end()
+    if share_a_passage(skipped, if is_in_a { b } else { a }) { return }
+
     shared = prose(u64(i), 3)
     a.add(if is_in_a { "{skipped} {shared}" } else { shared })
     b.add(if is_in_a { shared } else { "{skipped} {shared}" })
@@ -85,9 +95,8 @@ test "a skip is placed as it is alone, though it begins as the passage does" {
   expect entries(a, b) == entries(a, "q deo et ecclesie z") + entries("q z", "q {prose(2, 9)}z")
 }
 
-test "two words between skips are a passage, and so are eight letters without spaces" {
-  expect_two_omissions("{prose(1, 9)}ego", "mee et", "{prose(2, 9)}tibi")
-  (x, shared, y) = (ideographs(100, 30), ideographs(200, 8), ideographs(300, 30))
+test "without spaces, twelve letters between skips are a passage" {
+  (x, shared, y) = (ideographs(100, 30), ideographs(200, 12), ideographs(300, 30))
   (before, after) = (ideographs(0, 41), ideographs(50, 41))
   expect listed("{before}{x}{shared}{after}", "{before}{shared}{y}{after}")
     == "letters {x}/; letters /{y}"
@@ -107,4 +116,11 @@ test "a word beside a skip isn't parted from its other half" {
 
 test "a word between two skips of one scholar isn't taken for a misreading of the next" {
   expect listed("q tenendas de me z", "q de z") == "letters tenendas/; letters me/"
+}
+
+test "different words in a formula aren't made into skips by two that come again" {
+  expect listed("in uilla de carta cum suis uilla et", "in uilla et Burton cum suis habendas et")
+    == "letters de/et; letters carta/Burton; letters uilla/habendas"
+  expect listed("de me cum suis et tenendas de hac", "de Burton cum meis et tenendas de me")
+    == "letters me/Burton; letters suis/meis; letters hac/me"
 }
