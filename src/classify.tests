@@ -556,3 +556,21 @@ test "a letter that's misread beside a space doesn't hide the spacing" {
   expect kinds(odd, other) == [:letters, :spacing]
   expect kinds(other, odd) == [:letters, :spacing]
 }
+
+test "a correction that only one scholar records is no misreading" {
+  (a, b) = each(
+    ("x<del>i</del>ii", "xii"),
+    ("terra<del>rum</del>m", "terram"),
+    ("antecessoru\nm", "antecessorum <add>meorum</add>"),
+    (
+      "pro salute <add>anime</add> mee et meorum",
+      "pro salute mee et <add>antecessorum</add> meorum",
+    ),
+  )
+  expect Set.of(kinds(a, b) + kinds(b, a)) == Set.of([Kind.correction])
+}
+
+test "a deleted gap takes no letter of the misread word beside it" {
+  expect said("dedi xii acras", "dedi <del><gap/></del> vii acras")
+    == said("dedi xii acras", "dedi <del>non</del> vii acras")
+}

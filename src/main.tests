@@ -847,3 +847,85 @@ test "what we both read between our skips isn't called misread" with scenarios {
       == [2, 0, 0, 0, 0, 0]
   })
 }
+
+test "corrections that only one of us records are reported as just that" with scenarios {
+  apart = """
+    HABITS
+    None.
+
+    DISAGREEMENTS
+    correction: A marks an addition, B has nothing
+      A, line 1: <add>anime</add>
+      B, line 1: (nothing)
+    correction: A has nothing, B marks an addition
+      A, line 1: (nothing)
+      B, line 1: <add>antecessorum</add>
+    """
+  inside_words = """
+    HABITS
+    2 times, correction: A marks a deletion, B has nothing
+      x<del>i</del>ii / xii
+      terra<del>rum</del>m / terram
+
+    DISAGREEMENTS
+    correction: A marks a deletion, B has nothing
+      A, line 1: x<del>i</del>ii
+      B, line 1: xii
+    correction: A marks a deletion, B has nothing
+      A, line 1: terra<del>rum</del>m
+      B, line 1: terram
+    correction: A has nothing, B marks an addition
+      A, line 2: (nothing)
+      B, line 1: <add>meorum</add>
+    """
+  with_tool(() => {
+    expect compared(
+      "pro salute <add>anime</add> mee et meorum",
+      "pro salute mee et <add>antecessorum</add> meorum",
+    ) == ([0, 0, 0, 0, 2, 0], apart)
+    expect compared(
+      "dedi x<del>i</del>ii acras et terra<del>rum</del>m antecessoru\nm deo",
+      "dedi xii acras et terram antecessorum <add>meorum</add> deo",
+    ) == ([0, 0, 0, 0, 3, 0], inside_words)
+  })
+}
+
+test "a deleted gap is judged only against a word of its own" with scenarios {
+  beside_word = """
+    HABITS
+    None.
+
+    DISAGREEMENTS
+    correction: A has nothing, B marks a deletion
+      A, line 1: (nothing)
+      B, line 1: <del><gap/></del>
+    letters: A reads "x", B reads "v"
+      A, line 1: xii
+      B, line 1: vii
+    """
+  facing_word = """
+    HABITS
+    2 times, correction: A marks a deletion, B marks no correction
+      x<del>i</del>ii / xiii
+      <del><gap/></del> / Burton
+
+    DISAGREEMENTS
+    correction: A marks a deletion, B marks no correction
+      A, line 1: x<del>i</del>ii
+      B, line 1: xiii
+    damage-compatible: A leaves a gap, B reads letters
+      A, line 1: <del><gap/></del>
+      B, line 1: Burton
+    correction: A marks a deletion, B marks no correction
+      A, line 1: <del><gap/></del>
+      B, line 1: Burton
+    """
+  with_tool(() => {
+    expect compared("dedi xii acras", "dedi <del><gap/></del> vii acras")
+      == ([1, 0, 0, 0, 1, 0], beside_word)
+    expect compared(
+      "dedi x<del>i</del>ii acras in <del><gap/></del> cum pratis",
+      "dedi xiii acras in Burton cum pratis",
+    ) == ([0, 0, 1, 0, 2, 0], facing_word)
+  })
+}
