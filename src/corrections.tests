@@ -1,0 +1,104 @@
+import ./shorthand { entries, listed, said }
+
+// With so few letters, a correction often has those beside it.
+table Piece | text: Str {
+  i         | "i"
+  m         | "m"
+  im        | "im"
+  word      | " mi "
+  space     | " "
+  expansion | "(m)"
+  gap       | `<gap n="2"/>`
+}
+
+table Tag | open: Str | close: Str {
+  del     | "<del>"   | "</del>"
+  add     | "<add>"   | "</add>"
+}
+
+// What the scholars have after a piece that both read. Only one of them records a correction there.
+type Aside = nothing | only_in_a(Tag, Piece, Piece) | only_in_b(Tag, Piece, Piece) | line_in_a
+
+type Page = List<(Piece, Aside)> where it.size <= 8
+
+test "if the texts are the same but for corrections that one records, neither has misread" (
+  page: Page,
+) {
+  var a = "", b = ""
+  for (piece, aside) in page {
+    // A written letter parts two corrections, which would otherwise be at the same place.
+    a.add("i{piece.text}")
+    b.add("i{piece.text}")
+    match aside {
+      :nothing => {}
+      :only_in_a(tag, first, second) => a.add("{tag.open}{first.text}{second.text}{tag.close}")
+      :only_in_b(tag, first, second) => b.add("{tag.open}{first.text}{second.text}{tag.close}")
+      :line_in_a => a.add("\n")
+    }
+  }
+
+  expect not (entries(a, b) + entries(b, a)).any(each => each.kind is :letters)
+}
+
+fn misreadings(a: Str, b: Str) -> Text {
+  found = entries(a, b).filter(each => each.kind is not :correction)
+  found.flat_map(each => each.findings).map(each => "{each.a}, {each.b}").join("; ")
+}
+
+test "a correction that one scholar records changes no misreading in the word beside or around it" {
+  word = each("xii", "terram", "v")
+  wrong = each(0..word.size)
+  other = "{word[..wrong]}Z{word[wrong + 1..]}"
+  corrected = "<del>{each("rum", "i", "#", "#1", "#3")}</del>"
+  at = each(0..=word.size)
+  own = if at == 0 {
+    "{corrected} {word}"
+  } else if at == word.size {
+    "{word} {corrected}"
+  } else {
+    "{word[..at]}{corrected}{word[at..]}"
+  }
+
+  expect misreadings("q {own} y", "q {other} y") == said(word, other)
+  expect misreadings("q {other} y", "q {own} y") == said(other, word)
+}
+
+test "a correction that we put at different places is two, and no omission" {
+  added = "<add>in puram et perpetuam elemosinam habendas</add>"
+  expect listed("q {added} et y", "q et {added} y") == "correction {added}/; correction /{added}"
+}
+
+test "a correction beside another is told apart by its tags" {
+  expect listed("q <del>non</del> <del>est</del> y", "q <del>est</del> y")
+    == "correction <del>non</del>/"
+  expect misreadings("q <del>non</del> est y", "q <del>est</del> y") == ""
+  expect misreadings("q <del>non</del> y", "q <add>anime</add> y") == ""
+}
+
+test "a correction that we both record is still compared" {
+  (a, b) = each(
+    ("<del>non</del>", "<del>est</del>"),
+    ("<del>non est</del>", "<del>est</del>"),
+    ("<del>non</del>\n<del>est</del>", "<del>est</del>"),
+    ("<del>a</del> <del>b</del> <del>c</del>", "<del>a c</del>"),
+    ("<del>uita</del>", "<add>vita</add>"),
+    ("<del>u</del>ita", "vita"),
+  )
+  expect entries("q {a} y", "q {b} y").any(each => each.kind is :letters)
+  expect said("<del>u</del>ita", "vita").starts_with(`reads "u", reads "v"`)
+}
+
+test "a word that we both read isn't broken up to explain a misreading beside it" {
+  expect listed("et antecessorum", "mee <add>et</add> antecessorum")
+    == "letters /mee; correction et/<add>et</add>"
+  expect misreadings("ne <del>et</del>", "mn et") == misreadings("ne et", "mn et")
+  expect misreadings("q ibidem y", "q <add>ibidem</add> ibadem y") == said("ibidem", "ibadem")
+}
+
+test "a supplied letter in a correction, or a supplied word between two, makes no misreading" {
+  (a, b) = each(
+    ("iim<del>iim</del>i i", "iimi <del> (m)</del>i <del>i </del>"),
+    ("(acras) <add>xii antecessorum quod</add> y", "<del>et dedi sciant meorum</del> (acras) y"),
+  )
+  expect not entries(a, b).any(each => each.kind is :letters)
+}
