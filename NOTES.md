@@ -21,6 +21,7 @@ None.
 15. The hyphen hides no other difference in that word.
 16. A difference that's reported by itself is still reported when its word also has a misread letter.
 17. What you skip nearby doesn't change how my skip is reported, if we both read three words or more in between that the skipped text doesn't repeat.
+18. If our texts are the same but for corrections that only one of us records, neither is said to have misread.
 
 ## Other rules
 - A letter is a character with its accents, however they were typed, and even if a tag comes between them. A correction of an accent counts for its whole letter.
@@ -41,7 +42,9 @@ None.
 - If a whole expansion of mine is what you have at that place in the word, we differ there only on how much is written, whatever else differs, even a letter right beside it (`pr<ex>e</ex>sens` / `praesens`). Any other expansion that faces written letters is both `letters` and `abbreviation`.
 - An expansion doesn't claim letters that we both see written (`Iohan<ex>n</ex>es` / `Johanes`), or that fit a gap which it's joined to. Rules 3 and 4 come first there.
 - Expansions aren't otherwise compared where they touch a disputed gap or the letters left over beside it, or are in words that the other scholar omits. Omitting only wholly supplied words is an `abbreviation`.
-- Deleted or added text that only one scholar records is a disagreement about the correction, and not the letters.
+- Deleted or added text that only one scholar records is a disagreement about the correction, and not the letters, even if it has the letters of the text beside it. One correction is what one pair of tags holds, and goes on if they're reopened on the next line.
+- If we both record a deletion at the same place, or both an addition, their letters are compared. So are those of a word that one deletes and the other adds, if two letters in three agree.
+- A deleted or added gap that only one of us records needs no reading, so a word beside it that's one letter away is compared by itself. If the gap faces a word of its own, it's judged against that word.
 - It makes no difference whether `<del>` is inside `<add>` or around it, or whether a correction takes in a word's supplied letters, unless the whole word is supplied.
 - A spacing is a space that only one of us has, beside a letter that we both read. A space beside a supplied letter is compared only if we supply the same letters at that place, whatever else differs in the word.
 - Two expansions are at the same place if no letter that faces one of the other scholar's comes between them. So `pa<ex>r</ex>uus` / `p<ex>r</ex>uus` is only an omitted "a".

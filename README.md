@@ -147,6 +147,7 @@ Settling:
 - In a long stretch without spaces, each run in dispute has its own entry, lines and spot.
 - Gaps elsewhere on a page hide no disagreement, on generated pages and books. Overlapping gaps are judged alike in a long text and a short one.
 - A run of omitted words is one disagreement, and the words around it are paired with themselves. If each scholar skips something, both skips and the passage between them are reported as they are alone.
+- A correction that only one scholar records makes no misreading, and changes none in the word beside or around it.
 - Each word whose letters, expansions or corrections differ is reported, and no such difference hides another in its word. Line breaks, invisible marks and the typing of accents make no disagreement.
 - A word that a hyphen carries over is reported just as the whole word would be, and no way of breaking the lines around hyphens is a disagreement. A habit doesn't settle a misread word that's carried over differently, unless `layout` agrees.
 - The same letters get a `spacing` just if they're divided differently, and words that are divided alike get none for how they're expanded. Beside a misreading, a `spacing` may be only one way to account for the difference, as in `terre ide` against `terres de`.

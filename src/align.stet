@@ -2,8 +2,10 @@
 // costs as much as one conflict, so the cheapest alignment reconciles two readings if it can. Where
 // that lets gaps hide what both scholars read, uncover.stet overrules it. Long texts are first cut
 // at anchors, and then each piece is aligned by itself. Last, the disputed parts are gone over
-// again, with what the editors supplied in view, and for what lies between two skips.
+// again, with what the editors supplied in view, for what lies between two skips, and for
+// corrections that only one scholar records.
 import ./anchors
+import ./corrections
 import ./expansions
 import ./filling
 import ./layers { Correction, Layers, Loss, Sign, Spelled, Visible }
@@ -23,6 +25,7 @@ pub data Column {
   step: Step,
   supplied: Size? = none,  // A lone sign may be tied to this one of the other's supplied letters.
   is_apart: Bool = false,  // It's in two words that are compared apart from the gap beside them.
+  is_unrecorded: Bool = false,  // It's in a correction that the other scholar has nothing of.
 }
 
 pub fn Column.is_tied(self) -> Bool { @supplied is not none }
@@ -199,7 +202,11 @@ fn cost_together(a: Slot, b: Slot) -> Int {
   }
 
   if a.starts_word() != b.starts_word() { cost += cost_of_division(a, b) }
-  if a.correction != b.correction { cost += tie_break }
+  if a.correction != b.correction {
+    // A letter that's free to leave out faces one that's marked otherwise only if it has to.
+    cost += if a.is_optional or b.is_optional { 4 * excused_by_gap } else { tie_break }
+  }
+
   cost
 }
 
@@ -496,5 +503,6 @@ pub fn columns(
   // A supplied word is matched with a written one before it fills a gap, unless filling the gap
   // explains everything there.
   tied = expansions.tied(texts, filling.reconciled(texts, cheapest))
-  neighbours.parted(texts, filling.filled(texts, skips.paired(texts, tied)))
+  parted = neighbours.parted(texts, filling.filled(texts, skips.paired(texts, tied)))
+  corrections.set_aside(texts, parted)
 }

@@ -38,7 +38,7 @@ fn facing_sign(reading: Reading, at: Size, advances: Bool) -> Visible? {
 // If the other scholar has the same correction beside `at`, they only differ about its letters.
 fn is_unrecorded(own: Correction, other: Reading, at: Size) -> Bool {
   own != Correction {}
-    and [at - 1, at].all(beside => other.text.visible.get(beside)?.correction != own)
+    and not other.text.has_beside(at, own)
     and layers.supplied_at(other.supplied(), at).all(each => each.correction != own)
 }
 
@@ -60,6 +60,7 @@ fn facings_of(passage: Passage) -> List<Facing> {
     supplied = sites.tied_letter(column, passage)
     is_lone = match (a, b) {
       _ if supplied is not none and (is_lost(a) or is_lost(b)) => false
+      (some(_), none) | (none, some(_)) if column.is_unrecorded => true
       (some(own), none) => is_unrecorded(own.correction, passage.b, column.start.b)
       (none, some(own)) => is_unrecorded(own.correction, passage.a, column.start.a)
       else => false

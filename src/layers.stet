@@ -50,10 +50,18 @@ pub data Layers {
   supplied: List<Supplied> = [],
   words: List<Word> = [],
   carries: List<Carry> = [],
+
+  // The signs that a <del> or an <add> opens before. On a new line, it may only be reopened.
+  correction_starts: Set<Size> = Set(),
 }
 
 pub fn Layers.end(self) -> Place {
   Place { token: @tokens.size, visible: @visible.size, supplied: @supplied.size }
+}
+
+// Whether the sign at `at`, or the one before it, has this correction.
+pub fn Layers.has_beside(self, at: Size, correction: Correction) -> Bool {
+  [at - 1, at].any(beside => @visible.get(beside)?.correction == correction)
 }
 
 type Separator {
@@ -64,6 +72,7 @@ type Separator {
   since_visible: Break = :line,
   since_letter: Break = :line,
   line: Int = 1,
+  has_opened: Bool = false,  // A correction has been opened since the last visible sign.
   word_start: Place = Place { token: 0, visible: 0, supplied: 0 },
   word_line: Int = 1,
 }
@@ -96,6 +105,11 @@ fn letters_of(characters: Str) -> List<Text> {
 }
 
 fn Separator.add_visible(edit self, take sign: Sign) {
+  if @has_opened and @since_visible is not :line {
+    @layers.correction_starts.add(@layers.visible.size)
+  }
+
+  @has_opened = false
   @layers.visible.push(Visible { sign, before: @since_visible, correction: @correction })
   @since_visible = :joined
   @since_letter = :joined
@@ -169,6 +183,7 @@ fn Separator.add_space(edit self, text: Str) {
 
 fn Separator.add_token(edit self, take token: Token) {
   if @is_carrying and has_signs(token) { @is_carrying = false }
+  if token is :open(:del | :add) { @has_opened = true }
   match token {
     :letters(text) if @is_supplying => for letter in take letters_of(characters_of(text)) {
       @add_supplied(letter)

@@ -3,7 +3,7 @@
 import ./align { Column, Point, Slot }
 import ./expansions
 import ./filling
-import ./layers { Layers, Position, Word }
+import ./layers { Correction, Layers, Position, Word }
 import ./realign { Extent, Region, Side, Texts }
 
 // Whether at most one item is changed, added or dropped.
@@ -150,7 +150,17 @@ fn Setting.has_all_ties_of(self, other: Word, ties: Ties) -> Bool {
   true
 }
 
-// B's whole word in the word's place, if it's one letter away and leaves something to face a gap.
+// Whether a flank is a deleted or added gap that B doesn't record at `at`. That needs no reading.
+fn Flank.is_unrecorded(self, texts: Texts, at: Size) -> Bool {
+  @columns.all(column => {
+    if column.step is :only_b { return true }
+
+    own = texts.a.slots[column.start.a].correction
+    own != Correction {} and not texts.b.text.has_beside(at, own)
+  })
+}
+
+// B's whole word in the word's place, if it's one letter away and leaves a gap what it needs.
 fn Setting.counterpart(self, texts: Texts, ties: Ties) -> Word? {
   (start, end) = (@start().b, @end().b)
   has_conflict = @has_conflict(texts)
@@ -162,8 +172,11 @@ fn Setting.counterpart(self, texts: Texts, ties: Ties) -> Word? {
     shift = (other.start.visible - @own_start().b).abs() + (other.end.visible - @own_end().b).abs()
     if shift > 1 and not has_conflict { continue }
 
-    leaves_reading = (@before.has_gap and has_reading(texts.b.text, start, other.start.visible))
-      or (@after.has_gap and has_reading(texts.b.text, other.end.visible, end))
+    (first, last) = (other.start.visible, other.end.visible)
+    leaves_reading = (@before.has_gap
+        and (has_reading(texts.b.text, start, first) or @before.is_unrecorded(texts, first)))
+      or (@after.has_gap
+        and (has_reading(texts.b.text, last, end) or @after.is_unrecorded(texts, last)))
     if leaves_reading and is_legible(texts.b, other) and are_close(texts, @word, other) {
       return other
     }

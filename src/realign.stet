@@ -161,12 +161,13 @@ pub fn visible_columns(
   columns
 }
 
-// Two alignments of the same signs part and meet again. Wherever the proposed one ties a sign to a
-// supplied letter in between, `choose` decides, and elsewhere the columns stay as they were.
-pub fn merged(
+// Two alignments of the same signs part and meet again. Wherever the proposed one has a column in
+// between that `is_wanted`, `choose` decides, and elsewhere the columns stay as they were.
+pub fn merged_where(
   before: [Column],
   proposed: [Column],
   choose: fn([Column], [Column]) -> List<Column>,
+  is_wanted: fn(Column) -> Bool,
 ) -> List<Column> {
   var done = List<Column>(), kept = before, offered = proposed, passed = 0, end = 0
   while offered.get(end) is some(column) {
@@ -179,7 +180,7 @@ pub fn merged(
     is_mid_tie = column.is_tied() and offered.get(end)?.is_tied() == true
     if is_mid_tie or kept[passed - 1].end() != point { continue }
 
-    if offered[..end].any(each => each.is_tied()) {
+    if offered[..end].any(is_wanted) {
       done.append(choose(kept[..passed], offered[..end]))
     } else {
       done.extend(kept[..passed])
@@ -190,4 +191,13 @@ pub fn merged(
   }
 
   done
+}
+
+// Only what ties a sign to a supplied letter is on offer.
+pub fn merged(
+  before: [Column],
+  proposed: [Column],
+  choose: fn([Column], [Column]) -> List<Column>,
+) -> List<Column> {
+  merged_where(before, proposed, choose, column => column.is_tied())
 }

@@ -1,0 +1,291 @@
+// A correction that only one scholar records is no misreading, but the cheapest alignment charges
+// for it like any omission, and may rather misread the letters around it. This sets it aside.
+import ./align { Column, Point, Slot }
+import ./layers { Correction, Spelled }
+import ./realign { Extent, Region, Side, Texts }
+
+fn is_corrected(slot: Slot) -> Bool { slot.correction != Correction {} }
+
+// Whether two signs in a row are in one correction.
+fn runs_on(side: Side, at: Size) -> Bool {
+  side.slots.get(at - 1)?.correction == side.slots.get(at)?.correction
+    and not side.text.correction_starts.has(at)
+}
+
+// Whether both scholars have a word that's wholly supplied at a point, which parts its two sides.
+fn both_supply_word(texts: Texts, at: Point) -> Bool {
+  layers.supplied_at(texts.a.text.supplied, at.a).any(each => each.is_whole_word)
+    and layers.supplied_at(texts.b.text.supplied, at.b).any(each => each.is_whole_word)
+}
+
+fn supplies_within(side: Side, at: Size, correction: Correction) -> Bool {
+  layers.supplied_at(side.text.supplied, at).any(each => each.correction == correction)
+}
+
+// Whether B has a correction like A's, where A's columns from `start` to `end` face nothing. It
+// may go on through that place, or have letters there that face nothing either.
+fn is_recorded(texts: Texts, columns: [Column], start: Size, end: Size) -> Bool {
+  first = columns[start].start
+  own = texts.a.slots[first.a].correction
+  (texts.b.slots.get(first.b)?.correction == own and runs_on(texts.b, first.b))
+    or supplies_within(texts.b, first.b, own)
+    or [(start - 1, first), (end, columns[end - 1].end())].any(((beside, edge)) => {
+      columns.get(beside) is some(column)
+        and column.step is :only_b
+        and texts.b.slots[column.start.b].correction == own
+        and not both_supply_word(texts, edge)
+    })
+}
+
+// Marks the columns of each of A's corrections that faces nothing from its start to its end.
+fn mark(texts: Texts, edit columns: [Column]) {
+  var start = 0
+  for at in 0..columns.size {
+    column = columns[at]
+    if column.step is not :only_a
+        or column.is_tied()
+        or not is_corrected(texts.a.slots[column.start.a]) {
+      start = at + 1
+    } else if not runs_on(texts.a, column.start.a + 1) {
+      if not runs_on(texts.a, columns[start].start.a)
+          and not is_recorded(texts, columns, start, at + 1) {
+        for edit each in columns[start..=at] { each.is_unrecorded = true }
+      }
+
+      start = at + 1
+    }
+  }
+}
+
+fn marked(texts: Texts, take columns: List<Column>) -> List<Column> {
+  var found = columns
+  for side in [texts, texts.mirrored()] {
+    mark(side, edit found)
+    for edit column in found { column = column.mirrored() }
+  }
+
+  found
+}
+
+// The signs of a column, which has one or two.
+fn signs_of(texts: Texts, column: Column) -> List<Slot> {
+  end = column.end()
+  texts.a.slots[column.start.a..end.a] + texts.b.slots[column.start.b..end.b]
+}
+
+// Whether a column has a letter that's misread or omitted.
+fn is_misread(texts: Texts, column: Column) -> Bool {
+  if column.is_unrecorded or not texts.conflict(column) { return false }
+  if column.step is :both { return true }
+
+  own = signs_of(texts, column)[0]
+  (other, at) = if column.step is :only_a {
+    (texts.b, column.start.b)
+  } else {
+    (texts.a, column.start.a)
+  }
+
+  not own.is_lost()
+    and (not is_corrected(own)
+      or other.text.has_beside(at, own.correction)
+      or supplies_within(other, at, own.correction))
+}
+
+// No word is looked at for more letters than these on each side of a column.
+const word_reach = 20
+
+// Whether both words have the same letters from a point, going one way, and end together.
+fn runs_alike(texts: Texts, from: Point, direction: Int) -> Bool {
+  for distance in 0..word_reach {
+    (a, b) = (from.a + distance * direction, from.b + distance * direction)
+    if texts.a.slots.get(a)?.id != texts.b.slots.get(b)?.id { return false }
+
+    past = max(direction, 0)
+    edges = (texts.a.is_word_edge(a + past), texts.b.is_word_edge(b + past))
+    if edges != (false, false) { return edges == (true, true) }
+  }
+
+  false
+}
+
+fn is_in_shared_word(texts: Texts, column: Column) -> Bool {
+  texts.agree(column) and [-1, 1].all(direction => runs_alike(texts, column.start, direction))
+}
+
+// What speaks for and against one way of aligning some signs.
+data Tally {
+  misread: Size,
+  is_marked_by_both: Bool,  // They're all corrected, and two in three agree.
+  agreed: Size,
+  shared: Size,    // letters of words that are just alike
+  covered: Size,   // letters that a gap covers
+  borrowed: Size,  // those that a corrected gap covers, with no whole word among them
+  unrecorded: Size,
+}
+
+// The runs of B's letters that A's gaps cover.
+fn covered_runs(texts: Texts, columns: [Column]) -> List<[Column]> {
+  runs = columns.split_where(column => {
+    column.step is :only_a
+      or texts.b.slots[column.start.b].is_lost()
+      or texts.a.slots.get(column.start.a)?.is_lost() != true
+      or texts.conflict(column)
+  })
+
+  runs.filter(run => not run.is_empty())
+}
+
+fn count_borrowed(texts: Texts, run: [Column]) -> Size {
+  edges = (run.map(column => column.start.b) + [run[run.size - 1].end().b]).count(
+    at => texts.b.is_word_edge(at)
+  )
+  if edges < 2 and is_corrected(texts.a.slots[run[0].start.a]) { run.size } else { 0 }
+}
+
+fn tally(texts: Texts, columns: [Column]) -> Tally {
+  agreed = columns.count(column => texts.agree(column))
+  var found = Tally {
+    misread: columns.count(column => is_misread(texts, column)),
+    is_marked_by_both: 3 * agreed >= 2 * columns.size
+      and columns.all(column => signs_of(texts, column).all(is_corrected)),
+    agreed,
+    shared: columns.count(column => is_in_shared_word(texts, column)),
+    covered: 0,
+    borrowed: 0,
+    unrecorded: columns.count(column => column.is_unrecorded),
+  }
+
+  for (side, own) in [(texts, copy columns), (texts.mirrored(), realign.mirrored(columns))] {
+    for run in covered_runs(side, own) {
+      found.covered += run.size
+      found.borrowed += count_borrowed(side, run)
+    }
+  }
+
+  found
+}
+
+// Letters that agree are freely given up if that leaves no misreading at all, unless they're most
+// of a word that both scholars mark, though differently. Otherwise each counts as two misreadings.
+// A shared word is only broken up if that accounts for most of the misreadings.
+fn Tally.is_better_than(self, before: Tally) -> Bool {
+  if before.misread == 0 or @covered > before.covered { return false }
+  if @shared < before.shared {
+    if 3 * @misread > before.misread or (before.misread == 1 and @unrecorded == 0) { return false }
+  }
+
+  if @misread == 0 { return not before.is_marked_by_both }
+
+  given_up = max(before.agreed - @agreed, 0)
+  @unrecorded > 0 and @misread + 2 * given_up < before.misread + before.borrowed
+}
+
+// No sign on the page has an id as high as these.
+const supplied_word = 1 << 48
+const gap_of_a = supplied_word + 1
+const gap_of_b = supplied_word + 2
+
+// One scholar's visible signs, and the first letter of each word that's wholly supplied.
+fn signs_in(side: Side, within: Extent) -> List<Spelled> {
+  side.text.spelled_between(within.start, within.end).filter(each => {
+    not each.is_supplied or side.text.supplied[each.start.supplied].starts_whole_word()
+  })
+}
+
+// Whatever is corrected costs nothing to leave out. A corrected gap that's in dispute is made to
+// cover nothing, by giving it the id `dropped`.
+fn freed(side: Side, signs: [Spelled], agreed: Set<Size>, dropped: Int) -> List<Slot> {
+  signs.map(each => {
+    var slot = if each.is_supplied {
+      correction = side.text.supplied[each.start.supplied].correction
+      Slot { id: supplied_word, loss: none, seam: :word_start, touches_gap: false, correction }
+    } else {
+      side.slots[each.start.visible].away_from_gaps()
+    }
+
+    slot.is_optional = is_corrected(slot)
+    if slot.is_optional and slot.is_lost() and not agreed.has(each.start.visible) {
+      (slot.id, slot.loss) = (dropped, none)
+    }
+
+    slot
+  })
+}
+
+fn proposal(texts: Texts, region: Region) -> List<Column> {
+  agreed = region.columns.filter(column => texts.agree(column))
+  (signs_a, signs_b) = (signs_in(texts.a, region.a), signs_in(texts.b, region.b))
+  a = freed(texts.a, signs_a, Set.of(agreed.map(column => column.start.a)), gap_of_a)
+  b = freed(texts.b, signs_b, Set.of(agreed.map(column => column.start.b)), gap_of_b)
+
+  // Where corrections are thick, a region may be a whole book, and then it needs anchors.
+  piece_size = max(texts.piece_size / 5, 5)
+  path = if align.is_affordable(a.size, b.size, piece_size) {
+    align.cheapest_columns(a, b, piece_size)
+  } else {
+    align.columns_from(Point { a: 0, b: 0 }, a, b, piece_size)
+  }
+
+  marked(
+    texts,
+    realign.visible_columns(region.columns[0].start, path, signs_a, signs_b, _ => false),
+  )
+}
+
+fn better_of(texts: Texts, before: [Column], after: [Column]) -> List<Column> {
+  is_better = before != after and tally(texts, after).is_better_than(tally(texts, before))
+  if is_better { copy after } else { copy before }
+}
+
+fn set_aside_in(texts: Texts, region: Region) -> List<Column> {
+  proposed = proposal(texts, region)
+  realign.merged_where(
+    region.columns,
+    proposed,
+    (old_way, new_way) => better_of(texts, old_way, new_way),
+    _ => true,
+  )
+}
+
+fn has_correction(texts: Texts, column: Column) -> Bool {
+  (column.step is not :only_b and is_corrected(texts.a.slots[column.start.a]))
+    or (column.step is not :only_a and is_corrected(texts.b.slots[column.start.b]))
+}
+
+// Even corrections that agree may be two that each scholar records at a different place.
+fn is_open(texts: Texts, column: Column) -> Bool {
+  not texts.agree(column) or has_correction(texts, column)
+}
+
+// A stretch takes in this many agreeing columns at each end, since some may agree by chance.
+const margin = 16
+
+pub fn set_aside(texts: Texts, take found: List<Column>) -> List<Column> {
+  if not texts.a.slots.any(is_corrected) and not texts.b.slots.any(is_corrected) { return found }
+
+  columns = marked(texts, found)
+  var done = List<Column>(), at = 0
+  while columns[at..].find_where(column => is_open(texts, column)) is some(ahead) {
+    var last = at + ahead
+    start = max(last - margin, at)
+    while columns[last + 1..].first_items(2 * margin).find_last_where(each => is_open(texts, each))
+        is some(next) {
+      last += 1 + next
+    }
+
+    end = min(last + 1 + margin, columns.size)
+    stretch = columns[start..end]
+    done.extend(columns[at..start])
+    if stretch.any(each => has_correction(texts, each))
+        and stretch.any(each => is_misread(texts, each)) {
+      done.append(set_aside_in(texts, texts.region(columns, start, end)))
+    } else {
+      done.extend(stretch)
+    }
+
+    at = end
+  }
+
+  done.extend(columns[at..])
+  done
+}
