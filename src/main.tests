@@ -929,3 +929,24 @@ test "a deleted gap is judged only against a word of its own" with scenarios {
     ) == ([0, 0, 1, 0, 2, 0], facing_word)
   })
 }
+
+test "hyphens at the ends of lines hide no misreading between two gaps" with scenarios {
+  a = "ego<gap/>dedietconcessideoet-\necclesiesanctemariexii-\nacrasterreinuilladeburton"
+  b = "egoiohannesdedietconcessideoetecclesiesanctemarieviiacrasterreinuilla<gap/>burton"
+  expected = """
+    HABITS
+    None.
+
+    DISAGREEMENTS
+    damage-compatible: A leaves a gap, B reads letters
+      A, line 1: <gap/>
+      B, line 1: iohannes
+    letters: A reads "x", B reads "v"
+      A, line 2: x
+      B, line 1: v
+    damage-compatible: A reads letters, B leaves a gap
+      A, line 3: de
+      B, line 1: <gap/>
+    """
+  with_tool(() => { expect compared(a, b) == ([1, 0, 2, 0, 0, 0], expected) })
+}
