@@ -142,3 +142,24 @@ test "between two gaps, lines that end in hyphens are still judged one at a time
   b = "{lines[..6].join("-\n")}-\n#".replace(ideograph(45), "v")
   expect listed(a, b).contains("letters u/v")
 }
+
+// The text with a hyphen and a line break after every so many letters.
+fn carried(text: Str, width: Size) -> Text {
+  text.chars.list().chunks(width).map(line => line.map(each => "{each}").join("")).join("-\n")
+}
+
+type Length = Int where 41 <= it <= 400
+
+type Offset = Int where 1 <= it <= 39
+
+test "between two gaps, a misreading is found wherever hyphens break the lines" (
+  size: Length,
+  wrong: Offset,
+  widths: (Length, Offset),
+) {
+  shared = letters(0, size)
+  a = carried("ego#{shared.replace(ideograph(wrong), "x")}deburton", widths.1)
+  b = carried("egoiohannes{shared.replace(ideograph(wrong), "v")}#burton", widths.0)
+  found = listed(a.replace("#", "<gap/>"), b.replace("#", "<gap/>"))
+  expect found.replace("-\n", "") == "compatible #/iohannes; letters x/v; compatible de/#"
+}

@@ -4,6 +4,7 @@
 import os
 import random
 import subprocess
+import textwrap
 from collections import Counter
 from pathlib import Path
 
@@ -58,3 +59,12 @@ Path("sheet").write_text("".join(f"A{line}\n" for line in lines))
 places = sum(expected.values())
 assert run("settle", "a", "b", "sheet", "--out", "agreed") == f"Places settled: {places} of {places}\n".encode()
 assert Path("agreed").read_bytes() == Path("a").read_bytes()
+
+# In a text without spaces, the hyphens hide nothing between two gaps, however far apart those are.
+for size in (3_000, 8_000, 100_000):
+    before, after = ("".join(rng.choices("abcdefghilmnopqrstu", k=size // 2)) for _ in range(2))
+    lines = "-\n".join(textwrap.wrap(f"ego#{before}x{after}ykburton", 37))
+    Path("a").write_text(lines.replace("#", "<gap/>"))
+    Path("b").write_text(f"egoJOHN{before}v{after}<gap/>burton")
+    quoted = [line.split(": ")[1] for line in run("compare", "a", "b").decode().splitlines() if ", line " in line]
+    assert [each.replace("- | ", "") for each in quoted] == ["<gap/>", "JOHN", "x", "v", "yk", "<gap/>"], (size, quoted)
