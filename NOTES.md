@@ -26,7 +26,7 @@ None.
 ## Other rules
 - A letter is a character with its accents, however they were typed, and even if a tag comes between them. A correction of an accent counts for its whole letter.
 - Case counts, and punctuation, abbreviation signs and hyphens that carry no word over are letters too. Direction marks, soft hyphens and zero-width spaces aren't.
-- A word that's carried over a line by a hyphen is compared as if it were written whole, even if we both break it there. So it's one place, on the line where it begins, and its break doesn't end a stretch without spaces. Beside a gap, a long one is still judged a line at a time.
+- A word that's carried over a line by a hyphen is compared as if it were written whole, even if we both break it there. So it's one place, on the line where it begins, and its break doesn't end a stretch without spaces. Between two gaps, a long one is judged whole, and then each of its lines is, which may show more.
 - A gap or an expansion is part of a word on either side of that hyphen, which may itself be inside `<ex>`. Only `-` carries a word over, and a dash of several hyphens stands alone.
 - Opening tags may also come between that hyphen and the line's end, as rule 5 asks. It makes no difference which tags the hyphen is in.
 - A line may end in LF, CR, CR LF, or Unicode's next-line, line or paragraph separator.

@@ -68,7 +68,7 @@ The rule has limits:
 If A leaves a gap before a passage and B leaves one after it, each gap could be hiding what the other scholar read. The rule is that **a passage is compared like any other if more than half of its words are the same.** Otherwise the gaps are taken to overlap, and are compatible. Words are the same if at most one letter in four differs, or if they're spelled out alike, and a run of words that one scholar skips counts as three at most. What a gap leaves of a word is judged like a word, but it counts for neither side if it only matches the start or the end of the word that it faces. Where only one scholar leaves gaps, a reading that fits them all stays compatible.
 
 The rule has limits, since the texts can't always show what happened:
-- A misreading goes unreported in a passage that's half different or more, such as `<gap/> dedi xii <gap/>` against `<gap/> dedi vii <gap/>`. The whole passage is listed as `damage-compatible`. Text without spaces is judged a line at a time, so there it can go unreported just because the lines are broken differently, and the whole passage between a `<gap/>` of each scholar may be one `damage-compatible`.
+- A misreading goes unreported in a passage that's half different or more, such as `<gap/> dedi xii <gap/>` against `<gap/> dedi vii <gap/>`. The whole passage is listed as `damage-compatible`. Text without spaces is judged a line at a time, so there it can go unreported just because the lines are broken differently, and the whole passage between a `<gap/>` of each scholar may be one `damage-compatible`. That's only so for line breaks with no hyphen. Lines that end in hyphens show all that one long line would.
 - If the gaps do overlap, and the words facing them happen to be mostly the same, those words are compared, even if a gap then doesn't fit. That's common in litanies and other formulas. Very rarely, a few letters that agree by chance there give a `spacing`.
 - A gap that fits isn't made into a conflict for the sake of a single word. Nor is it for fewer than about ten words a gap, if the gaps also fit around other shared words, as when each scholar lost a different copy of a formula.
 - If a scholar skips words right beside the other's gap, what they read for the gap may be compared with the skipped words. So may it if the few words in between come again in the skipped ones.
@@ -149,7 +149,7 @@ Settling:
 - A run of omitted words is one disagreement, and the words around it are paired with themselves. If each scholar skips something, both skips and the passage between them are reported as they are alone.
 - A correction that only one scholar records makes no misreading, and changes none in the word beside or around it.
 - Each word whose letters, expansions or corrections differ is reported, and no such difference hides another in its word. Line breaks, invisible marks and the typing of accents make no disagreement.
-- A word that a hyphen carries over is reported just as the whole word would be, and no way of breaking the lines around hyphens is a disagreement. A habit doesn't settle a misread word that's carried over differently, unless `layout` agrees.
+- A word that a hyphen carries over is reported just as the whole word would be, except that between two gaps a long one may show more. Hyphens hide no misreading there, and no way of breaking the lines around hyphens is a disagreement. A habit doesn't settle a misread word that's carried over differently, unless `layout` agrees.
 - The same letters get a `spacing` just if they're divided differently, and words that are divided alike get none for how they're expanded. Beside a misreading, a `spacing` may be only one way to account for the difference, as in `terre ide` against `terres de`.
 - The sheet's lines and its refusals are right. With no choice, `settle` writes what `compare` does, and no mixture of choices runs two words together.
 - The other classifications, the habits and the printed report are right, and `--out` never leaves half a file.

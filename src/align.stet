@@ -69,6 +69,7 @@ pub data Slot {
   nearby_gaps: u8 = 0,  // It has a bit for each sign nearby, which is set if that one is lost.
   correction: Correction,
   is_unspaced: Bool = false,  // It's in a long stretch without spaces.
+  is_carried: Bool = false,  // It begins a line there, after a hyphen that carries a word over.
   is_optional: Bool = false,  // It costs nothing to leave out.
   spelling: Int = 0,  // If it starts a word, this is the id of that word as it's spelled out.
 }

@@ -89,7 +89,7 @@ fn unbroken(text: Str) -> Text {
 }
 
 test "just the same is reported as if each word had been written whole" (parts: Parts) {
-  // Beside a gap, over 40 letters without a space are judged a line at a time.
+  // Beside a gap, over 40 letters without a space are also judged a line at a time.
   has_gap = parts.any(
     ((own, other, _, _)) => [own, other else own].any(each => each is :gap | :unknown_gap)
   )

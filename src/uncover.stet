@@ -122,12 +122,25 @@ fn Texts.pinned_for(self, reason: Reason, columns: [Column], pins: [Pin]) -> Lis
   kept + @better_stretch(columns[done..], missed, reason)
 }
 
+fn Texts.pin(self, edit columns: List<Column>, pins: [Pin]) {
+  for reason in Reason.all { columns = @pinned_for(reason, columns, pins) }
+}
+
+// The same slots, if no hyphen joined their lines.
+fn line_by_line(slots: [Slot]) -> List<Slot> {
+  slots.map(slot => if slot.is_carried { Slot { ..slot, seam: :lone_line } } else { slot })
+}
+
 pub fn columns(a: [Slot], b: [Slot], piece_size: Size) -> List<Column> {
   var best = align.cheapest_columns(a, b, piece_size)
-  if align.has_gap(a) or align.has_gap(b) {
-    pins = wording.pins(a, b, piece_size)
-    texts = Texts { a, b, piece_size }
-    for reason in Reason.all { best = texts.pinned_for(reason, best, pins) }
+  if not align.has_gap(a) and not align.has_gap(b) { return best }
+
+  texts = Texts { a, b, piece_size }
+  texts.pin(edit best, wording.pins(a, b, piece_size))
+
+  // A long word that's carried over may have lines that are the same, even if the whole isn't.
+  if [a, b].any(slots => slots.any(slot => slot.is_carried)) {
+    texts.pin(edit best, wording.pins(line_by_line(a), line_by_line(b), piece_size))
   }
 
   best

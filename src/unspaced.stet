@@ -63,7 +63,7 @@ pub fn mark(edit slots: [Slot], own: Layers, other: Layers) {
   }
 }
 
-// Text without spaces is judged a line at a time, so a line that's carried over is a lone one too.
+// Marks the lines that are carried over in a long stretch, so that each can be judged as a word.
 pub fn mark_carried(edit slots: [Slot], text: Layers, edit spellings: Map<Text, Int>) {
   for i, Carry { at, .. } in text.carries {
     edit slot = slots.get(at.visible) else continue
@@ -76,7 +76,7 @@ pub fn mark_carried(edit slots: [Slot], text: Layers, edit spellings: Map<Text, 
     letters = line.filter_map(each => if each.sign is :letter(letter) { letter } else { none })
     next_id = spellings.size
     slot.spelling = spellings.get_or_insert(letters.join(""), next_id)
-    slot.seam = :lone_line
+    slot.is_carried = true
   }
 }
 
