@@ -175,6 +175,36 @@ fn around_supplied(text: Layers, at: Size, cuts: [Position]) -> (Position, Posit
   (Position { visible: at, supplied: first }, Position { visible: at, supplied: end })
 }
 
+// The letters from one visible sign to another, with those that are supplied at both ends.
+fn spelling(text: Layers, start: Size, end: Size) -> List<Sign> {
+  (first, last) = (around_supplied(text, start, []).0, around_supplied(text, end, []).1)
+  text.spelled_between(first, last).map(each => each.sign)
+}
+
+// Whether A supplies letters just before a point that B supplies just after it, and the two spell
+// the same thing, as in (a)aa and aa(a).
+fn is_in_moved_expansion(a: Layers, b: Layers, at: Point) -> Bool {
+  behind = a.supplied.get(a.supplied.partition_point(each => each.at < at.a) - 1) else return false
+  ahead = b.supplied.get(b.supplied.partition_point(each => each.at <= at.b)) else return false
+  (start_b, end_a) = (at.b - (at.a - behind.at), at.a + (ahead.at - at.b))
+  start_b >= 0
+    and end_a <= a.visible.size
+    and end_a - behind.at <= longest_word
+    and layers.supplied_at(a.supplied, behind.at).size
+      > layers.supplied_at(b.supplied, start_b).size
+    and a.visible[behind.at..end_a].map(each => each.sign)
+      == b.visible[start_b..ahead.at].map(each => each.sign)
+    and spelling(a, behind.at, end_a) == spelling(b, start_b, ahead.at)
+}
+
+// Whether a line break gets a spot of its own, if nothing beside it is in dispute.
+fn Texts.has_layout(self, at: Point) -> Bool {
+  not (is_unbroken(@a, at.a) and is_unbroken(@b, at.b))
+    and (@both_break(at)
+      or not (is_in_moved_expansion(@a, @b, at)
+        or is_in_moved_expansion(@b, @a, Point { a: at.b, b: at.a })))
+}
+
 // Where each text's words are cut, and the columns that are inside a run, whatever line begins
 // there.
 pub data Division { a: List<Position> = [], b: List<Position> = [], joined: Set<Size> = Set() }
@@ -196,9 +226,7 @@ fn Division.cut(edit self, texts: Texts, column: Size, left: Beside, right: Besi
   (before_b, after_b) = around_supplied(texts.b, at.b, @b)
   supplied_a = texts.a.supplied[before_a.supplied..after_a.supplied]
   supplied_b = texts.b.supplied[before_b.supplied..after_b.supplied]
-  is_plain = supplied_a.size + supplied_b.size == 0
-    and is_unbroken(texts.a, at.a)
-    and is_unbroken(texts.b, at.b)
+  is_plain = supplied_a.size + supplied_b.size == 0 and not texts.has_layout(at)
   if texts.is_in_gap(at) or (is_plain and not left.is_disputed and not right.is_disputed) { return }
 
   differ = not layers.same_letters(supplied_a, supplied_b)

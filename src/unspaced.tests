@@ -163,3 +163,11 @@ test "between two gaps, a misreading is found wherever hyphens break the lines" 
   found = listed(a.replace("#", "<gap/>"), b.replace("#", "<gap/>"))
   expect found.replace("-\n", "") == "compatible #/iohannes; letters x/v; compatible de/#"
 }
+
+test "a line break doesn't make two disagreements of an expansion that we put at different places" {
+  broken = each("(a)aa", "(a)a\na", "(a)a-\na")
+  expect listed("{letters(0, 41)}{broken}z", "{letters(0, 41)}aa(a)z")
+    == "abbreviation {broken}/aa(a)"
+  expect listed("{letters(0, 41)}aa(a)z", "{letters(0, 41)}{broken}z")
+    == "abbreviation aa(a)/{broken}"
+}
