@@ -950,3 +950,21 @@ test "hyphens at the ends of lines hide no misreading between two gaps" with sce
     """
   with_tool(() => { expect compared(a, b) == ([1, 0, 2, 0, 0, 0], expected) })
 }
+
+test "in Devanagari, dividing a syllable is no misreading" with scenarios {
+  a = "ॐ तत् सत् इति\nतत्\nसत् र<ex>ाम</ex> गच्छति"
+  b = "ॐ तत्सत् इति\nतत्सत् राम गच्छति"
+  expected = """
+    HABITS
+    None.
+
+    DISAGREEMENTS
+    spacing: A divides words, B joins them
+      A, line 1: तत् सत्
+      B, line 1: तत्सत्
+    abbreviation: A supplies letters, B sees them written
+      A, line 3: र<ex>ाम</ex>
+      B, line 2: राम
+    """
+  with_tool(() => { expect compared(a, b) == ([0, 1, 0, 0, 0, 1], expected) })
+}
