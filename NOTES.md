@@ -25,6 +25,7 @@ None.
 
 ## Other rules
 - A letter is a character with its accents, however they were typed, and even if a tag comes between them. A correction of an accent counts for its whole letter.
+- A script joins letters into syllables if Unicode gives it a virama, as it does Thai, Tibetan and Khmer. A joiner, or an accent that several scripts share, stays with the letter before it. Nothing but a space ends a syllable early.
 - Case counts, and punctuation, abbreviation signs and hyphens that carry no word over are letters too. Direction marks, soft hyphens and zero-width spaces aren't.
 - A word that's carried over a line by a hyphen is compared as if it were written whole, even if we both break it there. So it's one place, on the line where it begins, and its break doesn't end a stretch without spaces. Between two gaps, a long one is judged whole, and then each of its lines is, which may show more.
 - A gap or an expansion is part of a word on either side of that hyphen, which may itself be inside `<ex>`. Only `-` carries a word over, and a dash of several hyphens stands alone.
@@ -52,8 +53,8 @@ None.
 - Words that we spell out alike are paired one by one, however much of each we see written, or together if one `<ex>` holds several. Where two neighbouring words are both misread, a letter of one may be taken for part of the other, and an expansion there may then miss its letters.
 - A word counts once for each kind of disagreement in it. A run of omitted words counts once, and so does a correction over several words. Moved text is two omissions.
 - A word among the three beside a skip is paired with the one that's spelled out alike or one letter away, and its letters aren't looked for in the skipped text. But if only one of us skips there, and that text has the very word, those are two omissions.
-- Where over 40 letters pass with no space in either text and no line break that we both have, each run of adjoining letters in dispute is a place of its own, with its own quotation, lines and spot. The 40 are visible letters, of whichever of us has more. Shorter stretches are one place, like a word.
-- Such a run may be of any kind, or of several. It takes in a whole gap, any differing expansion that it adjoins, and the letter on each side of a space that only one of us has. A line break doesn't end it.
+- Where over 40 letters pass with no space in either text and no line break that we both have, each run of adjoining letters in dispute is a place of its own, with its own quotation, lines and spot. The 40 are visible letters or syllables, of whichever of us has more. Shorter stretches are one place, like a word.
+- Such a run may be of any kind, or of several. It takes in a whole gap or syllable, any differing expansion that it adjoins, and the letter on each side of a space that only one of us has. A line break doesn't end it.
 - A habit divides the pair, in the same direction, in two places or more.
 - The report shows a line break as `|`, abridges quotations of over 120 characters, and gives up to three examples of a habit.
 - Texts of over about 5,000 letters are aligned piece by piece, between phrases that both have once. Where that many letters go by with no such phrase, a long omission or gap may be misplaced, and give false misreadings. That never affects recovery or nesting.

@@ -41,6 +41,9 @@ A `-` that follows part of a word and ends a line shows that the word goes on in
 
 A hyphen inside a line is a letter, and so is one that stands alone or has no word on the next line. If the other scholar has such a hyphen at the same place, as in `Saint-Denis`, the one at the line's end is a letter too, and they agree. `layers` shows every hyphen as it was typed.
 
+## Scripts that join letters
+In Devanagari, and the other scripts that join consonants and vowel signs into syllables, **each consonant, vowel, virama or other sign is one letter,** and counts as one towards a gap's length. So `त्स` fits `<gap n="3"/>`, and so does `राम`. A space, a line break, an expansion or a correction may come inside a syllable: `तत् सत्` against `तत्सत्` is `spacing`, and `र<ex>ाम</ex>` against `राम` is `abbreviation`. A misreading is quoted in whole syllables.
+
 ## Kinds of disagreement
 | Kind | The scholars |
 |-|-|
@@ -150,6 +153,7 @@ Settling:
 - A correction that only one scholar records makes no misreading, and changes none in the word beside or around it.
 - Each word whose letters, expansions or corrections differ is reported, and no such difference hides another in its word. Line breaks, invisible marks and the typing of accents make no disagreement.
 - A word that a hyphen carries over is reported just as the whole word would be, except that between two gaps a long one may show more. Hyphens hide no misreading there, and no way of breaking the lines around hyphens is a disagreement. A habit doesn't settle a misread word that's carried over differently, unless `layout` agrees.
+- In thirteen scripts that join letters, dividing a syllable is no misreading, and doesn't change the gap that it fits.
 - The same letters get a `spacing` just if they're divided differently, and words that are divided alike get none for how they're expanded. Beside a misreading, a `spacing` may be only one way to account for the difference, as in `terre ide` against `terres de`.
 - The sheet's lines and its refusals are right. With no choice, `settle` writes what `compare` does, and no mixture of choices runs two words together.
 - The other classifications, the habits and the printed report are right, and `--out` never leaves half a file.

@@ -136,8 +136,6 @@ fn RunSide.view_of_damage(self) -> Text {
 }
 
 fn findings_in_run(run: [Facing]) -> List<Finding> {
-  claim if run.is_empty() { result.is_empty() }
-
   a = side_of_a(run)
   b = side_of_a(run.map(facing => facing.mirrored()))
   var found = List<Finding>()
@@ -155,6 +153,51 @@ fn findings_in_run(run: [Facing]) -> List<Finding> {
   }
 
   found
+}
+
+// A range of a passage's facings.
+data Run { start: Size, end: Size, is_misreading: Bool }
+
+fn is_mid_syllable(passage: Passage, facing: Facing) -> Bool {
+  at = facing.column.start
+  passage.a.text.is_mid_syllable(at.a) or passage.b.text.is_mid_syllable(at.b)
+}
+
+// A misreading takes in the rest of its syllables, since a vowel sign alone is hard to read.
+fn Run.widen(edit self, passage: Passage, facings: [Facing]) {
+  while is_plain(facings.get(@start - 1)) and is_mid_syllable(passage, facings[@start]) {
+    @start -= 1
+  }
+
+  while is_plain(facings.get(@end)) and is_mid_syllable(passage, facings[@end]) { @end += 1 }
+}
+
+// Whether both scholars read the same letter.
+fn is_plain(facing: Facing?) -> Bool {
+  facing is some(each) and each.agrees() and not each.has_gap()
+}
+
+fn runs_of(passage: Passage, facings: [Facing]) -> List<Run> {
+  var runs = List<Run>(), end = 0
+  for chunk in facings.chunks_by(facing => facing.agrees() or facing.is_spelled_alike()) {
+    end += chunk.size
+    if chunk[0].agrees() or chunk[0].is_spelled_alike() { continue }
+
+    is_misreading = not chunk.any(facing => facing.has_gap())
+      and not chunk.all(facing => facing.is_lone_correction)
+    var run = Run { start: end - chunk.size, end, is_misreading }
+    if is_misreading { run.widen(passage, facings) }
+    if is_misreading
+        and edit runs.last() is some(last)
+        and last.is_misreading
+        and last.end >= run.start {
+      last.end = run.end
+    } else {
+      runs.push(run)
+    }
+  }
+
+  runs
 }
 
 fn signs(reading: Reading) -> List<Sign> { reading.visible().map(each => each.sign) }
@@ -255,8 +298,10 @@ fn findings_for_different_signs(
   }
 
   var found = List<Finding>()
-  for run in facings.split_where(facing => facing.agrees() or facing.is_spelled_alike()) {
-    found.append(findings_in_run(run))
+  if not facings.all(facing => facing.agrees()) {
+    for run in runs_of(passage, facings) {
+      found.append(findings_in_run(facings[run.start..run.end]))
+    }
   }
 
   written_a = count_seen_written(facings, :only_b)

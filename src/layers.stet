@@ -2,6 +2,7 @@
 // letter carries its own correction, so it no longer matters where the tags opened and closed.
 import unicode
 import ./markup { Gap, Offset, Token }
+import ./syllables
 
 // Whether a place in a gap hides exactly one letter, one or none, or any number.
 pub type Loss = certain | possible | unbounded
@@ -64,6 +65,25 @@ pub fn Layers.has_beside(self, at: Size, correction: Correction) -> Bool {
   [at - 1, at].any(beside => @visible.get(beside)?.correction == correction)
 }
 
+// The letters among some signs that follow the last gap.
+fn last_letters(signs: [Visible]) -> Text {
+  var letters = ""
+  for each in signs {
+    if each.sign is :letter(letter) { letters.add(letter) } else { letters = "" }
+  }
+
+  letters
+}
+
+// Whether the sign at `at` is in one syllable with the sign before it.
+pub fn Layers.is_mid_syllable(self, at: Size) -> Bool {
+  next = @visible.get(at) else return false
+  :letter(letter) = next.sign else return false
+  if next.before is :space or not syllables.has_syllables(letter) { return false }
+
+  syllables.joins(last_letters(@visible[..at].last_items(syllables.context)), letter)
+}
+
 type Separator {
   layers: Layers = Layers {},
   correction: Correction = Correction {},
@@ -99,9 +119,9 @@ fn characters_of(typed: Str) -> Text {
   without_layout_marks(typed).replace("&lt;", "<").replace("&gt;", ">").replace("&amp;", "&")
 }
 
-// A letter is what a reader would see as one, however its accents were typed.
+// A letter is a character with its accents, however they were typed.
 fn letters_of(characters: Str) -> List<Text> {
-  unicode.graphemes(unicode.nfc(characters)).map(letter => "{letter}")
+  unicode.graphemes(unicode.nfc(characters)).list().flat_map(syllables.letters_in)
 }
 
 fn Separator.add_visible(edit self, take sign: Sign) {
@@ -115,22 +135,33 @@ fn Separator.add_visible(edit self, take sign: Sign) {
   @since_letter = :joined
 }
 
-// A tag may come between a letter and its accents. Their correction then counts for all of it.
-fn Separator.add_written(edit self, characters: Str) {
-  var letters = letters_of(characters)
-  if @since_visible is :joined
-      and edit @layers.visible.last() is some(last)
-      and last.sign is :letter(begun) {
-    letters = letters_of(begun + characters)
-    completed = Sign.letter(letters.remove(0))
-    if completed != last.sign {
-      last.sign = completed
-      last.correction.deletions = max(last.correction.deletions, @correction.deletions)
-      last.correction.additions = max(last.correction.additions, @correction.additions)
-    }
+// Where the letter or syllable begins that more accents could still change.
+fn Separator.unfinished(self) -> Size {
+  visible = @layers.visible[..]
+  if @since_visible is not :joined or visible.last()?.sign is not some(:letter(_)) {
+    return visible.size
   }
 
-  for letter in take letters { @add_visible(:letter(letter)) }
+  var start = visible.size - 1
+  while visible[start].before is :joined and @layers.is_mid_syllable(start) { start -= 1 }
+  start
+}
+
+// A tag may come between a letter and its accents. Their correction then counts for all of it.
+fn Separator.add_written(edit self, characters: Str) {
+  start = @unfinished()
+  for i, letter in letters_of(last_letters(@layers.visible[start..]) + characters) {
+    sign = Sign.letter(letter)
+    if edit @layers.visible.get(start + i) is some(begun) {
+      if begun.sign == sign { continue }
+
+      begun.sign = sign
+      begun.correction.deletions = max(begun.correction.deletions, @correction.deletions)
+      begun.correction.additions = max(begun.correction.additions, @correction.additions)
+    } else {
+      @add_visible(sign)
+    }
+  }
 }
 
 fn Separator.add_supplied(edit self, take letter: Text) {
@@ -237,7 +268,7 @@ fn letter_by_letter(token: Token, is_supplied: Bool) -> List<Token> {
   while unicode.graphemes(rest).first() is some(letter) {
     size =
       ["&lt;", "&gt;", "&amp;"].first_where(each => rest.starts_with(each))?.size else letter.size
-    pieces.push(:letters(rest[..size]))
+    for each in take syllables.letters_in(rest[..size]) { pieces.push(:letters(each)) }
     rest = rest[size..]
   }
 

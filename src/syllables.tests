@@ -62,10 +62,10 @@ test "each consonant, vowel sign and virama counts as one letter of a gap" {
 test "a misreading is quoted in whole syllables" {
   expect said("राम", "रीम") == `reads "रा", reads "री"`
   expect said("तत्", "तत") == `reads "त्", reads "त"`
+  expect said("माका", "माा") == `reads "माका", reads "माा"`
   expect said("अस्त्रम्", "अक्त्वम्") == `reads "स्त्र", reads "क्त्व"`
   expect said(each("तत्सत्", "तत्\nसत्"), "तत्यत्") == `reads "त्स", reads "त्य"`
-  expect listed("{ideographs(0, 41)}अस्त्रीम", "{ideographs(0, 41)}अस्व्रीम")
-    == "letters स्त्री/स्व्री"
+  expect listed("{ideographs(0, 41)}अस्त्रीम", "{ideographs(0, 41)}अस्व्रीम") == "letters स्त्री/स्व्री"
 }
 
 test "a misread syllable hides no spacing in it" {
@@ -82,4 +82,9 @@ test "a sign is the same however it was typed, and joiners and accents stay with
   expect listed("\u{995}\u{9cb} \u{958}", "\u{995}\u{9c7}\u{9be} \u{915}\u{93c}") == ""
   expect listed("x #3 y", "x क्\u{200d}ष\u{951} y") == "compatible #3/क्\u{200d}ष\u{951}"
   expect listed("x #2 y", "x בָּא y") == "compatible #2/בָּא"
+}
+
+test "a tag before an accent doesn't change which letter of a syllable it goes with" {
+  expect listed("e\u{94d}(um)\u{301} x", "e\u{94d}\u{301}(um) x") == ""
+  expect listed("क\u{94d}<add></add>\u{93c}ष", "क\u{93c}\u{94d}ष") == ""
 }

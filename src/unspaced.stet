@@ -6,8 +6,14 @@ import ./layers { Break, Carry, Layers, Position, Sign }
 // A stretch with no more letters than this is one place, like any word.
 const longest_word = 40
 
+// A syllable counts as one.
 fn count_letters(text: Layers, start: Size, end: Size) -> Size {
-  text.visible[start..end].count(each => each.sign is :letter(_))
+  var count = 0
+  for at in start..end {
+    if is_letter(text, at) and not text.is_mid_syllable(at) { count += 1 }
+  }
+
+  count
 }
 
 // A break is recognized in the other text by this many signs on either side of it.
@@ -106,6 +112,11 @@ fn Texts.both_break(self, at: Point) -> Bool {
 
 fn Texts.is_in_gap(self, at: Point) -> Bool { is_in_gap(@a, at.a) or is_in_gap(@b, at.b) }
 
+// Whether a point is inside something that's in dispute as a whole, if any of it is.
+fn Texts.is_in_unit(self, at: Point) -> Bool {
+  @is_in_gap(at) or @a.is_mid_syllable(at.a) or @b.is_mid_syllable(at.b)
+}
+
 // The columns that follow a space in either text, or a break in both, and then the end.
 fn Texts.stretch_starts(self) -> List<Size> {
   var starts = List<Size>(), last = Point { a: 0, b: 0 }
@@ -141,7 +152,7 @@ fn Texts.is_spacing(self, index: Size) -> Bool {
 }
 
 // For each column, whether its signs or their corrections differ. A spacing takes in the letters on
-// both sides of it, and a gap is in dispute as a whole.
+// both sides of it, and a gap or a syllable is in dispute as a whole.
 fn Texts.disputed(self, starts: [Size]) -> List<Bool> {
   var found = @columns.map(column => {
     if column.step is not :both { return true }
@@ -158,11 +169,11 @@ fn Texts.disputed(self, starts: [Size]) -> List<Bool> {
   }
 
   for at in 1..found.size {
-    if found[at - 1] and @is_in_gap(@point(at)) { found[at] = true }
+    if found[at - 1] and @is_in_unit(@point(at)) { found[at] = true }
   }
 
   for at in reverse 1..found.size {
-    if found[at] and @is_in_gap(@point(at)) { found[at - 1] = true }
+    if found[at] and @is_in_unit(@point(at)) { found[at - 1] = true }
   }
 
   found
