@@ -158,4 +158,4 @@ Settling:
 - The sheet's lines and its refusals are right. With no choice, `settle` writes what `compare` does, and no mixture of choices runs two words together.
 - The other classifications, the habits and the printed report are right, and `--out` never leaves half a file.
 
-One test plants 20,000 differences in a book of 200,000 words, which takes about 3 seconds to compare, and as long to settle with a choice for every place. If one text carries words over and the other has hyphens as letters, it's aligned twice, which takes about 5 seconds and twice the memory. Unrelated or wholly repetitive texts are some 20 times slower, and unrelated ones with many gaps or expansions up to five times slower again.
+One test plants 20,000 differences in a book of 200,000 words, which takes about 3 seconds to compare, and as long to settle with a choice for every place. If one text carries words over and the other has hyphens as letters, it's aligned twice, which takes about 5 seconds and twice the memory. Unrelated or wholly repetitive texts are some 20 times slower, and unrelated ones with many gaps or expansions up to five times slower again. Corrections that differ take longer too: the book takes about 30 seconds if each scholar records one of their own after every third word.
