@@ -968,3 +968,43 @@ test "in Devanagari, dividing a syllable is no misreading" with scenarios {
     """
   with_tool(() => { expect compared(a, b) == ([0, 1, 0, 0, 0, 1], expected) })
 }
+
+test "a deletion that we both record is compared beside an omission" with scenarios {
+  expected = """
+    HABITS
+    None.
+
+    DISAGREEMENTS
+    letters: A reads nothing, B reads "Iohannes"
+      A, line 1: (nothing)
+      B, line 1: Iohannes
+    letters: A reads "u", B reads "o"
+      A, line 1: <del>filius</del>
+      B, line 1: <del>filios</del>
+    """
+  with_tool(() => {
+    expect compared("ego <del>filius</del> Roberti", "ego Iohannes <del>filios</del> Roberti")
+      == ([2, 0, 0, 0, 0, 0], expected)
+  })
+}
+
+test "a deletion that we both record is compared beside an expansion" with scenarios {
+  expected = """
+    HABITS
+    None.
+
+    DISAGREEMENTS
+    abbreviation: A sees letters written, B supplies them
+      A, line 1: Iohannes
+      B, line 1: I<ex>ohannes</ex>
+    letters: A reads "f", B reads "s"
+      A, line 1: <del>filius</del>
+      B, line 1: <del>silius</del>
+    """
+  with_tool(() => {
+    expect compared(
+      "ego Iohannes <del>filius</del> Roberti",
+      "ego I<ex>ohannes</ex> <del>silius</del> Roberti",
+    ) == ([1, 1, 0, 0, 0, 0], expected)
+  })
+}
