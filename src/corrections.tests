@@ -1,4 +1,5 @@
-import ./shorthand { entries, listed, said }
+import random
+import ./shorthand { Entry, entries, listed, said }
 
 // With so few letters, a correction often has those beside it.
 table Piece | text: Str {
@@ -101,4 +102,81 @@ test "a supplied letter in a correction, or a supplied word between two, makes n
     ("(acras) <add>xii antecessorum quod</add> y", "<del>et dedi sciant meorum</del> (acras) y"),
   )
   expect not entries(a, b).any(each => each.kind is :letters)
+}
+
+// These share many letters, but no slip makes one of them like another.
+const vocabulary = """
+  de anime duas acras terre filius Roberti xii ecclesie monachis cum salute uilla carta heredum
+  Iohannes presenti quod libere tenendas omnibus sancte
+  """.words()
+  .list()
+
+fn shuffled_words(edit rng: random.Rng) -> List<Text> {
+  var words = vocabulary.map(word => "{word}")
+  rng.shuffle(edit words)
+  words
+}
+
+// How the second scholar has a word. The new letter is one that its neighbours may have.
+type Slip = same | changed | added | dropped | expanded | supplied | broken
+
+fn slipped(word: Str, slip: Slip, edit rng: random.Rng) -> Text {
+  at = 1 + rng.below(word.size - 1)
+  letter = ["a", "e", "i", "s"][rng.below(4)]
+  match slip {
+    :same => "{word}"
+    :changed => "{word[..at]}{letter}{word[at + 1..]}"
+    :added => "{word[..=at]}{letter}{word[at + 1..]}"
+    :dropped => "{word[..at]}{word[at + 1..]}"
+    :expanded => "{word[..at]}({word[at..]})"
+    :supplied => "({word})"
+    :broken => "{word[..at]}\n{word[at..]}"
+  }
+}
+
+fn Tag.around(self, text: Str) -> Text { "{@open}{text}{@close}" }
+
+type OmittedWords = Int where 1 <= it <= 8
+
+// What one scholar has beside the word, and the other lacks or has written out.
+type Beside = nothing | words(OmittedWords) | expansion | correction(Tag)
+
+// Returns what the two scholars have, with words that it takes from `unused`.
+fn Beside.texts(self, is_swapped: Bool, edit unused: List<Text>) -> (Text, Text) {
+  count = if self is :words(size) { size } else { 1 }
+  words = unused.split_off(unused.size - count).join(" ")
+  (own, other): (Text, Text) = match self {
+    :nothing => ("", "")
+    :words(_) => (words, "")
+    :expansion => ("{words[..1]}({words[1..]})", words)
+    :correction(tag) => (tag.around(words), "")
+  }
+
+  if is_swapped { (other, own) } else { (own, other) }
+}
+
+fn in_line(a: Str, b: Str) -> List<Entry> { entries("Sciant {a} Hiis", "Sciant {b} Hiis") }
+
+fn expect_as_alone(parts: [(Text, Text)]) {
+  (a, b) = (parts.map(part => part.0).join(" "), parts.map(part => part.1).join(" "))
+  expect in_line(a, b) == parts.flat_map(part => in_line(part.0, part.1))
+  expect in_line(b, a) == parts.flat_map(part => in_line(part.1, part.0))
+}
+
+test "a correction that we both record is reported as it is alone, and so is what's beside it" (
+  seed: u64,
+  slip: Slip,
+  tag: Tag,
+  before: (Beside, Bool),
+  after: (Beside, Bool),
+) {
+  var rng = random.new(seed), unused = shuffled_words(edit rng)
+  word = unused.remove(0)
+  both = (tag.around(word), tag.around(slipped(word, slip, edit rng)))
+  expect not in_line(both.0, both.1).any(each => each.kind is :correction)
+  expect_as_alone([
+    before.0.texts(before.1, edit unused),
+    both,
+    after.0.texts(after.1, edit unused),
+  ])
 }
