@@ -2,14 +2,15 @@
 // costs as much as one conflict, so the cheapest alignment reconciles two readings if it can. Where
 // that lets gaps hide what both scholars read, uncover.stet overrules it. Long texts are first cut
 // at anchors, and then each piece is aligned by itself. Last, the disputed parts are gone over
-// again, with what the editors supplied in view, for what lies between two skips, and for
-// corrections that only one scholar records.
+// again, with what the editors supplied in view, for what lies between two skips, for corrections
+// that only one scholar records, and for words that have been parted from their like.
 import ./anchors
 import ./corrections
 import ./expansions
 import ./filling
 import ./layers { Correction, Layers, Loss, Sign, Spelled, Visible }
 import ./neighbours
+import ./partners
 import ./realign { Side, Texts }
 import ./skips
 import ./uncover
@@ -475,6 +476,7 @@ pub fn columns(
   text_a: Layers,
   text_b: Layers,
   piece_size: Size = default_piece_size,
+  seeks_partners: Bool = true,
 ) -> List<Column> {
   require piece_size >= 5
   claim if layers.same_page(text_a, text_b) { all_agree(result, text_a, text_b) }
@@ -505,5 +507,6 @@ pub fn columns(
   // explains everything there.
   tied = expansions.tied(texts, filling.reconciled(texts, cheapest))
   parted = neighbours.parted(texts, filling.filled(texts, skips.paired(texts, tied)))
-  corrections.set_aside(texts, parted)
+  set_aside = corrections.set_aside(texts, parted)
+  if seeks_partners { partners.compared(texts, parted, set_aside) } else { set_aside }
 }

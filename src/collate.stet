@@ -11,6 +11,8 @@ pub data Span { start: Size, end: Size }
 
 pub fn Span.is_empty(self) -> Bool { @start == @end }
 
+pub fn Span.size(self) -> Size { @end - @start }
+
 // What was found in one passage. There are no findings if the scholars agree.
 pub data Verdict {
   a: Span,

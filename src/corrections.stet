@@ -4,7 +4,7 @@ import ./align { Column, Point, Slot }
 import ./layers { Correction, Spelled }
 import ./realign { Extent, Region, Side, Texts }
 
-fn is_corrected(slot: Slot) -> Bool { slot.correction != Correction {} }
+pub fn is_corrected(slot: Slot) -> Bool { slot.correction != Correction {} }
 
 // Whether two signs in a row are in one correction.
 fn runs_on(side: Side, at: Size) -> Bool {
@@ -27,8 +27,12 @@ fn supplies_within(side: Side, at: Size, correction: Correction) -> Bool {
 fn is_recorded(texts: Texts, columns: [Column], start: Size, end: Size) -> Bool {
   first = columns[start].start
   own = texts.a.slots[first.a].correction
-  (texts.b.slots.get(first.b)?.correction == own and runs_on(texts.b, first.b))
-    or supplies_within(texts.b, first.b, own)
+  if texts.b.slots.get(first.b)?.correction == own and runs_on(texts.b, first.b) { return true }
+
+  // It was marked when it was aligned by itself, so what B has beside it belongs to another word.
+  if columns[start].is_unrecorded { return false }
+
+  supplies_within(texts.b, first.b, own)
     or [(start - 1, first), (end, columns[end - 1].end())].any(((beside, edge)) => {
       columns.get(beside) is some(column)
         and column.step is :only_b
@@ -37,18 +41,19 @@ fn is_recorded(texts: Texts, columns: [Column], start: Size, end: Size) -> Bool 
     })
 }
 
-// Marks the columns of each of A's corrections that faces nothing from its start to its end.
+// Marks just the columns of each of A's corrections that faces nothing from its start to its end.
 fn mark(texts: Texts, edit columns: [Column]) {
+  before = copy columns
   var start = 0
-  for at in 0..columns.size {
-    column = columns[at]
+  for at, column in before {
+    if column.step is :only_a { columns[at].is_unrecorded = false }
     if column.step is not :only_a
         or column.is_tied()
         or not is_corrected(texts.a.slots[column.start.a]) {
       start = at + 1
     } else if not runs_on(texts.a, column.start.a + 1) {
       if not runs_on(texts.a, columns[start].start.a)
-          and not is_recorded(texts, columns, start, at + 1) {
+          and not is_recorded(texts, before, start, at + 1) {
         for edit each in columns[start..=at] { each.is_unrecorded = true }
       }
 
@@ -57,7 +62,7 @@ fn mark(texts: Texts, edit columns: [Column]) {
   }
 }
 
-fn marked(texts: Texts, take columns: List<Column>) -> List<Column> {
+pub fn marked(texts: Texts, take columns: List<Column>) -> List<Column> {
   var found = columns
   for side in [texts, texts.mirrored()] {
     mark(side, edit found)
@@ -68,7 +73,7 @@ fn marked(texts: Texts, take columns: List<Column>) -> List<Column> {
 }
 
 // The signs of a column, which has one or two.
-fn signs_of(texts: Texts, column: Column) -> List<Slot> {
+pub fn signs_of(texts: Texts, column: Column) -> List<Slot> {
   end = column.end()
   texts.a.slots[column.start.a..end.a] + texts.b.slots[column.start.b..end.b]
 }

@@ -41,6 +41,20 @@ test "if the texts are the same but for corrections that one records, neither ha
   expect not (entries(a, b) + entries(b, a)).any(each => each.kind is :letters)
 }
 
+test "words that agree by chance among corrections don't make the rest a misreading" {
+  (a, b) = each(
+    ("i <add> mi #2</add>i mi", "i i mi <add> mi (m)</add>"),
+    ("i mi <del> mi mi </del>i mi i(m)<del>i mi </del>", "i mi i mi <del>i mi </del>i(m)"),
+    ("i mi im<del> mi mi </del>i mi", "i mi <del>(m) mi </del>imi mi <del>i mi </del>"),
+  )
+  expect not (entries(a, b) + entries(b, a)).any(each => each.kind is :letters)
+}
+
+test "a supplied word doesn't draw a written one away from its like" {
+  found = entries("(a)-\n<del>-\n ab <add>a</add></del>", "(a)-\n<del>(a)\na</del>")
+  expect found[0].kind is :correction
+}
+
 fn misreadings(a: Str, b: Str) -> Text {
   found = entries(a, b).filter(each => each.kind is not :correction)
   found.flat_map(each => each.findings).map(each => "{each.a}, {each.b}").join("; ")

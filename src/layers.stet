@@ -337,6 +337,39 @@ pub fn Layers.divided_at(take self, cuts: [Position]) -> Layers {
   Layers { ..self, tokens, words }
 }
 
+fn Place.since(self, origin: Place) -> Place {
+  Place {
+    token: @token - origin.token,
+    visible: @visible - origin.visible,
+    supplied: @supplied - origin.supplied,
+  }
+}
+
+// Where a word begins, or else where the text ends.
+pub fn Layers.start_of(self, word: Size) -> Place { @words.get(word)?.start else @end() }
+
+// The words from `start` to `end` as a text of their own, which is only fit for aligning. Its tags
+// may not nest, and it doesn't say where words were carried over.
+pub fn Layers.excerpt(self, start: Size, end: Size) -> Layers {
+  (first, last) = (@start_of(start), @start_of(end))
+  var correction_starts = Set<Size>()
+  for at in first.visible..last.visible {
+    if @correction_starts.has(at) { correction_starts.add(at - first.visible) }
+  }
+
+  Layers {
+    tokens: copy @tokens[first.token..last.token],
+    visible: copy @visible[first.visible..last.visible],
+    supplied: @supplied[first.supplied..last.supplied].map(each => {
+      Supplied { ..each, at: each.at - first.visible }
+    }),
+    words: @words[start..end].map(word => {
+      Word { ..word, start: word.start.since(first), end: word.end.since(first) }
+    }),
+    correction_starts,
+  }
+}
+
 // The transcription without its expansions, on the same lines as before.
 pub fn Layers.page_text(self) -> Text {
   var text = "", is_supplying = false

@@ -7,7 +7,7 @@ import ./layers { Correction, Layers, Position, Word }
 import ./realign { Extent, Region, Side, Texts }
 
 // Whether at most one item is changed, added or dropped.
-fn is_one_away<T: Equal>(a: [T], b: [T]) -> Bool {
+pub fn is_one_away<T: Equal>(a: [T], b: [T]) -> Bool {
   start = a.common_prefix(b).size
   max(a.size, b.size) - start - a[start..].common_suffix(b[start..]).size <= 1
 }
