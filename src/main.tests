@@ -1008,3 +1008,112 @@ test "a deletion that we both record is compared beside an expansion" with scena
     ) == ([1, 1, 0, 0, 0, 0], expected)
   })
 }
+
+test "a corrected word is compared with its like beside an omission" with scenarios {
+  same = """
+    HABITS
+    None.
+
+    DISAGREEMENTS
+    correction: A marks no correction, B marks a deletion
+      A, line 1: anime
+      B, line 1: <del>anime</del>
+    letters: A reads nothing, B reads "mee"
+      A, line 1: (nothing)
+      B, line 1: mee
+    """
+  misread = """
+    HABITS
+    None.
+
+    DISAGREEMENTS
+    letters: A reads "a", B reads "o"
+      A, line 1: duas
+      B, line 1: <del>duos</del>
+    correction: A marks no correction, B marks a deletion
+      A, line 1: duas
+      B, line 1: <del>duos</del>
+    letters: A reads nothing, B reads "acras"
+      A, line 1: (nothing)
+      B, line 1: acras
+    """
+  abbreviated = """
+    HABITS
+    None.
+
+    DISAGREEMENTS
+    letters: A reads nothing, B reads "duas"
+      A, line 1: (nothing)
+      B, line 1: duas
+    abbreviation: A sees letters written, B supplies them
+      A, line 1: acras
+      B, line 1: <del>ac<ex>ras</ex></del>
+    correction: A marks no correction, B marks a deletion
+      A, line 1: acras
+      B, line 1: <del>ac<ex>ras</ex></del>
+    """
+  damaged = """
+    HABITS
+    None.
+
+    DISAGREEMENTS
+    letters: A reads nothing, B reads "omnibus"
+      A, line 1: (nothing)
+      B, line 1: omnibus
+    damage-compatible: A reads letters, B leaves a gap
+      A, line 1: pertinenciis
+      B, line 1: <del>pe<gap n="10"/></del>
+    correction: A marks no correction, B marks a deletion
+      A, line 1: pertinenciis
+      B, line 1: <del>pe<gap n="10"/></del>
+    """
+  with_tool(() => {
+    expect compared("pro salute anime et heredum", "pro salute <del>anime</del> mee et heredum")
+      == ([1, 0, 0, 0, 1, 0], same)
+    expect compared("dedi duas terre in uilla", "dedi <del>duos</del> acras terre in uilla")
+      == ([2, 0, 0, 0, 1, 0], misread)
+    expect compared("dedi acras terre", "dedi duas <del>ac<ex>ras</ex></del> terre")
+      == ([1, 1, 0, 0, 1, 0], abbreviated)
+    expect compared("cum pertinenciis suis", `cum omnibus <del>pe<gap n="10"/></del> suis`)
+      == ([1, 0, 1, 0, 1, 0], damaged)
+  })
+}
+
+test "a corrected word is compared with its like beside another correction" with scenarios {
+  before = """
+    HABITS
+    None.
+
+    DISAGREEMENTS
+    letters: A reads "o", B reads "i"
+      A, line 1: Roberto
+      B, line 1: <add>Roberti</add>
+    correction: A marks no correction, B marks an addition
+      A, line 1: Roberto
+      B, line 1: <add>Roberti</add>
+    correction: A has nothing, B marks a deletion
+      A, line 1: (nothing)
+      B, line 1: <del>filio</del>
+    """
+  after = """
+    HABITS
+    None.
+
+    DISAGREEMENTS
+    correction: A has nothing, B marks a deletion
+      A, line 1: (nothing)
+      B, line 1: <del>sex</del>
+    letters: A reads "x", B reads "v"
+      A, line 1: xii
+      B, line 1: <add>vii</add>
+    correction: A marks no correction, B marks an addition
+      A, line 1: xii
+      B, line 1: <add>vii</add>
+    """
+  with_tool(() => {
+    expect compared("dedi Roberto acras", "dedi <add>Roberti</add> <del>filio</del> acras")
+      == ([1, 0, 0, 0, 2, 0], before)
+    expect compared("dedi xii acras", "dedi <del>sex</del> <add>vii</add> acras")
+      == ([1, 0, 0, 0, 2, 0], after)
+  })
+}
