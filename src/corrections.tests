@@ -1,4 +1,5 @@
 import random
+import ./classify { Finding }
 import ./shorthand { Entry, entries, listed, said }
 
 // With so few letters, a correction often has those beside it.
@@ -193,4 +194,70 @@ test "a correction that we both record is reported as it is alone, and so is wha
     both,
     after.0.texts(after.1, edit unused),
   ])
+}
+
+type Reach = nowhere | whole | start | rest
+
+fn Tag.over(self, reach: Reach, word: Str) -> Text {
+  match reach {
+    :nowhere => "{word}"
+    :start if word[0] != '(' => "{@around(word[..1])}{word[1..]}"
+    :rest if word[0] != '(' => "{word[..1]}{@around(word[1..])}"
+    else => @around(word)
+  }
+}
+
+test "a word is reported as it is alone, whoever corrects it and whatever one of us has beside it" (
+  seed: u64,
+  slip: Slip,
+  marks: [(Tag, Reach); 2],
+  before: Beside,
+  after: Beside,
+  is_swapped: Bool,
+) {
+  var rng = random.new(seed), unused = shuffled_words(edit rng)
+  word = unused.remove(0)
+  [(tag_a, reach_a), (tag_b, reach_b)] = marks
+  both = (tag_a.over(reach_a, word), tag_b.over(reach_b, slipped(word, slip, edit rng)))
+  expect_as_alone([
+    before.texts(is_swapped, edit unused),
+    both,
+    after.texts(is_swapped, edit unused),
+  ])
+}
+
+test "a corrected remnant and gap are judged against the word that they fit" (
+  seed: u64,
+  tag: Tag,
+  before: Beside,
+  is_stated: Bool,
+) {
+  var rng = random.new(seed), unused = shuffled_words(edit rng)
+  word = unused.remove(0)
+  left = 1 + rng.below(word.size - 1)
+  remnant = if is_stated { "{word[..left]}#{word.size - left}" } else { "{word[..left]}#" }
+  both = each((tag.around(remnant), word), (remnant, tag.around(word)))
+  expect_as_alone([before.texts(false, edit unused), both])
+}
+
+fn misread_letters(a: Str, b: Str) -> List<Finding> {
+  in_line(a, b).filter(each => each.kind is :letters).flat_map(each => each.findings)
+}
+
+test "marking all of a word as corrected doesn't change which letters are misread" (
+  seed: u64,
+  slip: Slip,
+  tag: Tag,
+  before: (Beside, Bool),
+  after: (Beside, Bool),
+) {
+  var rng = random.new(seed), unused = shuffled_words(edit rng)
+  word = unused.remove(0)
+  other = slipped(word, slip, edit rng)
+  (before_a, before_b) = before.0.texts(before.1, edit unused)
+  (after_a, after_b) = after.0.texts(after.1, edit unused)
+  a = "{before_a} {word} {after_a}"
+  (plain, marked) = ("{before_b} {other} {after_b}", "{before_b} {tag.around(other)} {after_b}")
+  expect misread_letters(a, marked) == misread_letters(a, plain)
+  expect misread_letters(marked, a) == misread_letters(plain, a)
 }
