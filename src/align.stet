@@ -27,6 +27,7 @@ pub data Column {
   supplied: Size? = none,  // A lone sign may be tied to this one of the other's supplied letters.
   is_apart: Bool = false,  // It's in two words that are compared apart from the gap beside them.
   is_unrecorded: Bool = false,  // It's in a correction that the other scholar has nothing of.
+  has_partner: Bool = false,  // It's in a corrected word that the other scholar has too.
 }
 
 pub fn Column.is_tied(self) -> Bool { @supplied is not none }

@@ -7,7 +7,7 @@ import ./realign { Extent, Region, Side, Texts }
 pub fn is_corrected(slot: Slot) -> Bool { slot.correction != Correction {} }
 
 // Whether two signs in a row are in one correction.
-fn runs_on(side: Side, at: Size) -> Bool {
+pub fn runs_on(side: Side, at: Size) -> Bool {
   side.slots.get(at - 1)?.correction == side.slots.get(at)?.correction
     and not side.text.correction_starts.has(at)
 }

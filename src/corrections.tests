@@ -172,10 +172,17 @@ fn Beside.texts(self, is_swapped: Bool, edit unused: List<Text>) -> (Text, Text)
 
 fn in_line(a: Str, b: Str) -> List<Entry> { entries("Sciant {a} Hiis", "Sciant {b} Hiis") }
 
-fn expect_as_alone(parts: [(Text, Text)]) {
-  (a, b) = (parts.map(part => part.0).join(" "), parts.map(part => part.1).join(" "))
-  expect in_line(a, b) == parts.flat_map(part => in_line(part.0, part.1))
-  expect in_line(b, a) == parts.flat_map(part => in_line(part.1, part.0))
+fn expect_as_alone(parts: [(Text, Text)], but_for_corrections: Bool = false) {
+  for all in [copy parts, parts.map(part => (part.1, part.0))] {
+    var together = in_line(all.map(part => part.0).join(" "), all.map(part => part.1).join(" "))
+    var alone = all.flat_map(part => in_line(part.0, part.1))
+    if but_for_corrections {
+      together.retain(each => each.kind is not :correction)
+      alone.retain(each => each.kind is not :correction)
+    }
+
+    expect together == alone
+  }
 }
 
 test "a correction that we both record is reported as it is alone, and so is what's beside it" (
@@ -194,6 +201,39 @@ test "a correction that we both record is reported as it is alone, and so is wha
     both,
     after.0.texts(after.1, edit unused),
   ])
+}
+
+test "a short, abbreviated or broken word isn't made up from its neighbour" {
+  expect_as_alone([("s(ancte)", "sancte"), ("<del>d</del>e", "<del>d</del>")])
+  expect_as_alone([("<del>d</del>e", "<del>d</del>"), ("ecclesie", "e(cclesie)")])
+  expect_as_alone([("<del>d</del>uas", "d<add>(uas)</add>"), ("de", "")])
+  expect_as_alone([("", "<add>Roberti</add>"), ("de", "d(e)"), ("<add>salute</add>", "")])
+  expect_as_alone([("duas", "<del>d(uas)</del>"), ("<del>de</del>", "")])
+  expect_as_alone([("d<add>e</add>", "<add>d</add>s"), ("salute", "")])
+  expect_as_alone([("heredum", "h<del>ere\ndum</del>"), ("<del>cum</del>", "")])
+  expect_as_alone([("de omnibus", ""), ("duas", "<del>d</del>\nuas")])
+  expect_as_alone([("<add>sancte</add>", ""), ("<add>de</add>", "d<add>\ne</add>")])
+  expect_as_alone([("duas", ""), ("<add>sancte</add>", "s<add>ancate</add>"), ("cum", "")])
+}
+
+test "the one that's marked as mine is my word's partner, and then the one that's the same" {
+  expect listed("duas", "<del>duos</del> duas") == "correction /<del>duos</del>"
+  expect listed("duas", "<del>duas</del> duos") == "correction /<del>duas</del>; letters duas/duos"
+  expect listed("<del>duas</del>", "duas <del>duos</del>")
+    == "letters /duas; letters <del>duas</del>/<del>duos</del>"
+  expect listed("duas", "<del>duos</del> <add>duas</add>")
+    == "correction /<del>duos</del>; correction duas/<add>duas</add>"
+}
+
+test "a letter too many is misread, unless it's all that's corrected" {
+  expect said("dua", "<del>duas</del>")
+    == `reads nothing, reads "s"; marks no correction, marks a deletion`
+  expect listed("dua", "dua<del>s</del> mee") == "correction dua/dua<del>s</del>; letters /mee"
+}
+
+test "a short word that I delete and you add is compared, but not inside longer corrections" {
+  expect misreadings("q <del>et</del> y", "q <add>ut</add> y") == said("et", "ut")
+  expect misreadings("q <del>non est de</del> y", "q <add>anime me mee</add> y") == ""
 }
 
 type Reach = nowhere | whole | start | rest
@@ -217,27 +257,50 @@ test "a word is reported as it is alone, whoever corrects it and whatever one of
 ) {
   var rng = random.new(seed), unused = shuffled_words(edit rng)
   word = unused.remove(0)
+
+  // "quod" is one letter from "quo de" as well as from "quo", so either may be its partner.
+  if slip is :dropped { unused.retain(each => each != "de") }
+
   [(tag_a, reach_a), (tag_b, reach_b)] = marks
   both = (tag_a.over(reach_a, word), tag_b.over(reach_b, slipped(word, slip, edit rng)))
-  expect_as_alone([
-    before.texts(is_swapped, edit unused),
-    both,
-    after.texts(is_swapped, edit unused),
-  ])
+  parts = [before.texts(is_swapped, edit unused), both, after.texts(is_swapped, edit unused)]
+
+  // A word may be said to have letters in a correction of which the other scholar has nothing, as
+  // is said of a corrected neighbour. The report then needn't say it twice.
+  says_so_twice = [before, after].any(each => each is :correction(_))
+    and in_line(both.0, both.1).flat_map(each => each.findings).any(each => {
+      each.kind is :correction and (each.a == "has nothing" or each.b == "has nothing")
+    })
+
+  expect_as_alone(parts, but_for_corrections: says_so_twice)
 }
 
 test "a corrected remnant and gap are judged against the word that they fit" (
   seed: u64,
   tag: Tag,
   before: Beside,
+  after: Beside,
+  is_swapped: Bool,
   is_stated: Bool,
 ) {
   var rng = random.new(seed), unused = shuffled_words(edit rng)
   word = unused.remove(0)
   left = 1 + rng.below(word.size - 1)
   remnant = if is_stated { "{word[..left]}#{word.size - left}" } else { "{word[..left]}#" }
-  both = each((tag.around(remnant), word), (remnant, tag.around(word)))
-  expect_as_alone([before.texts(false, edit unused), both])
+  both = each(
+    (tag.around(remnant), word),
+    (remnant, tag.around(word)),
+    (tag.around(remnant), tag.around(word)),
+  )
+
+  // Another word that begins alike may fit too, and a gap of unknown length would also hide the
+  // other scholar's next word.
+  unused.retain(each => each[0] != word[0])
+  expect_as_alone([
+    before.texts(is_swapped, edit unused),
+    both,
+    if is_swapped and not is_stated { ("", "") } else { after.texts(is_swapped, edit unused) },
+  ])
 }
 
 fn misread_letters(a: Str, b: Str) -> List<Finding> {

@@ -1,53 +1,70 @@
 // Says which words of the two scholars are alike, and pairs as many of those as it can, in order.
-import ./align { Point }
+import ./align { Point, Slot }
 import ./collate { Span }
-import ./layers { Correction, Sign }
+import ./layers { Correction, Layers, Sign, Spelled }
 import ./neighbours { is_one_away }
-import ./realign { Side }
+import ./realign { Side, Texts }
 
-// Some signs as they're on the page, and as they're spelled out.
-data Form { page: List<Int>, spelled: List<Sign> }
+// Some signs as they're spelled out, and as they're on the page if that counts.
+data Form { spelled: List<Sign>, page: List<Int>? }
 
-// Words that are wholly supplied have nothing in common for that.
 fn Form.is_same(self, other: Form) -> Bool {
-  (not @page.is_empty() and @page == other.page) or @spelled == other.spelled
+  @spelled == other.spelled or (@page is not none and @page == other.page)
 }
 
-// Such a word has no letter to misread, so it's close to no written one.
-fn Form.is_close(self, other: Form) -> Bool {
-  @page.is_empty() == other.page.is_empty()
-    and (is_one_away(@spelled, other.spelled)
-      or (not @page.is_empty() and is_one_away(@page, other.page)))
+fn Form.is_close_on_page(self, other: Form) -> Bool {
+  (@page, other.page) is (some(own), some(others)) and is_one_away(own, others)
 }
 
-// A word, or two in a row that the other scholar may have as one.
+// A word, or two in a row that the other scholar may divide differently.
 pub data Term {
   words: Span,
   start: Size,  // These two count visible signs.
   end: Size,
   form: Form,
+  uncorrected: Form?,       // what's left without its corrections, if anything is
   marks: List<Correction>,  // one for each run of letters that are marked alike
   has_gap: Bool,
 }
 
 pub fn Term.is_corrected(self) -> Bool { @marks != [Correction {}] }
 
+fn form_of(side: Side, letters: [Spelled]) -> Form {
+  visible = letters.filter(each => not each.is_supplied)
+  Form {
+    spelled: letters.map(each => each.sign),
+    page: if visible.is_empty() {
+      none
+    } else {
+      visible.map(each => side.slots[each.start.visible].id)
+    },
+  }
+}
+
+fn correction_of(text: Layers, letter: Spelled) -> Correction {
+  if letter.is_supplied {
+    text.supplied[letter.start.supplied].correction
+  } else {
+    text.visible[letter.start.visible].correction
+  }
+}
+
 pub fn term(side: Side, words: Span) -> Term {
   (first, last) = (side.text.start_of(words.start), side.text.start_of(words.end))
   slots = side.slots[first.visible..last.visible]
   letters = side.text.spelled_between(first.position(), last.position())
-  var marks = if slots.is_empty() {
-    side.text.supplied[first.supplied..last.supplied].map(each => each.correction)
-  } else {
-    slots.map(slot => slot.correction)
-  }
 
+  // The correction of a supplied letter only counts if the whole word is supplied.
+  counted = letters.filter(each => slots.is_empty() or not each.is_supplied)
+  var marks = counted.map(each => correction_of(side.text, each))
   marks.dedup()
+  left = letters.filter(each => correction_of(side.text, each) == Correction {})
   Term {
     words,
     start: first.visible,
     end: last.visible,
-    form: Form { page: slots.map(slot => slot.id), spelled: letters.map(each => each.sign) },
+    form: form_of(side, letters),
+    uncorrected: if marks.has(Correction {}) { form_of(side, left) } else { none },
     marks,
     has_gap: align.has_gap(slots),
   }
@@ -55,8 +72,24 @@ pub fn term(side: Side, words: Span) -> Term {
 
 // Two words that are each corrected by themselves aren't the halves of one.
 fn may_be_joined(side: Side, first: Term, second: Term) -> Bool {
-  not (first.has_gap or second.has_gap)
+  [first, second].all(each => each.start < each.end and not each.has_gap)
     and not (first.is_corrected() and side.text.correction_starts.has(second.start))
+}
+
+// A word that's wholly corrected doesn't belong to its neighbour just for adding nothing to it.
+fn joined(side: Side, first: Term, second: Term) -> Term {
+  var found = term(side, Span { start: first.words.start, end: second.words.end })
+  if first.uncorrected is none or second.uncorrected is none { found.uncorrected = none }
+  found
+}
+
+// The same term, if only its spelling counted.
+pub fn Term.spelled_out(self) -> Term {
+  Term {
+    ..self,
+    form: Form { ..@form, page: none },
+    uncorrected: @uncorrected.map(form => Form { ..form, page: none }),
+  }
 }
 
 // For each of some words, the terms that begin with it.
@@ -65,7 +98,7 @@ pub fn terms(side: Side, words: Span) -> List<List<Term>> {
   for at in words.start..words.end {
     own = term(side, Span { start: at, end: at + 1 })
     if edit found.last() is some(last) and may_be_joined(side, last[0], own) {
-      last.push(term(side, Span { start: at - 1, end: at + 1 }))
+      last.push(joined(side, last[0], own))
     }
 
     found.push([own])
@@ -76,13 +109,48 @@ pub fn terms(side: Side, words: Span) -> List<List<Term>> {
 
 pub data Pair { a: Term, b: Term }
 
-pub type Likeness = same | close
+pub fn Pair.is_corrected(self) -> Bool { @a.is_corrected() or @b.is_corrected() }
 
-pub fn likeness(a: Term, b: Term) -> Likeness? {
-  if a.words.size() > 1 and b.words.size() > 1 { return none }
+pub fn are_same_uncorrected(a: Term, b: Term) -> Bool {
+  (a.uncorrected, b.uncorrected) is (some(own), some(other)) and own.is_same(other)
+}
+
+// Whether what a gap leaves of a word is in the other word, and the gap fits the rest.
+pub fn fits(a: [Slot], b: [Slot], piece_size: Size) -> Bool {
+  if [a, b].any(slots => slots.all(slot => slot.is_lost())) { return false }
+
+  columns = align.cheapest_columns(a, b, piece_size)
+  columns.any(column => column.agrees(a, b) and not a[column.start.a].is_lost())
+    and not columns.any(column => column.is_conflict(a, b))
+}
+
+pub type Likeness =
+  | same   // as a whole, or but for their corrections
+  | close  // one letter away as they're spelled out, or a remnant and a gap that fit
+  | faint  // one letter away only on the page, where little may be written of a word
+
+// How far a gap reaches is left to the letters, unless one of the words is corrected.
+pub fn likeness(texts: Texts, a: Term, b: Term) -> Likeness? {
+  has_gap = a.has_gap or b.has_gap
+  if has_gap and not a.is_corrected() and not b.is_corrected() { return none }
   if a.form.is_same(b.form) { return :same }
+  if a.words.size() > 1 and b.words.size() > 1 { return none }
+  if are_same_uncorrected(a, b) { return :same }
 
-  if not a.has_gap and not b.has_gap and a.form.is_close(b.form) { :close } else { none }
+  if has_gap {
+    (own, other) = (texts.a.slots[a.start..a.end], texts.b.slots[b.start..b.end])
+    return if a.words.size() == b.words.size() and fits(own, other, texts.piece_size) {
+      :close
+    } else {
+      none
+    }
+  }
+
+  // A word that's wholly supplied has no letter to misread.
+  if (a.start == a.end) != (b.start == b.end) { return none }
+  if is_one_away(a.form.spelled, b.form.spelled) { return :close }
+
+  if a.form.is_close_on_page(b.form) { :faint } else { none }
 }
 
 // The best score from a point on, and how many words of each scholar the first step passes.

@@ -5,8 +5,8 @@
 import ./align { Column, Point }
 import ./collate { Span }
 import ./corrections
-import ./layers { Layers }
-import ./likeness { Pair, Term }
+import ./layers { Correction, Layers }
+import ./likeness { Likeness, Pair, Term }
 import ./realign { Side, Texts }
 
 // Some words of each scholar. Either may have none.
@@ -116,10 +116,10 @@ fn shared_words(texts: Texts, plain: [Column], columns: [Column]) -> List<Place>
   found
 }
 
-fn places(texts: Texts, plain: [Column], columns: [Column]) -> List<Place> {
+fn places(texts: Texts, shared: [Place]) -> List<Place> {
   end = empty_place(texts.a.text.words.size, texts.b.text.words.size)
   var found = List<Place>(), last = empty_place(0, 0)
-  for next in shared_words(texts, plain, columns) + [end] {
+  for next in shared + [end] {
     place = last.until(next)
     if not place.a.is_empty() or not place.b.is_empty() { found.push(place) }
     last = next
@@ -128,11 +128,53 @@ fn places(texts: Texts, plain: [Column], columns: [Column]) -> List<Place> {
   found
 }
 
-// Aligns a place as if there were nothing else.
-fn Place.alone(self, texts: Texts, seeks_partners: Bool) -> List<Column> {
-  (a, b) = (texts.a.text.excerpt(@a.start, @a.end), texts.b.text.excerpt(@b.start, @b.end))
+// How a place is aligned may depend on so many words to either side.
+const context_words = 12
+
+// The place and its context, which ends in words that both scholars have.
+fn Place.widened(self, shared: [Place]) -> Place {
+  start = shared.partition_point(each => {
+    max(@a.start - each.a.start, @b.start - each.b.start) > context_words
+  })
+
+  end = shared.partition_point(
+    each => max(each.a.end - @a.end, each.b.end - @b.end) <= context_words
+  )
+  (first, last) = (shared.get(start) else self, shared.get(end - 1) else self)
+  Place {
+    a: Span { start: min(first.a.start, @a.start), end: max(last.a.end, @a.end) },
+    b: Span { start: min(first.b.start, @b.start), end: max(last.b.end, @b.end) },
+  }
+}
+
+// Where words are the same but for their corrections, those are set aside as usual. Any other
+// partners are compared as if they weren't corrected.
+fn is_compared_whole(pair: Pair) -> Bool {
+  pair.is_corrected() and not likeness.are_same_uncorrected(pair.a, pair.b)
+}
+
+// Some words as a text of their own, in which the `plain` ones have no correction.
+fn excerpt(text: Layers, words: Span, plain: [Span]) -> Layers {
+  var found = text.excerpt(words.start, words.end)
+  for span in plain {
+    (first, last) =
+      (found.start_of(span.start - words.start), found.start_of(span.end - words.start))
+    for edit each in found.visible[first.visible..last.visible] { each.correction = Correction {} }
+    for edit each in found.supplied[first.supplied..last.supplied] {
+      each.correction = Correction {}
+    }
+  }
+
+  found
+}
+
+// Aligns a place as if there were nothing else. If it has no `pairs` yet, it may have partners.
+fn Place.alone(self, texts: Texts, pairs: [Pair]) -> List<Column> {
+  whole = pairs.filter(is_compared_whole)
+  a = excerpt(texts.a.text, @a, whole.map(pair => pair.a.words))
+  b = excerpt(texts.b.text, @b, whole.map(pair => pair.b.words))
   (start_a, start_b) = (texts.a.text.start_of(@a.start), texts.b.text.start_of(@b.start))
-  align.columns(a, b, texts.piece_size, seeks_partners).map(column => {
+  align.columns(a, b, texts.piece_size, seeks_partners: pairs.is_empty()).map(column => {
     supplier = if column.step is :only_a { start_b } else { start_a }
     Column {
       ..column,
@@ -142,34 +184,53 @@ fn Place.alone(self, texts: Texts, seeks_partners: Bool) -> List<Column> {
   })
 }
 
-// Whether a gap has to be kept from the odd letter of two words beside it.
-fn is_beside_gap(texts: Texts, pair: Pair) -> Bool {
-  [(texts.a, pair.a), (texts.b, pair.b)].any(((side, own)) => {
-    not own.has_gap and [own.start - 1, own.end].any(at => side.slots.get(at)?.is_lost() == true)
+fn Place.is_beside_gap(self, texts: Texts) -> Bool {
+  (start, end) = (@start(texts), @end(texts))
+  [(texts.a, start.a, end.a), (texts.b, start.b, end.b)].any(((side, first, last)) => {
+    not align.has_gap(side.slots[first..last])
+      and [first - 1, last].any(at => side.slots.get(at)?.is_lost() == true)
   })
 }
 
-fn Place.through_pairs(self, texts: Texts, pairs: [Pair]) -> List<Column> {
-  var found = List<Column>(), last = empty_place(@a.start, @b.start)
-  for pair in pairs {
-    found.append(last.until(place_of(pair)).alone(texts, seeks_partners: true))
-    last = place_of(pair)
-    own = last.alone(texts, seeks_partners: false)
-    is_apart = is_beside_gap(texts, pair) and own.any(column => texts.conflict(column))
-    found.append(own.map(column => Column { ..column, is_apart }))
+// Like `alone`, for a part of a place. A gap beside it has no claim on its letters.
+fn Place.apart(self, texts: Texts, pairs: [Pair]) -> List<Column> {
+  var found = @alone(texts, pairs)
+  if @is_beside_gap(texts) and found.any(column => texts.conflict(column)) {
+    for edit column in found { column.is_apart = true }
   }
 
-  found + last.until(empty_place(@a.end, @b.end)).alone(texts, seeks_partners: true)
+  found
 }
 
-// How many signs outside corrections some columns have, and how many of those are in dispute.
+// Aligns each pair by itself, and so what lies between them.
+fn Place.through(self, texts: Texts, pairs: [Pair]) -> List<Column> {
+  require not pairs.is_empty()  // Otherwise this would come back to the same place for ever.
+
+  var found = List<Column>(), last = empty_place(@a.start, @b.start)
+  for pair in pairs {
+    found.append(last.until(place_of(pair)).apart(texts, []))
+    last = place_of(pair)
+    found.append(last.apart(texts, [pair]))
+  }
+
+  marked(texts, found + last.until(empty_place(@a.end, @b.end)).apart(texts, []), pairs)
+}
+
+// How many signs outside corrections some columns have, and how many of those are in dispute. That
+// includes those that face a correction, if only a corrected gap of unknown length.
 fn count_uncorrected(texts: Texts, columns: [Column]) -> (Size, Size) {
   var all = 0, disputed = 0
   for column in columns {
-    signs = corrections.signs_of(texts, column)
-    own = signs.count(slot => not corrections.is_corrected(slot))
+    own = corrections.signs_of(texts, column).count(slot => not corrections.is_corrected(slot))
+    next = [texts.a.slots.get(column.start.a), texts.b.slots.get(column.start.b)]
+    faces_correction = next.any(slot => {
+      slot is some(each)
+        and corrections.is_corrected(each)
+        and (column.step is :both or each.loss == :unbounded)
+    })
+
     all += own
-    if own < signs.size or texts.conflict(column) { disputed += own }
+    if faces_correction or texts.conflict(column) { disputed += own }
   }
 
   (all, disputed)
@@ -180,25 +241,16 @@ fn are_at_one_place(texts: Texts, columns: [Column], a: Term, b: Term) -> Bool {
   start = columns.partition_point(each => each.end().a <= a.start and each.end().b <= b.start)
   rest = columns[start..]
   between = rest[..rest.partition_point(each => each.start.a < a.end or each.start.b < b.end)]
-  (all, disputed) = count_uncorrected(texts, between)
-  3 * disputed >= all
-}
+  var others = List<Column>(), borrowed = 0
+  for column in between {
+    is_in_a = column.step is not :only_b and a.start <= column.start.a < a.end
+    is_in_b = column.step is not :only_a and b.start <= column.start.b < b.end
+    if not is_in_a and not is_in_b { others.push(column) }
+    if is_in_a != is_in_b and column.step is :both { borrowed += 1 }
+  }
 
-// The partners in which both scholars record the same correction.
-fn recorded_by_both(
-  texts: Texts,
-  columns: [Column],
-  a: [List<Term>],
-  b: [List<Term>],
-) -> List<Pair> {
-  likeness.best_pairs(a, b, (own, other) => {
-    if not own.is_corrected() or own.marks != other.marks { return none }
-
-    found = try likeness.likeness(own, other)
-    if not are_at_one_place(texts, columns, own, other) { return none }
-
-    if found is :same { 3 } else { 2 }
-  })
+  (all, disputed) = count_uncorrected(texts, others)
+  3 * (disputed + borrowed) >= all + borrowed
 }
 
 // Words aren't paired one by one where there are hundreds of them, or no spaces between them.
@@ -211,15 +263,196 @@ fn Place.has_words_to_pair(self, texts: Texts) -> Bool {
     and not texts.b.slots[start.b..end.b].any(slot => slot.is_unspaced)
 }
 
-// Returns none if the place stays as it is.
-fn Place.compared(self, texts: Texts, columns: [Column]) -> List<Column>? {
-  if not columns.any(column => texts.conflict(column)) or not @has_words_to_pair(texts) {
-    return none
+fn passes(columns: [Column], at: Point) -> Bool {
+  (columns.get(index_of(columns, at))?.start else columns[columns.size - 1].end()) == at
+}
+
+fn Place.is_met(self, texts: Texts, columns: [Column]) -> Bool {
+  passes(columns, @start(texts)) and passes(columns, @end(texts))
+}
+
+// In a deleted passage and an added one, two short words are often one letter apart by chance.
+fn may_be_chance(side: Side, own: Term) -> Bool {
+  own.uncorrected is none
+    and own.end - own.start < 3
+    and [own.start, own.end].any(at => corrections.runs_on(side, at))
+}
+
+// A place, as it's aligned with the corrections set aside and without.
+data Scene { texts: Texts, columns: [Column], plain: [Column] }
+
+// Whether an expansion in one of two words spells letters just outside the other.
+fn Scene.cuts_tie(self, words: Place) -> Bool {
+  (start, end) = (words.start(@texts), words.end(@texts))
+  [index_of(@plain, start) - 1, index_of(@plain, end)].any(at => {
+    column = @plain.get(at) else return false
+    index = column.supplied else return false
+    (text, own) = if column.step is :only_a {
+      (@texts.b.text, words.b)
+    } else {
+      (@texts.a.text, words.a)
+    }
+
+    text.start_of(own.start).supplied <= index < text.start_of(own.end).supplied
+  })
+}
+
+// How alike two words are, if they may be partners.
+fn Scene.likeness(self, a: Term, b: Term) -> Likeness? {
+  found = try likeness.likeness(@texts, a, b)
+  words = Place { a: a.words, b: b.words }
+  if words.is_met(@texts, @plain) {
+    return if @cuts_tie(words) { none } else { found }
   }
 
-  (a, b) = (likeness.terms(texts.a, @a), likeness.terms(texts.b, @b))
-  pairs = recorded_by_both(texts, columns, a, b)
-  if pairs.is_empty() { none } else { corrections.marked(texts, @through_pairs(texts, pairs)) }
+  if a.words.size() + b.words.size() == 2 { return found }
+
+  // What's written of two abbreviated words often makes another by chance.
+  likeness.likeness(@texts, a.spelled_out(), b.spelled_out())
+}
+
+// Of two words that could be the partner, one that's marked alike comes first, then one that's the
+// same, and then the one that it would face with no corrections.
+fn Scene.score(self, a: Term, b: Term) -> Int? {
+  found = try @likeness(a, b)
+  is_same = found is :same
+  if a.is_corrected() and b.is_corrected() {
+    if not are_at_one_place(@texts, @columns, a, b) { return none }
+    if not is_same
+        and a.marks != b.marks
+        and may_be_chance(@texts.a, a)
+        and may_be_chance(@texts.b, b) {
+      return none
+    }
+  }
+
+  // A word that's only divided differently outranks its halves, however they're marked.
+  is_divided = is_same and a.words.size() != b.words.size()
+  merits = [
+    true,
+    (a.marks == b.marks and found is not :faint)
+      or is_divided
+      or likeness.are_same_uncorrected(a, b),
+    is_same,
+    Place { a: a.words, b: b.words }.is_met(@texts, @plain),
+    a.words.size() == b.words.size(),
+  ]
+
+  var total = 0
+  for merit in merits {
+    total = 2 * total + if merit { 1 } else { 0 }
+  }
+
+  if is_same { total * max(a.words.size(), b.words.size()) } else { total }
+}
+
+// Whether both scholars record the same correction in two words. How far a gap reaches depends on
+// the words beside it, so that isn't settled here.
+fn is_recorded_by_both(a: Term, b: Term) -> Bool {
+  a.is_corrected() and a.marks == b.marks and a.has_gap == b.has_gap
+}
+
+// Such partners are paired whatever else is there, unless one has a better claim elsewhere.
+fn Scene.recorded_by_both(self, a: [List<Term>], b: [List<Term>]) -> List<Pair> {
+  pairs = likeness.best_pairs(a, b, (own, other) => {
+    is_rival = (own.is_corrected() or other.is_corrected()) and @likeness(own, other) == :same
+    if is_rival or is_recorded_by_both(own, other) { @score(own, other) } else { none }
+  })
+
+  pairs.filter(pair => is_recorded_by_both(pair.a, pair.b))
+}
+
+// The words of one scholar that are in none of the `paired` spans.
+fn unpaired(terms: [List<Term>], paired: [Span]) -> List<Term> {
+  terms.map(each => each[0]).filter(own => {
+    next = paired.get(paired.partition_point(span => span.end <= own.words.start))
+    not (next is some(span) and span.start <= own.words.start)
+  })
+}
+
+// Whether the gap in a word would also fit if it hid one of the other scholar's `extra` words,
+// beside its partner.
+fn may_hide_more(texts: Texts, own: Term, other: Term, extra: [Term]) -> Bool {
+  own.has_gap and extra.any(next => {
+    (next.end == other.start or next.start == other.end)
+      and likeness.fits(
+        texts.a.slots[own.start..own.end],
+        texts.b.slots[min(next.start, other.start)..max(next.end, other.end)],
+        texts.piece_size,
+      )
+  })
+}
+
+// Whether the partners surely stand at the same place. They do if only one scholar has other words
+// there, apart from corrections, and no gap could be hiding those or the partners.
+fn are_sure(texts: Texts, pairs: [Pair], extra_a: [Term], extra_b: [Term]) -> Bool {
+  [extra_a, extra_b].any(extra => extra.all(own => own.uncorrected is none))
+    and not [extra_a, extra_b].any(extra => extra.any(own => own.has_gap))
+    and not pairs.any(pair => {
+      may_hide_more(texts, pair.a, pair.b, extra_b)
+        or may_hide_more(texts.mirrored(), pair.b, pair.a, extra_a)
+    })
+}
+
+// Marks which corrections are unrecorded now, and which signs are no part of any such.
+fn marked(texts: Texts, take columns: List<Column>, pairs: [Pair]) -> List<Column> {
+  var found = corrections.marked(texts, columns)
+  whole = pairs.filter(is_compared_whole)
+  for edit column in found {
+    is_of_a = column.step is :only_a
+    at = if is_of_a { column.start.a } else { column.start.b }
+    next = whole.partition_point(pair => (if is_of_a { pair.a.end } else { pair.b.end }) <= at)
+    pair = whole.get(next) else continue
+    column.has_partner = (if is_of_a { pair.a.start } else { pair.b.start }) <= at
+  }
+
+  found
+}
+
+// Aligns a place just as it would be if no partner were corrected.
+fn Place.uncorrected(self, texts: Texts, shared: [Place], pairs: [Pair]) -> List<Column> {
+  in_context = @widened(shared).alone(texts, pairs)
+  found = if @is_met(texts, in_context) {
+    copy @columns(texts, in_context)
+  } else {
+    @alone(texts, pairs)
+  }
+
+  marked(texts, found, pairs)
+}
+
+// Returns none if the place stays as it is. If it `has_to_agree`, partners have to face each other.
+fn Scene.compared(self, place: Place, shared: [Place], has_to_agree: Bool) -> List<Column>? {
+  (a, b) = (likeness.terms(@texts.a, place.a), likeness.terms(@texts.b, place.b))
+  recorded = @recorded_by_both(a, b)
+  if not recorded.is_empty() { return place.through(@texts, recorded) }
+
+  pairs = likeness.best_pairs(a, b, (own, other) => @score(own, other))
+  if pairs.is_empty() { return none }
+
+  extra_a = unpaired(a, pairs.map(pair => pair.a.words))
+  extra_b = unpaired(b, pairs.map(pair => pair.b.words))
+  if extra_a.size + extra_b.size > 0 and are_sure(@texts, pairs, extra_a, extra_b) {
+    is_done = not [a, b].any(all => all.any(terms => terms[0].is_corrected()))
+      and pairs.all(pair => place_of(pair).is_met(@texts, @columns))
+    return if is_done { none } else { place.through(@texts, pairs) }
+  }
+
+  if not pairs.any(is_compared_whole) { return none }
+
+  found = place.uncorrected(@texts, shared, pairs)
+  if has_to_agree and not pairs.all(pair => place_of(pair).is_met(@texts, found)) {
+    none
+  } else {
+    found
+  }
+}
+
+// Whether the words are the same but for their corrections, or but for gaps that fit.
+fn Scene.agrees_uncorrected(self, place: Place) -> Bool {
+  (a, b) = (likeness.term(@texts.a, place.a), likeness.term(@texts.b, place.b))
+  likeness.are_same_uncorrected(a, b)
+    or ((a.has_gap or b.has_gap) and count_uncorrected(@texts, @columns).1 == 0)
 }
 
 fn uncorrected_ids(side: Side) -> List<Int> {
@@ -231,12 +464,18 @@ fn uncorrected_ids(side: Side) -> List<Int> {
 pub fn compared(texts: Texts, plain: [Column], columns: [Column]) -> List<Column> {
   is_same_uncorrected = uncorrected_ids(texts.a) == uncorrected_ids(texts.b)
   var done = List<Column>(), at = 0
-  for place in places(texts, plain, columns) {
+  shared = shared_words(texts, plain, columns)
+  for place in places(texts, shared) {
     own = place.columns(texts, columns)
-    better = place.compared(texts, own) else continue
+    if not own.any(column => texts.conflict(column)) or not place.has_words_to_pair(texts) {
+      continue
+    }
+
+    scene = Scene { texts, columns: own, plain: place.columns(texts, plain) }
 
     // If the texts or the words here are the same but for their corrections, that comes first.
-    has_to_agree = is_same_uncorrected or count_uncorrected(texts, own).1 == 0
+    has_to_agree = is_same_uncorrected or scene.agrees_uncorrected(place)
+    better = scene.compared(place, shared, has_to_agree) else continue
     if has_to_agree and count_uncorrected(texts, better).1 > 0 { continue }
 
     start = index_of(columns, place.start(texts))
