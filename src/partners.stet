@@ -1,5 +1,5 @@
 // Aligning by letters may part a word from its like, and make it up from the letters of a
-// neighbour. Setting a correction aside often does. This goes over each place between words that
+// neighbour. Setting a correction aside often does. This goes over each stretch between words that
 // both scholars have, compares such partners with each other, and aligns what lies beside them by
 // itself.
 import ./align { Column, Point }
@@ -8,144 +8,9 @@ import ./corrections
 import ./layers { Correction, Layers }
 import ./likeness { Likeness, Pair, Term }
 import ./realign { Side, Texts }
+import ./stretches { Stretch, empty_stretch, index_of }
 
-// Some words of each scholar. Either may have none.
-data Place { a: Span, b: Span }
-
-fn Place.start(self, texts: Texts) -> Point {
-  Point { a: texts.a.text.start_of(@a.start).visible, b: texts.b.text.start_of(@b.start).visible }
-}
-
-fn Place.end(self, texts: Texts) -> Point {
-  Point { a: texts.a.text.start_of(@a.end).visible, b: texts.b.text.start_of(@b.end).visible }
-}
-
-// What lies between one place and another.
-fn Place.until(self, next: Place) -> Place {
-  Place {
-    a: Span { start: @a.end, end: next.a.start },
-    b: Span { start: @b.end, end: next.b.start },
-  }
-}
-
-fn empty_place(a: Size, b: Size) -> Place {
-  Place { a: Span { start: a, end: a }, b: Span { start: b, end: b } }
-}
-
-fn place_of(pair: Pair) -> Place { Place { a: pair.a.words, b: pair.b.words } }
-
-// How many columns come before a point, if the alignment goes through it.
-fn index_of(columns: [Column], at: Point) -> Size {
-  columns.partition_point(column => column.start.a + column.start.b < at.a + at.b)
-}
-
-fn Place.columns(self, texts: Texts, all: [Column]) -> [Column] {
-  all[index_of(all, @start(texts))..index_of(all, @end(texts))]
-}
-
-// The words that have the visible signs from `start` to `end`.
-fn words_between(text: Layers, start: Size, end: Size) -> Span {
-  Span {
-    start: text.words.partition_point(word => word.end.visible <= start),
-    end: text.words.partition_point(word => word.start.visible < end),
-  }
-}
-
-fn supplied_in(text: Layers, words: Span) -> [layers.Supplied] {
-  text.supplied[text.start_of(words.start).supplied..text.start_of(words.end).supplied]
-}
-
-// Words with the same letters, which face each other whether or not corrections are set aside.
-data Agreed { words: Place, is_marked_alike: Bool }
-
-// `run` goes from a point where both scholars begin a word to the next.
-fn agreed_in(texts: Texts, run: [Column], plain: [Column]) -> Agreed? {
-  if not run.all(column => texts.agree(column)) { return none }
-
-  (start, end) = (run[0].start, run[run.size - 1].end())
-  if plain[index_of(plain, start)..].first_items(run.size) != run { return none }
-
-  words = Place {
-    a: words_between(texts.a.text, start.a, end.a),
-    b: words_between(texts.b.text, start.b, end.b),
-  }
-
-  if not layers.same_letters(
-    supplied_in(texts.a.text, words.a),
-    supplied_in(texts.b.text, words.b),
-  ) {
-    return none
-  }
-
-  is_marked_alike = run.all(column => {
-    texts.a.slots[column.start.a].correction == texts.b.slots[column.start.b].correction
-  })
-
-  Agreed { words, is_marked_alike }
-}
-
-// For each number of visible signs, whether a word ends after so many.
-fn word_ends(text: Layers) -> List<Bool> {
-  var found = List.filled(text.visible.size + 1, false)
-  found[0] = true
-  for word in text.words { found[word.end.visible] = true }
-  found
-}
-
-// The words that part one place from the next. One that's marked differently may have a better
-// partner nearby, unless its neighbours agree too.
-fn shared_words(texts: Texts, plain: [Column], columns: [Column]) -> List<Place> {
-  (ends_a, ends_b) = (word_ends(texts.a.text), word_ends(texts.b.text))
-  var runs = List<Agreed?>(), start = 0
-  for at, column in columns {
-    if ends_a[column.end().a] and ends_b[column.end().b] {
-      runs.push(agreed_in(texts, columns[start..=at], plain))
-      start = at + 1
-    }
-  }
-
-  var found = List<Place>()
-  for i, run in runs {
-    agreed = run else continue
-    if agreed.is_marked_alike
-        or runs[max(i - 1, 0)..].first_items(3).all(each => each is not none) {
-      found.push(agreed.words)
-    }
-  }
-
-  found
-}
-
-fn places(texts: Texts, shared: [Place]) -> List<Place> {
-  end = empty_place(texts.a.text.words.size, texts.b.text.words.size)
-  var found = List<Place>(), last = empty_place(0, 0)
-  for next in shared + [end] {
-    place = last.until(next)
-    if not place.a.is_empty() or not place.b.is_empty() { found.push(place) }
-    last = next
-  }
-
-  found
-}
-
-// How a place is aligned may depend on so many words to either side.
-const context_words = 12
-
-// The place and its context, which ends in words that both scholars have.
-fn Place.widened(self, shared: [Place]) -> Place {
-  start = shared.partition_point(each => {
-    max(@a.start - each.a.start, @b.start - each.b.start) > context_words
-  })
-
-  end = shared.partition_point(
-    each => max(each.a.end - @a.end, each.b.end - @b.end) <= context_words
-  )
-  (first, last) = (shared.get(start) else self, shared.get(end - 1) else self)
-  Place {
-    a: Span { start: min(first.a.start, @a.start), end: max(last.a.end, @a.end) },
-    b: Span { start: min(first.b.start, @b.start), end: max(last.b.end, @b.end) },
-  }
-}
+fn stretch_of(pair: Pair) -> Stretch { Stretch { a: pair.a.words, b: pair.b.words } }
 
 // Where words are the same but for their corrections, those are set aside as usual. Any other
 // partners are compared as if they weren't corrected.
@@ -168,12 +33,13 @@ fn excerpt(text: Layers, words: Span, plain: [Span]) -> Layers {
   found
 }
 
-// Aligns a place as if there were nothing else. If it has no `pairs` yet, it may have partners.
-fn Place.alone(self, texts: Texts, pairs: [Pair]) -> List<Column> {
+// Aligns a stretch as if there were nothing else. If it has no `pairs` yet, it may have partners.
+fn alone(texts: Texts, stretch: Stretch, pairs: [Pair]) -> List<Column> {
   whole = pairs.filter(is_compared_whole)
-  a = excerpt(texts.a.text, @a, whole.map(pair => pair.a.words))
-  b = excerpt(texts.b.text, @b, whole.map(pair => pair.b.words))
-  (start_a, start_b) = (texts.a.text.start_of(@a.start), texts.b.text.start_of(@b.start))
+  a = excerpt(texts.a.text, stretch.a, whole.map(pair => pair.a.words))
+  b = excerpt(texts.b.text, stretch.b, whole.map(pair => pair.b.words))
+  (start_a, start_b) =
+    (texts.a.text.start_of(stretch.a.start), texts.b.text.start_of(stretch.b.start))
   align.columns(a, b, texts.piece_size, seeks_partners: pairs.is_empty()).map(column => {
     supplier = if column.step is :only_a { start_b } else { start_a }
     Column {
@@ -184,18 +50,18 @@ fn Place.alone(self, texts: Texts, pairs: [Pair]) -> List<Column> {
   })
 }
 
-fn Place.is_beside_gap(self, texts: Texts) -> Bool {
-  (start, end) = (@start(texts), @end(texts))
+fn is_beside_gap(texts: Texts, stretch: Stretch) -> Bool {
+  (start, end) = (stretch.start(texts), stretch.end(texts))
   [(texts.a, start.a, end.a), (texts.b, start.b, end.b)].any(((side, first, last)) => {
     not align.has_gap(side.slots[first..last])
       and [first - 1, last].any(at => side.slots.get(at)?.is_lost() == true)
   })
 }
 
-// Like `alone`, for a part of a place. A gap beside it has no claim on its letters.
-fn Place.apart(self, texts: Texts, pairs: [Pair]) -> List<Column> {
-  var found = @alone(texts, pairs)
-  if @is_beside_gap(texts) and found.any(column => texts.conflict(column)) {
+// Like `alone`, for a part of a stretch. A gap beside it has no claim on its letters.
+fn apart(texts: Texts, stretch: Stretch, pairs: [Pair]) -> List<Column> {
+  var found = alone(texts, stretch, pairs)
+  if is_beside_gap(texts, stretch) and found.any(column => texts.conflict(column)) {
     for edit column in found { column.is_apart = true }
   }
 
@@ -203,17 +69,21 @@ fn Place.apart(self, texts: Texts, pairs: [Pair]) -> List<Column> {
 }
 
 // Aligns each pair by itself, and so what lies between them.
-fn Place.through(self, texts: Texts, pairs: [Pair]) -> List<Column> {
-  require not pairs.is_empty()  // Otherwise this would come back to the same place for ever.
+fn through(texts: Texts, stretch: Stretch, pairs: [Pair]) -> List<Column> {
+  require not pairs.is_empty()  // Otherwise this would come back to the same stretch for ever.
 
-  var found = List<Column>(), last = empty_place(@a.start, @b.start)
+  var found = List<Column>(), last = empty_stretch(stretch.a.start, stretch.b.start)
   for pair in pairs {
-    found.append(last.until(place_of(pair)).apart(texts, []))
-    last = place_of(pair)
-    found.append(last.apart(texts, [pair]))
+    found.append(apart(texts, last.until(stretch_of(pair)), []))
+    last = stretch_of(pair)
+    found.append(apart(texts, last, [pair]))
   }
 
-  marked(texts, found + last.until(empty_place(@a.end, @b.end)).apart(texts, []), pairs)
+  marked(
+    texts,
+    found + apart(texts, last.until(empty_stretch(stretch.a.end, stretch.b.end)), []),
+    pairs,
+  )
 }
 
 // How many signs outside corrections some columns have, and how many of those are in dispute. That
@@ -254,21 +124,13 @@ fn are_at_one_place(texts: Texts, columns: [Column], a: Term, b: Term) -> Bool {
 }
 
 // Words aren't paired one by one where there are hundreds of them, or no spaces between them.
-fn Place.has_words_to_pair(self, texts: Texts) -> Bool {
-  (start, end) = (@start(texts), @end(texts))
-  not @a.is_empty()
-    and not @b.is_empty()
-    and align.is_affordable(@a.size(), @b.size(), texts.piece_size / 10)
+fn has_words_to_pair(texts: Texts, stretch: Stretch) -> Bool {
+  (start, end) = (stretch.start(texts), stretch.end(texts))
+  not stretch.a.is_empty()
+    and not stretch.b.is_empty()
+    and align.is_affordable(stretch.a.size(), stretch.b.size(), texts.piece_size / 10)
     and not texts.a.slots[start.a..end.a].any(slot => slot.is_unspaced)
     and not texts.b.slots[start.b..end.b].any(slot => slot.is_unspaced)
-}
-
-fn passes(columns: [Column], at: Point) -> Bool {
-  (columns.get(index_of(columns, at))?.start else columns[columns.size - 1].end()) == at
-}
-
-fn Place.is_met(self, texts: Texts, columns: [Column]) -> Bool {
-  passes(columns, @start(texts)) and passes(columns, @end(texts))
 }
 
 // In a deleted passage and an added one, two short words are often one letter apart by chance.
@@ -278,11 +140,11 @@ fn may_be_chance(side: Side, own: Term) -> Bool {
     and [own.start, own.end].any(at => corrections.runs_on(side, at))
 }
 
-// A place, as it's aligned with the corrections set aside and without.
+// A stretch, as it's aligned with the corrections set aside and without.
 data Scene { texts: Texts, columns: [Column], plain: [Column] }
 
 // Whether an expansion in one of two words spells letters just outside the other.
-fn Scene.cuts_tie(self, words: Place) -> Bool {
+fn Scene.cuts_tie(self, words: Stretch) -> Bool {
   (start, end) = (words.start(@texts), words.end(@texts))
   [index_of(@plain, start) - 1, index_of(@plain, end)].any(at => {
     column = @plain.get(at) else return false
@@ -300,7 +162,7 @@ fn Scene.cuts_tie(self, words: Place) -> Bool {
 // How alike two words are, if they may be partners.
 fn Scene.likeness(self, a: Term, b: Term) -> Likeness? {
   found = try likeness.likeness(@texts, a, b)
-  words = Place { a: a.words, b: b.words }
+  words = Stretch { a: a.words, b: b.words }
   if words.is_met(@texts, @plain) {
     return if @cuts_tie(words) { none } else { found }
   }
@@ -334,7 +196,7 @@ fn Scene.score(self, a: Term, b: Term) -> Int? {
       or is_divided
       or likeness.are_same_uncorrected(a, b),
     is_same,
-    Place { a: a.words, b: b.words }.is_met(@texts, @plain),
+    Stretch { a: a.words, b: b.words }.is_met(@texts, @plain),
     a.words.size() == b.words.size(),
   ]
 
@@ -409,23 +271,29 @@ fn marked(texts: Texts, take columns: List<Column>, pairs: [Pair]) -> List<Colum
   found
 }
 
-// Aligns a place just as it would be if no partner were corrected.
-fn Place.uncorrected(self, texts: Texts, shared: [Place], pairs: [Pair]) -> List<Column> {
-  in_context = @widened(shared).alone(texts, pairs)
-  found = if @is_met(texts, in_context) {
-    copy @columns(texts, in_context)
+// Aligns a stretch just as it would be if no partner were corrected.
+fn as_if_uncorrected(
+  texts: Texts,
+  stretch: Stretch,
+  shared: [Stretch],
+  pairs: [Pair],
+) -> List<Column> {
+  in_context = alone(texts, stretch.widened(shared), pairs)
+  found = if stretch.is_met(texts, in_context) {
+    copy stretch.columns(texts, in_context)
   } else {
-    @alone(texts, pairs)
+    alone(texts, stretch, pairs)
   }
 
   marked(texts, found, pairs)
 }
 
-// Returns none if the place stays as it is. If it `has_to_agree`, partners have to face each other.
-fn Scene.compared(self, place: Place, shared: [Place], has_to_agree: Bool) -> List<Column>? {
-  (a, b) = (likeness.terms(@texts.a, place.a), likeness.terms(@texts.b, place.b))
+// Returns none if the stretch stays as it is. If it `has_to_agree`, partners have to face each
+// other.
+fn Scene.compared(self, stretch: Stretch, shared: [Stretch], has_to_agree: Bool) -> List<Column>? {
+  (a, b) = (likeness.terms(@texts.a, stretch.a), likeness.terms(@texts.b, stretch.b))
   recorded = @recorded_by_both(a, b)
-  if not recorded.is_empty() { return place.through(@texts, recorded) }
+  if not recorded.is_empty() { return through(@texts, stretch, recorded) }
 
   pairs = likeness.best_pairs(a, b, (own, other) => @score(own, other))
   if pairs.is_empty() { return none }
@@ -434,14 +302,14 @@ fn Scene.compared(self, place: Place, shared: [Place], has_to_agree: Bool) -> Li
   extra_b = unpaired(b, pairs.map(pair => pair.b.words))
   if extra_a.size + extra_b.size > 0 and are_sure(@texts, pairs, extra_a, extra_b) {
     is_done = not [a, b].any(all => all.any(terms => terms[0].is_corrected()))
-      and pairs.all(pair => place_of(pair).is_met(@texts, @columns))
-    return if is_done { none } else { place.through(@texts, pairs) }
+      and pairs.all(pair => stretch_of(pair).is_met(@texts, @columns))
+    return if is_done { none } else { through(@texts, stretch, pairs) }
   }
 
   if not pairs.any(is_compared_whole) { return none }
 
-  found = place.uncorrected(@texts, shared, pairs)
-  if has_to_agree and not pairs.all(pair => place_of(pair).is_met(@texts, found)) {
+  found = as_if_uncorrected(@texts, stretch, shared, pairs)
+  if has_to_agree and not pairs.all(pair => stretch_of(pair).is_met(@texts, found)) {
     none
   } else {
     found
@@ -449,8 +317,8 @@ fn Scene.compared(self, place: Place, shared: [Place], has_to_agree: Bool) -> Li
 }
 
 // Whether the words are the same but for their corrections, or but for gaps that fit.
-fn Scene.agrees_uncorrected(self, place: Place) -> Bool {
-  (a, b) = (likeness.term(@texts.a, place.a), likeness.term(@texts.b, place.b))
+fn Scene.agrees_uncorrected(self, stretch: Stretch) -> Bool {
+  (a, b) = (likeness.term(@texts.a, stretch.a), likeness.term(@texts.b, stretch.b))
   likeness.are_same_uncorrected(a, b)
     or ((a.has_gap or b.has_gap) and count_uncorrected(@texts, @columns).1 == 0)
 }
@@ -464,21 +332,21 @@ fn uncorrected_ids(side: Side) -> List<Int> {
 pub fn compared(texts: Texts, plain: [Column], columns: [Column]) -> List<Column> {
   is_same_uncorrected = uncorrected_ids(texts.a) == uncorrected_ids(texts.b)
   var done = List<Column>(), at = 0
-  shared = shared_words(texts, plain, columns)
-  for place in places(texts, shared) {
-    own = place.columns(texts, columns)
-    if not own.any(column => texts.conflict(column)) or not place.has_words_to_pair(texts) {
+  shared = stretches.shared_words(texts, plain, columns)
+  for stretch in stretches.between(texts, shared) {
+    own = stretch.columns(texts, columns)
+    if not own.any(column => texts.conflict(column)) or not has_words_to_pair(texts, stretch) {
       continue
     }
 
-    scene = Scene { texts, columns: own, plain: place.columns(texts, plain) }
+    scene = Scene { texts, columns: own, plain: stretch.columns(texts, plain) }
 
     // If the texts or the words here are the same but for their corrections, that comes first.
-    has_to_agree = is_same_uncorrected or scene.agrees_uncorrected(place)
-    better = scene.compared(place, shared, has_to_agree) else continue
+    has_to_agree = is_same_uncorrected or scene.agrees_uncorrected(stretch)
+    better = scene.compared(stretch, shared, has_to_agree) else continue
     if has_to_agree and count_uncorrected(texts, better).1 > 0 { continue }
 
-    start = index_of(columns, place.start(texts))
+    start = index_of(columns, stretch.start(texts))
     done.extend(columns[at..start])
     done.extend(better)
     at = start + own.size

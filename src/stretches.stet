@@ -1,0 +1,150 @@
+// Divides two aligned texts at the words that both scholars have, which leaves the stretches where
+// their words differ.
+import ./align { Column, Point }
+import ./collate { Span }
+import ./layers { Layers, Supplied }
+import ./realign { Texts }
+
+// Some words of each scholar. Either may have none.
+pub data Stretch { a: Span, b: Span }
+
+pub fn Stretch.start(self, texts: Texts) -> Point {
+  Point { a: texts.a.text.start_of(@a.start).visible, b: texts.b.text.start_of(@b.start).visible }
+}
+
+pub fn Stretch.end(self, texts: Texts) -> Point {
+  Point { a: texts.a.text.start_of(@a.end).visible, b: texts.b.text.start_of(@b.end).visible }
+}
+
+// What lies between one stretch and another.
+pub fn Stretch.until(self, next: Stretch) -> Stretch {
+  Stretch {
+    a: Span { start: @a.end, end: next.a.start },
+    b: Span { start: @b.end, end: next.b.start },
+  }
+}
+
+pub fn empty_stretch(a: Size, b: Size) -> Stretch {
+  Stretch { a: Span { start: a, end: a }, b: Span { start: b, end: b } }
+}
+
+// How many columns come before a point, if the alignment goes through it.
+pub fn index_of(columns: [Column], at: Point) -> Size {
+  columns.partition_point(column => column.start.a + column.start.b < at.a + at.b)
+}
+
+pub fn Stretch.columns(self, texts: Texts, all: [Column]) -> [Column] {
+  all[index_of(all, @start(texts))..index_of(all, @end(texts))]
+}
+
+fn passes(columns: [Column], at: Point) -> Bool {
+  (columns.get(index_of(columns, at))?.start else columns[columns.size - 1].end()) == at
+}
+
+pub fn Stretch.is_met(self, texts: Texts, columns: [Column]) -> Bool {
+  passes(columns, @start(texts)) and passes(columns, @end(texts))
+}
+
+// The words that have the visible signs from `start` to `end`.
+fn words_between(text: Layers, start: Size, end: Size) -> Span {
+  Span {
+    start: text.words.partition_point(word => word.end.visible <= start),
+    end: text.words.partition_point(word => word.start.visible < end),
+  }
+}
+
+fn supplied_in(text: Layers, words: Span) -> [Supplied] {
+  text.supplied[text.start_of(words.start).supplied..text.start_of(words.end).supplied]
+}
+
+// Words with the same letters, which face each other whether or not corrections are set aside.
+data Agreed { words: Stretch, is_marked_alike: Bool }
+
+// `run` goes from a point where both scholars begin a word to the next.
+fn agreed_in(texts: Texts, run: [Column], plain: [Column]) -> Agreed? {
+  if not run.all(column => texts.agree(column)) { return none }
+
+  (start, end) = (run[0].start, run[run.size - 1].end())
+  if plain[index_of(plain, start)..].first_items(run.size) != run { return none }
+
+  words = Stretch {
+    a: words_between(texts.a.text, start.a, end.a),
+    b: words_between(texts.b.text, start.b, end.b),
+  }
+
+  if not layers.same_letters(
+    supplied_in(texts.a.text, words.a),
+    supplied_in(texts.b.text, words.b),
+  ) {
+    return none
+  }
+
+  is_marked_alike = run.all(column => {
+    texts.a.slots[column.start.a].correction == texts.b.slots[column.start.b].correction
+  })
+
+  Agreed { words, is_marked_alike }
+}
+
+// For each number of visible signs, whether a word ends after so many.
+fn word_ends(text: Layers) -> List<Bool> {
+  var found = List.filled(text.visible.size + 1, false)
+  found[0] = true
+  for word in text.words { found[word.end.visible] = true }
+  found
+}
+
+// The words that part one stretch from the next. One that's marked differently may have a better
+// partner nearby, unless its neighbours agree too.
+pub fn shared_words(texts: Texts, plain: [Column], columns: [Column]) -> List<Stretch> {
+  (ends_a, ends_b) = (word_ends(texts.a.text), word_ends(texts.b.text))
+  var runs = List<Agreed?>(), start = 0
+  for at, column in columns {
+    if ends_a[column.end().a] and ends_b[column.end().b] {
+      runs.push(agreed_in(texts, columns[start..=at], plain))
+      start = at + 1
+    }
+  }
+
+  var found = List<Stretch>()
+  for i, run in runs {
+    agreed = run else continue
+    if agreed.is_marked_alike
+        or runs[max(i - 1, 0)..].first_items(3).all(each => each is not none) {
+      found.push(agreed.words)
+    }
+  }
+
+  found
+}
+
+pub fn between(texts: Texts, shared: [Stretch]) -> List<Stretch> {
+  end = empty_stretch(texts.a.text.words.size, texts.b.text.words.size)
+  var found = List<Stretch>(), last = empty_stretch(0, 0)
+  for next in shared + [end] {
+    stretch = last.until(next)
+    if not stretch.a.is_empty() or not stretch.b.is_empty() { found.push(stretch) }
+    last = next
+  }
+
+  found
+}
+
+// How a stretch is aligned may depend on so many words to either side.
+const context_words = 12
+
+// The stretch and its context, which ends in words that both scholars have.
+pub fn Stretch.widened(self, shared: [Stretch]) -> Stretch {
+  start = shared.partition_point(each => {
+    max(@a.start - each.a.start, @b.start - each.b.start) > context_words
+  })
+
+  end = shared.partition_point(
+    each => max(each.a.end - @a.end, each.b.end - @b.end) <= context_words
+  )
+  (first, last) = (shared.get(start) else self, shared.get(end - 1) else self)
+  Stretch {
+    a: Span { start: min(first.a.start, @a.start), end: max(last.a.end, @a.end) },
+    b: Span { start: min(first.b.start, @b.start), end: max(last.b.end, @b.end) },
+  }
+}
