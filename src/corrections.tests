@@ -203,6 +203,25 @@ test "a correction that we both record is reported as it is alone, and so is wha
   ])
 }
 
+test "we agree on a correction between two omissions, though those share a word" (
+  seed: u64,
+  slip: Slip,
+  tag: Tag,
+  sizes: [OmittedWords; 2],
+) {
+  var rng = random.new(seed), unused = shuffled_words(edit rng)
+  word = unused.remove(0)
+  (a, b) = (tag.around(word), tag.around(slipped(word, slip, edit rng)))
+  var omitted = List<Text>()
+  for size in sizes {
+    var words = unused.split_off(unused.size - size)
+    words.insert(rng.below(size + 1), "et")
+    omitted.push(words.join(" "))
+  }
+
+  expect not in_line("{omitted[0]} {a}", "{b} {omitted[1]}").any(each => each.kind is :correction)
+}
+
 test "a short, abbreviated or broken word isn't made up from its neighbour" {
   expect_as_alone([("s(ancte)", "sancte"), ("<del>d</del>e", "<del>d</del>")])
   expect_as_alone([("<del>d</del>e", "<del>d</del>"), ("ecclesie", "e(cclesie)")])
