@@ -230,6 +230,8 @@ test "a short, abbreviated or broken word isn't made up from its neighbour" {
   expect_as_alone([("duas", "<del>d(uas)</del>"), ("<del>de</del>", "")])
   expect_as_alone([("d<add>e</add>", "<add>d</add>s"), ("salute", "")])
   expect_as_alone([("heredum", "h<del>ere\ndum</del>"), ("<del>cum</del>", "")])
+  expect_as_alone([("dua", "<add>duas</add>"), ("<del>terre</del>", "<del>terra</del>")])
+  expect_as_alone([("cum et", ""), ("<del>terre</del>", "<del>(terre)</del>"), ("", "et filius")])
   expect_as_alone([("de omnibus", ""), ("duas", "<del>d</del>\nuas")])
   expect_as_alone([("<add>sancte</add>", ""), ("<add>de</add>", "d<add>\ne</add>")])
   expect_as_alone([("duas", ""), ("<add>sancte</add>", "s<add>ancate</add>"), ("cum", "")])

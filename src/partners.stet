@@ -106,13 +106,13 @@ fn count_uncorrected(texts: Texts, columns: [Column]) -> (Size, Size) {
   (all, disputed)
 }
 
-// Two corrections are at different places if most of the text between them is the same.
+// Two corrections are at different places if over three letters in four agree between them.
 fn are_at_one_place(texts: Texts, columns: [Column], a: Term, b: Term) -> Bool {
-  start = columns.partition_point(each => each.end().a <= a.start and each.end().b <= b.start)
+  start = columns.partition_point(each => each.start.a < a.start and each.start.b < b.start)
   rest = columns[start..]
-  between = rest[..rest.partition_point(each => each.start.a < a.end or each.start.b < b.end)]
+  between = rest[..rest.partition_point(each => each.end().a <= a.end or each.end().b <= b.end)]
   var others = List<Column>(), borrowed = 0
-  for column in between {
+  for column in between.filter(each => not each.is_tied()) {
     is_in_a = column.step is not :only_b and a.start <= column.start.a < a.end
     is_in_b = column.step is not :only_a and b.start <= column.start.b < b.end
     if not is_in_a and not is_in_b { others.push(column) }
@@ -120,7 +120,7 @@ fn are_at_one_place(texts: Texts, columns: [Column], a: Term, b: Term) -> Bool {
   }
 
   (all, disputed) = count_uncorrected(texts, others)
-  3 * (disputed + borrowed) >= all + borrowed
+  4 * (disputed + borrowed) >= all + borrowed
 }
 
 // Words aren't paired one by one where there are hundreds of them, or no spaces between them.
@@ -140,8 +140,16 @@ fn may_be_chance(side: Side, own: Term) -> Bool {
     and [own.start, own.end].any(at => corrections.runs_on(side, at))
 }
 
-// A stretch, as it's aligned with the corrections set aside and without.
+// Some of the texts, as they're aligned with the corrections set aside and without.
 data Scene { texts: Texts, columns: [Column], plain: [Column] }
+
+fn Scene.within(self, stretch: Stretch) -> Scene {
+  Scene {
+    ..self,
+    columns: stretch.columns(@texts, @columns),
+    plain: stretch.columns(@texts, @plain),
+  }
+}
 
 // Whether an expansion in one of two words spells letters just outside the other.
 fn Scene.cuts_tie(self, words: Stretch) -> Bool {
@@ -265,7 +273,7 @@ fn marked(texts: Texts, take columns: List<Column>, pairs: [Pair]) -> List<Colum
     at = if is_of_a { column.start.a } else { column.start.b }
     next = whole.partition_point(pair => (if is_of_a { pair.a.end } else { pair.b.end }) <= at)
     pair = whole.get(next) else continue
-    column.has_partner = (if is_of_a { pair.a.start } else { pair.b.start }) <= at
+    if (if is_of_a { pair.a.start } else { pair.b.start }) <= at { column.has_partner = true }
   }
 
   found
@@ -323,6 +331,37 @@ fn Scene.agrees_uncorrected(self, stretch: Stretch) -> Bool {
     or ((a.has_gap or b.has_gap) and count_uncorrected(@texts, @columns).1 == 0)
 }
 
+fn has_correction(text: Layers, words: Span) -> Bool {
+  (first, last) = (text.start_of(words.start), text.start_of(words.end))
+  text.visible[first.visible..last.visible].any(each => each.correction != Correction {})
+    or text.supplied[first.supplied..last.supplied].any(each => each.correction != Correction {})
+}
+
+// Makes one stretch of several, if a correction that both scholars record is in two of them.
+fn Scene.rejoined(self, group: [Stretch], whole: Stretch) -> List<Stretch> {
+  pairs = @recorded_by_both(likeness.terms(@texts.a, whole.a), likeness.terms(@texts.b, whole.b))
+  is_parted = pairs.any(pair => {
+    group.partition_point(each => each.a.end <= pair.a.words.start)
+      != group.partition_point(each => each.b.end <= pair.b.words.start)
+  })
+
+  if is_parted { [whole] } else { copy group }
+}
+
+// Where corrections are thick, a group may be a whole book, so only small ones are looked at.
+fn Scene.stretches(self, shared: [Stretch]) -> List<Stretch> {
+  all = stretches.between(@texts, shared)
+  stretches.groups(all).flat_map(group => {
+    whole = group[0].through(group[group.size - 1])
+    may_be_parted = group.size > 1
+      and align.is_affordable(whole.a.size(), whole.b.size(), @texts.piece_size / 100)
+      and has_correction(@texts.a.text, whole.a)
+      and has_correction(@texts.b.text, whole.b)
+      and has_words_to_pair(@texts, whole)
+    if may_be_parted { @within(whole).rejoined(group, whole) } else { copy group }
+  })
+}
+
 fn uncorrected_ids(side: Side) -> List<Int> {
   side.slots.filter_map(slot => if corrections.is_corrected(slot) { none } else { slot.id })
 }
@@ -331,15 +370,15 @@ fn uncorrected_ids(side: Side) -> List<Int> {
 // set aside.
 pub fn compared(texts: Texts, plain: [Column], columns: [Column]) -> List<Column> {
   is_same_uncorrected = uncorrected_ids(texts.a) == uncorrected_ids(texts.b)
-  var done = List<Column>(), at = 0
   shared = stretches.shared_words(texts, plain, columns)
-  for stretch in stretches.between(texts, shared) {
-    own = stretch.columns(texts, columns)
-    if not own.any(column => texts.conflict(column)) or not has_words_to_pair(texts, stretch) {
+  all = Scene { texts, columns, plain }
+  var done = List<Column>(), at = 0
+  for stretch in all.stretches(shared) {
+    scene = all.within(stretch)
+    if not scene.columns.any(column => texts.conflict(column))
+        or not has_words_to_pair(texts, stretch) {
       continue
     }
-
-    scene = Scene { texts, columns: own, plain: stretch.columns(texts, plain) }
 
     // If the texts or the words here are the same but for their corrections, that comes first.
     has_to_agree = is_same_uncorrected or scene.agrees_uncorrected(stretch)
@@ -349,7 +388,7 @@ pub fn compared(texts: Texts, plain: [Column], columns: [Column]) -> List<Column
     start = index_of(columns, stretch.start(texts))
     done.extend(columns[at..start])
     done.extend(better)
-    at = start + own.size
+    at = start + scene.columns.size
   }
 
   done.extend(columns[at..])

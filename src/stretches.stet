@@ -130,6 +130,27 @@ pub fn between(texts: Texts, shared: [Stretch]) -> List<Stretch> {
   found
 }
 
+// Fewer shared words than this in a row may face each other by chance.
+const passage_words = 3
+
+// The runs of stretches that no passage parts.
+pub fn groups(all: [Stretch]) -> List<[Stretch]> {
+  var found = List<[Stretch]>(), start = 0
+  for end in 1..=all.size {
+    if all.get(end) is some(next) and all[end - 1].until(next).a.size() < passage_words { continue }
+
+    found.push(all[start..end])
+    start = end
+  }
+
+  found
+}
+
+// From the start of one stretch to the end of another.
+pub fn Stretch.through(self, last: Stretch) -> Stretch {
+  Stretch { a: Span { ..@a, end: last.a.end }, b: Span { ..@b, end: last.b.end } }
+}
+
 // How a stretch is aligned may depend on so many words to either side.
 const context_words = 12
 
