@@ -60,7 +60,7 @@ fn facings_of(passage: Passage) -> List<Facing> {
     supplied = sites.tied_letter(column, passage)
     is_lone = match (a, b) {
       _ if supplied is not none and (is_lost(a) or is_lost(b)) => false
-      _ if column.has_partner and supplied is none and not is_lost(a) and not is_lost(b) => false
+      _ if column.has_partner and not is_lost(a) and not is_lost(b) => false
       (some(_), none) | (none, some(_)) if column.is_unrecorded => true
       (some(own), none) => is_unrecorded(own.correction, passage.b, column.start.b)
       (none, some(own)) => is_unrecorded(own.correction, passage.a, column.start.a)

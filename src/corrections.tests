@@ -232,6 +232,10 @@ test "a short, abbreviated or broken word isn't made up from its neighbour" {
   expect_as_alone([("heredum", "h<del>ere\ndum</del>"), ("<del>cum</del>", "")])
   expect_as_alone([("dua", "<add>duas</add>"), ("<del>terre</del>", "<del>terra</del>")])
   expect_as_alone([("cum et", ""), ("<del>terre</del>", "<del>(terre)</del>"), ("", "et filius")])
+  expect_as_alone(
+    [("d<del>e</del>", "d<add>ee</add>"), ("<add>sancte</add>", "")],
+    but_for_corrections: true,
+  )
   expect_as_alone([("de omnibus", ""), ("duas", "<del>d</del>\nuas")])
   expect_as_alone([("<add>sancte</add>", ""), ("<add>de</add>", "d<add>\ne</add>")])
   expect_as_alone([("duas", ""), ("<add>sancte</add>", "s<add>ancate</add>"), ("cum", "")])
@@ -280,7 +284,7 @@ test "a word is reported as it is alone, whoever corrects it and whatever one of
   word = unused.remove(0)
 
   // "quod" is one letter from "quo de" as well as from "quo", so either may be its partner.
-  if slip is :dropped { unused.retain(each => each != "de") }
+  if slip is :dropped | :added { unused.retain(each => each != "de") }
 
   [(tag_a, reach_a), (tag_b, reach_b)] = marks
   both = (tag_a.over(reach_a, word), tag_b.over(reach_b, slipped(word, slip, edit rng)))

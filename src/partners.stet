@@ -264,19 +264,29 @@ fn are_sure(texts: Texts, pairs: [Pair], extra_a: [Term], extra_b: [Term]) -> Bo
     })
 }
 
-// Marks which corrections are unrecorded now, and which signs are no part of any such.
+// Marks A's signs in the pairs that face nothing, since only the partner can have recorded them.
+fn mark_lone_signs(texts: Texts, edit columns: [Column], pairs: [Pair]) {
+  for edit column in columns {
+    at = column.start.a
+    pair = pairs.get(pairs.partition_point(each => each.a.end <= at)) else continue
+    if column.step is not :only_a or column.is_tied() or at < pair.a.start { continue }
+
+    own = texts.a.slots[at]
+    if is_compared_whole(pair) {
+      column.has_partner = true
+    } else if corrections.is_corrected(own) and not pair.b.marks.has(own.correction) {
+      column.is_unrecorded = true
+    }
+  }
+}
+
+// Marks which corrections are unrecorded, now that the words are paired.
 fn marked(texts: Texts, take columns: List<Column>, pairs: [Pair]) -> List<Column> {
   var found = corrections.marked(texts, columns)
-  whole = pairs.filter(is_compared_whole)
-  for edit column in found {
-    is_of_a = column.step is :only_a
-    at = if is_of_a { column.start.a } else { column.start.b }
-    next = whole.partition_point(pair => (if is_of_a { pair.a.end } else { pair.b.end }) <= at)
-    pair = whole.get(next) else continue
-    if (if is_of_a { pair.a.start } else { pair.b.start }) <= at { column.has_partner = true }
-  }
-
-  found
+  mark_lone_signs(texts, edit found, pairs)
+  found = realign.mirrored(found)
+  mark_lone_signs(texts.mirrored(), edit found, pairs.map(pair => Pair { a: pair.b, b: pair.a }))
+  realign.mirrored(found)
 }
 
 // Aligns a stretch just as it would be if no partner were corrected.
