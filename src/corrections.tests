@@ -349,3 +349,13 @@ test "marking all of a word as corrected doesn't change which letters are misrea
   expect misread_letters(a, marked) == misread_letters(a, plain)
   expect misread_letters(marked, a) == misread_letters(plain, a)
 }
+
+test "the correction of a supplied word is compared with its like among omitted words" {
+  (before, after) = (each("", "ego", "ego (et)"), each("", "filius", "filius Roberti"))
+  (tag, word) = (each(Tag.all), each("(non)", "(nun)"))
+  whole = "{before} {tag.around(word)} {after}"
+  for (own, is_disputed) in [(tag.around("(non)"), false), ("(non)", true)] {
+    expect in_line(own, whole).any(each => each.kind is :correction) == is_disputed
+    expect in_line(whole, own).any(each => each.kind is :correction) == is_disputed
+  }
+}
