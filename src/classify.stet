@@ -1,6 +1,7 @@
 // Says what the two scholars disagree about in one passage. It may be several things at once.
 import ./align { Column, Step }
 import ./layers { Break, Correction, Sign, Supplied, Visible }
+import ./neighbours { is_one_away }
 import ./passages { Passage, Reading }
 import ./sites { Site }
 
@@ -384,6 +385,28 @@ fn first_correction(reading: Reading) -> Correction? {
   reading.visible().first()?.correction else reading.supplied().first()?.correction
 }
 
+// Each word that's wholly supplied, as its letters and the correction of the first.
+fn supplied_words(reading: Reading) -> List<(List<Text>, Correction)> {
+  var found = List<(List<Text>, Correction)>()
+  for each in reading.supplied() {
+    if each.starts_whole_word() { found.push(([], each.correction)) }
+    if each.is_whole_word and edit found.last() is some(last) { last.0.push(each.letter) }
+  }
+
+  found
+}
+
+// If the other scholar only supplies a word, it's compared with its like among the written ones.
+fn facing_correction(own: Reading, other: Reading) -> Correction? {
+  if not own.visible().is_empty()
+      and supplied_words(other).first() is some((word, _))
+      and supplied_words(own).first_where(each => is_one_away(each.0, word)) is some(like) {
+    return like.1
+  }
+
+  first_correction(own)
+}
+
 fn lone_corrections(own: Reading, other: Reading) -> List<Correction> {
   own.supplied().filter(each => is_lone_correction(each, other)).map(each => each.correction)
 }
@@ -439,7 +462,9 @@ fn corrections_of_supplied_words(
       if own is not none and of_b[i] is not none { compared.push((own, of_b[i])) }
     }
   } else if passage.a.visible().is_empty() or passage.b.visible().is_empty() {
-    compared.push((first_correction(passage.a), first_correction(passage.b)))
+    compared.push(
+      (facing_correction(passage.a, passage.b), facing_correction(passage.b, passage.a))
+    )
   } else {
     compared.append(facings.filter_map(facing => corrections_of_tie(facing, passage)))
     compared.append(legible.flat_map(site => corrections_at(site)))
