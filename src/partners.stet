@@ -318,7 +318,15 @@ fn Scene.compared(self, stretch: Stretch, shared: [Stretch], has_to_agree: Bool)
 
   extra_a = unpaired(a, pairs.map(pair => pair.a.words))
   extra_b = unpaired(b, pairs.map(pair => pair.b.words))
-  if extra_a.size + extra_b.size > 0 and are_sure(@texts, pairs, extra_a, extra_b) {
+
+  // With no other words, partners that don't face each other may only be divided differently.
+  is_sure = if extra_a.is_empty() and extra_b.is_empty() {
+    pairs.all(pair => stretch_of(pair).is_met(@texts, @plain))
+  } else {
+    are_sure(@texts, pairs, extra_a, extra_b)
+  }
+
+  if is_sure {
     is_done = not [a, b].any(all => all.any(terms => terms[0].is_corrected()))
       and pairs.all(pair => stretch_of(pair).is_met(@texts, @columns))
     return if is_done { none } else { through(@texts, stretch, pairs) }
