@@ -22,6 +22,8 @@ None.
 16. A difference that's reported by itself is still reported when its word also has a misread letter.
 17. What you skip nearby doesn't change how my skip is reported, if we both read three words or more in between that the skipped text doesn't repeat.
 18. If our texts are the same but for corrections that only one of us records, neither is said to have misread.
+19. If just one of your words at that place is the same as my uncorrected word or one letter away, marking all of it as deleted or added doesn't change which letters are said to be misread.
+20. If we both record the deletion of a word, or both its addition, and read it at most one letter apart, we don't disagree about that correction, whatever other words are omitted or expanded beside it. README.md says when two corrections are at different places.
 
 ## Other rules
 - A letter is a character with its accents, however they were typed, and even if a tag comes between them. A correction of an accent counts for its whole letter.
@@ -37,14 +39,14 @@ None.
 - A gap's stated length is from 1 to 10,000, since each lost letter takes memory to align. A greater loss is written `<gap/>`.
 - A gap may cover several words, or part of the other scholar's gap. Two equal gaps in the same place agree.
 - If we have different words, or different remnants of a word, right beside a gap, and no gap accounts for the difference, the two are compared with each other.
-- If I read what you left as a gap, my extra words right beside it count as part of that reading. Your extra words beside it are an omission or a correction, but my reading may be compared with them instead of with the gap.
+- If I read what you left as a gap, my extra words right beside it count as part of that reading. They're an omission instead if the gap is in a word that either of us corrects, and fits only without them. Your extra words beside it are an omission or a correction, but my reading may be compared with them instead of with the gap.
 - If a space parts my gap from my word, and you have a whole word in its place that's one letter away, with other words left to face the gap, the two words are compared as they would be with no gap. The gap is judged against the other words alone, and they're two entries and two spots. But the gap takes the odd letter if it then fits and no letter is left in dispute (`dedi <gap/>` / `dedit Roberto`).
 - Those words may be one letter away on the page or as they're spelled out. A line break parts them as a space does, unless all my letters agree and the word may go on. If you have my very word beside the gap, or its letters as two words, that's what it's compared with.
 - If a whole expansion of mine is what you have at that place in the word, we differ there only on how much is written, whatever else differs, even a letter right beside it (`pr<ex>e</ex>sens` / `praesens`). Any other expansion that faces written letters is both `letters` and `abbreviation`.
 - An expansion doesn't claim letters that we both see written (`Iohan<ex>n</ex>es` / `Johanes`), or that fit a gap which it's joined to. Rules 3 and 4 come first there.
 - Expansions aren't otherwise compared where they touch a disputed gap or the letters left over beside it, or are in words that the other scholar omits. Omitting only wholly supplied words is an `abbreviation`.
-- Deleted or added text that only one scholar records is a disagreement about the correction, and not the letters, even if it has the letters of the text beside it. One correction is what one pair of tags holds, and goes on if they're reopened on the next line.
-- If we both record a deletion at the same place, or both an addition, their letters are compared. So are those of a word that one deletes and the other adds, if two letters in three agree.
+- Deleted or added text that only one scholar records is a disagreement about the correction, and not the letters, even if it has the letters of the text beside it, unless it's in a word that has a partner. There a letter too many is a misreading (`dua` / `<del>duas</del>`), unless the words are the same without the correction. One correction is what one pair of tags holds, and goes on if they're reopened on the next line.
+- If we both record a deletion at the same place, or both an addition, their letters are compared. So are those of a word that one deletes and the other adds, if it's one letter away or two letters in three agree. A word of one or two letters has to be the same, if both corrections hold more than that word.
 - A deleted or added gap that only one of us records needs no reading, so a word beside it that's one letter away is compared by itself. If the gap faces a word of its own, it's judged against that word.
 - It makes no difference whether `<del>` is inside `<add>` or around it, or whether a correction takes in a word's supplied letters, unless the whole word is supplied.
 - A spacing is a space that only one of us has, beside a letter that we both read. A space beside a supplied letter is compared only if we supply the same letters at that place, whatever else differs in the word.
@@ -53,6 +55,7 @@ None.
 - Words that we spell out alike are paired one by one, however much of each we see written, or together if one `<ex>` holds several. Where two neighbouring words are both misread, a letter of one may be taken for part of the other, and an expansion there may then miss its letters.
 - A word counts once for each kind of disagreement in it. A run of omitted words counts once, and so does a correction over several words. Moved text is two omissions.
 - A word among the three beside a skip is paired with the one that's spelled out alike or one letter away, and its letters aren't looked for in the skipped text. But if only one of us skips there, and that text has the very word, those are two omissions.
+- If each of my words at a place has its like among yours, they're paired, even if I omit words on both sides of them and nothing is corrected.
 - Where over 40 letters pass with no space in either text and no line break that we both have, each run of adjoining letters in dispute is a place of its own, with its own quotation, lines and spot. The 40 are visible letters or syllables, of whichever of us has more. Shorter stretches are one place, like a word.
 - Such a run may be of any kind, or of several. It takes in a whole gap or syllable, any differing expansion that it adjoins, and the letter on each side of a space that only one of us has. A line break doesn't end it.
 - A habit divides the pair, in the same direction, in two places or more.

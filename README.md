@@ -67,6 +67,19 @@ The rule has limits:
 - A passage's first or last word may be taken for part of a skip if more than one of its letters is misread.
 - Between skips of over about 2,000 words each, or as many letters without spaces, a passage of a few lines may be missed.
 
+## A corrected word and its like
+Two words at the same place are partners if they're the same, one letter away, spelled out alike, or a remnant and a gap that fit. They're compared with each other, whichever scholar marks a correction on all or part of them, and what lies beside them is reported as it is alone. So `duas` against `<del>duos</del> acras` is a misread "a", a `correction` and an omitted "acras". Words that are the same but for corrections that only one scholar records come first: `x<del>i</del>ii` against `xii`, and `duas` against `<del>duos</del> duas`, are each one `correction`.
+
+If two words could be the partner, the rule is that **the one that's marked alike is taken, and then the one that's the same.** After that it's the one whose letters line up best. If none is that close, a correction that only one scholar records is set aside wherever that leaves fewer letters misread.
+
+The rule has limits:
+- It may guess wrong. `duas` against `<del>duas</del> duos` is a misread "a", though the deleted word is the same.
+- A corrected word that's two letters away or more may be set aside, and the other scholar's copy of it compared with a neighbour. So may any in a text without spaces, or where over about 500 words of each go by with none shared.
+- Two words that together are one letter away may be the partner, as in `quod` against `<del>quo</del> de`, which then gives a `spacing`.
+- If both scholars have other words there, or a gap, a word that only one corrects is compared just as it would be uncorrected, with the limits under "Between two skips" and "Beside a gap". Rarely, its tags still change the letters that are named, where a gap or a neighbour has those letters too.
+- Two corrections are at different places if a passage of three words comes between them, or text in which over three letters in four agree.
+- Wholly supplied words in a row are paired in order, whatever their corrections.
+
 ## Between two gaps
 If A leaves a gap before a passage and B leaves one after it, each gap could be hiding what the other scholar read. The rule is that **a passage is compared like any other if more than half of its words are the same.** Otherwise the gaps are taken to overlap, and are compatible. Words are the same if at most one letter in four differs, or if they're spelled out alike, and a run of words that one scholar skips counts as three at most. What a gap leaves of a word is judged like a word, but it counts for neither side if it only matches the start or the end of the word that it faces. Where only one scholar leaves gaps, a reading that fits them all stays compatible.
 
@@ -151,6 +164,7 @@ Settling:
 - Gaps elsewhere on a page hide no disagreement, on generated pages and books. Overlapping gaps are judged alike in a long text and a short one.
 - A run of omitted words is one disagreement, and the words around it are paired with themselves. If each scholar skips something, both skips and the passage between them are reported as they are alone.
 - A correction that only one scholar records makes no misreading, and changes none in the word beside or around it.
+- A corrected word and its partner are reported as they are alone, and so is what lies beside them. Marking all of a word doesn't change which letters are misread, and a correction that both record, at most one letter apart, isn't disputed.
 - Each word whose letters, expansions or corrections differ is reported, and no such difference hides another in its word. Line breaks, invisible marks and the typing of accents make no disagreement.
 - A word that a hyphen carries over is reported just as the whole word would be, except that between two gaps a long one may show more. Hyphens hide no misreading there, and no way of breaking the lines around hyphens is a disagreement. A habit doesn't settle a misread word that's carried over differently, unless `layout` agrees.
 - In thirteen scripts that join letters, dividing a syllable is no misreading, and doesn't change the gap that it fits.
