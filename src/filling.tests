@@ -64,3 +64,9 @@ test "the correction of a supplied word is compared with its gap's" {
   expect entries("<del>#3</del>", "<del>abc (et)</del>").map(each => each.kind)
     == [:damage_compatible]
 }
+
+test "a word that comes again and again doesn't put two gaps out of step" {
+  repeated = each("de ", "de d(e)o ").repeat(each(1, 9, 40))
+  expect listed("#2 {repeated}#2", "(et cetera) {repeated}de")
+    == "compatible #2/(et cetera); compatible #2/de"
+}
