@@ -171,5 +171,5 @@ pub fn tied_in(texts: Texts, region: Region) -> List<Column>? {
 }
 
 pub fn tied(texts: Texts, columns: [Column]) -> List<Column> {
-  texts.revised(columns, region => tied_in(texts, region))
+  texts.revised(columns, spans_repeats: false, region => tied_in(texts, region))
 }

@@ -65,12 +65,12 @@ fn filled_in(texts: Texts, region: Region) -> List<Column>? {
 }
 
 pub fn filled(texts: Texts, columns: [Column]) -> List<Column> {
-  texts.revised(columns, region => filled_in(texts, region))
+  texts.revised(columns, spans_repeats: true, region => filled_in(texts, region))
 }
 
 // Fills only the regions that then have no conflict left.
 pub fn reconciled(texts: Texts, columns: [Column]) -> List<Column> {
-  texts.revised(columns, region => {
+  texts.revised(columns, spans_repeats: true, region => {
     found = try filled_in(texts, region)
     if found.any(column => texts.conflict(column)) { none } else { found }
   })

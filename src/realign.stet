@@ -76,16 +76,37 @@ fn unsettled(columns: [Column]) -> [Column] {
   columns[..columns.find_where(is_settled) else columns.size]
 }
 
+// How many columns lie before the next dispute, if their signs only repeat a few. They'd agree just
+// as well a repetition further on, so they don't part two disputes.
+fn Texts.count_repeating(self, columns: [Column]) -> Size? {
+  size = try columns.find_where(each => not @agree(each))
+  if size == 0 or columns[..=size].any(is_settled) { return none }
+
+  slots = @a.slots[columns[0].start.a..][..size]
+  repeats = any period in 1..=min(2 * margin, size / 2) {
+    every at in period..size { slots[at].id == slots[at - period].id }
+  }
+
+  if repeats { size } else { none }
+}
+
 // Replaces the columns of each disputed region by those that `revise` gives, if it gives any. No
 // region reaches past a settled column.
-pub fn Texts.revised(self, columns: [Column], revise: fn(Region) -> List<Column>?) -> List<Column> {
+pub fn Texts.revised(
+  self,
+  columns: [Column],
+  spans_repeats: Bool,
+  revise: fn(Region) -> List<Column>?,
+) -> List<Column> {
   var done = List<Column>(), at = 0
   while columns[at..].find_where(each => not @agree(each) and not is_settled(each)) is some(ahead) {
     var last = at + ahead
     start = last - unsettled(columns[at..last].last_items(margin).reversed()).size
     loop {
       nearby = unsettled(columns[last + 1..].first_items(2 * margin + 1))
-      last += 1 + (nearby.find_last_where(each => not @agree(each)) else break)
+      var next = nearby.find_last_where(each => not @agree(each))
+      if next is none and spans_repeats { next = @count_repeating(columns[last + 1..]) }
+      last += 1 + (next else break)
     }
 
     end = last + 1 + unsettled(columns[last + 1..].first_items(margin)).size
