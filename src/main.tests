@@ -45,11 +45,30 @@ test "a file that's malformed or can't be read is refused" with scenarios {
   })
 }
 
+test "crossed tags and an overlong gap are refused with their file, line and column"
+    with scenarios {
+  with_tool(() => {
+    write_file("plain", "dedi duas acras\n")
+    write_file("crossed", "dedi\n<del>duas <add>acras</del></add>\n")
+    write_file("long", "dedi <gap n=\"10001\"/>\n")
+    expect run_command("compare plain crossed")
+      == refusal(1, "crossed:2:21: expected </add> before </del>")
+
+    advice = `write a gap as <gap/>, <gap n="3"/> or <gap n="3-5"/>, with lengths from 1 to 10000`
+    expect run_command("compare long plain") == refusal(1, "long:1:6: {advice}")
+  })
+}
+
 test "nothing is written if a transcription is malformed or the folder is missing" with scenarios {
   with_tool(() => {
     expect run_command("compare a broken -o both").exit_code == 1
     expect read_file("both") is none
-    expect run_command("compare a b -o nowhere/both").exit_code == 3
+
+    write_file("a", "dedi xii acras\n")
+    write_file("b", "dedi vii acras\n")
+    unsaved = run_command("compare a b -o nowhere/both")
+    expect unsaved.exit_code == 3 and unsaved.stdout == ""
+    expect read_file("nowhere/both") is none
   })
 }
 

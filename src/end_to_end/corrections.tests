@@ -232,3 +232,23 @@ test "a corrected word is compared with its like beside another correction" with
       == ([1, 0, 0, 0, 2, 0], after)
   })
 }
+
+test "a word's partner is the one that's marked alike, though a deleted one is the same"
+    with scenarios {
+  expected = """
+    HABITS
+    None.
+
+    DISAGREEMENTS
+    correction: A has nothing, B marks a deletion
+      A, line 1: (nothing)
+      B, line 1: <del>duas</del>
+    letters: A reads "a", B reads "o"
+      A, line 1: duas
+      B, line 1: duos
+    """
+  with_tool(() => {
+    expect compared("dedi duas acras", "dedi <del>duas</del> duos acras")
+      == ([1, 0, 0, 0, 1, 0], expected)
+  })
+}

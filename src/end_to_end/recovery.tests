@@ -12,6 +12,17 @@ test "recover prints one scholar's text, and adds nothing" with scenarios {
   })
 }
 
+test "recover joins up a tag that was interrupted around a spot" with scenarios {
+  a = "<rdg wit=\"A\"><del continued=\"yes\">uilla\nde</del></rdg>"
+  b = "<rdg wit=\"B\"><del continued=\"yes\">uilla</del>\n<del>de</del></rdg>"
+  both = "<del>in </del><app type=\"layout\">{a}{b}</app><del continued=\"yes\"> Burton</del>\n"
+  with_tool(() => {
+    write_file("both", both)
+    expect run_command("recover both B")
+      == CommandResult { stdout: "<del>in uilla</del>\n<del>de Burton</del>\n" }
+  })
+}
+
 test "compare writes a combined transcription that gives both texts back" with scenarios {
   with_tool(() => {
     expect run_command("compare a b --out both") == run_command("compare a b")

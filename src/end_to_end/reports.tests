@@ -18,6 +18,30 @@ test "layers shows the page apart from the editor's letters" with scenarios {
   })
 }
 
+test "layers lists each word that has an expansion, even if none of it is written" with scenarios {
+  text = """
+    In n<ex>omi</ex>ne d<ex>omi</ex>n<ex>u</ex>s
+    sciant <del>q<ex>uod</ex></del> <gap n="3-5"/> <ex>et</ex> dedi
+
+    """
+  expected = """
+    VISIBLE ON THE PAGE
+    In nne dns
+    sciant <del>q</del> <gap n="3-5"/>  dedi
+
+    SUPPLIED BY THE EDITOR
+    line 1  n<ex>omi</ex>ne            omi
+    line 1  d<ex>omi</ex>n<ex>u</ex>s  omi, u
+    line 2  <del>q<ex>uod</ex></del>   uod
+    line 2  <ex>et</ex>                et
+
+    """
+  with_tool(() => {
+    write_file("a", text)
+    expect run_command("layers a") == CommandResult { stdout: expected }
+  })
+}
+
 test "compare counts and lists the disagreements" with scenarios {
   expected = """
     SUMMARY
@@ -76,6 +100,26 @@ test "the report abridges a long passage" with scenarios {
     lines = run_command("compare long empty").stdout.lines().map(line => "{line}")
     expect lines.all(line => line.size < 130)
     expect lines.any(line => line.starts_with("  A, line 1: first word") and line.ends_with("last"))
+  })
+}
+
+test "a long omission is shown by its two ends" with scenarios {
+  a = """
+    dedi deo
+    in liberam puram et perpetuam elemosinam cum omnibus pertinenciis suis in pratis pascuis uiis semitis aquis molendinis stagnis et piscariis infra uillam et extra
+    Hiis testibus
+    """
+  expected = """
+    HABITS
+    None.
+
+    DISAGREEMENTS
+    letters: A reads "inliberampurametperpetuamelemosin […] nisstagnisetpiscariisinfrauillametextra", B reads nothing
+      A, line 2: in liberam puram et perpetuam elemosinam […] agnis et piscariis infra uillam et extra
+      B, line 1: (nothing)
+    """
+  with_tool(() => {
+    expect compared(a, "dedi deo\nHiis testibus") == ([1, 0, 0, 0, 0, 0], expected)
   })
 }
 

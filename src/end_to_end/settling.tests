@@ -40,6 +40,13 @@ test "disputes lists the layout, the habits and the places" with scenarios {
   })
 }
 
+test "the typing of accents, ampersands, soft hyphens and line ends is only layout" with scenarios {
+  with_tool(() => {
+    write_inputs("Andr\u{e9} &amp; uxor\r\neius\r\n", "Andre\u{301} & ux\u{ad}or eius\n", "")
+    expect run_command("disputes a b") == CommandResult { stdout: "? layout\n" }
+  })
+}
+
 test "settle lists what's open, and leaves it in spots" with scenarios {
   expected = "Places settled: 1 of 2\n? layout\n? 1 letters, lines 1/1: uilla / villa\n"
   with_tool(() => {
