@@ -4,16 +4,16 @@
 // at anchors, and then each piece is aligned by itself. Last, the disputed parts are gone over
 // again, with what the editors supplied in view, for what lies between two skips, for corrections
 // that only one scholar records, and for words that have been parted from their like.
-import ./anchors
-import ./corrections
-import ./expansions
-import ./filling
+import ./align/anchors
+import ./align/corrections
+import ./align/expansions
+import ./align/filling
 import ./layers { Correction, Layers, Loss, Sign, Spelled, Visible }
-import ./neighbours
-import ./partners
-import ./realign { Side, Texts }
-import ./skips
-import ./uncover
+import ./align/neighbours
+import ./align/partners
+import ./align/realign { Side, Texts }
+import ./align/skips
+import ./align/uncover
 import ./unspaced
 
 pub type Step = both | only_a | only_b

@@ -1,8 +1,8 @@
 // Divides two aligned texts at the words that both scholars have, which leaves the stretches where
 // their words differ.
-import ./align { Column, Point }
-import ./collate { Span }
-import ./layers { Layers, Supplied }
+import ../align { Column, Point }
+import ../collate { Span }
+import ../layers { Layers, Supplied }
 import ./realign { Texts }
 
 // Some words of each scholar. Either may have none.

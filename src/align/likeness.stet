@@ -1,7 +1,7 @@
 // Says which words of the two scholars are alike, and pairs as many of those as it can, in order.
-import ./align { Point, Slot }
-import ./collate { Span }
-import ./layers { Correction, Layers, Sign, Spelled }
+import ../align { Point, Slot }
+import ../collate { Span }
+import ../layers { Correction, Layers, Sign, Spelled }
 import ./neighbours { is_one_away }
 import ./realign { Side, Texts }
 

@@ -1,6 +1,6 @@
 // Finds places where two long texts surely correspond, so that they can be aligned piece by piece.
 import diff
-import ./align { Point }
+import ../align { Point }
 
 // An anchor is the middle of a phrase of this many letters that each text has exactly once.
 const phrase_size = 16

@@ -1,4 +1,4 @@
-import ./shorthand { entries, listed }
+import ../shorthand { entries, listed }
 
 // A word of a reading, and how many letters of a gap it may fill.
 table Word    | text: Str     | least: Int | most: Int {

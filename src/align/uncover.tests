@@ -1,7 +1,7 @@
-import ./collate
-import ./gap_model
-import ./layers
-import ./samples { prose }
+import ../collate
+import ../gap_model
+import ../layers
+import ../samples { prose }
 
 // In these texts, # stands for <gap/>. They're compared both ways round.
 fn expect_kinds(one: Str, other: Str, expected: Str) {

@@ -1,7 +1,7 @@
 // A correction that only one scholar records is no misreading, but the cheapest alignment charges
 // for it like any omission, and may rather misread the letters around it. This sets it aside.
-import ./align { Column, Point, Slot }
-import ./layers { Correction, Spelled }
+import ../align { Column, Point, Slot }
+import ../layers { Correction, Spelled }
 import ./realign { Extent, Region, Side, Texts }
 
 pub fn is_corrected(slot: Slot) -> Bool { slot.correction != Correction {} }

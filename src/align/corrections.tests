@@ -1,6 +1,6 @@
 import random
-import ./classify { Finding }
-import ./shorthand { Entry, entries, listed, said }
+import ../classify { Finding }
+import ../shorthand { Entry, entries, listed, said }
 
 // With so few letters, a correction often has those beside it.
 table Piece | text: Str {

@@ -2,10 +2,10 @@
 // neighbour. Setting a correction aside often does. This goes over each stretch between words that
 // both scholars have, compares such partners with each other, and aligns what lies beside them by
 // itself.
-import ./align { Column, Point }
-import ./collate { Span }
+import ../align { Column, Point }
+import ../collate { Span }
 import ./corrections
-import ./layers { Correction, Layers }
+import ../layers { Correction, Layers }
 import ./likeness { Likeness, Pair, Term }
 import ./realign { Side, Texts }
 import ./stretches { Stretch, empty_stretch, index_of }

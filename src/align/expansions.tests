@@ -1,6 +1,6 @@
-import ./classify { Finding, Kind }
-import ./samples
-import ./shorthand { entries, listed, said }
+import ../classify { Finding, Kind }
+import ../samples
+import ../shorthand { entries, listed, said }
 
 const extent = "supplies letters, sees them written"
 

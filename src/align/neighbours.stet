@@ -1,9 +1,9 @@
 // A gap's length is an estimate, and the cheapest alignment makes up for a wrong one with letters
 // of the misread word beside it. This sets such a word and its counterpart apart from the gap.
-import ./align { Column, Point, Slot }
+import ../align { Column, Point, Slot }
 import ./expansions
 import ./filling
-import ./layers { Correction, Layers, Position, Word }
+import ../layers { Correction, Layers, Position, Word }
 import ./realign { Extent, Region, Side, Texts }
 
 // Whether at most one item is changed, added or dropped.

@@ -1,7 +1,7 @@
 // The cheapest alignment knows only the visible signs. These are the tools for going over a
 // disputed part of it again, with what the editors supplied in view.
-import ./align { Column, Point, Slot, Step }
-import ./layers { Layers, Position, Spelled, Supplied }
+import ../align { Column, Point, Slot, Step }
+import ../layers { Layers, Position, Spelled, Supplied }
 
 pub data Side { text: read Layers, slots: [Slot] }
 

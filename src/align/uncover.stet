@@ -1,6 +1,6 @@
 // The cheapest alignment lets gaps cover whatever they fit, even a passage that both scholars read.
 // This takes such passages out from under them, and leaves the rest of the alignment as it is.
-import ./align { Column, Point, Slot }
+import ../align { Column, Point, Slot }
 import ./wording { Pin, Reason }
 
 data Texts { a: [Slot], b: [Slot], piece_size: Size }

@@ -1,6 +1,6 @@
 import random
-import ./samples { ideographs, prose }
-import ./shorthand { entries, listed }
+import ../samples { ideographs, prose }
+import ../shorthand { entries, listed }
 
 // The skipped words come again and again, and have the letters of the shared ones.
 const shared_words = "acras ecclesie uilla heredibus monachis in salute cum".words().list()

@@ -1,4 +1,4 @@
-import ./shorthand { Entry, entries, listed }
+import ../shorthand { Entry, entries, listed }
 
 // The readings begin and end with the letters that are changed, so that these can go astray.
 table Reading | text: Str     | letters: Int | supplied: Int {

@@ -1,8 +1,8 @@
 // If each scholar skips something, it can cost less to misread what lies between than to leave both
 // skips out. This finds such passages by their words, and aligns the letters through them.
-import ./align { Column, Point }
+import ../align { Column, Point }
 import ./expansions
-import ./layers { Position, Sign }
+import ../layers { Position, Sign }
 import ./realign { Extent, Region, Side, Texts }
 
 // A word, or one letter of a long stretch without spaces. Equal ids stand for equal signs.
