@@ -8,12 +8,12 @@ import ./align/anchors
 import ./align/corrections
 import ./align/expansions
 import ./align/filling
-import ./layers { Correction, Layers, Loss, Sign, Spelled, Visible }
 import ./align/neighbours
 import ./align/partners
 import ./align/realign { Side, Texts }
 import ./align/skips
 import ./align/uncover
+import ./layers { Correction, Layers, Loss, Sign, Spelled, Visible }
 import ./unspaced
 
 pub type Step = both | only_a | only_b

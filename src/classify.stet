@@ -1,7 +1,7 @@
 // Says what the two scholars disagree about in one passage. It may be several things at once.
 import ./align { Column, Step }
+import ./distance { is_one_away }
 import ./layers { Break, Correction, Sign, Supplied, Visible }
-import ./align/neighbours { is_one_away }
 import ./passages { Passage, Reading }
 import ./sites { Site }
 

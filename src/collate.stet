@@ -4,14 +4,8 @@ import ./classify { Finding, Kind, is_misreading_or_damage }
 import ./hyphens
 import ./layers { Layers }
 import ./passages { Reading }
+import ./span { Span }
 import ./unspaced
-
-// A range of one transcription's words, which may be empty.
-pub data Span { start: Size, end: Size }
-
-pub fn Span.is_empty(self) -> Bool { @start == @end }
-
-pub fn Span.size(self) -> Size { @end - @start }
 
 // What was found in one passage. There are no findings if the scholars agree.
 pub data Verdict {

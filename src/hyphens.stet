@@ -1,6 +1,6 @@
 // A hyphen at a line's end shows that its word goes on. This joins such words up, so that they're
 // compared as if they had been written whole.
-import ./align { Column }
+import ./align
 import ./layers { Layers, Position, Spelled }
 import ./markup { Token }
 

@@ -2,6 +2,7 @@
 // letter carries its own correction, so it no longer matters where the tags opened and closed.
 import unicode
 import ./markup { Gap, Offset, Token }
+import ./span { Span }
 import ./syllables
 
 // Whether a place in a gap hides exactly one letter, one or none, or any number.
@@ -347,6 +348,21 @@ fn Place.since(self, origin: Place) -> Place {
 
 // Where a word begins, or else where the text ends.
 pub fn Layers.start_of(self, word: Size) -> Place { @words.get(word)?.start else @end() }
+
+// The words that have any of the visible signs from `start` to `end`, and those between them.
+pub fn Layers.span_between(self, start: Int, end: Int) -> Span {
+  require start < end
+
+  Span {
+    start: @words.partition_point(word => word.end.visible <= start),
+    end: @words.partition_point(word => word.start.visible < end),
+  }
+}
+
+pub fn Layers.words_between(self, start: Int, end: Int) -> [Word] {
+  found = @span_between(start, end)
+  @words[found.start..found.end]
+}
 
 // The words from `start` to `end` as a text of their own, which is only fit for aligning. Its tags
 // may not nest, and it doesn't say where words were carried over.

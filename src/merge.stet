@@ -1,9 +1,10 @@
 // Writes the combined transcription of a comparison.
-import ./collate { Span, Verdict }
+import ./collate { Verdict }
 import ./combined { Part }
 import ./hyphens
 import ./layers { Layers, Position }
 import ./markup { Token }
+import ./span { Span }
 import ./weave { Stretch, written }
 
 // Hands out one transcription's tokens in order.
@@ -11,7 +12,7 @@ type Cursor { text: read Layers, at: Size = 0 }
 
 // The tokens from here to the start of a word, or to the end if there's no such word.
 fn Cursor.before_word(self, word: Size) -> List<Token> {
-  copy @text.tokens[@at..(@text.words.get(word)?.start else @text.end()).token]
+  copy @text.tokens[@at..@text.start_of(word).token]
 }
 
 fn Cursor.take_space(edit self, word: Size) -> List<Token> {

@@ -11,9 +11,7 @@ pub fn Reading.supplied(self) -> [Supplied] {
 }
 
 // The index of the first of those among the text's supplied letters.
-pub fn Reading.first_supplied(self) -> Size {
-  (@text.words.get(@first_word)?.start else @text.end()).supplied
-}
+pub fn Reading.first_supplied(self) -> Size { @text.start_of(@first_word).supplied }
 
 pub fn Reading.visible(self) -> [Visible] {
   [first, ..] = @words else return @text.visible[..0]
@@ -47,9 +45,7 @@ pub fn Reading.corrections(self) -> List<Correction?> {
 }
 
 // How many visible signs come before the reading, even if it has no words.
-pub fn Reading.start(self) -> Size {
-  (@text.words.get(@first_word)?.start else @text.end()).visible
-}
+pub fn Reading.start(self) -> Size { @text.start_of(@first_word).visible }
 
 pub fn Reading.end(self) -> Size { @start() + @visible().size }
 
@@ -83,7 +79,7 @@ fn interval_at(text: Layers, at: Size, first_word: Size, ties: Ties) -> Interval
   next_word = text.words.partition_point(each => each.start.visible < at)
   var openings = List<Opening>()
   for word in max(first_word, next_word)..=text.words.size {
-    start = text.words.get(word)?.start else text.end()
+    start = text.start_of(word)
     if start.visible > at or start.supplied > end { break }
     if start.supplied >= first {
       openings.push(Opening { word, supplied: start.supplied - first })

@@ -2,10 +2,11 @@
 import printf
 import unicode
 import ./classify { Finding, Kind }
-import ./collate { Disagreement, Span }
+import ./collate { Disagreement }
 import ./habits { Habit }
 import ./layers { Layers }
 import ./markup { Token }
+import ./span { Span }
 
 // Keeps a file's control characters from the terminal. Tabs, byte-order marks and direction marks
 // are ordinary in a transcription, so they leave no blot.

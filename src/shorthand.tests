@@ -1,9 +1,10 @@
 // Compares texts that are written briefly: (et) is an expansion, # is <gap/>, and #3 is <gap
 // n="3"/>.
 import ./classify { Finding, Kind }
-import ./collate { Collation, Span }
+import ./collate { Collation }
 import ./layers { Layers }
 import ./markup
+import ./span { Span }
 
 pub fn in_full(brief: Str) -> Text {
   parts = brief.replace("(", "<ex>").replace(")", "</ex>").split('#').map(part => "{part}")

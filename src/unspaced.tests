@@ -1,7 +1,6 @@
 import ./collate
 import ./combined
 import ./hyphens
-import ./layers
 import ./merge
 import ./report
 import ./samples { Stroke, ideograph, transcribe }

@@ -1,6 +1,6 @@
 // Finds the expansions that spell what the other scholar sees written, and ties those written
 // letters to them. An alignment of the spelled-out letters proposes where they are.
-import ../align { Column, Point }
+import ../align { Column }
 import ../layers { Break, Layers, Spelled }
 import ./realign { Extent, Region, Supply, Texts }
 

@@ -1,8 +1,8 @@
 // Says which words of the two scholars are alike, and pairs as many of those as it can, in order.
 import ../align { Point, Slot }
-import ../collate { Span }
+import ../distance { is_one_away }
 import ../layers { Correction, Layers, Sign, Spelled }
-import ./neighbours { is_one_away }
+import ../span { Span }
 import ./realign { Side, Texts }
 
 // Some signs as they're spelled out, and as they're on the page if that counts.

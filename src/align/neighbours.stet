@@ -1,16 +1,11 @@
 // A gap's length is an estimate, and the cheapest alignment makes up for a wrong one with letters
 // of the misread word beside it. This sets such a word and its counterpart apart from the gap.
 import ../align { Column, Point, Slot }
+import ../distance { is_one_away }
+import ../layers { Correction, Layers, Word }
 import ./expansions
 import ./filling
-import ../layers { Correction, Layers, Position, Word }
 import ./realign { Extent, Region, Side, Texts }
-
-// Whether at most one item is changed, added or dropped.
-pub fn is_one_away<T: Equal>(a: [T], b: [T]) -> Bool {
-  start = a.common_prefix(b).size
-  max(a.size, b.size) - start - a[start..].common_suffix(b[start..]).size <= 1
-}
 
 fn extent_of(word: Word) -> Extent {
   Extent { start: word.start.position(), end: word.end.position() }
@@ -109,27 +104,26 @@ fn Setting.may_be_hidden(self, texts: Texts) -> Bool {
   gaps_overlap and not @has_conflict(texts)
 }
 
-// The words that have any of the visible signs from `start` to `end`.
-fn words_at(text: Layers, start: Int, end: Int) -> [Word] {
-  rest = text.words[text.words.partition_point(word => word.end.visible <= start)..]
-  rest[..rest.partition_point(word => word.start.visible < end)]
-}
-
 // B's words that may be in the word's place, the likeliest first. A gap that's far too long may
 // have taken all of the counterpart, and those of the next words too.
 fn Setting.candidates(self, b: Layers) -> List<Word> {
   (start, end) = (@start(), @end())
   (first, last) = (@own_start().b, @own_end().b)
-  facing = if first < last { words_at(b, first, last) } else { words_at(b, first - 1, last + 1) }
+  facing = if first < last {
+    b.words_between(first, last)
+  } else {
+    b.words_between(first - 1, last + 1)
+  }
+
   var found = facing.filter(word => word.start.visible == first and word.end.visible == last)
   if not @before.has_gap {
     at = start.b + @word.start.visible - start.a
-    found.extend(words_at(b, at, at + 1))
+    found.extend(b.words_between(at, at + 1))
   }
 
   if not @after.has_gap {
     at = end.b - (end.a - @word.end.visible)
-    found.extend(words_at(b, at - 1, at))
+    found.extend(b.words_between(at - 1, at))
   }
 
   found + facing

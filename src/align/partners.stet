@@ -3,9 +3,9 @@
 // both scholars have, compares such partners with each other, and aligns what lies beside them by
 // itself.
 import ../align { Column, Point }
-import ../collate { Span }
-import ./corrections
 import ../layers { Correction, Layers }
+import ../span { Span }
+import ./corrections
 import ./likeness { Likeness, Pair, Term }
 import ./realign { Side, Texts }
 import ./stretches { Stretch, empty_stretch, index_of }

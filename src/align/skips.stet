@@ -1,8 +1,9 @@
 // If each scholar skips something, it can cost less to misread what lies between than to leave both
 // skips out. This finds such passages by their words, and aligns the letters through them.
 import ../align { Column, Point }
-import ./expansions
+import ../distance { count_wrong }
 import ../layers { Position, Sign }
+import ./expansions
 import ./realign { Extent, Region, Side, Texts }
 
 // A word, or one letter of a long stretch without spaces. Equal ids stand for equal signs.
@@ -83,23 +84,6 @@ const for_skip = -5 * word_weight / 2
 fn for_different(weight: Int) -> Int { -2 * min(weight, word_weight) }
 
 fn Unit.for_skipping(self) -> Int { max(-3 * @weight, for_skip) }
-
-// How many letters differ between two words, or none if their lengths are more than one apart.
-fn count_wrong(a: [Int], b: [Int]) -> Size? {
-  if a.is_empty() or b.is_empty() or (a.size - b.size).abs() > 1 { return none }
-
-  if a.size != b.size {
-    start = a.common_prefix(b).size
-    return max(a.size, b.size) - start - a[start..].common_suffix(b[start..]).size
-  }
-
-  var wrong = 0
-  for i, sign in a {
-    if sign != b[i] { wrong += 1 }
-  }
-
-  wrong
-}
 
 fn are_exact(a: Unit, b: Unit) -> Bool { a.page == b.page and a.spelling == b.spelling }
 

@@ -1,8 +1,8 @@
 // Divides two aligned texts at the words that both scholars have, which leaves the stretches where
 // their words differ.
 import ../align { Column, Point }
-import ../collate { Span }
 import ../layers { Layers, Supplied }
+import ../span { Span }
 import ./realign { Texts }
 
 // Some words of each scholar. Either may have none.
@@ -45,14 +45,6 @@ pub fn Stretch.is_met(self, texts: Texts, columns: [Column]) -> Bool {
   passes(columns, @start(texts)) and passes(columns, @end(texts))
 }
 
-// The words that have the visible signs from `start` to `end`.
-fn words_between(text: Layers, start: Size, end: Size) -> Span {
-  Span {
-    start: text.words.partition_point(word => word.end.visible <= start),
-    end: text.words.partition_point(word => word.start.visible < end),
-  }
-}
-
 fn supplied_in(text: Layers, words: Span) -> [Supplied] {
   text.supplied[text.start_of(words.start).supplied..text.start_of(words.end).supplied]
 }
@@ -68,8 +60,8 @@ fn agreed_in(texts: Texts, run: [Column], plain: [Column]) -> Agreed? {
   if plain[index_of(plain, start)..].first_items(run.size) != run { return none }
 
   words = Stretch {
-    a: words_between(texts.a.text, start.a, end.a),
-    b: words_between(texts.b.text, start.b, end.b),
+    a: texts.a.text.span_between(start.a, end.a),
+    b: texts.b.text.span_between(start.b, end.b),
   }
 
   if not layers.same_letters(
