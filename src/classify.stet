@@ -1,8 +1,8 @@
-// Says what the two scholars disagree about in one passage. It may be several things at once.
+// Says what the two scholars disagree about in one pairing. It may be several things at once.
 import ./align { Column, Step }
 import ./distance { is_one_away }
 import ./layers { Break, Correction, Sign, Supplied, Visible }
-import ./passages { Passage, Reading }
+import ./pairings { Pairing, Reading }
 import ./sites { Site }
 
 pub table Kind      | label: Str {
@@ -50,21 +50,21 @@ fn is_lone_correction(own: Supplied, other: Reading) -> Bool {
     and is_unrecorded(own.correction, other, other.start())
 }
 
-fn facings_of(passage: Passage) -> List<Facing> {
-  claim if passage.columns_agree() {
+fn facings_of(pairing: Pairing) -> List<Facing> {
+  claim if pairing.columns_agree() {
     every facing in result { facing.agrees() }
   }
 
-  passage.columns.map(column => {
-    a = facing_sign(passage.a, column.start.a, column.step is not :only_b)
-    b = facing_sign(passage.b, column.start.b, column.step is not :only_a)
-    supplied = sites.tied_letter(column, passage)
+  pairing.columns.map(column => {
+    a = facing_sign(pairing.a, column.start.a, column.step is not :only_b)
+    b = facing_sign(pairing.b, column.start.b, column.step is not :only_a)
+    supplied = sites.tied_letter(column, pairing)
     is_lone = match (a, b) {
       _ if supplied is not none and (is_lost(a) or is_lost(b)) => false
       _ if column.has_partner and not is_lost(a) and not is_lost(b) => false
       (some(_), none) | (none, some(_)) if column.is_unrecorded => true
-      (some(own), none) => is_unrecorded(own.correction, passage.b, column.start.b)
-      (none, some(own)) => is_unrecorded(own.correction, passage.a, column.start.a)
+      (some(own), none) => is_unrecorded(own.correction, pairing.b, column.start.b)
+      (none, some(own)) => is_unrecorded(own.correction, pairing.a, column.start.a)
       else => false
     }
 
@@ -157,21 +157,21 @@ fn findings_in_run(run: [Facing]) -> List<Finding> {
   found
 }
 
-// A range of a passage's facings.
+// A range of a pairing's facings.
 data Run { start: Size, end: Size, is_misreading: Bool }
 
-fn is_mid_syllable(passage: Passage, facing: Facing) -> Bool {
+fn is_mid_syllable(pairing: Pairing, facing: Facing) -> Bool {
   at = facing.column.start
-  passage.a.text.is_mid_syllable(at.a) or passage.b.text.is_mid_syllable(at.b)
+  pairing.a.text.is_mid_syllable(at.a) or pairing.b.text.is_mid_syllable(at.b)
 }
 
 // A misreading takes in the rest of its syllables, since a vowel sign alone is hard to read.
-fn Run.widen(edit self, passage: Passage, facings: [Facing]) {
-  while is_plain(facings.get(@start - 1)) and is_mid_syllable(passage, facings[@start]) {
+fn Run.widen(edit self, pairing: Pairing, facings: [Facing]) {
+  while is_plain(facings.get(@start - 1)) and is_mid_syllable(pairing, facings[@start]) {
     @start -= 1
   }
 
-  while is_plain(facings.get(@end)) and is_mid_syllable(passage, facings[@end]) { @end += 1 }
+  while is_plain(facings.get(@end)) and is_mid_syllable(pairing, facings[@end]) { @end += 1 }
 }
 
 // Whether both scholars read the same letter.
@@ -179,7 +179,7 @@ fn is_plain(facing: Facing?) -> Bool {
   facing is some(each) and each.agrees() and not each.has_gap()
 }
 
-fn runs_of(passage: Passage, facings: [Facing]) -> List<Run> {
+fn runs_of(pairing: Pairing, facings: [Facing]) -> List<Run> {
   var runs = List<Run>(), end = 0
   for chunk in facings.chunks_by(facing => facing.agrees() or facing.is_spelled_alike()) {
     end += chunk.size
@@ -188,7 +188,7 @@ fn runs_of(passage: Passage, facings: [Facing]) -> List<Run> {
     is_misreading = not chunk.any(facing => facing.has_gap())
       and not chunk.all(facing => facing.is_lone_correction)
     var run = Run { start: end - chunk.size, end, is_misreading }
-    if is_misreading { run.widen(passage, facings) }
+    if is_misreading { run.widen(pairing, facings) }
     if is_misreading
         and edit runs.last() is some(last)
         and last.is_misreading
@@ -267,8 +267,8 @@ fn count_seen_written(facings: [Facing], step: Step) -> Size {
 }
 
 // Nobody can expand what they couldn't read, so what's supplied at a damaged place is left out.
-fn legible_sites(passage: Passage, facings: [Facing]) -> List<Site> {
-  if passage.a.supplied().is_empty() and passage.b.supplied().is_empty() { return [] }
+fn legible_sites(pairing: Pairing, facings: [Facing]) -> List<Site> {
+  if pairing.a.supplied().is_empty() and pairing.b.supplied().is_empty() { return [] }
 
   var damaged_a = Set<Size>(), damaged_b = Set<Size>()
   for run in facings.split_where(facing => facing.agrees() or facing.is_spelled_alike()) {
@@ -280,7 +280,7 @@ fn legible_sites(passage: Passage, facings: [Facing]) -> List<Site> {
     }
   }
 
-  var found = sites.of_passage(passage)
+  var found = sites.of_pairing(pairing)
   for edit site in found {
     site.a.supplied.retain(each => not damaged_a.has(each.at))
     site.b.supplied.retain(each => not damaged_b.has(each.at))
@@ -291,7 +291,7 @@ fn legible_sites(passage: Passage, facings: [Facing]) -> List<Site> {
 
 // Nor can anybody expand what they left out, so the expansions of omitted words aren't compared.
 fn findings_for_different_signs(
-  passage: Passage,
+  pairing: Pairing,
   facings: [Facing],
   legible: [Site],
 ) -> List<Finding> {
@@ -301,7 +301,7 @@ fn findings_for_different_signs(
 
   var found = List<Finding>()
   if not facings.all(facing => facing.agrees()) {
-    for run in runs_of(passage, facings) {
+    for run in runs_of(pairing, facings) {
       found.append(findings_in_run(facings[run.start..run.end]))
     }
   }
@@ -309,7 +309,7 @@ fn findings_for_different_signs(
   written_a = count_seen_written(facings, :only_b)
   written_b = count_seen_written(facings, :only_a)
   if written_a + written_b > 0 { found.push(extent_finding(written_a, written_b)) }
-  if passage.is_omission() { return found }
+  if pairing.is_omission() { return found }
 
   var a = List<Placed>(), b = List<Placed>()
   for i, site in legible {
@@ -330,11 +330,11 @@ fn omitted_expansions(own: Reading, other: Reading) -> List<Text> {
   )
 }
 
-fn findings_for_omitted_expansions(passage: Passage) -> List<Finding> {
+fn findings_for_omitted_expansions(pairing: Pairing) -> List<Finding> {
   claim every finding in result { finding.kind is :abbreviation }
 
-  a = omitted_expansions(passage.a, passage.b)
-  b = omitted_expansions(passage.b, passage.a)
+  a = omitted_expansions(pairing.a, pairing.b)
+  b = omitted_expansions(pairing.b, pairing.a)
   if a == b { [] } else { [expansion_finding(a, b)] }
 }
 
@@ -344,27 +344,27 @@ fn expansions_by_offset(reading: Reading) -> List<Placed> {
   runs.flat_map(run => expansions_at(run[0].at - reading.start(), run))
 }
 
-fn findings_about_text(passage: Passage, facings: [Facing], legible: [Site]) -> List<Finding> {
-  a = passage.a.spelled_out()
-  b = passage.b.spelled_out()
+fn findings_about_text(pairing: Pairing, facings: [Facing], legible: [Site]) -> List<Finding> {
+  a = pairing.a.spelled_out()
+  b = pairing.b.spelled_out()
   if a == b { return [] }
-  if signs(passage.a) == signs(passage.b) {
-    if passage.is_omission() { return findings_for_omitted_expansions(passage) }
+  if signs(pairing.a) == signs(pairing.b) {
+    if pairing.is_omission() { return findings_for_omitted_expansions(pairing) }
 
     return findings_about_expansions(
-      expansions_by_offset(passage.a),
-      expansions_by_offset(passage.b),
+      expansions_by_offset(pairing.a),
+      expansions_by_offset(pairing.b),
     )
   }
 
-  if passage.is_spelled_alike() {
-    return [extent_finding(passage.a.supplied().size, passage.b.supplied().size)]
+  if pairing.is_spelled_alike() {
+    return [extent_finding(pairing.a.supplied().size, pairing.b.supplied().size)]
   }
 
   // An omission is about its supplied words only if it's about no letters or gap.
-  found = findings_for_different_signs(passage, facings, legible)
-  if found.is_empty() and passage.is_omission() {
-    findings_for_omitted_expansions(passage)
+  found = findings_for_different_signs(pairing, facings, legible)
+  if found.is_empty() and pairing.is_omission() {
+    findings_for_omitted_expansions(pairing)
   } else {
     found
   }
@@ -428,11 +428,11 @@ fn corrections_at(site: Site) -> List<(Correction?, Correction?)> {
 }
 
 // The corrections of a written letter and of the wholly supplied word that has it too.
-fn corrections_of_tie(facing: Facing, passage: Passage) -> (Correction?, Correction?)? {
+fn corrections_of_tie(facing: Facing, pairing: Pairing) -> (Correction?, Correction?)? {
   if not facing.is_spelled_alike() { return none }
 
   is_written_by_a = facing.column.step is :only_a
-  own = (if is_written_by_a { passage.b } else { passage.a }).supplied()[try facing.supplied]
+  own = (if is_written_by_a { pairing.b } else { pairing.a }).supplied()[try facing.supplied]
   if not own.is_whole_word { return none }
 
   if is_written_by_a {
@@ -444,29 +444,29 @@ fn corrections_of_tie(facing: Facing, passage: Passage) -> (Correction?, Correct
 
 // The scribe only corrected what's visible, so supplied letters count only if they're a whole word.
 fn corrections_of_supplied_words(
-  passage: Passage,
+  pairing: Pairing,
   facings: [Facing],
   legible: [Site],
 ) -> List<(Correction?, Correction?)> {
   var compared = List<(Correction?, Correction?)>()
-  if [passage.a, passage.b].all(side => side.supplied().all(each => not each.is_whole_word)) {
+  if [pairing.a, pairing.b].all(side => side.supplied().all(each => not each.is_whole_word)) {
     return compared
   }
 
-  if passage.is_omission() {
-    for own in lone_corrections(passage.a, passage.b) { compared.push((own, none)) }
-    for own in lone_corrections(passage.b, passage.a) { compared.push((none, own)) }
-  } else if passage.is_spelled_alike() {
-    of_b = passage.b.corrections()
-    for i, own in passage.a.corrections() {
+  if pairing.is_omission() {
+    for own in lone_corrections(pairing.a, pairing.b) { compared.push((own, none)) }
+    for own in lone_corrections(pairing.b, pairing.a) { compared.push((none, own)) }
+  } else if pairing.is_spelled_alike() {
+    of_b = pairing.b.corrections()
+    for i, own in pairing.a.corrections() {
       if own is not none and of_b[i] is not none { compared.push((own, of_b[i])) }
     }
-  } else if passage.a.visible().is_empty() or passage.b.visible().is_empty() {
+  } else if pairing.a.visible().is_empty() or pairing.b.visible().is_empty() {
     compared.push(
-      (facing_correction(passage.a, passage.b), facing_correction(passage.b, passage.a))
+      (facing_correction(pairing.a, pairing.b), facing_correction(pairing.b, pairing.a))
     )
   } else {
-    compared.append(facings.filter_map(facing => corrections_of_tie(facing, passage)))
+    compared.append(facings.filter_map(facing => corrections_of_tie(facing, pairing)))
     compared.append(legible.flat_map(site => corrections_at(site)))
   }
 
@@ -491,7 +491,7 @@ fn corrections_in_gaps(facings: [Facing], b: Reading) -> List<(Correction?, Corr
 }
 
 fn findings_about_corrections(
-  passage: Passage,
+  pairing: Pairing,
   facings: [Facing],
   legible: [Site],
 ) -> List<Finding> {
@@ -504,11 +504,11 @@ fn findings_about_corrections(
     }
   }
 
-  compared.append(corrections_of_supplied_words(passage, facings, legible))
+  compared.append(corrections_of_supplied_words(pairing, facings, legible))
   if facings.any(facing => facing.has_gap()) {
-    compared.append(corrections_in_gaps(facings, passage.b))
+    compared.append(corrections_in_gaps(facings, pairing.b))
     mirrored = facings.map(facing => facing.mirrored())
-    for (b, a) in corrections_in_gaps(mirrored, passage.a) { compared.push((a, b)) }
+    for (b, a) in corrections_in_gaps(mirrored, pairing.a) { compared.push((a, b)) }
   }
 
   compared.dedup()
@@ -540,7 +540,7 @@ fn is_only_difference_nearby(facings: [Facing], at: Size) -> Bool {
 }
 
 // A line may end inside a word, so a line break is at odds with neither a space nor its absence.
-fn findings_about_spacing(passage: Passage, facings: [Facing], legible: [Site]) -> List<Finding> {
+fn findings_about_spacing(pairing: Pairing, facings: [Facing], legible: [Site]) -> List<Finding> {
   claim every finding in result { finding.kind is :spacing }
 
   var compared = List<(Break?, Break?)>()
@@ -548,11 +548,11 @@ fn findings_about_spacing(passage: Passage, facings: [Facing], legible: [Site]) 
     // Between two letters that both differ, there's no telling that it's the same place.
     if column.step is :both and facings[max(i - 1, 0)..=i].any(facing => facing.agrees()) {
       compared.push(
-        (break_before(passage.a, column.start.a), break_before(passage.b, column.start.b))
+        (break_before(pairing.a, column.start.a), break_before(pairing.b, column.start.b))
       )
     } else if is_only_difference_nearby(facings, i) {
-      if divides_before_extra(passage.a, passage.b, column) { compared.push((:space, :joined)) }
-      if divides_before_extra(passage.b, passage.a, column.mirrored()) {
+      if divides_before_extra(pairing.a, pairing.b, column) { compared.push((:space, :joined)) }
+      if divides_before_extra(pairing.b, pairing.a, column.mirrored()) {
         compared.push((:joined, :space))
       }
     }
@@ -573,23 +573,23 @@ fn findings_about_spacing(passage: Passage, facings: [Facing], legible: [Site]) 
   })
 }
 
-// Each finding is given once, however often the passage shows it.
-pub fn findings(passage: Passage) -> List<Finding> {
+// Each finding is given once, however often the pairing shows it.
+pub fn findings(pairing: Pairing) -> List<Finding> {
   // If both see the same signs, nothing that they supply makes it a misreading or damage.
-  claim if passage.a.visible().map(each => each.sign)
-      == passage.b.visible().map(each => each.sign) {
+  claim if pairing.a.visible().map(each => each.sign)
+      == pairing.b.visible().map(each => each.sign) {
     every finding in result { not is_misreading_or_damage(finding.kind) }
   }
 
   // Nor is it if they spell out the same words, or if every sign faces its like.
-  claim if passage.is_spelled_alike() or passage.columns_agree() {
+  claim if pairing.is_spelled_alike() or pairing.columns_agree() {
     every finding in result { not is_misreading_or_damage(finding.kind) }
   }
 
-  facings = facings_of(passage)
-  legible = legible_sites(passage, facings)
-  found = findings_about_text(passage, facings, legible)
-    + findings_about_corrections(passage, facings, legible)
-    + findings_about_spacing(passage, facings, legible)
+  facings = facings_of(pairing)
+  legible = legible_sites(pairing, facings)
+  found = findings_about_text(pairing, facings, legible)
+    + findings_about_corrections(pairing, facings, legible)
+    + findings_about_spacing(pairing, facings, legible)
   Set.of(found).keys()
 }

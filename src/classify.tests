@@ -6,7 +6,7 @@ fn all_findings(one: Str, other: Str) -> List<Finding> {
   a = layers.separate(one)
   b = layers.separate(other)
   columns = align.columns(a, b)
-  passages.divide(a, b, columns).flat_map(passage => findings(passage))
+  pairings.divide(a, b, columns).flat_map(pairing => findings(pairing))
 }
 
 fn kinds(a: Str, b: Str) -> List<Kind> { all_findings(a, b).map(finding => finding.kind) }

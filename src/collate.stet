@@ -3,11 +3,11 @@ import ./align
 import ./classify { Finding, Kind, is_misreading_or_damage }
 import ./hyphens
 import ./layers { Layers }
-import ./passages { Reading }
+import ./pairings { Reading }
 import ./span { Span }
 import ./unspaced
 
-// What was found in one passage. There are no findings if the scholars agree.
+// What was found in one pairing. There are no findings if the scholars agree.
 pub data Verdict {
   a: Span,
   b: Span,
@@ -45,12 +45,12 @@ pub fn collation(take typed_a: Layers, take typed_b: Layers) -> Collation {
   division = unspaced.division(text_a, text_b, columns)
   a = text_a.divided_at(division.a)
   b = text_b.divided_at(division.b)
-  verdicts = passages.divide(a, b, columns, division.joined).map(passage => {
+  verdicts = pairings.divide(a, b, columns, division.joined).map(pairing => {
     Verdict {
-      a: span_of(passage.a),
-      b: span_of(passage.b),
-      findings: classify.findings(passage),
-      is_apart: passage.columns.any(column => column.is_apart),
+      a: span_of(pairing.a),
+      b: span_of(pairing.b),
+      findings: classify.findings(pairing),
+      is_apart: pairing.columns.any(column => column.is_apart),
     }
   })
 

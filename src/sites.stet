@@ -1,8 +1,8 @@
-// Pairs what the two scholars supply in a passage by where it stands among the letters, so that
+// Pairs what the two scholars supply in a pairing by where it stands among the letters, so that
 // expansions can be compared whatever else differs in their word.
 import ./align { Column }
 import ./layers { Break, Layers, Supplied }
-import ./passages { Passage, Reading }
+import ./pairings { Pairing, Reading }
 
 // What one scholar supplies at a site. Their visible signs from `start` to `end` face nothing.
 pub data Side { text: read Layers, start: Size, end: Size, supplied: List<Supplied> }
@@ -11,8 +11,8 @@ pub data Side { text: read Layers, start: Size, end: Size, supplied: List<Suppli
 pub data Site { a: Side, b: Side }
 
 // The index among the other reading's supplied letters of the one that a lone sign is tied to.
-pub fn tied_letter(column: Column, passage: Passage) -> Size? {
-  other = if column.step is :only_a { passage.b } else { passage.a }
+pub fn tied_letter(column: Column, pairing: Pairing) -> Size? {
+  other = if column.step is :only_a { pairing.b } else { pairing.a }
   index = (try column.supplied) - other.first_supplied()
   if 0 <= index < other.supplied().size { index } else { none }
 }
@@ -29,10 +29,10 @@ fn Cursor.side(self, end: Size, tied: Size?) -> Side {
   Side { text: @text, start: @visible, end, supplied: @all[@passed..last] }
 }
 
-pub fn of_passage(passage: Passage) -> List<Site> {
-  var found = List<Site>(), a = cursor(passage.a), b = cursor(passage.b)
-  for column in passage.columns {
-    tied = tied_letter(column, passage)
+pub fn of_pairing(pairing: Pairing) -> List<Site> {
+  var found = List<Site>(), a = cursor(pairing.a), b = cursor(pairing.b)
+  for column in pairing.columns {
+    tied = tied_letter(column, pairing)
     if column.step is not :both and tied is none { continue }
 
     tied_a = if column.step is :only_b { tied } else { none }
@@ -44,7 +44,7 @@ pub fn of_passage(passage: Passage) -> List<Site> {
     found.push(site)
   }
 
-  found.push(Site { a: a.side(passage.a.end(), none), b: b.side(passage.b.end(), none) })
+  found.push(Site { a: a.side(pairing.a.end(), none), b: b.side(pairing.b.end(), none) })
   found
 }
 

@@ -1,8 +1,9 @@
-// Cuts an alignment wherever both scholars begin a word. Most passages are one word of each.
+// Cuts an alignment wherever both scholars begin a word. The words between two cuts are a pairing,
+// which is usually one word of each.
 import ./align { Column, Point, Step }
 import ./layers { Correction, Layers, Sign, Supplied, Visible, Word }
 
-// One scholar's part of a passage. `first_word` is an index into the text's words.
+// One scholar's part of a pairing. `first_word` is an index into the text's words.
 pub data Reading { text: read Layers, first_word: Size, words: [Word] }
 
 pub fn Reading.supplied(self) -> [Supplied] {
@@ -51,11 +52,11 @@ pub fn Reading.end(self) -> Size { @start() + @visible().size }
 
 fn Reading.spelling(self) -> List<Sign> { @spelled_out().map(((sign, _)) => sign) }
 
-pub data Passage { a: Reading, b: Reading, columns: List<Column> }
+pub data Pairing { a: Reading, b: Reading, columns: List<Column> }
 
-pub fn Passage.is_spelled_alike(self) -> Bool { @a.spelling() == @b.spelling() }
+pub fn Pairing.is_spelled_alike(self) -> Bool { @a.spelling() == @b.spelling() }
 
-pub fn Passage.is_omission(self) -> Bool { @a.words.is_empty() or @b.words.is_empty() }
+pub fn Pairing.is_omission(self) -> Bool { @a.words.is_empty() or @b.words.is_empty() }
 
 // How many columns, and how many words of each scholar, come before a cut.
 data Cut { a: Size, b: Size, column: Size }
@@ -271,31 +272,31 @@ fn columns_by_spelling(a: Reading, b: Reading) -> List<Column> {
   columns
 }
 
-// The words between two cuts as one passage, if both scholars spell out the same letters there.
-fn spelled_alike(a: Layers, b: Layers, start: Cut, end: Cut) -> Passage? {
-  claim if result is some(passage) { passage.is_spelled_alike() }
+// The words between two cuts as one pairing, if both scholars spell out the same letters there.
+fn spelled_alike(a: Layers, b: Layers, start: Cut, end: Cut) -> Pairing? {
+  claim if result is some(pairing) { pairing.is_spelled_alike() }
 
-  var passage = Passage {
+  var pairing = Pairing {
     a: reading(a, start.a, end.a),
     b: reading(b, start.b, end.b),
     columns: [],
   }
 
-  if not passage.is_spelled_alike() { return none }
+  if not pairing.is_spelled_alike() { return none }
 
-  passage.columns = columns_by_spelling(passage.a, passage.b)
-  passage
+  pairing.columns = columns_by_spelling(pairing.a, pairing.b)
+  pairing
 }
 
 // Pairs the words between two cuts one by one, if both scholars spell out the same words there.
-fn same_words(a: Layers, b: Layers, start: Cut, end: Cut) -> List<Passage>? {
+fn same_words(a: Layers, b: Layers, start: Cut, end: Cut) -> List<Pairing>? {
   claim if result is some(pairs) {
     every pair in pairs { pair.is_spelled_alike() }
   }
 
   if end.a - start.a != end.b - start.b { return none }
 
-  var pairs = List<Passage>()
+  var pairs = List<Pairing>()
   for i in 0..end.a - start.a {
     word = Cut { ..start, a: start.a + i, b: start.b + i }
     pairs.push(try spelled_alike(a, b, word, Cut { ..word, a: word.a + 1, b: word.b + 1 }))
@@ -321,35 +322,35 @@ fn next_level_cut(a: Layers, b: Layers, cuts: [Cut]) -> Size? {
   none
 }
 
-pub spec fn Passage.columns_agree(self) -> Bool { align.all_agree(@columns, @a.text, @b.text) }
+pub spec fn Pairing.columns_agree(self) -> Bool { align.all_agree(@columns, @a.text, @b.text) }
 
-// No passage begins at one of the columns that are `joined` to the one before.
-pub fn divide(a: Layers, b: Layers, columns: [Column], joined: Set<Size> = Set()) -> List<Passage> {
+// No pairing begins at one of the columns that are `joined` to the one before.
+pub fn divide(a: Layers, b: Layers, columns: [Column], joined: Set<Size> = Set()) -> List<Pairing> {
   claim if align.all_agree(columns, a, b) {
-    every passage in result { passage.columns_agree() or passage.is_spelled_alike() }
+    every pairing in result { pairing.columns_agree() or pairing.is_spelled_alike() }
   }
 
   cuts = chosen_cuts(a, b, columns, joined)
-  var passages = List<Passage>(), at = 0
+  var pairings = List<Pairing>(), at = 0
   while cuts[at..] is [start, end, ..] {
     // Only visible letters are aligned, so one that a scholar sees and the other supplies can end
     // up facing a letter of the next word, or no word at all.
     if next_level_cut(a, b, cuts[at..]) is some(ahead) {
       level = cuts[at + ahead]
       if level.a > start.a + 1 and same_words(a, b, start, level) is some(pairs) {
-        passages.extend(pairs)
+        pairings.extend(pairs)
         at += ahead
         continue
       }
 
-      if ahead > 1 and spelled_alike(a, b, start, level) is some(passage) {
-        passages.push(passage)
+      if ahead > 1 and spelled_alike(a, b, start, level) is some(pairing) {
+        pairings.push(pairing)
         at += ahead
         continue
       }
     }
 
-    passages.push(Passage {
+    pairings.push(Pairing {
       a: reading(a, start.a, end.a),
       b: reading(b, start.b, end.b),
       columns: copy columns[start.column..end.column],
@@ -358,5 +359,5 @@ pub fn divide(a: Layers, b: Layers, columns: [Column], joined: Set<Size> = Set()
     at += 1
   }
 
-  passages
+  pairings
 }

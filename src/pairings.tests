@@ -9,7 +9,7 @@ fn pairs(one: Str, other: Str) -> List<Text> {
   a = layers.separate(one)
   b = layers.separate(other)
   columns = align.columns(a, b)
-  divide(a, b, columns).map(passage => "{passage.a.quote()}/{passage.b.quote()}")
+  divide(a, b, columns).map(pairing => "{pairing.a.quote()}/{pairing.b.quote()}")
 }
 
 test "words are paired, or grouped if they're divided differently" {
@@ -17,7 +17,7 @@ test "words are paired, or grouped if they're divided differently" {
   expect pairs("", " ").is_empty()
 }
 
-test "skipped words make one passage" { expect pairs("a b\nc d", "a d") == ["a/a", "b c/", "d/d"] }
+test "skipped words make one pairing" { expect pairs("a b\nc d", "a d") == ["a/a", "b c/", "d/d"] }
 
 test "a word with no visible letter finds its counterpart" {
   expect pairs("a <ex>et</ex> b", "a <ex>ac</ex> b") == ["a/a", "<ex>et</ex>/<ex>ac</ex>", "b/b"]
@@ -34,19 +34,19 @@ test "an expansion that's reopened on the next line stays with its word" {
   expect pairs("d<ex>e\nus</ex> x", "d<ex>e</ex>\n<ex>us</ex> x").size == 2
 }
 
-test "the passages hold every word once, with its columns" (
+test "the pairings hold every word once, with its columns" (
   one: List<Stroke>,
   other: List<Stroke>,
 ) {
   a = layers.separate(transcribe(one))
   b = layers.separate(transcribe(other))
   columns = align.columns(a, b)
-  passages = divide(a, b, columns)
-  expect passages.flat_map(passage => copy passage.a.words) == a.words
-  expect passages.flat_map(passage => copy passage.b.words) == b.words
-  for passage in passages {
-    expect passage.columns.count(column => column.step is not :only_b) == passage.a.visible().size
-    expect passage.columns.count(column => column.step is not :only_a) == passage.b.visible().size
+  pairings = divide(a, b, columns)
+  expect pairings.flat_map(pairing => copy pairing.a.words) == a.words
+  expect pairings.flat_map(pairing => copy pairing.b.words) == b.words
+  for pairing in pairings {
+    expect pairing.columns.count(column => column.step is not :only_b) == pairing.a.visible().size
+    expect pairing.columns.count(column => column.step is not :only_a) == pairing.b.visible().size
   }
 }
 
