@@ -150,10 +150,10 @@ fn settle(file_a: cli.File, file_b: cli.File, sheet_file: cli.File, options: Set
   printed = Sheet(collation(file_a, file_b))
   choices = read_choices(sheet_file, printed)
   if options.out is some(out) {
-    stretches = settling.settled(printed.sections, choices)
-    text = settling.transcription(stretches)
-    if not combined.gives_back(text, :a, settling.text_of(stretches, :a))
-        or not combined.gives_back(text, :b, settling.text_of(stretches, :b)) {
+    segments = settling.settled(printed.sections, choices)
+    text = settling.transcription(segments)
+    if not combined.gives_back(text, :a, settling.text_of(segments, :a))
+        or not combined.gives_back(text, :b, settling.text_of(segments, :b)) {
       panic("the settled transcription doesn't give back both texts")
     }
 

@@ -5,7 +5,7 @@ import ./hyphens
 import ./layers { Layers, Position }
 import ./markup { Token }
 import ./span { Span }
-import ./weave { Stretch, written }
+import ./weave { Segment, written }
 
 // Hands out one transcription's tokens in order.
 type Cursor { text: read Layers, at: Size = 0 }
@@ -34,33 +34,33 @@ fn are_kept_apart(first: Verdict, second: Verdict) -> Bool {
   (first.is_apart and second.is_about_damage()) or (first.is_about_damage() and second.is_apart)
 }
 
-pub fn stretches_of(text_a: Layers, text_b: Layers, verdicts: [Verdict]) -> List<Stretch> {
+pub fn segments_of(text_a: Layers, text_b: Layers, verdicts: [Verdict]) -> List<Segment> {
   // However the texts were aligned, no token is lost, repeated or moved.
   claim written(result, :a) == text_a.tokens
   claim written(result, :b) == text_b.tokens
 
-  var a = Cursor { text: text_a }, b = Cursor { text: text_b }, stretches = List<Stretch>()
+  var a = Cursor { text: text_a }, b = Cursor { text: text_b }, segments = List<Segment>()
   for at, verdict in verdicts {
-    if at > 0 and are_kept_apart(verdicts[at - 1], verdict) { stretches.push(Stretch {}) }
+    if at > 0 and are_kept_apart(verdicts[at - 1], verdict) { segments.push(Segment {}) }
 
     // Whoever omits words has one space to the other's two. It's shared with the first if they're
     // alike, and otherwise left for the second.
     is_omission = verdict.a.is_empty() or verdict.b.is_empty()
     if not is_omission or a.before_word(verdict.a.start) == b.before_word(verdict.b.start) {
-      stretches.push(Stretch { a: a.take_space(verdict.a.start), b: b.take_space(verdict.b.start) })
+      segments.push(Segment { a: a.take_space(verdict.a.start), b: b.take_space(verdict.b.start) })
     }
 
     kinds = verdict.findings.map(finding => finding.kind)
-    words = Stretch { a: a.take_words(verdict.a), b: b.take_words(verdict.b), kinds, verdict: at }
-    stretches.push(words)
+    words = Segment { a: a.take_words(verdict.a), b: b.take_words(verdict.b), kinds, verdict: at }
+    segments.push(words)
   }
 
-  stretches.push(Stretch { a: a.take_space(text_a.words.size), b: b.take_space(text_b.words.size) })
-  stretches
+  segments.push(Segment { a: a.take_space(text_a.words.size), b: b.take_space(text_b.words.size) })
+  segments
 }
 
 fn parts(a: Layers, b: Layers, verdicts: [Verdict]) -> List<Part> {
-  weave.parts_of(stretches_of(a, b, verdicts))
+  weave.parts_of(segments_of(a, b, verdicts))
 }
 
 // Whatever the verdicts, and wherever the words are joined or divided, each scholar's bytes are

@@ -7,7 +7,7 @@ import ./hyphens
 import ./layers { Layers }
 import ./markup { Tag, Token }
 import ./merge
-import ./weave { Stretch, written }
+import ./weave { Segment, written }
 
 // A spot that holds a disagreement, less the layout in it. `first` is its first verdict with
 // findings.
@@ -15,7 +15,7 @@ pub data Place { first: Verdict, findings: List<Finding>, breaks_differ: Bool }
 
 // Both scholars have the tags `before` open at its start, and `after` at its end, so either reading
 // can stand there whatever is chosen elsewhere. If it's no place, they differ at most in layout.
-pub data Section { stretch: Stretch, before: List<Tag>, after: List<Tag>, place: Place? }
+pub data Section { segment: Segment, before: List<Tag>, after: List<Tag>, place: Place? }
 
 pub spec fn Section.admits(self, reading: [Token]) -> Bool {
   still_open(@before, as_pieces(reading)) == @after
@@ -25,7 +25,7 @@ pub spec fn Section.admits(self, reading: [Token]) -> Bool {
 pub spec fn open_after(all: [Section]) -> [Tag]? {
   last = all.last() else return some([])
   follows_on = open_after(all[..all.size - 1]) == last.before
-  if follows_on and last.admits(last.stretch.a) and last.admits(last.stretch.b) {
+  if follows_on and last.admits(last.segment.a) and last.admits(last.segment.b) {
     last.after
   } else {
     none
@@ -33,13 +33,13 @@ pub spec fn open_after(all: [Section]) -> [Tag]? {
 }
 
 pub spec fn held(all: [Section], scholar: Scholar) -> [Token] {
-  all.flat_map(each => if scholar is :a { each.stretch.a } else { each.stretch.b })
+  all.flat_map(each => if scholar is :a { each.segment.a } else { each.segment.b })
 }
 
-data Comparison { stretches: [Stretch], verdicts: [Verdict] }
+data Comparison { segments: [Segment], verdicts: [Verdict] }
 
 fn Comparison.verdict_on(self, at: Int) -> read Verdict? {
-  @verdicts[try (try @stretches.get(at)).verdict]
+  @verdicts[try (try @segments.get(at)).verdict]
 }
 
 // Between words, only a correction that runs on is one entry of the report.
@@ -53,9 +53,9 @@ fn Comparison.is_inside_entry(self, at: Size) -> Bool {
 
 fn has_space(tokens: [Token]) -> Bool { tokens.any(token => token is :space(_)) }
 
-// Whether a stretch ends a place, provided that the scholars have the same tags open around it.
+// Whether a segment ends a place, provided that the scholars have the same tags open around it.
 fn Comparison.parts_places(self, at: Size) -> Bool {
-  Stretch { a, b, kinds, verdict } = @stretches[at]
+  Segment { a, b, kinds, verdict } = @segments[at]
   if a == b { return kinds.is_empty() }
 
   verdict is none and has_space(a) and has_space(b) and not @is_inside_entry(at)
@@ -83,26 +83,26 @@ fn between_hyphens(reading: [Token]) -> List<List<Token>> {
 // Whether the scholars break a line differently, where both read the page. Words that one omits
 // take a space with them, and white space at an end of the file parts no lines.
 fn Comparison.breaks_differ(self, at: Size) -> Bool {
-  stretch = @stretches[at]
+  segment = @segments[at]
   if @verdict_on(at) is some(own) {
     if own.a.is_empty() or own.b.is_empty() or own.is_about_damage() { return false }
-  } else if at == 0 or at == @stretches.size - 1 {
+  } else if at == 0 or at == @segments.size - 1 {
     return false
   } else if @verdict_on(at - 1) is some(last) {
-    if last.a.is_empty() and stretch.a.is_empty() { return false }
-    if last.b.is_empty() and stretch.b.is_empty() { return false }
+    if last.a.is_empty() and segment.a.is_empty() { return false }
+    if last.b.is_empty() and segment.b.is_empty() { return false }
   }
 
-  if not hyphens.carry_alike(stretch.a, stretch.b) {
-    return has_unshared_break(stretch.a, stretch.b)
+  if not hyphens.carry_alike(segment.a, segment.b) {
+    return has_unshared_break(segment.a, segment.b)
   }
 
-  (a, b) = (between_hyphens(stretch.a), between_hyphens(stretch.b))
+  (a, b) = (between_hyphens(segment.a), between_hyphens(segment.b))
   any i in 0..a.size { has_unshared_break(a[i], b[i]) }
 }
 
 fn Comparison.place(self, start: Size, end: Size) -> Place? {
-  disputed = @stretches[start..end].filter(each => not each.kinds.is_empty())
+  disputed = @segments[start..end].filter(each => not each.kinds.is_empty())
   verdicts = disputed.filter_map(each => each.verdict).map(at => @verdicts[at])
   Place {
     first: try verdicts.first(),
@@ -112,45 +112,45 @@ fn Comparison.place(self, start: Size, end: Size) -> Place? {
 }
 
 fn Comparison.section(self, start: Size, end: Size, before: [Tag], after: [Tag]) -> Section {
-  claim result.stretch.a == written(@stretches[start..end], :a)
-  claim result.stretch.b == written(@stretches[start..end], :b)
+  claim result.segment.a == written(@segments[start..end], :a)
+  claim result.segment.b == written(@segments[start..end], :b)
   claim result.before == before and result.after == after
 
-  var stretch = Stretch {}
-  for each in @stretches[start..end] {
-    stretch.a.extend(each.a)
-    stretch.b.extend(each.b)
-    stretch.kinds.extend(each.kinds)
+  var segment = Segment {}
+  for each in @segments[start..end] {
+    segment.a.extend(each.a)
+    segment.b.extend(each.b)
+    segment.kinds.extend(each.kinds)
   }
 
-  Section { stretch, before, after, place: @place(start, end) }
+  Section { segment, before, after, place: @place(start, end) }
 }
 
 fn Comparison.sections(self) -> List<Section> {
-  claim held(result, :a) == written(@stretches, :a)
-  claim held(result, :b) == written(@stretches, :b)
-  claim if markup.nests(written(@stretches, :a)) and markup.nests(written(@stretches, :b)) {
+  claim held(result, :a) == written(@segments, :a)
+  claim held(result, :b) == written(@segments, :b)
+  claim if markup.nests(written(@segments, :a)) and markup.nests(written(@segments, :b)) {
     open_after(result) is some([])
   }
 
   var found = List<Section>(), start = 0
   var open = List<Tag>(), open_a = List<Tag>(), open_b = List<Tag>()
-  for at, stretch in @stretches {
+  for at, segment in @segments {
     invariant 0 <= start <= at and open_after(found) == open
-    invariant held(found, :a) == written(@stretches[..start], :a)
-    invariant held(found, :b) == written(@stretches[..start], :b)
-    invariant still_open(open, as_pieces(written(@stretches[start..at], :a))) == open_a
-    invariant still_open(open, as_pieces(written(@stretches[start..at], :b))) == open_b
-    invariant still_open([], as_pieces(written(@stretches[..at], :a))) == open_a
-    invariant still_open([], as_pieces(written(@stretches[..at], :b))) == open_b
+    invariant held(found, :a) == written(@segments[..start], :a)
+    invariant held(found, :b) == written(@segments[..start], :b)
+    invariant still_open(open, as_pieces(written(@segments[start..at], :a))) == open_a
+    invariant still_open(open, as_pieces(written(@segments[start..at], :b))) == open_b
+    invariant still_open([], as_pieces(written(@segments[..at], :a))) == open_a
+    invariant still_open([], as_pieces(written(@segments[..at], :b))) == open_b
 
-    proof weave.tokens_open_in_turn(open, written(@stretches[start..at], :a), stretch.a)
-    proof weave.tokens_open_in_turn(open, written(@stretches[start..at], :b), stretch.b)
-    proof weave.tokens_open_in_turn([], written(@stretches[..at], :a), stretch.a)
-    proof weave.tokens_open_in_turn([], written(@stretches[..at], :b), stretch.b)
+    proof weave.tokens_open_in_turn(open, written(@segments[start..at], :a), segment.a)
+    proof weave.tokens_open_in_turn(open, written(@segments[start..at], :b), segment.b)
+    proof weave.tokens_open_in_turn([], written(@segments[..at], :a), segment.a)
+    proof weave.tokens_open_in_turn([], written(@segments[..at], :b), segment.b)
 
-    next_a = weave.tags_after(open_a, stretch.a) else panic("A's tags were checked on reading")
-    next_b = weave.tags_after(open_b, stretch.b) else panic("B's tags were checked on reading")
+    next_a = weave.tags_after(open_a, segment.a) else panic("A's tags were checked on reading")
+    next_b = weave.tags_after(open_b, segment.b) else panic("B's tags were checked on reading")
     if open_a == open_b and next_a == next_b and @parts_places(at) {
       if start < at { found.push(@section(start, at, open, open_a)) }
       found.push(@section(at, at + 1, open_a, next_a))
@@ -162,7 +162,7 @@ fn Comparison.sections(self) -> List<Section> {
     open_b = next_b
   }
 
-  found.push(@section(start, @stretches.size, open, open_a))
+  found.push(@section(start, @segments.size, open, open_a))
   found
 }
 
@@ -171,18 +171,18 @@ pub fn sections(a: Layers, b: Layers, verdicts: [Verdict]) -> List<Section> {
   claim held(result, :a) == a.tokens and held(result, :b) == b.tokens
   claim if markup.nests(a.tokens) and markup.nests(b.tokens) { open_after(result) is some([]) }
 
-  stretches = merge.stretches_of(a, b, verdicts)
-  Comparison { stretches, verdicts }.sections()
+  segments = merge.segments_of(a, b, verdicts)
+  Comparison { segments, verdicts }.sections()
 }
 
 // Whether the scholars' layouts differ outside the places.
 pub fn layouts_differ(all: [Section]) -> Bool {
   claim result == any each in all {
-    each.place is none and markup.typed(each.stretch.a) != markup.typed(each.stretch.b)
+    each.place is none and markup.typed(each.segment.a) != markup.typed(each.segment.b)
   }
 
   all.any(
-    each => each.place is none and markup.spell(each.stretch.a) != markup.spell(each.stretch.b)
+    each => each.place is none and markup.spell(each.segment.a) != markup.spell(each.segment.b)
   )
 }
 

@@ -9,7 +9,7 @@ fn sections_of(one: Str, other: Str) -> List<Section> {
 fn shown(one: Str, other: Str) -> Text {
   var text = ""
   for each in sections_of(one, other) {
-    (a, b) = (markup.spell(each.stretch.a), markup.spell(each.stretch.b))
+    (a, b) = (markup.spell(each.segment.a), markup.spell(each.segment.b))
     text.add(if each.place is not none { "[{a}/{b}]" } else if a == b { a } else { "<<{a}/{b}>>" })
   }
 
@@ -59,8 +59,8 @@ test "only a difference outside the places is one of layout" {
 test "every byte is in one section, and every finding in one place" (page: Page) {
   (a, b) = both_readings(page)
   all = sections_of(a, b)
-  expect all.map(each => markup.spell(each.stretch.a)).join("") == a
-  expect all.map(each => markup.spell(each.stretch.b)).join("") == b
+  expect all.map(each => markup.spell(each.segment.a)).join("") == a
+  expect all.map(each => markup.spell(each.segment.b)).join("") == b
 
   verdicts = collate.collation(layers.separate(a), layers.separate(b)).verdicts
   expect all.filter_map(each => each.place).flat_map(place => place.findings)

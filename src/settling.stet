@@ -3,7 +3,7 @@ import ./classify { Finding }
 import ./combined { Scholar, as_pieces, still_open }
 import ./markup { Tag, Token }
 import ./places { Place, Section, has_no_tag, held, open_after }
-import ./weave { Stretch, written }
+import ./weave { Segment, written }
 
 part proofs/settling
 
@@ -43,13 +43,13 @@ pub fn Choices.for_place(self, at: Size, place: Place) -> Choice? {
   @places.get(at) else @by_habit(place).map(scholar => Choice.scholar(scholar))
 }
 
-fn agreed(tokens: [Token]) -> Stretch { Stretch { a: tokens, b: tokens } }
+fn agreed(tokens: [Token]) -> Segment { Segment { a: tokens, b: tokens } }
 
-fn chosen(stretch: Stretch, scholar: Scholar?) -> Stretch {
+fn chosen(segment: Segment, scholar: Scholar?) -> Segment {
   match scholar {
-    some(:a) => agreed(stretch.a)
-    some(:b) => agreed(stretch.b)
-    none => stretch
+    some(:a) => agreed(segment.a)
+    some(:b) => agreed(segment.b)
+    none => segment
   }
 }
 
@@ -66,29 +66,29 @@ fn reworded(reading: [Token], other: [Token], own: [Token]) -> List<Token> {
   around.lead + inner.words + around.trail
 }
 
-fn settled_section(section: Section, choice: Choice?, layout: Scholar?) -> Stretch {
-  claim if section.admits(section.stretch.a)
-      and section.admits(section.stretch.b)
+fn settled_section(section: Section, choice: Choice?, layout: Scholar?) -> Segment {
+  claim if section.admits(section.segment.a)
+      and section.admits(section.segment.b)
       and (if choice is some(:own(own)) { section.admits(own) }) {
     section.admits(result.a) and section.admits(result.b)
   }
 
-  Stretch { a, b, .. } = section.stretch
+  Segment { a, b, .. } = section.segment
   match choice {
-    some(:scholar(scholar)) => chosen(section.stretch, scholar)
-    some(:own(own)) => chosen(Stretch { a: reworded(a, b, own), b: reworded(b, a, own) }, layout)
-    none => chosen(section.stretch, if section.place is none { layout } else { none })
+    some(:scholar(scholar)) => chosen(section.segment, scholar)
+    some(:own(own)) => chosen(Segment { a: reworded(a, b, own), b: reworded(b, a, own) }, layout)
+    none => chosen(section.segment, if section.place is none { layout } else { none })
   }
 }
 
-spec fn gives(result: Stretch, section: Section, scholar: Scholar) -> Bool {
-  reading = if scholar is :a { section.stretch.a } else { section.stretch.b }
+spec fn gives(result: Segment, section: Section, scholar: Scholar) -> Bool {
+  reading = if scholar is :a { section.segment.a } else { section.segment.b }
   result.a == reading and result.b == reading and result.kinds.is_empty()
 }
 
 // What may become of a section. Nothing is decided there that wasn't decided for it.
 spec fn is_as_chosen(
-  result: Stretch,
+  result: Segment,
   section: Section,
   at: Int,
   choices: Choices,
@@ -97,7 +97,7 @@ spec fn is_as_chosen(
   place = section.place else return match choices.layout {
     _ if not layouts_differ => gives(result, section, :a)
     some(scholar) => gives(result, section, scholar)
-    none => result == section.stretch
+    none => result == section.segment
   }
 
   match choices.places.get(at) {
@@ -105,12 +105,12 @@ spec fn is_as_chosen(
     some(:own(_)) => result.kinds.is_empty()
     none if choices.names_throughout(place, :a) => gives(result, section, :a)
     none if choices.names_throughout(place, :b) => gives(result, section, :b)
-    none => result == section.stretch
+    none => result == section.segment
   }
 }
 
-// One stretch for each section. The scholars have the same tokens wherever they've chosen.
-pub fn settled(sections: [Section], choices: Choices) -> List<Stretch> {
+// One segment for each section. The scholars have the same tokens wherever they've chosen.
+pub fn settled(sections: [Section], choices: Choices) -> List<Segment> {
   claim result.size == sections.size
   claim every at, section in sections {
     is_as_chosen(result[at], section, at, choices, places.layouts_differ(sections))
@@ -123,29 +123,29 @@ pub fn settled(sections: [Section], choices: Choices) -> List<Stretch> {
 
   // A sheet without a line for the layout leaves none of it open.
   layout: Scholar? = if places.layouts_differ(sections) { choices.layout } else { :a }
-  var stretches = List<Stretch>()
+  var segments = List<Segment>()
   for at, section in sections {
     invariant if choices.fit(sections) and open_after(sections[..at]) is some(open) {
-      still_open([], as_pieces(written(stretches, :a))) == open
-        and still_open([], as_pieces(written(stretches, :b))) == open
+      still_open([], as_pieces(written(segments, :a))) == open
+        and still_open([], as_pieces(written(segments, :b))) == open
     }
 
     choice = if section.place is some(place) { choices.for_place(at, place) } else { none }
     next = settled_section(section, choice, layout)
-    proof weave.tokens_open_in_turn([], written(stretches, :a), next.a)
-    proof weave.tokens_open_in_turn([], written(stretches, :b), next.b)
-    stretches.push(next)
+    proof weave.tokens_open_in_turn([], written(segments, :a), next.a)
+    proof weave.tokens_open_in_turn([], written(segments, :b), next.b)
+    segments.push(next)
   }
 
-  stretches
+  segments
 }
 
 // One scholar's text, with the choices in it.
-pub fn text_of(stretches: [Stretch], scholar: Scholar) -> Text {
-  stretches.map(each => markup.spell(if scholar is :a { each.a } else { each.b })).join("")
+pub fn text_of(segments: [Segment], scholar: Scholar) -> Text {
+  segments.map(each => markup.spell(if scholar is :a { each.a } else { each.b })).join("")
 }
 
-pub fn transcription(stretches: [Stretch]) -> Text { combined.write(weave.parts_of(stretches)) }
+pub fn transcription(segments: [Segment]) -> Text { combined.write(weave.parts_of(segments)) }
 
 // Choosing one scholar for every place, and for the layout if there's any to choose, leaves both
 // with that scholar's bytes.
@@ -156,9 +156,9 @@ pub proof fn one_scholar_throughout(sections: [Section], choices: Choices, schol
 
   claim if places.layouts_differ(sections) returns differ
       and (choices.layout == scholar or not differ)
-      and settled(sections, choices) returns stretches {
-    markup.typed(written(stretches, :a)) == markup.typed(held(sections, scholar))
-      and markup.typed(written(stretches, :b)) == markup.typed(held(sections, scholar))
+      and settled(sections, choices) returns segments {
+    markup.typed(written(segments, :a)) == markup.typed(held(sections, scholar))
+      and markup.typed(written(segments, :b)) == markup.typed(held(sections, scholar))
   } by {
     same_bytes_in_turn(settled(sections, choices), sections, scholar)
   }

@@ -24,14 +24,14 @@ fn ends_before(entry: Disagreement, verdict: Verdict) -> Bool {
 
 fn place_lines(found: Collation, disagreements: [Disagreement], sections: [Section]) -> List<Line> {
   var lines = List<Line>(), entries = disagreements
-  for at, Section { stretch, place, .. } in sections {
+  for at, Section { segment, place, .. } in sections {
     first = place?.first else continue
     while ends_before(entries[0], first) { entries = entries[1..] }
 
     numbers = "{report.line_of(found.a, entries[0].a)}/{report.line_of(found.b, entries[0].b)}"
-    a = report.quote(places.parted(stretch.a).words)
-    b = report.quote(places.parted(stretch.b).words)
-    text = "{lines.size + 1} {weave.label(stretch.kinds)}, lines {numbers}: {a} / {b}"
+    a = report.quote(places.parted(segment.a).words)
+    b = report.quote(places.parted(segment.b).words)
+    text = "{lines.size + 1} {weave.label(segment.kinds)}, lines {numbers}: {a} / {b}"
     lines.push(Line { topic: :place(at), text })
   }
 
@@ -164,8 +164,8 @@ pub proof fn any_sheet_nests(found: Collation, marked: Str) {
 
   claim if Sheet(found) returns sheet
       and sheet.choices(marked) returns choices
-      and settling.settled(sheet.sections, choices) returns stretches
-      and weave.parts_of(stretches) returns parts {
+      and settling.settled(sheet.sections, choices) returns segments
+      and weave.parts_of(segments) returns parts {
     combined.nests_properly(parts)
   }
 }

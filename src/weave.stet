@@ -1,4 +1,4 @@
-// Weaves two transcriptions into one, wherever they're cut into stretches.
+// Weaves two transcriptions into one, wherever they're cut into segments.
 import ./classify { Kind }
 import ./combined {
   Part, Piece, Scholar, as_pieces, is_balanced, open_around, recovered, rejoined, still_open,
@@ -8,15 +8,15 @@ import ./markup { Tag, Token }
 part proofs/weave
 
 // Corresponding tokens of the two scholars, and what they disagree about there.
-pub data Stretch {
+pub data Segment {
   a: List<Token> = [],
   b: List<Token> = [],
   kinds: List<Kind> = [],
   verdict: Size? = none,  // The index of the verdict on its words. It's none between words.
 }
 
-pub spec fn written(stretches: [Stretch], scholar: Scholar) -> [Token] {
-  stretches.flat_map(stretch => if scholar is :a { stretch.a } else { stretch.b })
+pub spec fn written(segments: [Segment], scholar: Scholar) -> [Token] {
+  segments.flat_map(segment => if scholar is :a { segment.a } else { segment.b })
 }
 
 // Returns the tags that are open after `tokens`, or none if one is closed out of turn.
@@ -65,75 +65,75 @@ pub fn label(kinds: [Kind]) -> Text {
 
 // Both scholars have the tags `before` open at the start, and `after` at the end. These stay open
 // around the dispute if they can. Otherwise they're interrupted at each of its edges.
-fn add_dispute(edit parts: List<Part>, stretch: Stretch, before: [Tag], after: [Tag]) {
-  spec tags_match = still_open(before, as_pieces(stretch.a)) == after
-    and still_open(before, as_pieces(stretch.b)) == after
+fn add_dispute(edit parts: List<Part>, segment: Segment, before: [Tag], after: [Tag]) {
+  spec tags_match = still_open(before, as_pieces(segment.a)) == after
+    and still_open(before, as_pieces(segment.b)) == after
   claim if tags_match and open_around(old parts) == before { open_around(parts) == after }
-  claim recovered(parts, :a) == recovered(old parts, :a) + stretch.a
-  claim recovered(parts, :b) == recovered(old parts, :b) + stretch.b
+  claim recovered(parts, :a) == recovered(old parts, :a) + segment.a
+  claim recovered(parts, :b) == recovered(old parts, :b) + segment.b
 
-  if stretch.a.is_empty() and stretch.b.is_empty() { return }
+  if segment.a.is_empty() and segment.b.is_empty() { return }
 
-  kinds = label(stretch.kinds)
-  if before == after and is_self_contained(stretch.a) and is_self_contained(stretch.b) {
-    proof plain_is_kept(recovered(parts, :a), stretch.a)
-    proof plain_is_kept(recovered(parts, :b), stretch.b)
-    parts.push(:disputed(kinds, plain(stretch.a), plain(stretch.b)))
+  kinds = label(segment.kinds)
+  if before == after and is_self_contained(segment.a) and is_self_contained(segment.b) {
+    proof plain_is_kept(recovered(parts, :a), segment.a)
+    proof plain_is_kept(recovered(parts, :b), segment.b)
+    parts.push(:disputed(kinds, plain(segment.a), plain(segment.b)))
     return
   }
 
-  a = continuing(before) + plain(stretch.a) + closing(after)
-  b = continuing(before) + plain(stretch.b) + closing(after)
-  proof interruptions_cancel(recovered(parts, :a), before, stretch.a, after)
-  proof interruptions_cancel(recovered(parts, :b), before, stretch.b, after)
-  proof interruptions_nest(before, stretch.a, after)
-  proof interruptions_nest(before, stretch.b, after)
+  a = continuing(before) + plain(segment.a) + closing(after)
+  b = continuing(before) + plain(segment.b) + closing(after)
+  proof interruptions_cancel(recovered(parts, :a), before, segment.a, after)
+  proof interruptions_cancel(recovered(parts, :b), before, segment.b, after)
+  proof interruptions_nest(before, segment.a, after)
+  proof interruptions_nest(before, segment.b, after)
   parts.push(:agreed(closing(before)))
   parts.push(:disputed(kinds, a, b))
   parts.push(:agreed(continuing(after)))
 }
 
 // A dispute lasts until the scholars have the same tags open, and write the same thing.
-pub fn parts_of(stretches: [Stretch]) -> List<Part> {
+pub fn parts_of(segments: [Segment]) -> List<Part> {
   // Each scholar gets back exactly the tokens that they wrote.
-  claim recovered(result, :a) == written(stretches, :a)
-  claim recovered(result, :b) == written(stretches, :b)
+  claim recovered(result, :a) == written(segments, :a)
+  claim recovered(result, :b) == written(segments, :b)
 
   // If each scholar's own tags nest, so do the combined ones.
-  claim if is_balanced(as_pieces(written(stretches, :a)))
-      and is_balanced(as_pieces(written(stretches, :b))) {
+  claim if is_balanced(as_pieces(written(segments, :a)))
+      and is_balanced(as_pieces(written(segments, :b))) {
     combined.nests_properly(result)
   }
 
-  var parts = List<Part>(), pending = Stretch {}
+  var parts = List<Part>(), pending = Segment {}
   var open = List<Tag>(), open_a = List<Tag>(), open_b = List<Tag>()
-  for at, stretch in stretches {
-    invariant recovered(parts, :a) + pending.a == written(stretches[..at], :a)
-    invariant recovered(parts, :b) + pending.b == written(stretches[..at], :b)
+  for at, segment in segments {
+    invariant recovered(parts, :a) + pending.a == written(segments[..at], :a)
+    invariant recovered(parts, :b) + pending.b == written(segments[..at], :b)
     invariant open_around(parts) == open
     invariant still_open(open, as_pieces(pending.a)) == open_a
     invariant still_open(open, as_pieces(pending.b)) == open_b
-    invariant still_open([], as_pieces(written(stretches[..at], :a))) == open_a
-    invariant still_open([], as_pieces(written(stretches[..at], :b))) == open_b
+    invariant still_open([], as_pieces(written(segments[..at], :a))) == open_a
+    invariant still_open([], as_pieces(written(segments[..at], :b))) == open_b
 
-    proof tokens_open_in_turn(open, pending.a, stretch.a)
-    proof tokens_open_in_turn(open, pending.b, stretch.b)
-    proof tokens_open_in_turn([], written(stretches[..at], :a), stretch.a)
-    proof tokens_open_in_turn([], written(stretches[..at], :b), stretch.b)
+    proof tokens_open_in_turn(open, pending.a, segment.a)
+    proof tokens_open_in_turn(open, pending.b, segment.b)
+    proof tokens_open_in_turn([], written(segments[..at], :a), segment.a)
+    proof tokens_open_in_turn([], written(segments[..at], :b), segment.b)
 
-    next_a = tags_after(open_a, stretch.a) else panic("A's tags were checked when they were read")
-    next_b = tags_after(open_b, stretch.b) else panic("B's tags were checked when they were read")
-    if open_a == open_b and stretch.a == stretch.b and stretch.kinds.is_empty() {
+    next_a = tags_after(open_a, segment.a) else panic("A's tags were checked when they were read")
+    next_b = tags_after(open_b, segment.b) else panic("B's tags were checked when they were read")
+    if open_a == open_b and segment.a == segment.b and segment.kinds.is_empty() {
       add_dispute(edit parts, pending, open, open_a)
-      proof plain_is_kept(recovered(parts, :a), stretch.a)
-      proof plain_is_kept(recovered(parts, :b), stretch.a)
-      parts.push(:agreed(plain(stretch.a)))
-      pending = Stretch {}
+      proof plain_is_kept(recovered(parts, :a), segment.a)
+      proof plain_is_kept(recovered(parts, :b), segment.a)
+      parts.push(:agreed(plain(segment.a)))
+      pending = Segment {}
       open = next_a
     } else {
-      pending.a.extend(stretch.a)
-      pending.b.extend(stretch.b)
-      pending.kinds.extend(stretch.kinds)
+      pending.a.extend(segment.a)
+      pending.b.extend(segment.b)
+      pending.kinds.extend(segment.kinds)
     }
 
     open_a = next_a

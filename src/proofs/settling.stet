@@ -19,19 +19,19 @@ proof fn edges_open_nothing(lead: [Token], words: [Token], trail: [Token]) {
   }
 }
 
-proof fn same_bytes_in_turn(stretches: [Stretch], sections: [Section], scholar: Scholar) {
-  require stretches.size == sections.size
+proof fn same_bytes_in_turn(segments: [Segment], sections: [Section], scholar: Scholar) {
+  require segments.size == sections.size
   require every at, section in sections {
-    stretches[at].a == stretches[at].b
-      and markup.typed(stretches[at].a)
-        == markup.typed(if scholar is :a { section.stretch.a } else { section.stretch.b })
+    segments[at].a == segments[at].b
+      and markup.typed(segments[at].a)
+        == markup.typed(if scholar is :a { section.segment.a } else { section.segment.b })
   }
 
-  claim markup.typed(written(stretches, :a)) == markup.typed(held(sections, scholar))
-  claim written(stretches, :b) == written(stretches, :a)
+  claim markup.typed(written(segments, :a)) == markup.typed(held(sections, scholar))
+  claim written(segments, :b) == written(segments, :a)
   decreases sections.size
 
   if not sections.is_empty() {
-    same_bytes_in_turn(stretches[..sections.size - 1], sections[..sections.size - 1], scholar)
+    same_bytes_in_turn(segments[..sections.size - 1], sections[..sections.size - 1], scholar)
   }
 }
