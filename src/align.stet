@@ -333,7 +333,7 @@ pub fn is_affordable(a: Size, b: Size, piece_size: Size) -> Bool {
   a * b <= piece_size * piece_size or min(a, b) <= piece_size / 50
 }
 
-// Aligns all that follows `start`. A stretch that's too long has no anchors, so it's repetitive or
+// Aligns all that follows `start`. A piece that's too long has no anchors, so it's repetitive or
 // the texts are unrelated. It goes through a sliding window, of which only the first half is
 // trusted.
 pub fn cheapest_columns(

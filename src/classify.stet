@@ -88,7 +88,7 @@ fn quoted(letters: Str) -> Text {
   if letters.is_empty() { "nothing" } else { "\"{letters}\"" }
 }
 
-// One scholar's side of a run, which is a stretch of columns whose signs differ.
+// One scholar's side of a run of columns whose signs differ.
 data RunSide {
   has_signs: Bool = false,
   has_gap: Bool = false,

@@ -167,7 +167,7 @@ fn paired_from_the_end(a: Layers, b: Layers, cuts: [Cut]) -> List<Cut> {
 
 fn is_lost(text: Layers, at: Int) -> Bool { text.visible.get(at)?.sign is some(:lost(_, _)) }
 
-// For each column, whether it's in a stretch of differing signs that includes a gap.
+// For each column, whether it's in a run of differing signs that includes a gap.
 fn disputed_damage(a: Layers, b: Layers, columns: [Column]) -> List<Bool> {
   runs = columns.chunks_by(column => {
     column.is_apart or match column.step {

@@ -262,7 +262,7 @@ fn is_open(texts: Texts, column: Column) -> Bool {
   not texts.agree(column) or has_correction(texts, column)
 }
 
-// A stretch takes in this many agreeing columns at each end, since some may agree by chance.
+// A region takes in this many agreeing columns at each end, since some may agree by chance.
 const margin = 16
 
 pub fn set_aside(texts: Texts, take found: List<Column>) -> List<Column> {
@@ -279,13 +279,12 @@ pub fn set_aside(texts: Texts, take found: List<Column>) -> List<Column> {
     }
 
     end = min(last + 1 + margin, columns.size)
-    stretch = columns[start..end]
+    open = columns[start..end]
     done.extend(columns[at..start])
-    if stretch.any(each => has_correction(texts, each))
-        and stretch.any(each => is_misread(texts, each)) {
+    if open.any(each => has_correction(texts, each)) and open.any(each => is_misread(texts, each)) {
       done.append(set_aside_in(texts, texts.region(columns, start, end)))
     } else {
-      done.extend(stretch)
+      done.extend(open)
     }
 
     at = end

@@ -1,16 +1,16 @@
 // Aligning by letters may part a word from its like, and make it up from the letters of a
-// neighbour. Setting a correction aside often does. This goes over each stretch between words that
+// neighbour. Setting a correction aside often does. This goes over each excerpt between words that
 // both scholars have, compares such partners with each other, and aligns what lies beside them by
 // itself.
 import ../align { Column, Point }
 import ../layers { Correction, Layers }
 import ../span { Span }
 import ./corrections
+import ./excerpts { Excerpt, empty_excerpt, index_of }
 import ./likeness { Likeness, Pair, Term }
 import ./realign { Side, Texts }
-import ./stretches { Stretch, empty_stretch, index_of }
 
-fn stretch_of(pair: Pair) -> Stretch { Stretch { a: pair.a.words, b: pair.b.words } }
+fn excerpt_of(pair: Pair) -> Excerpt { Excerpt { a: pair.a.words, b: pair.b.words } }
 
 // Where words are the same but for their corrections, those are set aside as usual. Any other
 // partners are compared as if they weren't corrected.
@@ -19,7 +19,7 @@ fn is_compared_whole(pair: Pair) -> Bool {
 }
 
 // Some words as a text of their own, in which the `plain` ones have no correction.
-fn excerpt(text: Layers, words: Span, plain: [Span]) -> Layers {
+fn text_of(text: Layers, words: Span, plain: [Span]) -> Layers {
   var found = text.excerpt(words.start, words.end)
   for span in plain {
     (first, last) =
@@ -33,13 +33,13 @@ fn excerpt(text: Layers, words: Span, plain: [Span]) -> Layers {
   found
 }
 
-// Aligns a stretch as if there were nothing else. If it has no `pairs` yet, it may have partners.
-fn alone(texts: Texts, stretch: Stretch, pairs: [Pair]) -> List<Column> {
+// Aligns an excerpt as if there were nothing else. If it has no `pairs` yet, it may have partners.
+fn alone(texts: Texts, excerpt: Excerpt, pairs: [Pair]) -> List<Column> {
   whole = pairs.filter(is_compared_whole)
-  a = excerpt(texts.a.text, stretch.a, whole.map(pair => pair.a.words))
-  b = excerpt(texts.b.text, stretch.b, whole.map(pair => pair.b.words))
+  a = text_of(texts.a.text, excerpt.a, whole.map(pair => pair.a.words))
+  b = text_of(texts.b.text, excerpt.b, whole.map(pair => pair.b.words))
   (start_a, start_b) =
-    (texts.a.text.start_of(stretch.a.start), texts.b.text.start_of(stretch.b.start))
+    (texts.a.text.start_of(excerpt.a.start), texts.b.text.start_of(excerpt.b.start))
   align.columns(a, b, texts.piece_size, seeks_partners: pairs.is_empty()).map(column => {
     supplier = if column.step is :only_a { start_b } else { start_a }
     Column {
@@ -50,18 +50,18 @@ fn alone(texts: Texts, stretch: Stretch, pairs: [Pair]) -> List<Column> {
   })
 }
 
-fn is_beside_gap(texts: Texts, stretch: Stretch) -> Bool {
-  (start, end) = (stretch.start(texts), stretch.end(texts))
+fn is_beside_gap(texts: Texts, excerpt: Excerpt) -> Bool {
+  (start, end) = (excerpt.start(texts), excerpt.end(texts))
   [(texts.a, start.a, end.a), (texts.b, start.b, end.b)].any(((side, first, last)) => {
     not align.has_gap(side.slots[first..last])
       and [first - 1, last].any(at => side.slots.get(at)?.is_lost() == true)
   })
 }
 
-// Like `alone`, for a part of a stretch. A gap beside it has no claim on its letters.
-fn apart(texts: Texts, stretch: Stretch, pairs: [Pair]) -> List<Column> {
-  var found = alone(texts, stretch, pairs)
-  if is_beside_gap(texts, stretch) and found.any(column => texts.conflict(column)) {
+// Like `alone`, for a part of an excerpt. A gap beside it has no claim on its letters.
+fn apart(texts: Texts, excerpt: Excerpt, pairs: [Pair]) -> List<Column> {
+  var found = alone(texts, excerpt, pairs)
+  if is_beside_gap(texts, excerpt) and found.any(column => texts.conflict(column)) {
     for edit column in found { column.is_apart = true }
   }
 
@@ -69,19 +69,19 @@ fn apart(texts: Texts, stretch: Stretch, pairs: [Pair]) -> List<Column> {
 }
 
 // Aligns each pair by itself, and so what lies between them.
-fn through(texts: Texts, stretch: Stretch, pairs: [Pair]) -> List<Column> {
-  require not pairs.is_empty()  // Otherwise this would come back to the same stretch for ever.
+fn through(texts: Texts, excerpt: Excerpt, pairs: [Pair]) -> List<Column> {
+  require not pairs.is_empty()  // Otherwise this would come back to the same excerpt for ever.
 
-  var found = List<Column>(), last = empty_stretch(stretch.a.start, stretch.b.start)
+  var found = List<Column>(), last = empty_excerpt(excerpt.a.start, excerpt.b.start)
   for pair in pairs {
-    found.append(apart(texts, last.until(stretch_of(pair)), []))
-    last = stretch_of(pair)
+    found.append(apart(texts, last.until(excerpt_of(pair)), []))
+    last = excerpt_of(pair)
     found.append(apart(texts, last, [pair]))
   }
 
   marked(
     texts,
-    found + apart(texts, last.until(empty_stretch(stretch.a.end, stretch.b.end)), []),
+    found + apart(texts, last.until(empty_excerpt(excerpt.a.end, excerpt.b.end)), []),
     pairs,
   )
 }
@@ -124,11 +124,11 @@ fn are_at_one_place(texts: Texts, columns: [Column], a: Term, b: Term) -> Bool {
 }
 
 // Words aren't paired one by one where there are hundreds of them, or no spaces between them.
-fn has_words_to_pair(texts: Texts, stretch: Stretch) -> Bool {
-  (start, end) = (stretch.start(texts), stretch.end(texts))
-  not stretch.a.is_empty()
-    and not stretch.b.is_empty()
-    and align.is_affordable(stretch.a.size(), stretch.b.size(), texts.piece_size / 10)
+fn has_words_to_pair(texts: Texts, excerpt: Excerpt) -> Bool {
+  (start, end) = (excerpt.start(texts), excerpt.end(texts))
+  not excerpt.a.is_empty()
+    and not excerpt.b.is_empty()
+    and align.is_affordable(excerpt.a.size(), excerpt.b.size(), texts.piece_size / 10)
     and not texts.a.slots[start.a..end.a].any(slot => slot.is_unspaced)
     and not texts.b.slots[start.b..end.b].any(slot => slot.is_unspaced)
 }
@@ -143,16 +143,16 @@ fn may_be_chance(side: Side, own: Term) -> Bool {
 // Some of the texts, as they're aligned with the corrections set aside and without.
 data Scene { texts: Texts, columns: [Column], plain: [Column] }
 
-fn Scene.within(self, stretch: Stretch) -> Scene {
+fn Scene.within(self, excerpt: Excerpt) -> Scene {
   Scene {
     ..self,
-    columns: stretch.columns(@texts, @columns),
-    plain: stretch.columns(@texts, @plain),
+    columns: excerpt.columns(@texts, @columns),
+    plain: excerpt.columns(@texts, @plain),
   }
 }
 
 // Whether an expansion in one of two words spells letters just outside the other.
-fn Scene.cuts_tie(self, words: Stretch) -> Bool {
+fn Scene.cuts_tie(self, words: Excerpt) -> Bool {
   (start, end) = (words.start(@texts), words.end(@texts))
   [index_of(@plain, start) - 1, index_of(@plain, end)].any(at => {
     column = @plain.get(at) else return false
@@ -170,7 +170,7 @@ fn Scene.cuts_tie(self, words: Stretch) -> Bool {
 // How alike two words are, if they may be partners.
 fn Scene.likeness(self, a: Term, b: Term) -> Likeness? {
   found = try likeness.likeness(@texts, a, b)
-  words = Stretch { a: a.words, b: b.words }
+  words = Excerpt { a: a.words, b: b.words }
   if words.is_met(@texts, @plain) {
     return if @cuts_tie(words) { none } else { found }
   }
@@ -204,7 +204,7 @@ fn Scene.score(self, a: Term, b: Term) -> Int? {
       or is_divided
       or likeness.are_same_uncorrected(a, b),
     is_same,
-    Stretch { a: a.words, b: b.words }.is_met(@texts, @plain),
+    Excerpt { a: a.words, b: b.words }.is_met(@texts, @plain),
     a.words.size() == b.words.size(),
   ]
 
@@ -289,29 +289,29 @@ fn marked(texts: Texts, take columns: List<Column>, pairs: [Pair]) -> List<Colum
   realign.mirrored(found)
 }
 
-// Aligns a stretch just as it would be if no partner were corrected.
+// Aligns an excerpt just as it would be if no partner were corrected.
 fn as_if_uncorrected(
   texts: Texts,
-  stretch: Stretch,
-  shared: [Stretch],
+  excerpt: Excerpt,
+  shared: [Excerpt],
   pairs: [Pair],
 ) -> List<Column> {
-  in_context = alone(texts, stretch.widened(shared), pairs)
-  found = if stretch.is_met(texts, in_context) {
-    copy stretch.columns(texts, in_context)
+  in_context = alone(texts, excerpt.widened(shared), pairs)
+  found = if excerpt.is_met(texts, in_context) {
+    copy excerpt.columns(texts, in_context)
   } else {
-    alone(texts, stretch, pairs)
+    alone(texts, excerpt, pairs)
   }
 
   marked(texts, found, pairs)
 }
 
-// Returns none if the stretch stays as it is. If it `has_to_agree`, partners have to face each
+// Returns none if the excerpt stays as it is. If it `has_to_agree`, partners have to face each
 // other.
-fn Scene.compared(self, stretch: Stretch, shared: [Stretch], has_to_agree: Bool) -> List<Column>? {
-  (a, b) = (likeness.terms(@texts.a, stretch.a), likeness.terms(@texts.b, stretch.b))
+fn Scene.compared(self, excerpt: Excerpt, shared: [Excerpt], has_to_agree: Bool) -> List<Column>? {
+  (a, b) = (likeness.terms(@texts.a, excerpt.a), likeness.terms(@texts.b, excerpt.b))
   recorded = @recorded_by_both(a, b)
-  if not recorded.is_empty() { return through(@texts, stretch, recorded) }
+  if not recorded.is_empty() { return through(@texts, excerpt, recorded) }
 
   pairs = likeness.best_pairs(a, b, (own, other) => @score(own, other))
   if pairs.is_empty() { return none }
@@ -321,21 +321,21 @@ fn Scene.compared(self, stretch: Stretch, shared: [Stretch], has_to_agree: Bool)
 
   // With no other words, partners that don't face each other may only be divided differently.
   is_sure = if extra_a.is_empty() and extra_b.is_empty() {
-    pairs.all(pair => stretch_of(pair).is_met(@texts, @plain))
+    pairs.all(pair => excerpt_of(pair).is_met(@texts, @plain))
   } else {
     are_sure(@texts, pairs, extra_a, extra_b)
   }
 
   if is_sure {
     is_done = not [a, b].any(all => all.any(terms => terms[0].is_corrected()))
-      and pairs.all(pair => stretch_of(pair).is_met(@texts, @columns))
-    return if is_done { none } else { through(@texts, stretch, pairs) }
+      and pairs.all(pair => excerpt_of(pair).is_met(@texts, @columns))
+    return if is_done { none } else { through(@texts, excerpt, pairs) }
   }
 
   if not pairs.any(is_compared_whole) { return none }
 
-  found = as_if_uncorrected(@texts, stretch, shared, pairs)
-  if has_to_agree and not pairs.all(pair => stretch_of(pair).is_met(@texts, found)) {
+  found = as_if_uncorrected(@texts, excerpt, shared, pairs)
+  if has_to_agree and not pairs.all(pair => excerpt_of(pair).is_met(@texts, found)) {
     none
   } else {
     found
@@ -343,8 +343,8 @@ fn Scene.compared(self, stretch: Stretch, shared: [Stretch], has_to_agree: Bool)
 }
 
 // Whether the words are the same but for their corrections, or but for gaps that fit.
-fn Scene.agrees_uncorrected(self, stretch: Stretch) -> Bool {
-  (a, b) = (likeness.term(@texts.a, stretch.a), likeness.term(@texts.b, stretch.b))
+fn Scene.agrees_uncorrected(self, excerpt: Excerpt) -> Bool {
+  (a, b) = (likeness.term(@texts.a, excerpt.a), likeness.term(@texts.b, excerpt.b))
   likeness.are_same_uncorrected(a, b)
     or ((a.has_gap or b.has_gap) and count_uncorrected(@texts, @columns).1 == 0)
 }
@@ -355,8 +355,8 @@ fn has_correction(text: Layers, words: Span) -> Bool {
     or text.supplied[first.supplied..last.supplied].any(each => each.correction != Correction {})
 }
 
-// Makes one stretch of several, if a correction that both scholars record is in two of them.
-fn Scene.rejoined(self, group: [Stretch], whole: Stretch) -> List<Stretch> {
+// Makes one excerpt of several, if a correction that both scholars record is in two of them.
+fn Scene.rejoined(self, group: [Excerpt], whole: Excerpt) -> List<Excerpt> {
   pairs = @recorded_by_both(likeness.terms(@texts.a, whole.a), likeness.terms(@texts.b, whole.b))
   is_parted = pairs.any(pair => {
     group.partition_point(each => each.a.end <= pair.a.words.start)
@@ -367,9 +367,9 @@ fn Scene.rejoined(self, group: [Stretch], whole: Stretch) -> List<Stretch> {
 }
 
 // Where corrections are thick, a group may be a whole book, so only small ones are looked at.
-fn Scene.stretches(self, shared: [Stretch]) -> List<Stretch> {
-  all = stretches.between(@texts, shared)
-  stretches.groups(all).flat_map(group => {
+fn Scene.excerpts(self, shared: [Excerpt]) -> List<Excerpt> {
+  all = excerpts.between(@texts, shared)
+  excerpts.groups(all).flat_map(group => {
     whole = group[0].through(group[group.size - 1])
     may_be_parted = group.size > 1
       and align.is_affordable(whole.a.size(), whole.b.size(), @texts.piece_size / 100)
@@ -388,22 +388,22 @@ fn uncorrected_ids(side: Side) -> List<Int> {
 // set aside.
 pub fn compared(texts: Texts, plain: [Column], columns: [Column]) -> List<Column> {
   is_same_uncorrected = uncorrected_ids(texts.a) == uncorrected_ids(texts.b)
-  shared = stretches.shared_words(texts, plain, columns)
+  shared = excerpts.shared_words(texts, plain, columns)
   all = Scene { texts, columns, plain }
   var done = List<Column>(), at = 0
-  for stretch in all.stretches(shared) {
-    scene = all.within(stretch)
+  for excerpt in all.excerpts(shared) {
+    scene = all.within(excerpt)
     if not scene.columns.any(column => texts.conflict(column))
-        or not has_words_to_pair(texts, stretch) {
+        or not has_words_to_pair(texts, excerpt) {
       continue
     }
 
     // If the texts or the words here are the same but for their corrections, that comes first.
-    has_to_agree = is_same_uncorrected or scene.agrees_uncorrected(stretch)
-    better = scene.compared(stretch, shared, has_to_agree) else continue
+    has_to_agree = is_same_uncorrected or scene.agrees_uncorrected(excerpt)
+    better = scene.compared(excerpt, shared, has_to_agree) else continue
     if has_to_agree and count_uncorrected(texts, better).1 > 0 { continue }
 
-    start = index_of(columns, stretch.start(texts))
+    start = index_of(columns, excerpt.start(texts))
     done.extend(columns[at..start])
     done.extend(better)
     at = start + scene.columns.size

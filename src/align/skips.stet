@@ -3,6 +3,7 @@
 import ../align { Column, Point }
 import ../distance { count_wrong }
 import ../layers { Position, Sign }
+import ../span { Span }
 import ./expansions
 import ./realign { Extent, Region, Side, Texts }
 
@@ -437,42 +438,39 @@ fn doubted_after(all: [Standing]) -> List<Bool> {
   })
 }
 
-// A range of columns.
-data Stretch { start: Size, end: Size }
-
 // So many columns that agree are about eight words.
 const phrase_size = 40
 
-// Where disputes are thick, a stretch may be a whole book. It's then cut in the longest phrase that
+// Where disputes are thick, a span may be a whole book. It's then cut in the longest phrase that
 // agrees near its middle.
-fn divided(all: [Standing], stretch: Stretch, piece_size: Size) -> List<Stretch> {
-  size = stretch.end - stretch.start
-  if size <= piece_size { return [stretch] }
+fn divided(all: [Standing], span: Span, piece_size: Size) -> List<Span> {
+  size = span.size()
+  if size <= piece_size { return [span] }
 
   var longest = 0, cut = 0, run = 0
-  for at in stretch.start + size / 4..stretch.end - size / 4 {
+  for at in span.start + size / 4..span.end - size / 4 {
     run = if all[at] is :agreed { run + 1 } else { 0 }
     if run > longest { (longest, cut) = (run, at - run / 2) }
   }
 
-  if longest < phrase_size { return [stretch] }
+  if longest < phrase_size { return [span] }
 
-  divided(all, Stretch { ..stretch, end: cut }, piece_size)
-    + divided(all, Stretch { ..stretch, start: cut }, piece_size)
+  divided(all, Span { ..span, end: cut }, piece_size)
+    + divided(all, Span { ..span, start: cut }, piece_size)
 }
 
-// With fewer conflicts than this, a stretch is only misread.
+// With fewer conflicts than this, a span is only misread.
 const fewest_conflicts = 3
 
-fn doubtful_stretches(all: [Standing], piece_size: Size) -> List<Stretch> {
+fn doubtful_spans(all: [Standing], piece_size: Size) -> List<Span> {
   after = doubted_after(all)
   before = doubted_after(all.reversed()).reversed()
-  var found = List<Stretch>(), start = 0
+  var found = List<Span>(), start = 0
   for end in 0..=all.size {
     if end < all.size and (after[end] or before[end]) { continue }
 
     if all[start..end].count(each => each is :conflicting) >= fewest_conflicts {
-      found.append(divided(all, Stretch { start, end }, piece_size))
+      found.append(divided(all, Span { start, end }, piece_size))
     }
 
     start = end + 1
@@ -481,19 +479,19 @@ fn doubtful_stretches(all: [Standing], piece_size: Size) -> List<Stretch> {
   found
 }
 
-// A stretch takes in a phrase more at each end, to have whole words there, but no part of what a
+// A span takes in a phrase more at each end, to have whole words there, but no part of what a
 // gap covers.
 fn margin(beside: [Standing]) -> Size { beside.find(:covered) else beside.size }
 
 pub fn paired(texts: Texts, columns: [Column]) -> List<Column> {
   all = columns.map(column => standing_of(texts, column))
-  stretches = doubtful_stretches(all, texts.piece_size)
+  spans = doubtful_spans(all, texts.piece_size)
   var done = List<Column>(), at = 0
-  for i, stretch in stretches {
-    earliest = max(at, stretches.get(i - 1)?.end else 0)
-    start = stretch.start - margin(all[earliest..stretch.start].last_items(phrase_size).reversed())
-    latest = stretches.get(i + 1)?.start else all.size
-    end = stretch.end + margin(all[stretch.end..latest].first_items(phrase_size))
+  for i, span in spans {
+    earliest = max(at, spans.get(i - 1)?.end else 0)
+    start = span.start - margin(all[earliest..span.start].last_items(phrase_size).reversed())
+    latest = spans.get(i + 1)?.start else all.size
+    end = span.end + margin(all[span.end..latest].first_items(phrase_size))
     better = paired_in(texts, texts.region(columns, start, end)) else continue
     done.extend(columns[at..start])
     done.extend(better)

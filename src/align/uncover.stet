@@ -5,7 +5,7 @@ import ./wording { Pin, Reason }
 
 data Texts { a: [Slot], b: [Slot], piece_size: Size }
 
-// What speaks for and against one alignment of a stretch, counted in letters.
+// What speaks for and against one alignment of a part, counted in letters.
 data Evidence {
   agreed: Int = 0,
   conflicts: Int = 0,
@@ -60,7 +60,7 @@ fn Texts.evidence(self, columns: [Column]) -> Evidence {
 
     found.agreed += run.count(column => not @a[column.start.a].is_lost())
 
-    // The first run is the shared word that the stretch starts from, so it shows nothing.
+    // The first run is the shared word that the part starts from, so it shows nothing.
     if i > 0 and @has_whole_word(run) { found.shares_word = true }
   }
 
@@ -86,24 +86,24 @@ fn is_better(pinned: Evidence, before: Evidence, reason: Reason, pin_count: Size
   }
 }
 
-// Returns the stretch as it is, or else aligned through the points that it missed.
-fn Texts.better_stretch(self, stretch: [Column], missed: [Point], reason: Reason) -> List<Column> {
-  if missed.is_empty() { return copy stretch }
+// Returns the part as it is, or else aligned through the points that it missed.
+fn Texts.better_part(self, part: [Column], missed: [Point], reason: Reason) -> List<Column> {
+  if missed.is_empty() { return copy part }
 
-  var pinned = List<Column>(), start = stretch[0].start
-  for end in missed + [stretch[stretch.size - 1].end()] {
+  var pinned = List<Column>(), start = part[0].start
+  for end in missed + [part[part.size - 1].end()] {
     pinned.append(align.cheapest_columns(@a[..end.a], @b[..end.b], @piece_size, start))
     start = end
   }
 
-  if is_better(@evidence(pinned), @evidence(stretch), reason, missed.size) {
+  if is_better(@evidence(pinned), @evidence(part), reason, missed.size) {
     pinned
   } else {
-    copy stretch
+    copy part
   }
 }
 
-// The shared words that are lined up already divide the columns into stretches, which are judged
+// The shared words that are lined up already divide the columns into parts, which are judged
 // one by one.
 fn Texts.pinned_for(self, reason: Reason, columns: [Column], pins: [Pin]) -> List<Column> {
   var kept = List<Column>(), missed = List<Point>(), done = 0
@@ -111,7 +111,7 @@ fn Texts.pinned_for(self, reason: Reason, columns: [Column], pins: [Pin]) -> Lis
     at = columns.partition_point(column => column.start.a + column.start.b < pin.at.a + pin.at.b)
     is_met = columns.get(at)?.start == pin.at
     if is_met and pin.reason is not :edge {
-      kept.append(@better_stretch(columns[done..at], missed, reason))
+      kept.append(@better_part(columns[done..at], missed, reason))
       missed.clear()
       done = at
     } else if pin.reason == reason {
@@ -119,7 +119,7 @@ fn Texts.pinned_for(self, reason: Reason, columns: [Column], pins: [Pin]) -> Lis
     }
   }
 
-  kept + @better_stretch(columns[done..], missed, reason)
+  kept + @better_part(columns[done..], missed, reason)
 }
 
 fn Texts.pin(self, edit columns: List<Column>, pins: [Pin]) {

@@ -221,7 +221,7 @@ fn window_on(words: [Word], letters: Size) -> [Word] {
   words[..words.partition_point(word => word.letters_before < end)]
 }
 
-// Returns the legible words that face each other. As with letters, a long stretch goes through a
+// Returns the legible words that face each other. As with letters, a long piece goes through a
 // window, of which only the first half is trusted.
 fn best_pairs(a: [Word], b: [Word], piece_size: Size) -> List<Pair> {
   var done = Pairing {}

@@ -1,4 +1,4 @@
-// Divides two aligned texts at the words that both scholars have, which leaves the stretches where
+// Divides two aligned texts at the words that both scholars have, which leaves the excerpts where
 // their words differ.
 import ../align { Column, Point }
 import ../layers { Layers, Supplied }
@@ -6,26 +6,26 @@ import ../span { Span }
 import ./realign { Texts }
 
 // Some words of each scholar. Either may have none.
-pub data Stretch { a: Span, b: Span }
+pub data Excerpt { a: Span, b: Span }
 
-pub fn Stretch.start(self, texts: Texts) -> Point {
+pub fn Excerpt.start(self, texts: Texts) -> Point {
   Point { a: texts.a.text.start_of(@a.start).visible, b: texts.b.text.start_of(@b.start).visible }
 }
 
-pub fn Stretch.end(self, texts: Texts) -> Point {
+pub fn Excerpt.end(self, texts: Texts) -> Point {
   Point { a: texts.a.text.start_of(@a.end).visible, b: texts.b.text.start_of(@b.end).visible }
 }
 
-// What lies between one stretch and another.
-pub fn Stretch.until(self, next: Stretch) -> Stretch {
-  Stretch {
+// What lies between one excerpt and another.
+pub fn Excerpt.until(self, next: Excerpt) -> Excerpt {
+  Excerpt {
     a: Span { start: @a.end, end: next.a.start },
     b: Span { start: @b.end, end: next.b.start },
   }
 }
 
-pub fn empty_stretch(a: Size, b: Size) -> Stretch {
-  Stretch { a: Span { start: a, end: a }, b: Span { start: b, end: b } }
+pub fn empty_excerpt(a: Size, b: Size) -> Excerpt {
+  Excerpt { a: Span { start: a, end: a }, b: Span { start: b, end: b } }
 }
 
 // How many columns come before a point, if the alignment goes through it.
@@ -33,7 +33,7 @@ pub fn index_of(columns: [Column], at: Point) -> Size {
   columns.partition_point(column => column.start.a + column.start.b < at.a + at.b)
 }
 
-pub fn Stretch.columns(self, texts: Texts, all: [Column]) -> [Column] {
+pub fn Excerpt.columns(self, texts: Texts, all: [Column]) -> [Column] {
   all[index_of(all, @start(texts))..index_of(all, @end(texts))]
 }
 
@@ -41,7 +41,7 @@ fn passes(columns: [Column], at: Point) -> Bool {
   (columns.get(index_of(columns, at))?.start else columns[columns.size - 1].end()) == at
 }
 
-pub fn Stretch.is_met(self, texts: Texts, columns: [Column]) -> Bool {
+pub fn Excerpt.is_met(self, texts: Texts, columns: [Column]) -> Bool {
   passes(columns, @start(texts)) and passes(columns, @end(texts))
 }
 
@@ -50,7 +50,7 @@ fn supplied_in(text: Layers, words: Span) -> [Supplied] {
 }
 
 // Words with the same letters, which face each other whether or not corrections are set aside.
-data Agreed { words: Stretch, is_marked_alike: Bool }
+data Agreed { words: Excerpt, is_marked_alike: Bool }
 
 // `run` goes from a point where both scholars begin a word to the next.
 fn agreed_in(texts: Texts, run: [Column], plain: [Column]) -> Agreed? {
@@ -59,7 +59,7 @@ fn agreed_in(texts: Texts, run: [Column], plain: [Column]) -> Agreed? {
   (start, end) = (run[0].start, run[run.size - 1].end())
   if plain[index_of(plain, start)..].first_items(run.size) != run { return none }
 
-  words = Stretch {
+  words = Excerpt {
     a: texts.a.text.span_between(start.a, end.a),
     b: texts.b.text.span_between(start.b, end.b),
   }
@@ -86,9 +86,9 @@ fn word_ends(text: Layers) -> List<Bool> {
   found
 }
 
-// The words that part one stretch from the next. One that's marked differently may have a better
+// The words that part one excerpt from the next. One that's marked differently may have a better
 // partner nearby, unless its neighbours agree too.
-pub fn shared_words(texts: Texts, plain: [Column], columns: [Column]) -> List<Stretch> {
+pub fn shared_words(texts: Texts, plain: [Column], columns: [Column]) -> List<Excerpt> {
   (ends_a, ends_b) = (word_ends(texts.a.text), word_ends(texts.b.text))
   var runs = List<Agreed?>(), start = 0
   for at, column in columns {
@@ -98,7 +98,7 @@ pub fn shared_words(texts: Texts, plain: [Column], columns: [Column]) -> List<St
     }
   }
 
-  var found = List<Stretch>()
+  var found = List<Excerpt>()
   for i, run in runs {
     agreed = run else continue
     if agreed.is_marked_alike
@@ -110,12 +110,12 @@ pub fn shared_words(texts: Texts, plain: [Column], columns: [Column]) -> List<St
   found
 }
 
-pub fn between(texts: Texts, shared: [Stretch]) -> List<Stretch> {
-  end = empty_stretch(texts.a.text.words.size, texts.b.text.words.size)
-  var found = List<Stretch>(), last = empty_stretch(0, 0)
+pub fn between(texts: Texts, shared: [Excerpt]) -> List<Excerpt> {
+  end = empty_excerpt(texts.a.text.words.size, texts.b.text.words.size)
+  var found = List<Excerpt>(), last = empty_excerpt(0, 0)
   for next in shared + [end] {
-    stretch = last.until(next)
-    if not stretch.a.is_empty() or not stretch.b.is_empty() { found.push(stretch) }
+    excerpt = last.until(next)
+    if not excerpt.a.is_empty() or not excerpt.b.is_empty() { found.push(excerpt) }
     last = next
   }
 
@@ -125,9 +125,9 @@ pub fn between(texts: Texts, shared: [Stretch]) -> List<Stretch> {
 // Fewer shared words than this in a row may face each other by chance.
 const passage_words = 3
 
-// The runs of stretches that no passage parts.
-pub fn groups(all: [Stretch]) -> List<[Stretch]> {
-  var found = List<[Stretch]>(), start = 0
+// The runs of excerpts that no passage parts.
+pub fn groups(all: [Excerpt]) -> List<[Excerpt]> {
+  var found = List<[Excerpt]>(), start = 0
   for end in 1..=all.size {
     if all.get(end) is some(next) and all[end - 1].until(next).a.size() < passage_words { continue }
 
@@ -138,16 +138,16 @@ pub fn groups(all: [Stretch]) -> List<[Stretch]> {
   found
 }
 
-// From the start of one stretch to the end of another.
-pub fn Stretch.through(self, last: Stretch) -> Stretch {
-  Stretch { a: Span { ..@a, end: last.a.end }, b: Span { ..@b, end: last.b.end } }
+// From the start of one excerpt to the end of another.
+pub fn Excerpt.through(self, last: Excerpt) -> Excerpt {
+  Excerpt { a: Span { ..@a, end: last.a.end }, b: Span { ..@b, end: last.b.end } }
 }
 
-// How a stretch is aligned may depend on so many words to either side.
+// How an excerpt is aligned may depend on so many words to either side.
 const context_words = 12
 
-// The stretch and its context, which ends in words that both scholars have.
-pub fn Stretch.widened(self, shared: [Stretch]) -> Stretch {
+// The excerpt and its context, which ends in words that both scholars have.
+pub fn Excerpt.widened(self, shared: [Excerpt]) -> Excerpt {
   start = shared.partition_point(each => {
     max(@a.start - each.a.start, @b.start - each.b.start) > context_words
   })
@@ -156,7 +156,7 @@ pub fn Stretch.widened(self, shared: [Stretch]) -> Stretch {
     each => max(each.a.end - @a.end, each.b.end - @b.end) <= context_words
   )
   (first, last) = (shared.get(start) else self, shared.get(end - 1) else self)
-  Stretch {
+  Excerpt {
     a: Span { start: min(first.a.start, @a.start), end: max(last.a.end, @a.end) },
     b: Span { start: min(first.b.start, @b.start), end: max(last.b.end, @b.end) },
   }
