@@ -60,13 +60,13 @@ pub fn Column.mirrored(self) -> Column {
 
 // What comes just before a sign, which says how likely it is that text was left out there. A
 // lone line begins in a long stretch without spaces, where the other scholar has no break.
-pub type Seam = word_start | expansion | mid_word | lone_line
+pub type Boundary = word_start | expansion | mid_word | lone_line
 
 // A visible sign, in a form that's quick to compare. Equal signs have equal ids.
 pub data Slot {
   id: Int,
   loss: Loss?,
-  seam: Seam,
+  boundary: Boundary,
   touches_gap: Bool,
   nearby_gaps: u8 = 0,  // It has a bit for each sign nearby, which is set if that one is lost.
   correction: Correction,
@@ -78,7 +78,7 @@ pub data Slot {
 
 pub fn Slot.is_lost(self) -> Bool { @loss is not none }
 
-pub fn Slot.starts_word(self) -> Bool { @seam is :word_start }
+pub fn Slot.starts_word(self) -> Bool { @boundary is :word_start }
 
 pub fn Slot.away_from_gaps(self) -> Slot { Slot { ..self, touches_gap: false, nearby_gaps: 0 } }
 
@@ -92,10 +92,10 @@ fn slots_of_signs(signs: [Visible], edit ids: Map<Sign, Int>) -> List<Slot> {
   for each in signs {
     next_id = ids.size
     id = ids.get_or_insert(each.sign, next_id)
-    seam: Seam = if each.before is :joined { :mid_word } else { :word_start }
+    boundary: Boundary = if each.before is :joined { :mid_word } else { :word_start }
     loss = each.sign.loss()
     touches_gap = loss is not none or found.last()?.loss is not none
-    found.push(Slot { id, loss, seam, touches_gap, correction: each.correction })
+    found.push(Slot { id, loss, boundary, touches_gap, correction: each.correction })
   }
 
   for at in 0..found.size {
@@ -114,7 +114,9 @@ fn slots_of_signs(signs: [Visible], edit ids: Map<Sign, Int>) -> List<Slot> {
 fn slots(text: Layers, edit ids: Map<Sign, Int>, edit spellings: Map<Text, Int>) -> List<Slot> {
   var found = slots_of_signs(text.visible, edit ids)
   for each in text.supplied {
-    if edit found.get(each.at) is some(slot) and slot.seam is :mid_word { slot.seam = :expansion }
+    if edit found.get(each.at) is some(slot) and slot.boundary is :mid_word {
+      slot.boundary = :expansion
+    }
   }
 
   for word in text.words {
@@ -143,7 +145,7 @@ fn spelled_slots(
       found[at].spelling = spellings.get_or_insert(found[at..end].map(slot => slot.id), next_id)
       end = at
     } else if letters[at].is_supplied != letters[at - 1].is_supplied {
-      found[at].seam = :expansion
+      found[at].boundary = :expansion
     }
   }
 
@@ -219,7 +221,7 @@ fn cost_alone(slot: Slot, next: Slot?) -> Int {
   if slot.loss is some(:possible | :unbounded) or next?.loss == :unbounded { return excused_by_gap }
   if slot.loss == :certain { return gap_too_long }
 
-  if next is some(other) and other.seam is :mid_word | :lone_line and not other.touches_gap {
+  if next is some(other) and other.boundary is :mid_word | :lone_line and not other.touches_gap {
     misread
   } else {
     omitted
@@ -234,7 +236,7 @@ fn cost_to_start(slot: Slot, next: Slot?, follows_omission: Bool) -> Int {
   if follows_omission and not follows_gap { return 0 }
   if next?.touches_gap == true { return tie_break }
 
-  is_between_words = slot.starts_word() and next?.seam is none | some(:word_start)
+  is_between_words = slot.starts_word() and next?.boundary is none | some(:word_start)
   if is_between_words { 2 * tie_break } else { 3 * tie_break }
 }
 
@@ -376,10 +378,10 @@ fn Alignment.realign_from(edit self, start: Size, a: [Slot], b: [Slot], piece_si
 }
 
 // A range of an alignment's columns, and how many of them conflict.
-data Piece { start: Size, end: Size, conflicts: Size }
+data AlignedPiece { start: Size, end: Size, conflicts: Size }
 
-fn Alignment.piece_from(self, start: Size, a: [Slot], b: [Slot]) -> Piece {
-  Piece { start, end: @columns.size, conflicts: count_conflicts(@columns[start..], a, b) }
+fn Alignment.piece_from(self, start: Size, a: [Slot], b: [Slot]) -> AlignedPiece {
+  AlignedPiece { start, end: @columns.size, conflicts: count_conflicts(@columns[start..], a, b) }
 }
 
 // The anchors between two gaps are doubted if the gaps' pieces have a conflict for every so many
@@ -390,7 +392,7 @@ const columns_per_conflict = 8
 // a copy of, and whether it's in a passage that both read can only be judged with both gaps in
 // view.
 fn columns_in_pieces(a: [Slot], b: [Slot], ends: [Point], piece_size: Size) -> List<Column> {
-  var done = Alignment {}, last_with_gap: Piece? = none
+  var done = Alignment {}, last_with_gap: AlignedPiece? = none
   for end in ends {
     piece_a = a[done.end.a..end.a]
     piece_b = b[done.end.b..end.b]

@@ -94,34 +94,37 @@ fn located(
 }
 
 // How many hyphens one scholar has at a site.
-data Tally { written: Int = 0, supplied: Int = 0, carried: Int = 0 }
+data HyphenCount { written: Int = 0, supplied: Int = 0, carried: Int = 0 }
 
-fn Tally.add_letter(edit self, hyphen: Hyphen) {
+fn HyphenCount.add_letter(edit self, hyphen: Hyphen) {
   if hyphen.is_supplied { @supplied += 1 } else { @written += 1 }
 }
 
-fn Tally.total(self) -> Int { @written + @supplied + @carried }
+fn HyphenCount.total(self) -> Int { @written + @supplied + @carried }
 
 // What's written on the page isn't made a letter for the sake of one that's only supplied.
-fn Tally.letters_for(self, carry: Hyphen) -> Int {
+fn HyphenCount.letters_for(self, carry: Hyphen) -> Int {
   if carry.is_supplied { @written + @supplied } else { @written }
 }
 
-fn Hyphens.tallies(self) -> Map<Size, Tally> {
-  var found = Map<Size, Tally>()
-  for each in @letters { found.get_or_insert(each.site, Tally {}).add_letter(each) }
-  for each in @carries { found.get_or_insert(each.site, Tally {}).carried += 1 }
+fn Hyphens.counts(self) -> Map<Size, HyphenCount> {
+  var found = Map<Size, HyphenCount>()
+  for each in @letters {
+    found.get_or_insert(each.site, HyphenCount {}).add_letter(each)
+  }
+
+  for each in @carries { found.get_or_insert(each.site, HyphenCount {}).carried += 1 }
   found
 }
 
 // Leaves out those of one scholar's line `ends` where the other has a hyphen as a letter, and it's
 // one more than they have, or both typed equally many.
 fn uncontested(ends: [Size], own: Hyphens, other: Hyphens) -> List<Size> {
-  var found = List<Size>(), own_tallies = own.tallies()
-  other_tallies = other.tallies()
+  var found = List<Size>(), own_counts = own.counts()
+  other_counts = other.counts()
   for i, carry in own.carries {
-    edit mine = own_tallies.get(carry.site) else panic("every hyphen was tallied")
-    yours = other_tallies.get(carry.site) else Tally {}
+    edit mine = own_counts.get(carry.site) else panic("every hyphen was counted")
+    yours = other_counts.get(carry.site) else HyphenCount {}
     letters = yours.letters_for(carry)
     if letters > mine.letters_for(carry) or (letters > 0 and yours.total() == mine.total()) {
       mine.carried -= 1

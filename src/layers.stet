@@ -36,11 +36,11 @@ pub data Supplied {
 
 pub fn Supplied.starts_whole_word(self) -> Bool { @is_whole_word and @before is not :joined }
 
-// A place in a transcription, as an index into each of its lists.
-pub data Place { token: Size, visible: Size, supplied: Size }
+// How far a transcription has been read, as an index into each of its lists.
+pub data Bookmark { token: Size, visible: Size, supplied: Size }
 
 // A word includes the tags that touch it. A very long one may be divided into several.
-pub data Word { start: Place, end: Place, line: Int }
+pub data Word { start: Bookmark, end: Bookmark, line: Int }
 
 // Where a hyphen carries a word over to the next line. It's neither a visible nor a supplied
 // letter.
@@ -57,8 +57,8 @@ pub data Layers {
   correction_starts: Set<Size> = Set(),
 }
 
-pub fn Layers.end(self) -> Place {
-  Place { token: @tokens.size, visible: @visible.size, supplied: @supplied.size }
+pub fn Layers.end(self) -> Bookmark {
+  Bookmark { token: @tokens.size, visible: @visible.size, supplied: @supplied.size }
 }
 
 // Whether the sign at `at`, or the one before it, has this correction.
@@ -94,7 +94,7 @@ type Separator {
   since_letter: Break = :line,
   line: Int = 1,
   has_opened: Bool = false,  // A correction has been opened since the last visible sign.
-  word_start: Place = Place { token: 0, visible: 0, supplied: 0 },
+  word_start: Bookmark = Bookmark { token: 0, visible: 0, supplied: 0 },
   word_line: Int = 1,
 }
 
@@ -209,7 +209,7 @@ fn Separator.add_space(edit self, text: Str) {
 
   if @since_visible is :joined { @since_visible = :space }
   @end_word()
-  @word_start = Place { ..@layers.end(), token: @layers.tokens.size + 1 }
+  @word_start = Bookmark { ..@layers.end(), token: @layers.tokens.size + 1 }
   @word_line = @line
 }
 
@@ -322,24 +322,28 @@ pub fn Layers.divided_at(take self, cuts: [Position]) -> Layers {
   for word in @words {
     first = cuts.partition_point(each => each.count() <= word.start.position().count())
     end = cuts.partition_point(each => each.count() < word.end.position().count())
-    var start = Place { ..word.start, token: word.start.token + splits.size }, line = word.line
+    var start = Bookmark { ..word.start, token: word.start.token + splits.size }, line = word.line
     for seam in if first < end { @seams(word, cuts[first..end]) } else { [] } {
       if seam.offset.bytes > 0 { splits.push(seam.offset) }
       Position { visible, supplied } = seam.position
-      next = Place { token: seam.offset.token + splits.size, visible, supplied }
-      words.push(Word { start, end: Place { ..next, token: next.token - seam.skipped }, line })
+      next = Bookmark { token: seam.offset.token + splits.size, visible, supplied }
+      words.push(Word { start, end: Bookmark { ..next, token: next.token - seam.skipped }, line })
       (start, line) = (next, seam.line)
     }
 
-    words.push(Word { start, end: Place { ..word.end, token: word.end.token + splits.size }, line })
+    words.push(Word {
+      start,
+      end: Bookmark { ..word.end, token: word.end.token + splits.size },
+      line,
+    })
   }
 
   tokens = markup.split(@tokens, splits)
   Layers { ..self, tokens, words }
 }
 
-fn Place.since(self, origin: Place) -> Place {
-  Place {
+fn Bookmark.since(self, origin: Bookmark) -> Bookmark {
+  Bookmark {
     token: @token - origin.token,
     visible: @visible - origin.visible,
     supplied: @supplied - origin.supplied,
@@ -347,7 +351,7 @@ fn Place.since(self, origin: Place) -> Place {
 }
 
 // Where a word begins, or else where the text ends.
-pub fn Layers.start_of(self, word: Size) -> Place { @words.get(word)?.start else @end() }
+pub fn Layers.start_of(self, word: Size) -> Bookmark { @words.get(word)?.start else @end() }
 
 // The words that have any of the visible signs from `start` to `end`, and those between them.
 pub fn Layers.span_between(self, start: Int, end: Int) -> Span {
@@ -414,7 +418,7 @@ pub fn Layers.spelled_out(self, word: Word) -> Text {
 // How many visible signs and supplied letters come before a place in a transcription.
 pub data Position { visible: Size, supplied: Size }
 
-pub fn Place.position(self) -> Position { Position { visible: @visible, supplied: @supplied } }
+pub fn Bookmark.position(self) -> Position { Position { visible: @visible, supplied: @supplied } }
 
 // A visible sign or a supplied letter. `before` parts it from the last one of either kind.
 pub data Spelled {

@@ -8,20 +8,20 @@ import ./span { Span }
 import ./weave { Segment, written }
 
 // Hands out one transcription's tokens in order.
-type Cursor { text: read Layers, at: Size = 0 }
+type TokenCursor { text: read Layers, at: Size = 0 }
 
 // The tokens from here to the start of a word, or to the end if there's no such word.
-fn Cursor.before_word(self, word: Size) -> List<Token> {
+fn TokenCursor.before_word(self, word: Size) -> List<Token> {
   copy @text.tokens[@at..@text.start_of(word).token]
 }
 
-fn Cursor.take_space(edit self, word: Size) -> List<Token> {
+fn TokenCursor.take_space(edit self, word: Size) -> List<Token> {
   tokens = @before_word(word)
   @at += tokens.size
   tokens
 }
 
-fn Cursor.take_words(edit self, words: Span) -> List<Token> {
+fn TokenCursor.take_words(edit self, words: Span) -> List<Token> {
   if words.is_empty() { return [] }
 
   start = replace(edit @at, @text.words[words.end - 1].end.token)
@@ -39,7 +39,7 @@ pub fn segments_of(text_a: Layers, text_b: Layers, verdicts: [Verdict]) -> List<
   claim written(result, :a) == text_a.tokens
   claim written(result, :b) == text_b.tokens
 
-  var a = Cursor { text: text_a }, b = Cursor { text: text_b }, segments = List<Segment>()
+  var a = TokenCursor { text: text_a }, b = TokenCursor { text: text_b }, segments = List<Segment>()
   for at, verdict in verdicts {
     if at > 0 and are_kept_apart(verdicts[at - 1], verdict) { segments.push(Segment {}) }
 

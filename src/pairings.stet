@@ -68,11 +68,11 @@ data Opening { word: Size, supplied: Int }
 data Interval { supplied: [Supplied], openings: List<Opening> }
 
 // The indexes of one scholar's supplied letters that columns are tied to, and how many are passed.
-type Ties { indexes: List<Size>, passed: Size = 0 }
+type TieCursor { indexes: List<Size>, passed: Size = 0 }
 
 // Leaves out the openings before `first_word`, which an earlier cut has passed, and whatever lies
 // beyond a letter that's tied to a column.
-fn interval_at(text: Layers, at: Size, first_word: Size, ties: Ties) -> Interval {
+fn interval_at(text: Layers, at: Size, first_word: Size, ties: TieCursor) -> Interval {
   var first = text.supplied.partition_point(each => each.at < at)
   var end = text.supplied.partition_point(each => each.at <= at)
   if ties.indexes.get(ties.passed - 1) is some(behind) { first = max(first, behind + 1) }
@@ -116,8 +116,8 @@ fn cuts_between(a: Interval, b: Interval, column: Size) -> List<Cut> {
 fn possible_cuts(a: Layers, b: Layers, columns: [Column]) -> List<Cut> {
   var last = Cut { a: 0, b: 0, column: 0 }
   var cuts: List<Cut> = [last]
-  var ties_a = Ties { indexes: columns.filter_map(column => column.supplied_by_a()) }
-  var ties_b = Ties { indexes: columns.filter_map(column => column.supplied_by_b()) }
+  var ties_a = TieCursor { indexes: columns.filter_map(column => column.supplied_by_a()) }
+  var ties_b = TieCursor { indexes: columns.filter_map(column => column.supplied_by_b()) }
   for column in 0..=columns.size {
     point = columns.get(column)?.start else Point { a: a.visible.size, b: b.visible.size }
     interval_a = interval_at(a, point.a, last.a, ties_a)

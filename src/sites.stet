@@ -5,10 +5,10 @@ import ./layers { Break, Layers, Supplied }
 import ./pairings { Pairing, Reading }
 
 // What one scholar supplies at a site. Their visible signs from `start` to `end` face nothing.
-pub data Side { text: read Layers, start: Size, end: Size, supplied: List<Supplied> }
+pub data SiteSide { text: read Layers, start: Size, end: Size, supplied: List<Supplied> }
 
 // What lies between two columns whose signs face something, if only a supplied letter.
-pub data Site { a: Side, b: Side }
+pub data Site { a: SiteSide, b: SiteSide }
 
 // The index among the other reading's supplied letters of the one that a lone sign is tied to.
 pub fn tied_letter(column: Column, pairing: Pairing) -> Size? {
@@ -18,15 +18,15 @@ pub fn tied_letter(column: Column, pairing: Pairing) -> Size? {
 }
 
 // Hands out one reading's supplied letters in order, leaving out those that are tied.
-type Cursor { text: read Layers, all: [Supplied], visible: Size, passed: Size = 0 }
+type SupplyCursor { text: read Layers, all: [Supplied], visible: Size, passed: Size = 0 }
 
-fn cursor(reading: Reading) -> Cursor {
-  Cursor { text: reading.text, all: reading.supplied(), visible: reading.start() }
+fn cursor(reading: Reading) -> SupplyCursor {
+  SupplyCursor { text: reading.text, all: reading.supplied(), visible: reading.start() }
 }
 
-fn Cursor.side(self, end: Size, tied: Size?) -> Side {
+fn SupplyCursor.side(self, end: Size, tied: Size?) -> SiteSide {
   last = tied else @all.partition_point(each => each.at <= end)
-  Side { text: @text, start: @visible, end, supplied: @all[@passed..last] }
+  SiteSide { text: @text, start: @visible, end, supplied: @all[@passed..last] }
 }
 
 pub fn of_pairing(pairing: Pairing) -> List<Site> {
@@ -49,14 +49,14 @@ pub fn of_pairing(pairing: Pairing) -> List<Site> {
 }
 
 // The widest of a break and those before some visible signs. The text ends as a line does.
-fn Side.widest(self, own: Break, start: Size, end: Size) -> Break {
+fn SiteSide.widest(self, own: Break, start: Size, end: Size) -> Break {
   all = List.filled_by(end - start, i => @text.visible.get(start + i)?.before else :line) + [own]
   if all.has(:space) { :space } else if all.has(:line) { :line } else { :joined }
 }
 
 // What parts each supplied letter from the one before it, and the last from what follows. Letters
 // that the other scholar lacks are passed over.
-pub fn Side.breaks(self) -> List<Break> {
+pub fn SiteSide.breaks(self) -> List<Break> {
   last = @supplied.last() else return []
   var found = List<Break>(), start = @start
   for each in @supplied {

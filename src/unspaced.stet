@@ -55,7 +55,7 @@ fn lone_line_starts(own: Layers, other: Layers) -> List<Size> {
 
 // Marks the slots of `own` that begin lone lines, and those in a long stretch between other breaks.
 pub fn mark(edit slots: [Slot], own: Layers, other: Layers) {
-  for at in lone_line_starts(own, other) { slots[at].seam = :lone_line }
+  for at in lone_line_starts(own, other) { slots[at].boundary = :lone_line }
 
   var start = 0
   for end in 1..=slots.size {
@@ -73,7 +73,7 @@ pub fn mark(edit slots: [Slot], own: Layers, other: Layers) {
 pub fn mark_carried(edit slots: [Slot], text: Layers, edit spellings: Map<Text, Int>) {
   for i, Carry { at, .. } in text.carries {
     edit slot = slots.get(at.visible) else continue
-    if not slot.is_unspaced or slot.seam is not :mid_word { continue }
+    if not slot.is_unspaced or slot.boundary is not :mid_word { continue }
 
     word = text.words[text.words.partition_point(each => each.end.visible <= at.visible)]
     var end = word.end.position()
@@ -86,7 +86,8 @@ pub fn mark_carried(edit slots: [Slot], text: Layers, edit spellings: Map<Text, 
   }
 }
 
-data Texts { a: read Layers, b: read Layers, columns: [Column] }
+// Both texts, and how they line up.
+data Aligned { a: read Layers, b: read Layers, columns: [Column] }
 
 fn break_at(text: Layers, at: Size) -> Break { text.visible.get(at)?.before else :line }
 
@@ -102,23 +103,23 @@ fn is_in_gap(text: Layers, at: Size) -> Bool {
   text.visible.get(at)?.sign is some(:lost(_, place)) and place > 0
 }
 
-fn Texts.point(self, column: Size) -> Point {
+fn Aligned.point(self, column: Size) -> Point {
   @columns.get(column)?.start else Point { a: @a.visible.size, b: @b.visible.size }
 }
 
-fn Texts.both_break(self, at: Point) -> Bool {
+fn Aligned.both_break(self, at: Point) -> Bool {
   break_at(@a, at.a) is not :joined and break_at(@b, at.b) is not :joined
 }
 
-fn Texts.is_in_gap(self, at: Point) -> Bool { is_in_gap(@a, at.a) or is_in_gap(@b, at.b) }
+fn Aligned.is_in_gap(self, at: Point) -> Bool { is_in_gap(@a, at.a) or is_in_gap(@b, at.b) }
 
 // Whether a point is inside something that's in dispute as a whole, if any of it is.
-fn Texts.is_in_unit(self, at: Point) -> Bool {
+fn Aligned.is_in_unit(self, at: Point) -> Bool {
   @is_in_gap(at) or @a.is_mid_syllable(at.a) or @b.is_mid_syllable(at.b)
 }
 
 // The columns that follow a space in either text, or a break in both, and then the end.
-fn Texts.stretch_starts(self) -> List<Size> {
+fn Aligned.stretch_starts(self) -> List<Size> {
   var starts = List<Size>(), last = Point { a: 0, b: 0 }
   for index, Column { start, step, .. } in @columns {
     // A space that has been counted isn't counted again after the other scholar's extra letters.
@@ -133,7 +134,7 @@ fn Texts.stretch_starts(self) -> List<Size> {
   starts + [@columns.size]
 }
 
-fn Texts.is_long(self, start: Size, end: Size) -> Bool {
+fn Aligned.is_long(self, start: Size, end: Size) -> Bool {
   if end - start <= longest_word { return false }
 
   (first, last) = (@point(start), @point(end))
@@ -141,7 +142,7 @@ fn Texts.is_long(self, start: Size, end: Size) -> Bool {
 }
 
 // Whether only one scholar has a space before a column, between two letters of each.
-fn Texts.is_spacing(self, index: Size) -> Bool {
+fn Aligned.is_spacing(self, index: Size) -> Bool {
   column = @columns.get(index) else return false
   Point { a, b } = column.start
 
@@ -153,7 +154,7 @@ fn Texts.is_spacing(self, index: Size) -> Bool {
 
 // For each column, whether its signs or their corrections differ. A spacing takes in the letters on
 // both sides of it, and a gap or a syllable is in dispute as a whole.
-fn Texts.disputed(self, starts: [Size]) -> List<Bool> {
+fn Aligned.disputed(self, starts: [Size]) -> List<Bool> {
   var found = @columns.map(column => {
     if column.step is not :both { return true }
 
@@ -209,7 +210,7 @@ fn is_in_moved_expansion(a: Layers, b: Layers, at: Point) -> Bool {
 }
 
 // Whether a line break gets a spot of its own, if nothing beside it is in dispute.
-fn Texts.has_layout(self, at: Point) -> Bool {
+fn Aligned.has_layout(self, at: Point) -> Bool {
   not (is_unbroken(@a, at.a) and is_unbroken(@b, at.b))
     and (@both_break(at)
       or not (is_in_moved_expansion(@a, @b, at)
@@ -225,20 +226,22 @@ data Beside { is_long: Bool, is_disputed: Bool }
 
 // Cuts off a run, an expansion or a line break, which gets a spot of its own for its layout.
 // Expansions that differ stay with a run that they adjoin, and a short stretch is left whole.
-fn Division.cut(edit self, texts: Texts, column: Size, left: Beside, right: Beside) {
-  at = texts.point(column)
-  both_break = texts.both_break(at)
+fn Division.cut(edit self, aligned: Aligned, column: Size, left: Beside, right: Beside) {
+  at = aligned.point(column)
+  both_break = aligned.both_break(at)
   if left.is_disputed and right.is_disputed {
     if not both_break { @joined.add(column) }
     return
   }
 
-  (before_a, after_a) = around_supplied(texts.a, at.a, @a)
-  (before_b, after_b) = around_supplied(texts.b, at.b, @b)
-  supplied_a = texts.a.supplied[before_a.supplied..after_a.supplied]
-  supplied_b = texts.b.supplied[before_b.supplied..after_b.supplied]
-  is_plain = supplied_a.size + supplied_b.size == 0 and not texts.has_layout(at)
-  if texts.is_in_gap(at) or (is_plain and not left.is_disputed and not right.is_disputed) { return }
+  (before_a, after_a) = around_supplied(aligned.a, at.a, @a)
+  (before_b, after_b) = around_supplied(aligned.b, at.b, @b)
+  supplied_a = aligned.a.supplied[before_a.supplied..after_a.supplied]
+  supplied_b = aligned.b.supplied[before_b.supplied..after_b.supplied]
+  is_plain = supplied_a.size + supplied_b.size == 0 and not aligned.has_layout(at)
+  if aligned.is_in_gap(at) or (is_plain and not left.is_disputed and not right.is_disputed) {
+    return
+  }
 
   differ = not layers.same_letters(supplied_a, supplied_b)
   for (beside, in_a, in_b) in [(left, before_a, before_b), (right, after_a, after_b)] {
@@ -250,20 +253,20 @@ fn Division.cut(edit self, texts: Texts, column: Size, left: Beside, right: Besi
 }
 
 pub fn division(a: Layers, b: Layers, columns: [Column]) -> Division {
-  texts = Texts { a, b, columns }
-  starts = texts.stretch_starts()
+  aligned = Aligned { a, b, columns }
+  starts = aligned.stretch_starts()
   var is_long = List.filled(columns.size, false), found = Division {}
   for i in 1..starts.size {
-    if texts.is_long(starts[i - 1], starts[i]) { is_long[starts[i - 1]..starts[i]].fill(true) }
+    if aligned.is_long(starts[i - 1], starts[i]) { is_long[starts[i - 1]..starts[i]].fill(true) }
   }
 
   if not is_long.has(true) { return found }
 
-  is_disputed = texts.disputed(starts)
+  is_disputed = aligned.disputed(starts)
   var left = Beside { is_long: false, is_disputed: false }
   for at in 0..=columns.size {
     right = Beside { is_long: is_long.get(at) == true, is_disputed: is_disputed.get(at) == true }
-    if left.is_long or right.is_long { found.cut(texts, at, left, right) }
+    if left.is_long or right.is_long { found.cut(aligned, at, left, right) }
     left = right
   }
 

@@ -31,42 +31,44 @@ fn unique_phrases(letters: [Int?]) -> List<Phrase> {
 }
 
 // Anchors that follow each other letter by letter.
-data Run { first: Point, last: Point }
+data Chain { first: Point, last: Point }
 
-fn Run.shift(self) -> Int { @first.a - @first.b }
+fn Chain.shift(self) -> Int { @first.a - @first.b }
 
-fn shared_runs(a: [Phrase], b: [Phrase]) -> List<Run> {
-  var runs = List<Run>()
+fn shared_chains(a: [Phrase], b: [Phrase]) -> List<Chain> {
+  var chains = List<Chain>()
   for change in diff.items(a.map(each => each.fingerprint), b.map(each => each.fingerprint)) {
     :same(in_a, in_b) = change else continue
     point = Point { a: a[in_a].middle, b: b[in_b].middle }
-    if edit runs.last() is some(run) and run.last.a + 1 == point.a and run.last.b + 1 == point.b {
-      run.last = point
+    if edit chains.last() is some(chain)
+        and chain.last.a + 1 == point.a
+        and chain.last.b + 1 == point.b {
+      chain.last = point
     } else {
-      runs.push(Run { first: point, last: point })
+      chains.push(Chain { first: point, last: point })
     }
   }
 
-  runs
+  chains
 }
 
-// Whether only one text has much between two runs.
-fn is_skip(before: Run, after: Run) -> Bool {
+// Whether only one text has much between two chains.
+fn is_skip(before: Chain, after: Chain) -> Bool {
   min(after.first.a - before.last.a, after.first.b - before.last.b) <= 2 * phrase_size
 }
 
-// A run between two skips is needed if they're too long to be aligned as one piece.
-fn parts_long_skips(before: Run, run: Run, after: Run, piece_size: Size) -> Bool {
+// A chain between two skips is needed if they're too long to be aligned as one piece.
+fn parts_long_skips(before: Chain, chain: Chain, after: Chain, piece_size: Size) -> Bool {
   (a, b) = (after.first.a - before.last.a, after.first.b - before.last.b)
-  is_skip(before, run) and is_skip(run, after) and not align.is_affordable(a, b, piece_size)
+  is_skip(before, chain) and is_skip(chain, after) and not align.is_affordable(a, b, piece_size)
 }
 
-// A formula looks unique if each scholar lost a different copy of it. Such a run gives itself away,
-// since more letters have to be skipped to reach it and come back than it matches.
-fn is_detour(before: Run, run: Run, after: Run) -> Bool {
+// A formula looks unique if each scholar lost a different copy of it. Such a chain gives itself
+// away, since more letters have to be skipped to reach it and come back than it matches.
+fn is_detour(before: Chain, chain: Chain, after: Chain) -> Bool {
   direct = (after.shift() - before.shift()).abs()
-  by_run = (run.shift() - before.shift()).abs() + (after.shift() - run.shift()).abs()
-  by_run - direct > run.last.a - run.first.a + phrase_size
+  by_chain = (chain.shift() - before.shift()).abs() + (after.shift() - chain.shift()).abs()
+  by_chain - direct > chain.last.a - chain.first.a + phrase_size
 }
 
 // Each letter is given by a number, or by none if it's lost. The anchors are in order in both
@@ -74,16 +76,17 @@ fn is_detour(before: Run, run: Run, after: Run) -> Bool {
 pub fn find(a: [Int?], b: [Int?], piece_size: Size) -> List<Point> {
   start = Point { a: 0, b: 0 }
   end = Point { a: a.size, b: b.size }
-  var kept: List<Run> = [Run { first: start, last: start }]
-  for run in shared_runs(unique_phrases(a), unique_phrases(b)) + [Run { first: end, last: end }] {
+  var kept: List<Chain> = [Chain { first: start, last: start }]
+  for chain in shared_chains(unique_phrases(a), unique_phrases(b))
+      + [Chain { first: end, last: end }] {
     while kept.last_items(2) is [before, last]
-        and is_detour(before, last, run)
-        and not parts_long_skips(before, last, run, piece_size) {
+        and is_detour(before, last, chain)
+        and not parts_long_skips(before, last, chain, piece_size) {
       _ = kept.pop()
     }
 
-    kept.push(run)
+    kept.push(chain)
   }
 
-  kept[1..kept.size - 1].flat_map(run => [run.first, run.last])
+  kept[1..kept.size - 1].flat_map(chain => [chain.first, chain.last])
 }

@@ -203,7 +203,7 @@ fn freed(side: Side, signs: [Spelled], agreed: Set<Size>, dropped: Int) -> List<
   signs.map(each => {
     var slot = if each.is_supplied {
       correction = side.text.supplied[each.start.supplied].correction
-      Slot { id: supplied_word, loss: none, seam: :word_start, touches_gap: false, correction }
+      Slot { id: supplied_word, loss: none, boundary: :word_start, touches_gap: false, correction }
     } else {
       side.slots[each.start.visible].away_from_gaps()
     }

@@ -29,14 +29,14 @@ fn placing(beside: read Spelled?, own: Break, is_alone: Bool, others: [Break]) -
 }
 
 // The spelled-out letters of a region, and how they line up.
-data Spelling { a: [Spelled], b: [Spelled], path: [Column] }
+data SpelledPath { a: [Spelled], b: [Spelled], path: [Column] }
 
 fn break_before(letters: [Spelled], at: Size) -> Break {
   if at == 0 { :space } else { letters.get(at)?.before else :space }
 }
 
 // How the columns from `start` to `end` are placed, as seen from each end.
-fn Spelling.placings(self, start: Size, end: Size) -> [Placing; 2] {
+fn SpelledPath.placings(self, start: Size, end: Size) -> [Placing; 2] {
   first = @path[start].start
   last = @path[end - 1].end()
   before = @path[..start].find_last_where(column => column.step is not :only_b) else -1
@@ -59,7 +59,7 @@ fn Spelling.placings(self, start: Size, end: Size) -> [Placing; 2] {
 
 // The indexes of the columns in which one of A's `candidates` faces its own letters. `disputed` has
 // B's signs that conflict so far, and any others are only taken if they're plainly in place.
-fn Spelling.matches(self, candidates: [Supply], disputed: Set<Size>) -> List<Size> {
+fn SpelledPath.matches(self, candidates: [Supply], disputed: Set<Size>) -> List<Size> {
   var found = List<Size>()
   for expansion in candidates {
     first = expansion.at - @a[0].start.visible + expansion.start - @a[0].start.supplied
@@ -152,8 +152,8 @@ pub fn tied_in(texts: Texts, region: Region) -> List<Column>? {
   disputed_a = disputed_of_b(texts.mirrored(), mirrored)
   disputed_b = disputed_of_b(texts, region.columns)
   matched = Set.of(
-    Spelling { a, b, path }.matches(candidates_a, disputed_b)
-      + Spelling { a: b, b: a, path: mirrored_path }.matches(candidates_b, disputed_a)
+    SpelledPath { a, b, path }.matches(candidates_a, disputed_b)
+      + SpelledPath { a: b, b: a, path: mirrored_path }.matches(candidates_b, disputed_a)
   )
 
   proposed = realign.visible_columns(region.columns[0].start, path, a, b, at => matched.has(at))

@@ -107,9 +107,10 @@ pub fn terms(side: Side, words: Span) -> List<List<Term>> {
   found
 }
 
-pub data Pair { a: Term, b: Term }
+// Two words at the same place that are alike, and so are compared with each other.
+pub data Partners { a: Term, b: Term }
 
-pub fn Pair.is_corrected(self) -> Bool { @a.is_corrected() or @b.is_corrected() }
+pub fn Partners.is_corrected(self) -> Bool { @a.is_corrected() or @b.is_corrected() }
 
 pub fn are_same_uncorrected(a: Term, b: Term) -> Bool {
   (a.uncorrected, b.uncorrected) is (some(own), some(other)) and own.is_same(other)
@@ -158,7 +159,11 @@ data Way { score: Int = 0, a: u8 = 0, b: u8 = 0 }
 
 // Returns the pairs that score most in all. Given the choice, it pairs the earlier words. This
 // takes time and memory in proportion to the product of the sizes.
-pub fn best_pairs(a: [List<Term>], b: [List<Term>], score: fn(Term, Term) -> Int?) -> List<Pair> {
+pub fn best_pairs(
+  a: [List<Term>],
+  b: [List<Term>],
+  score: fn(Term, Term) -> Int?,
+) -> List<Partners> {
   width = b.size + 1
   var ways = List.filled((a.size + 1) * width, Way {})
   for i in reverse 0..a.size {
@@ -182,11 +187,11 @@ pub fn best_pairs(a: [List<Term>], b: [List<Term>], score: fn(Term, Term) -> Int
     }
   }
 
-  var pairs = List<Pair>(), at = Point { a: 0, b: 0 }
+  var pairs = List<Partners>(), at = Point { a: 0, b: 0 }
   while at.a < a.size and at.b < b.size {
     way = ways[at.a * width + at.b]
     if way.a > 0 and way.b > 0 {
-      pairs.push(Pair { a: a[at.a][way.a - 1], b: b[at.b][way.b - 1] })
+      pairs.push(Partners { a: a[at.a][way.a - 1], b: b[at.b][way.b - 1] })
     }
 
     at = Point { a: at.a + way.a, b: at.b + way.b }

@@ -7,14 +7,14 @@ import ../layers { Correction, Layers }
 import ../span { Span }
 import ./corrections
 import ./excerpts { Excerpt, empty_excerpt, index_of }
-import ./likeness { Likeness, Pair, Term }
+import ./likeness { Likeness, Partners, Term }
 import ./realign { Side, Texts }
 
-fn excerpt_of(pair: Pair) -> Excerpt { Excerpt { a: pair.a.words, b: pair.b.words } }
+fn excerpt_of(pair: Partners) -> Excerpt { Excerpt { a: pair.a.words, b: pair.b.words } }
 
 // Where words are the same but for their corrections, those are set aside as usual. Any other
 // partners are compared as if they weren't corrected.
-fn is_compared_whole(pair: Pair) -> Bool {
+fn is_compared_whole(pair: Partners) -> Bool {
   pair.is_corrected() and not likeness.are_same_uncorrected(pair.a, pair.b)
 }
 
@@ -34,7 +34,7 @@ fn text_of(text: Layers, words: Span, plain: [Span]) -> Layers {
 }
 
 // Aligns an excerpt as if there were nothing else. If it has no `pairs` yet, it may have partners.
-fn alone(texts: Texts, excerpt: Excerpt, pairs: [Pair]) -> List<Column> {
+fn alone(texts: Texts, excerpt: Excerpt, pairs: [Partners]) -> List<Column> {
   whole = pairs.filter(is_compared_whole)
   a = text_of(texts.a.text, excerpt.a, whole.map(pair => pair.a.words))
   b = text_of(texts.b.text, excerpt.b, whole.map(pair => pair.b.words))
@@ -59,7 +59,7 @@ fn is_beside_gap(texts: Texts, excerpt: Excerpt) -> Bool {
 }
 
 // Like `alone`, for a part of an excerpt. A gap beside it has no claim on its letters.
-fn apart(texts: Texts, excerpt: Excerpt, pairs: [Pair]) -> List<Column> {
+fn apart(texts: Texts, excerpt: Excerpt, pairs: [Partners]) -> List<Column> {
   var found = alone(texts, excerpt, pairs)
   if is_beside_gap(texts, excerpt) and found.any(column => texts.conflict(column)) {
     for edit column in found { column.is_apart = true }
@@ -69,7 +69,7 @@ fn apart(texts: Texts, excerpt: Excerpt, pairs: [Pair]) -> List<Column> {
 }
 
 // Aligns each pair by itself, and so what lies between them.
-fn through(texts: Texts, excerpt: Excerpt, pairs: [Pair]) -> List<Column> {
+fn through(texts: Texts, excerpt: Excerpt, pairs: [Partners]) -> List<Column> {
   require not pairs.is_empty()  // Otherwise this would come back to the same excerpt for ever.
 
   var found = List<Column>(), last = empty_excerpt(excerpt.a.start, excerpt.b.start)
@@ -223,7 +223,7 @@ fn is_recorded_by_both(a: Term, b: Term) -> Bool {
 }
 
 // Such partners are paired whatever else is there, unless one has a better claim elsewhere.
-fn Scene.recorded_by_both(self, a: [List<Term>], b: [List<Term>]) -> List<Pair> {
+fn Scene.recorded_by_both(self, a: [List<Term>], b: [List<Term>]) -> List<Partners> {
   pairs = likeness.best_pairs(a, b, (own, other) => {
     is_rival = (own.is_corrected() or other.is_corrected()) and @likeness(own, other) == :same
     if is_rival or is_recorded_by_both(own, other) { @score(own, other) } else { none }
@@ -255,7 +255,7 @@ fn may_hide_more(texts: Texts, own: Term, other: Term, extra: [Term]) -> Bool {
 
 // Whether the partners surely stand at the same place. They do if only one scholar has other words
 // there, apart from corrections, and no gap could be hiding those or the partners.
-fn are_sure(texts: Texts, pairs: [Pair], extra_a: [Term], extra_b: [Term]) -> Bool {
+fn are_sure(texts: Texts, pairs: [Partners], extra_a: [Term], extra_b: [Term]) -> Bool {
   [extra_a, extra_b].any(extra => extra.all(own => own.uncorrected is none))
     and not [extra_a, extra_b].any(extra => extra.any(own => own.has_gap))
     and not pairs.any(pair => {
@@ -265,7 +265,7 @@ fn are_sure(texts: Texts, pairs: [Pair], extra_a: [Term], extra_b: [Term]) -> Bo
 }
 
 // Marks A's signs in the pairs that face nothing, since only the partner can have recorded them.
-fn mark_lone_signs(texts: Texts, edit columns: [Column], pairs: [Pair]) {
+fn mark_lone_signs(texts: Texts, edit columns: [Column], pairs: [Partners]) {
   for edit column in columns {
     at = column.start.a
     pair = pairs.get(pairs.partition_point(each => each.a.end <= at)) else continue
@@ -281,11 +281,15 @@ fn mark_lone_signs(texts: Texts, edit columns: [Column], pairs: [Pair]) {
 }
 
 // Marks which corrections are unrecorded, now that the words are paired.
-fn marked(texts: Texts, take columns: List<Column>, pairs: [Pair]) -> List<Column> {
+fn marked(texts: Texts, take columns: List<Column>, pairs: [Partners]) -> List<Column> {
   var found = corrections.marked(texts, columns)
   mark_lone_signs(texts, edit found, pairs)
   found = realign.mirrored(found)
-  mark_lone_signs(texts.mirrored(), edit found, pairs.map(pair => Pair { a: pair.b, b: pair.a }))
+  mark_lone_signs(texts.mirrored(), edit found, pairs.map(pair => Partners {
+    a: pair.b,
+    b: pair.a,
+  }))
+
   realign.mirrored(found)
 }
 
@@ -294,7 +298,7 @@ fn as_if_uncorrected(
   texts: Texts,
   excerpt: Excerpt,
   shared: [Excerpt],
-  pairs: [Pair],
+  pairs: [Partners],
 ) -> List<Column> {
   in_context = alone(texts, excerpt.widened(shared), pairs)
   found = if excerpt.is_met(texts, in_context) {

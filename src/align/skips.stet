@@ -74,9 +74,9 @@ fn Move.is_skip(self) -> Bool { @a == 0 or @b == 0 }
 fn Move.from(self, start: Point) -> Point { Point { a: start.a + @a, b: start.b + @b } }
 
 // A misread word is one letter away. A similar one is further, or is also divided differently.
-type Likeness = same | misread | similar | different
+type Agreement = same | misread | similar | different
 
-data Match { likeness: Likeness, score: Int, move: Move = Move { a: 1, b: 1 } }
+data Match { agreement: Agreement, score: Int, move: Move = Move { a: 1, b: 1 } }
 
 // However long it is, a skip counts less against a way of pairing the words than a passage counts
 // for it. It counts more than a different word, or the names in a formula would become skips.
@@ -90,11 +90,11 @@ fn are_exact(a: Unit, b: Unit) -> Bool { a.page == b.page and a.spelling == b.sp
 
 fn match_of(a: Unit, b: Unit) -> Match {
   weight = min(a.weight, b.weight)
-  if are_exact(a, b) { return Match { likeness: :same, score: weight } }
-  if a.has_gap or b.has_gap { return Match { likeness: :different, score: 0 } }
+  if are_exact(a, b) { return Match { agreement: :same, score: weight } }
+  if a.has_gap or b.has_gap { return Match { agreement: :different, score: 0 } }
 
-  same = Match { likeness: :same, score: weight - 1 }
-  different = Match { likeness: :different, score: for_different(weight) }
+  same = Match { agreement: :same, score: weight - 1 }
+  different = Match { agreement: :different, score: for_different(weight) }
   if a.spelling == b.spelling { return same }
   if weight < word_weight or a.signs.is_empty() or b.signs.is_empty() { return different }
   if a.page == b.page { return same }
@@ -109,9 +109,11 @@ fn match_of(a: Unit, b: Unit) -> Match {
     return Match { ..same, move: Move { a: 2, b: 2 } }
   }
 
-  if whole == 1 { return Match { likeness: :misread, score: -word_weight / 2 } }
+  if whole == 1 {
+    return Match { agreement: :misread, score: -word_weight / 2 }
+  }
 
-  similar = Match { likeness: :similar, score: -word_weight }
+  similar = Match { agreement: :similar, score: -word_weight }
   if in_a == 1 { return Match { ..similar, move: Move { a: 2, b: 1 } } }
   if in_b == 1 { return Match { ..similar, move: Move { a: 1, b: 2 } } }
 
@@ -122,18 +124,18 @@ fn match_of(a: Unit, b: Unit) -> Match {
   }
 }
 
-// Here a point counts units.
-data Wording { a: [Unit], b: [Unit] }
+// Both scholars' units in a region. Here a point counts units.
+data Units { a: [Unit], b: [Unit] }
 
-fn Wording.weight_at(self, at: Point) -> Int { min(@a[at.a].weight, @b[at.b].weight) }
+fn Units.weight_at(self, at: Point) -> Int { min(@a[at.a].weight, @b[at.b].weight) }
 
 // How much of a passage begins at a point. It may have one different unit between two that are
 // alike, and counts in full if the texts end together.
-fn Wording.weight_ahead(self, start: Point) -> Int {
+fn Units.weight_ahead(self, start: Point) -> Int {
   var at = start, weight = 0, pending = 0, has_differed = false
   while weight < passage_weight and at.a < @a.size and at.b < @b.size {
     found = match_of(@a[at.a], @b[at.b])
-    if found.likeness is not :different {
+    if found.agreement is not :different {
       weight += replace(edit pending, 0) + @weight_at(at)
     } else if at == start or has_differed {
       return weight
@@ -153,7 +155,7 @@ fn Wording.weight_ahead(self, start: Point) -> Int {
 
 // A skip of several units has to end before two words that are alike, and costs more unless a whole
 // passage follows.
-fn Wording.for_skip_to(self, end: Point) -> Int? {
+fn Units.for_skip_to(self, end: Point) -> Int? {
   lacking = passage_weight - @weight_ahead(end)
   if lacking <= word_weight { for_skip - lacking } else { none }
 }
@@ -169,7 +171,7 @@ fn Way.consider(edit self, score: Int, move: Move) {
 data Peak { score: Int = Int.min_value() / 2, at: Size = 0 }
 
 // For each point, row by row, returns the last move of the best way to reach it.
-fn Wording.best_moves(self) -> List<Move> {
+fn Units.best_moves(self) -> List<Move> {
   width = @b.size + 1
   var moves = List<Move>(), column_peaks = List.filled(width, Peak {})
   var ways = List.filled(3 * width, Way {})  // This row and the next two.
@@ -211,7 +213,7 @@ fn Wording.best_moves(self) -> List<Move> {
 data Leg { start: Point, move: Move }
 
 // Takes time and memory in proportion to the product of the sizes.
-fn Wording.best_path(self) -> List<Leg> {
+fn Units.best_path(self) -> List<Leg> {
   moves = @best_moves()
   var path = List<Leg>(), at = Point { a: @a.size, b: @b.size }
   while at.a + at.b > 0 {
@@ -223,21 +225,21 @@ fn Wording.best_path(self) -> List<Leg> {
   path.reversed()
 }
 
-fn Wording.likeness(self, leg: Leg) -> Likeness {
-  match_of(@a[leg.start.a], @b[leg.start.b]).likeness
+fn Units.agreement(self, leg: Leg) -> Agreement {
+  match_of(@a[leg.start.a], @b[leg.start.b]).agreement
 }
 
 // Why two readings have to face each other.
-type Reason =
+type SkipReason =
   | between   // They're in a passage between opposite skips.
   | odd_word  // They're near a skip, where the letters that differ might be found.
   | letter    // They're near a skip in a text without spaces, where no word shows its edge.
 
-data Pin { a: Extent, b: Extent, reason: Reason }
+data SkipPin { a: Extent, b: Extent, reason: SkipReason }
 
-fn Wording.pin(self, leg: Leg, reason: Reason) -> Pin {
+fn Units.pin(self, leg: Leg, reason: SkipReason) -> SkipPin {
   next = leg.move.from(leg.start)
-  Pin {
+  SkipPin {
     a: Extent { start: @a[leg.start.a].extent.start, end: @a[next.a - 1].extent.end },
     b: Extent { start: @b[leg.start.b].extent.start, end: @b[next.b - 1].extent.end },
     reason,
@@ -245,15 +247,15 @@ fn Wording.pin(self, leg: Leg, reason: Reason) -> Pin {
 }
 
 // Whether a passage is long enough, and more of it is alike than different.
-fn Wording.is_shared(self, passage: [Leg]) -> Bool {
+fn Units.is_shared(self, passage: [Leg]) -> Bool {
   passage.sum(leg => @weight_at(leg.start)) >= passage_weight
-    and 2 * passage.count(leg => @likeness(leg) is :different) < passage.size
+    and 2 * passage.count(leg => @agreement(leg) is :different) < passage.size
 }
 
 // The words that one scholar skips, as some legs in a row.
 data Skip { is_by_a: Bool, is_one_letter: Bool, has_gap: Bool, faces_gap: Bool }
 
-fn Wording.skip(self, legs: [Leg]) -> Skip {
+fn Units.skip(self, legs: [Leg]) -> Skip {
   start = legs[0].start
   end = legs[legs.size - 1].move.from(legs[legs.size - 1].start)
   is_by_a = end.a - start.a < end.b - start.b
@@ -273,7 +275,7 @@ fn are_opposite(first: Skip, second: Skip) -> Bool {
     and not (first.faces_gap or second.faces_gap or (first.has_gap and second.has_gap))
 }
 
-fn Wording.is_exact(self, leg: Leg) -> Bool { are_exact(@a[leg.start.a], @b[leg.start.b]) }
+fn Units.is_exact(self, leg: Leg) -> Bool { are_exact(@a[leg.start.a], @b[leg.start.b]) }
 
 // A unit is near a skip if it's among so many beside it.
 const reach = 3
@@ -285,24 +287,24 @@ fn is_plain(skip: Skip?) -> Bool {
 
 // Between opposite skips, only the last exact word is pinned. A skip that begins as the passage
 // does is then placed as it would be alone.
-fn Wording.pins_of(self, passage: [Leg], before: Skip?, after: Skip?) -> List<Pin> {
-  var found = List<Pin>(), between: Size? = none
+fn Units.pins_of(self, passage: [Leg], before: Skip?, after: Skip?) -> List<SkipPin> {
+  var found = List<SkipPin>(), between: Size? = none
   if (before, after) is (some(first), some(second)) {
     if not @is_shared(passage) { return found }
 
     if are_opposite(first, second) {
       between = passage.find_last_where(
         leg => @is_exact(leg) and not @a[leg.start.a].signs.is_empty()
-      ) else passage.find_last_where(leg => @likeness(leg) is not :different)
+      ) else passage.find_last_where(leg => @agreement(leg) is not :different)
     }
   }
 
   for i, leg in passage {
     is_near = (i < reach and is_plain(before)) or (passage.size - i <= reach and is_plain(after))
-    is_similar = @likeness(leg) is :similar and leg.move == Move { a: 1, b: 1 }
+    is_similar = @agreement(leg) is :similar and leg.move == Move { a: 1, b: 1 }
     if between == i or (between is not none and is_similar) {
       found.push(@pin(leg, :between))
-    } else if is_near and @likeness(leg) is :same | :misread {
+    } else if is_near and @agreement(leg) is :same | :misread {
       if @weight_at(leg.start) < word_weight {
         found.push(@pin(leg, :letter))
       } else if @a[leg.start.a].page != @b[leg.start.b].page {
@@ -314,10 +316,10 @@ fn Wording.pins_of(self, passage: [Leg], before: Skip?, after: Skip?) -> List<Pi
   found
 }
 
-fn Wording.pins(self) -> List<Pin> {
+fn Units.pins(self) -> List<SkipPin> {
   path = @best_path()
   parts = path.chunks_by(leg => leg.move.is_skip())
-  var found = List<Pin>()
+  var found = List<SkipPin>()
   for i, passage in parts {
     if passage[0].move.is_skip() { continue }
 
@@ -328,12 +330,12 @@ fn Wording.pins(self) -> List<Pin> {
   found
 }
 
-fn pins_in(texts: Texts, region: Region) -> List<Pin> {
+fn pins_in(texts: Texts, region: Region) -> List<SkipPin> {
   var ids = Ids {}
   a = ids.units(texts.a, region.a)
   b = ids.units(texts.b, region.b)
   is_affordable = align.is_affordable(a.size, b.size, texts.piece_size / 2)
-  if is_affordable { Wording { a, b }.pins() } else { [] }
+  if is_affordable { Units { a, b }.pins() } else { [] }
 }
 
 // Aligns two readings as if there were nothing else.
@@ -348,7 +350,7 @@ fn compared_alone(texts: Texts, a: Extent, b: Extent) -> List<Column> {
   expansions.tied_in(texts, Region { columns, a, b }) else columns
 }
 
-fn through_pins(texts: Texts, region: Region, pins: [Pin]) -> List<Column> {
+fn through_pins(texts: Texts, region: Region, pins: [SkipPin]) -> List<Column> {
   var found = List<Column>(), a = region.a, b = region.b
   for pin in pins {
     found.append(
@@ -361,7 +363,7 @@ fn through_pins(texts: Texts, region: Region, pins: [Pin]) -> List<Column> {
   found + compared_alone(texts, a, b)
 }
 
-fn is_met(columns: [Column], pin: Pin) -> Bool {
+fn is_met(columns: [Column], pin: SkipPin) -> Bool {
   last = columns[columns.size - 1].end()
   [(pin.a.start, pin.b.start), (pin.a.end, pin.b.end)].all(((a, b)) => {
     at = columns.partition_point(each => each.start.a + each.start.b < a.visible + b.visible)

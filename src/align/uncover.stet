@@ -1,9 +1,10 @@
 // The cheapest alignment lets gaps cover whatever they fit, even a passage that both scholars read.
 // This takes such passages out from under them, and leaves the rest of the alignment as it is.
 import ../align { Column, Point, Slot }
-import ./wording { Pin, Reason }
+import ./wording { GapPin, GapReason }
 
-data Texts { a: [Slot], b: [Slot], piece_size: Size }
+// One piece of both texts.
+data Slots { a: [Slot], b: [Slot], piece_size: Size }
 
 // What speaks for and against one alignment of a part, counted in letters.
 data Evidence {
@@ -27,7 +28,7 @@ fn is_word_edge(slots: [Slot], at: Size) -> Bool {
 }
 
 // How many letters the gaps are too long or too short by, in a run of columns whose signs differ.
-fn Texts.left_over(self, run: [Column]) -> Size {
+fn Slots.left_over(self, run: [Column]) -> Size {
   start = run[0].start
   end = run[run.size - 1].end()
   has_gap_a = align.has_gap(@a[start.a..end.a])
@@ -42,13 +43,13 @@ fn Texts.left_over(self, run: [Column]) -> Size {
 }
 
 // Whether a run of columns that agree takes in a whole word, whatever remnants are beside it.
-fn Texts.has_whole_word(self, run: [Column]) -> Bool {
+fn Slots.has_whole_word(self, run: [Column]) -> Bool {
   points = run.map(column => column.start) + [run[run.size - 1].end()]
   edges = points.filter(at => is_word_edge(@a, at.a) and is_word_edge(@b, at.b))
   edges.size > 1 and edges[..edges.size - 1].any(start => not @a[start.a].is_lost())
 }
 
-fn Texts.evidence(self, columns: [Column]) -> Evidence {
+fn Slots.evidence(self, columns: [Column]) -> Evidence {
   var found = Evidence { conflicts: columns.count(column => column.is_conflict(@a, @b)) }
   for i, run in columns.chunks_by(column => column.agrees(@a, @b)) {
     if not run[0].agrees(@a, @b) {
@@ -69,7 +70,7 @@ fn Texts.evidence(self, columns: [Column]) -> Evidence {
 
 // If only one scholar leaves gaps and the reading fits them all, then every letter of theirs agrees
 // already and nothing conflicts, so no pin is better.
-fn is_better(pinned: Evidence, before: Evidence, reason: Reason, pin_count: Size) -> Bool {
+fn is_better(pinned: Evidence, before: Evidence, reason: GapReason, pin_count: Size) -> Bool {
   gain = pinned.agreed
     - before.agreed
     + max(before.conflicts - pinned.conflicts, 0)
@@ -87,7 +88,7 @@ fn is_better(pinned: Evidence, before: Evidence, reason: Reason, pin_count: Size
 }
 
 // Returns the part as it is, or else aligned through the points that it missed.
-fn Texts.better_part(self, part: [Column], missed: [Point], reason: Reason) -> List<Column> {
+fn Slots.better_part(self, part: [Column], missed: [Point], reason: GapReason) -> List<Column> {
   if missed.is_empty() { return copy part }
 
   var pinned = List<Column>(), start = part[0].start
@@ -105,7 +106,7 @@ fn Texts.better_part(self, part: [Column], missed: [Point], reason: Reason) -> L
 
 // The shared words that are lined up already divide the columns into parts, which are judged
 // one by one.
-fn Texts.pinned_for(self, reason: Reason, columns: [Column], pins: [Pin]) -> List<Column> {
+fn Slots.pinned_for(self, reason: GapReason, columns: [Column], pins: [GapPin]) -> List<Column> {
   var kept = List<Column>(), missed = List<Point>(), done = 0
   for pin in pins {
     at = columns.partition_point(column => column.start.a + column.start.b < pin.at.a + pin.at.b)
@@ -122,25 +123,25 @@ fn Texts.pinned_for(self, reason: Reason, columns: [Column], pins: [Pin]) -> Lis
   kept + @better_part(columns[done..], missed, reason)
 }
 
-fn Texts.pin(self, edit columns: List<Column>, pins: [Pin]) {
-  for reason in Reason.all { columns = @pinned_for(reason, columns, pins) }
+fn Slots.pin(self, edit columns: List<Column>, pins: [GapPin]) {
+  for reason in GapReason.all { columns = @pinned_for(reason, columns, pins) }
 }
 
 // The same slots, if no hyphen joined their lines.
 fn line_by_line(slots: [Slot]) -> List<Slot> {
-  slots.map(slot => if slot.is_carried { Slot { ..slot, seam: :lone_line } } else { slot })
+  slots.map(slot => if slot.is_carried { Slot { ..slot, boundary: :lone_line } } else { slot })
 }
 
 pub fn columns(a: [Slot], b: [Slot], piece_size: Size) -> List<Column> {
   var best = align.cheapest_columns(a, b, piece_size)
   if not align.has_gap(a) and not align.has_gap(b) { return best }
 
-  texts = Texts { a, b, piece_size }
-  texts.pin(edit best, wording.pins(a, b, piece_size))
+  piece = Slots { a, b, piece_size }
+  piece.pin(edit best, wording.pins(a, b, piece_size))
 
   // A long word that's carried over may have lines that are the same, even if the whole isn't.
   if [a, b].any(slots => slots.any(slot => slot.is_carried)) {
-    texts.pin(edit best, wording.pins(line_by_line(a), line_by_line(b), piece_size))
+    piece.pin(edit best, wording.pins(line_by_line(a), line_by_line(b), piece_size))
   }
 
   best

@@ -6,7 +6,7 @@ import ../align { Column, Point, Slot }
 type Legibility = whole | fragment | gap
 
 // A gap counts as a word here. `start` is an index into the slots.
-data Word {
+data WordOrGap {
   start: Size,
   slots: [Slot],
   legibility: Legibility,
@@ -16,15 +16,15 @@ data Word {
   letters_before: Size,
 }
 
-fn Word.end(self) -> Size { @start + @slots.size }
+fn WordOrGap.end(self) -> Size { @start + @slots.size }
 
-fn Word.is_gap(self) -> Bool { @legibility is :gap }
+fn WordOrGap.is_gap(self) -> Bool { @legibility is :gap }
 
 // Text without spaces is judged a line at a time.
-fn begins_word(slot: Slot) -> Bool { slot.seam is :word_start | :lone_line }
+fn begins_word(slot: Slot) -> Bool { slot.boundary is :word_start | :lone_line }
 
-fn words_of(slots: [Slot]) -> List<Word> {
-  var words = List<Word>(), start = 0, gaps_before = 0, letters_before = 0
+fn words_of(slots: [Slot]) -> List<WordOrGap> {
+  var words = List<WordOrGap>(), start = 0, gaps_before = 0, letters_before = 0
   for end in 1..=slots.size {
     is_gap = slots[start].is_lost()
     if slots.get(end) is some(next) and next.is_lost() == is_gap {
@@ -35,7 +35,7 @@ fn words_of(slots: [Slot]) -> List<Word> {
     lacks_end = slots.get(end) is some(after) and not begins_word(after)
     is_whole = not lacks_start and not lacks_end
     legibility: Legibility = if is_gap { :gap } else if is_whole { :whole } else { :fragment }
-    words.push(Word {
+    words.push(WordOrGap {
       start,
       slots: slots[start..end],
       legibility,
@@ -67,7 +67,7 @@ fn close_alignment(a: [Slot], b: [Slot], needed: Size) -> List<Column>? {
 
 // Two words are the same if at most one letter in four differs, or if they're spelled out alike.
 // This returns a point where their letters line up, or none if they aren't the same.
-fn meeting_point(a: Word, b: Word) -> Point? {
+fn meeting_point(a: WordOrGap, b: WordOrGap) -> Point? {
   are_whole = a.legibility is :whole and b.legibility is :whole
   is_spelled_alike = are_whole and a.slots[0].spelling == b.slots[0].spelling
   needed = if is_spelled_alike { 1 } else { three_quarters(max(a.slots.size, b.slots.size)) }
@@ -94,7 +94,7 @@ const for_skipped_run = 3 * for_omitted
 
 // Whether a fragment may be what's left of one of the two words that the other scholar has beside
 // `at`. One that lies between two gaps is a passage by itself, so it counts against no other.
-fn Word.is_remnant(self, others: [Word], at: Size) -> Bool {
+fn WordOrGap.is_remnant(self, others: [WordOrGap], at: Size) -> Bool {
   if @lacks_start and @lacks_end { return true }
 
   word = others.get(if @lacks_start { at - 1 } else { at }) else return false
@@ -105,7 +105,7 @@ fn Word.is_remnant(self, others: [Word], at: Size) -> Bool {
 
 // The other scholar has reached `others[at]`. The two sides of a window seldom end at the same
 // word, so what's left of one costs nothing.
-fn score_alone(word: Word, others: [Word], at: Size, is_window: Bool) -> Int {
+fn score_alone(word: WordOrGap, others: [WordOrGap], at: Size, is_window: Bool) -> Int {
   if at == others.size and is_window { return 0 }
 
   match word.legibility {
@@ -116,7 +116,7 @@ fn score_alone(word: Word, others: [Word], at: Size, is_window: Bool) -> Int {
   }
 }
 
-fn score_together(a: Word, b: Word) -> Int {
+fn score_together(a: WordOrGap, b: WordOrGap) -> Int {
   match (a.legibility, b.legibility) {
     (:gap, :gap) => 0
     (:gap, _) | (_, :gap) => for_covered
@@ -142,7 +142,7 @@ fn higher(peak: Peak?, next: Peak) -> Peak {
 
 // For each point, row by row, returns the last move of the best way to reach it. `behind` and
 // `ahead` hold the scores for pairing the word of A that was just passed, and the next one.
-fn best_moves(a: [Word], b: [Word], is_window: Bool) -> List<Move> {
+fn best_moves(a: [WordOrGap], b: [WordOrGap], is_window: Bool) -> List<Move> {
   width = b.size + 1
   var moves = List<Move>(), column_peaks = List<Peak?>.filled(width, none)
   var above = List.filled(width, 0), row = List.filled(width, 0), behind = List<Int>()
@@ -187,7 +187,7 @@ fn best_moves(a: [Word], b: [Word], is_window: Bool) -> List<Move> {
 }
 
 // Takes time and memory in proportion to the product of the sizes.
-fn best_path(a: [Word], b: [Word], is_window: Bool) -> List<Move> {
+fn best_path(a: [WordOrGap], b: [WordOrGap], is_window: Bool) -> List<Move> {
   moves = best_moves(a, b, is_window)
   var path = List<Move>(), i = a.size, j = b.size
   while i > 0 or j > 0 {
@@ -203,28 +203,28 @@ fn best_path(a: [Word], b: [Word], is_window: Bool) -> List<Move> {
 // Two words that face each other, by their indexes.
 data Pair { a: Size, b: Size }
 
-type Pairing { pairs: List<Pair> = [], next: Pair = Pair { a: 0, b: 0 } }
+type Walk { pairs: List<Pair> = [], next: Pair = Pair { a: 0, b: 0 } }
 
-fn Pairing.follow(edit self, move: Move) {
+fn Walk.follow(edit self, move: Move) {
   if move.a > 0 and move.b > 0 { @pairs.push(@next) }
   @next = Pair { a: @next.a + move.a, b: @next.b + move.b }
 }
 
-fn letter_count(words: [Word]) -> Size {
+fn letter_count(words: [WordOrGap]) -> Size {
   last = words.last() else return 0
   in_last = if last.is_gap() { 0 } else { last.slots.size }
   last.letters_before + in_last - words[0].letters_before
 }
 
-fn window_on(words: [Word], letters: Size) -> [Word] {
+fn window_on(words: [WordOrGap], letters: Size) -> [WordOrGap] {
   end = words[0].letters_before + letters
   words[..words.partition_point(word => word.letters_before < end)]
 }
 
 // Returns the legible words that face each other. As with letters, a long piece goes through a
 // window, of which only the first half is trusted.
-fn best_pairs(a: [Word], b: [Word], piece_size: Size) -> List<Pair> {
-  var done = Pairing {}
+fn best_pairs(a: [WordOrGap], b: [WordOrGap], piece_size: Size) -> List<Pair> {
+  var done = Walk {}
   while not align.is_affordable(
     letter_count(a[done.next.a..]),
     letter_count(b[done.next.b..]),
@@ -249,7 +249,7 @@ fn best_pairs(a: [Word], b: [Word], piece_size: Size) -> List<Pair> {
 // Which scholars leave a gap between two pairs.
 data Gaps { a: Bool, b: Bool }
 
-fn gaps_between(a: [Word], b: [Word], start: Pair, end: Pair) -> Gaps {
+fn gaps_between(a: [WordOrGap], b: [WordOrGap], start: Pair, end: Pair) -> Gaps {
   Gaps {
     a: a[start.a..end.a].any(word => word.is_gap()),
     b: b[start.b..end.b].any(word => word.is_gap()),
@@ -258,28 +258,28 @@ fn gaps_between(a: [Word], b: [Word], start: Pair, end: Pair) -> Gaps {
 
 // Why the letters should line up at a point. Words take no account of how long a gap is, so the
 // reasons are tried one after another, from the surest down.
-pub type Reason =
+pub type GapReason =
   | between_both  // It's a shared word, in a passage between a gap of each scholar.
   | alone_between_both  // It's the only shared word in such a passage, so it may be the wrong copy.
   | shared  // It's a shared word, in any other passage beside a gap.
   | edge  // It's where a gap ends or begins, beside two different words that face each other.
 
-pub data Pin { at: Point, reason: Reason }
+pub data GapPin { at: Point, reason: GapReason }
 
 // Whether two words that face each other differ, so that only their edges can be lined up. The
 // pieces of a long stretch without spaces have no edges to speak of.
-fn have_like_edges(a: Word, b: Word) -> Bool {
+fn have_like_edges(a: WordOrGap, b: WordOrGap) -> Bool {
   not a.slots[0].is_unspaced and not b.slots[0].is_unspaced and meeting_point(a, b) is none
 }
 
 // Pins each passage only at the ends where it meets a gap, so that the rest of it is aligned as
 // any other text is. The pins are in order.
-pub fn pins(slots_a: [Slot], slots_b: [Slot], piece_size: Size) -> List<Pin> {
+pub fn pins(slots_a: [Slot], slots_b: [Slot], piece_size: Size) -> List<GapPin> {
   a = words_of(slots_a)
   b = words_of(slots_b)
   pairs = best_pairs(a, b, piece_size)
   passages = pairs.chunks_by(pair => (a[pair.a].gaps_before, b[pair.b].gaps_before))
-  var found = List<Pin>()
+  var found = List<GapPin>()
   for i, passage in passages {
     first = passage[0]
     last = passage[passage.size - 1]
@@ -288,7 +288,7 @@ pub fn pins(slots_a: [Slot], slots_b: [Slot], piece_size: Size) -> List<Pin> {
       gaps_between(a, b, last, passages.get(i + 1)?.first() else Pair { a: a.size, b: b.size })
     is_between_both = (before.a and after.b) or (before.b and after.a)
     shared = passage.filter_map(pair => meeting_point(a[pair.a], b[pair.b]))
-    reason: Reason = if not is_between_both {
+    reason: GapReason = if not is_between_both {
       :shared
     } else if shared.size > 1 {
       :between_both
@@ -298,16 +298,16 @@ pub fn pins(slots_a: [Slot], slots_b: [Slot], piece_size: Size) -> List<Pin> {
 
     if before.a or before.b {
       if have_like_edges(a[first.a], b[first.b]) {
-        found.push(Pin { at: Point { a: a[first.a].start, b: b[first.b].start }, reason: :edge })
+        found.push(GapPin { at: Point { a: a[first.a].start, b: b[first.b].start }, reason: :edge })
       }
 
-      if shared.first() is some(at) { found.push(Pin { at, reason }) }
+      if shared.first() is some(at) { found.push(GapPin { at, reason }) }
     }
 
     if after.a or after.b {
-      if shared.last() is some(at) { found.push(Pin { at, reason }) }
+      if shared.last() is some(at) { found.push(GapPin { at, reason }) }
       if have_like_edges(a[last.a], b[last.b]) {
-        found.push(Pin { at: Point { a: a[last.a].end(), b: b[last.b].end() }, reason: :edge })
+        found.push(GapPin { at: Point { a: a[last.a].end(), b: b[last.b].end() }, reason: :edge })
       }
     }
   }
