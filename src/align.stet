@@ -5,6 +5,7 @@
 // again, with what the editors supplied in view, for what lies between two skips, for corrections
 // that only one scholar records, and for words that have been parted from their like.
 import ./align/anchors
+import ./align/budget { Budget, full_budget, least_piece_size }
 import ./align/corrections
 import ./align/expansions
 import ./align/filling
@@ -327,26 +328,18 @@ fn Alignment.follow(edit self, path: [Step]) {
   }
 }
 
-// Texts of up to this many signs each are aligned in one piece, which takes 25 MB.
-const default_piece_size = 5_000
-
-// A piece may be longer on one side if it's short on the other, as when pages were skipped.
-pub fn is_affordable(a: Size, b: Size, piece_size: Size) -> Bool {
-  a * b <= piece_size * piece_size or min(a, b) <= piece_size / 50
-}
-
 // Aligns all that follows `start`. A piece that's too long has no anchors, so it's repetitive or
 // the texts are unrelated. It goes through a sliding window, of which only the first half is
 // trusted.
 pub fn cheapest_columns(
   a: [Slot],
   b: [Slot],
-  piece_size: Size = default_piece_size,
+  budget: Budget = full_budget,
   start: Point = Point { a: 0, b: 0 },
 ) -> List<Column> {
-  window = piece_size / 5
+  window = budget.window()
   var done = Alignment { end: start }
-  while not is_affordable(a.size - done.end.a, b.size - done.end.b, piece_size) {
+  while not budget.allows(a.size - done.end.a, b.size - done.end.b) {
     path = cheapest_path(a[done.end.a..].first_items(window), b[done.end.b..].first_items(window))
     done.follow(path[..path.size.ceil_div(2)])
   }
@@ -360,13 +353,13 @@ fn count_conflicts(columns: [Column], a: [Slot], b: [Slot]) -> Size {
 }
 
 // Aligns all that follows `start` again as one piece, and keeps that if it has fewer conflicts.
-fn Alignment.realign_from(edit self, start: Size, a: [Slot], b: [Slot], piece_size: Size) -> Bool {
+fn Alignment.realign_from(edit self, start: Size, a: [Slot], b: [Slot], budget: Budget) -> Bool {
   first = @columns[start].start
   rest_a = a[first.a..]
   rest_b = b[first.b..]
-  if not is_affordable(rest_a.size, rest_b.size, piece_size) { return false }
+  if not budget.allows(rest_a.size, rest_b.size) { return false }
 
-  whole = uncover.columns(rest_a, rest_b, piece_size)
+  whole = uncover.columns(rest_a, rest_b, budget)
   if count_conflicts(whole, rest_a, rest_b) >= count_conflicts(@columns[start..], a, b) {
     return false
   }
@@ -391,19 +384,19 @@ const columns_per_conflict = 8
 // Each piece ends at one of `ends`. An anchor between two gaps may be a phrase that each gap hides
 // a copy of, and whether it's in a passage that both read can only be judged with both gaps in
 // view.
-fn columns_in_pieces(a: [Slot], b: [Slot], ends: [Point], piece_size: Size) -> List<Column> {
+fn columns_in_pieces(a: [Slot], b: [Slot], ends: [Point], budget: Budget) -> List<Column> {
   var done = Alignment {}, last_with_gap: AlignedPiece? = none
   for end in ends {
     piece_a = a[done.end.a..end.a]
     piece_b = b[done.end.b..end.b]
     start = done.columns.size
-    done.follow(uncover.columns(piece_a, piece_b, piece_size).map(column => column.step))
+    done.follow(uncover.columns(piece_a, piece_b, budget).map(column => column.step))
     if not has_gap(piece_a) and not has_gap(piece_b) { continue }
 
     var piece = done.piece_from(start, a, b)
     if last_with_gap is some(last)
         and (last.conflicts + piece.conflicts) * columns_per_conflict > start - last.end
-        and done.realign_from(last.start, a[..end.a], b[..end.b], piece_size) {
+        and done.realign_from(last.start, a[..end.a], b[..end.b], budget) {
       piece = done.piece_from(last.start, a, b)
     }
 
@@ -418,10 +411,10 @@ fn legible(all: [Slot]) -> List<Int?> {
 }
 
 // Aligns two texts, or two parts of them that begin at `start`.
-pub fn columns_from(start: Point, a: [Slot], b: [Slot], piece_size: Size) -> List<Column> {
-  is_whole = is_affordable(a.size, b.size, piece_size)
-  ends = if is_whole { [] } else { anchors.find(legible(a), legible(b), piece_size) }
-  var found = columns_in_pieces(a, b, ends + [Point { a: a.size, b: b.size }], piece_size)
+pub fn columns_from(start: Point, a: [Slot], b: [Slot], budget: Budget) -> List<Column> {
+  is_whole = budget.allows(a.size, b.size)
+  ends = if is_whole { [] } else { anchors.find(legible(a), legible(b), budget) }
+  var found = columns_in_pieces(a, b, ends + [Point { a: a.size, b: b.size }], budget)
   for edit column in found {
     column.start = Point { a: start.a + column.start.a, b: start.b + column.start.b }
   }
@@ -456,15 +449,11 @@ fn straightened(columns: [Column], a: [Slot], b: [Slot]) -> List<Column> {
 }
 
 // Aligns letters whether they're visible or supplied. The points count both kinds.
-pub fn spelled_columns(
-  a: [Spelled],
-  b: [Spelled],
-  piece_size: Size = default_piece_size,
-) -> List<Column> {
+pub fn spelled_columns(a: [Spelled], b: [Spelled], budget: Budget = full_budget) -> List<Column> {
   var ids = Map<Sign, Int>(), spellings = Map<List<Int>, Int>()
   slots_a = spelled_slots(a, edit ids, edit spellings)
   slots_b = spelled_slots(b, edit ids, edit spellings)
-  columns_from(Point { a: 0, b: 0 }, slots_a, slots_b, piece_size)
+  columns_from(Point { a: 0, b: 0 }, slots_a, slots_b, budget)
 }
 
 // Whether each column has a sign of both texts, and it's the same one.
@@ -478,10 +467,10 @@ pub spec fn all_agree(columns: [Column], a: Layers, b: Layers) -> Bool {
 pub fn columns(
   text_a: Layers,
   text_b: Layers,
-  piece_size: Size = default_piece_size,
+  budget: Budget = full_budget,
   seeks_partners: Bool = true,
 ) -> List<Column> {
-  require piece_size >= 5
+  require budget.piece_size >= least_piece_size
   claim if layers.same_page(text_a, text_b) { all_agree(result, text_a, text_b) }
 
   // Nothing that the editors supplied can put the same signs out of step.
@@ -498,13 +487,9 @@ pub fn columns(
   unspaced.mark(edit b, text_b, text_a)
   unspaced.mark_carried(edit a, text_a, edit spellings)
   unspaced.mark_carried(edit b, text_b, edit spellings)
-  texts = Texts {
-    a: Side { text: text_a, slots: a },
-    b: Side { text: text_b, slots: b },
-    piece_size,
-  }
+  texts = Texts { a: Side { text: text_a, slots: a }, b: Side { text: text_b, slots: b }, budget }
 
-  cheapest = straightened(columns_from(Point { a: 0, b: 0 }, a, b, piece_size), a, b)
+  cheapest = straightened(columns_from(Point { a: 0, b: 0 }, a, b, budget), a, b)
 
   // A supplied word is matched with a written one before it fills a gap, unless filling the gap
   // explains everything there.

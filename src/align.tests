@@ -18,7 +18,7 @@ test "the columns pass every sign of both texts, in order" (
   a = layers.separate(transcribe(one))
   b = layers.separate(transcribe(other))
   var reached = Point { a: 0, b: 0 }
-  for column in columns(a, b, each(5, 20, default_piece_size)) {
+  for column in columns(a, b, Budget { piece_size: each(5, 20, full_budget.piece_size) }) {
     expect column.start == reached
     reached = column.end()
   }
@@ -52,7 +52,7 @@ test "a gap takes the letters that fit it, even if they match what follows" {
 fn expect_same_in_pieces(one: Str, other: Str) {
   a = layers.separate(one)
   b = layers.separate(other)
-  expect columns(a, b, piece_size: 100) == columns(a, b)
+  expect columns(a, b, Budget { piece_size: 100 }) == columns(a, b)
 }
 
 test "anchors carry the alignment over a long omission and a long gap" {
@@ -93,13 +93,13 @@ fn GapForm.hiding(self, text: Str) -> Text {
   if @has_length { "<gap n=\"{lost - @slack}-{lost + @slack}\"/> " } else { "<gap/> " }
 }
 
-// Whether anything conflicts, with the texts cut into pieces of this size.
-fn conflicts(one: Str, other: Str, piece_size: Size) -> Bool {
+// Whether anything conflicts, with the texts cut into the pieces that this budget allows.
+fn conflicts(one: Str, other: Str, budget: Budget) -> Bool {
   texts = [one, other].map(text => layers.separate(text))
   var ids = Map<Sign, Int>(), spellings = Map<Text, Int>()
   a = slots(texts[0], edit ids, edit spellings)
   b = slots(texts[1], edit ids, edit spellings)
-  columns(texts[0], texts[1], piece_size).any(column => column.is_conflict(a, b))
+  columns(texts[0], texts[1], budget).any(column => column.is_conflict(a, b))
 }
 
 test "cutting a text into pieces doesn't change whether overlapping gaps are compatible" (
@@ -116,7 +116,7 @@ test "cutting a text into pieces doesn't change whether overlapping gaps are com
   read_by_b = "{prose(3, before_b)}{formula}{prose(4, after_b)}"
   a = "{prose(5, 60)}{read_by_a}{form_a.hiding(read_by_b)}{prose(6, 5)}"
   b = "{prose(5, 60)}{form_b.hiding(read_by_a)}{read_by_b}{prose(6, 5)}"
-  expect conflicts(a, b, piece_size: 300) == conflicts(a, b, default_piece_size)
+  expect conflicts(a, b, Budget { piece_size: 300 }) == conflicts(a, b, full_budget)
 }
 
 // These are made of each other's letters, so that an expansion could be matched in several places.

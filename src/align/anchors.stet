@@ -1,6 +1,7 @@
 // Finds places where two long texts surely correspond, so that they can be aligned piece by piece.
 import diff
 import ../align { Point }
+import ./budget { Budget }
 
 // An anchor is the middle of a phrase of this many letters that each text has exactly once.
 const phrase_size = 16
@@ -58,9 +59,9 @@ fn is_skip(before: Chain, after: Chain) -> Bool {
 }
 
 // A chain between two skips is needed if they're too long to be aligned as one piece.
-fn parts_long_skips(before: Chain, chain: Chain, after: Chain, piece_size: Size) -> Bool {
+fn parts_long_skips(before: Chain, chain: Chain, after: Chain, budget: Budget) -> Bool {
   (a, b) = (after.first.a - before.last.a, after.first.b - before.last.b)
-  is_skip(before, chain) and is_skip(chain, after) and not align.is_affordable(a, b, piece_size)
+  is_skip(before, chain) and is_skip(chain, after) and not budget.allows(a, b)
 }
 
 // A formula looks unique if each scholar lost a different copy of it. Such a chain gives itself
@@ -73,7 +74,7 @@ fn is_detour(before: Chain, chain: Chain, after: Chain) -> Bool {
 
 // Each letter is given by a number, or by none if it's lost. The anchors are in order in both
 // texts.
-pub fn find(a: [Int?], b: [Int?], piece_size: Size) -> List<Point> {
+pub fn find(a: [Int?], b: [Int?], budget: Budget) -> List<Point> {
   start = Point { a: 0, b: 0 }
   end = Point { a: a.size, b: b.size }
   var kept: List<Chain> = [Chain { first: start, last: start }]
@@ -81,7 +82,7 @@ pub fn find(a: [Int?], b: [Int?], piece_size: Size) -> List<Point> {
       + [Chain { first: end, last: end }] {
     while kept.last_items(2) is [before, last]
         and is_detour(before, last, chain)
-        and not parts_long_skips(before, last, chain, piece_size) {
+        and not parts_long_skips(before, last, chain, budget) {
       _ = kept.pop()
     }
 

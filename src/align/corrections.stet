@@ -224,11 +224,11 @@ fn proposal(texts: Texts, region: Region) -> List<Column> {
   b = freed(texts.b, signs_b, Set.of(agreed.map(column => column.start.b)), gap_of_b)
 
   // Where corrections are thick, a region may be a whole book, and then it needs anchors.
-  piece_size = max(texts.piece_size / 5, 5)
-  path = if align.is_affordable(a.size, b.size, piece_size) {
-    align.cheapest_columns(a, b, piece_size)
+  budget = texts.budget.for_corrections()
+  path = if budget.allows(a.size, b.size) {
+    align.cheapest_columns(a, b, budget)
   } else {
-    align.columns_from(Point { a: 0, b: 0 }, a, b, piece_size)
+    align.columns_from(Point { a: 0, b: 0 }, a, b, budget)
   }
 
   marked(

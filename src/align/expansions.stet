@@ -147,7 +147,7 @@ pub fn tied_in(texts: Texts, region: Region) -> List<Column>? {
 
   a = texts.a.text.spelled_between(region.a.start, region.a.end)
   b = texts.b.text.spelled_between(region.b.start, region.b.end)
-  path = align.spelled_columns(a, b, texts.piece_size)
+  path = align.spelled_columns(a, b, texts.budget)
   mirrored_path = realign.mirrored(path)
   disputed_a = disputed_of_b(texts.mirrored(), mirrored)
   disputed_b = disputed_of_b(texts, region.columns)

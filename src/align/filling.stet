@@ -51,7 +51,7 @@ fn filled_in(texts: Texts, region: Region) -> List<Column>? {
 
   a = signs(texts.a.text, region.a, of_a, of_b, region.columns)
   b = signs(texts.b.text, region.b, of_b, of_a, realign.mirrored(region.columns))
-  path = align.spelled_columns(a, b, texts.piece_size)
+  path = align.spelled_columns(a, b, texts.budget)
   proposed = realign.visible_columns(region.columns[0].start, path, a, b, at => {
     Column { start, step, .. } = path[at]
     step is :both and (a[start.a].sign is :lost(_, _) or b[start.b].sign is :lost(_, _))

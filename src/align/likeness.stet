@@ -3,6 +3,7 @@ import ../align { Point, Slot }
 import ../distance { is_one_away }
 import ../layers { Correction, Layers, Sign, Spelled }
 import ../span { Span }
+import ./budget { Budget }
 import ./realign { Side, Texts }
 
 // Some signs as they're spelled out, and as they're on the page if that counts.
@@ -117,10 +118,10 @@ pub fn are_same_uncorrected(a: Term, b: Term) -> Bool {
 }
 
 // Whether what a gap leaves of a word is in the other word, and the gap fits the rest.
-pub fn fits(a: [Slot], b: [Slot], piece_size: Size) -> Bool {
+pub fn fits(a: [Slot], b: [Slot], budget: Budget) -> Bool {
   if [a, b].any(slots => slots.all(slot => slot.is_lost())) { return false }
 
-  columns = align.cheapest_columns(a, b, piece_size)
+  columns = align.cheapest_columns(a, b, budget)
   columns.any(column => column.agrees(a, b) and not a[column.start.a].is_lost())
     and not columns.any(column => column.is_conflict(a, b))
 }
@@ -140,7 +141,7 @@ pub fn likeness(texts: Texts, a: Term, b: Term) -> Likeness? {
 
   if has_gap {
     (own, other) = (texts.a.slots[a.start..a.end], texts.b.slots[b.start..b.end])
-    return if a.words.size() == b.words.size() and fits(own, other, texts.piece_size) {
+    return if a.words.size() == b.words.size() and fits(own, other, texts.budget) {
       :close
     } else {
       none

@@ -204,7 +204,7 @@ fn compared_alone(texts: Texts, a: Word, b: Word) -> List<Column> {
     Point { a: a.start.visible, b: b.start.visible },
     slots_of(texts.a, a).map(slot => slot.away_from_gaps()),
     slots_of(texts.b, b).map(slot => slot.away_from_gaps()),
-    texts.piece_size,
+    texts.budget,
   )
 
   tied = expansions.tied_in(texts, Region { columns, a: extent_of(a), b: extent_of(b) })

@@ -40,7 +40,7 @@ fn alone(texts: Texts, excerpt: Excerpt, pairs: [Partners]) -> List<Column> {
   b = text_of(texts.b.text, excerpt.b, whole.map(pair => pair.b.words))
   (start_a, start_b) =
     (texts.a.text.start_of(excerpt.a.start), texts.b.text.start_of(excerpt.b.start))
-  align.columns(a, b, texts.piece_size, seeks_partners: pairs.is_empty()).map(column => {
+  align.columns(a, b, texts.budget, seeks_partners: pairs.is_empty()).map(column => {
     supplier = if column.step is :only_a { start_b } else { start_a }
     Column {
       ..column,
@@ -128,7 +128,7 @@ fn has_words_to_pair(texts: Texts, excerpt: Excerpt) -> Bool {
   (start, end) = (excerpt.start(texts), excerpt.end(texts))
   not excerpt.a.is_empty()
     and not excerpt.b.is_empty()
-    and align.is_affordable(excerpt.a.size(), excerpt.b.size(), texts.piece_size / 10)
+    and texts.budget.for_partners().allows(excerpt.a.size(), excerpt.b.size())
     and not texts.a.slots[start.a..end.a].any(slot => slot.is_unspaced)
     and not texts.b.slots[start.b..end.b].any(slot => slot.is_unspaced)
 }
@@ -248,7 +248,7 @@ fn may_hide_more(texts: Texts, own: Term, other: Term, extra: [Term]) -> Bool {
       and likeness.fits(
         texts.a.slots[own.start..own.end],
         texts.b.slots[min(next.start, other.start)..max(next.end, other.end)],
-        texts.piece_size,
+        texts.budget,
       )
   })
 }
@@ -376,7 +376,7 @@ fn Scene.excerpts(self, shared: [Excerpt]) -> List<Excerpt> {
   excerpts.groups(all).flat_map(group => {
     whole = group[0].through(group[group.size - 1])
     may_be_parted = group.size > 1
-      and align.is_affordable(whole.a.size(), whole.b.size(), @texts.piece_size / 100)
+      and @texts.budget.for_parted_partners().allows(whole.a.size(), whole.b.size())
       and has_correction(@texts.a.text, whole.a)
       and has_correction(@texts.b.text, whole.b)
       and has_words_to_pair(@texts, whole)

@@ -2,12 +2,13 @@
 // disputed part of it again, with what the editors supplied in view.
 import ../align { Column, Point, Slot, Step }
 import ../layers { Layers, Position, Spelled, Supplied }
+import ./budget { Budget }
 
 pub data Side { text: read Layers, slots: [Slot] }
 
 pub fn Side.is_word_edge(self, at: Size) -> Bool { @slots.get(at)?.starts_word() != false }
 
-pub data Texts { a: Side, b: Side, piece_size: Size }
+pub data Texts { a: Side, b: Side, budget: Budget }
 
 pub fn Texts.mirrored(self) -> Texts { Texts { ..self, a: @b, b: @a } }
 
@@ -19,7 +20,7 @@ pub fn Texts.conflict(self, column: Column) -> Bool { column.is_conflict(@a.slot
 
 // Aligns the visible signs between two points, as if there were no others.
 pub fn Texts.between(self, start: Point, end: Point) -> List<Column> {
-  align.columns_from(start, @a.slots[start.a..end.a], @b.slots[start.b..end.b], @piece_size)
+  align.columns_from(start, @a.slots[start.a..end.a], @b.slots[start.b..end.b], @budget)
 }
 
 // One scholar's part of a region.

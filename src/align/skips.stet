@@ -4,6 +4,7 @@ import ../align { Column, Point }
 import ../distance { count_wrong }
 import ../layers { Position, Sign }
 import ../span { Span }
+import ./budget { Budget }
 import ./expansions
 import ./realign { Extent, Region, Side, Texts }
 
@@ -334,8 +335,7 @@ fn pins_in(texts: Texts, region: Region) -> List<SkipPin> {
   var ids = Ids {}
   a = ids.units(texts.a, region.a)
   b = ids.units(texts.b, region.b)
-  is_affordable = align.is_affordable(a.size, b.size, texts.piece_size / 2)
-  if is_affordable { Units { a, b }.pins() } else { [] }
+  if texts.budget.for_skips().allows(a.size, b.size) { Units { a, b }.pins() } else { [] }
 }
 
 // Aligns two readings as if there were nothing else.
@@ -445,9 +445,9 @@ const phrase_size = 40
 
 // Where disputes are thick, a span may be a whole book. It's then cut in the longest phrase that
 // agrees near its middle.
-fn divided(all: [Standing], span: Span, piece_size: Size) -> List<Span> {
+fn divided(all: [Standing], span: Span, budget: Budget) -> List<Span> {
   size = span.size()
-  if size <= piece_size { return [span] }
+  if size <= budget.piece_size { return [span] }
 
   var longest = 0, cut = 0, run = 0
   for at in span.start + size / 4..span.end - size / 4 {
@@ -457,14 +457,14 @@ fn divided(all: [Standing], span: Span, piece_size: Size) -> List<Span> {
 
   if longest < phrase_size { return [span] }
 
-  divided(all, Span { ..span, end: cut }, piece_size)
-    + divided(all, Span { ..span, start: cut }, piece_size)
+  divided(all, Span { ..span, end: cut }, budget)
+    + divided(all, Span { ..span, start: cut }, budget)
 }
 
 // With fewer conflicts than this, a span is only misread.
 const fewest_conflicts = 3
 
-fn doubtful_spans(all: [Standing], piece_size: Size) -> List<Span> {
+fn doubtful_spans(all: [Standing], budget: Budget) -> List<Span> {
   after = doubted_after(all)
   before = doubted_after(all.reversed()).reversed()
   var found = List<Span>(), start = 0
@@ -472,7 +472,7 @@ fn doubtful_spans(all: [Standing], piece_size: Size) -> List<Span> {
     if end < all.size and (after[end] or before[end]) { continue }
 
     if all[start..end].count(each => each is :conflicting) >= fewest_conflicts {
-      found.append(divided(all, Span { start, end }, piece_size))
+      found.append(divided(all, Span { start, end }, budget))
     }
 
     start = end + 1
@@ -487,7 +487,7 @@ fn margin(beside: [Standing]) -> Size { beside.find(:covered) else beside.size }
 
 pub fn paired(texts: Texts, columns: [Column]) -> List<Column> {
   all = columns.map(column => standing_of(texts, column))
-  spans = doubtful_spans(all, texts.piece_size)
+  spans = doubtful_spans(all, texts.budget)
   var done = List<Column>(), at = 0
   for i, span in spans {
     earliest = max(at, spans.get(i - 1)?.end else 0)

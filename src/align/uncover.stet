@@ -1,10 +1,11 @@
 // The cheapest alignment lets gaps cover whatever they fit, even a passage that both scholars read.
 // This takes such passages out from under them, and leaves the rest of the alignment as it is.
 import ../align { Column, Point, Slot }
+import ./budget { Budget }
 import ./wording { GapPin, GapReason }
 
 // One piece of both texts.
-data Slots { a: [Slot], b: [Slot], piece_size: Size }
+data Slots { a: [Slot], b: [Slot], budget: Budget }
 
 // What speaks for and against one alignment of a part, counted in letters.
 data Evidence {
@@ -93,7 +94,7 @@ fn Slots.better_part(self, part: [Column], missed: [Point], reason: GapReason) -
 
   var pinned = List<Column>(), start = part[0].start
   for end in missed + [part[part.size - 1].end()] {
-    pinned.append(align.cheapest_columns(@a[..end.a], @b[..end.b], @piece_size, start))
+    pinned.append(align.cheapest_columns(@a[..end.a], @b[..end.b], @budget, start))
     start = end
   }
 
@@ -132,16 +133,16 @@ fn line_by_line(slots: [Slot]) -> List<Slot> {
   slots.map(slot => if slot.is_carried { Slot { ..slot, boundary: :lone_line } } else { slot })
 }
 
-pub fn columns(a: [Slot], b: [Slot], piece_size: Size) -> List<Column> {
-  var best = align.cheapest_columns(a, b, piece_size)
+pub fn columns(a: [Slot], b: [Slot], budget: Budget) -> List<Column> {
+  var best = align.cheapest_columns(a, b, budget)
   if not align.has_gap(a) and not align.has_gap(b) { return best }
 
-  piece = Slots { a, b, piece_size }
-  piece.pin(edit best, wording.pins(a, b, piece_size))
+  piece = Slots { a, b, budget }
+  piece.pin(edit best, wording.pins(a, b, budget))
 
   // A long word that's carried over may have lines that are the same, even if the whole isn't.
   if [a, b].any(slots => slots.any(slot => slot.is_carried)) {
-    piece.pin(edit best, wording.pins(line_by_line(a), line_by_line(b), piece_size))
+    piece.pin(edit best, wording.pins(line_by_line(a), line_by_line(b), budget))
   }
 
   best

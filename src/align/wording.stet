@@ -1,6 +1,7 @@
 // Finds the passages that both scholars read, by lining up their words. The cheapest alignment of
 // letters can't show that, since two gaps fit such a passage better than a misreading does.
 import ../align { Column, Point, Slot }
+import ./budget { Budget }
 
 // A fragment is joined to a gap, which may hide the rest of its word.
 type Legibility = whole | fragment | gap
@@ -223,16 +224,12 @@ fn window_on(words: [WordOrGap], letters: Size) -> [WordOrGap] {
 
 // Returns the legible words that face each other. As with letters, a long piece goes through a
 // window, of which only the first half is trusted.
-fn best_pairs(a: [WordOrGap], b: [WordOrGap], piece_size: Size) -> List<Pair> {
+fn best_pairs(a: [WordOrGap], b: [WordOrGap], budget: Budget) -> List<Pair> {
   var done = Walk {}
-  while not align.is_affordable(
-    letter_count(a[done.next.a..]),
-    letter_count(b[done.next.b..]),
-    piece_size,
-  ) {
+  while not budget.allows(letter_count(a[done.next.a..]), letter_count(b[done.next.b..])) {
     start = done.next
-    window_a = window_on(a[start.a..], piece_size / 5)
-    window_b = window_on(b[start.b..], piece_size / 5)
+    window_a = window_on(a[start.a..], budget.window())
+    window_b = window_on(b[start.b..], budget.window())
     for move in best_path(window_a, window_b, is_window: true) {
       done.follow(move)
       if 2 * (done.next.a - start.a) >= window_a.size
@@ -274,10 +271,10 @@ fn have_like_edges(a: WordOrGap, b: WordOrGap) -> Bool {
 
 // Pins each passage only at the ends where it meets a gap, so that the rest of it is aligned as
 // any other text is. The pins are in order.
-pub fn pins(slots_a: [Slot], slots_b: [Slot], piece_size: Size) -> List<GapPin> {
+pub fn pins(slots_a: [Slot], slots_b: [Slot], budget: Budget) -> List<GapPin> {
   a = words_of(slots_a)
   b = words_of(slots_b)
-  pairs = best_pairs(a, b, piece_size)
+  pairs = best_pairs(a, b, budget)
   passages = pairs.chunks_by(pair => (a[pair.a].gaps_before, b[pair.b].gaps_before))
   var found = List<GapPin>()
   for i, passage in passages {
