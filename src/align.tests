@@ -97,8 +97,8 @@ fn GapForm.hiding(self, text: Str) -> Text {
 fn conflicts(one: Str, other: Str, budget: Budget) -> Bool {
   texts = [one, other].map(text => layers.separate(text))
   var ids = Map<Sign, Int>(), spellings = Map<Text, Int>()
-  a = slots(texts[0], edit ids, edit spellings)
-  b = slots(texts[1], edit ids, edit spellings)
+  a = slots.of_text(texts[0], edit ids, edit spellings)
+  b = slots.of_text(texts[1], edit ids, edit spellings)
   columns(texts[0], texts[1], budget).any(column => column.is_conflict(a, b))
 }
 

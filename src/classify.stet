@@ -1,5 +1,5 @@
 // Says what the two scholars disagree about in one pairing. It may be several things at once.
-import ./align { Column, Step }
+import ./align/alignment { Column, Step }
 import ./distance { is_one_away }
 import ./layers { Break, Correction, Sign, Supplied, Visible }
 import ./pairings { Pairing, Reading }

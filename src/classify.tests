@@ -1,3 +1,4 @@
+import ./align
 import ./gap_model
 import ./markup
 import ./samples { Stroke, transcribe }

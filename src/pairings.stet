@@ -1,6 +1,6 @@
 // Cuts an alignment wherever both scholars begin a word. The words between two cuts are a pairing,
 // which is usually one word of each.
-import ./align { Column, Point, Step }
+import ./align/alignment { Column, Point, Step, all_agree }
 import ./layers { Correction, Layers, Sign, Supplied, Visible, Word }
 
 // One scholar's part of a pairing. `first_word` is an index into the text's words.
@@ -322,11 +322,11 @@ fn next_level_cut(a: Layers, b: Layers, cuts: [Cut]) -> Size? {
   none
 }
 
-pub spec fn Pairing.columns_agree(self) -> Bool { align.all_agree(@columns, @a.text, @b.text) }
+pub spec fn Pairing.columns_agree(self) -> Bool { all_agree(@columns, @a.text, @b.text) }
 
 // No pairing begins at one of the columns that are `joined` to the one before.
 pub fn divide(a: Layers, b: Layers, columns: [Column], joined: Set<Size> = Set()) -> List<Pairing> {
-  claim if align.all_agree(columns, a, b) {
+  claim if all_agree(columns, a, b) {
     every pairing in result { pairing.columns_agree() or pairing.is_spelled_alike() }
   }
 

@@ -1,3 +1,4 @@
+import ./align
 import ./markup
 import ./samples { Stroke, transcribe }
 

@@ -1,6 +1,6 @@
 // Pairs what the two scholars supply in a pairing by where it stands among the letters, so that
 // expansions can be compared whatever else differs in their word.
-import ./align { Column }
+import ./align/alignment { Column }
 import ./layers { Break, Layers, Supplied }
 import ./pairings { Pairing, Reading }
 

@@ -1,6 +1,7 @@
 // Without spaces, a word may be a whole book. This says where to divide such words, so that each
 // run of letters in dispute is a place of its own.
-import ./align { Column, Point, Slot }
+import ./align/alignment { Column, Point }
+import ./align/slots { Slot }
 import ./layers { Break, Carry, Layers, Position, Sign }
 
 // A stretch with no more letters than this is one place, like any word.

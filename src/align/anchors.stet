@@ -1,6 +1,6 @@
 // Finds places where two long texts surely correspond, so that they can be aligned piece by piece.
 import diff
-import ../align { Point }
+import ./alignment { Point }
 import ./budget { Budget }
 
 // An anchor is the middle of a phrase of this many letters that each text has exactly once.
@@ -34,7 +34,7 @@ fn unique_phrases(letters: [Int?]) -> List<Phrase> {
 // Anchors that follow each other letter by letter.
 data Chain { first: Point, last: Point }
 
-fn Chain.shift(self) -> Int { @first.a - @first.b }
+fn Chain.shift(self) -> Int { @first.shift() }
 
 fn shared_chains(a: [Phrase], b: [Phrase]) -> List<Chain> {
   var chains = List<Chain>()

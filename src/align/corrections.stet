@@ -1,8 +1,10 @@
 // A correction that only one scholar records is no misreading, but the cheapest alignment charges
 // for it like any omission, and may rather misread the letters around it. This sets it aside.
-import ../align { Column, Point, Slot }
+import ../align
 import ../layers { Correction, Spelled }
+import ./alignment { Column, Point }
 import ./realign { Extent, Region, Side, Texts }
+import ./slots { Slot }
 
 pub fn is_corrected(slot: Slot) -> Bool { slot.correction != Correction {} }
 

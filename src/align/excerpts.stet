@@ -1,8 +1,8 @@
 // Divides two aligned texts at the words that both scholars have, which leaves the excerpts where
 // their words differ.
-import ../align { Column, Point }
 import ../layers { Layers, Supplied }
 import ../span { Span }
+import ./alignment { Column, Point }
 import ./realign { Texts }
 
 // Some words of each scholar. Either may have none.

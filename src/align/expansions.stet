@@ -1,7 +1,8 @@
 // Finds the expansions that spell what the other scholar sees written, and ties those written
 // letters to them. An alignment of the spelled-out letters proposes where they are.
-import ../align { Column }
+import ../align
 import ../layers { Break, Layers, Spelled }
+import ./alignment { Column }
 import ./realign { Extent, Region, Supply, Texts }
 
 fn expansions(text: Layers, within: Extent) -> List<Supply> {

@@ -1,7 +1,8 @@
 // A word that's wholly supplied stands for a sign on the page, so it may fill one place in the
 // other scholar's gap. This ties such words to the places that need them.
-import ../align { Column }
+import ../align
 import ../layers { Layers, Spelled }
+import ./alignment { Column }
 import ./realign { Extent, Region, Supply, Texts }
 
 // What one scholar supplies in a region, divided at spaces, and which of that are whole words.

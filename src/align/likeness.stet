@@ -1,10 +1,12 @@
 // Says which words of the two scholars are alike, and pairs as many of those as it can, in order.
-import ../align { Point, Slot }
+import ../align
 import ../distance { is_one_away }
 import ../layers { Correction, Layers, Sign, Spelled }
 import ../span { Span }
+import ./alignment { Point }
 import ./budget { Budget }
 import ./realign { Side, Texts }
+import ./slots { Slot, any_lost }
 
 // Some signs as they're spelled out, and as they're on the page if that counts.
 data Form { spelled: List<Sign>, page: List<Int>? }
@@ -67,7 +69,7 @@ pub fn term(side: Side, words: Span) -> Term {
     form: form_of(side, letters),
     uncorrected: if marks.has(Correction {}) { form_of(side, left) } else { none },
     marks,
-    has_gap: align.has_gap(slots),
+    has_gap: any_lost(slots),
   }
 }
 

@@ -1,11 +1,13 @@
 // A gap's length is an estimate, and the cheapest alignment makes up for a wrong one with letters
 // of the misread word beside it. This sets such a word and its counterpart apart from the gap.
-import ../align { Column, Point, Slot }
+import ../align
 import ../distance { is_one_away }
 import ../layers { Correction, Layers, Word }
+import ./alignment { Column, Point }
 import ./expansions
 import ./filling
 import ./realign { Extent, Region, Side, Texts }
+import ./slots { Slot, any_lost }
 
 fn extent_of(word: Word) -> Extent {
   Extent { start: word.start.position(), end: word.end.position() }
@@ -14,7 +16,7 @@ fn extent_of(word: Word) -> Extent {
 fn slots_of(side: Side, word: Word) -> [Slot] { side.slots[word.start.visible..word.end.visible] }
 
 fn is_legible(side: Side, word: Word) -> Bool {
-  word.start.visible < word.end.visible and not align.has_gap(slots_of(side, word))
+  word.start.visible < word.end.visible and not any_lost(slots_of(side, word))
 }
 
 fn is_lost(side: Side, at: Int) -> Bool { side.slots.get(at)?.is_lost() == true }
@@ -273,7 +275,7 @@ fn sweep(texts: Texts, columns: [Column], has_to_fit: Bool) -> List<Column> {
 // Whether a gap fits with a word's odd letter can only be told once the word at its other end has
 // been set apart, so that's left for a second round.
 pub fn parted(texts: Texts, take columns: List<Column>) -> List<Column> {
-  if not align.has_gap(texts.a.slots) and not align.has_gap(texts.b.slots) { return columns }
+  if not any_lost(texts.a.slots) and not any_lost(texts.b.slots) { return columns }
 
   var found = columns
   for has_to_fit in [false, true] {

@@ -2,13 +2,15 @@
 // neighbour. Setting a correction aside often does. This goes over each excerpt between words that
 // both scholars have, compares such partners with each other, and aligns what lies beside them by
 // itself.
-import ../align { Column, Point }
+import ../align
 import ../layers { Correction, Layers }
 import ../span { Span }
+import ./alignment { Column, Point }
 import ./corrections
 import ./excerpts { Excerpt, empty_excerpt, index_of }
 import ./likeness { Likeness, Partners, Term }
 import ./realign { Side, Texts }
+import ./slots { any_lost }
 
 fn excerpt_of(pair: Partners) -> Excerpt { Excerpt { a: pair.a.words, b: pair.b.words } }
 
@@ -53,7 +55,7 @@ fn alone(texts: Texts, excerpt: Excerpt, pairs: [Partners]) -> List<Column> {
 fn is_beside_gap(texts: Texts, excerpt: Excerpt) -> Bool {
   (start, end) = (excerpt.start(texts), excerpt.end(texts))
   [(texts.a, start.a, end.a), (texts.b, start.b, end.b)].any(((side, first, last)) => {
-    not align.has_gap(side.slots[first..last])
+    not any_lost(side.slots[first..last])
       and [first - 1, last].any(at => side.slots.get(at)?.is_lost() == true)
   })
 }

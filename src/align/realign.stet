@@ -1,8 +1,10 @@
 // The cheapest alignment knows only the visible signs. These are the tools for going over a
 // disputed part of it again, with what the editors supplied in view.
-import ../align { Column, Point, Slot, Step }
+import ../align
 import ../layers { Layers, Position, Spelled, Supplied }
+import ./alignment { Column, Point, Step }
 import ./budget { Budget }
+import ./slots { Slot, any_lost }
 
 pub data Side { text: read Layers, slots: [Slot] }
 
@@ -30,7 +32,7 @@ pub data Extent { start: Position, end: Position }
 pub data Region { columns: [Column], a: Extent, b: Extent }
 
 pub fn Side.has_gap(self, within: Extent) -> Bool {
-  align.has_gap(@slots[within.start.visible..within.end.visible])
+  any_lost(@slots[within.start.visible..within.end.visible])
 }
 
 // It lies between the supplied letters that are `behind` and `ahead` of it, if there are any.

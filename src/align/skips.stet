@@ -1,12 +1,13 @@
 // If each scholar skips something, it can cost less to misread what lies between than to leave both
 // skips out. This finds such passages by their words, and aligns the letters through them.
-import ../align { Column, Point }
 import ../distance { count_wrong }
 import ../layers { Position, Sign }
 import ../span { Span }
+import ./alignment { Column, Point }
 import ./budget { Budget }
 import ./expansions
 import ./realign { Extent, Region, Side, Texts }
+import ./slots { any_lost }
 
 // A word, or one letter of a long stretch without spaces. Equal ids stand for equal signs.
 data Unit {
@@ -40,7 +41,7 @@ fn Ids.unit(edit self, side: Side, extent: Extent, take spelled: List<Sign>) -> 
   weight = if is_unspaced(side, extent.start) { 1 } else { max(word_weight, signs.size / 2) }
   page = id_in(edit @pages, signs)
   spelling = id_in(edit @spellings, spelled)
-  Unit { extent, signs, weight, has_gap: align.has_gap(slots), page, spelling }
+  Unit { extent, signs, weight, has_gap: any_lost(slots), page, spelling }
 }
 
 fn Ids.units(edit self, side: Side, within: Extent) -> List<Unit> {

@@ -1,7 +1,9 @@
 // The cheapest alignment lets gaps cover whatever they fit, even a passage that both scholars read.
 // This takes such passages out from under them, and leaves the rest of the alignment as it is.
-import ../align { Column, Point, Slot }
+import ../align
+import ./alignment { Column, Point }
 import ./budget { Budget }
+import ./slots { Slot, any_lost }
 import ./wording { GapPin, GapReason }
 
 // One piece of both texts.
@@ -32,8 +34,8 @@ fn is_word_edge(slots: [Slot], at: Size) -> Bool {
 fn Slots.left_over(self, run: [Column]) -> Size {
   start = run[0].start
   end = run[run.size - 1].end()
-  has_gap_a = align.has_gap(@a[start.a..end.a])
-  has_gap_b = align.has_gap(@b[start.b..end.b])
+  has_gap_a = any_lost(@a[start.a..end.a])
+  has_gap_b = any_lost(@b[start.b..end.b])
   run.count(
     column => column.is_conflict(@a, @b) and match column.step {
       :both => false
@@ -135,7 +137,7 @@ fn line_by_line(slots: [Slot]) -> List<Slot> {
 
 pub fn columns(a: [Slot], b: [Slot], budget: Budget) -> List<Column> {
   var best = align.cheapest_columns(a, b, budget)
-  if not align.has_gap(a) and not align.has_gap(b) { return best }
+  if not any_lost(a) and not any_lost(b) { return best }
 
   piece = Slots { a, b, budget }
   piece.pin(edit best, wording.pins(a, b, budget))

@@ -1,7 +1,9 @@
 // Finds the passages that both scholars read, by lining up their words. The cheapest alignment of
 // letters can't show that, since two gaps fit such a passage better than a misreading does.
-import ../align { Column, Point, Slot }
+import ../align
+import ./alignment { Column, Point }
 import ./budget { Budget }
+import ./slots { Slot }
 
 // A fragment is joined to a gap, which may hide the rest of its word.
 type Legibility = whole | fragment | gap
