@@ -1,3 +1,4 @@
+import ./align/alignment { Step }
 import ./samples { Stroke, prose, transcribe }
 import ./shorthand
 

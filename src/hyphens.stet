@@ -1,6 +1,6 @@
 // A hyphen at a line's end shows that its word goes on. This joins such words up, so that they're
 // compared as if they had been written whole.
-import ./align
+import ./align/pieces
 import ./layers { Layers, Position, Spelled }
 import ./markup { Token }
 
@@ -86,7 +86,7 @@ fn located(
   may_pair: fn(Spelled, Spelled) -> Bool,
 ) -> (Hyphens, Hyphens) {
   (a, b) = (spelling_of(text_a), spelling_of(text_b))
-  paired = align.spelled_columns(a.rest, b.rest).filter(column => {
+  paired = pieces.spelled_columns(a.rest, b.rest).filter(column => {
     column.step is :both and may_pair(a.rest[column.start.a], b.rest[column.start.b])
   })
 

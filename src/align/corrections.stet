@@ -1,8 +1,9 @@
 // A correction that only one scholar records is no misreading, but the cheapest alignment charges
 // for it like any omission, and may rather misread the letters around it. This sets it aside.
-import ../align
 import ../layers { Correction, Spelled }
 import ./alignment { Column, Point }
+import ./cheapest { cheapest_columns }
+import ./pieces
 import ./realign { Extent, Region, Side, Texts }
 import ./slots { Slot }
 
@@ -228,9 +229,9 @@ fn proposal(texts: Texts, region: Region) -> List<Column> {
   // Where corrections are thick, a region may be a whole book, and then it needs anchors.
   budget = texts.budget.for_corrections()
   path = if budget.allows(a.size, b.size) {
-    align.cheapest_columns(a, b, budget)
+    cheapest_columns(a, b, budget)
   } else {
-    align.columns_from(Point { a: 0, b: 0 }, a, b, budget)
+    pieces.columns_from(Point { a: 0, b: 0 }, a, b, budget)
   }
 
   marked(

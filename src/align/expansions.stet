@@ -1,8 +1,8 @@
 // Finds the expansions that spell what the other scholar sees written, and ties those written
 // letters to them. An alignment of the spelled-out letters proposes where they are.
-import ../align
 import ../layers { Break, Layers, Spelled }
 import ./alignment { Column }
+import ./pieces
 import ./realign { Extent, Region, Supply, Texts }
 
 fn expansions(text: Layers, within: Extent) -> List<Supply> {
@@ -148,7 +148,7 @@ pub fn tied_in(texts: Texts, region: Region) -> List<Column>? {
 
   a = texts.a.text.spelled_between(region.a.start, region.a.end)
   b = texts.b.text.spelled_between(region.b.start, region.b.end)
-  path = align.spelled_columns(a, b, texts.budget)
+  path = pieces.spelled_columns(a, b, texts.budget)
   mirrored_path = realign.mirrored(path)
   disputed_a = disputed_of_b(texts.mirrored(), mirrored)
   disputed_b = disputed_of_b(texts, region.columns)

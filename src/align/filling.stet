@@ -1,8 +1,8 @@
 // A word that's wholly supplied stands for a sign on the page, so it may fill one place in the
 // other scholar's gap. This ties such words to the places that need them.
-import ../align
 import ../layers { Layers, Spelled }
 import ./alignment { Column }
+import ./pieces
 import ./realign { Extent, Region, Supply, Texts }
 
 // What one scholar supplies in a region, divided at spaces, and which of that are whole words.
@@ -52,7 +52,7 @@ fn filled_in(texts: Texts, region: Region) -> List<Column>? {
 
   a = signs(texts.a.text, region.a, of_a, of_b, region.columns)
   b = signs(texts.b.text, region.b, of_b, of_a, realign.mirrored(region.columns))
-  path = align.spelled_columns(a, b, texts.budget)
+  path = pieces.spelled_columns(a, b, texts.budget)
   proposed = realign.visible_columns(region.columns[0].start, path, a, b, at => {
     Column { start, step, .. } = path[at]
     step is :both and (a[start.a].sign is :lost(_, _) or b[start.b].sign is :lost(_, _))

@@ -1,10 +1,10 @@
 // Says which words of the two scholars are alike, and pairs as many of those as it can, in order.
-import ../align
 import ../distance { is_one_away }
 import ../layers { Correction, Layers, Sign, Spelled }
 import ../span { Span }
 import ./alignment { Point }
 import ./budget { Budget }
+import ./cheapest { cheapest_columns }
 import ./realign { Side, Texts }
 import ./slots { Slot, any_lost }
 
@@ -123,7 +123,7 @@ pub fn are_same_uncorrected(a: Term, b: Term) -> Bool {
 pub fn fits(a: [Slot], b: [Slot], budget: Budget) -> Bool {
   if [a, b].any(slots => slots.all(slot => slot.is_lost())) { return false }
 
-  columns = align.cheapest_columns(a, b, budget)
+  columns = cheapest_columns(a, b, budget)
   columns.any(column => column.agrees(a, b) and not a[column.start.a].is_lost())
     and not columns.any(column => column.is_conflict(a, b))
 }

@@ -1,11 +1,11 @@
 // A gap's length is an estimate, and the cheapest alignment makes up for a wrong one with letters
 // of the misread word beside it. This sets such a word and its counterpart apart from the gap.
-import ../align
 import ../distance { is_one_away }
 import ../layers { Correction, Layers, Word }
 import ./alignment { Column, Point }
 import ./expansions
 import ./filling
+import ./pieces
 import ./realign { Extent, Region, Side, Texts }
 import ./slots { Slot, any_lost }
 
@@ -202,7 +202,7 @@ fn Setting.gap_takes_rest(self, texts: Texts, other: Word, has_to_fit: Bool) -> 
 
 // Aligns two words as they would be with no gap beside them.
 fn compared_alone(texts: Texts, a: Word, b: Word) -> List<Column> {
-  columns = align.columns_from(
+  columns = pieces.columns_from(
     Point { a: a.start.visible, b: b.start.visible },
     slots_of(texts.a, a).map(slot => slot.away_from_gaps()),
     slots_of(texts.b, b).map(slot => slot.away_from_gaps()),

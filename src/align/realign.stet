@@ -1,9 +1,9 @@
 // The cheapest alignment knows only the visible signs. These are the tools for going over a
 // disputed part of it again, with what the editors supplied in view.
-import ../align
 import ../layers { Layers, Position, Spelled, Supplied }
 import ./alignment { Column, Point, Step }
 import ./budget { Budget }
+import ./pieces
 import ./slots { Slot, any_lost }
 
 pub data Side { text: read Layers, slots: [Slot] }
@@ -22,7 +22,7 @@ pub fn Texts.conflict(self, column: Column) -> Bool { column.is_conflict(@a.slot
 
 // Aligns the visible signs between two points, as if there were no others.
 pub fn Texts.between(self, start: Point, end: Point) -> List<Column> {
-  align.columns_from(start, @a.slots[start.a..end.a], @b.slots[start.b..end.b], @budget)
+  pieces.columns_from(start, @a.slots[start.a..end.a], @b.slots[start.b..end.b], @budget)
 }
 
 // One scholar's part of a region.

@@ -1,8 +1,8 @@
 // The cheapest alignment lets gaps cover whatever they fit, even a passage that both scholars read.
 // This takes such passages out from under them, and leaves the rest of the alignment as it is.
-import ../align
 import ./alignment { Column, Point }
 import ./budget { Budget }
+import ./cheapest { cheapest_columns }
 import ./slots { Slot, any_lost }
 import ./wording { GapPin, GapReason }
 
@@ -96,7 +96,7 @@ fn Slots.better_part(self, part: [Column], missed: [Point], reason: GapReason) -
 
   var pinned = List<Column>(), start = part[0].start
   for end in missed + [part[part.size - 1].end()] {
-    pinned.append(align.cheapest_columns(@a[..end.a], @b[..end.b], @budget, start))
+    pinned.append(cheapest_columns(@a[..end.a], @b[..end.b], @budget, start))
     start = end
   }
 
@@ -136,7 +136,7 @@ fn line_by_line(slots: [Slot]) -> List<Slot> {
 }
 
 pub fn columns(a: [Slot], b: [Slot], budget: Budget) -> List<Column> {
-  var best = align.cheapest_columns(a, b, budget)
+  var best = cheapest_columns(a, b, budget)
   if not any_lost(a) and not any_lost(b) { return best }
 
   piece = Slots { a, b, budget }

@@ -1,8 +1,8 @@
 // Finds the passages that both scholars read, by lining up their words. The cheapest alignment of
 // letters can't show that, since two gaps fit such a passage better than a misreading does.
-import ../align
 import ./alignment { Column, Point }
 import ./budget { Budget }
+import ./cheapest { cheapest_columns }
 import ./slots { Slot }
 
 // A fragment is joined to a gap, which may hide the rest of its word.
@@ -64,7 +64,7 @@ fn close_alignment(a: [Slot], b: [Slot], needed: Size) -> List<Column>? {
   if min(a.size, b.size) < needed { return none }
   if a.count(own => b.any(other => other.id == own.id)) < needed { return none }
 
-  columns = align.cheapest_columns(a, b)
+  columns = cheapest_columns(a, b)
   if columns.count(column => column.agrees(a, b)) < needed { none } else { columns }
 }
 
