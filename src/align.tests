@@ -1,4 +1,6 @@
-import ./align/alignment { Step }
+import ./align/alignment { Point, Step }
+import ./align/slots
+import ./layers { Sign }
 import ./samples { Stroke, prose, transcribe }
 import ./shorthand
 

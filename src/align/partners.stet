@@ -2,13 +2,13 @@
 // neighbour. Setting a correction aside often does. This goes over each excerpt between words that
 // both scholars have, compares such partners with each other, and aligns what lies beside them by
 // itself.
-import ../align
 import ../layers { Correction, Layers }
 import ../span { Span }
 import ./alignment { Column, Point }
 import ./corrections
 import ./excerpts { Excerpt, empty_excerpt, index_of }
 import ./likeness { Likeness, Partners, Term }
+import ./passes
 import ./realign { Side, Texts }
 import ./slots { any_lost }
 
@@ -35,14 +35,11 @@ fn text_of(text: Layers, words: Span, plain: [Span]) -> Layers {
   found
 }
 
-// Aligns an excerpt as if there were nothing else. If it has no `pairs` yet, it may have partners.
-fn alone(texts: Texts, excerpt: Excerpt, pairs: [Partners]) -> List<Column> {
-  whole = pairs.filter(is_compared_whole)
-  a = text_of(texts.a.text, excerpt.a, whole.map(pair => pair.a.words))
-  b = text_of(texts.b.text, excerpt.b, whole.map(pair => pair.b.words))
+// Turns the columns of an excerpt that was aligned by itself into columns of the whole texts.
+fn put_back(texts: Texts, excerpt: Excerpt, columns: [Column]) -> List<Column> {
   (start_a, start_b) =
     (texts.a.text.start_of(excerpt.a.start), texts.b.text.start_of(excerpt.b.start))
-  align.columns(a, b, texts.budget, seeks_partners: pairs.is_empty()).map(column => {
+  columns.map(column => {
     supplier = if column.step is :only_a { start_b } else { start_a }
     Column {
       ..column,
@@ -50,6 +47,20 @@ fn alone(texts: Texts, excerpt: Excerpt, pairs: [Partners]) -> List<Column> {
       supplied: column.supplied.map(index => supplier.supplied + index),
     }
   })
+}
+
+// Aligns an excerpt whose partners are known, as if there were nothing else.
+fn with_partners(texts: Texts, excerpt: Excerpt, pairs: [Partners]) -> List<Column> {
+  whole = pairs.filter(is_compared_whole)
+  a = text_of(texts.a.text, excerpt.a, whole.map(pair => pair.a.words))
+  b = text_of(texts.b.text, excerpt.b, whole.map(pair => pair.b.words))
+  put_back(texts, excerpt, passes.by_letters(a, b, texts.budget))
+}
+
+// Aligns what lies beside partners, as if there were nothing else. It may have partners of its own.
+fn beside_partners(texts: Texts, excerpt: Excerpt) -> List<Column> {
+  (a, b) = (text_of(texts.a.text, excerpt.a, []), text_of(texts.b.text, excerpt.b, []))
+  put_back(texts, excerpt, passes.by_letters_and_then(a, b, texts.budget, compared))
 }
 
 fn is_beside_gap(texts: Texts, excerpt: Excerpt) -> Bool {
@@ -60,9 +71,9 @@ fn is_beside_gap(texts: Texts, excerpt: Excerpt) -> Bool {
   })
 }
 
-// Like `alone`, for a part of an excerpt. A gap beside it has no claim on its letters.
-fn apart(texts: Texts, excerpt: Excerpt, pairs: [Partners]) -> List<Column> {
-  var found = alone(texts, excerpt, pairs)
+// A gap beside an excerpt that was aligned by itself has no claim on its letters.
+fn kept_apart(texts: Texts, excerpt: Excerpt, take columns: List<Column>) -> List<Column> {
+  var found = columns
   if is_beside_gap(texts, excerpt) and found.any(column => texts.conflict(column)) {
     for edit column in found { column.is_apart = true }
   }
@@ -76,16 +87,15 @@ fn through(texts: Texts, excerpt: Excerpt, pairs: [Partners]) -> List<Column> {
 
   var found = List<Column>(), last = empty_excerpt(excerpt.a.start, excerpt.b.start)
   for pair in pairs {
-    found.append(apart(texts, last.until(excerpt_of(pair)), []))
+    before = last.until(excerpt_of(pair))
+    found.append(kept_apart(texts, before, beside_partners(texts, before)))
     last = excerpt_of(pair)
-    found.append(apart(texts, last, [pair]))
+    found.append(kept_apart(texts, last, with_partners(texts, last, [pair])))
   }
 
-  marked(
-    texts,
-    found + apart(texts, last.until(empty_excerpt(excerpt.a.end, excerpt.b.end)), []),
-    pairs,
-  )
+  rest = last.until(empty_excerpt(excerpt.a.end, excerpt.b.end))
+  found.append(kept_apart(texts, rest, beside_partners(texts, rest)))
+  marked(texts, found, pairs)
 }
 
 // How many signs outside corrections some columns have, and how many of those are in dispute. That
@@ -302,11 +312,11 @@ fn as_if_uncorrected(
   shared: [Excerpt],
   pairs: [Partners],
 ) -> List<Column> {
-  in_context = alone(texts, excerpt.widened(shared), pairs)
+  in_context = with_partners(texts, excerpt.widened(shared), pairs)
   found = if excerpt.is_met(texts, in_context) {
     copy excerpt.columns(texts, in_context)
   } else {
-    alone(texts, excerpt, pairs)
+    with_partners(texts, excerpt, pairs)
   }
 
   marked(texts, found, pairs)
