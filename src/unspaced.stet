@@ -1,7 +1,7 @@
 // Without spaces, a word may be a whole book. This says where to divide such words, so that each
 // run of letters in dispute is a place of its own.
 import ./align/alignment { Column, Point }
-import ./align/slots { Slot }
+import ./align/slots { Slot, id_in }
 import ./layers { Break, Carry, Layers, Position, Sign }
 
 // A stretch with no more letters than this is one place, like any word.
@@ -81,8 +81,7 @@ pub fn mark_carried(edit slots: [Slot], text: Layers, edit spellings: Map<Text, 
     if text.carries.get(i + 1) is some(next) and next.at.count() < end.count() { end = next.at }
     line = text.spelled_between(at, end)
     letters = line.filter_map(each => if each.sign is :letter(letter) { letter } else { none })
-    next_id = spellings.size
-    slot.spelling = spellings.get_or_insert(letters.join(""), next_id)
+    slot.spelling = id_in(edit spellings, letters.join(""))
     slot.is_carried = true
   }
 }

@@ -11,6 +11,9 @@ pub data Point { a: Size, b: Size }
 // How far A is ahead of B.
 pub fn Point.shift(self) -> Int { @a - @b }
 
+// Whether fewer signs have been passed in all. That also orders the points of different alignments.
+pub fn Point.is_before(self, other: Point) -> Bool { @a + @b < other.a + other.b }
+
 pub data Column {
   start: Point,
   step: Step,
@@ -62,6 +65,29 @@ pub fn Column.is_conflict(self, a: [Slot], b: [Slot]) -> Bool {
   }
 
   cost >= costs.conflict
+}
+
+pub fn mirrored(columns: [Column]) -> List<Column> { columns.map(column => column.mirrored()) }
+
+pub fn end_of(columns: [Column]) -> Point { columns[columns.size - 1].end() }
+
+// The point before each of some columns, and the one after the last.
+pub fn points_of(columns: [Column]) -> List<Point> {
+  columns.map(column => column.start) + [end_of(columns)]
+}
+
+// How many columns come before a point, if the alignment goes through it.
+pub fn index_of(columns: [Column], at: Point) -> Size {
+  columns.partition_point(column => column.start.is_before(at))
+}
+
+fn goes_through(columns: [Column], at: Point) -> Bool {
+  (columns.get(index_of(columns, at))?.start else end_of(columns)) == at
+}
+
+// Whether the signs between two points face just each other.
+pub fn lines_up(columns: [Column], start: Point, end: Point) -> Bool {
+  goes_through(columns, start) and goes_through(columns, end)
 }
 
 // Whether each column has a sign of both texts, and it's the same one.

@@ -1,7 +1,7 @@
 // A correction that only one scholar records is no misreading, but the cheapest alignment charges
 // for it like any omission, and may rather misread the letters around it. This sets it aside.
 import ../layers { Correction, Spelled }
-import ./alignment { Column, Point }
+import ./alignment { Column, Point, points_of }
 import ./cheapest { cheapest_columns }
 import ./pieces
 import ./realign { Extent, Region, Side, Texts }
@@ -144,9 +144,7 @@ fn covered_runs(texts: Texts, columns: [Column]) -> List<[Column]> {
 }
 
 fn count_borrowed(texts: Texts, run: [Column]) -> Size {
-  edges = (run.map(column => column.start.b) + [run[run.size - 1].end().b]).count(
-    at => texts.b.is_word_edge(at)
-  )
+  edges = points_of(run).count(at => texts.b.is_word_edge(at.b))
   if edges < 2 and is_corrected(texts.a.slots[run[0].start.a]) { run.size } else { 0 }
 }
 
@@ -163,7 +161,7 @@ fn tally(texts: Texts, columns: [Column]) -> Tally {
     unrecorded: columns.count(column => column.is_unrecorded),
   }
 
-  for (side, own) in [(texts, copy columns), (texts.mirrored(), realign.mirrored(columns))] {
+  for (side, own) in [(texts, copy columns), (texts.mirrored(), alignment.mirrored(columns))] {
     for run in covered_runs(side, own) {
       found.covered += run.size
       found.borrowed += count_borrowed(side, run)

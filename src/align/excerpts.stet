@@ -2,7 +2,7 @@
 // their words differ.
 import ../layers { Layers, Supplied }
 import ../span { Span }
-import ./alignment { Column, Point }
+import ./alignment { Column, Point, end_of, index_of, lines_up }
 import ./realign { Texts }
 
 // Some words of each scholar. Either may have none.
@@ -28,21 +28,12 @@ pub fn empty_excerpt(a: Size, b: Size) -> Excerpt {
   Excerpt { a: Span { start: a, end: a }, b: Span { start: b, end: b } }
 }
 
-// How many columns come before a point, if the alignment goes through it.
-pub fn index_of(columns: [Column], at: Point) -> Size {
-  columns.partition_point(column => column.start.a + column.start.b < at.a + at.b)
-}
-
 pub fn Excerpt.columns(self, texts: Texts, all: [Column]) -> [Column] {
   all[index_of(all, @start(texts))..index_of(all, @end(texts))]
 }
 
-fn passes(columns: [Column], at: Point) -> Bool {
-  (columns.get(index_of(columns, at))?.start else columns[columns.size - 1].end()) == at
-}
-
-pub fn Excerpt.is_met(self, texts: Texts, columns: [Column]) -> Bool {
-  passes(columns, @start(texts)) and passes(columns, @end(texts))
+pub fn Excerpt.is_lined_up(self, texts: Texts, columns: [Column]) -> Bool {
+  lines_up(columns, @start(texts), @end(texts))
 }
 
 fn supplied_in(text: Layers, words: Span) -> [Supplied] {
@@ -56,7 +47,7 @@ data Agreed { words: Excerpt, is_marked_alike: Bool }
 fn agreed_in(texts: Texts, run: [Column], plain: [Column]) -> Agreed? {
   if not run.all(column => texts.agree(column)) { return none }
 
-  (start, end) = (run[0].start, run[run.size - 1].end())
+  (start, end) = (run[0].start, end_of(run))
   if plain[index_of(plain, start)..].first_items(run.size) != run { return none }
 
   words = Excerpt {

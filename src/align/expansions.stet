@@ -1,9 +1,10 @@
 // Finds the expansions that spell what the other scholar sees written, and ties those written
 // letters to them. An alignment of the spelled-out letters proposes where they are.
 import ../layers { Break, Layers, Spelled }
-import ./alignment { Column }
+import ./alignment { Column, end_of, points_of }
 import ./pieces
-import ./realign { Extent, Region, Supply, Texts }
+import ./realign { Extent, Region, Supply, Texts, point_at }
+import ./slots { Slot }
 
 fn expansions(text: Layers, within: Extent) -> List<Supply> {
   realign.supplies(text, within, index => {
@@ -104,15 +105,15 @@ fn disputed_of_b(texts: Texts, columns: [Column]) -> Set<Size> {
 // no counterpart have no say in that.
 fn around_ties(texts: Texts, proposed: [Column]) -> List<Column> {
   proposed.chunks_by(column => column.is_tied()).flat_map(run => {
-    if run[0].is_tied() { copy run } else { texts.between(run[0].start, run[run.size - 1].end()) }
+    if run[0].is_tied() { copy run } else { texts.between(run[0].start, end_of(run)) }
   })
 }
 
 fn has_shared_word(texts: Texts, columns: [Column]) -> Bool {
   columns.split_where(column => not texts.agree(column)).any(run => {
-    last = run.last() else return false
-    points = run.map(column => column.start) + [last.end()]
-    points.count(at => texts.a.is_word_edge(at.a) and texts.b.is_word_edge(at.b)) > 1
+    if run.is_empty() { return false }
+
+    points_of(run).count(at => texts.a.is_word_edge(at.a) and texts.b.is_word_edge(at.b)) > 1
   })
 }
 
@@ -136,12 +137,12 @@ fn does_no_harm(texts: Texts, region: Region, before: [Column], after: [Column])
 }
 
 // Returns none if the region stays as it is.
-pub fn tied_in(texts: Texts, region: Region) -> List<Column>? {
+fn tied_in(texts: Texts, region: Region) -> List<Column>? {
   of_a = expansions(texts.a.text, region.a)
   of_b = expansions(texts.b.text, region.b)
   if of_a.is_empty() and of_b.is_empty() { return none }
 
-  mirrored = realign.mirrored(region.columns)
+  mirrored = alignment.mirrored(region.columns)
   candidates_a = of_a.filter(own => realign.is_unshared(own, of_a, of_b, region.columns))
   candidates_b = of_b.filter(own => realign.is_unshared(own, of_b, of_a, mirrored))
   if candidates_a.is_empty() and candidates_b.is_empty() { return none }
@@ -149,7 +150,7 @@ pub fn tied_in(texts: Texts, region: Region) -> List<Column>? {
   a = texts.a.text.spelled_between(region.a.start, region.a.end)
   b = texts.b.text.spelled_between(region.b.start, region.b.end)
   path = pieces.spelled_columns(a, b, texts.budget)
-  mirrored_path = realign.mirrored(path)
+  mirrored_path = alignment.mirrored(path)
   disputed_a = disputed_of_b(texts.mirrored(), mirrored)
   disputed_b = disputed_of_b(texts, region.columns)
   matched = Set.of(
@@ -169,6 +170,26 @@ pub fn tied_in(texts: Texts, region: Region) -> List<Column>? {
 
     if settles_dispute or does_no_harm(texts, region, before, after) { after } else { copy before }
   })
+}
+
+// Aligns two readings as if there were nothing else, and ties their expansions. Each slot is taken
+// as `seen_as` gives it.
+pub fn compared_alone(
+  texts: Texts,
+  a: Extent,
+  b: Extent,
+  seen_as: fn(Slot) -> Slot,
+) -> List<Column> {
+  columns = pieces.columns_from(
+    point_at(a.start, b.start),
+    texts.a.slots_in(a).map(seen_as),
+    texts.b.slots_in(b).map(seen_as),
+    texts.budget,
+  )
+
+  if columns.is_empty() { return columns }
+
+  tied_in(texts, Region { columns, a, b }) else columns
 }
 
 pub fn tied(texts: Texts, columns: [Column]) -> List<Column> {

@@ -51,7 +51,7 @@ fn filled_in(texts: Texts, region: Region) -> List<Column>? {
   if not may_fill_a and not may_fill_b { return none }
 
   a = signs(texts.a.text, region.a, of_a, of_b, region.columns)
-  b = signs(texts.b.text, region.b, of_b, of_a, realign.mirrored(region.columns))
+  b = signs(texts.b.text, region.b, of_b, of_a, alignment.mirrored(region.columns))
   path = pieces.spelled_columns(a, b, texts.budget)
   proposed = realign.visible_columns(region.columns[0].start, path, a, b, at => {
     Column { start, step, .. } = path[at]

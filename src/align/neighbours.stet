@@ -2,11 +2,10 @@
 // of the misread word beside it. This sets such a word and its counterpart apart from the gap.
 import ../distance { is_one_away }
 import ../layers { Correction, Layers, Word }
-import ./alignment { Column, Point }
-import ./expansions
+import ./alignment { Column, Point, end_of, index_of }
+import ./expansions { compared_alone }
 import ./filling
-import ./pieces
-import ./realign { Extent, Region, Side, Texts }
+import ./realign { Extent, Side, Texts }
 import ./slots { Slot, any_lost }
 
 fn extent_of(word: Word) -> Extent {
@@ -18,8 +17,6 @@ fn slots_of(side: Side, word: Word) -> [Slot] { side.slots[word.start.visible..w
 fn is_legible(side: Side, word: Word) -> Bool {
   word.start.visible < word.end.visible and not any_lost(slots_of(side, word))
 }
-
-fn is_lost(side: Side, at: Int) -> Bool { side.slots.get(at)?.is_lost() == true }
 
 // Two words may be one letter apart on the page, or as they're spelled out.
 fn are_close(texts: Texts, a: Word, b: Word) -> Bool {
@@ -35,7 +32,7 @@ fn are_close(texts: Texts, a: Word, b: Word) -> Bool {
 data Flank { columns: [Column], has_gap: Bool }
 
 fn flank(texts: Texts, columns: [Column]) -> Flank {
-  has_gap = columns.any(each => each.step is not :only_b and is_lost(texts.a, each.start.a))
+  has_gap = columns.any(each => each.step is not :only_b and texts.a.is_lost(each.start.a))
   Flank { columns, has_gap }
 }
 
@@ -47,7 +44,7 @@ fn spells_part_of(word: Word, column: Column) -> Bool {
 
 // A supplied word that fills a place in A's gap is no more than part of the gap's reading.
 fn is_spoken_for(texts: Texts, column: Column) -> Bool {
-  fills_gap = column.step is :only_a and is_lost(texts.a, column.start.a)
+  fills_gap = column.step is :only_a and texts.a.is_lost(column.start.a)
   column.is_apart or (column.is_tied() and not fills_gap)
 }
 
@@ -69,7 +66,7 @@ fn setting_of(texts: Texts, word: Word, columns: [Column]) -> Setting {
 }
 
 fn Setting.own_start(self) -> Point { @own[0].start }
-fn Setting.own_end(self) -> Point { @own[@own.size - 1].end() }
+fn Setting.own_end(self) -> Point { end_of(@own) }
 fn Setting.start(self) -> Point { @before.columns.first()?.start else @own_start() }
 fn Setting.end(self) -> Point { @after.columns.last()?.end() else @own_end() }
 
@@ -100,9 +97,9 @@ fn Setting.may_be_hidden(self, texts: Texts) -> Bool {
 
   (start, end) = (@start(), @end())
   gaps_overlap = @columns()
-      .any(column => not texts.agree(column) and is_lost(texts.b, column.start.b))
-    or (is_lost(texts.b, start.b - 1) and not is_lost(texts.a, start.a - 1))
-    or (is_lost(texts.b, end.b) and not is_lost(texts.a, end.a))
+      .any(column => not texts.agree(column) and texts.b.is_lost(column.start.b))
+    or (texts.b.is_lost(start.b - 1) and not texts.a.is_lost(start.a - 1))
+    or (texts.b.is_lost(end.b) and not texts.a.is_lost(end.a))
   gaps_overlap and not @has_conflict(texts)
 }
 
@@ -201,16 +198,9 @@ fn Setting.gap_takes_rest(self, texts: Texts, other: Word, has_to_fit: Bool) -> 
 }
 
 // Aligns two words as they would be with no gap beside them.
-fn compared_alone(texts: Texts, a: Word, b: Word) -> List<Column> {
-  columns = pieces.columns_from(
-    Point { a: a.start.visible, b: b.start.visible },
-    slots_of(texts.a, a).map(slot => slot.away_from_gaps()),
-    slots_of(texts.b, b).map(slot => slot.away_from_gaps()),
-    texts.budget,
-  )
-
-  tied = expansions.tied_in(texts, Region { columns, a: extent_of(a), b: extent_of(b) })
-  (tied else columns).map(column => Column { ..column, is_apart: true })
+fn apart_from_gaps(texts: Texts, a: Word, b: Word) -> List<Column> {
+  columns = compared_alone(texts, extent_of(a), extent_of(b), slot => slot.away_from_gaps())
+  columns.map(column => Column { ..column, is_apart: true })
 }
 
 // The columns with the word set apart, or none if they stay as they are.
@@ -229,18 +219,18 @@ fn set_apart(
   if setting.gap_takes_rest(texts, other, has_to_fit) { return none }
 
   (start, end) = (setting.start(), setting.end())
-  columns.filter(column => column.start.a + column.start.b < start.a + start.b)
+  columns[..index_of(columns, start)]
     + texts.between(start, Point { a: word.start.visible, b: other.start.visible })
-    + compared_alone(texts, word, other)
+    + apart_from_gaps(texts, word, other)
     + texts.between(Point { a: word.end.visible, b: other.end.visible }, end)
-    + columns.filter(column => column.start.a + column.start.b >= end.a + end.b)
+    + columns[index_of(columns, end)..]
 }
 
 // Whether a column is in the flank of a word: one that's a gap, or else one that faces nothing.
 fn is_in_flank(texts: Texts, column: Column, is_gap: Bool) -> Bool {
   if column.step is :only_b { return true }
 
-  is_lost(texts.a, column.start.a) == is_gap and (is_gap or column.step is :only_a)
+  texts.a.is_lost(column.start.a) == is_gap and (is_gap or column.step is :only_a)
 }
 
 // Goes over the words that are beside A's gaps.
@@ -252,7 +242,7 @@ fn sweep(texts: Texts, columns: [Column], has_to_fit: Bool) -> List<Column> {
 
   for word in texts.a.text.words {
     (start, end) = (word.start.visible, word.end.visible)
-    (gap_before, gap_after) = (is_lost(texts.a, start - 1), is_lost(texts.a, end))
+    (gap_before, gap_after) = (texts.a.is_lost(start - 1), texts.a.is_lost(end))
     if not (gap_before or gap_after) or not is_legible(texts.a, word) { continue }
 
     var reached = rest.partition_point(column => column.start.a < end)
@@ -279,8 +269,8 @@ pub fn parted(texts: Texts, take columns: List<Column>) -> List<Column> {
 
   var found = columns
   for has_to_fit in [false, true] {
-    found = realign.mirrored(sweep(texts, found, has_to_fit))
-    found = realign.mirrored(sweep(texts.mirrored(), found, has_to_fit))
+    found = alignment.mirrored(sweep(texts, found, has_to_fit))
+    found = alignment.mirrored(sweep(texts.mirrored(), found, has_to_fit))
     found = filling.filled(texts, found)
   }
 

@@ -4,9 +4,9 @@
 // itself.
 import ../layers { Correction, Layers }
 import ../span { Span }
-import ./alignment { Column, Point }
+import ./alignment { Column, Point, index_of }
 import ./corrections
-import ./excerpts { Excerpt, empty_excerpt, index_of }
+import ./excerpts { Excerpt, empty_excerpt }
 import ./likeness { Likeness, Partners, Term }
 import ./passes
 import ./realign { Side, Texts }
@@ -66,8 +66,7 @@ fn beside_partners(texts: Texts, excerpt: Excerpt) -> List<Column> {
 fn is_beside_gap(texts: Texts, excerpt: Excerpt) -> Bool {
   (start, end) = (excerpt.start(texts), excerpt.end(texts))
   [(texts.a, start.a, end.a), (texts.b, start.b, end.b)].any(((side, first, last)) => {
-    not any_lost(side.slots[first..last])
-      and [first - 1, last].any(at => side.slots.get(at)?.is_lost() == true)
+    not any_lost(side.slots[first..last]) and [first - 1, last].any(at => side.is_lost(at))
   })
 }
 
@@ -183,7 +182,7 @@ fn Scene.cuts_tie(self, words: Excerpt) -> Bool {
 fn Scene.likeness(self, a: Term, b: Term) -> Likeness? {
   found = try likeness.likeness(@texts, a, b)
   words = Excerpt { a: a.words, b: b.words }
-  if words.is_met(@texts, @plain) {
+  if words.is_lined_up(@texts, @plain) {
     return if @cuts_tie(words) { none } else { found }
   }
 
@@ -216,7 +215,7 @@ fn Scene.score(self, a: Term, b: Term) -> Int? {
       or is_divided
       or likeness.are_same_uncorrected(a, b),
     is_same,
-    Excerpt { a: a.words, b: b.words }.is_met(@texts, @plain),
+    Excerpt { a: a.words, b: b.words }.is_lined_up(@texts, @plain),
     a.words.size() == b.words.size(),
   ]
 
@@ -296,13 +295,13 @@ fn mark_lone_signs(texts: Texts, edit columns: [Column], pairs: [Partners]) {
 fn marked(texts: Texts, take columns: List<Column>, pairs: [Partners]) -> List<Column> {
   var found = corrections.marked(texts, columns)
   mark_lone_signs(texts, edit found, pairs)
-  found = realign.mirrored(found)
+  found = alignment.mirrored(found)
   mark_lone_signs(texts.mirrored(), edit found, pairs.map(pair => Partners {
     a: pair.b,
     b: pair.a,
   }))
 
-  realign.mirrored(found)
+  alignment.mirrored(found)
 }
 
 // Aligns an excerpt just as it would be if no partner were corrected.
@@ -313,7 +312,7 @@ fn as_if_uncorrected(
   pairs: [Partners],
 ) -> List<Column> {
   in_context = with_partners(texts, excerpt.widened(shared), pairs)
-  found = if excerpt.is_met(texts, in_context) {
+  found = if excerpt.is_lined_up(texts, in_context) {
     copy excerpt.columns(texts, in_context)
   } else {
     with_partners(texts, excerpt, pairs)
@@ -337,21 +336,21 @@ fn Scene.compared(self, excerpt: Excerpt, shared: [Excerpt], has_to_agree: Bool)
 
   // With no other words, partners that don't face each other may only be divided differently.
   is_sure = if extra_a.is_empty() and extra_b.is_empty() {
-    pairs.all(pair => excerpt_of(pair).is_met(@texts, @plain))
+    pairs.all(pair => excerpt_of(pair).is_lined_up(@texts, @plain))
   } else {
     are_sure(@texts, pairs, extra_a, extra_b)
   }
 
   if is_sure {
     is_done = not [a, b].any(all => all.any(terms => terms[0].is_corrected()))
-      and pairs.all(pair => excerpt_of(pair).is_met(@texts, @columns))
+      and pairs.all(pair => excerpt_of(pair).is_lined_up(@texts, @columns))
     return if is_done { none } else { through(@texts, excerpt, pairs) }
   }
 
   if not pairs.any(is_compared_whole) { return none }
 
   found = as_if_uncorrected(@texts, excerpt, shared, pairs)
-  if has_to_agree and not pairs.all(pair => excerpt_of(pair).is_met(@texts, found)) {
+  if has_to_agree and not pairs.all(pair => excerpt_of(pair).is_lined_up(@texts, found)) {
     none
   } else {
     found

@@ -1,7 +1,7 @@
 // The cheapest alignment knows only the visible signs. These are the tools for going over a
 // disputed part of it again, with what the editors supplied in view.
 import ../layers { Layers, Position, Spelled, Supplied }
-import ./alignment { Column, Point, Step }
+import ./alignment { Column, Point, Step, end_of }
 import ./budget { Budget }
 import ./pieces
 import ./slots { Slot, any_lost }
@@ -10,11 +10,11 @@ pub data Side { text: read Layers, slots: [Slot] }
 
 pub fn Side.is_word_edge(self, at: Size) -> Bool { @slots.get(at)?.starts_word() != false }
 
+pub fn Side.is_lost(self, at: Int) -> Bool { @slots.get(at)?.is_lost() == true }
+
 pub data Texts { a: Side, b: Side, budget: Budget }
 
 pub fn Texts.mirrored(self) -> Texts { Texts { ..self, a: @b, b: @a } }
-
-pub fn mirrored(columns: [Column]) -> List<Column> { columns.map(column => column.mirrored()) }
 
 pub fn Texts.agree(self, column: Column) -> Bool { column.agrees(@a.slots, @b.slots) }
 
@@ -28,12 +28,16 @@ pub fn Texts.between(self, start: Point, end: Point) -> List<Column> {
 // One scholar's part of a region.
 pub data Extent { start: Position, end: Position }
 
+pub fn point_at(a: Position, b: Position) -> Point { Point { a: a.visible, b: b.visible } }
+
 // Some columns in a row, with the supplied letters that belong among them.
 pub data Region { columns: [Column], a: Extent, b: Extent }
 
-pub fn Side.has_gap(self, within: Extent) -> Bool {
-  any_lost(@slots[within.start.visible..within.end.visible])
+pub fn Side.slots_in(self, within: Extent) -> [Slot] {
+  @slots[within.start.visible..within.end.visible]
 }
+
+pub fn Side.has_gap(self, within: Extent) -> Bool { any_lost(@slots_in(within)) }
 
 // It lies between the supplied letters that are `behind` and `ahead` of it, if there are any.
 fn extent(text: Layers, start: Size, end: Size, behind: Size?, ahead: Size?) -> Extent {
@@ -152,7 +156,7 @@ fn count_copies(letters: Str, all: [Supply], first: Size, last: Size) -> Size {
 
 // Whether A supplies these letters more often than B does at the same place.
 pub fn is_unshared(own: Supply, of_a: [Supply], of_b: [Supply], columns: [Column]) -> Bool {
-  end = columns[columns.size - 1].end()
+  end = end_of(columns)
   first = columns.get(columns.partition_point(column => column.start.a < own.at))?.start else end
   last = columns.get(columns.partition_point(column => column.end().a <= own.at))?.start else end
   count_copies(own.letters, of_a, own.at, own.at) > count_copies(own.letters, of_b, first.b, last.b)
@@ -197,9 +201,7 @@ pub fn merged_where(
   while offered.get(end) is some(column) {
     end += 1
     point = column.end()
-    while kept.get(passed) is some(each) and each.start.a + each.start.b < point.a + point.b {
-      passed += 1
-    }
+    while kept.get(passed) is some(each) and each.start.is_before(point) { passed += 1 }
 
     is_mid_tie = column.is_tied() and offered.get(end)?.is_tied() == true
     if is_mid_tie or kept[passed - 1].end() != point { continue }

@@ -3,11 +3,11 @@
 import ../distance { count_wrong }
 import ../layers { Position, Sign }
 import ../span { Span }
-import ./alignment { Column, Point }
+import ./alignment { Column, Point, lines_up }
 import ./budget { Budget }
-import ./expansions
-import ./realign { Extent, Region, Side, Texts }
-import ./slots { any_lost }
+import ./expansions { compared_alone }
+import ./realign { Extent, Region, Side, Texts, point_at }
+import ./slots { any_lost, id_in }
 
 // A word, or one letter of a long stretch without spaces. Equal ids stand for equal signs.
 data Unit {
@@ -26,15 +26,10 @@ const passage_weight = 3 * word_weight
 
 type Ids { pages: Map<List<Int>, Int> = Map(), spellings: Map<List<Sign>, Int> = Map() }
 
-fn id_in<K: Key + Copy>(edit ids: Map<K, Int>, take key: K) -> Int {
-  next_id = ids.size
-  ids.get_or_insert(key, next_id)
-}
-
 fn is_unspaced(side: Side, at: Position) -> Bool { side.slots.get(at.visible)?.is_unspaced == true }
 
 fn Ids.unit(edit self, side: Side, extent: Extent, take spelled: List<Sign>) -> Unit {
-  slots = side.slots[extent.start.visible..extent.end.visible]
+  slots = side.slots_in(extent)
   signs = slots.map(slot => slot.id)
 
   // A short line of a text without spaces is one word here, so a long word weighs more.
@@ -239,6 +234,10 @@ type SkipReason =
 
 data SkipPin { a: Extent, b: Extent, reason: SkipReason }
 
+fn SkipPin.start(self) -> Point { point_at(@a.start, @b.start) }
+
+fn SkipPin.end(self) -> Point { point_at(@a.end, @b.end) }
+
 fn Units.pin(self, leg: Leg, reason: SkipReason) -> SkipPin {
   next = leg.move.from(leg.start)
   SkipPin {
@@ -339,37 +338,17 @@ fn pins_in(texts: Texts, region: Region) -> List<SkipPin> {
   if texts.budget.for_skips().allows(a.size, b.size) { Units { a, b }.pins() } else { [] }
 }
 
-// Aligns two readings as if there were nothing else.
-fn compared_alone(texts: Texts, a: Extent, b: Extent) -> List<Column> {
-  columns = texts.between(
-    Point { a: a.start.visible, b: b.start.visible },
-    Point { a: a.end.visible, b: b.end.visible },
-  )
-
-  if columns.is_empty() { return columns }
-
-  expansions.tied_in(texts, Region { columns, a, b }) else columns
-}
-
+// Aligns each pin by itself, and so what lies between them.
 fn through_pins(texts: Texts, region: Region, pins: [SkipPin]) -> List<Column> {
-  var found = List<Column>(), a = region.a, b = region.b
+  var parts = List<(Extent, Extent)>(), a = region.a, b = region.b
   for pin in pins {
-    found.append(
-      compared_alone(texts, Extent { ..a, end: pin.a.start }, Extent { ..b, end: pin.b.start })
-    )
-    found.append(compared_alone(texts, pin.a, pin.b))
+    parts.push((Extent { ..a, end: pin.a.start }, Extent { ..b, end: pin.b.start }))
+    parts.push((pin.a, pin.b))
     (a.start, b.start) = (pin.a.end, pin.b.end)
   }
 
-  found + compared_alone(texts, a, b)
-}
-
-fn is_met(columns: [Column], pin: SkipPin) -> Bool {
-  last = columns[columns.size - 1].end()
-  [(pin.a.start, pin.b.start), (pin.a.end, pin.b.end)].all(((a, b)) => {
-    at = columns.partition_point(each => each.start.a + each.start.b < a.visible + b.visible)
-    (columns.get(at)?.start else last) == Point { a: a.visible, b: b.visible }
-  })
+  parts.push((a, b))
+  parts.flat_map(((of_a, of_b)) => compared_alone(texts, of_a, of_b, slot => slot))
 }
 
 // Whether some words of A's face the very same words of B's.
@@ -396,7 +375,7 @@ fn paired_in(texts: Texts, region: Region) -> List<Column>? {
 
   // Beside one scholar's skips, a word that has found its very like may lie between two of them.
   if not pins.any(pin => pin.reason is :between) {
-    mirrored = realign.mirrored(region.columns)
+    mirrored = alignment.mirrored(region.columns)
     pins.retain(pin => {
       pin.reason is :odd_word
         and not is_agreed(texts, region.columns, pin.a)
@@ -404,7 +383,9 @@ fn paired_in(texts: Texts, region: Region) -> List<Column>? {
     })
   }
 
-  missed = pins.filter(pin => pin.reason is not :letter and not is_met(region.columns, pin))
+  missed = pins.filter(
+    pin => pin.reason is not :letter and not lines_up(region.columns, pin.start(), pin.end())
+  )
   if missed.is_empty() { return none }
 
   // Text that's moved may be two omissions already, which is as good.

@@ -31,14 +31,21 @@ pub fn same_signs(a: [Slot], b: [Slot]) -> Bool {
   a.size == b.size and every i in 0..a.size { a[i].id == b[i].id }
 }
 
+// Equal keys get equal ids, and a new key gets a new one.
+pub fn id_in<K: Key + Copy>(edit ids: Map<K, Int>, key: K) -> Int {
+  from key
+
+  next_id = ids.size
+  ids.get_or_insert(key, next_id)
+}
+
 // Beside a gap, this many letters may agree with the other scholar's by chance.
 pub const chance_overlap = 4
 
 fn of_signs(signs: [Visible], edit ids: Map<Sign, Int>) -> List<Slot> {
   var found = List<Slot>()
   for each in signs {
-    next_id = ids.size
-    id = ids.get_or_insert(each.sign, next_id)
+    id = id_in(edit ids, each.sign)
     boundary: Boundary = if each.before is :joined { :mid_word } else { :word_start }
     loss = each.sign.loss()
     touches_gap = loss is not none or found.last()?.loss is not none
@@ -73,8 +80,7 @@ pub fn of_text(
   for word in text.words {
     if word.start.visible == word.end.visible { continue }
 
-    next_id = spellings.size
-    found[word.start.visible].spelling = spellings.get_or_insert(text.spelled_out(word), next_id)
+    found[word.start.visible].spelling = id_in(edit spellings, text.spelled_out(word))
   }
 
   found
@@ -92,8 +98,7 @@ pub fn of_spelled(
   for at in reverse 0..found.size {
     found[at].is_optional = letters[at].is_optional
     if at == 0 or found[at].starts_word() {
-      next_id = spellings.size
-      found[at].spelling = spellings.get_or_insert(found[at..end].map(slot => slot.id), next_id)
+      found[at].spelling = id_in(edit spellings, found[at..end].map(slot => slot.id))
       end = at
     } else if letters[at].is_supplied != letters[at - 1].is_supplied {
       found[at].boundary = :expansion

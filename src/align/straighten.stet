@@ -1,6 +1,6 @@
 // Gaps of unknown length cover each other so cheaply that many in a row may slip out of step, just
 // to line up their spaces. This puts the same signs back in step.
-import ./alignment { Alignment, Column, Point, Step }
+import ./alignment { Alignment, Column, Point, Step, index_of }
 import ./slots { Slot, same_signs }
 
 pub fn straightened(columns: [Column], a: [Slot], b: [Slot]) -> List<Column> {
@@ -12,7 +12,7 @@ pub fn straightened(columns: [Column], a: [Slot], b: [Slot]) -> List<Column> {
     departures[column.start.shift()] = column.start
     start = departures.get(done.end.shift()) else continue
     end = done.end
-    at = done.columns.partition_point(each => each.start.a + each.start.b < start.a + start.b)
+    at = index_of(done.columns, start)
     if done.columns[at].start == start
         and same_signs(a[start.a..end.a], b[start.b..end.b])
         and a[start.a..end.a].any(slot => slot.loss == :unbounded) {

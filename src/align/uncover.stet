@@ -1,6 +1,6 @@
 // The cheapest alignment lets gaps cover whatever they fit, even a passage that both scholars read.
 // This takes such passages out from under them, and leaves the rest of the alignment as it is.
-import ./alignment { Column, Point }
+import ./alignment { Column, Point, end_of, index_of, points_of }
 import ./budget { Budget }
 import ./cheapest { cheapest_columns }
 import ./slots { Slot, any_lost }
@@ -25,7 +25,7 @@ const weight_of_dispute = 10
 // A gap that doesn't fit weighs as much as this many letters, besides those that it's off by.
 const weight_of_misfit = 50
 
-fn is_word_edge(slots: [Slot], at: Size) -> Bool {
+fn is_word_or_gap_edge(slots: [Slot], at: Size) -> Bool {
   next = slots.get(at) else return true
   next.starts_word() or next.touches_gap
 }
@@ -33,7 +33,7 @@ fn is_word_edge(slots: [Slot], at: Size) -> Bool {
 // How many letters the gaps are too long or too short by, in a run of columns whose signs differ.
 fn Slots.left_over(self, run: [Column]) -> Size {
   start = run[0].start
-  end = run[run.size - 1].end()
+  end = end_of(run)
   has_gap_a = any_lost(@a[start.a..end.a])
   has_gap_b = any_lost(@b[start.b..end.b])
   run.count(
@@ -47,8 +47,8 @@ fn Slots.left_over(self, run: [Column]) -> Size {
 
 // Whether a run of columns that agree takes in a whole word, whatever remnants are beside it.
 fn Slots.has_whole_word(self, run: [Column]) -> Bool {
-  points = run.map(column => column.start) + [run[run.size - 1].end()]
-  edges = points.filter(at => is_word_edge(@a, at.a) and is_word_edge(@b, at.b))
+  edges =
+    points_of(run).filter(at => is_word_or_gap_edge(@a, at.a) and is_word_or_gap_edge(@b, at.b))
   edges.size > 1 and edges[..edges.size - 1].any(start => not @a[start.a].is_lost())
 }
 
@@ -95,7 +95,7 @@ fn Slots.better_part(self, part: [Column], missed: [Point], reason: GapReason) -
   if missed.is_empty() { return copy part }
 
   var pinned = List<Column>(), start = part[0].start
-  for end in missed + [part[part.size - 1].end()] {
+  for end in missed + [end_of(part)] {
     pinned.append(cheapest_columns(@a[..end.a], @b[..end.b], @budget, start))
     start = end
   }
@@ -112,9 +112,11 @@ fn Slots.better_part(self, part: [Column], missed: [Point], reason: GapReason) -
 fn Slots.pinned_for(self, reason: GapReason, columns: [Column], pins: [GapPin]) -> List<Column> {
   var kept = List<Column>(), missed = List<Point>(), done = 0
   for pin in pins {
-    at = columns.partition_point(column => column.start.a + column.start.b < pin.at.a + pin.at.b)
-    is_met = columns.get(at)?.start == pin.at
-    if is_met and pin.reason is not :edge {
+    at = index_of(columns, pin.at)
+
+    // Unlike `lines_up`, this doesn't count the alignment's end, since no part begins there.
+    starts_column = columns.get(at)?.start == pin.at
+    if starts_column and pin.reason is not :edge {
       kept.append(@better_part(columns[done..at], missed, reason))
       missed.clear()
       done = at
