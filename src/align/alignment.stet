@@ -5,7 +5,8 @@ import ./slots { Slot }
 
 pub type Step = both | only_a | only_b
 
-// How many visible signs of each transcription have been passed.
+// How much of each transcription has been passed. It counts visible signs, unless its user says
+// otherwise.
 pub data Point { a: Size, b: Size }
 
 // How far A is ahead of B.

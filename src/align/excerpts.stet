@@ -4,6 +4,7 @@ import ../layers { Layers, Supplied }
 import ../span { Span }
 import ./alignment { Column, Point, end_of, index_of, lines_up }
 import ./realign { Texts }
+import ./skips { passage_words }
 
 // Some words of each scholar. Either may have none.
 pub data Excerpt { a: Span, b: Span }
@@ -112,9 +113,6 @@ pub fn between(texts: Texts, shared: [Excerpt]) -> List<Excerpt> {
 
   found
 }
-
-// Fewer shared words than this in a row may face each other by chance.
-const passage_words = 3
 
 // The runs of excerpts that no passage parts.
 pub fn groups(all: [Excerpt]) -> List<[Excerpt]> {

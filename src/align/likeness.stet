@@ -5,6 +5,7 @@ import ../span { Span }
 import ./alignment { Point }
 import ./budget { Budget }
 import ./cheapest { cheapest_columns }
+import ./paths { Move, Way }
 import ./realign { Side, Texts }
 import ./slots { Slot, any_lost }
 
@@ -157,9 +158,6 @@ pub fn likeness(texts: Texts, a: Term, b: Term) -> Likeness? {
   if a.form.is_close_on_page(b.form) { :faint } else { none }
 }
 
-// The best score from a point on, and how many words of each scholar the first step passes.
-data Way { score: Int = 0, a: u8 = 0, b: u8 = 0 }
-
 // Returns the pairs that score most in all. Given the choice, it pairs the earlier words. This
 // takes time and memory in proportion to the product of the sizes.
 pub fn best_pairs(
@@ -168,21 +166,16 @@ pub fn best_pairs(
   score: fn(Term, Term) -> Int?,
 ) -> List<Partners> {
   width = b.size + 1
-  var ways = List.filled((a.size + 1) * width, Way {})
+  var ways = List.filled((a.size + 1) * width, Way { score: 0 })  // from each point to the end
   for i in reverse 0..a.size {
     for j in reverse 0..b.size {
-      var best = Way { score: ways[(i + 1) * width + j].score, a: 1 }
-      if ways[i * width + j + 1].score > best.score {
-        best = Way { score: ways[i * width + j + 1].score, b: 1 }
-      }
-
+      var best = Way { score: ways[(i + 1) * width + j].score, move: Move { a: 1, b: 0 } }
+      best.take_if_better(ways[i * width + j + 1].score, Move { a: 0, b: 1 })
       for more_a, own in reverse a[i] {
         for more_b, other in reverse b[j] {
           gain = score(own, other) else continue
-          total = gain + ways[(i + 1 + more_a) * width + j + 1 + more_b].score
-          if total >= best.score {
-            best = Way { score: total, a: u8(1 + more_a), b: u8(1 + more_b) }
-          }
+          move = Move { a: u32(1 + more_a), b: u32(1 + more_b) }
+          best.take_unless_worse(gain + ways[(i + move.a) * width + j + move.b].score, move)
         }
       }
 
@@ -192,12 +185,12 @@ pub fn best_pairs(
 
   var pairs = List<Partners>(), at = Point { a: 0, b: 0 }
   while at.a < a.size and at.b < b.size {
-    way = ways[at.a * width + at.b]
-    if way.a > 0 and way.b > 0 {
-      pairs.push(Partners { a: a[at.a][way.a - 1], b: b[at.b][way.b - 1] })
+    move = ways[at.a * width + at.b].move
+    if not move.is_skip() {
+      pairs.push(Partners { a: a[at.a][move.a - 1], b: b[at.b][move.b - 1] })
     }
 
-    at = Point { a: at.a + way.a, b: at.b + way.b }
+    at = move.from(at)
   }
 
   pairs

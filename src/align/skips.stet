@@ -6,6 +6,7 @@ import ../span { Span }
 import ./alignment { Column, Point, lines_up }
 import ./budget { Budget }
 import ./expansions { compared_alone }
+import ./paths { Leg, Move, Peak, Way, path_to }
 import ./realign { Extent, Region, Side, Texts, point_at }
 import ./slots { any_lost, id_in }
 
@@ -20,9 +21,12 @@ data Unit {
   spelling: Int,
 }
 
-// A letter weighs 1. What's shared between two skips has to weigh as much as three words.
+// So many shared words in a row are a passage. Fewer may face each other by chance.
+pub const passage_words = 3
+
+// A letter weighs 1. What's shared between two skips has to weigh as much as a passage.
 const word_weight = 4
-const passage_weight = 3 * word_weight
+const passage_weight = passage_words * word_weight
 
 type Ids { pages: Map<List<Int>, Int> = Map(), spellings: Map<List<Sign>, Int> = Map() }
 
@@ -62,13 +66,6 @@ fn Ids.units(edit self, side: Side, within: Extent) -> List<Unit> {
 
   found
 }
-
-// How many units of each scholar are passed.
-data Move { a: u32, b: u32 }
-
-fn Move.is_skip(self) -> Bool { @a == 0 or @b == 0 }
-
-fn Move.from(self, start: Point) -> Point { Point { a: start.a + @a, b: start.b + @b } }
 
 // A misread word is one letter away. A similar one is further, or is also divided differently.
 type Agreement = same | misread | similar | different
@@ -124,6 +121,8 @@ fn match_of(a: Unit, b: Unit) -> Match {
 // Both scholars' units in a region. Here a point counts units.
 data Units { a: [Unit], b: [Unit] }
 
+fn Units.end(self) -> Point { Point { a: @a.size, b: @b.size } }
+
 fn Units.weight_at(self, at: Point) -> Int { min(@a[at.a].weight, @b[at.b].weight) }
 
 // How much of a passage begins at a point. It may have one different unit between two that are
@@ -143,11 +142,7 @@ fn Units.weight_ahead(self, start: Point) -> Int {
     at = found.move.from(at)
   }
 
-  if at == (Point { a: @a.size, b: @b.size }) {
-    passage_weight
-  } else {
-    min(weight, passage_weight)
-  }
+  if at == @end() { passage_weight } else { min(weight, passage_weight) }
 }
 
 // A skip of several units has to end before two words that are alike, and costs more unless a whole
@@ -157,69 +152,42 @@ fn Units.for_skip_to(self, end: Point) -> Int? {
   if lacking <= word_weight { for_skip - lacking } else { none }
 }
 
-// The best way so far to reach a point, by its last move.
-data Way { score: Int = Int.min_value() / 2, move: Move = Move { a: 0, b: 0 } }
-
-fn Way.consider(edit self, score: Int, move: Move) {
-  if score >= @score { self = Way { score, move } }
-}
-
-// The best place so far in a row or a column for a skip to start.
-data Peak { score: Int = Int.min_value() / 2, at: Size = 0 }
-
 // For each point, row by row, returns the last move of the best way to reach it.
-fn Units.best_moves(self) -> List<Move> {
+fn Units.moves_through_skips(self) -> List<Move> {
   width = @b.size + 1
   var moves = List<Move>(), column_peaks = List.filled(width, Peak {})
   var ways = List.filled(3 * width, Way {})  // This row and the next two.
   ways[0].score = 0
   for i in 0..=@a.size {
+    (row, next_row) = (i % 3 * width, (i + 1) % 3 * width)
     var row_peak = Peak {}
     for j in 0..width {
-      var best = replace(edit ways[i % 3 * width + j], Way {})
+      var best = replace(edit ways[row + j], Way {})
       if @for_skip_to(Point { a: i, b: j }) is some(score) {
         above = column_peaks[j]
-        best.consider(above.score + score, Move { a: u32(i - above.at), b: 0 })
-        best.consider(row_peak.score + score, Move { a: 0, b: u32(j - row_peak.at) })
+        best.take_unless_worse(above.score + score, Move { a: u32(i - above.at), b: 0 })
+        best.take_unless_worse(row_peak.score + score, Move { a: 0, b: u32(j - row_peak.at) })
       }
 
       moves.push(best.move)
-      if best.score >= column_peaks[j].score { column_peaks[j] = Peak { score: best.score, at: i } }
-      if best.score >= row_peak.score { row_peak = Peak { score: best.score, at: j } }
+      column_peaks[j].raise(best.score, i)
+      row_peak.raise(best.score, j)
       if i < @a.size {
-        ways[(i + 1) % 3 * width + j].consider(best.score + @a[i].for_skipping(), Move {
-          a: 1,
-          b: 0,
-        })
+        ways[next_row + j].take_unless_worse(best.score + @a[i].for_skipping(), Move { a: 1, b: 0 })
       }
 
       if j < @b.size {
-        ways[i % 3 * width + j + 1].consider(best.score + @b[j].for_skipping(), Move { a: 0, b: 1 })
+        ways[row + j + 1].take_unless_worse(best.score + @b[j].for_skipping(), Move { a: 0, b: 1 })
       }
 
       if i < @a.size and j < @b.size {
         Match { score, move, .. } = match_of(@a[i], @b[j])
-        ways[(i + move.a) % 3 * width + j + move.b].consider(best.score + score, move)
+        ways[(i + move.a) % 3 * width + j + move.b].take_unless_worse(best.score + score, move)
       }
     }
   }
 
   moves
-}
-
-data Leg { start: Point, move: Move }
-
-// Takes time and memory in proportion to the product of the sizes.
-fn Units.best_path(self) -> List<Leg> {
-  moves = @best_moves()
-  var path = List<Leg>(), at = Point { a: @a.size, b: @b.size }
-  while at.a + at.b > 0 {
-    move = moves[at.a * (@b.size + 1) + at.b]
-    at = Point { a: at.a - move.a, b: at.b - move.b }
-    path.push(Leg { start: at, move })
-  }
-
-  path.reversed()
 }
 
 fn Units.agreement(self, leg: Leg) -> Agreement {
@@ -239,7 +207,7 @@ fn SkipPin.start(self) -> Point { point_at(@a.start, @b.start) }
 fn SkipPin.end(self) -> Point { point_at(@a.end, @b.end) }
 
 fn Units.pin(self, leg: Leg, reason: SkipReason) -> SkipPin {
-  next = leg.move.from(leg.start)
+  next = leg.end()
   SkipPin {
     a: Extent { start: @a[leg.start.a].extent.start, end: @a[next.a - 1].extent.end },
     b: Extent { start: @b[leg.start.b].extent.start, end: @b[next.b - 1].extent.end },
@@ -258,7 +226,7 @@ data Skip { is_by_a: Bool, is_one_letter: Bool, has_gap: Bool, faces_gap: Bool }
 
 fn Units.skip(self, legs: [Leg]) -> Skip {
   start = legs[0].start
-  end = legs[legs.size - 1].move.from(legs[legs.size - 1].start)
+  end = legs[legs.size - 1].end()
   is_by_a = end.a - start.a < end.b - start.b
   (own, at) = if is_by_a { (@a, start.a) } else { (@b, start.b) }
   skipped = [@a[start.a..end.a], @b[start.b..end.b]]
@@ -318,7 +286,7 @@ fn Units.pins_of(self, passage: [Leg], before: Skip?, after: Skip?) -> List<Skip
 }
 
 fn Units.pins(self) -> List<SkipPin> {
-  path = @best_path()
+  path = path_to(@end(), @moves_through_skips())
   parts = path.chunks_by(leg => leg.move.is_skip())
   var found = List<SkipPin>()
   for i, passage in parts {

@@ -3,6 +3,7 @@
 import ./alignment { Column, Point }
 import ./budget { Budget }
 import ./cheapest { cheapest_columns }
+import ./paths { Leg, Move, Peak, Way, path_to }
 import ./slots { Slot }
 
 // A fragment is joined to a gap, which may hide the rest of its word.
@@ -93,7 +94,7 @@ const for_empty_gap = -3
 
 // A run of omitted words between two that are the same scores no less than this. Otherwise a
 // skipped line would outweigh the words around it.
-const for_skipped_run = 3 * for_omitted
+const for_skip = 3 * for_omitted
 
 // Whether a fragment may be what's left of one of the two words that the other scholar has beside
 // `at`. One that lies between two gaps is a passage by itself, so it counts against no other.
@@ -127,55 +128,41 @@ fn score_together(a: WordOrGap, b: WordOrGap) -> Int {
   }
 }
 
-// How many words of each scholar are passed.
-data Move { a: u32, b: u32 }
-
-data Choice { score: Int = Int.min_value(), move: Move = Move { a: 0, b: 0 } }
-
-fn Choice.consider(edit self, score: Int, a: Int, b: Int) {
-  if score > @score { self = Choice { score, move: Move { a: u32(a), b: u32(b) } } }
-}
-
-// The best place so far in a row or a column for a skipped run to start.
-data Peak { score: Int, at: Size }
-
-fn higher(peak: Peak?, next: Peak) -> Peak {
-  if peak is some(last) and last.score > next.score { last } else { next }
-}
-
-// For each point, row by row, returns the last move of the best way to reach it. `behind` and
-// `ahead` hold the scores for pairing the word of A that was just passed, and the next one.
-fn best_moves(a: [WordOrGap], b: [WordOrGap], is_window: Bool) -> List<Move> {
+// The best way to pair the words. `behind` and `ahead` hold the scores for pairing the word of A
+// that was just passed, and the next one.
+fn path_through_gaps(a: [WordOrGap], b: [WordOrGap], is_window: Bool) -> List<Leg> {
   width = b.size + 1
-  var moves = List<Move>(), column_peaks = List<Peak?>.filled(width, none)
+  var moves = List<Move>(), column_peaks = List.filled(width, Peak {})
   var above = List.filled(width, 0), row = List.filled(width, 0), behind = List<Int>()
   for i in 0..=a.size {
     ahead = if a.get(i) is some(own) { b.map(other => score_together(own, other)) } else { [] }
-    var row_peak: Peak? = none
+    var row_peak = Peak {}
     for j in 0..width {
-      var best = if i + j == 0 { Choice { score: 0 } } else { Choice {} }
+      var best = if i + j == 0 { Way { score: 0 } } else { Way {} }
       if i > 0 {
-        best.consider(above[j] + score_alone(a[i - 1], b, j, is_window), 1, 0)
+        alone = score_alone(a[i - 1], b, j, is_window)
+        best.take_if_better(above[j] + alone, Move { a: 1, b: 0 })
       }
 
       if j > 0 {
-        best.consider(row[j - 1] + score_alone(b[j - 1], a, i, is_window), 0, 1)
+        alone = score_alone(b[j - 1], a, i, is_window)
+        best.take_if_better(row[j - 1] + alone, Move { a: 0, b: 1 })
       }
 
       together = if i > 0 and j > 0 { behind[j - 1] } else { none }
-      if together is some(score) { best.consider(above[j - 1] + score, 1, 1) }
+      if together is some(score) {
+        best.take_if_better(above[j - 1] + score, Move { a: 1, b: 1 })
+      }
 
       if ahead.get(j) == for_same {
-        if column_peaks[j] is some(peak) {
-          best.consider(peak.score + for_skipped_run, i - peak.at, 0)
-        }
-
-        if row_peak is some(peak) { best.consider(peak.score + for_skipped_run, 0, j - peak.at) }
+        peak = column_peaks[j]
+        best.take_if_better(peak.score + for_skip, Move { a: u32(i - peak.at), b: 0 })
+        best.take_if_better(row_peak.score + for_skip, Move { a: 0, b: u32(j - row_peak.at) })
       }
 
       if together == for_same {
-        column_peaks[j] = higher(column_peaks[j], Peak { score: best.score, at: i })
-        row_peak = higher(row_peak, Peak { score: best.score, at: j })
+        column_peaks[j].raise(best.score, i)
+        row_peak.raise(best.score, j)
       }
 
       row[j] = best.score
@@ -186,31 +173,7 @@ fn best_moves(a: [WordOrGap], b: [WordOrGap], is_window: Bool) -> List<Move> {
     behind = ahead
   }
 
-  moves
-}
-
-// Takes time and memory in proportion to the product of the sizes.
-fn best_path(a: [WordOrGap], b: [WordOrGap], is_window: Bool) -> List<Move> {
-  moves = best_moves(a, b, is_window)
-  var path = List<Move>(), i = a.size, j = b.size
-  while i > 0 or j > 0 {
-    move = moves[i * (b.size + 1) + j]
-    path.push(move)
-    i -= move.a
-    j -= move.b
-  }
-
-  path.reversed()
-}
-
-// Two words that face each other, by their indexes.
-data Pair { a: Size, b: Size }
-
-type Walk { pairs: List<Pair> = [], next: Pair = Pair { a: 0, b: 0 } }
-
-fn Walk.follow(edit self, move: Move) {
-  if move.a > 0 and move.b > 0 { @pairs.push(@next) }
-  @next = Pair { a: @next.a + move.a, b: @next.b + move.b }
+  path_to(Point { a: a.size, b: b.size }, moves)
 }
 
 fn letter_count(words: [WordOrGap]) -> Size {
@@ -224,31 +187,32 @@ fn window_on(words: [WordOrGap], letters: Size) -> [WordOrGap] {
   words[..words.partition_point(word => word.letters_before < end)]
 }
 
-// Returns the legible words that face each other. As with letters, a long piece goes through a
-// window, of which only the first half is trusted.
-fn best_pairs(a: [WordOrGap], b: [WordOrGap], budget: Budget) -> List<Pair> {
-  var done = Walk {}
-  while not budget.allows(letter_count(a[done.next.a..]), letter_count(b[done.next.b..])) {
-    start = done.next
-    window_a = window_on(a[start.a..], budget.window())
-    window_b = window_on(b[start.b..], budget.window())
-    for move in best_path(window_a, window_b, is_window: true) {
-      done.follow(move)
-      if 2 * (done.next.a - start.a) >= window_a.size
-          or 2 * (done.next.b - start.b) >= window_b.size {
-        break
-      }
+// Returns the indexes of the legible words that face each other. As with letters, a long piece goes
+// through a window, of which only the first half is trusted.
+fn facing_words(a: [WordOrGap], b: [WordOrGap], budget: Budget) -> List<Point> {
+  var pairs = List<Point>(), at = Point { a: 0, b: 0 }
+  while not budget.allows(letter_count(a[at.a..]), letter_count(b[at.b..])) {
+    window_a = window_on(a[at.a..], budget.window())
+    window_b = window_on(b[at.b..], budget.window())
+    for leg in path_through_gaps(window_a, window_b, is_window: true) {
+      if not leg.move.is_skip() { pairs.push(at) }
+      at = leg.move.from(at)
+      if 2 * leg.end().a >= window_a.size or 2 * leg.end().b >= window_b.size { break }
     }
   }
 
-  for move in best_path(a[done.next.a..], b[done.next.b..], is_window: false) { done.follow(move) }
-  done.pairs.filter(pair => not a[pair.a].is_gap() and not b[pair.b].is_gap())
+  for leg in path_through_gaps(a[at.a..], b[at.b..], is_window: false) {
+    if not leg.move.is_skip() { pairs.push(at) }
+    at = leg.move.from(at)
+  }
+
+  pairs.filter(pair => not a[pair.a].is_gap() and not b[pair.b].is_gap())
 }
 
 // Which scholars leave a gap between two pairs.
 data Gaps { a: Bool, b: Bool }
 
-fn gaps_between(a: [WordOrGap], b: [WordOrGap], start: Pair, end: Pair) -> Gaps {
+fn gaps_between(a: [WordOrGap], b: [WordOrGap], start: Point, end: Point) -> Gaps {
   Gaps {
     a: a[start.a..end.a].any(word => word.is_gap()),
     b: b[start.b..end.b].any(word => word.is_gap()),
@@ -276,15 +240,15 @@ fn have_like_edges(a: WordOrGap, b: WordOrGap) -> Bool {
 pub fn pins(slots_a: [Slot], slots_b: [Slot], budget: Budget) -> List<GapPin> {
   a = words_of(slots_a)
   b = words_of(slots_b)
-  pairs = best_pairs(a, b, budget)
+  pairs = facing_words(a, b, budget)
   passages = pairs.chunks_by(pair => (a[pair.a].gaps_before, b[pair.b].gaps_before))
   var found = List<GapPin>()
   for i, passage in passages {
     first = passage[0]
     last = passage[passage.size - 1]
-    before = gaps_between(a, b, passages.get(i - 1)?.last() else Pair { a: 0, b: 0 }, first)
+    before = gaps_between(a, b, passages.get(i - 1)?.last() else Point { a: 0, b: 0 }, first)
     after =
-      gaps_between(a, b, last, passages.get(i + 1)?.first() else Pair { a: a.size, b: b.size })
+      gaps_between(a, b, last, passages.get(i + 1)?.first() else Point { a: a.size, b: b.size })
     is_between_both = (before.a and after.b) or (before.b and after.a)
     shared = passage.filter_map(pair => meeting_point(a[pair.a], b[pair.b]))
     reason: GapReason = if not is_between_both {
