@@ -1,9 +1,11 @@
 // Says what the two scholars disagree about in one pairing. It may be several things at once.
 import ./align/alignment { Column, Step }
+import ./align/recording
 import ./distance { is_one_away }
 import ./layers { Break, Correction, Sign, Supplied, Visible }
 import ./pairings { Pairing, Reading }
 import ./sites { Site }
+import ./span { Span }
 
 pub table Kind      | label: Str {
   letters           | "letters"
@@ -23,10 +25,15 @@ pub spec fn is_misreading_or_damage(kind: Kind) -> Bool {
 // gives equal findings wherever it shows.
 pub data Finding { kind: Kind, a: Text, b: Text }
 
-// The signs that face each other in a column. A lone correction is deleted or added text that only
-// one of the scholars records. A lone sign may face one of the other reading's supplied letters,
-// and then `supplied` is its index there.
-data Facing { a: Visible?, b: Visible?, column: Column, is_lone_correction: Bool, supplied: Size? }
+// The signs that face each other in a column.
+data Facing {
+  a: Visible?,
+  b: Visible?,
+  column: Column,
+  is_unrecorded: Bool,  // It has one sign, in a correction that the other scholar doesn't record.
+  // It has one sign, which faces this one of the other reading's supplied letters.
+  supplied: Size?,
+}
 
 fn Facing.mirrored(self) -> Facing { Facing { ..self, a: @b, b: @a, column: @column.mirrored() } }
 
@@ -36,18 +43,15 @@ fn facing_sign(reading: Reading, at: Size, advances: Bool) -> Visible? {
   if advances or next.sign.loss() == :unbounded { next } else { none }
 }
 
-// If the other scholar has the same correction beside `at`, they only differ about its letters.
-fn is_unrecorded(own: Correction, other: Reading, at: Size) -> Bool {
-  own != Correction {}
-    and not other.text.has_beside(at, own)
-    and layers.supplied_at(other.supplied(), at).all(each => each.correction != own)
+// Whether a supplied letter is in deleted or added words that the other scholar omits.
+fn is_in_unrecorded_word(own: Supplied, other: Reading) -> Bool {
+  other.words.is_empty() and recording.is_in_unrecorded_word(own, other.text, other.start())
 }
 
-// Whether a supplied letter is in deleted or added words that the other scholar omits.
-fn is_lone_correction(own: Supplied, other: Reading) -> Bool {
-  other.words.is_empty()
-    and own.is_whole_word
-    and is_unrecorded(own.correction, other, other.start())
+fn is_unrecorded_by(other: Reading, own: Visible, column: Column) -> Bool {
+  start = other.first_supplied()
+  in_view = Span { start, end: start + other.supplied().size }
+  recording.is_unrecorded(own, column, other.text, in_view)
 }
 
 fn facings_of(pairing: Pairing) -> List<Facing> {
@@ -58,17 +62,13 @@ fn facings_of(pairing: Pairing) -> List<Facing> {
   pairing.columns.map(column => {
     a = facing_sign(pairing.a, column.start.a, column.step is not :only_b)
     b = facing_sign(pairing.b, column.start.b, column.step is not :only_a)
-    supplied = sites.tied_letter(column, pairing)
-    is_lone = match (a, b) {
-      _ if supplied is not none and (is_lost(a) or is_lost(b)) => false
-      _ if column.has_partner and not is_lost(a) and not is_lost(b) => false
-      (some(_), none) | (none, some(_)) if column.is_unrecorded => true
-      (some(own), none) => is_unrecorded(own.correction, pairing.b, column.start.b)
-      (none, some(own)) => is_unrecorded(own.correction, pairing.a, column.start.a)
+    is_unrecorded = match (a, b) {
+      (some(own), none) => is_unrecorded_by(pairing.b, own, column)
+      (none, some(own)) => is_unrecorded_by(pairing.a, own, column)
       else => false
     }
 
-    Facing { a, b, column, is_lone_correction: is_lone, supplied }
+    Facing { a, b, column, is_unrecorded, supplied: sites.tied_letter(column, pairing) }
   })
 }
 
@@ -111,7 +111,7 @@ fn side_of_a(run: [Facing]) -> RunSide {
     sign = facing.a?.sign else continue
     other = facing.b?.sign
     gap_is_read = facing.gap_start() is some(start) and read_gaps.has(start)
-    if facing.is_lone_correction and not faces_gap and not gap_is_read { continue }
+    if facing.is_unrecorded and not faces_gap and not gap_is_read { continue }
 
     side.has_signs = true
     match sign {
@@ -185,8 +185,8 @@ fn runs_of(pairing: Pairing, facings: [Facing]) -> List<Run> {
     end += chunk.size
     if chunk[0].agrees() or chunk[0].is_spelled_alike() { continue }
 
-    is_misreading = not chunk.any(facing => facing.has_gap())
-      and not chunk.all(facing => facing.is_lone_correction)
+    is_misreading =
+      not chunk.any(facing => facing.has_gap()) and not chunk.all(facing => facing.is_unrecorded)
     var run = Run { start: end - chunk.size, end, is_misreading }
     if is_misreading { run.widen(pairing, facings) }
     if is_misreading
@@ -325,7 +325,7 @@ fn omitted_expansions(own: Reading, other: Reading) -> List<Text> {
   layers.expansions(
     own.supplied().filter(
       each => (each.is_whole_word or own.visible().is_empty())
-        and not is_lone_correction(each, other)
+        and not is_in_unrecorded_word(each, other)
     )
   )
 }
@@ -407,8 +407,8 @@ fn facing_correction(own: Reading, other: Reading) -> Correction? {
   first_correction(own)
 }
 
-fn lone_corrections(own: Reading, other: Reading) -> List<Correction> {
-  own.supplied().filter(each => is_lone_correction(each, other)).map(each => each.correction)
+fn unrecorded_corrections(own: Reading, other: Reading) -> List<Correction> {
+  own.supplied().filter(each => is_in_unrecorded_word(each, other)).map(each => each.correction)
 }
 
 // Pairs the wholly supplied words at a site: letter by letter if they're the same, or else in
@@ -454,8 +454,8 @@ fn corrections_of_supplied_words(
   }
 
   if pairing.is_omission() {
-    for own in lone_corrections(pairing.a, pairing.b) { compared.push((own, none)) }
-    for own in lone_corrections(pairing.b, pairing.a) { compared.push((none, own)) }
+    for own in unrecorded_corrections(pairing.a, pairing.b) { compared.push((own, none)) }
+    for own in unrecorded_corrections(pairing.b, pairing.a) { compared.push((none, own)) }
   } else if pairing.is_spelled_alike() {
     of_b = pairing.b.corrections()
     for i, own in pairing.a.corrections() {
@@ -499,7 +499,7 @@ fn findings_about_corrections(
 
   var compared = List<(Correction?, Correction?)>()
   for facing in facings {
-    if facing.is_lone_correction or (facing.a is not none and facing.b is not none) {
+    if facing.is_unrecorded or (facing.a is not none and facing.b is not none) {
       compared.push((facing.a?.correction, facing.b?.correction))
     }
   }

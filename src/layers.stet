@@ -61,11 +61,6 @@ pub fn Layers.end(self) -> Bookmark {
   Bookmark { token: @tokens.size, visible: @visible.size, supplied: @supplied.size }
 }
 
-// Whether the sign at `at`, or the one before it, has this correction.
-pub fn Layers.has_beside(self, at: Size, correction: Correction) -> Bool {
-  [at - 1, at].any(beside => @visible.get(beside)?.correction == correction)
-}
-
 // The letters among some signs that follow the last gap.
 fn last_letters(signs: [Visible]) -> Text {
   var letters = ""

@@ -20,8 +20,12 @@ pub data Column {
   step: Step,
   supplied: Size? = none,  // A lone sign may be tied to this one of the other's supplied letters.
   is_apart: Bool = false,  // It's in two words that are compared apart from the gap beside them.
-  is_unrecorded: Bool = false,  // It's in a correction that the other scholar has nothing of.
-  has_partner: Bool = false,  // It's in a corrected word that the other scholar has too.
+
+  // These are for a sign that faces nothing. Only recording.stet sets them, for its rule.
+  // None of its correction is recorded there, or in its word's partner.
+  is_set_aside: Bool = false,
+  // Its word is compared with a partner as if it were uncorrected.
+  is_compared_whole: Bool = false,
 }
 
 pub fn Column.is_tied(self) -> Bool { @supplied is not none }

@@ -1,79 +1,13 @@
 // A correction that only one scholar records is no misreading, but the cheapest alignment charges
 // for it like any omission, and may rather misread the letters around it. This sets it aside.
-import ../layers { Correction, Spelled }
+import ../layers { Layers, Spelled, Visible }
+import ../span { Span }
 import ./alignment { Column, Point, points_of }
 import ./cheapest { cheapest_columns }
 import ./pieces
 import ./realign { Extent, Region, Side, Texts }
+import ./recording
 import ./slots { Slot }
-
-pub fn is_corrected(slot: Slot) -> Bool { slot.correction != Correction {} }
-
-// Whether two signs in a row are in one correction.
-pub fn runs_on(side: Side, at: Size) -> Bool {
-  side.slots.get(at - 1)?.correction == side.slots.get(at)?.correction
-    and not side.text.correction_starts.has(at)
-}
-
-// Whether both scholars have a word that's wholly supplied at a point, which parts its two sides.
-fn both_supply_word(texts: Texts, at: Point) -> Bool {
-  layers.supplied_at(texts.a.text.supplied, at.a).any(each => each.is_whole_word)
-    and layers.supplied_at(texts.b.text.supplied, at.b).any(each => each.is_whole_word)
-}
-
-fn supplies_within(side: Side, at: Size, correction: Correction) -> Bool {
-  layers.supplied_at(side.text.supplied, at).any(each => each.correction == correction)
-}
-
-// Whether B has a correction like A's, where A's columns from `start` to `end` face nothing. It
-// may go on through that place, or have letters there that face nothing either.
-fn is_recorded(texts: Texts, columns: [Column], start: Size, end: Size) -> Bool {
-  first = columns[start].start
-  own = texts.a.slots[first.a].correction
-  if texts.b.slots.get(first.b)?.correction == own and runs_on(texts.b, first.b) { return true }
-
-  // It was marked when it was aligned by itself, so what B has beside it belongs to another word.
-  if columns[start].is_unrecorded { return false }
-
-  supplies_within(texts.b, first.b, own)
-    or [(start - 1, first), (end, columns[end - 1].end())].any(((beside, edge)) => {
-      columns.get(beside) is some(column)
-        and column.step is :only_b
-        and texts.b.slots[column.start.b].correction == own
-        and not both_supply_word(texts, edge)
-    })
-}
-
-// Marks just the columns of each of A's corrections that faces nothing from its start to its end.
-fn mark(texts: Texts, edit columns: [Column]) {
-  before = copy columns
-  var start = 0
-  for at, column in before {
-    if column.step is :only_a { columns[at].is_unrecorded = false }
-    if column.step is not :only_a
-        or column.is_tied()
-        or not is_corrected(texts.a.slots[column.start.a]) {
-      start = at + 1
-    } else if not runs_on(texts.a, column.start.a + 1) {
-      if not runs_on(texts.a, columns[start].start.a)
-          and not is_recorded(texts, before, start, at + 1) {
-        for edit each in columns[start..=at] { each.is_unrecorded = true }
-      }
-
-      start = at + 1
-    }
-  }
-}
-
-pub fn marked(texts: Texts, take columns: List<Column>) -> List<Column> {
-  var found = columns
-  for side in [texts, texts.mirrored()] {
-    mark(side, edit found)
-    for edit column in found { column = column.mirrored() }
-  }
-
-  found
-}
 
 // The signs of a column, which has one or two.
 pub fn signs_of(texts: Texts, column: Column) -> List<Slot> {
@@ -83,20 +17,18 @@ pub fn signs_of(texts: Texts, column: Column) -> List<Slot> {
 
 // Whether a column has a letter that's misread or omitted.
 fn is_misread(texts: Texts, column: Column) -> Bool {
-  if column.is_unrecorded or not texts.conflict(column) { return false }
-  if column.step is :both { return true }
+  if not texts.conflict(column) { return false }
 
-  own = signs_of(texts, column)[0]
-  (other, at) = if column.step is :only_a {
-    (texts.b, column.start.b)
-  } else {
-    (texts.a, column.start.a)
+  match column.step {
+    :both => true
+    :only_a => is_omitted(texts.a.text.visible[column.start.a], column, texts.b.text)
+    :only_b => is_omitted(texts.b.text.visible[column.start.b], column, texts.a.text)
   }
+}
 
-  not own.is_lost()
-    and (not is_corrected(own)
-      or other.text.has_beside(at, own.correction)
-      or supplies_within(other, at, own.correction))
+fn is_omitted(own: Visible, column: Column, other: Layers) -> Bool {
+  all_supplied = Span { start: 0, end: other.supplied.size }
+  own.sign is :letter(_) and not recording.is_unrecorded(own, column, other, all_supplied)
 }
 
 // No word is looked at for more letters than these on each side of a column.
@@ -128,7 +60,7 @@ data Tally {
   shared: Size,    // letters of words that are just alike
   covered: Size,   // letters that a gap covers
   borrowed: Size,  // those that a corrected gap covers, with no whole word among them
-  unrecorded: Size,
+  set_aside: Size,
 }
 
 // The runs of B's letters that A's gaps cover.
@@ -145,7 +77,7 @@ fn covered_runs(texts: Texts, columns: [Column]) -> List<[Column]> {
 
 fn count_borrowed(texts: Texts, run: [Column]) -> Size {
   edges = points_of(run).count(at => texts.b.is_word_edge(at.b))
-  if edges < 2 and is_corrected(texts.a.slots[run[0].start.a]) { run.size } else { 0 }
+  if edges < 2 and texts.a.slots[run[0].start.a].is_corrected() { run.size } else { 0 }
 }
 
 fn tally(texts: Texts, columns: [Column]) -> Tally {
@@ -153,12 +85,12 @@ fn tally(texts: Texts, columns: [Column]) -> Tally {
   var found = Tally {
     misread: columns.count(column => is_misread(texts, column)),
     is_marked_by_both: 3 * agreed >= 2 * columns.size
-      and columns.all(column => signs_of(texts, column).all(is_corrected)),
+      and columns.all(column => signs_of(texts, column).all(slot => slot.is_corrected())),
     agreed,
     shared: columns.count(column => is_in_shared_word(texts, column)),
     covered: 0,
     borrowed: 0,
-    unrecorded: columns.count(column => column.is_unrecorded),
+    set_aside: columns.count(column => column.is_set_aside),
   }
 
   for (side, own) in [(texts, copy columns), (texts.mirrored(), alignment.mirrored(columns))] {
@@ -177,13 +109,13 @@ fn tally(texts: Texts, columns: [Column]) -> Tally {
 fn Tally.is_better_than(self, before: Tally) -> Bool {
   if before.misread == 0 or @covered > before.covered { return false }
   if @shared < before.shared {
-    if 3 * @misread > before.misread or (before.misread == 1 and @unrecorded == 0) { return false }
+    if 3 * @misread > before.misread or (before.misread == 1 and @set_aside == 0) { return false }
   }
 
   if @misread == 0 { return not before.is_marked_by_both }
 
   given_up = max(before.agreed - @agreed, 0)
-  @unrecorded > 0 and @misread + 2 * given_up < before.misread + before.borrowed
+  @set_aside > 0 and @misread + 2 * given_up < before.misread + before.borrowed
 }
 
 // No sign on the page has an id as high as these.
@@ -209,7 +141,7 @@ fn freed(side: Side, signs: [Spelled], agreed: Set<Size>, dropped: Int) -> List<
       side.slots[each.start.visible].away_from_gaps()
     }
 
-    slot.is_optional = is_corrected(slot)
+    slot.is_optional = slot.is_corrected()
     if slot.is_optional and slot.is_lost() and not agreed.has(each.start.visible) {
       (slot.id, slot.loss) = (dropped, none)
     }
@@ -232,10 +164,8 @@ fn proposal(texts: Texts, region: Region) -> List<Column> {
     pieces.columns_from(Point { a: 0, b: 0 }, a, b, budget)
   }
 
-  marked(
-    texts,
-    realign.visible_columns(region.columns[0].start, path, signs_a, signs_b, _ => false),
-  )
+  found = realign.visible_columns(region.columns[0].start, path, signs_a, signs_b, _ => false)
+  recording.marked(texts, found)
 }
 
 fn better_of(texts: Texts, before: [Column], after: [Column]) -> List<Column> {
@@ -254,8 +184,8 @@ fn set_aside_in(texts: Texts, region: Region) -> List<Column> {
 }
 
 fn has_correction(texts: Texts, column: Column) -> Bool {
-  (column.step is not :only_b and is_corrected(texts.a.slots[column.start.a]))
-    or (column.step is not :only_a and is_corrected(texts.b.slots[column.start.b]))
+  (column.step is not :only_b and texts.a.slots[column.start.a].is_corrected())
+    or (column.step is not :only_a and texts.b.slots[column.start.b].is_corrected())
 }
 
 // Even corrections that agree may be two that each scholar records at a different place.
@@ -267,9 +197,12 @@ fn is_open(texts: Texts, column: Column) -> Bool {
 const margin = 16
 
 pub fn set_aside(texts: Texts, take found: List<Column>) -> List<Column> {
-  if not texts.a.slots.any(is_corrected) and not texts.b.slots.any(is_corrected) { return found }
+  if not texts.a.slots.any(slot => slot.is_corrected())
+      and not texts.b.slots.any(slot => slot.is_corrected()) {
+    return found
+  }
 
-  columns = marked(texts, found)
+  columns = recording.marked(texts, found)
   var done = List<Column>(), at = 0
   while columns[at..].find_where(column => is_open(texts, column)) is some(ahead) {
     var last = at + ahead

@@ -114,10 +114,16 @@ pub fn terms(side: Side, words: Span) -> List<List<Term>> {
 // Two words at the same place that are alike, and so are compared with each other.
 pub data Partners { a: Term, b: Term }
 
-pub fn Partners.is_corrected(self) -> Bool { @a.is_corrected() or @b.is_corrected() }
+pub fn Partners.mirrored(self) -> Partners { Partners { a: @b, b: @a } }
 
 pub fn are_same_uncorrected(a: Term, b: Term) -> Bool {
   (a.uncorrected, b.uncorrected) is (some(own), some(other)) and own.is_same(other)
+}
+
+// Where words are the same but for their corrections, those are set aside as usual. Any other
+// partners that have a correction are compared whole, as if they had none.
+pub fn Partners.are_compared_whole(self) -> Bool {
+  (@a.is_corrected() or @b.is_corrected()) and not are_same_uncorrected(@a, @b)
 }
 
 // Whether what a gap leaves of a word is in the other word, and the gap fits the rest.

@@ -1,11 +1,12 @@
 // A gap's length is an estimate, and the cheapest alignment makes up for a wrong one with letters
 // of the misread word beside it. This sets such a word and its counterpart apart from the gap.
 import ../distance { is_one_away }
-import ../layers { Correction, Layers, Word }
+import ../layers { Layers, Word }
 import ./alignment { Column, Point, end_of, index_of }
 import ./expansions { compared_alone }
 import ./filling
 import ./realign { Extent, Side, Texts }
+import ./recording
 import ./slots { Slot, any_lost }
 
 fn extent_of(word: Word) -> Extent {
@@ -143,13 +144,11 @@ fn Setting.has_all_ties_of(self, other: Word, ties: Ties) -> Bool {
   true
 }
 
-// Whether a flank is a deleted or added gap that B doesn't record at `at`. That needs no reading.
-fn Flank.is_unrecorded(self, texts: Texts, at: Size) -> Bool {
+// Whether a flank is a deleted or added gap that B doesn't record at `at`.
+fn Flank.needs_no_reading(self, texts: Texts, at: Size) -> Bool {
   @columns.all(column => {
-    if column.step is :only_b { return true }
-
-    own = texts.a.slots[column.start.a].correction
-    own != Correction {} and not texts.b.text.has_beside(at, own)
+    column.step is :only_b
+      or recording.has_none_beside(texts.a.slots[column.start.a].correction, texts.b.text, at)
   })
 }
 
@@ -167,9 +166,9 @@ fn Setting.counterpart(self, texts: Texts, ties: Ties) -> Word? {
 
     (first, last) = (other.start.visible, other.end.visible)
     leaves_reading = (@before.has_gap
-        and (has_reading(texts.b.text, start, first) or @before.is_unrecorded(texts, first)))
+        and (has_reading(texts.b.text, start, first) or @before.needs_no_reading(texts, first)))
       or (@after.has_gap
-        and (has_reading(texts.b.text, last, end) or @after.is_unrecorded(texts, last)))
+        and (has_reading(texts.b.text, last, end) or @after.needs_no_reading(texts, last)))
     if leaves_reading and is_legible(texts.b, other) and are_close(texts, @word, other) {
       return other
     }

@@ -10,15 +10,10 @@ import ./excerpts { Excerpt, empty_excerpt }
 import ./likeness { Likeness, Partners, Term }
 import ./passes
 import ./realign { Side, Texts }
+import ./recording
 import ./slots { any_lost }
 
 fn excerpt_of(pair: Partners) -> Excerpt { Excerpt { a: pair.a.words, b: pair.b.words } }
-
-// Where words are the same but for their corrections, those are set aside as usual. Any other
-// partners are compared as if they weren't corrected.
-fn is_compared_whole(pair: Partners) -> Bool {
-  pair.is_corrected() and not likeness.are_same_uncorrected(pair.a, pair.b)
-}
 
 // Some words as a text of their own, in which the `plain` ones have no correction.
 fn text_of(text: Layers, words: Span, plain: [Span]) -> Layers {
@@ -51,7 +46,7 @@ fn put_back(texts: Texts, excerpt: Excerpt, columns: [Column]) -> List<Column> {
 
 // Aligns an excerpt whose partners are known, as if there were nothing else.
 fn with_partners(texts: Texts, excerpt: Excerpt, pairs: [Partners]) -> List<Column> {
-  whole = pairs.filter(is_compared_whole)
+  whole = pairs.filter(pair => pair.are_compared_whole())
   a = text_of(texts.a.text, excerpt.a, whole.map(pair => pair.a.words))
   b = text_of(texts.b.text, excerpt.b, whole.map(pair => pair.b.words))
   put_back(texts, excerpt, passes.by_letters(a, b, texts.budget))
@@ -94,7 +89,7 @@ fn through(texts: Texts, excerpt: Excerpt, pairs: [Partners]) -> List<Column> {
 
   rest = last.until(empty_excerpt(excerpt.a.end, excerpt.b.end))
   found.append(kept_apart(texts, rest, beside_partners(texts, rest)))
-  marked(texts, found, pairs)
+  recording.marked(texts, found, pairs)
 }
 
 // How many signs outside corrections some columns have, and how many of those are in dispute. That
@@ -102,11 +97,11 @@ fn through(texts: Texts, excerpt: Excerpt, pairs: [Partners]) -> List<Column> {
 fn count_uncorrected(texts: Texts, columns: [Column]) -> (Size, Size) {
   var all = 0, disputed = 0
   for column in columns {
-    own = corrections.signs_of(texts, column).count(slot => not corrections.is_corrected(slot))
+    own = corrections.signs_of(texts, column).count(slot => not slot.is_corrected())
     next = [texts.a.slots.get(column.start.a), texts.b.slots.get(column.start.b)]
     faces_correction = next.any(slot => {
       slot is some(each)
-        and corrections.is_corrected(each)
+        and each.is_corrected()
         and (column.step is :both or each.loss == :unbounded)
     })
 
@@ -148,7 +143,7 @@ fn has_words_to_pair(texts: Texts, excerpt: Excerpt) -> Bool {
 fn may_be_chance(side: Side, own: Term) -> Bool {
   own.uncorrected is none
     and own.end - own.start < 3
-    and [own.start, own.end].any(at => corrections.runs_on(side, at))
+    and [own.start, own.end].any(at => side.correction_runs_on(at))
 }
 
 // Some of the texts, as they're aligned with the corrections set aside and without.
@@ -275,35 +270,6 @@ fn are_sure(texts: Texts, pairs: [Partners], extra_a: [Term], extra_b: [Term]) -
     })
 }
 
-// Marks A's signs in the pairs that face nothing, since only the partner can have recorded them.
-fn mark_lone_signs(texts: Texts, edit columns: [Column], pairs: [Partners]) {
-  for edit column in columns {
-    at = column.start.a
-    pair = pairs.get(pairs.partition_point(each => each.a.end <= at)) else continue
-    if column.step is not :only_a or column.is_tied() or at < pair.a.start { continue }
-
-    own = texts.a.slots[at]
-    if is_compared_whole(pair) {
-      column.has_partner = true
-    } else if corrections.is_corrected(own) and not pair.b.marks.has(own.correction) {
-      column.is_unrecorded = true
-    }
-  }
-}
-
-// Marks which corrections are unrecorded, now that the words are paired.
-fn marked(texts: Texts, take columns: List<Column>, pairs: [Partners]) -> List<Column> {
-  var found = corrections.marked(texts, columns)
-  mark_lone_signs(texts, edit found, pairs)
-  found = alignment.mirrored(found)
-  mark_lone_signs(texts.mirrored(), edit found, pairs.map(pair => Partners {
-    a: pair.b,
-    b: pair.a,
-  }))
-
-  alignment.mirrored(found)
-}
-
 // Aligns an excerpt just as it would be if no partner were corrected.
 fn as_if_uncorrected(
   texts: Texts,
@@ -318,7 +284,7 @@ fn as_if_uncorrected(
     with_partners(texts, excerpt, pairs)
   }
 
-  marked(texts, found, pairs)
+  recording.marked(texts, found, pairs)
 }
 
 // Returns none if the excerpt stays as it is. If it `has_to_agree`, partners have to face each
@@ -347,7 +313,7 @@ fn Scene.compared(self, excerpt: Excerpt, shared: [Excerpt], has_to_agree: Bool)
     return if is_done { none } else { through(@texts, excerpt, pairs) }
   }
 
-  if not pairs.any(is_compared_whole) { return none }
+  if not pairs.any(pair => pair.are_compared_whole()) { return none }
 
   found = as_if_uncorrected(@texts, excerpt, shared, pairs)
   if has_to_agree and not pairs.all(pair => excerpt_of(pair).is_lined_up(@texts, found)) {
@@ -396,7 +362,7 @@ fn Scene.excerpts(self, shared: [Excerpt]) -> List<Excerpt> {
 }
 
 fn uncorrected_ids(side: Side) -> List<Int> {
-  side.slots.filter_map(slot => if corrections.is_corrected(slot) { none } else { slot.id })
+  side.slots.filter_map(slot => if slot.is_corrected() { none } else { slot.id })
 }
 
 // `columns` is the `plain` alignment, once the corrections that only one scholar records have been

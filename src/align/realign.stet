@@ -12,6 +12,12 @@ pub fn Side.is_word_edge(self, at: Size) -> Bool { @slots.get(at)?.starts_word()
 
 pub fn Side.is_lost(self, at: Int) -> Bool { @slots.get(at)?.is_lost() == true }
 
+// Whether the sign at `at` is in one correction with the sign before it.
+pub fn Side.correction_runs_on(self, at: Size) -> Bool {
+  @slots.get(at - 1)?.correction == @slots.get(at)?.correction
+    and not @text.correction_starts.has(at)
+}
+
 pub data Texts { a: Side, b: Side, budget: Budget }
 
 pub fn Texts.mirrored(self) -> Texts { Texts { ..self, a: @b, b: @a } }

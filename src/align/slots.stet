@@ -21,6 +21,8 @@ pub data Slot {
 
 pub fn Slot.is_lost(self) -> Bool { @loss is not none }
 
+pub fn Slot.is_corrected(self) -> Bool { @correction != Correction {} }
+
 pub fn Slot.starts_word(self) -> Bool { @boundary is :word_start }
 
 pub fn Slot.away_from_gaps(self) -> Slot { Slot { ..self, touches_gap: false, nearby_gaps: 0 } }
