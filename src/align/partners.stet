@@ -76,7 +76,7 @@ fn kept_apart(texts: Texts, excerpt: Excerpt, take columns: List<Column>) -> Lis
 }
 
 // Aligns each pair by itself, and so what lies between them.
-fn through(texts: Texts, excerpt: Excerpt, pairs: [Partners]) -> List<Column> {
+fn through_partners(texts: Texts, excerpt: Excerpt, pairs: [Partners]) -> List<Column> {
   require not pairs.is_empty()  // Otherwise this would come back to the same excerpt for ever.
 
   var found = List<Column>(), last = empty_excerpt(excerpt.a.start, excerpt.b.start)
@@ -94,7 +94,9 @@ fn through(texts: Texts, excerpt: Excerpt, pairs: [Partners]) -> List<Column> {
 
 // How many signs outside corrections some columns have, and how many of those are in dispute. That
 // includes those that face a correction, if only a corrected gap of unknown length.
-fn count_uncorrected(texts: Texts, columns: [Column]) -> (Size, Size) {
+data Uncorrected { all: Size, disputed: Size }
+
+fn count_uncorrected(texts: Texts, columns: [Column]) -> Uncorrected {
   var all = 0, disputed = 0
   for column in columns {
     own = corrections.signs_of(texts, column).count(slot => not slot.is_corrected())
@@ -109,7 +111,7 @@ fn count_uncorrected(texts: Texts, columns: [Column]) -> (Size, Size) {
     if faces_correction or texts.conflict(column) { disputed += own }
   }
 
-  (all, disputed)
+  Uncorrected { all, disputed }
 }
 
 // Two corrections are at different places if over three letters in four agree between them.
@@ -125,7 +127,7 @@ fn are_at_one_place(texts: Texts, columns: [Column], a: Term, b: Term) -> Bool {
     if is_in_a != is_in_b and column.step is :both { borrowed += 1 }
   }
 
-  (all, disputed) = count_uncorrected(texts, others)
+  Uncorrected { all, disputed } = count_uncorrected(texts, others)
   4 * (disputed + borrowed) >= all + borrowed
 }
 
@@ -187,39 +189,48 @@ fn Scene.likeness(self, a: Term, b: Term) -> Likeness? {
   likeness.likeness(@texts, a.spelled_out(), b.spelled_out())
 }
 
+// Two corrected words that are alike are still no partners if they're at different places, or are
+// only alike by chance.
+fn Scene.are_unrelated(self, a: Term, b: Term, found: Likeness) -> Bool {
+  if not a.is_corrected() or not b.is_corrected() { return false }
+  if not are_at_one_place(@texts, @columns, a, b) { return true }
+
+  found is not :same
+    and a.marks != b.marks
+    and may_be_chance(@texts.a, a)
+    and may_be_chance(@texts.b, b)
+}
+
+// A word that's only divided differently outranks its halves, however they're marked.
+fn count_as_marked_alike(a: Term, b: Term, found: Likeness) -> Bool {
+  (a.marks == b.marks and found is not :faint)
+    or (found is :same and a.words.size() != b.words.size())
+    or likeness.are_same_uncorrected(a, b)
+}
+
 // Of two words that could be the partner, one that's marked alike comes first, then one that's the
-// same, and then the one that it would face with no corrections.
+// same, and then the one that it would face with no corrections. So each of these outweighs all
+// that follow it.
+const for_any_partner = 16
+const for_marked_alike = 8
+const for_same = 4
+const for_lined_up = 2
+const for_divided_alike = 1
+
+// Returns none if the words can't be partners.
 fn Scene.score(self, a: Term, b: Term) -> Int? {
   found = try @likeness(a, b)
-  is_same = found is :same
-  if a.is_corrected() and b.is_corrected() {
-    if not are_at_one_place(@texts, @columns, a, b) { return none }
-    if not is_same
-        and a.marks != b.marks
-        and may_be_chance(@texts.a, a)
-        and may_be_chance(@texts.b, b) {
-      return none
-    }
-  }
+  if @are_unrelated(a, b, found) { return none }
 
-  // A word that's only divided differently outranks its halves, however they're marked.
-  is_divided = is_same and a.words.size() != b.words.size()
-  merits = [
-    true,
-    (a.marks == b.marks and found is not :faint)
-      or is_divided
-      or likeness.are_same_uncorrected(a, b),
-    is_same,
-    Excerpt { a: a.words, b: b.words }.is_lined_up(@texts, @plain),
-    a.words.size() == b.words.size(),
-  ]
+  words = Excerpt { a: a.words, b: b.words }
+  var score = for_any_partner
+  if count_as_marked_alike(a, b, found) { score += for_marked_alike }
+  if found is :same { score += for_same }
+  if words.is_lined_up(@texts, @plain) { score += for_lined_up }
+  if a.words.size() == b.words.size() { score += for_divided_alike }
 
-  var total = 0
-  for merit in merits {
-    total = 2 * total + if merit { 1 } else { 0 }
-  }
-
-  if is_same { total * max(a.words.size(), b.words.size()) } else { total }
+  // Two words that are the same together count as much as they would one by one.
+  if found is :same { score * max(a.words.size(), b.words.size()) } else { score }
 }
 
 // Whether both scholars record the same correction in two words. How far a gap reaches depends on
@@ -259,14 +270,24 @@ fn may_hide_more(texts: Texts, own: Term, other: Term, extra: [Term]) -> Bool {
   })
 }
 
+fn are_lined_up(texts: Texts, pairs: [Partners], columns: [Column]) -> Bool {
+  pairs.all(pair => excerpt_of(pair).is_lined_up(texts, columns))
+}
+
 // Whether the partners surely stand at the same place. They do if only one scholar has other words
 // there, apart from corrections, and no gap could be hiding those or the partners.
-fn are_sure(texts: Texts, pairs: [Partners], extra_a: [Term], extra_b: [Term]) -> Bool {
+fn Scene.are_in_place(self, pairs: [Partners], a: [List<Term>], b: [List<Term>]) -> Bool {
+  extra_a = unpaired(a, pairs.map(pair => pair.a.words))
+  extra_b = unpaired(b, pairs.map(pair => pair.b.words))
+
+  // With no other words, partners that don't face each other may only be divided differently.
+  if extra_a.is_empty() and extra_b.is_empty() { return are_lined_up(@texts, pairs, @plain) }
+
   [extra_a, extra_b].any(extra => extra.all(own => own.uncorrected is none))
     and not [extra_a, extra_b].any(extra => extra.any(own => own.has_gap))
     and not pairs.any(pair => {
-      may_hide_more(texts, pair.a, pair.b, extra_b)
-        or may_hide_more(texts.mirrored(), pair.b, pair.a, extra_a)
+      may_hide_more(@texts, pair.a, pair.b, extra_b)
+        or may_hide_more(@texts.mirrored(), pair.b, pair.a, extra_a)
     })
 }
 
@@ -287,47 +308,39 @@ fn as_if_uncorrected(
   recording.marked(texts, found, pairs)
 }
 
-// Returns none if the excerpt stays as it is. If it `has_to_agree`, partners have to face each
-// other.
-fn Scene.compared(self, excerpt: Excerpt, shared: [Excerpt], has_to_agree: Bool) -> List<Column>? {
+// How an excerpt is aligned again.
+type Method =
+  | through_partners   // They're compared with each other, and what lies beside them by itself.
+  | as_if_uncorrected  // Their place is in doubt, so the letters decide, but not the corrections.
+
+data Plan { method: Method, pairs: List<Partners> }
+
+// Finds the partners in an excerpt. Returns none if they give no reason to align it again.
+fn Scene.plan(self, excerpt: Excerpt) -> Plan? {
   (a, b) = (likeness.terms(@texts.a, excerpt.a), likeness.terms(@texts.b, excerpt.b))
   recorded = @recorded_by_both(a, b)
-  if not recorded.is_empty() { return through(@texts, excerpt, recorded) }
+  if not recorded.is_empty() { return Plan { method: :through_partners, pairs: recorded } }
 
   pairs = likeness.best_pairs(a, b, (own, other) => @score(own, other))
   if pairs.is_empty() { return none }
 
-  extra_a = unpaired(a, pairs.map(pair => pair.a.words))
-  extra_b = unpaired(b, pairs.map(pair => pair.b.words))
+  if not @are_in_place(pairs, a, b) {
+    if not pairs.any(pair => pair.are_compared_whole()) { return none }
 
-  // With no other words, partners that don't face each other may only be divided differently.
-  is_sure = if extra_a.is_empty() and extra_b.is_empty() {
-    pairs.all(pair => excerpt_of(pair).is_lined_up(@texts, @plain))
-  } else {
-    are_sure(@texts, pairs, extra_a, extra_b)
+    return Plan { method: :as_if_uncorrected, pairs }
   }
 
-  if is_sure {
-    is_done = not [a, b].any(all => all.any(terms => terms[0].is_corrected()))
-      and pairs.all(pair => excerpt_of(pair).is_lined_up(@texts, @columns))
-    return if is_done { none } else { through(@texts, excerpt, pairs) }
-  }
+  has_corrected_word = [a, b].any(all => all.any(terms => terms[0].is_corrected()))
+  if not has_corrected_word and are_lined_up(@texts, pairs, @columns) { return none }
 
-  if not pairs.any(pair => pair.are_compared_whole()) { return none }
-
-  found = as_if_uncorrected(@texts, excerpt, shared, pairs)
-  if has_to_agree and not pairs.all(pair => excerpt_of(pair).is_lined_up(@texts, found)) {
-    none
-  } else {
-    found
-  }
+  Plan { method: :through_partners, pairs }
 }
 
 // Whether the words are the same but for their corrections, or but for gaps that fit.
 fn Scene.agrees_uncorrected(self, excerpt: Excerpt) -> Bool {
   (a, b) = (likeness.term(@texts.a, excerpt.a), likeness.term(@texts.b, excerpt.b))
   likeness.are_same_uncorrected(a, b)
-    or ((a.has_gap or b.has_gap) and count_uncorrected(@texts, @columns).1 == 0)
+    or ((a.has_gap or b.has_gap) and count_uncorrected(@texts, @columns).disputed == 0)
 }
 
 fn has_correction(text: Layers, words: Span) -> Bool {
@@ -365,6 +378,10 @@ fn uncorrected_ids(side: Side) -> List<Int> {
   side.slots.filter_map(slot => if slot.is_corrected() { none } else { slot.id })
 }
 
+fn disputes_only_corrections(texts: Texts, pairs: [Partners], columns: [Column]) -> Bool {
+  are_lined_up(texts, pairs, columns) and count_uncorrected(texts, columns).disputed == 0
+}
+
 // `columns` is the `plain` alignment, once the corrections that only one scholar records have been
 // set aside.
 pub fn compared(texts: Texts, plain: [Column], columns: [Column]) -> List<Column> {
@@ -379,10 +396,17 @@ pub fn compared(texts: Texts, plain: [Column], columns: [Column]) -> List<Column
       continue
     }
 
+    plan = scene.plan(excerpt) else continue
+    better = match plan.method {
+      :through_partners => through_partners(texts, excerpt, plan.pairs)
+      :as_if_uncorrected => as_if_uncorrected(texts, excerpt, shared, plan.pairs)
+    }
+
     // If the texts or the words here are the same but for their corrections, that comes first.
-    has_to_agree = is_same_uncorrected or scene.agrees_uncorrected(excerpt)
-    better = scene.compared(excerpt, shared, has_to_agree) else continue
-    if has_to_agree and count_uncorrected(texts, better).1 > 0 { continue }
+    if (is_same_uncorrected or scene.agrees_uncorrected(excerpt))
+        and not disputes_only_corrections(texts, plan.pairs, better) {
+      continue
+    }
 
     start = index_of(columns, excerpt.start(texts))
     done.extend(columns[at..start])
