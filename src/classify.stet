@@ -1,92 +1,12 @@
 // Says what the two scholars disagree about in one pairing. It may be several things at once.
-import ./align/alignment { Column, Step }
-import ./align/recording
+import ./align/alignment { Step }
+import ./classify/facings { Facing, facings_of, is_in_unrecorded_word, is_lost }
+import ./classify/finding { Finding, Kind, is_misreading_or_damage, quoted }
+import ./classify/sites { Site }
+import ./classify/spacing
 import ./distance { is_one_away }
-import ./layers { Break, Correction, Sign, Supplied, Visible }
+import ./layers { Correction, Sign, Supplied }
 import ./pairings { Pairing, Reading }
-import ./sites { Site }
-import ./span { Span }
-
-pub table Kind      | label: Str {
-  letters           | "letters"
-  abbreviation      | "abbreviation"
-  damage_compatible | "damage-compatible"
-  damage_conflict   | "damage-conflict"
-  correction        | "correction"
-  spacing           | "spacing"
-}
-
-// Whether a kind says that the scholars see different things on the page.
-pub spec fn is_misreading_or_damage(kind: Kind) -> Bool {
-  kind is :letters | :damage_compatible | :damage_conflict
-}
-
-// What each scholar does, as in `reads "u"`. It leaves out the rest of the word, so that one habit
-// gives equal findings wherever it shows.
-pub data Finding { kind: Kind, a: Text, b: Text }
-
-// The signs that face each other in a column.
-data Facing {
-  a: Visible?,
-  b: Visible?,
-  column: Column,
-  is_unrecorded: Bool,  // It has one sign, in a correction that the other scholar doesn't record.
-  // It has one sign, which faces this one of the other reading's supplied letters.
-  supplied: Size?,
-}
-
-fn Facing.mirrored(self) -> Facing { Facing { ..self, a: @b, b: @a, column: @column.mirrored() } }
-
-// A gap of unknown length faces all that's read while its own side stands still.
-fn facing_sign(reading: Reading, at: Size, advances: Bool) -> Visible? {
-  next = try reading.text.visible.get(at)
-  if advances or next.sign.loss() == :unbounded { next } else { none }
-}
-
-// Whether a supplied letter is in deleted or added words that the other scholar omits.
-fn is_in_unrecorded_word(own: Supplied, other: Reading) -> Bool {
-  other.words.is_empty() and recording.is_in_unrecorded_word(own, other.text, other.start())
-}
-
-fn is_unrecorded_by(other: Reading, own: Visible, column: Column) -> Bool {
-  start = other.first_supplied()
-  in_view = Span { start, end: start + other.supplied().size }
-  recording.is_unrecorded(own, column, other.text, in_view)
-}
-
-fn facings_of(pairing: Pairing) -> List<Facing> {
-  claim if pairing.columns_agree() {
-    every facing in result { facing.agrees() }
-  }
-
-  pairing.columns.map(column => {
-    a = facing_sign(pairing.a, column.start.a, column.step is not :only_b)
-    b = facing_sign(pairing.b, column.start.b, column.step is not :only_a)
-    is_unrecorded = match (a, b) {
-      (some(own), none) => is_unrecorded_by(pairing.b, own, column)
-      (none, some(own)) => is_unrecorded_by(pairing.a, own, column)
-      else => false
-    }
-
-    Facing { a, b, column, is_unrecorded, supplied: sites.tied_letter(column, pairing) }
-  })
-}
-
-fn Facing.agrees(self) -> Bool { @a?.sign == @b?.sign }
-
-fn is_lost(visible: Visible?) -> Bool { visible?.sign is some(:lost(_, _)) }
-
-fn Facing.has_gap(self) -> Bool { is_lost(@a) or is_lost(@b) }
-
-// Whether one scholar sees a letter written that the other supplies.
-fn Facing.is_spelled_alike(self) -> Bool { @supplied is not none and not @has_gap() }
-
-// Whether A's sign has anything to face, if only a word that's wholly supplied.
-fn Facing.is_read(self) -> Bool { @b is not none or @supplied is not none }
-
-fn quoted(letters: Str) -> Text {
-  if letters.is_empty() { "nothing" } else { "\"{letters}\"" }
-}
 
 // One scholar's side of a run of columns whose signs differ.
 data RunSide {
@@ -95,12 +15,6 @@ data RunSide {
   gap_is_too_long: Bool = false,
   overflows_gap: Bool = false,
   disputed_letters: Text = "",  // those that no gap accounts for
-}
-
-// Where A's gap begins, if A has one here.
-fn Facing.gap_start(self) -> Int? {
-  :lost(_, place) = try @a?.sign else return none
-  @column.start.a - place
 }
 
 fn side_of_a(run: [Facing]) -> RunSide {
@@ -264,29 +178,6 @@ fn extent_finding(supplied_by_a: Size, supplied_by_b: Size) -> Finding {
 // How many supplied letters the other scholar sees written, in columns of this step.
 fn count_seen_written(facings: [Facing], step: Step) -> Size {
   facings.count(each => each.is_spelled_alike() and each.column.step == step)
-}
-
-// Nobody can expand what they couldn't read, so what's supplied at a damaged place is left out.
-fn legible_sites(pairing: Pairing, facings: [Facing]) -> List<Site> {
-  if pairing.a.supplied().is_empty() and pairing.b.supplied().is_empty() { return [] }
-
-  var damaged_a = Set<Size>(), damaged_b = Set<Size>()
-  for run in facings.split_where(facing => facing.agrees() or facing.is_spelled_alike()) {
-    if not run.any(facing => facing.has_gap()) { continue }
-
-    for facing in run.filter(each => each.has_gap() or each.column.step is not :both) {
-      damaged_a.extend([facing.column.start.a, facing.column.end().a])
-      damaged_b.extend([facing.column.start.b, facing.column.end().b])
-    }
-  }
-
-  var found = sites.of_pairing(pairing)
-  for edit site in found {
-    site.a.supplied.retain(each => not damaged_a.has(each.at))
-    site.b.supplied.retain(each => not damaged_b.has(each.at))
-  }
-
-  found
 }
 
 // Nor can anybody expand what they left out, so the expansions of omitted words aren't compared.
@@ -516,63 +407,6 @@ fn findings_about_corrections(
   compared.map(((a, b)) => Finding { kind: :correction, a: marks(a), b: marks(b) })
 }
 
-// A gap may hide a space, so this is none unless there's a letter of the reading on each side.
-fn break_before(reading: Reading, at: Size) -> Break? {
-  if at == (try reading.words.first()).start.visible { return none }
-
-  pair = reading.text.visible[at - 1..=at]
-  if pair.all(each => each.sign is :letter(_)) { pair[1].before } else { none }
-}
-
-// Whether A has a space before a letter that B lacks, where B's word goes on with a written one.
-fn divides_before_extra(a: Reading, b: Reading, column: Column) -> Bool {
-  column.step is :only_a
-    and column.start.b < b.text.visible.size
-    and break_before(a, column.start.a) == :space
-    and break_before(b, column.start.b) == :joined
-    and layers.supplied_at(b.text.supplied, column.start.b).is_empty()
-}
-
-// Between words that are quite different, a letter on each side may agree by chance, so it takes
-// two.
-fn is_only_difference_nearby(facings: [Facing], at: Size) -> Bool {
-  at > 0 and [at - 2, at - 1, at + 1, at + 2].all(beside => facings.get(beside)?.agrees() != false)
-}
-
-// A line may end inside a word, so a line break is at odds with neither a space nor its absence.
-fn findings_about_spacing(pairing: Pairing, facings: [Facing], legible: [Site]) -> List<Finding> {
-  claim every finding in result { finding.kind is :spacing }
-
-  var compared = List<(Break?, Break?)>()
-  for i, Facing { column, .. } in facings {
-    // Between two letters that both differ, there's no telling that it's the same place.
-    if column.step is :both and facings[max(i - 1, 0)..=i].any(facing => facing.agrees()) {
-      compared.push(
-        (break_before(pairing.a, column.start.a), break_before(pairing.b, column.start.b))
-      )
-    } else if is_only_difference_nearby(facings, i) {
-      if divides_before_extra(pairing.a, pairing.b, column) { compared.push((:space, :joined)) }
-      if divides_before_extra(pairing.b, pairing.a, column.mirrored()) {
-        compared.push((:joined, :space))
-      }
-    }
-  }
-
-  // A supplied letter has other neighbours if it's supplied elsewhere in the word.
-  for Site { a, b } in legible {
-    if not layers.same_letters(a.supplied, b.supplied) { continue }
-
-    of_b = b.breaks()
-    for i, own in a.breaks() { compared.push((own, of_b[i])) }
-  }
-
-  compared.filter_map(pair => match pair {
-    (some(:space), some(:joined)) => Finding { kind: :spacing, a: "divides words", b: "joins them" }
-    (some(:joined), some(:space)) => Finding { kind: :spacing, a: "joins words", b: "divides them" }
-    else => none
-  })
-}
-
 // Each finding is given once, however often the pairing shows it.
 pub fn findings(pairing: Pairing) -> List<Finding> {
   // If both see the same signs, nothing that they supply makes it a misreading or damage.
@@ -587,9 +421,9 @@ pub fn findings(pairing: Pairing) -> List<Finding> {
   }
 
   facings = facings_of(pairing)
-  legible = legible_sites(pairing, facings)
+  legible = sites.legible(pairing, facings)
   found = findings_about_text(pairing, facings, legible)
     + findings_about_corrections(pairing, facings, legible)
-    + findings_about_spacing(pairing, facings, legible)
+    + spacing.findings(pairing, facings, legible)
   Set.of(found).keys()
 }

@@ -1,6 +1,7 @@
 // Compares two whole transcriptions, and lists their disagreements.
 import ./align
-import ./classify { Finding, Kind, is_misreading_or_damage }
+import ./classify
+import ./classify/finding { Finding, Kind, is_misreading_or_damage }
 import ./hyphens
 import ./layers { Layers }
 import ./pairings { Reading }

@@ -1,5 +1,5 @@
 // Finds the differences of practice that repeatedly divide the two scholars.
-import ./classify { Finding }
+import ./classify/finding { Finding }
 import ./collate { Disagreement }
 
 // Each place is an index into the disagreements, since one of those may show thousands of habits.

@@ -1,6 +1,6 @@
 // Divides two transcriptions into the places that the scholars have to settle, and what lies
 // between.
-import ./classify { Finding }
+import ./classify/finding { Finding }
 import ./collate { Verdict }
 import ./combined { Scholar, as_pieces, still_open }
 import ./hyphens

@@ -1,7 +1,7 @@
 // What the command prints for people to read.
 import printf
 import unicode
-import ./classify { Finding, Kind }
+import ./classify/finding { Finding, Kind }
 import ./collate { Disagreement }
 import ./habits { Habit }
 import ./layers { Layers }

@@ -1,5 +1,5 @@
 // Makes the scholars' choices in their two texts.
-import ./classify { Finding }
+import ./classify/finding { Finding }
 import ./combined { Scholar, as_pieces, still_open }
 import ./markup { Tag, Token }
 import ./places { Place, Section, has_no_tag, held, open_after }

@@ -1,6 +1,6 @@
 // The sheet on which the scholars mark their choices.
 import scan { Scanner }
-import ./classify { Finding }
+import ./classify/finding { Finding }
 import ./collate { Collation, Disagreement, Verdict }
 import ./combined { Scholar }
 import ./habits

@@ -1,6 +1,6 @@
 // Compares texts that are written briefly: (et) is an expansion, # is <gap/>, and #3 is <gap
 // n="3"/>.
-import ./classify { Finding, Kind }
+import ./classify/finding { Finding, Kind }
 import ./collate { Collation }
 import ./layers { Layers }
 import ./markup

@@ -1,5 +1,5 @@
 // Weaves two transcriptions into one, wherever they're cut into segments.
-import ./classify { Kind }
+import ./classify/finding { Kind }
 import ./combined {
   Part, Piece, Scholar, as_pieces, is_balanced, open_around, recovered, rejoined, still_open,
 }

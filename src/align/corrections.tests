@@ -1,5 +1,5 @@
 import random
-import ../classify { Finding }
+import ../classify/finding { Finding }
 import ../shorthand { Entry, entries, listed, said }
 
 // With so few letters, a correction often has those beside it.

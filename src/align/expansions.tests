@@ -1,4 +1,4 @@
-import ../classify { Finding, Kind }
+import ../classify/finding { Finding, Kind }
 import ../samples
 import ../shorthand { entries, listed, said }
 

@@ -1,21 +1,14 @@
 // Pairs what the two scholars supply in a pairing by where it stands among the letters, so that
 // expansions can be compared whatever else differs in their word.
-import ./align/alignment { Column }
-import ./layers { Break, Layers, Supplied }
-import ./pairings { Pairing, Reading }
+import ../layers { Break, Layers, Supplied }
+import ../pairings { Pairing, Reading }
+import ./facings { Facing, tied_letter }
 
 // What one scholar supplies at a site. Their visible signs from `start` to `end` face nothing.
 pub data SiteSide { text: read Layers, start: Size, end: Size, supplied: List<Supplied> }
 
 // What lies between two columns whose signs face something, if only a supplied letter.
 pub data Site { a: SiteSide, b: SiteSide }
-
-// The index among the other reading's supplied letters of the one that a lone sign is tied to.
-pub fn tied_letter(column: Column, pairing: Pairing) -> Size? {
-  other = if column.step is :only_a { pairing.b } else { pairing.a }
-  index = (try column.supplied) - other.first_supplied()
-  if 0 <= index < other.supplied().size { index } else { none }
-}
 
 // Hands out one reading's supplied letters in order, leaving out those that are tied.
 type SupplyCursor { text: read Layers, all: [Supplied], visible: Size, passed: Size = 0 }
@@ -29,7 +22,7 @@ fn SupplyCursor.side(self, end: Size, tied: Size?) -> SiteSide {
   SiteSide { text: @text, start: @visible, end, supplied: @all[@passed..last] }
 }
 
-pub fn of_pairing(pairing: Pairing) -> List<Site> {
+fn of_pairing(pairing: Pairing) -> List<Site> {
   var found = List<Site>(), a = cursor(pairing.a), b = cursor(pairing.b)
   for column in pairing.columns {
     tied = tied_letter(column, pairing)
@@ -45,6 +38,29 @@ pub fn of_pairing(pairing: Pairing) -> List<Site> {
   }
 
   found.push(Site { a: a.side(pairing.a.end(), none), b: b.side(pairing.b.end(), none) })
+  found
+}
+
+// Nobody can expand what they couldn't read, so what's supplied at a damaged place is left out.
+pub fn legible(pairing: Pairing, facings: [Facing]) -> List<Site> {
+  if pairing.a.supplied().is_empty() and pairing.b.supplied().is_empty() { return [] }
+
+  var damaged_a = Set<Size>(), damaged_b = Set<Size>()
+  for run in facings.split_where(facing => facing.agrees() or facing.is_spelled_alike()) {
+    if not run.any(facing => facing.has_gap()) { continue }
+
+    for facing in run.filter(each => each.has_gap() or each.column.step is not :both) {
+      damaged_a.extend([facing.column.start.a, facing.column.end().a])
+      damaged_b.extend([facing.column.start.b, facing.column.end().b])
+    }
+  }
+
+  var found = of_pairing(pairing)
+  for edit site in found {
+    site.a.supplied.retain(each => not damaged_a.has(each.at))
+    site.b.supplied.retain(each => not damaged_b.has(each.at))
+  }
+
   found
 }
 
