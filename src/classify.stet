@@ -1,261 +1,46 @@
 // Says what the two scholars disagree about in one pairing. It may be several things at once.
-import ./align/alignment { Step }
+import ./classify/abbreviation
+import ./classify/damage
 import ./classify/facings { Facing, facings_of, is_in_unrecorded_word, is_lost }
-import ./classify/finding { Finding, Kind, is_misreading_or_damage, quoted }
+import ./classify/finding { Finding, is_misreading_or_damage }
+import ./classify/letters
+import ./classify/runs { Run }
 import ./classify/sites { Site }
 import ./classify/spacing
 import ./distance { is_one_away }
-import ./layers { Correction, Sign, Supplied }
+import ./layers { Correction, Sign }
 import ./pairings { Pairing, Reading }
-
-// One scholar's side of a run of columns whose signs differ.
-data RunSide {
-  has_signs: Bool = false,
-  has_gap: Bool = false,
-  gap_is_too_long: Bool = false,
-  overflows_gap: Bool = false,
-  disputed_letters: Text = "",  // those that no gap accounts for
-}
-
-fn side_of_a(run: [Facing]) -> RunSide {
-  faces_gap = run.any(facing => is_lost(facing.b))
-  read_gaps = Set.of(run.filter(facing => facing.is_read()).filter_map(each => each.gap_start()))
-  var side = RunSide { has_signs: run.any(facing => facing.supplied is not none) }
-  for facing in run {
-    sign = facing.a?.sign else continue
-    other = facing.b?.sign
-    gap_is_read = facing.gap_start() is some(start) and read_gaps.has(start)
-    if facing.is_unrecorded and not faces_gap and not gap_is_read { continue }
-
-    side.has_signs = true
-    match sign {
-      :lost(_, _) => {
-        side.has_gap = true
-        if not facing.is_read() and sign.loss() == :certain { side.gap_is_too_long = true }
-      }
-      :letter(_) if other is some(:lost(_, _)) => {}
-      :letter(_) if other is none and faces_gap => side.overflows_gap = true
-      :letter(letter) => side.disputed_letters.add(letter)
-    }
-  }
-
-  side
-}
-
-fn RunSide.fits(self) -> Bool { not @gap_is_too_long and not @overflows_gap }
-
-fn RunSide.view_of_damage(self) -> Text {
-  if @gap_is_too_long { return "leaves a longer gap" }
-  if @overflows_gap { return "reads more than fits" }
-
-  if @has_gap { "leaves a gap" } else if @has_signs { "reads letters" } else { "has nothing" }
-}
-
-fn findings_in_run(run: [Facing]) -> List<Finding> {
-  a = side_of_a(run)
-  b = side_of_a(run.map(facing => facing.mirrored()))
-  var found = List<Finding>()
-  if not a.disputed_letters.is_empty() or not b.disputed_letters.is_empty() {
-    found.push(Finding {
-      kind: :letters,
-      a: "reads {quoted(a.disputed_letters)}",
-      b: "reads {quoted(b.disputed_letters)}",
-    })
-  }
-
-  if a.has_gap or b.has_gap {
-    kind: Kind = if a.fits() and b.fits() { :damage_compatible } else { :damage_conflict }
-    found.push(Finding { kind, a: a.view_of_damage(), b: b.view_of_damage() })
-  }
-
-  found
-}
-
-// A range of a pairing's facings.
-data Run { start: Size, end: Size, is_misreading: Bool }
-
-fn is_mid_syllable(pairing: Pairing, facing: Facing) -> Bool {
-  at = facing.column.start
-  pairing.a.text.is_mid_syllable(at.a) or pairing.b.text.is_mid_syllable(at.b)
-}
-
-// A misreading takes in the rest of its syllables, since a vowel sign alone is hard to read.
-fn Run.widen(edit self, pairing: Pairing, facings: [Facing]) {
-  while is_plain(facings.get(@start - 1)) and is_mid_syllable(pairing, facings[@start]) {
-    @start -= 1
-  }
-
-  while is_plain(facings.get(@end)) and is_mid_syllable(pairing, facings[@end]) { @end += 1 }
-}
-
-// Whether both scholars read the same letter.
-fn is_plain(facing: Facing?) -> Bool {
-  facing is some(each) and each.agrees() and not each.has_gap()
-}
-
-fn runs_of(pairing: Pairing, facings: [Facing]) -> List<Run> {
-  var runs = List<Run>(), end = 0
-  for chunk in facings.chunks_by(facing => facing.agrees() or facing.is_spelled_alike()) {
-    end += chunk.size
-    if chunk[0].agrees() or chunk[0].is_spelled_alike() { continue }
-
-    is_misreading =
-      not chunk.any(facing => facing.has_gap()) and not chunk.all(facing => facing.is_unrecorded)
-    var run = Run { start: end - chunk.size, end, is_misreading }
-    if is_misreading { run.widen(pairing, facings) }
-    if is_misreading
-        and edit runs.last() is some(last)
-        and last.is_misreading
-        and last.end >= run.start {
-      last.end = run.end
-    } else {
-      runs.push(run)
-    }
-  }
-
-  runs
-}
 
 fn signs(reading: Reading) -> List<Sign> { reading.visible().map(each => each.sign) }
 
-fn supplies(expansions: [Text]) -> Text { "supplies {quoted(expansions.join("…"))}" }
+fn letters_and_damage(pairing: Pairing, facings: [Facing]) -> List<Finding> {
+  claim if facings.all(facing => facing.agrees()) { result.is_empty() }
 
-// Leaves out the expansions that the other scholar shares, if they can be paired.
-fn unshared(own: [Text], other: [Text]) -> List<Text> {
-  var kept = List<Text>()
-  for i, expansion in own {
-    if own.size != other.size or expansion != other[i] { kept.push(expansion) }
-  }
+  if facings.all(facing => facing.agrees()) { return [] }
 
-  kept
-}
-
-fn expansion_finding(a: [Text], b: [Text]) -> Finding {
-  if a == b {
-    return Finding { kind: :abbreviation, a: supplies(a), b: "supplies it elsewhere" }
-  }
-
-  Finding { kind: :abbreviation, a: supplies(unshared(a, b)), b: supplies(unshared(b, a)) }
-}
-
-// Supplied letters with no visible sign between them. Equal `site`s are the same place in the word.
-data Placed { letters: Text, site: Int }
-
-fn expansions_at(site: Int, supplied: [Supplied]) -> List<Placed> {
-  layers.expansions(supplied).map(letters => Placed { letters, site })
-}
-
-fn findings_about_expansions(a: [Placed], b: [Placed]) -> List<Finding> {
-  claim every finding in result { finding.kind is :abbreviation }
-
-  if a == b { return [] }
-
-  (of_a, of_b) = (a.map(each => each.letters), b.map(each => each.letters))
-  var found: List<Finding> = [expansion_finding(of_a, of_b)]
-
-  // That doesn't quote the expansions that both have, which may still be in different places.
-  if of_a != of_b and a.size == b.size {
-    var moved = List<Text>()
-    for i, own in a {
-      if own.letters == b[i].letters and own.site != b[i].site { moved.push(own.letters) }
-    }
-
-    if not moved.is_empty() { found.push(expansion_finding(moved, moved)) }
+  var found = List<Finding>()
+  for Run { start, end, .. } in runs.of_pairing(pairing, facings) {
+    run = facings[start..end]
+    mirrored = run.map(facing => facing.mirrored())
+    if letters.in_run(run, mirrored) is some(finding) { found.push(finding) }
+    if damage.in_run(run, mirrored) is some(finding) { found.push(finding) }
   }
 
   found
 }
 
-// Both arrive at the same letters, but not at how many of them the scribe wrote.
-fn extent_finding(supplied_by_a: Size, supplied_by_b: Size) -> Finding {
-  match (supplied_by_a - supplied_by_b).sign() {
-    1 => Finding { kind: :abbreviation, a: "supplies letters", b: "sees them written" }
-    -1 => Finding { kind: :abbreviation, a: "sees letters written", b: "supplies them" }
-    else => Finding { kind: :abbreviation, a: "supplies some letters", b: "supplies others" }
-  }
-}
-
-// How many supplied letters the other scholar sees written, in columns of this step.
-fn count_seen_written(facings: [Facing], step: Step) -> Size {
-  facings.count(each => each.is_spelled_alike() and each.column.step == step)
-}
-
-// Nor can anybody expand what they left out, so the expansions of omitted words aren't compared.
-fn findings_for_different_signs(
-  pairing: Pairing,
-  facings: [Facing],
-  legible: [Site],
-) -> List<Finding> {
-  claim if facings.all(facing => facing.agrees()) {
-    every finding in result { finding.kind is :abbreviation }
-  }
-
-  var found = List<Finding>()
-  if not facings.all(facing => facing.agrees()) {
-    for run in runs_of(pairing, facings) {
-      found.append(findings_in_run(facings[run.start..run.end]))
-    }
-  }
-
-  written_a = count_seen_written(facings, :only_b)
-  written_b = count_seen_written(facings, :only_a)
-  if written_a + written_b > 0 { found.push(extent_finding(written_a, written_b)) }
-  if pairing.is_omission() { return found }
-
-  var a = List<Placed>(), b = List<Placed>()
-  for i, site in legible {
-    a.append(expansions_at(i, site.a.supplied))
-    b.append(expansions_at(i, site.b.supplied))
-  }
-
-  found + findings_about_expansions(a, b)
-}
-
-// The words or pieces that are wholly supplied, apart from those that are a matter of correction.
-fn omitted_expansions(own: Reading, other: Reading) -> List<Text> {
-  layers.expansions(
-    own.supplied().filter(
-      each => (each.is_whole_word or own.visible().is_empty())
-        and not is_in_unrecorded_word(each, other)
-    )
-  )
-}
-
-fn findings_for_omitted_expansions(pairing: Pairing) -> List<Finding> {
-  claim every finding in result { finding.kind is :abbreviation }
-
-  a = omitted_expansions(pairing.a, pairing.b)
-  b = omitted_expansions(pairing.b, pairing.a)
-  if a == b { [] } else { [expansion_finding(a, b)] }
-}
-
-// With the same signs, a place in the word is known by how many come before it.
-fn expansions_by_offset(reading: Reading) -> List<Placed> {
-  runs = reading.supplied().chunks_by(each => each.at)
-  runs.flat_map(run => expansions_at(run[0].at - reading.start(), run))
-}
-
+// What's found of the letters, the damage and the abbreviation.
 fn findings_about_text(pairing: Pairing, facings: [Facing], legible: [Site]) -> List<Finding> {
-  a = pairing.a.spelled_out()
-  b = pairing.b.spelled_out()
-  if a == b { return [] }
-  if signs(pairing.a) == signs(pairing.b) {
-    if pairing.is_omission() { return findings_for_omitted_expansions(pairing) }
+  if pairing.a.spelled_out() == pairing.b.spelled_out() { return [] }
+  if signs(pairing.a) == signs(pairing.b) { return abbreviation.for_same_signs(pairing) }
+  if pairing.is_spelled_alike() { return [abbreviation.for_same_spelling(pairing)] }
 
-    return findings_about_expansions(
-      expansions_by_offset(pairing.a),
-      expansions_by_offset(pairing.b),
-    )
-  }
-
-  if pairing.is_spelled_alike() {
-    return [extent_finding(pairing.a.supplied().size, pairing.b.supplied().size)]
-  }
+  found = letters_and_damage(pairing, facings)
+    + abbreviation.for_different_signs(pairing, facings, legible)
 
   // An omission is about its supplied words only if it's about no letters or gap.
-  found = findings_for_different_signs(pairing, facings, legible)
   if found.is_empty() and pairing.is_omission() {
-    findings_for_omitted_expansions(pairing)
+    abbreviation.for_omission(pairing)
   } else {
     found
   }

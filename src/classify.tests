@@ -1,4 +1,5 @@
 import ./align
+import ./classify/finding { Kind, quoted }
 import ./gap_model
 import ./markup
 import ./samples { Stroke, transcribe }
