@@ -4,6 +4,11 @@ import ./gap_model
 import ./markup
 import ./samples { Stroke, transcribe }
 
+// This leaves out two steps of `collate.collation`, so that these tests see just what's classified.
+// Nothing is divided, so a long stretch without spaces is judged as one pairing. And every hyphen
+// stays a letter, so two texts with the same signs as typed are classified with the same signs.
+// Otherwise an expansion or a line break could make a hyphen carry a word over in only one of them,
+// which is a limit in README.md. unspaced.tests and hyphens.tests cover those two steps.
 fn all_findings(one: Str, other: Str) -> List<Finding> {
   a = layers.separate(one)
   b = layers.separate(other)
@@ -13,31 +18,34 @@ fn all_findings(one: Str, other: Str) -> List<Finding> {
 
 fn kinds(a: Str, b: Str) -> List<Kind> { all_findings(a, b).map(finding => finding.kind) }
 
-fn said(a: Str, b: Str) -> Text {
+// Such as `letters: reads "u", reads "v"`.
+fn said_by_kind(a: Str, b: Str) -> Text {
   all_findings(a, b).map(finding => "{finding.kind.label}: {finding.a}, {finding.b}").join("; ")
 }
 
 test "misread and omitted letters are named" {
-  expect said("uita", "vita") == `letters: reads "u", reads "v"`
-  expect said("anima", "aninia") == `letters: reads "m", reads "ni"`
-  expect said("a d<ex>e</ex>o b", "a b") == `letters: reads "do", reads nothing`
+  expect said_by_kind("uita", "vita") == `letters: reads "u", reads "v"`
+  expect said_by_kind("anima", "aninia") == `letters: reads "m", reads "ni"`
+  expect said_by_kind("a d<ex>e</ex>o b", "a b") == `letters: reads "do", reads nothing`
 }
 
 test "different expansions are about the abbreviation" {
-  expect said("p<ex>er</ex>", "p<ex>ro</ex>") == `abbreviation: supplies "er", supplies "ro"`
-  expect said("d<ex>omi</ex>n<ex>u</ex>s", "d<ex>omi</ex>n<ex>i</ex>s")
+  expect said_by_kind("p<ex>er</ex>", "p<ex>ro</ex>")
+    == `abbreviation: supplies "er", supplies "ro"`
+  expect said_by_kind("d<ex>omi</ex>n<ex>u</ex>s", "d<ex>omi</ex>n<ex>i</ex>s")
     == `abbreviation: supplies "u", supplies "i"`
-  expect said("d<ex>omi</ex>n<ex>u</ex>s", "dns")
+  expect said_by_kind("d<ex>omi</ex>n<ex>u</ex>s", "dns")
     == `abbreviation: supplies "omi…u", supplies nothing`
-  expect said("c<ex>e</ex>r", "cr<ex>e</ex>") == `abbreviation: supplies "e", supplies it elsewhere`
+  expect said_by_kind("c<ex>e</ex>r", "cr<ex>e</ex>")
+    == `abbreviation: supplies "e", supplies it elsewhere`
   expect kinds("a <ex>et</ex> b", "a b") == [:abbreviation]
 }
 
 test "a word that one expands and the other writes in full isn't misread" {
-  expect said("d<ex>omi</ex>n<ex>u</ex>s", "dominus")
+  expect said_by_kind("d<ex>omi</ex>n<ex>u</ex>s", "dominus")
     == "abbreviation: supplies letters, sees them written"
-  expect said("et", "<ex>et</ex>") == "abbreviation: sees letters written, supplies them"
-  expect said("d<ex>e</ex>o", "de<ex>o</ex>")
+  expect said_by_kind("et", "<ex>et</ex>") == "abbreviation: sees letters written, supplies them"
+  expect said_by_kind("d<ex>e</ex>o", "de<ex>o</ex>")
     == "abbreviation: supplies some letters, supplies others"
 }
 
@@ -116,7 +124,7 @@ test "two gaps agree, are compatible or conflict" {
   expect kinds(`<gap n="3"/>`, `<gap n="3" />`).is_empty()
   expect kinds(`<gap n="3"/>`, each(`<gap n="2-4"/>`, "<gap/>")) == [:damage_compatible]
   expect kinds(`ab<gap n="3"/>f`, `a<gap n="3"/>ef`) == [:damage_compatible]
-  expect said(`<gap n="3"/>`, `<gap n="5"/>`)
+  expect said_by_kind(`<gap n="3"/>`, `<gap n="5"/>`)
     == "damage-conflict: leaves a gap, leaves a longer gap"
   expect kinds("a <gap/> b", "a b") == [:damage_conflict]
 }
@@ -168,8 +176,9 @@ test "nobody disagrees with themselves" (strokes: List<Stroke>) {
 }
 
 test "corrections are compared apart from their letters" {
-  expect said("<del>non</del>", "non") == "correction: marks a deletion, marks no correction"
-  expect said("<add><del>a</del></add>", "<add>a</add>")
+  expect said_by_kind("<del>non</del>", "non")
+    == "correction: marks a deletion, marks no correction"
+  expect said_by_kind("<add><del>a</del></add>", "<add>a</add>")
     == "correction: marks a deleted addition, marks an addition"
   expect kinds("<del>no</del>n", "<del>non</del>") == [:correction]
   expect kinds("<del>uita</del>", "vita") == [:letters, :correction]
@@ -179,7 +188,7 @@ test "corrections are compared apart from their letters" {
 }
 
 test "corrected text that only one scholar records is about the correction" {
-  expect said("<del>et</del> et", "et") == "correction: marks a deletion, has nothing"
+  expect said_by_kind("<del>et</del> et", "et") == "correction: marks a deletion, has nothing"
   expect kinds("a <del><gap/></del> b", "a b") == [:correction]
   expect kinds("<del><gap/></del><ex>um</ex>", "<ex>um</ex>").has(:correction)
   expect kinds("<del><gap/><ex>um</ex></del>", "<del><ex>um</ex></del>") == [:damage_conflict]
@@ -187,8 +196,8 @@ test "corrected text that only one scholar records is about the correction" {
 }
 
 test "dividing words differently isn't misreading them" {
-  expect said("in nomine", "innomine") == "spacing: divides words, joins them"
-  expect said("q<ex>ue</ex>", "q <ex>ue</ex>") == "spacing: joins words, divides them"
+  expect said_by_kind("in nomine", "innomine") == "spacing: divides words, joins them"
+  expect said_by_kind("q<ex>ue</ex>", "q <ex>ue</ex>") == "spacing: joins words, divides them"
   expect kinds("<ex>con</ex> tra", "<ex>con</ex>tra") == [:spacing]
 }
 
@@ -320,14 +329,14 @@ test "no way of breaking lines is a disagreement" (
   b: List<u8>,
 ) {
   text = transcribe(strokes)
-  expect said(with_line_breaks(text, a), with_line_breaks(text, b)) == ""
+  expect said_by_kind(with_line_breaks(text, a), with_line_breaks(text, b)) == ""
   expect kinds_when_aligned(with_line_breaks(text, a), with_line_breaks(text, b)).is_empty()
 }
 
 test "an omitted word isn't mistaken for the next one, which it begins like" {
-  expect said("ecclesie de Burton", "ecclesie dedi de Burton")
+  expect said_by_kind("ecclesie de Burton", "ecclesie dedi de Burton")
     == `letters: reads nothing, reads "dedi"`
-  expect said("e<ex>t</ex> heredes", "ego uero e<ex>t</ex> heredes")
+  expect said_by_kind("e<ex>t</ex> heredes", "ego uero e<ex>t</ex> heredes")
     == `letters: reads nothing, reads "egouero"`
 }
 
@@ -436,7 +445,7 @@ test "a direction mark is no letter" {
 }
 
 test "a line break in a text without spaces makes no misreading beside a gap" {
-  before = List.filled_by(41, samples.ideograph).join("")
+  before = samples.ideographs(0, 41)
   expect kinds("{before}a<gap n=\"3\"/>xyz", "{before}\nabcxyz") == [:damage_conflict]
 }
 
@@ -455,7 +464,7 @@ type UnspacedPage = List<(Unspaced, Bool, u8)> where it.size <= 10
 test "without spaces, the lines that one scholar breaks change nothing that's found" (
   page: UnspacedPage,
 ) {
-  var a = List.filled_by(41, samples.ideograph).join(""), b = copy a
+  var a = samples.ideographs(0, 41), b = copy a
   for i, (spot, is_swapped, line_break) in page {
     a.add(if is_swapped { spot.b } else { spot.a })
     b.add(if is_swapped { spot.a } else { spot.b })
@@ -466,7 +475,7 @@ test "without spaces, the lines that one scholar breaks change nothing that's fo
     }
   }
 
-  expect said(a, b) == said(a.replace("\n", ""), b)
+  expect said_by_kind(a, b) == said_by_kind(a.replace("\n", ""), b)
 }
 
 test "a misread letter hides no difference about an expansion" {
@@ -478,7 +487,8 @@ test "a misread letter hides no difference about an expansion" {
   )
   at = b.find('u') else panic("each word has a u")
   expect kinds(a, b) == [kind]
-  expect said(a, "{b[..at]}v{b[at + 1..]}") == `letters: reads "u", reads "v"; ` + said(a, b)
+  expect said_by_kind(a, "{b[..at]}v{b[at + 1..]}")
+    == `letters: reads "u", reads "v"; ` + said_by_kind(a, b)
 }
 
 test "a differing expansion hides no spacing" {
@@ -573,6 +583,6 @@ test "a correction that only one scholar records is no misreading" {
 }
 
 test "a deleted gap takes no letter of the misread word beside it" {
-  expect said("dedi xii acras", "dedi <del><gap/></del> vii acras")
-    == said("dedi xii acras", "dedi <del>non</del> vii acras")
+  expect said_by_kind("dedi xii acras", "dedi <del><gap/></del> vii acras")
+    == said_by_kind("dedi xii acras", "dedi <del>non</del> vii acras")
 }

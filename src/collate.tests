@@ -1,18 +1,20 @@
 import ./layers { Correction, Sign }
-import ./samples { Stroke, prose, transcribe }
+import ./pipeline { collation_of, disagreements_of }
+import ./samples { Stroke, both_readings, prose, transcribe }
 
-fn listed(a: Str, b: Str) -> List<Text> {
-  found = disagreements(collation(layers.separate(a), layers.separate(b)).verdicts)
+// Such as "letters 1..2", where the numbers count A's words.
+fn kinds_with_spans(a: Str, b: Str) -> List<Text> {
+  found = disagreements_of(a, b)
   found.map(each => "{each.kind.label} {each.a.start}..{each.a.end}")
 }
 
 test "a long correction is one disagreement, and doesn't hide a misreading inside it" {
-  expect listed("<del>a uita\nb</del> c <del>d</del>", "a vita b c d")
+  expect kinds_with_spans("<del>a uita\nb</del> c <del>d</del>", "a vita b c d")
     == ["correction 0..3", "letters 1..2", "correction 4..5"]
 }
 
 test "misreadings in neighbouring words are separate" {
-  expect listed("uia uita", "via vita") == ["letters 0..1", "letters 1..2"]
+  expect kinds_with_spans("uia uita", "via vita") == ["letters 0..1", "letters 1..2"]
 }
 
 test "no change to a sign, a correction or an expansion goes unreported" (
@@ -21,9 +23,9 @@ test "no change to a sign, a correction or an expansion goes unreported" (
   other: Stroke,
   after: List<Stroke>,
 ) {
-  Collation { a, b, verdicts } = collation(
-    layers.separate(transcribe(before + copy one.first_items(2) + after)),
-    layers.separate(transcribe(before + [other] + after)),
+  Collation { a, b, verdicts } = collation_of(
+    transcribe(before + copy one.first_items(2) + after),
+    transcribe(before + [other] + after),
   )
   if not disagreements(verdicts).is_empty() { return }
 
@@ -58,14 +60,8 @@ fn is_all_corrected(text: Layers, span: Span) -> Bool {
 test "each word that differs is reported, and each kind has a difference behind it" (
   page: List<(Stroke, Stroke?, Bool)>,
 ) {
-  text_a = layers.separate(transcribe(page.map(((stroke, _, _)) => stroke)))
-  text_b = layers.separate(transcribe(page.filter_map(((stroke, other, differs)) => if differs {
-    other
-  } else {
-    stroke
-  })))
-
-  Collation { a, b, verdicts } = collation(text_a, text_b)
+  (one, other) = both_readings(samples.Page { strokes: page, is_unspaced: false })
+  Collation { a, b, verdicts } = collation_of(one, other)
   var next_a = 0, next_b = 0
   for verdict in verdicts {
     expect verdict.a.start == next_a and verdict.b.start == next_b
@@ -117,7 +113,7 @@ table Spot    | a: Str                      | b: Str                  | kinds: S
 
 // The disagreements that a text has, each with its findings and the number of words in dispute.
 fn reported(one: Str, other: Str) -> List<(Kind, List<Finding>, Int, Int)> {
-  found = disagreements(collation(layers.separate(one), layers.separate(other)).verdicts)
+  found = disagreements_of(one, other)
   found.map(
     each => (each.kind, each.findings, each.a.end - each.a.start, each.b.end - each.b.start)
   )

@@ -1,6 +1,7 @@
 import ./collate
 import ./combined
 import ./merge
+import ./pipeline { collation_of }
 import ./report
 import ./shorthand { entries, listed, said }
 
@@ -101,7 +102,7 @@ test "just the same is reported as if each word had been written whole" (parts: 
 
 test "against the whole words there's only layout, and both texts come back" (parts: Parts) {
   a = shorthand.in_full(texts_of(parts).0)
-  found = collate.collation(layers.separate(a), layers.separate(unbroken(a)))
+  found = collation_of(a, unbroken(a))
   both = merge.transcription(found.a, found.b, found.verdicts)
   expect both.count("<app ") == both.count(`<app type="layout">`)
   expect combined.recover(both, :a) == a and combined.recover(both, :b) == unbroken(a)

@@ -1,12 +1,9 @@
-import ./samples { Stroke, transcribe }
+import ./pipeline { collation_of }
+import ./samples { Stroke, app, transcribe }
 
 fn merged(one: Str, other: Str) -> Text {
-  found = collate.collation(layers.separate(one), layers.separate(other))
+  found = collation_of(one, other)
   transcription(found.a, found.b, found.verdicts)
-}
-
-fn app(kinds: Str, a: Str, b: Str) -> Text {
-  "<app type=\"{kinds}\"><rdg wit=\"A\">{a}</rdg><rdg wit=\"B\">{b}</rdg></app>"
 }
 
 test "only the disputed words are given twice, inside the tags that both share" {

@@ -1,7 +1,8 @@
+import ./pipeline { collation_of }
 import ./samples { Page, both_readings, ideographs }
 
 fn sections_of(one: Str, other: Str) -> List<Section> {
-  found = collate.collation(layers.separate(one), layers.separate(other))
+  found = collation_of(one, other)
   sections(found.a, found.b, found.verdicts)
 }
 
@@ -62,7 +63,7 @@ test "every byte is in one section, and every finding in one place" (page: Page)
   expect all.map(each => markup.spell(each.segment.a)).join("") == a
   expect all.map(each => markup.spell(each.segment.b)).join("") == b
 
-  verdicts = collate.collation(layers.separate(a), layers.separate(b)).verdicts
+  verdicts = collation_of(a, b).verdicts
   expect all.filter_map(each => each.place).flat_map(place => place.findings)
     == verdicts.flat_map(verdict => verdict.findings)
 }

@@ -56,6 +56,27 @@ pub fn ideographs(first: Size, count: Size) -> Text {
   List.filled_by(count, i => ideograph(first + i)).join("")
 }
 
+// A spot of a combined transcription.
+pub fn app(kinds: Str, a: Str, b: Str) -> Text {
+  "<app type=\"{kinds}\"><rdg wit=\"A\">{a}</rdg><rdg wit=\"B\">{b}</rdg></app>"
+}
+
+// How the second scholar has a word.
+pub type Slip = same | changed | added | dropped | expanded | supplied | broken
+
+// Makes a slip at the letter `at`, which may bring in a new `letter`. An expansion is in shorthand.
+pub fn Slip.made_in(self, word: Str, at: Size, letter: Str) -> Text {
+  match self {
+    :same => "{word}"
+    :changed => "{word[..at]}{letter}{word[at + 1..]}"
+    :added => "{word[..=at]}{letter}{word[at + 1..]}"
+    :dropped => "{word[..at]}{word[at + 1..]}"
+    :expanded => "{word[..at]}({word[at..]})"
+    :supplied => "({word})"
+    :broken => "{word[..at]}\n{word[at..]}"
+  }
+}
+
 // Each stroke is A's, with what B has in its place if they differ there.
 pub data Page { strokes: List<(Stroke, Stroke?, Bool)>, is_unspaced: Bool }
 

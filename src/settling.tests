@@ -1,13 +1,7 @@
 import scan
-import ./collate
-import ./layers
 import ./merge
+import ./pipeline { collation_of, sheet_of }
 import ./samples { Page, both_readings, ideographs }
-import ./sheet { Sheet }
-
-fn sheet_of(a: Str, b: Str) -> Sheet {
-  Sheet(collate.collation(layers.separate(a), layers.separate(b)))
-}
 
 // What's written once each line of the sheet has the mark that `mark_for` gives its text.
 fn written_with(a: Str, b: Str, mark_for: fn(Str) -> Str) -> Text {
@@ -32,7 +26,7 @@ test "the layout and each place are chosen by themselves" {
 
 test "with no choice, what's written is what compare writes" (page: Page) {
   (a, b) = both_readings(page)
-  found = collate.collation(layers.separate(a), layers.separate(b))
+  found = collation_of(a, b)
   expect written_with(a, b, _ => "?") == merge.transcription(found.a, found.b, found.verdicts)
 }
 

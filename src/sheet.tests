@@ -1,8 +1,4 @@
-import ./layers
-
-fn sheet_of(a: Str, b: Str) -> Sheet {
-  Sheet(collate.collation(layers.separate(a), layers.separate(b)))
-}
+import ./pipeline { sheet_of }
 
 fn printed(a: Str, b: Str) -> Text { sheet_of(a, b).unmarked() }
 

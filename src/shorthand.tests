@@ -4,6 +4,7 @@ import ./classify/finding { Finding, Kind }
 import ./collate { Collation }
 import ./layers { Layers }
 import ./markup
+import ./pipeline { collation_of }
 import ./span { Span }
 
 pub fn in_full(brief: Str) -> Text {
@@ -34,8 +35,7 @@ fn quote(text: Layers, span: Span) -> Text {
 pub data Entry { kind: Kind, a: Text, b: Text, findings: List<Finding> }
 
 pub fn entries(one: Str, other: Str) -> List<Entry> {
-  Collation { a, b, verdicts } =
-    collate.collation(layers.separate(in_full(one)), layers.separate(in_full(other)))
+  Collation { a, b, verdicts } = collation_of(in_full(one), in_full(other))
   collate.disagreements(verdicts).map(each => {
     Entry { kind: each.kind, a: quote(a, each.a), b: quote(b, each.b), findings: each.findings }
   })

@@ -2,18 +2,14 @@ import ./collate
 import ./combined
 import ./hyphens
 import ./merge
+import ./pipeline { collation_of }
 import ./report
-import ./samples { Stroke, ideograph, transcribe }
+import ./samples { Stroke, app, both_readings, ideograph, ideographs }
 import ./shorthand { entries, in_full, listed }
-
-// So many letters that are all unlike, from the `first` on.
-fn letters(first: Size, count: Size) -> Text {
-  List.filled_by(count, i => ideograph(first + i)).join("")
-}
 
 // The report and the combined transcription.
 fn outputs(one: Str, other: Str) -> (Text, Text) {
-  found = collate.collation(layers.separate(one), layers.separate(other))
+  found = collation_of(one, other)
   (
     report.of_comparison(found.a, found.b, collate.disagreements(found.verdicts)),
     merge.transcription(found.a, found.b, found.verdicts),
@@ -51,10 +47,10 @@ type Page = List<(Spot, Bool, LineBreak)> where it.size <= 12
 test "without spaces, each run in dispute has its own entry, lines and spot, however lines are broken" (
   page: Page,
 ) {
-  var a = letters(0, 41), b = letters(0, 41), quotes = List<Text>(), spots = List<Text>()
+  var a = ideographs(0, 41), b = ideographs(0, 41), quotes = List<Text>(), spots = List<Text>()
   for i, (spot, is_swapped, line_break) in page {
     (in_a, in_b) = if is_swapped { (spot.b, spot.a) } else { (spot.a, spot.b) }
-    (first, second) = (letters(100 + 10 * i, 3), letters(105 + 10 * i, 3))
+    (first, second) = (ideographs(100 + 10 * i, 3), ideographs(105 + 10 * i, 3))
     a.add("{first}{line_break.a}{second}")
     b.add("{first}{line_break.b}{second}")
     for (scholar, so_far, own) in [("A", a, in_a), ("B", b, in_b)] {
@@ -68,7 +64,7 @@ test "without spaces, each run in dispute has its own entry, lines and spot, how
     b.add(in_full(in_b))
   }
 
-  (printed, both) = outputs(a + letters(50, 3), b + letters(50, 3))
+  (printed, both) = outputs(a + ideographs(50, 3), b + ideographs(50, 3))
   expect printed.lines().filter(line => line.contains(", line ")).map(line => "{line}") == quotes
   apps = both.split_text("<app type=").map(rest => "{rest.cut_text("</app>").0}")[1..]
   expect apps.filter(app => not app.starts_with(`"layout"`)) == spots
@@ -78,14 +74,7 @@ test "without spaces, each run in dispute has its own entry, lines and spot, how
 test "wherever a long stretch is cut, both texts come back and no difference is lost" (
   page: List<(Stroke, Stroke?, Bool)>,
 ) {
-  one = transcribe(page.map(((stroke, _, _)) => stroke))
-  other = transcribe(page.filter_map(((stroke, second, differs)) => if differs {
-    second
-  } else {
-    stroke
-  }))
-
-  (a, b) = (letters(0, 41) + one + letters(50, 41), letters(0, 41) + other + letters(50, 41))
+  (a, b) = both_readings(samples.Page { strokes: page, is_unspaced: true })
   (printed, both) = outputs(a, b)
   expect combined.recover(both, :a) == a
   expect combined.recover(both, :b) == b
@@ -99,14 +88,14 @@ test "wherever a long stretch is cut, both texts come back and no difference is 
 }
 
 test "a stretch of up to 40 letters is one place" {
-  middle = letters(0, 38)
+  middle = ideographs(0, 38)
   expect listed("u{middle}u", "v{middle}v") == "letters u{middle}u/v{middle}v"
   expect listed("u{middle}uu", "v{middle}vv") == "letters u/v; letters uu/vv"
   expect listed("u{middle}u", "v{middle}vv") == "letters u/v; letters u/vv"
 }
 
 test "a stretch ends at a space in either text, or at a line break in both" {
-  (first, second) = (letters(0, 25), letters(25, 25))
+  (first, second) = (ideographs(0, 25), ideographs(25, 25))
   expect listed("u{first}\n{second}u", "v{first}{second}v") == "letters u/v; letters u/v"
   expect listed("u{first}\n{second}u", "v{first}\n{second}v")
     == "letters u{first}/v{first}; letters {second}u/{second}v"
@@ -115,13 +104,13 @@ test "a stretch ends at a space in either text, or at a line break in both" {
 }
 
 test "a space that only one scholar has between long stretches is quoted with a letter on each side" {
-  (first, second) = (letters(0, 41), letters(50, 41))
+  (first, second) = (ideographs(0, 41), ideographs(50, 41))
   expect listed("{first}a b{second}", "{first}ab{second}") == "spacing a b/ab"
   expect listed("{first} # {second}", "{first}ab{second}") == "compatible #/ab"
 }
 
 test "a letter that only one scholar has after their space doesn't hide the spacing" {
-  (first, second) = (letters(0, 41), letters(50, 41))
+  (first, second) = (ideographs(0, 41), ideographs(50, 41))
   expect listed("{first}a x{second}", "{first}a{second}") == "letters a x/a; spacing a x/a"
 }
 
@@ -131,12 +120,12 @@ test "no way of breaking the lines of a long stretch is a disagreement" (
   kept = page.filter(((stroke, _, _)) => stroke is not :del | :add | :space | :word)
   a = kept.map(((stroke, breaks, _)) => stroke.text + if breaks { "\n" } else { "" }).join("")
   b = kept.map(((stroke, _, breaks)) => stroke.text + if breaks { "\n" } else { "" }).join("")
-  (before, after) = (letters(0, 41), letters(50, 41))
+  (before, after) = (ideographs(0, 41), ideographs(50, 41))
   expect listed("{before}{a}{after}u", "{before}{b}{after}v") == "letters u/v"
 }
 
 test "between two gaps, lines that end in hyphens are still judged one at a time" {
-  lines = List.filled_by(9, i => letters(10 * i, 10))
+  lines = List.filled_by(9, i => ideographs(10 * i, 10))
   a = "#-\n{lines[3..].join("-\n")}".replace(ideograph(45), "u").replace("#", "<gap/>")
   b = "{lines[..6].join("-\n")}-\n#".replace(ideograph(45), "v")
   expect listed(a, b).contains("letters u/v")
@@ -156,7 +145,7 @@ test "between two gaps, a misreading is found wherever hyphens break the lines" 
   wrong: Offset,
   widths: (Length, Offset),
 ) {
-  shared = letters(0, size)
+  shared = ideographs(0, size)
   a = carried("ego#{shared.replace(ideograph(wrong), "x")}deburton", widths.1)
   b = carried("egoiohannes{shared.replace(ideograph(wrong), "v")}#burton", widths.0)
   found = listed(a.replace("#", "<gap/>"), b.replace("#", "<gap/>"))
@@ -165,8 +154,8 @@ test "between two gaps, a misreading is found wherever hyphens break the lines" 
 
 test "a line break doesn't make two disagreements of an expansion that we put at different places" {
   broken = each("(a)aa", "(a)a\na", "(a)a-\na")
-  expect listed("{letters(0, 41)}{broken}z", "{letters(0, 41)}aa(a)z")
+  expect listed("{ideographs(0, 41)}{broken}z", "{ideographs(0, 41)}aa(a)z")
     == "abbreviation {broken}/aa(a)"
-  expect listed("{letters(0, 41)}aa(a)z", "{letters(0, 41)}{broken}z")
+  expect listed("{ideographs(0, 41)}aa(a)z", "{ideographs(0, 41)}{broken}z")
     == "abbreviation aa(a)/{broken}"
 }

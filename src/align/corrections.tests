@@ -1,5 +1,6 @@
 import random
 import ../classify/finding { Finding }
+import ../samples { Slip }
 import ../shorthand { Entry, entries, listed, said }
 
 // With so few letters, a correction often has those beside it.
@@ -132,21 +133,10 @@ fn shuffled_words(edit rng: random.Rng) -> List<Text> {
   words
 }
 
-// How the second scholar has a word. The new letter is one that its neighbours may have.
-type Slip = same | changed | added | dropped | expanded | supplied | broken
-
+// The new letter is one that the word's neighbours may have.
 fn slipped(word: Str, slip: Slip, edit rng: random.Rng) -> Text {
   at = 1 + rng.below(word.size - 1)
-  letter = ["a", "e", "i", "s"][rng.below(4)]
-  match slip {
-    :same => "{word}"
-    :changed => "{word[..at]}{letter}{word[at + 1..]}"
-    :added => "{word[..=at]}{letter}{word[at + 1..]}"
-    :dropped => "{word[..at]}{word[at + 1..]}"
-    :expanded => "{word[..at]}({word[at..]})"
-    :supplied => "({word})"
-    :broken => "{word[..at]}\n{word[at..]}"
-  }
+  slip.made_in(word, at, ["a", "e", "i", "s"][rng.below(4)])
 }
 
 fn Tag.around(self, text: Str) -> Text { "{@open}{text}{@close}" }

@@ -1,24 +1,9 @@
 import random
-import ../samples { ideographs, prose }
+import ../samples { Slip, ideographs, prose }
 import ../shorthand { entries, listed }
 
 // The skipped words come again and again, and have the letters of the shared ones.
 const shared_words = "acras ecclesie uilla heredibus monachis in salute cum".words().list()
-
-// How the second scholar has one word of the passage.
-type Treatment = same | changed | added | dropped | broken | expanded | supplied
-
-fn treated(word: Str, treatment: Treatment, at: Size) -> Text {
-  match treatment {
-    :same => "{word}"
-    :changed => "{word[..at]}z{word[at + 1..]}"
-    :added => "{word[..=at]}z{word[at + 1..]}"
-    :dropped => "{word[..at]}{word[at + 1..]}"
-    :broken => "{word[..at]}\n{word[at..]}"
-    :expanded => "{word[..at]}({word[at..]})"
-    :supplied => "({word})"
-  }
-}
 
 // Three words that are in both skips are a passage too, and only one of the two can be paired.
 fn share_a_passage(x: Str, y: Str) -> Bool {
@@ -34,14 +19,14 @@ test "each skip is reported as it is alone, and so is the passage between them" 
   first_skip: SkippedWords,
   second_skip: SkippedWords,
   shared: SharedWords,
-  treatment: Treatment,
+  slip: Slip,
 ) {
   var rng = random.new(seed), words = shared_words.map(word => "{word}")
   rng.shuffle(edit words)
   words.truncate(shared)
   own = words.join(" ") + " "
   edit odd = words[rng.below(shared)]
-  odd = treated(odd, treatment, rng.below(odd.size))
+  odd = slip.made_in(odd, rng.below(odd.size), "z")
   other = words.join(" ") + " "
 
   (x, y) = (samples.charter(seed, first_skip), samples.charter(seed +% 1, second_skip))

@@ -1,13 +1,12 @@
-import ../collate
 import ../gap_model
-import ../layers
+import ../pipeline { disagreements_of }
 import ../samples { prose }
 
 // In these texts, # stands for <gap/>. They're compared both ways round.
 fn expect_kinds(one: Str, other: Str, expected: Str) {
-  texts = [one, other].map(text => layers.separate(text.replace("#", "<gap/>")))
+  texts = [one, other].map(text => text.replace("#", "<gap/>"))
   for (a, b) in [(0, 1), (1, 0)] {
-    found = collate.disagreements(collate.collation(texts[a], texts[b]).verdicts)
+    found = disagreements_of(texts[a], texts[b])
     expect found.map(each => each.kind.label.trim_prefix("damage-")).join(" ") == expected
   }
 }
@@ -149,7 +148,7 @@ test "a passage between two gaps is compared just if more than half of its words
 
   a = "x <gap/> {a}ANTE POST y"
   b = "x RETRO SUPRA {b}<gap/> y"
-  found = collate.disagreements(collate.collation(layers.separate(a), layers.separate(b)).verdicts)
+  found = disagreements_of(a, b)
   is_reported = found.any(each => each.kind is :letters)
   expect is_reported == (gap_model.ruling(a, b) is not :compatible)
   expect not found.any(each => each.kind is :damage_conflict)
