@@ -1,11 +1,10 @@
 #!/usr/bin/env python3
 # Compares two readings of a book of 200,000 words, in which the disagreements were planted, and
 # checks that the built program finds just those. Then it settles every one of them.
-import os
-import random
-import subprocess
 from collections import Counter
 from pathlib import Path
+
+from common import compare, draw_words, expect_recovery, expect_summary, make_vocabulary, rng, run
 from xml.etree import ElementTree
 
 PLANTED = [
@@ -20,16 +19,11 @@ PLANTED = [
     ("layout", "<add>sed\nnunc</add>", "<add>sed</add>\n<add>nunc</add>"),
 ]
 
-rng = random.Random(1)
-vocabulary = ["".join(rng.choices("aeioubcdlmnprst", k=rng.randint(2, 9))) for _ in range(2000)]
+vocabulary = make_vocabulary()
 
 
 def prose(words):
-    return " ".join(vocabulary[int(len(vocabulary) ** rng.random()) - 1] for _ in range(words))
-
-
-def run(*arguments):
-    return subprocess.run([os.environ["PROGRAM"], *arguments], check=True, stdout=subprocess.PIPE).stdout
+    return " ".join(draw_words(vocabulary, words))
 
 
 a, b, expected = [], [], Counter()
@@ -45,14 +39,9 @@ for line in range(20_000):
     expected[kind] += 1
 del expected["layout"]
 
-Path("a").write_text("".join(a))
-Path("b").write_text("".join(b))
-summary = run("compare", "a", "b", "--out", "both").decode().split("\n\n")[0]
-found = {kind: int(count) for kind, count in map(str.split, summary.splitlines()[1:])}
-assert found == expected, (found, expected)
+expect_summary(compare("".join(a), "".join(b)), expected)
 
-assert run("recover", "both", "A") == Path("a").read_bytes()
-assert run("recover", "both", "B") == Path("b").read_bytes()
+expect_recovery()
 ElementTree.fromstring(f"<text>{Path('both').read_text()}</text>")
 
 # Each planted disagreement is one place. The sheet is filled in from its last line to its first.

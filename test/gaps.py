@@ -1,18 +1,11 @@
 #!/usr/bin/env python3
 # Plants misreadings and gaps in pages, and in books with and without phrases to anchor on, and
 # checks that the built program finds just those.
-import os
-import random
-import subprocess
 from collections import Counter
-from pathlib import Path
 
-rng = random.Random(1)
-vocabulary = ["".join(rng.choices("aeioubcdlmnprst", k=rng.randint(2, 9))) for _ in range(2000)]
+from common import compare, draw_words, expect_summary, make_vocabulary, rng
 
-
-def prose(words):
-    return [vocabulary[int(len(vocabulary) ** rng.random()) - 1] for _ in range(words)]
+vocabulary = make_vocabulary()
 
 
 def check(words):
@@ -31,16 +24,10 @@ def check(words):
                 text[at] = gap
             expected["damage-compatible"] += len(losers) == 1
 
-    Path("a").write_text(" ".join(a))
-    Path("b").write_text(" ".join(b))
-    command = [os.environ["PROGRAM"], "compare", "a", "b", "--out", "both"]
-    report = subprocess.run(command, check=True, stdout=subprocess.PIPE, text=True).stdout
-    rows = map(str.split, report.split("\n\n")[0].splitlines()[1:])
-    found = Counter({kind: int(count) for kind, count in rows})
-    assert +found == +expected, (len(words), +found, +expected)
+    expect_summary(compare(" ".join(a), " ".join(b)), expected, context=len(words))
 
 
 for page in range(40):
-    check(prose(300))
-check(prose(50_000))
-check(prose(60) * 100)
+    check(draw_words(vocabulary, 300))
+check(draw_words(vocabulary, 50_000))
+check(draw_words(vocabulary, 60) * 100)

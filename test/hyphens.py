@@ -1,12 +1,11 @@
 #!/usr/bin/env python3
 # One scholar keeps the lines of a book of 200,000 words, and hyphenates every word that runs over.
 # The other writes it in paragraphs. The built program has to find just what was planted.
-import os
-import random
-import subprocess
 import textwrap
 from collections import Counter
 from pathlib import Path
+
+from common import compare, draw_words, expect_recovery, expect_summary, make_vocabulary, rng, run
 
 PLANTED = [
     ("letters", "uita", "vita"),
@@ -28,30 +27,19 @@ RUN_OVER = {
     "Saint-Denis": "Saint-\nDenis",
 }
 
-rng = random.Random(1)
-vocabulary = ["".join(rng.choices("aeioubcdlmnprst", k=rng.randint(2, 9))) for _ in range(2000)]
-
-
-def run(*arguments):
-    return subprocess.run([os.environ["PROGRAM"], *arguments], check=True, stdout=subprocess.PIPE).stdout
-
+vocabulary = make_vocabulary()
 
 a, b, expected = [], [], Counter()
 for line in range(20_000):
     kind, in_a, in_b = rng.choice(PLANTED)
-    prose = " ".join(vocabulary[int(len(vocabulary) ** rng.random()) - 1] for _ in range(9))
+    prose = " ".join(draw_words(vocabulary, 9))
     a.append(f"{prose} {RUN_OVER[in_a]} ")
     b.append(f"{prose} {in_b}" + ("\n" if line % 20 == 0 else " "))
     expected[kind] += 1
 del expected["layout"]
 
-Path("a").write_text("".join(a))
-Path("b").write_text("".join(b))
-summary = run("compare", "a", "b", "--out", "both").decode().split("\n\n")[0]
-found = {kind: int(count) for kind, count in map(str.split, summary.splitlines()[1:])}
-assert found == expected, (found, expected)
-assert run("recover", "both", "A") == Path("a").read_bytes()
-assert run("recover", "both", "B") == Path("b").read_bytes()
+expect_summary(compare("".join(a), "".join(b)), expected)
+expect_recovery()
 
 # Every planted disagreement is a habit, so those and the layout settle the book.
 lines = [line[1:] for line in run("disputes", "a", "b").decode().splitlines() if not line[2].isdigit()]

@@ -2,12 +2,12 @@
 # Compares two readings of a text that has no spaces, so that each line is one long word, and checks
 # that long lines take the built program little more work than short ones, and lose no place.
 import os
-import random
 import subprocess
 from itertools import groupby
 from pathlib import Path
 
-rng = random.Random(1)
+from common import expect_summary, rng, run
+
 a = [chr(0x4E00 + rng.randrange(3000)) for _ in range(100_000)]
 b = [chr(ord(letter) + 5000) if rng.random() < 0.1 else letter for letter in a]
 
@@ -34,8 +34,7 @@ for name, text, first in [("a", a, 0), ("b", b, 3)]:
     lines = ["".join(text[max(at, 0) : at + 20]) for at in range(first - 20, len(text), 20)]
     Path(name).write_text("\n".join(lines), encoding="utf-8")
 
-command = [os.environ["PROGRAM"], "compare", "a", "b", "--out", "both"]
-report = subprocess.run(command, check=True, stdout=subprocess.PIPE).stdout.decode()
+report = run("compare", "a", "b", "--out", "both").decode()
 runs = sum(differs for differs, _ in groupby(x != y for x, y in zip(a, b)))
-assert report.splitlines()[1].split() == ["letters", str(runs)], (report[:200], runs)
+expect_summary(report, {"letters": runs})
 assert Path("both").read_text(encoding="utf-8").count('<app type="letters">') == runs
