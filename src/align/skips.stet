@@ -157,9 +157,10 @@ fn Units.moves_through_skips(self) -> List<Move> {
   width = @b.size + 1
   var moves = List<Move>(), column_peaks = List.filled(width, Peak {})
   var ways = List.filled(3 * width, Way {})  // This row and the next two.
+  moves.reserve((@a.size + 1) * width)
   ways[0].score = 0
   for i in 0..=@a.size {
-    (row, next_row) = (i % 3 * width, (i + 1) % 3 * width)
+    (row, next_row, last_row) = (i % 3 * width, (i + 1) % 3 * width, (i + 2) % 3 * width)
     var row_peak = Peak {}
     for j in 0..width {
       var best = replace(edit ways[row + j], Way {})
@@ -182,7 +183,8 @@ fn Units.moves_through_skips(self) -> List<Move> {
 
       if i < @a.size and j < @b.size {
         Match { score, move, .. } = match_of(@a[i], @b[j])
-        ways[(i + move.a) % 3 * width + j + move.b].take_unless_worse(best.score + score, move)
+        reached_row = if move.a == 1 { next_row } else { last_row }
+        ways[reached_row + j + move.b].take_unless_worse(best.score + score, move)
       }
     }
   }
