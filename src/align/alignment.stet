@@ -21,11 +21,9 @@ pub data Column {
   supplied: Size? = none,  // A lone sign may be tied to this one of the other's supplied letters.
   is_apart: Bool = false,  // It's in two words that are compared apart from the gap beside them.
 
-  // These are for a sign that faces nothing. Only recording.stet sets them, for its rule.
-  // None of its correction is recorded there, or in its word's partner.
-  is_set_aside: Bool = false,
-  // Its word is compared with a partner as if it were uncorrected.
-  is_compared_whole: Bool = false,
+  // What recording.stet has noted of a sign that faces nothing. No other module sets these.
+  is_set_aside: Bool = false,  // Its correction has no like at its place, or in its word's partner.
+  is_compared_whole: Bool = false,  // Its word is compared with a partner as if it had no tags.
 }
 
 pub fn Column.is_tied(self) -> Bool { @supplied is not none }

@@ -196,6 +196,8 @@ fn is_open(texts: Texts, column: Column) -> Bool {
 // A region takes in this many agreeing columns at each end, since some may agree by chance.
 const margin = 16
 
+// Unlike `Texts.revised`, this also goes over corrections that agree, and past columns that are
+// tied or set apart.
 pub fn set_aside(texts: Texts, take found: List<Column>) -> List<Column> {
   if not texts.a.slots.any(slot => slot.is_corrected())
       and not texts.b.slots.any(slot => slot.is_corrected()) {

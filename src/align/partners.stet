@@ -141,7 +141,7 @@ fn has_words_to_pair(texts: Texts, excerpt: Excerpt) -> Bool {
     and not texts.b.slots[start.b..end.b].any(slot => slot.is_unspaced)
 }
 
-// In a deleted passage and an added one, two short words are often one letter apart by chance.
+// In a longer deletion and a longer addition, two short words are often one letter apart by chance.
 fn may_be_chance(side: Side, own: Term) -> Bool {
   own.uncorrected is none
     and own.end - own.start < 3

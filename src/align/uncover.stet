@@ -9,7 +9,7 @@ import ./wording { GapPin, GapReason }
 // One piece of both texts.
 data Slots { a: [Slot], b: [Slot], budget: Budget }
 
-// What speaks for and against one alignment of a part, counted in letters.
+// What speaks for and against one alignment of a part of the piece, counted in letters.
 data Evidence {
   agreed: Int = 0,
   conflicts: Int = 0,
@@ -25,6 +25,7 @@ const weight_of_dispute = 10
 // A gap that doesn't fit weighs as much as this many letters, besides those that it's off by.
 const weight_of_misfit = 50
 
+// Unlike `Side.is_word_edge`, this counts a gap's edge too, since the gap may hide a space.
 fn is_word_or_gap_edge(slots: [Slot], at: Size) -> Bool {
   next = slots.get(at) else return true
   next.starts_word() or next.touches_gap
