@@ -211,10 +211,23 @@ If A leaves a gap before a passage and B leaves one after it, each gap could be 
 A gap's length is only an estimate. So if the word beside it is one letter away from the other scholar's (changed, added or dropped), the two words are compared by themselves, and the gap is judged against the rest: `<gap n="9"/> xii` against `ecclesie vii` is a conflict and a misread "x". The gap takes the odd letter only if it then fits and nothing is left in dispute, as in `dedi <gap/>` against `dedit Roberto`.
 
 ## Limits
-Two texts can't always show what happened, and in these cases the program may mislead you.
+Two texts can't always show what happened, and in these cases the program may mislead you. As in the report, ` | ` stands for a line break.
 
 ### Limits of the sheet
-- A line holds only what it shows, so an edit in the abridged middle of a long reading may go unnoticed.
+- **A mistyped line of the sheet can be written into the agreed text.** If you forget the reading after a `=`, the next line of the sheet is refused there only if it's exact. With a space at its end, or the mark `b`, it's taken for your reading, and `settle` writes `dedi b 2 letters, lines 1/1: uilla / villa in …`. So check the line after each `=`.
+- A reading of your own may be `<ex></ex>`, though that's blank.
+- A line holds only what it shows, so an old sheet is still accepted after an edit in the abridged middle of a long reading. Its choice then puts the edited words in the agreed text.
+- A habit also settles any difference in its place that wasn't reported, such as the first two in the next list.
+
+### Limits with expansions
+- A space beside an expansion isn't compared if the other scholar sees those letters written. `<ex>con</ex>cessi` against `con cessi` is only an `abbreviation`, even if a hyphen carries the first over a line.
+- Expansions that touch a disputed gap aren't compared. `d<ex>omi</ex><gap n="2"/>` against `d<ex>eca</ex>ni` is only `damage-compatible`.
+- An accent that's typed as a character of its own after `</ex>` goes with the last written letter. After `caf<ex>e</ex>` it lands on the "f", which gives `letters` against `caf<ex>é</ex>`. So type it inside the tag.
+
+### Limits with hyphens
+- A hyphen that carries a word over may be taken for a letter if the other scholar has a hyphen or a dash nearby, with only supplied or omitted letters in between. That gives false misreadings, and may leave the dash unreported. `Vil- | leneuve` against `Vil<ex>le</ex>-neuve` lists both hyphens as misread, and `dedi con- | cessi deo` against `dedi - deo` lists "con" and "cessi" as two omissions.
+- An expansion that takes in a compound's hyphen is called an omission if the other scholar's line ends at that hyphen. `Saint- | Denis` against `S<ex>aint-</ex>Denis` lists "aint" as omitted.
+- A hyphen that both scholars have at a line's end may be listed as misread, if it follows an expansion in one text and stands alone in the other. That can only happen if the texts also differ in a letter or a gap somewhere.
 
 ### Limits between skips
 - Anything shorter is paired only if that leaves the fewest letters in dispute. Otherwise it's compared with the skipped text, which gives false misreadings.
@@ -226,9 +239,13 @@ Two texts can't always show what happened, and in these cases the program may mi
 - The wrong partner may be taken. `duas` against `<del>duas</del> duos` is a misread "a", though the deleted word is the same.
 - A corrected word that's two letters away or more may be set aside, and the other scholar's copy of it compared with a neighbour. So may any in a text without spaces, or where over about 500 words of each go by with none shared.
 - Two words that together are one letter away may be the partner, as in `quod` against `<del>quo</del> de`, which then gives a `spacing`.
-- If both scholars have other words there, or a gap, a word that only one corrects is compared just as it would be uncorrected, with the limits between skips and with gaps. Rarely, its tags still change the letters that are named, where a gap or a neighbour has those letters too.
+- If both scholars have other words there, or a gap, a word that only one corrects is compared just as it would be uncorrected, with the limits between skips and with gaps.
+- Rarely, marking a word still changes which letters are said to be misread. That happens where a gap could hide those letters, as in `de` against `<gap/> <del>d</del>`, or where a neighbour has them too or is itself corrected.
 - Two corrections are at different places if a passage of three words comes between them, or text in which over three letters in four agree.
-- Wholly supplied words in a row are paired in order, whatever their corrections.
+- Rarely, a correction that both scholars record is disputed because of what's omitted beside it. That happens where the two omissions are mostly the same text, as in `xii <del>de</del>` against `<del>d</del> xii`, or where the word's letters run into a neighbour's.
+- That's less rare if the corrected word is wholly supplied, above all beside another such word. Wholly supplied words in a row are paired in order, whatever their corrections.
+- `<del>acras</del>` against `ac<ex>ras</ex>` rightly says that B marks no correction, but also says "B has nothing".
+- If each scholar records a deleted gap at a different place, the gaps are taken to cover the shared words in between. That's so in `ego <del><gap/></del> de burton dedi duas acras de terre` against `ego de burton dedi duas acras de <del><gap/></del> terre`. Rarely, such words are listed as two omissions.
 
 ### Limits with gaps
 - A misreading goes unreported in a passage that's half different or more, such as `<gap/> dedi xii <gap/>` against `<gap/> dedi vii <gap/>`. The whole passage is listed as `damage-compatible`. Text without spaces is judged a line at a time, so there it can go unreported just because the lines are broken differently, and the whole passage between a `<gap/>` of each scholar may be one `damage-compatible`. That's only so for line breaks with no hyphen. Lines that end in hyphens show all that one long line would.
@@ -236,11 +253,13 @@ Two texts can't always show what happened, and in these cases the program may mi
 - A gap that fits isn't made into a conflict for the sake of a single word. Nor is it for fewer than about ten words a gap, if the gaps also fit around other shared words, as when each scholar lost a different copy of a formula.
 - If a scholar skips words right beside the other's gap, what they read for the gap may be compared with the skipped words. So may it if the few words in between come again in the skipped ones.
 - A lone short word between two of one scholar's gaps may be paired with another that's spelled out alike in what they hide. That gives a false `abbreviation`, and very rarely a conflict.
-- Where over 5,000 letters go by with no phrase that both read, long gaps may be misplaced, and give false misreadings.
 - A word beside a gap isn't kept apart from it if the word differs by more than one letter. A gap of the wrong length may then be taken to cover part of the word, so that it seems to fit and the wrong letters are named, as in `<gap n="9"/> sex` against `ecclesie duo`. The same goes for a word that's joined to the gap.
+- If both scholars leave a gap in a word, the entry doesn't say who reads more of it. `filius <gap/>` against `filius Rob<gap/>` only says that each leaves a gap, though it quotes both readings.
 
 ### Limits with long texts
-One test plants 20,000 differences in a book of 200,000 words, which takes about 3 seconds to compare, and as long to settle with a choice for every place. If one text carries words over and the other has hyphens as letters, it's aligned twice, which takes about 5 seconds and twice the memory. Unrelated or wholly repetitive texts are some 20 times slower, and unrelated ones with many gaps or expansions up to five times slower again. Corrections that differ take longer too: the book takes about 30 seconds if each scholar records one of their own after every third word.
+- Texts of over about 5,000 letters are aligned piece by piece, between phrases that each has just once. Where that many letters go by with no such phrase, a long omission or gap may be misplaced, and give false misreadings. That never affects recovery or nesting.
+- So one skipped charter can spoil a very formulaic book. Among 1,000 copies of a charter that differ only in five words, it gives over 2,000 false misreadings. Among 100 copies it's rightly one omission.
+- One test plants 20,000 differences in a book of 200,000 words, which takes about 3 seconds to compare, and as long to settle with a choice for every place. If one text carries words over and the other has hyphens as letters, it's aligned twice, which takes about 5 seconds and twice the memory. Unrelated or wholly repetitive texts are some 20 times slower, and unrelated ones with many gaps or expansions up to five times slower again. Corrections that differ take longer too: the book takes about 30 seconds if each scholar records one of their own after every third word.
 
 ## Finding your way in the code
 src/main.stet reads and writes the files, and no other module does. A comparison goes through these steps, which collate.stet runs from the second to the fifth:
