@@ -128,7 +128,7 @@ The compiler proves the rules in the next three lists, for every input and every
 
 **These rules are only tested.** Their known exceptions are under [Limits](#limits).
 - Gaps are compatible with just the readings that fit. A slow model of the rules above judges generated texts and true copies of a line. It allows either answer only where a passage that's mostly the same disagrees with the gaps, and planted passages test those cases.
-- An expansion that spells what the other scholar sees written is no misreading or omission. It can still be taken for one where two neighbouring words are both misread.
+- An expansion that spells what the other scholar sees written is no misreading or omission.
 - A gap fits just if some count of its reading's wholly supplied words does.
 - A gap of the wrong length, and a word beside it that's one letter away, are reported as each would be alone.
 - In a long stretch without spaces, each run in dispute has its own entry, lines and spot.
@@ -223,6 +223,7 @@ Two texts can't always show what happened, and in these cases the program may mi
 - A space beside an expansion isn't compared if the other scholar sees those letters written. `<ex>con</ex>cessi` against `con cessi` is only an `abbreviation`, even if a hyphen carries the first over a line.
 - Expansions that touch a disputed gap aren't compared. `d<ex>omi</ex><gap n="2"/>` against `d<ex>eca</ex>ni` is only `damage-compatible`.
 - An accent that's typed as a character of its own after `</ex>` goes with the last written letter. After `caf<ex>e</ex>` it lands on the "f", which gives `letters` against `caf<ex>é</ex>`. So type it inside the tag.
+- Where two neighbouring words are both misread, a letter of one may be taken for part of the other. An expansion there may then miss the letters that it spells, which are listed as misread or omitted.
 
 ### Limits with hyphens
 - A hyphen that carries a word over may be taken for a letter if the other scholar has a hyphen or a dash nearby, with only supplied or omitted letters in between. That gives false misreadings, and may leave the dash unreported. `Vil- | leneuve` against `Vil<ex>le</ex>-neuve` lists both hyphens as misread, and `dedi con- | cessi deo` against `dedi - deo` lists "con" and "cessi" as two omissions.
