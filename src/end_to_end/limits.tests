@@ -40,7 +40,8 @@ test "an accent after an expansion goes with the last written letter" {
 }
 
 test "marking a word may change what's misread beside a gap" {
-  expect said("de", "# d").contains(`reads "`) != said("de", "# <del>d</del>").contains(`reads "`)
+  expect said("de", "# d").contains(`reads nothing, reads "d"`)
+  expect not said("de", "# <del>d</del>").contains(`reads "`)
 }
 
 test "a deletion that we both record is disputed between two omissions that are alike" {
